@@ -1,0 +1,43 @@
+fn error_in(text: Str) -> Text {
+  _ = parse("f", text) catch e { return "{e.line}: {e.message}" }
+  "no error"
+}
+
+test "globals and functions keep their lines" {
+  source = parse("f", "var n = -3\n\nfn a.b(x,\n  y) \{\n  return\n}")
+  expect source.globals == [Global { name: Name { text: "n", line: 1 }, initial: :number(-3) }]
+  expect source.functions == [
+    Function {
+      name: Name { text: "a.b", line: 3 },
+      parameters: [Name { text: "x", line: 3 }, Name { text: "y", line: 4 }],
+      body: Block {
+        first_line: 4,
+        statements: [Statement { line: 5, action: :give_back(none) }],
+        last_line: 6,
+      },
+    },
+  ]
+}
+
+test error_in {
+  "print(1)"                => "1: expected `fn` or `var`, but found `print`"
+  "var x = f()"             => "1: expected a number, a text, `true`, `false` or `nil`, but found `f`"
+  "var x = -nil"            => "1: expected a number, but found `nil`"
+  "var x = 1 var y = 2"     => "1: expected the end of the line, but found `var`"
+  "fn if() \{}"             => "1: expected a name, but found `if`"
+  "fn f(a b) \{}"           => "1: expected `,` or `)`, but found `b`"
+  "fn f(a.b) \{}"           => "1: expected a name without a dot, but found `a.b`"
+  "fn f() \{ var a.b = 1 }" => "1: expected a name without a dot, but found `a.b`"
+  "fn f() \{\nx = 1\n- 2 }" => "3: this value isn't used"
+  "fn f() \{ x = 1 +\n2 }"  => "1: expected a value, but found the end of the line"
+  "fn f() \{\nf()\n"        => "3: expected `}` for the `\{` on line 1, but found the end of the file"
+}
+
+test "deep nesting is refused" {
+  opener = each("(", "not ", "-", "f(", "1 \{ if ")
+  expect error_in("fn f() \{ if {opener.repeat(600)}") == "1: this is nested more than 500 deep"
+}
+
+test "a long sum isn't deep" {
+  expect error_in("fn f() \{ return 1{" + 1".repeat(2000)} }") == "no error"
+}

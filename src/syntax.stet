@@ -1,0 +1,55 @@
+// The tree of a source file. Its shape is the source's own: parentheses are kept, and a run of
+// operators or of `else if`s is a list, so a long one doesn't make the tree deep.
+
+pub type Value = nil | truth(Bool) | number(Int) | text(Text)
+
+pub data Name { text: Text, line: Int }
+
+pub table Operator | symbol: Str | precedence: Int {
+  either           | "or"        | 1
+  both             | "and"       | 2
+  equal            | "=="        | 3
+  unequal          | "!="        | 3
+  less             | "<"         | 3
+  at_most          | "<="        | 3
+  greater          | ">"         | 3
+  at_least         | ">="        | 3
+  plus             | "+"         | 4
+  minus            | "-"         | 4
+  times            | "*"         | 5
+  divide           | "/"         | 5
+  remainder        | "%"         | 5
+}
+
+pub type Expression =
+  | literal(Value)
+  | variable(Name)
+  | call(Name, List<Expression>)
+  | group(Expression)
+  | invert(Expression)
+  | negate(Expression)
+  | chain(Expression, List<Operation>)  // The operations are applied from left to right.
+
+pub data Operation { operator: Operator, operand: Expression }
+
+pub data Statement { line: Int, action: Action }
+
+pub type Action =
+  | declare(Name, Expression)
+  | assign(Name, Expression)
+  | evaluate(Expression)
+  | give_back(Expression?)
+  | choose(List<Branch>, otherwise: Block?)
+  | repeat(Branch)
+
+pub data Branch { condition: Expression, body: Block }
+
+// The lines are those of the two braces.
+pub data Block { first_line: Int, statements: List<Statement>, last_line: Int }
+
+pub data Function { name: Name, parameters: List<Name>, body: Block }
+
+// A global starts as a literal, so no hook can run before every global has a value.
+pub data Global { name: Name, initial: Value }
+
+pub data Source { file: Text, globals: List<Global> = [], functions: List<Function> = [] }
