@@ -128,7 +128,7 @@ fn Parser.block(edit self) -> Block {
 
   last_line = @line()
   @demand("}")
-  Block { first_line, statements, last_line }
+  Block { statements, last_line }
 }
 
 fn Parser.action(edit self) -> Action {

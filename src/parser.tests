@@ -10,11 +10,7 @@ test "globals and functions keep their lines" {
     Function {
       name: Name { text: "a.b", line: 3 },
       parameters: [Name { text: "x", line: 3 }, Name { text: "y", line: 4 }],
-      body: Block {
-        first_line: 4,
-        statements: [Statement { line: 5, action: :give_back(none) }],
-        last_line: 6,
-      },
+      body: Block { statements: [Statement { line: 5, action: :give_back(none) }], last_line: 6 },
     },
   ]
 }

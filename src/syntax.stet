@@ -44,8 +44,8 @@ pub type Action =
 
 pub data Branch { condition: Expression, body: Block }
 
-// The lines are those of the two braces.
-pub data Block { first_line: Int, statements: List<Statement>, last_line: Int }
+// `last_line` is the line of the closing brace.
+pub data Block { statements: List<Statement>, last_line: Int }
 
 pub data Function { name: Name, parameters: List<Name>, body: Block }
 

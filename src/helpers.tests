@@ -1,0 +1,23 @@
+// What the tests of several modules share.
+import ./parser
+import ./printer
+import ./syntax { Source }
+import ./weaver
+
+// The files are named a, b, c and so on.
+pub fn parse_all(texts: [Str]) -> List<Source> {
+  var sources = List<Source>()
+  for at, text in texts { sources.push(parser.parse("{Char(u8('a' + at))}", text)) }
+  sources
+}
+
+// Returns the woven program, without the padding before its credits.
+pub fn woven_text(texts: [Str]) -> Text {
+  printed = printer.print(weaver.weave(parse_all(texts)))
+  printed.lines()
+    .map(line => match line.cut_last('#') {
+      (code, some(credit)) => "{code.trim_end()} #{credit}"
+      (blank, none) => "{blank}"
+    })
+    .join("\n")
+}

@@ -1,0 +1,44 @@
+import ./helpers { woven_text }
+
+const sample = """
+  var low = -1
+  var name = "a\\"b"
+  # A comment isn't kept.
+  fn f(a,b) \{ var c = not a or -(b+1)*2 >= f(nil,
+      true)
+    while c \{ c = false }
+    if a \{ return } else if b \{
+      f(1, 2)
+    } else \{
+      return c
+    }
+  }
+  """
+
+test "each statement gets a line, which is credited to the line that it starts on" {
+  expect woven_text([sample]) == """
+    var low = -1 # core a:1
+    var name = "a\\"b" # core a:2
+
+    fn f(a, b) \{ # core a:4
+      var c = not a or -(b + 1) * 2 >= f(nil, true) # core a:4
+      while c \{ # core a:6
+        c = false # core a:6
+      } # core a:6
+      if a \{ # core a:7
+        return # core a:7
+      } else if b \{ # core a:7
+        f(1, 2) # core a:8
+      } else \{ # core a:9
+        return c # core a:10
+      } # core a:11
+    } # core a:12
+    """
+}
+
+fn code_of(text: Str) -> List<Text> { text.lines().map(line => "{line.cut_last('#').0}") }
+
+test "what's printed reads back as the same code" {
+  once = woven_text([sample])
+  expect code_of(woven_text([once])) == code_of(once)
+}

@@ -1,0 +1,9 @@
+// A woven program: plain globals and functions, each of which has just one author.
+import ./syntax { Function, Global }
+
+// The lines in a definition's tree are lines of this file.
+pub data Credit { owner: Text, file: Text }
+
+pub type Content = global(Global) | function(Function)
+
+pub data Definition { credit: Credit, content: Content }
