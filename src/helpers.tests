@@ -21,3 +21,8 @@ pub fn woven_text(texts: [Str]) -> Text {
     })
     .join("\n")
 }
+
+pub fn error_in(texts: [Str]) -> Text {
+  _ = woven_text(texts) catch e { return e.describe("error") }
+  "no error"
+}

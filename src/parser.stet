@@ -28,6 +28,13 @@ fn Parser.eat(edit self, symbol: Str) -> Bool {
   is_next
 }
 
+// These words aren't reserved, since they only have a meaning outside of bodies.
+fn Parser.eat_word(edit self, word: Str) -> Bool {
+  is_next = @peek() is :name(next) and next == word
+  if is_next { @at += 1 }
+  is_next
+}
+
 fn Parser.demand(edit self, symbol: Str) {
   if not @eat(symbol) { fail @expected("`{symbol}`") }
 }
@@ -51,8 +58,13 @@ fn Parser.expected(self, wanted: Str) -> Problem {
 }
 
 fn Parser.source(edit self) -> Source {
-  var source = Source { file: @file }
+  var source = Source { file: @file, plugin: none }
   @skip_line_ends()
+  if @eat_word("plugin") {
+    source.plugin = @simple_name()
+    @end_line()
+  }
+
   while @peek() is not :file_end {
     @definition(edit source)
     @end_line()

@@ -52,4 +52,22 @@ pub data Function { name: Name, parameters: List<Name>, body: Block }
 // A global starts as a literal, so no hook can run before every global has a value.
 pub data Global { name: Name, initial: Value }
 
-pub data Source { file: Text, globals: List<Global> = [], functions: List<Function> = [] }
+// `print` takes any number of arguments.
+pub table Builtin | arity: Int? {
+  print           | none
+  text            | 1
+  length          | 1
+  slice           | 3
+}
+
+// A file that names no plugin is a part of the core.
+pub data Source {
+  file: Text,
+  plugin: Name?,
+  globals: List<Global> = [],
+  functions: List<Function> = [],
+}
+
+pub const core_name = "core"
+
+pub fn Source.owner(self) -> Text { @plugin?.text else core_name }
