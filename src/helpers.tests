@@ -1,6 +1,8 @@
 // What the tests of several modules share.
 import ./parser
 import ./printer
+import ./problem { Problem }
+import ./runner
 import ./syntax { Source }
 import ./weaver
 
@@ -25,4 +27,12 @@ pub fn woven_text(texts: [Str]) -> Text {
 pub fn error_in(texts: [Str]) -> Text {
   _ = woven_text(texts) catch e { return e.describe("error") }
   "no error"
+}
+
+// Weaves and runs the files. Returns the lines that they print, and why they stopped early.
+pub fn output_of(texts: [Str]) -> Text {
+  start = Console.print.calls.size
+  var ending = List<Text>()
+  runner.run(weaver.weave(parse_all(texts))) catch Problem(e) { ending.push(e.describe("stopped")) }
+  (Console.print.calls[start..].map(call => "{call.args.t}") + ending).join("; ")
 }

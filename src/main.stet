@@ -5,12 +5,15 @@ import printf
 import ./parser
 import ./printer
 import ./problem { Problem }
+import ./runner
 import ./syntax { Source }
 import ./weaver
+import ./woven { Definition }
 
 // Weaves plugins' hooks into a core program, and prints the result.
 data Options {
   files: Files,  // the core's files and the plugins
+  run: Bool,     // call the woven program's main() in place of printing it
 }
 
 type Files = List<cli.File> where it.size > 0
@@ -28,6 +31,19 @@ fn read_sources(files: [cli.File]) -> List<Source> {
   sources
 }
 
+fn run(program: [Definition]) -> u8 {
+  runner.run(program) catch e {
+    match e {
+      runner.NoMain(_) => return io.report(1, "weave: the core has no `fn main()` to run")
+      Problem(problem) => io.print_error(problem.describe("stopped"))
+    }
+
+    return 4
+  }
+
+  0
+}
+
 fn main() -> u8 {
   options = cli.read<Options>("weave") catch e { return cli.report(e) }
   program = weaver.weave(read_sources(options.files)) catch e {
@@ -39,6 +55,7 @@ fn main() -> u8 {
     return 1
   }
 
+  if options.run { return run(program) }
   io.with_stdout(add => add(printer.print(program))) catch e {
     return io.report(3, "weave: the output is incomplete: {e}")
   }

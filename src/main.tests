@@ -43,3 +43,17 @@ test "a reader that goes away ends the tool with 141" with scenarios {
     expect process.wait_for_exit(1m) == 141
   })
 }
+
+test "--run calls main, and exits with 4 if the program goes wrong" with scenarios {
+  with_tool(() => {
+    write_file("main.wv", "fn main() \{\nprint(x)\nprint(1 / 0) }")
+    expect run_command("--run core.wv main.wv") == CommandResult {
+      exit_code: 4,
+      stdout: "1\n",
+      stderr: "main.wv:3: stopped: can't work out 1 / 0\n",
+    }
+
+    expect run_command("--run core.wv")
+      == CommandResult { exit_code: 1, stderr: "weave: the core has no `fn main()` to run\n" }
+  })
+}

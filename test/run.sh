@@ -11,3 +11,10 @@ code=0
 "$PROGRAM" core.wv > /dev/full 2> err || code=$?
 [ "$code" = 3 ]
 grep -q 'the output is incomplete' err
+
+# A recursion with no end is stopped before the real stack runs out.
+echo 'fn main() { if true { return 1 + main() } }' > endless.wv
+code=0
+"$PROGRAM" --run endless.wv 2> err || code=$?
+[ "$code" = 4 ]
+grep -q 'calls are nested too deeply' err
