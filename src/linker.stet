@@ -3,10 +3,16 @@
 import ./names { Names }
 import ./problem { Problem }
 import ./scope { Callee, Namespace, Scope }
-import ./syntax { Name, Source, core_name }
+import ./syntax { Hook, Name, Source, core_name }
+import ./woven { Credit }
 
-// In these sources, each name means the same thing in every file.
-pub data Linked { sources: List<Source>, names: Names }
+// `variables` are the names that any code which is added to the hook's body has to stay clear of.
+pub data LinkedHook { credit: Credit, hook: Hook, variables: Set<Text> }
+
+pub fn LinkedHook.label(self) -> Text { "{@credit.owner}.{@hook.name.text}" }
+
+// Here each name means the same thing in every file. The hooks are in the order they were loaded.
+pub data Linked { sources: List<Source>, hooks: List<LinkedHook>, names: Names }
 
 pub fn link(take sources: List<Source>) -> Linked {
   check_plugin_names(sources)
@@ -16,6 +22,7 @@ pub fn link(take sources: List<Source>) -> Linked {
   }
 
   var names = Names(Set.of(core.globals.keys() + core.functions.keys()))
+  var hooks = List<LinkedHook>()
   for edit source in sources {
     var own = Namespace {}
     if copy source.plugin is some(plugin) {
@@ -24,11 +31,27 @@ pub fn link(take sources: List<Source>) -> Linked {
 
     for edit function in source.functions {
       var body_scope = Scope(source.file, own, core)
-      body_scope.resolve(function.parameters, edit function.body)
+      body_scope.resolve_function(edit function)
+    }
+
+    check_hook_names(source)
+    credit = Credit { owner: source.owner(), file: source.file }
+    for edit hook in source.hooks {
+      var body_scope = Scope(source.file, own, core)
+      variables = body_scope.resolve_hook(edit hook)
+      hooks.push(LinkedHook { credit, hook, variables })
     }
   }
 
-  Linked { sources, names }
+  Linked { sources, hooks, names }
+}
+
+fn check_hook_names(source: Source) {
+  var seen = Set<Text>()
+  for hook in source.hooks {
+    if seen.has(hook.name.text) { fail clash(source.file, hook.name, "is defined twice") }
+    seen.add(hook.name.text)
+  }
 }
 
 // A credit has to name one author.

@@ -59,3 +59,25 @@ test error_in {
   ["fn f(x) \{ f() }"]                 => "a:1: error: `f` takes 1 argument, but is given 0"
   ["fn f() \{ slice(1) }"]             => "a:1: error: `slice` takes 3 arguments, but is given 1"
 }
+
+fn error_in_plugin(text: Str) -> Text { error_in(["plugin p\n{text}"]).trim_prefix("a:2: error: ") }
+
+test error_in_plugin {
+  `around h on "*" (x) { return proceed(hooked) }` => "no error"
+  `around h on "*" (x) { proceed() }`              => "`proceed` takes 1 argument, but is given 0"
+  `before h on "*" { proceed() }`                  => "only an around hook can `proceed`"
+  `fn f() { proceed() }`                           => "only an around hook can `proceed`"
+  `fn f() { print(hooked) }`                       => "only a hook can use `hooked`"
+  `before h on "*" { return }`                     => "only a function or an around hook can `return`"
+  `after h on "*" { return 1 }`                    => "only a function or an around hook can `return`"
+  `after h on "*" -> r { r = 1 }`                  => "the parameter `r` can't be changed"
+  `after h on "*" (r) -> r {}`                     => "there's already a local `r`"
+}
+
+expect error_in(["plugin p\nbefore h on \"f\" \{}\nafter h on \"g\" \{}"])
+  == "a:3: error: `h` is defined twice"
+
+test "a hook can't see a parameter that it doesn't name" {
+  expect error_in(["fn f(path) \{}", "plugin p\nbefore h on \"f\" \{ print(path) }"])
+    == "b:2: error: there's no variable `path` here"
+}

@@ -2,8 +2,8 @@
 import ./lexer { Kind, Token }
 import ./problem { Problem }
 import ./syntax {
-  Action, Block, Branch, Expression, Function, Global, Name, Operation, Operator, Source, Statement,
-  Value,
+  Action, Block, Branch, Expression, Function, Global, Hook, HookKind, Name, Operation, Operator,
+  Source, Statement, Value,
 }
 
 // Later passes recurse over the tree, so this keeps them all within the stack.
@@ -78,9 +78,35 @@ fn Parser.definition(edit self, edit source: Source) {
     source.globals.push(@global())
   } else if @eat("fn") {
     source.functions.push(Function { name: @name(), parameters: @parameters(), body: @block() })
+  } else if @peek() is :name(word) and HookKind.from_name(word) is some(kind) {
+    if source.plugin is none {
+      fail @problem("a file with hooks has to begin with `plugin NAME`")
+    }
+
+    @at += 1
+    source.hooks.push(@rest_of_hook(kind))
   } else {
-    fail @expected("`fn` or `var`")
+    fail @expected("`fn`, `var` or a hook")
   }
+}
+
+fn Parser.rest_of_hook(edit self, kind: HookKind) -> Hook {
+  name = @simple_name()
+  if not @eat_word("on") { fail @expected("`on`") }
+  pattern = @pattern()
+  parameters = if @is_at("(") { @parameters() } else { [] }
+  result: Name? = if kind is :after and @eat("->") { @simple_name() } else { none }
+  Hook { kind, name, pattern, parameters, result, body: @block() }
+}
+
+fn Parser.pattern(edit self) -> Text {
+  :text(pattern) = copy @peek() else fail @expected("a pattern in quotes")
+  if not pattern.bytes.all(byte => byte == '*' or lexer.name_bytes.has(byte)) {
+    fail @problem("a pattern can only have letters, digits, `_`, `.` and `*`")
+  }
+
+  @at += 1
+  pattern
 }
 
 fn Parser.end_line(edit self) {
@@ -160,7 +186,7 @@ fn Parser.action(edit self) -> Action {
   if start is :variable(target) and @eat("=") { return :assign(target, @expression()) }
 
   // This catches a sum that's continued on the next line, which would otherwise be dropped.
-  if start is not :call(_, _) { fail @problem("this value isn't used") }
+  if start is not :call(_, _) | :proceed(_, _) { fail @problem("this value isn't used") }
   :evaluate(start)
 }
 
@@ -200,6 +226,9 @@ fn Parser.next_operator(self) -> Operator? {
 
 fn Parser.operand(edit self) -> Expression {
   if @literal() is some(value) { return :literal(value) }
+  line = @line()
+  if @eat("proceed") { return :proceed(line, @arguments()) }
+  if @eat("hooked") { return :hooked(line) }
   if @eat("not") { return :invert(@expression(Operator.both.precedence)) }
   if @eat("-") { return :negate(@expression(Operator.times.precedence)) }
   if @eat("(") {

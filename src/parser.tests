@@ -16,7 +16,7 @@ test "globals and functions keep their lines" {
 }
 
 test error_in {
-  "print(1)"                => "1: expected `fn` or `var`, but found `print`"
+  "print(1)"                => "1: expected `fn`, `var` or a hook, but found `print`"
   "var x = f()"             => "1: expected a number, a text, `true`, `false` or `nil`, but found `f`"
   "var x = -nil"            => "1: expected a number, but found `nil`"
   "var x = 1 var y = 2"     => "1: expected the end of the line, but found `var`"
@@ -37,3 +37,21 @@ test "deep nesting is refused" {
 test "a long sum isn't deep" {
   expect error_in("fn f() \{ return 1{" + 1".repeat(2000)} }") == "no error"
 }
+
+test "a hook's heading" {
+  hook = parse("f", "plugin p\nafter h on \"a.*\" (x) -> r \{}").hooks[0]
+  expect hook.kind == :after and hook.name.text == "h" and hook.pattern == "a.*"
+  expect hook.parameters == [Name { text: "x", line: 2 }]
+  expect hook.result == Name { text: "r", line: 2 }
+}
+
+fn error_in_plugin(text: Str) -> Text { error_in("plugin p\n{text}") }
+
+test error_in_plugin {
+  `before h "f" {}`         => "2: expected `on`, but found \"f\""
+  `before h on f {}`        => "2: expected a pattern in quotes, but found `f`"
+  `before h on "f?" {}`     => "2: a pattern can only have letters, digits, `_`, `.` and `*`"
+  `around h on "f" -> r {}` => "2: expected `\{`, but found `->`"
+}
+
+expect error_in(`before h on "f" {}`) == "1: a file with hooks has to begin with `plugin NAME`"

@@ -94,6 +94,7 @@ fn spell(expression: Expression) -> Text {
       for each in operations { text.add(" {each.operator.symbol} {spell(each.operand)}") }
       text
     }
+    :proceed(_, _) | :hooked(_) => panic("weaving leaves only plain code")
   }
 }
 

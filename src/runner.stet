@@ -129,5 +129,6 @@ fn Machine.evaluate(edit self, expression: Expression, locals: Locals) -> Value 
 
       value
     }
+    :proceed(_, _) | :hooked(_) => panic("weaving leaves only plain code")
   }
 }

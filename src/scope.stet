@@ -1,6 +1,6 @@
 // Finds what each name in a body means, and respells it as the woven program knows it.
 import ./problem { Problem }
-import ./syntax { Block, Branch, Builtin, Expression, Name, Statement }
+import ./syntax { Block, Branch, Builtin, Expression, Function, Hook, HookKind, Name, Statement }
 
 pub data Callee { woven_name: Text, arity: Int }
 
@@ -9,16 +9,33 @@ pub data Namespace { globals: Map<Text, Text> = Map(), functions: Map<Text, Call
 
 type Local = parameter | variable
 
-// A name means a local, or else the file's own definition, or else the core's, or else a built-in.
-pub type Scope { file: Str, own: read Namespace, core: read Namespace, locals: Map<Text, Local> }
+data Heading { kind: HookKind, arity: Int }
 
-pub fn Scope.new(file: Str, own: Namespace, core: Namespace) -> Scope {
-  Scope { file, own, core, locals: Map() }
+// A name means a local, or else the file's own definition, or else the core's, or else a built-in.
+pub type Scope {
+  file: Str,
+  own: read Namespace,
+  core: read Namespace,
+  locals: Map<Text, Local> = Map(),
+  hook: Heading? = none,
+  variables: Set<Text> = Set(),
 }
 
-pub fn Scope.resolve(edit self, parameters: [Name], edit body: Block) {
-  for name in parameters { @declare(name, :parameter) }
-  @block(edit body)
+// A Scope is for one body.
+pub fn Scope.new(file: Str, own: Namespace, core: Namespace) -> Scope { Scope { file, own, core } }
+
+pub fn Scope.resolve_function(edit self, edit function: Function) {
+  for name in function.parameters { @declare(name, :parameter) }
+  @block(edit function.body)
+}
+
+// Returns the woven name of every variable that the hook declares or uses, local or global.
+pub fn Scope.resolve_hook(edit self, edit hook: Hook) -> Set<Text> {
+  @hook = Heading { kind: hook.kind, arity: hook.parameters.size }
+  for name in hook.parameters { @declare(name, :parameter) }
+  if hook.result is some(name) { @declare(name, :parameter) }
+  @block(edit hook.body)
+  @variables
 }
 
 fn Scope.problem(self, line: Int, message: Str) -> Problem {
@@ -32,6 +49,7 @@ fn Scope.declare(edit self, name: Name, local: Local) {
   }
 
   @locals[name.text] = local
+  @variables.add(name.text)
 }
 
 fn Scope.block(edit self, edit block: Block) {
@@ -56,7 +74,13 @@ fn Scope.statement(edit self, edit statement: Statement) {
       @expression(edit value)
     }
     :evaluate(call) => @expression(edit call)
-    :give_back(answer) => if edit answer is some(value) { @expression(edit value) }
+    :give_back(answer) => {
+      if @hook is some(hook) and hook.kind is not :around {
+        fail @problem(statement.line, "only a function or an around hook can `return`")
+      }
+
+      if edit answer is some(value) { @expression(edit value) }
+    }
     :repeat(branch) => @branch(edit branch)
     :choose(branches, otherwise) => {
       for edit branch in branches { @branch(edit branch) }
@@ -78,6 +102,11 @@ fn Scope.expression(edit self, edit expression: Expression) {
       @callee(edit name, arguments.size)
       for edit argument in arguments { @expression(edit argument) }
     }
+    :proceed(line, arguments) => {
+      @check_proceed(line, arguments.size)
+      for edit argument in arguments { @expression(edit argument) }
+    }
+    :hooked(line) => if @hook is none { fail @problem(line, "only a hook can use `hooked`") }
     :group(inner) | :invert(inner) | :negate(inner) => @expression(edit inner)
     :chain(first, operations) => {
       @expression(edit first)
@@ -90,6 +119,13 @@ fn Scope.variable(edit self, edit name: Name) {
   if @locals.has(name.text) { return }
   global = @own.globals.get(name.text) else @core.globals.get(name.text)
   name.text = global else fail @problem(name.line, "there's no variable `{name.text}` here")
+  @variables.add(name.text)
+}
+
+fn Scope.check_proceed(self, line: Int, given: Int) {
+  some(Heading { kind: :around, arity }) =
+    @hook else fail @problem(line, "only an around hook can `proceed`")
+  @check_arity(Name { text: "proceed", line }, arity, given)
 }
 
 fn Scope.callee(self, edit name: Name, given: Int) {

@@ -28,7 +28,9 @@ pub type Expression =
   | group(Expression)
   | invert(Expression)
   | negate(Expression)
-  | chain(Expression, List<Operation>)  // The operations are applied from left to right.
+  | chain(Expression, List<Operation>)    // The operations are applied from left to right.
+  | proceed(line: Int, List<Expression>)  // Only hooks have these two, and weaving replaces them.
+  | hooked(line: Int)
 
 pub data Operation { operator: Operator, operand: Expression }
 
@@ -52,6 +54,18 @@ pub data Function { name: Name, parameters: List<Name>, body: Block }
 // A global starts as a literal, so no hook can run before every global has a value.
 pub data Global { name: Name, initial: Value }
 
+pub type HookKind = before | after | around
+
+// The parameters stand for the function's first ones. Only an after hook can name its result.
+pub data Hook {
+  kind: HookKind,
+  name: Name,
+  pattern: Text,
+  parameters: List<Name>,
+  result: Name?,
+  body: Block,
+}
+
 // `print` takes any number of arguments.
 pub table Builtin | arity: Int? {
   print           | none
@@ -66,6 +80,7 @@ pub data Source {
   plugin: Name?,
   globals: List<Global> = [],
   functions: List<Function> = [],
+  hooks: List<Hook> = [],
 }
 
 pub const core_name = "core"
