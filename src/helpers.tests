@@ -5,6 +5,7 @@ import ./problem { Problem }
 import ./runner
 import ./syntax { Source }
 import ./weaver
+import ./woven { Definition }
 
 // The files are named a, b, c and so on.
 pub fn parse_all(texts: [Str]) -> List<Source> {
@@ -13,9 +14,20 @@ pub fn parse_all(texts: [Str]) -> List<Source> {
   sources
 }
 
+pub fn weave(texts: [Str]) -> List<Definition> {
+  var warnings = List<Problem>()
+  weaver.weave(parse_all(texts), edit warnings)
+}
+
+pub fn warnings_in(texts: [Str]) -> List<Text> {
+  var warnings = List<Problem>()
+  _ = weaver.weave(parse_all(texts), edit warnings)
+  warnings.map(warning => warning.describe("warning"))
+}
+
 // Returns the woven program, without the padding before its credits.
 pub fn woven_text(texts: [Str]) -> Text {
-  printed = printer.print(weaver.weave(parse_all(texts)))
+  printed = printer.print(weave(texts))
   printed.lines()
     .map(line => match line.cut_last('#') {
       (code, some(credit)) => "{code.trim_end()} #{credit}"
@@ -33,6 +45,6 @@ pub fn error_in(texts: [Str]) -> Text {
 pub fn output_of(texts: [Str]) -> Text {
   start = Console.print.calls.size
   var ending = List<Text>()
-  runner.run(weaver.weave(parse_all(texts))) catch Problem(e) { ending.push(e.describe("stopped")) }
+  runner.run(weave(texts)) catch Problem(e) { ending.push(e.describe("stopped")) }
   (Console.print.calls[start..].map(call => "{call.args.t}") + ending).join("; ")
 }

@@ -31,6 +31,13 @@ fn read_sources(files: [cli.File]) -> List<Source> {
   sources
 }
 
+fn weave(files: [cli.File]) -> List<Definition> {
+  var warnings = List<Problem>()
+  program = weaver.weave(read_sources(files), edit warnings)
+  for warning in warnings { io.print_error(warning.describe("warning")) }
+  program
+}
+
 fn run(program: [Definition]) -> u8 {
   runner.run(program) catch e {
     match e {
@@ -46,7 +53,7 @@ fn run(program: [Definition]) -> u8 {
 
 fn main() -> u8 {
   options = cli.read<Options>("weave") catch e { return cli.report(e) }
-  program = weaver.weave(read_sources(options.files)) catch e {
+  program = weave(options.files) catch e {
     match e {
       io.Error(reason) => return io.report(2, "weave: {reason}")
       Problem(problem) => io.print_error(problem.describe("error"))

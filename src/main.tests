@@ -57,3 +57,13 @@ test "--run calls main, and exits with 4 if the program goes wrong" with scenari
       == CommandResult { exit_code: 1, stderr: "weave: the core has no `fn main()` to run\n" }
   })
 }
+
+test "a hook that matches nothing is flagged, and the rest is woven" with scenarios {
+  with_tool(() => {
+    write_file("p.wv", "plugin p\nbefore h on \"f\" \{}")
+    expect run_command("core.wv p.wv") == CommandResult {
+      stdout: run_command("core.wv").stdout,
+      stderr: "p.wv:2: warning: the hook p.h matches nothing: the core has no function \"f\"\n",
+    }
+  })
+}

@@ -19,6 +19,7 @@ pub fn print(program: [Definition]) -> Text {
       :global(global) =>
         printer.line(global.name.line, "var {global.name.text} = {spell_value(global.initial)}")
       :function(function) => printer.function(function)
+      :comment(line, text) => printer.line(line, "# {text}")
     }
 
     output.add(printer.output)
@@ -28,7 +29,7 @@ pub fn print(program: [Definition]) -> Text {
 }
 
 fn belong_together(first: Content, second: Content) -> Bool {
-  first is :global(_) and second is :global(_)
+  (first, second) is (:global(_), :global(_)) | (:comment(_, _), _)
 }
 
 // All code is printed through this, so no line goes without a credit.

@@ -4,6 +4,6 @@ import ./syntax { Function, Global }
 // The lines in a definition's tree are lines of this file.
 pub data Credit { owner: Text, file: Text }
 
-pub type Content = global(Global) | function(Function)
+pub type Content = global(Global) | function(Function) | comment(line: Int, Text)
 
 pub data Definition { credit: Credit, content: Content }

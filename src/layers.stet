@@ -1,0 +1,126 @@
+// Turns a function and its hooks into a chain of plain functions, each of which calls the next by
+// name. The outermost has the function's own name, so its callers needn't change. A hook's code is
+// the only way in to what's nested inside it, and its locals are in a function of their own.
+import ./linker { LinkedHook }
+import ./names { Names }
+import ./syntax { Block, Branch, Expression, Function, Name, Statement }
+import ./woven { Credit, Definition }
+
+// The hooks are given from the outside in.
+pub fn wrap(
+  original: Function,
+  credit: Credit,
+  hooks: [read LinkedHook],
+  edit names: Names,
+) -> List<Definition> {
+  var definitions = outline(original.name, credit, hooks)
+  target = original.name.text
+  var name = target
+  for depth, linked in hooks {
+    inner = names.fresh(match hooks.get(depth + 1) {
+      some(next) => "{target}__{next.credit.owner}__{next.hook.name.text}"
+      none => "{target}__original"
+    })
+
+    function = layer(linked, original, name, inner)
+    definitions.push(Definition { credit: linked.credit, content: :function(function) })
+    name = inner
+  }
+
+  innermost = Function { ..original, name: Name { ..original.name, text: name } }
+  definitions.push(Definition { credit, content: :function(innermost) })
+  definitions
+}
+
+// The comment that tells a reader at a glance what runs.
+fn outline(target: Name, credit: Credit, hooks: [read LinkedHook]) -> List<Definition> {
+  if hooks.is_empty() { return [] }
+  var lines: List<Definition> = [comment(credit, target, "{target.text}, from the outside in:")]
+  for depth, linked in hooks {
+    text = "  {depth + 1}. {linked.hook.kind.name} {linked.label()}"
+    lines.push(comment(linked.credit, linked.hook.name, text))
+  }
+
+  lines.push(comment(credit, target, "  {hooks.size + 1}. the original"))
+  lines
+}
+
+fn comment(credit: Credit, subject: Name, text: Str) -> Definition {
+  Definition { credit, content: :comment(subject.line, text) }
+}
+
+// What `hooked` and `proceed` come to in one layer.
+data Site { target: Str, inner: Str, passed_on: [Name] }
+
+fn layer(linked: LinkedHook, original: Function, name: Str, inner: Str) -> Function {
+  hook = linked.hook
+  line = hook.name.line
+
+  // The parameters that the hook doesn't name are passed on, under names that it doesn't use.
+  var locals = Names(linked.variables), passed_on = List<Name>()
+  for parameter in original.parameters[hook.parameters.size..] {
+    passed_on.push(Name { text: locals.fresh(parameter.text), line })
+  }
+
+  site = Site { target: original.name.text, inner, passed_on }
+  var body = hook.body
+  site.fill_block(edit body)
+  onward = site.call_inner(line, variables(hook.parameters))
+  match hook.kind {
+    :around => {}
+    :before => add_return(edit body, onward)
+    :after => {
+      answer = hook.result else Name { text: locals.fresh("result"), line }
+      body.statements.insert(0, Statement { line, action: :declare(answer, onward) })
+      add_return(edit body, :variable(answer))
+    }
+  }
+
+  Function { name: Name { text: name, line }, parameters: hook.parameters + passed_on, body }
+}
+
+fn add_return(edit body: Block, answer: Expression) {
+  body.statements.push(Statement { line: body.last_line, action: :give_back(answer) })
+}
+
+fn variables(names: [Name]) -> List<Expression> { names.map(name => Expression.variable(name)) }
+
+fn Site.call_inner(self, line: Int, arguments: [Expression]) -> Expression {
+  :call(Name { text: @inner, line }, arguments + variables(@passed_on))
+}
+
+fn Site.fill_block(self, edit block: Block) {
+  for edit statement in block.statements {
+    match edit statement.action {
+      :declare(_, value) | :assign(_, value) | :evaluate(value) => @fill(edit value)
+      :give_back(answer) => if edit answer is some(value) { @fill(edit value) }
+      :repeat(branch) => @fill_branch(edit branch)
+      :choose(branches, otherwise) => {
+        for edit branch in branches { @fill_branch(edit branch) }
+        if edit otherwise is some(last) { @fill_block(edit last) }
+      }
+    }
+  }
+}
+
+fn Site.fill_branch(self, edit branch: Branch) {
+  @fill(edit branch.condition)
+  @fill_block(edit branch.body)
+}
+
+fn Site.fill(self, edit expression: Expression) {
+  match edit expression {
+    :literal(_) | :variable(_) | :hooked(_) => {}
+    :call(_, arguments) | :proceed(_, arguments) => for edit argument in arguments {
+      @fill(edit argument)
+    }
+    :group(inner) | :invert(inner) | :negate(inner) => @fill(edit inner)
+    :chain(first, operations) => {
+      @fill(edit first)
+      for edit operation in operations { @fill(edit operation.operand) }
+    }
+  }
+
+  if expression is :hooked(_) { expression = :literal(:text(@target)) }
+  if expression is :proceed(line, arguments) { expression = @call_inner(line, arguments) }
+}

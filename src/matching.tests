@@ -1,0 +1,41 @@
+import ./helpers { output_of, warnings_in }
+
+const core = `
+  fn file.save(path) {}
+  fn file.save_all() {}
+  fn tab.save(tab, how) {}
+  fn main() { print(file.save(1), file.save_all(), tab.save(1, 2)) }
+  `
+
+fn hooked_by(heading: Str) -> Text {
+  output = output_of([core, "plugin p\nbefore h on {heading} \{ print(hooked) }"])
+  output.trim_suffix("nil nil nil").replace(";", "").trim()
+}
+
+test hooked_by {
+  `"file.save"` => "file.save"
+  `"file.*"`    => "file.save file.save_all"
+  `"*.save"`    => "file.save tab.save"
+  `"*save*"`    => "file.save file.save_all tab.save"
+  `"*"`         => "main file.save file.save_all tab.save"
+  `"*" (first)` => "file.save tab.save"
+  `"save"`      => ""
+}
+
+test "a hook is flagged if it matches nothing, or skips a function that has its name" {
+  plugin = `
+    plugin p
+    fn helper() {}
+    before fine on "*.save" (x) {}
+    before typo on "file.sav" {}
+    before private on "*helper" {}
+    before builtin on "print" {}
+    before wide on "*.save*" (x, y) {}
+    `
+  expect warnings_in([core, plugin]) == [
+    `b:4: warning: the hook p.typo matches nothing: the core has no function "file.sav"`,
+    `b:5: warning: the hook p.private matches nothing: the core has no function "*helper"`,
+    `b:6: warning: the hook p.builtin matches nothing: the core has no function "print"`,
+    "b:7: warning: the hook p.wide names 2 parameters, too many to match file.save, file.save_all",
+  ]
+}
