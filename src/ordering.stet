@@ -1,0 +1,218 @@
+// Decides how the hooks on one function nest, given everyone's requests.
+import ./sorting { Link }
+
+// A before or an around hook starts on the way in to the function, and an after hook on the way
+// out. `plugin` and `hook` are ids.
+pub data Member { plugin: Size, hook: Size, is_after: Bool }
+
+// One hook, or all of a plugin's.
+pub data Party { plugin: Size, hook: Size? }
+
+pub type Wish = starts_first | encloses
+
+// It asks that of each hook of `first`, toward each hook of `second` on the same function.
+pub data Request { first: Party, wish: Wish, second: Party }
+
+// The numbers are positions among the members, apart from a request's.
+pub type Conflict =
+  | cycle(List<Link>)
+  | backward(request: Size, first: Size, second: Size)  // The function itself closes this cycle.
+
+pub type Nesting = order(List<Size>) | conflict(Conflict)
+
+pub fn Party.has(self, member: Member) -> Bool {
+  member.plugin == @plugin and (@hook is none or @hook == member.hook)
+}
+
+// A hook that's ordered against its own plugin is ordered against the plugin's other hooks.
+pub fn Request.binds(self, first: Member, second: Member) -> Bool {
+  @first.has(first) and @second.has(second) and (first.hook != second.hook or @first == @second)
+}
+
+// Hooks at depths 0, 1, 2 start at times -3, -2, -1 on the way in, and 3, 2, 1 on the way out.
+spec fn start_time(member: Member, depth: Int, count: Int) -> Int {
+  if member.is_after { count - depth } else { depth - count }
+}
+
+// What a wish means, for two of `count` hooks at these depths. Start times are compared on each
+// side of the function, so that a plugin can be first both on the way in and on the way out.
+spec fn grants(wish: Wish, a: Member, a_depth: Int, b: Member, b_depth: Int, count: Int) -> Bool {
+  match wish {
+    :encloses => a_depth < b_depth
+    :starts_first =>
+      a.is_after != b.is_after or start_time(a, a_depth, count) < start_time(b, b_depth, count)
+  }
+}
+
+spec fn honors(order: [Size], members: [Member], request: Request) -> Bool {
+  every a_depth, a in order {
+    every b_depth, b in order {
+      if a < members.size and b < members.size and request.binds(members[a], members[b]) {
+        grants(request.wish, members[a], a_depth, members[b], b_depth, order.size)
+      }
+    }
+  }
+}
+
+// The two parties meet, and each hook of the one that should start first starts after the function,
+// while each hook of the other starts before it.
+spec fn is_backward(members: [Member], request: Request) -> Bool {
+  request.wish is :starts_first
+    and (any member in members { request.first.has(member) })
+    and (any member in members { request.second.has(member) })
+    and (every member in members {
+      if request.first.has(member) { member.is_after }
+    })
+    and every member in members {
+      if request.second.has(member) { not member.is_after }
+    }
+}
+
+// The request binds the two, and is broken whenever `outer` isn't outside `inner`.
+spec fn forces(request: Request, outer: Member, inner: Member) -> Bool {
+  (request.binds(outer, inner) and not grants(request.wish, outer, 1, inner, 0, 2))
+    or (request.binds(inner, outer) and not grants(request.wish, inner, 0, outer, 1, 2))
+}
+
+spec fn is_forced(link: Link, members: [Member], requests: [Request]) -> Bool {
+  link.request < requests.size
+    and link.outer < members.size
+    and link.inner < members.size
+    and forces(requests[link.request], members[link.outer], members[link.inner])
+}
+
+type Outer = first | second
+
+table outer_of(wish: Wish, first_is_after: Bool, second_is_after: Bool) -> Outer? {
+  :encloses     | _     | _     => :first
+  :starts_first | false | false => :first
+  :starts_first | true  | true  => :second
+  :starts_first | _     | _     => none
+}
+
+// Returns the members' positions, from the outside in.
+pub fn nest(members: [Member], requests: [Request]) -> Nesting {
+  claim if result is :order(order) {
+    sorting.is_order_of(order, members.size) and every request in requests {
+      honors(order, members, request) and not is_backward(members, request)
+    }
+  }
+
+  claim if result is :conflict(:cycle(cycle)) {
+    sorting.is_cycle(cycle) and every link in cycle { is_forced(link, members, requests) }
+  }
+
+  claim if result is :conflict(:backward(at, first, second)) {
+    at < requests.size
+      and is_backward(members, requests[at])
+      and first < members.size
+      and requests[at].first.has(members[first])
+      and second < members.size
+      and requests[at].second.has(members[second])
+  }
+
+  for at, request in requests {
+    if backward_pair(members, request) is some((first, second)) {
+      return :conflict(:backward(at, first, second))
+    }
+  }
+
+  match sorting.arrange(links_between(members, requests)) {
+    :order(order) => :order(order)
+    :cycle(cycle) => :conflict(:cycle(cycle))
+  }
+}
+
+// No nesting can start a party that has only after hooks ahead of one that has none.
+fn backward_pair(members: [Member], request: Request) -> (Size, Size)? {
+  claim (result is not none) == is_backward(members, request)
+  claim if result is some((a, b)) {
+    a < members.size
+      and request.first.has(members[a])
+      and b < members.size
+      and request.second.has(members[b])
+  }
+
+  if request.wish is not :starts_first { return none }
+  first = try members.find_where(member => request.first.has(member))
+  second = try members.find_where(member => request.second.has(member))
+  if members.any(member => request.first.has(member) and not member.is_after) { return none }
+  if members.any(member => request.second.has(member) and member.is_after) { return none }
+  (first, second)
+}
+
+// The links hold all that the request asks of the members at `a` and `b`.
+spec fn covers(links: [List<Link>], members: [Member], request: Request, a: Int, b: Int) -> Bool {
+  if request.binds(members[a], members[b]) {
+    match outer_of(request.wish, members[a].is_after, members[b].is_after) {
+      some(:first) => any link in links[b] { link.outer == a }
+      some(:second) => any link in links[a] { link.outer == b }
+      none => true
+    }
+  } else {
+    true
+  }
+}
+
+spec fn are_forced(links: [List<Link>], members: [Member], requests: [Request]) -> Bool {
+  links.size == members.size and every item, own in links {
+    every link in own { link.inner == item and is_forced(link, members, requests) }
+  }
+}
+
+fn links_between(members: [Member], requests: [Request]) -> List<List<Link>> {
+  claim are_forced(result, members, requests)
+  claim every request in requests {
+    every a in 0..members.size {
+      every b in 0..members.size { covers(result, members, request, a, b) }
+    }
+  }
+
+  var links = List.filled(members.size, List<Link>())
+  for at, request in requests {
+    invariant are_forced(links, members, requests)
+    invariant every r in 0..at {
+      every i in 0..members.size {
+        every j in 0..members.size { covers(links, members, requests[r], i, j) }
+      }
+    }
+
+    for a, first in members {
+      invariant are_forced(links, members, requests)
+      invariant every r in 0..at {
+        every i in 0..members.size {
+          every j in 0..members.size { covers(links, members, requests[r], i, j) }
+        }
+      }
+
+      invariant every i in 0..a {
+        every j in 0..members.size { covers(links, members, request, i, j) }
+      }
+
+      if not request.first.has(first) { continue }
+      for b, second in members {
+        invariant are_forced(links, members, requests)
+        invariant every r in 0..at {
+          every i in 0..members.size {
+            every j in 0..members.size { covers(links, members, requests[r], i, j) }
+          }
+        }
+
+        invariant every i in 0..a {
+          every j in 0..members.size { covers(links, members, request, i, j) }
+        }
+
+        invariant every j in 0..b { covers(links, members, request, a, j) }
+
+        if not request.binds(first, second) { continue }
+        match outer_of(request.wish, first.is_after, second.is_after) {
+          some(:first) => links[b].push(Link { outer: a, inner: b, request: at })
+          some(:second) => links[a].push(Link { outer: b, inner: a, request: at })
+          none => {}
+        }
+      }
+    }
+  }
+
+  links
+}

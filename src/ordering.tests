@@ -1,0 +1,30 @@
+fn entering(plugin: Size, hook: Size) -> Member { Member { plugin, hook, is_after: false } }
+fn leaving(plugin: Size, hook: Size) -> Member { Member { plugin, hook, is_after: true } }
+
+fn between(first: Size, wish: Wish, second: Size) -> Request {
+  Request {
+    first: Party { plugin: first, hook: none },
+    wish,
+    second: Party { plugin: second, hook: none },
+  }
+}
+
+test "the hook that starts first is outside on the way in, and inside on the way out" {
+  members = [entering(0, 0), entering(1, 1), leaving(1, 2), leaving(0, 3)]
+  expect nest(members, [between(1, :starts_first, 0)]) == :order([1, 0, 3, 2])
+  expect nest(members, [between(1, :encloses, 0)]) == :order([1, 2, 0, 3])
+}
+
+test "an after hook can't start ahead of a before hook" {
+  members = [entering(0, 0), leaving(1, 1)]
+  expect nest(members, [between(1, :starts_first, 0)]) == :conflict(:backward(0, 1, 0))
+  expect nest(members, [between(0, :starts_first, 1)]) == :order([0, 1])
+}
+
+test "a hook can be ordered against the rest of its plugin, but not against itself" {
+  members = [entering(0, 0), entering(0, 1)]
+  one = Party { plugin: 0, hook: 1 }
+  expect nest(members, [Request { ..between(0, :encloses, 0), first: one }]) == :order([1, 0])
+  expect nest(members, [Request { first: one, wish: :encloses, second: one }])
+    == :conflict(:cycle([Link { outer: 1, inner: 1, request: 0 }]))
+}
