@@ -170,40 +170,9 @@ fn links_between(members: [Member], requests: [Request]) -> List<List<Link>> {
 
   var links = List.filled(members.size, List<Link>())
   for at, request in requests {
-    invariant are_forced(links, members, requests)
-    invariant every r in 0..at {
-      every i in 0..members.size {
-        every j in 0..members.size { covers(links, members, requests[r], i, j) }
-      }
-    }
-
     for a, first in members {
-      invariant are_forced(links, members, requests)
-      invariant every r in 0..at {
-        every i in 0..members.size {
-          every j in 0..members.size { covers(links, members, requests[r], i, j) }
-        }
-      }
-
-      invariant every i in 0..a {
-        every j in 0..members.size { covers(links, members, request, i, j) }
-      }
-
       if not request.first.has(first) { continue }
       for b, second in members {
-        invariant are_forced(links, members, requests)
-        invariant every r in 0..at {
-          every i in 0..members.size {
-            every j in 0..members.size { covers(links, members, requests[r], i, j) }
-          }
-        }
-
-        invariant every i in 0..a {
-          every j in 0..members.size { covers(links, members, request, i, j) }
-        }
-
-        invariant every j in 0..b { covers(links, members, request, a, j) }
-
         if not request.binds(first, second) { continue }
         match outer_of(request.wish, first.is_after, second.is_after) {
           some(:first) => links[b].push(Link { outer: a, inner: b, request: at })

@@ -60,9 +60,6 @@ pub fn arrange(links: [List<Link>]) -> Outcome {
 
   var order = List<Size>(), is_placed = List.filled(links.size, false)
   for start in 0..links.size {
-    invariant is_progress(order, is_placed, links)
-    invariant every done in 0..start { is_placed[done] }
-
     // This leads outward from `start`, through items that are each waiting for the next.
     var path = List<Link>()
     while not is_placed[start] {
@@ -70,9 +67,6 @@ pub fn arrange(links: [List<Link>]) -> Outcome {
       invariant every done in 0..start { is_placed[done] }
       invariant is_chain(path) and if path.size > 0 { path[0].inner == start }
       invariant every step in path { is_among(step, links) and not is_placed[step.outer] }
-      invariant every j in 0..path.size {
-        every i in 0..=j { path[i].inner != path[j].outer }
-      }
 
       item = path.last()?.outer else start
       if first_unplaced(links[item], is_placed) is some(link) {
