@@ -31,11 +31,21 @@ fn read_sources(files: [cli.File]) -> List<Source> {
   sources
 }
 
-fn weave(files: [cli.File]) -> List<Definition> {
+// Returns none if the files have a mistake, which it prints after the warnings.
+fn weave(files: [cli.File]) -> List<Definition>? {
   var warnings = List<Problem>()
-  program = weaver.weave(read_sources(files), edit warnings)
-  for warning in warnings { io.print_error(warning.describe("warning")) }
+  program = weaver.weave(read_sources(files), edit warnings) catch Problem(problem) {
+    print_warnings(warnings)
+    io.print_error(problem.describe("error"))
+    return none
+  }
+
+  print_warnings(warnings)
   program
+}
+
+fn print_warnings(warnings: [Problem]) {
+  for warning in warnings { io.print_error(warning.describe("warning")) }
 }
 
 fn run(program: [Definition]) -> u8 {
@@ -53,15 +63,8 @@ fn run(program: [Definition]) -> u8 {
 
 fn main() -> u8 {
   options = cli.read<Options>("weave") catch e { return cli.report(e) }
-  program = weave(options.files) catch e {
-    match e {
-      io.Error(reason) => return io.report(2, "weave: {reason}")
-      Problem(problem) => io.print_error(problem.describe("error"))
-    }
-
-    return 1
-  }
-
+  outcome = weave(options.files) catch e { return io.report(2, "weave: {e}") }
+  program = outcome else return 1
   if options.run { return run(program) }
   io.with_stdout(add => add(printer.print(program))) catch e {
     return io.report(3, "weave: the output is incomplete: {e}")

@@ -67,3 +67,17 @@ test "a hook that matches nothing is flagged, and the rest is woven" with scenar
     }
   })
 }
+
+test "a cycle exits with 1 and prints no program, but hooks are still flagged" with scenarios {
+  with_tool(() => {
+    write_file("f.wv", "fn f() \{}\norder p.h inside p.h")
+    write_file("p.wv", "plugin p\nbefore h on \"f\" \{}\nafter lost on \"g\" \{}")
+    stderr = """
+      p.wv:3: warning: the hook p.lost matches nothing: the core has no function "g"
+      f.wv:2: error: the requests for f form a cycle: p.h -> p.h
+        p.h has to be outside p.h: `order p.h inside p.h` at f.wv:2
+
+      """
+    expect run_command("f.wv p.wv") == CommandResult { exit_code: 1, stderr }
+  })
+}

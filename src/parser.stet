@@ -3,7 +3,7 @@ import ./lexer { Kind, Token }
 import ./problem { Problem }
 import ./syntax {
   Action, Block, Branch, Expression, Function, Global, Hook, HookKind, Name, Operation, Operator,
-  Source, Statement, Value,
+  Order, Relation, Source, Statement, Value,
 }
 
 // Later passes recurse over the tree, so this keeps them all within the stack.
@@ -85,9 +85,24 @@ fn Parser.definition(edit self, edit source: Source) {
 
     @at += 1
     source.hooks.push(@rest_of_hook(kind))
+  } else if @eat_word("order") {
+    source.orders.push(Order {
+      line: @line(),
+      left: @name().text,
+      relation: @relation(),
+      right: @name().text,
+    })
   } else {
-    fail @expected("`fn`, `var` or a hook")
+    fail @expected("`fn`, `var`, `order` or a hook")
   }
+}
+
+fn Parser.relation(edit self) -> Relation {
+  for relation in Relation.all {
+    if @eat_word(relation.name) { return relation }
+  }
+
+  fail @expected("`before`, `after`, `outside` or `inside`")
 }
 
 fn Parser.rest_of_hook(edit self, kind: HookKind) -> Hook {

@@ -16,8 +16,9 @@ test "globals and functions keep their lines" {
 }
 
 test error_in {
-  "print(1)"                => "1: expected `fn`, `var` or a hook, but found `print`"
+  "print(1)"                => "1: expected `fn`, `var`, `order` or a hook, but found `print`"
   "var x = f()"             => "1: expected a number, a text, `true`, `false` or `nil`, but found `f`"
+  "order a over b"          => "1: expected `before`, `after`, `outside` or `inside`, but found `over`"
   "var x = -nil"            => "1: expected a number, but found `nil`"
   "var x = 1 var y = 2"     => "1: expected the end of the line, but found `var`"
   "fn if() \{}"             => "1: expected a name, but found `if`"

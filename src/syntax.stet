@@ -66,6 +66,11 @@ pub data Hook {
   body: Block,
 }
 
+pub type Relation = before | after | outside | inside
+
+// An ordering request. Each side is a plugin's name, or PLUGIN.HOOK.
+pub data Order { line: Int, left: Text, relation: Relation, right: Text }
+
 // `print` takes any number of arguments.
 pub table Builtin | arity: Int? {
   print           | none
@@ -81,6 +86,7 @@ pub data Source {
   globals: List<Global> = [],
   functions: List<Function> = [],
   hooks: List<Hook> = [],
+  orders: List<Order> = [],
 }
 
 pub const core_name = "core"

@@ -3,13 +3,15 @@ import ./layers
 import ./linker { LinkedHook }
 import ./matching
 import ./problem { Problem }
+import ./requests
 import ./syntax { Function, Source }
 import ./woven { Credit, Definition }
 
 pub fn weave(take loaded: List<Source>, edit warnings: List<Problem>) -> List<Definition> {
   linked = linker.link(loaded)
   matches = matching.match_hooks(linked.hooks, core_functions(linked.sources), edit warnings)
-  var program = List<Definition>(), names = linked.names
+  var wishes = requests.gather(linked, edit warnings)
+  var program = List<Definition>(), names = copy linked.names
   for source in linked.sources {
     credit = Credit { owner: source.owner(), file: source.file }
     for global in source.globals {
@@ -19,13 +21,14 @@ pub fn weave(take loaded: List<Source>, edit warnings: List<Problem>) -> List<De
     for function in source.functions {
       var hooks = List<read LinkedHook>()
       if matches.get(function.name.text) is some(ids) {
-        for id in ids { hooks.push(linked.hooks[id]) }
+        for id in wishes.nest(function.name.text, ids) { hooks.push(linked.hooks[id]) }
       }
 
       program.append(layers.wrap(function, credit, hooks, edit names))
     }
   }
 
+  wishes.flag_idle(edit warnings)
   program
 }
 

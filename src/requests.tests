@@ -1,0 +1,70 @@
+import ./helpers { error_in, output_of, warnings_in }
+
+fn plugin(name: Str) -> Text {
+  """
+    plugin {name}
+    before enter on "main" \{ print("{name} in") }
+    after leave on "main" \{ print("{name} out") }
+    """
+}
+
+fn run_with(orders: Str) -> Text {
+  output_of([orders, "fn main() \{}", plugin("p"), plugin("q")])
+}
+
+test run_with {
+  ""                            => "p in; q in; q out; p out"
+  "order p before q"            => "p in; q in; p out; q out"
+  "order p after q"             => "q in; p in; q out; p out"
+  "order q outside p"           => "q in; p in; p out; q out"
+  "order p inside q"            => "q in; p in; p out; q out"
+  "order q.enter before p"      => "q in; p in; q out; p out"
+  "order q.leave after p.leave" => "p in; q in; p out; q out"
+}
+
+test "an after hook that asks to be outside a guard runs even when the guard declines" {
+  core = `fn main() { print("main") }`
+  guard = "plugin guard\naround no on \"main\" \{}"
+  expect output_of([core, guard, plugin("p")]) == ""
+  expect output_of([core, guard, plugin("p"), "order p.leave outside guard"]) == "p out"
+}
+
+fn error_with(orders: Str) -> Text {
+  error_in([orders, "fn main() \{}", plugin("p"), plugin("q"), plugin("r")])
+}
+
+test "a cycle is shown with the request behind each step" {
+  expect error_with("order p before q\norder r after q\norder r outside p") == """
+    a:1: error: the requests for main form a cycle: p.enter -> q.enter -> r.enter -> p.enter
+      p.enter has to be outside q.enter, to start before it: `order p before q` at a:1
+      q.enter has to be outside r.enter, to start before it: `order r after q` at a:2
+      r.enter has to be outside p.enter: `order r outside p` at a:3
+    """
+}
+
+test "an after hook can't both run first and be outside" {
+  expect error_with("order p before q\norder p outside q") == """
+    a:2: error: the requests for main form a cycle: p.leave -> q.leave -> p.leave
+      p.leave has to be outside q.leave: `order p outside q` at a:2
+      q.leave has to be outside p.leave, to run after it: `order p before q` at a:1
+    """
+}
+
+test "asking for an after hook ahead of a before hook makes a cycle through the function" {
+  expect error_with("order q.enter after p.leave") == """
+    a:1: error: the requests for main form a cycle: p.leave -> q.enter -> main -> p.leave
+      p.leave has to start before q.enter: `order q.enter after p.leave` at a:1
+      q.enter starts before main itself, as `before` hooks do
+      main itself starts before p.leave, which is an `after` hook
+    """
+}
+
+test "a request that orders nothing is flagged" {
+  orders = "order p before gone\norder p.typo after q\norder p before far\norder p before q"
+  far = "plugin far\nbefore h on \"f\" \{}"
+  expect warnings_in([orders, "fn main() \{}\nfn f() \{}", plugin("p"), plugin("q"), far]) == [
+    "a:1: warning: `order p before gone` has no effect: gone isn't loaded",
+    "a:2: warning: `order p.typo after q` has no effect: p.typo isn't loaded",
+    "a:3: warning: `order p before far` has no effect: they share no function",
+  ]
+}
