@@ -41,10 +41,19 @@ pub fn error_in(texts: [Str]) -> Text {
   "no error"
 }
 
+type Transcript { lines: List<Text> = [] }
+
+Transcript is Console {
+  fn print(edit self, line: Str) { @lines.push(line) }
+  forward line
+}
+
 // Weaves and runs the files. Returns the lines that they print, and why they stopped early.
 pub fn output_of(texts: [Str]) -> Text {
-  start = Console.print.calls.size
-  var ending = List<Text>()
-  runner.run(weave(texts)) catch Problem(e) { ending.push(e.describe("stopped")) }
-  (Console.print.calls[start..].map(call => "{call.args.t}") + ending).join("; ")
+  var transcript = Transcript {}, ending = List<Text>()
+  with Console = edit transcript {
+    runner.run(weave(texts)) catch Problem(e) { ending.push(e.describe("stopped")) }
+  }
+
+  (transcript.lines + ending).join("; ")
 }

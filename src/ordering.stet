@@ -54,17 +54,17 @@ spec fn honors(order: [Size], members: [Member], request: Request) -> Bool {
   }
 }
 
-// The two parties meet, and each hook of the one that should start first starts after the function,
-// while each hook of the other starts before it.
+// The request binds some pair, and in each pair that it binds, the hook that should start first
+// starts after the function, and the other starts before it.
 spec fn is_backward(members: [Member], request: Request) -> Bool {
   request.wish is :starts_first
-    and (any member in members { request.first.has(member) })
-    and (any member in members { request.second.has(member) })
-    and (every member in members {
-      if request.first.has(member) { member.is_after }
+    and (any a in members {
+      any b in members { request.binds(a, b) }
     })
-    and every member in members {
-      if request.second.has(member) { not member.is_after }
+    and every a in members {
+      every b in members {
+        if request.binds(a, b) { a.is_after and not b.is_after }
+      }
     }
 }
 
@@ -106,9 +106,8 @@ pub fn nest(members: [Member], requests: [Request]) -> Nesting {
     at < requests.size
       and is_backward(members, requests[at])
       and first < members.size
-      and requests[at].first.has(members[first])
       and second < members.size
-      and requests[at].second.has(members[second])
+      and requests[at].binds(members[first], members[second])
   }
 
   for at, request in requests {
@@ -123,22 +122,38 @@ pub fn nest(members: [Member], requests: [Request]) -> Nesting {
   }
 }
 
-// No nesting can start a party that has only after hooks ahead of one that has none.
+// No nesting can start an after hook ahead of the other kinds. Returns such a pair, if that's all
+// that the request asks for here.
 fn backward_pair(members: [Member], request: Request) -> (Size, Size)? {
   claim (result is not none) == is_backward(members, request)
   claim if result is some((a, b)) {
-    a < members.size
-      and request.first.has(members[a])
-      and b < members.size
-      and request.second.has(members[b])
+    a < members.size and b < members.size and request.binds(members[a], members[b])
   }
 
   if request.wish is not :starts_first { return none }
-  first = try members.find_where(member => request.first.has(member))
-  second = try members.find_where(member => request.second.has(member))
-  if members.any(member => request.first.has(member) and not member.is_after) { return none }
-  if members.any(member => request.second.has(member) and member.is_after) { return none }
-  (first, second)
+  var pair: (Size, Size)? = none
+  for a, first in members {
+    invariant if pair is some((i, j)) {
+      i < members.size and j < members.size and request.binds(members[i], members[j])
+    }
+
+    invariant every i in 0..a {
+      every other in members {
+        if request.binds(members[i], other) {
+          pair is not none and members[i].is_after and not other.is_after
+        }
+      }
+    }
+
+    if not request.first.has(first) { continue }
+    for b, second in members {
+      if not request.binds(first, second) { continue }
+      if not first.is_after or second.is_after { return none }
+      if pair is none { pair = (a, b) }
+    }
+  }
+
+  pair
 }
 
 // The links hold all that the request asks of the members at `a` and `b`.

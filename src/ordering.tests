@@ -28,3 +28,8 @@ test "a hook can be ordered against the rest of its plugin, but not against itse
   expect nest(members, [Request { first: one, wish: :encloses, second: one }])
     == :conflict(:cycle([Link { outer: 1, inner: 1, request: 0 }]))
 }
+
+test "an after hook can't start ahead of the rest of its plugin, if those are before hooks" {
+  request = Request { ..between(0, :starts_first, 0), first: Party { plugin: 0, hook: 0 } }
+  expect nest([leaving(0, 0), entering(0, 1)], [request]) == :conflict(:backward(0, 0, 1))
+}

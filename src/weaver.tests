@@ -1,0 +1,85 @@
+import random
+import ./helpers { error_in, output_of, warnings_in, woven_text }
+import ./model { World, targets }
+
+// The hooks that the woven program's comment lists for a function.
+fn listed_hooks(woven: Str, target: Str) -> List<Text> {
+  (_, some(rest)) = woven.cut_text("# {target}, from the outside in:") else return []
+  var labels = List<Text>()
+  for line in rest.lines()[1..] {
+    words = line.words().list()
+    if words[2] == "the" { break }
+    labels.push(words[3])
+  }
+
+  labels
+}
+
+// Each line has a credit, and any text in quotes is on the line that it's credited to.
+fn check_credits(woven: Str, sources: [Str]) {
+  for line in woven.lines() {
+    if line.is_empty() { continue }
+    (code, some(credit)) = line.cut_last('#') else panic("no credit: {line}")
+    [owner, file, number] =
+      credit.replace(":", " ").words().map(word => "{word}") else panic("{line}")
+    at = Int(file[0]) - 'a'
+    expect owner == ["core", "p", "q", "r"][at]
+    source_line = sources[at].lines()[(number.to_int() else panic("{line}")) - 1]
+    if code.split('"').get(1) is some(quoted) { expect source_line.contains("\"{quoted}\"") }
+  }
+}
+
+// Returns whether the world could be woven.
+fn check_world(world: World) -> Bool {
+  texts = world.sources()
+  var sources = List<Str>()
+  for text in texts { sources.push(text) }
+  if targets.any(target => world.nestings(target).is_empty()) {
+    expect error_in(sources).contains("form a cycle")
+    return false
+  }
+
+  woven = woven_text(sources)
+  var log = List<Text>(), results = List<Text>()
+  for at, target in targets {
+    nestings = world.nestings(target)
+    listed = listed_hooks(woven, target)
+    nesting = nestings.first_where(hooks => hooks.map(hook => hook.label) == listed)
+      else panic("{listed} isn't a nesting that honors the requests, in {texts}")
+
+    // If the order of loading honors the requests, it's the one that's used.
+    loaded = world.hooks.filter(hook => hook.is_on(target))
+    if nestings.has(loaded) { expect nesting == loaded }
+    results.push(world.call(target, nesting, ["{2 * at + 1}", "{2 * at + 2}"], edit log))
+  }
+
+  log.push(results.join(" "))
+  expect output_of(sources) == log.join("; ")
+
+  // What's printed does the same when it's read back as a core with no plugins.
+  expect output_of([woven]) == log.join("; ")
+  check_credits(woven, sources)
+  warnings = warnings_in(sources).join("\n")
+  for hook in world.hooks {
+    is_flagged = warnings.contains("the hook {hook.label} matches nothing")
+    expect is_flagged == not targets.any(target => hook.is_on(target))
+  }
+
+  true
+}
+
+test "a woven program does what the model does" (seed: u64) {
+  set_time_limit(120s)
+  var rng = random.new(seed)
+  _ = check_world(model.make_world(edit rng))
+}
+
+test "many of the model's worlds can be woven, and many have a cycle" {
+  set_time_limit(120s)
+  var rng = random.new(1), woven = 0
+  for _ in 0..400 {
+    if check_world(model.make_world(edit rng)) { woven += 1 }
+  }
+
+  expect 200 < woven < 360
+}
