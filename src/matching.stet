@@ -12,13 +12,14 @@ pub fn match_hooks(
   functions: [read Function],
   edit warnings: List<Problem>,
 ) -> Matches {
-  var matches = Map<Text, List<Size>>()
+  var matches = Map<Text, List<Size>>(), positions = Map<Text, Size>()
+  for at, function in functions { positions[function.name.text] = at }
   for id, linked in hooks {
     hook = linked.hook
-    var is_found = false, too_short = List<Text>()
-    for function in functions {
-      if not glob.matches_wildcard(hook.pattern, function.name.text) { continue }
-      is_found = true
+    named = named_by(hook.pattern, functions, positions)
+    var too_short = List<Text>()
+    for at in named {
+      function = functions[at]
       if function.parameters.size < hook.parameters.size {
         too_short.push(function.name.text)
       } else {
@@ -26,15 +27,29 @@ pub fn match_hooks(
       }
     }
 
-    if not is_found {
+    if named.is_empty() {
       warnings.push(warning(linked, "matches nothing: the core has no function \"{hook.pattern}\""))
     } else if not too_short.is_empty() {
-      named = hook.parameters.size.with_noun("parameter", "parameters")
-      warnings.push(warning(linked, "names {named}, too many to match {too_short.join(", ")}"))
+      count = hook.parameters.size.with_noun("parameter", "parameters")
+      warnings.push(warning(linked, "names {count}, too many to match {too_short.join(", ")}"))
     }
   }
 
   matches
+}
+
+// Most patterns are plain names, and looking those up saves trying each on every function.
+fn named_by(pattern: Str, functions: [read Function], positions: Map<Text, Size>) -> List<Size> {
+  if not pattern.has('*') {
+    return if positions.get(pattern) is some(at) { [at] } else { [] }
+  }
+
+  var named = List<Size>()
+  for at, function in functions {
+    if glob.matches_wildcard(pattern, function.name.text) { named.push(at) }
+  }
+
+  named
 }
 
 fn warning(linked: LinkedHook, complaint: Str) -> Problem {

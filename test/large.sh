@@ -1,0 +1,46 @@
+#!/bin/sh
+# Weaves large programs with the built program, $PROGRAM, and runs what comes out.
+set -eu
+
+# 20,000 functions, each with a hook of its own and five that all of them share.
+awk 'BEGIN {
+  for (i = 0; i < 20000; i++) print "fn m.f" i "(a, b) { return a + b }" > "core.wv"
+  print "fn main() { print(m.f7(1, 2)) }" > "core.wv"
+  print "plugin each" > "each.wv"
+  for (i = 0; i < 20000; i++)
+    print "around h" i " on \"m.f" i "\" { return proceed() + " i " }" > "each.wv"
+  print "plugin all\norder all outside each" > "all.wv"
+  for (i = 0; i < 5; i++) print "around h" i " on \"m.*\" { return proceed() * 2 }" > "all.wv"
+}'
+"$PROGRAM" core.wv each.wv all.wv > woven.wv
+[ "$("$PROGRAM" --run woven.wv)" = 320 ]
+
+# 3,000 hooks on one function, which a chain of requests turns around.
+awk 'BEGIN {
+  print "plugin many"
+  for (i = 1; i <= 3000; i++) print "before h" i " on \"main\" { print(" i ") }"
+  for (i = 1; i < 3000; i++) print "order many.h" i " after many.h" (i + 1)
+}' > many.wv
+echo 'fn main() {}' > main.wv
+"$PROGRAM" --run main.wv many.wv > out
+seq 3000 -1 1 | cmp - out
+
+# One more request closes the chain. The error has a heading and a line for each step.
+echo 'order many.h3000 after many.h1' > loop.wv
+code=0
+"$PROGRAM" main.wv many.wv loop.wv > out 2> err || code=$?
+[ "$code" = 1 ]
+[ ! -s out ]
+[ "$(wc -l < err)" -eq 3001 ]
+
+# A sum of 200,000 terms, inside nearly the deepest nesting that's allowed.
+awk 'BEGIN {
+  printf "fn main() { "
+  for (i = 0; i < 495; i++) printf "if true { "
+  for (i = 0; i < 495; i++) printf (i == 0 ? "print(" : "(")
+  for (i = 0; i < 200000; i++) printf (i == 0 ? "1" : " + 1")
+  for (i = 0; i < 495; i++) printf ")"
+  for (i = 0; i < 496; i++) printf " }"
+}' > deep.wv
+"$PROGRAM" deep.wv > woven.wv
+[ "$("$PROGRAM" --run woven.wv)" = 200000 ]
