@@ -4,6 +4,9 @@
 - **What does "A before B" ask of two after hooks?** The outer one runs last, so time and nesting
   disagree. There are two pairs of words: `before` and `after` speak of when hooks start, and
   `outside` and `inside` of how they nest.
+- **What does "plugin A before plugin B" ask of A's after hook and B's before hook?** Nothing, since
+  otherwise two plugins with both kinds could never be ordered. But if such pairs are all that the
+  request has to go on in some function, it can't be honored, and that's shown as a cycle.
 - **Do requests bind hooks that never meet?** No. They are settled one function at a time, among the
   hooks on it. "A before B" and "B before C" say nothing of a function that B doesn't hook.
 - **Which hooks may decline?** Only around hooks. A before or an after hook can't `return` or
@@ -17,3 +20,18 @@
 5. The woven program is plain code, with no hooks left, and does what the hooks say.
 6. Every line of the woven program is credited to whoever wrote it.
 7. A hook that matches nothing is flagged.
+
+## Other rules
+- Weaving stops at the first error, and prints no program. Warnings found before it are still shown.
+- A hook's body is checked even if the hook matches nothing.
+- The lines that the weaver adds to a hook, such as its call inward, are credited to that hook's
+  first or last line. Blank lines have no credit, and the sources' comments aren't kept.
+- A generated name that's taken gets `_2`, `_3` and so on. The core's functions and globals keep
+  their names.
+- A hook that's ordered against its own plugin is ordered against the plugin's other hooks. One
+  that's ordered against itself makes a cycle.
+- Two plugins can't have one name, and none can be called `core`.
+- A local's name has no dot, and can't be that of another local in sight. Only a call can stand
+  alone as a statement.
+- Blocks nest at most 500 deep, and so do expressions. `--run` stops a program that has 4,096 blocks
+  or 4,096 expressions under way. Both limits keep the tool within its stack.

@@ -81,3 +81,31 @@ test "a cycle exits with 1 and prints no program, but hooks are still flagged" w
     expect run_command("f.wv p.wv") == CommandResult { exit_code: 1, stderr }
   })
 }
+
+const demo = embed "../demo/"
+
+test "the demo, as the README shows it" with scenarios {
+  with_tool(() => {
+    for (name, bytes) in demo { write_file("{name}", bytes) }
+    files = "editor.wv tidy.wv readonly.wv audit.wv"
+    result = run_command("--run {files}")
+    expect result.stdout.lines() == [
+      "audit: buffer.open notes.txt",
+      "opened notes.txt",
+      "audit: buffer.save notes.txt",
+      "tidy: trimming notes.txt",
+      "wrote [buy milk] to notes.txt",
+      "audit: save 1 gave true",
+      "audit: buffer.save /etc/hosts",
+      "readonly: refused /etc/hosts",
+      "audit: save 2 gave false",
+      "files written: 1",
+    ]
+    expect result.stderr.contains("tidy.wv:17: warning: the hook tidy.tabs matches nothing")
+
+    write_file("woven.wv", run_command(files).stdout)
+    expect run_command("--run woven.wv") == CommandResult { stdout: result.stdout }
+    expect run_command("{files} quarrel.wv").stderr
+      .contains("cycle: tidy.spaces -> audit.trace -> readonly.guard -> tidy.spaces")
+  })
+}
