@@ -84,7 +84,8 @@ Requests that contradict each other are an error, which shows the cycle. So is a
 first on a function where A has only after hooks and B has none.
 
 Where no request says otherwise, hooks nest as they're loaded, the first outermost, so of two after
-hooks the later one runs first. A hook that has to enclose an earlier one is moved to just outside it.
+hooks the later one runs first. A hook that has to enclose an earlier one is moved to just outside
+it.
 
 ## What's proved, and what's tested
 
@@ -96,9 +97,9 @@ Proved, of the step that nests one function's hooks, whenever it returns:
 It's also proved that the supply of new names never gives out one that it has been told is taken,
 or one that it gave out before.
 
-The rest is only tested: reading the files, matching patterns, which hooks a request names, which
-names count as taken, the woven code itself (so that no name is captured, and that declining skips
-the right things), the credits, the messages and `--run`. The main test weaves random plugins whose
-names clash on purpose, reads the printed program back and runs it. It compares that with a model
-that tries every nesting and looks hooks up as it goes. test/large.sh weaves 20,000 functions with
-six hooks each.
+The rest is only tested: reading the files, matching patterns, which hooks a request names and which
+way round, which names count as taken, the woven code itself (so that no name is captured, and that
+declining skips the right things), the credits, the messages and `--run`. The main test weaves
+random plugins whose names clash on purpose, reads the printed program back and runs it. It compares
+that with a model that tries every nesting and looks hooks up as it goes. test/large.sh weaves
+20,000 functions with six hooks each.
