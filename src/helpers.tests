@@ -14,6 +14,12 @@ pub fn parse_all(texts: [Str]) -> List<Source> {
   sources
 }
 
+// The line at a place such as b:3.
+pub fn line_at(place: Str, texts: [Str]) -> Text {
+  number = place[2..].to_int() else panic("{place} isn't a place")
+  texts[Int(place[0]) - 'a'].lines()[number - 1]
+}
+
 pub fn weave(texts: [Str]) -> List<Definition> {
   var warnings = List<Problem>()
   weaver.weave(parse_all(texts), edit warnings)

@@ -14,8 +14,8 @@ table Pattern | text: Str | has_x: Bool | has_y: Bool {
   stray       | "g*"      | false       | false
 }
 
-type Kind = before | after | around
-type Word = before | after | outside | inside
+pub type Kind = before | after | around
+pub type Word = before | after | outside | inside
 
 pub data Hook {
   plugin: Text,
@@ -29,7 +29,7 @@ pub data Hook {
   proceeds: Int,
 }
 
-data Order { left: Text, word: Word, right: Text }
+pub data Order { left: Text, word: Word, right: Text }
 
 pub data World {
   parameters: List<Text>,
@@ -95,9 +95,7 @@ pub fn World.sources(self) -> List<Text> {
   }
 
   core.push(`fn main() { print(f.x("1", "2"), f.y("3", "4")) }`)
-  for order in @orders {
-    core.push("order {order.left} {order.word.name} {order.right}")
-  }
+  for order in @orders { core.push(order.source()) }
 
   var sources: List<Text> = [core.join("\n")]
   for plugin in plugin_names {
@@ -116,6 +114,8 @@ pub fn World.sources(self) -> List<Text> {
 
   sources
 }
+
+pub fn Order.source(self) -> Text { "order {@left} {@word.name} {@right}" }
 
 fn Hook.source(self) -> List<Text> {
   name = @label.trim_prefix("{@plugin}.")
@@ -153,23 +153,12 @@ fn permutations(hooks: [Hook]) -> List<List<Hook>> {
   all
 }
 
-fn honors(nesting: [Hook], order: Order) -> Bool {
-  // The order in which the hooks start, if each proceeds once.
-  starts = nesting.filter(hook => hook.kind is not :after)
-    + nesting.filter(hook => hook.kind is :after).reversed()
+pub fn honors(nesting: [Hook], order: Order) -> Bool {
   var is_met = false, is_ever_kept = false
   for left in nesting {
     for right in nesting {
-      if order.left != left.plugin and order.left != left.label { continue }
-      if order.right != right.plugin and order.right != right.label { continue }
-      if left == right and order.left != order.right { continue }
-      is_kept = match order.word {
-        :before => position(starts, left) < position(starts, right)
-        :after => position(starts, left) > position(starts, right)
-        :outside => position(nesting, left) < position(nesting, right)
-        :inside => position(nesting, left) > position(nesting, right)
-      }
-
+      if not order.is_about(left, right) { continue }
+      is_kept = order.is_kept(nesting, left, right)
       is_across = order.word is :before | :after and (left.kind is :after) != (right.kind is :after)
       if not is_kept and not is_across { return false }
       is_met = true
@@ -178,6 +167,24 @@ fn honors(nesting: [Hook], order: Order) -> Bool {
   }
 
   is_ever_kept or not is_met
+}
+
+pub fn Order.is_about(self, left: Hook, right: Hook) -> Bool {
+  (@left == left.plugin or @left == left.label)
+    and (@right == right.plugin or @right == right.label)
+    and (left.label != right.label or @left == @right)
+}
+
+pub fn Order.is_kept(self, nesting: [Hook], left: Hook, right: Hook) -> Bool {
+  // The order in which the hooks start, if each proceeds once.
+  starts = nesting.filter(hook => hook.kind is not :after)
+    + nesting.filter(hook => hook.kind is :after).reversed()
+  match @word {
+    :before => position(starts, left) < position(starts, right)
+    :after => position(starts, left) > position(starts, right)
+    :outside => position(nesting, left) < position(nesting, right)
+    :inside => position(nesting, left) > position(nesting, right)
+  }
 }
 
 fn position(hooks: [Hook], hook: Hook) -> Int { hooks.find(hook) else panic("it's one of them") }

@@ -1,4 +1,5 @@
 import random
+import ./cycles { check_cycle }
 import ./helpers { error_in, output_of, warnings_in, woven_text }
 import ./model { World, targets }
 
@@ -34,8 +35,8 @@ fn check_world(world: World) -> Bool {
   texts = world.sources()
   var sources = List<Str>()
   for text in texts { sources.push(text) }
-  if targets.any(target => world.nestings(target).is_empty()) {
-    expect error_in(sources).contains("form a cycle")
+  if targets.first_where(target => world.nestings(target).is_empty()) is some(target) {
+    check_cycle(error_in(sources), world, target, sources)
     return false
   }
 
