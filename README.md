@@ -84,8 +84,8 @@ Requests that contradict each other are an error, which shows the cycle. So is a
 first on a function where A has only after hooks and B has none.
 
 Where no request says otherwise, hooks nest as they're loaded, the first outermost, so of two after
-hooks the later one runs first. A hook that has to enclose an earlier one is moved to just outside
-it.
+hooks the later one runs first. A hook that has to enclose an earlier one, directly or through
+others, is moved to just outside it.
 
 ## What's proved, and what's tested
 

@@ -143,6 +143,14 @@ pub fn World.nestings(self, target: Str) -> List<List<Hook>> {
     .filter(nesting => @orders.all(order => honors(nesting, order)))
 }
 
+// The one that's used has the first hook to be loaded as far out as it can be, then the second, and
+// so on. So it's the order of loading, if that honors the requests.
+pub fn World.nesting(self, target: Str) -> List<Hook> {
+  loaded = @hooks.filter(hook => hook.is_on(target))
+  @nestings(target).min_by(nesting => loaded.map(hook => position(nesting, hook)))
+    else panic("the requests contradict each other")
+}
+
 fn permutations(hooks: [Hook]) -> List<List<Hook>> {
   if hooks.is_empty() { return [[]] }
   var all = List<List<Hook>>()

@@ -81,6 +81,29 @@ spec fn is_forced(link: Link, members: [Member], requests: [Request]) -> Bool {
     and forces(requests[link.request], members[link.outer], members[link.inner])
 }
 
+// A hook is only outside one that was loaded earlier if a request forces it outside that one, or
+// outside one between them.
+spec fn moves_least(order: [Size], members: [Member], requests: [Request]) -> Bool {
+  every j in 0..order.size {
+    every i in 0..j {
+      if order[i] > order[j] {
+        any k in i + 1..=j { is_forced_outside(order[i], order[k], members, requests) }
+      }
+    }
+  }
+}
+
+spec fn is_forced_outside(
+  outer: Size,
+  inner: Size,
+  members: [Member],
+  requests: [Request],
+) -> Bool {
+  outer < members.size
+    and inner < members.size
+    and any request in requests { forces(request, members[outer], members[inner]) }
+}
+
 type Outer = first | second
 
 table outer_of(wish: Wish, first_is_after: Bool, second_is_after: Bool) -> Outer? {
@@ -98,6 +121,7 @@ pub fn nest(members: [Member], requests: [Request]) -> Nesting {
     }
   }
 
+  claim if result is :order(order) { moves_least(order, members, requests) }
   claim if result is :conflict(:cycle(cycle)) {
     sorting.is_cycle(cycle) and every link in cycle { is_forced(link, members, requests) }
   }

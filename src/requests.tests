@@ -68,3 +68,11 @@ test "a request that orders nothing is flagged" {
     "a:3: warning: `order p before far` has no effect: they share no function",
   ]
 }
+
+test "a request that follows from the others changes nothing" {
+  hooks = ["a", "b", "c", "d"].map(name => "before {name} on \"main\" \{ print(\"{name}\") }")
+  orders = "order p.c outside p.a\norder p.d outside p.a\norder p.b outside p.d"
+  implied = each("", "order p.b outside p.a")
+  expect output_of(["fn main() \{}", "plugin p\n{hooks.join("\n")}", orders, implied])
+    == "b; c; d; a"
+}

@@ -1,4 +1,5 @@
 // Lines up items so that each is inside all that have to enclose it, or finds a cycle.
+part proofs/sorting
 
 // Item `outer` has to enclose item `inner`, because of the request at this position.
 pub data Link { outer: Size, inner: Size, request: Size }
@@ -46,13 +47,152 @@ spec fn is_progress(order: [Size], is_placed: [Bool], links: [List<Link>]) -> Bo
     and every item in 0..links.size { is_placed[item] == order.has(item) }
 }
 
-// `links[n]` are the links whose inner is n. Items keep their own order, except that whatever has
-// to enclose an item is moved out to just before it.
-pub fn arrange(links: [List<Link>]) -> Outcome {
-  proved require every item, own in links {
+// `links[n]` are the links whose inner is n.
+spec fn is_table(links: [List<Link>]) -> Bool {
+  every item, own in links {
     every link in own { link.inner == item and link.outer < links.size }
   }
+}
 
+pub spec fn is_linked(links: [List<Link>], outer: Int, inner: Int) -> Bool {
+  0 <= inner < links.size and any link in links[inner] { link.outer == outer }
+}
+
+// An item is only outside an earlier one if it has to enclose that one, or one between them. Of the
+// orders that follow the links, just one is like that.
+pub spec fn moves_least(order: [Size], links: [List<Link>]) -> Bool {
+  every j in 0..order.size {
+    every i in 0..j {
+      if order[i] > order[j] {
+        any k in i + 1..=j { is_linked(links, order[i], order[k]) }
+      }
+    }
+  }
+}
+
+// Items keep their own order, except that whatever has to enclose an item, directly or through
+// others, is moved out to just before it.
+pub fn arrange(links: [List<Link>]) -> Outcome {
+  proved require is_table(links)
+  claim if result is :order(order) {
+    is_order_of(order, links.size) and follows(order, links) and moves_least(order, links)
+  }
+
+  claim if result is :cycle(cycle) {
+    is_cycle(cycle) and every link in cycle { is_among(link, links) }
+  }
+
+  match search(links) {
+    :order(order) =>
+      :order(if order.is_sorted() { order } else { settle(links, proof_only(order)) })
+    :cycle(cycle) => :cycle(cycle)
+  }
+}
+
+// Fills the order from the inside out, each time with the last item that waits for no other.
+// `known` shows that there's no cycle.
+fn settle(links: [List<Link>], known: ProofOnly<List<Size>>) -> List<Size> {
+  proved require is_table(links) and is_order_of(known, links.size) and follows(known, links)
+  claim is_order_of(result, links.size) and follows(result, links) and moves_least(result, links)
+
+  var waits_for = inners(links), left = List.filled_by(links.size, item => Size(item))
+  var outward = List<Size>()
+  while not left.is_empty() {
+    invariant are_apart(left, outward, links.size) and has_no_repeats(outward)
+    invariant waits_for.size == links.size and every outer, waited in waits_for {
+      every inner: Size {
+        waited.has(inner) == (is_linked(links, outer, inner) and left.has(inner))
+      }
+    }
+
+    invariant has_inners_first(outward, links) and moves_least_outward(outward, links)
+
+    // Whatever was passed over for an earlier item was waiting then.
+    invariant every item in left {
+      every j in 0..outward.size {
+        if item > outward[j] { was_waiting(item, outward[..j], links) }
+      }
+    }
+
+    prove every item in left {
+      waits_for[item].is_empty() == every other in left { not is_linked(links, item, other) }
+    } by {
+      is_empty_if_none(waits_for[item], item, left, links)
+    }
+
+    // So the panic below can't happen.
+    prove any item in left { waits_for[item].is_empty() } by { has_innermost(left, known, links) }
+    at = left.find_last_where(item => waits_for[item].is_empty()) else panic("there's no cycle")
+    proof passes_over(left, at, outward, links)
+    item = left.remove(at)
+    outward.push(item)
+    release(edit waits_for, item, links)
+  }
+
+  proof read_inward(outward, outward.reversed(), links)
+  outward.reversed()
+}
+
+// For each item, the items that it has to enclose.
+fn inners(links: [List<Link>]) -> List<Set<Size>> {
+  proved require is_table(links)
+  claim result.size == links.size and every outer, enclosed in result {
+    every inner: Size { enclosed.has(inner) == is_linked(links, outer, inner) }
+  }
+
+  var sets = List.filled(links.size, Set<Size>())
+  for item, own in links {
+    invariant sets.size == links.size and every outer, enclosed in sets {
+      every inner: Size {
+        enclosed.has(inner) == (inner < item and is_linked(links, outer, inner))
+      }
+    }
+
+    for at, link in own {
+      invariant sets.size == links.size and every outer, enclosed in sets {
+        every inner: Size {
+          enclosed.has(inner)
+            == if inner == item {
+              any i in 0..at { own[i].outer == outer }
+            } else {
+              inner < item and is_linked(links, outer, inner)
+            }
+        }
+      }
+
+      sets[link.outer].add(item)
+    }
+  }
+
+  sets
+}
+
+fn release(edit waits_for: [Set<Size>], item: Size, links: [List<Link>]) {
+  proved require is_table(links) and item < links.size and waits_for.size == links.size
+  claim every outer, waited in waits_for {
+    every inner: Size {
+      waited.has(inner)
+        == ((old waits_for)[outer].has(inner)
+          and not (inner == item and is_linked(links, outer, item)))
+    }
+  }
+
+  for at, link in links[item] {
+    invariant every outer, waited in waits_for {
+      every inner: Size {
+        waited.has(inner)
+          == ((old waits_for)[outer].has(inner)
+            and not (inner == item and any i in 0..at { links[item][i].outer == outer }))
+      }
+    }
+
+    waits_for[link.outer].swap_remove(item)
+  }
+}
+
+// Finds some order that follows the links, or else a cycle.
+fn search(links: [List<Link>]) -> Outcome {
+  proved require is_table(links)
   claim if result is :order(order) { is_order_of(order, links.size) and follows(order, links) }
   claim if result is :cycle(cycle) {
     is_cycle(cycle) and every link in cycle { is_among(link, links) }

@@ -43,14 +43,8 @@ fn check_world(world: World) -> Bool {
   woven = woven_text(sources)
   var log = List<Text>(), results = List<Text>()
   for at, target in targets {
-    nestings = world.nestings(target)
-    listed = listed_hooks(woven, target)
-    nesting = nestings.first_where(hooks => hooks.map(hook => hook.label) == listed)
-      else panic("{listed} isn't a nesting that honors the requests, in {texts}")
-
-    // If the order of loading honors the requests, it's the one that's used.
-    loaded = world.hooks.filter(hook => hook.is_on(target))
-    if nestings.has(loaded) { expect nesting == loaded }
+    nesting = world.nesting(target)
+    expect listed_hooks(woven, target) == nesting.map(hook => hook.label)
     results.push(world.call(target, nesting, ["{2 * at + 1}", "{2 * at + 2}"], edit log))
   }
 
