@@ -21,12 +21,30 @@ pub type Conflict =
 pub type Nesting = order(List<Size>) | conflict(Conflict)
 
 pub fn Party.has(self, member: Member) -> Bool {
+  claim result == names(self, member)
+
   member.plugin == @plugin and (@hook is none or @hook == member.hook)
 }
 
-// A hook that's ordered against its own plugin is ordered against the plugin's other hooks.
 pub fn Request.binds(self, first: Member, second: Member) -> Bool {
+  claim result == is_about(self, first, second)
+
   @first.has(first) and @second.has(second) and (first.hook != second.hook or @first == @second)
+}
+
+// The claims use these two, and never the code above, so that a slip there can't hide in them.
+pub spec fn names(party: Party, member: Member) -> Bool {
+  match party.hook {
+    some(hook) => member.plugin == party.plugin and member.hook == hook
+    none => member.plugin == party.plugin
+  }
+}
+
+// A hook that's ordered against its own plugin is ordered against the plugin's other hooks. It only
+// meets itself if both sides of the request are the same.
+pub spec fn is_about(request: Request, a: Member, b: Member) -> Bool {
+  if a.hook == b.hook and request.first != request.second { return false }
+  names(request.first, a) and names(request.second, b)
 }
 
 // Hooks at depths 0, 1, 2 start at times -3, -2, -1 on the way in, and 3, 2, 1 on the way out.
@@ -47,7 +65,7 @@ spec fn grants(wish: Wish, a: Member, a_depth: Int, b: Member, b_depth: Int, cou
 spec fn honors(order: [Size], members: [Member], request: Request) -> Bool {
   every a_depth, a in order {
     every b_depth, b in order {
-      if a < members.size and b < members.size and request.binds(members[a], members[b]) {
+      if a < members.size and b < members.size and is_about(request, members[a], members[b]) {
         grants(request.wish, members[a], a_depth, members[b], b_depth, order.size)
       }
     }
@@ -59,19 +77,19 @@ spec fn honors(order: [Size], members: [Member], request: Request) -> Bool {
 spec fn is_backward(members: [Member], request: Request) -> Bool {
   request.wish is :starts_first
     and (any a in members {
-      any b in members { request.binds(a, b) }
+      any b in members { is_about(request, a, b) }
     })
     and every a in members {
       every b in members {
-        if request.binds(a, b) { a.is_after and not b.is_after }
+        if is_about(request, a, b) { a.is_after and not b.is_after }
       }
     }
 }
 
 // The request binds the two, and is broken whenever `outer` isn't outside `inner`.
 spec fn forces(request: Request, outer: Member, inner: Member) -> Bool {
-  (request.binds(outer, inner) and not grants(request.wish, outer, 1, inner, 0, 2))
-    or (request.binds(inner, outer) and not grants(request.wish, inner, 0, outer, 1, 2))
+  (is_about(request, outer, inner) and not grants(request.wish, outer, 1, inner, 0, 2))
+    or (is_about(request, inner, outer) and not grants(request.wish, inner, 0, outer, 1, 2))
 }
 
 spec fn is_forced(link: Link, members: [Member], requests: [Request]) -> Bool {
@@ -131,7 +149,7 @@ pub fn nest(members: [Member], requests: [Request]) -> Nesting {
       and is_backward(members, requests[at])
       and first < members.size
       and second < members.size
-      and requests[at].binds(members[first], members[second])
+      and is_about(requests[at], members[first], members[second])
   }
 
   for at, request in requests {
@@ -151,19 +169,19 @@ pub fn nest(members: [Member], requests: [Request]) -> Nesting {
 fn backward_pair(members: [Member], request: Request) -> (Size, Size)? {
   claim (result is not none) == is_backward(members, request)
   claim if result is some((a, b)) {
-    a < members.size and b < members.size and request.binds(members[a], members[b])
+    a < members.size and b < members.size and is_about(request, members[a], members[b])
   }
 
   if request.wish is not :starts_first { return none }
   var pair: (Size, Size)? = none
   for a, first in members {
     invariant if pair is some((i, j)) {
-      i < members.size and j < members.size and request.binds(members[i], members[j])
+      i < members.size and j < members.size and is_about(request, members[i], members[j])
     }
 
     invariant every i in 0..a {
       every other in members {
-        if request.binds(members[i], other) {
+        if is_about(request, members[i], other) {
           pair is not none and members[i].is_after and not other.is_after
         }
       }
@@ -182,7 +200,7 @@ fn backward_pair(members: [Member], request: Request) -> (Size, Size)? {
 
 // The links hold all that the request asks of the members at `a` and `b`.
 spec fn covers(links: [List<Link>], members: [Member], request: Request, a: Int, b: Int) -> Bool {
-  if request.binds(members[a], members[b]) {
+  if is_about(request, members[a], members[b]) {
     match outer_of(request.wish, members[a].is_after, members[b].is_after) {
       some(:first) => any link in links[b] { link.outer == a }
       some(:second) => any link in links[a] { link.outer == b }
