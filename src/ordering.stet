@@ -74,7 +74,7 @@ spec fn honors(order: [Size], members: [Member], request: Request) -> Bool {
 
 // The request binds some pair, and in each pair that it binds, the hook that should start first
 // starts after the function, and the other starts before it.
-spec fn is_backward(members: [Member], request: Request) -> Bool {
+pub spec fn is_backward(members: [Member], request: Request) -> Bool {
   request.wish is :starts_first
     and (any a in members {
       any b in members { is_about(request, a, b) }
@@ -92,7 +92,7 @@ spec fn forces(request: Request, outer: Member, inner: Member) -> Bool {
     or (is_about(request, inner, outer) and not grants(request.wish, inner, 0, outer, 1, 2))
 }
 
-spec fn is_forced(link: Link, members: [Member], requests: [Request]) -> Bool {
+pub spec fn is_forced(link: Link, members: [Member], requests: [Request]) -> Bool {
   link.request < requests.size
     and link.outer < members.size
     and link.inner < members.size

@@ -1,7 +1,12 @@
 // Connects the `order` lines to the hooks that they name, and explains what goes wrong with them.
+part proofs/requests
+
 import ./linker { Linked, LinkedHook }
 import ./ordering { Conflict, Member, Party, Request }
 import ./problem { Problem }
+import ./rules/orders {
+  has_same_hooks, is_about, is_hopeless, is_named, is_written, keeps_pairs, label_of, obeys,
+}
 import ./sorting { Link }
 import ./syntax { Order, Relation }
 
@@ -10,42 +15,115 @@ data Origin { file: Str, order: read Order }
 
 // `members` lines up with `hooks`, and the last two lists with `requests`.
 pub type Requests {
-  hooks: [LinkedHook],
-  members: List<Member> = [],
-  requests: List<Request> = [],
-  origins: List<Origin> = [],
-  has_applied: List<Bool> = [],
+  pub readonly hooks: [LinkedHook],
+  members: List<Member>,
+  requests: List<Request>,
+  origins: List<Origin>,
+  has_applied: List<Bool>,
+}
+  claim stand_for(@members, @hooks)
+  claim @requests.size == @origins.size
+    and every at, request in @requests { says(request, @origins[at].order, @members, @hooks) }
+
+pub spec fn Requests.has(self, order: Order) -> Bool {
+  any origin in @origins { origin.order == order }
+}
+
+// It's one of the requests, unless it names no hook at all on one side.
+pub spec fn Requests.enforces(self, order: Order) -> Bool {
+  @has(order)
+    or (every linked in @hooks { not is_named(order.left, linked) })
+    or every linked in @hooks { not is_named(order.right, linked) }
 }
 
 // A request about something that isn't loaded is only a warning, since plugins come and go.
 pub fn gather(linked: Linked, edit warnings: List<Problem>) -> Requests {
-  var gathered = Requests { hooks: linked.hooks }, parties = Map<Text, Party>()
-  for id, source in linked.sources {
-    if source.plugin is some(plugin) { parties[plugin.text] = Party { plugin: id, hook: none } }
+  claim identical(result.hooks, linked.hooks)
+  claim every source in linked.sources {
+    every order in source.orders { result.enforces(order) }
   }
 
-  for id, each in linked.hooks {
-    plugin = (parties.get(each.credit.owner) else panic("only plugins have hooks")).plugin
-    parties[each.label()] = Party { plugin, hook: id }
-    gathered.members.push(Member { plugin, hook: id, is_after: each.hook.kind is :after })
+  claim every order: Order {
+    if result.has(order) { is_written(order, linked.sources) }
+  }
+
+  (parties, members) = identify(linked)
+  var gathered = Requests {
+    hooks: linked.hooks,
+    members,
+    requests: [],
+    origins: [],
+    has_applied: [],
   }
 
   for source in linked.sources {
     for order in source.orders {
-      origin = Origin { file: source.file, order }
-      match (parties.get(order.left), parties.get(order.right)) {
-        (some(left), some(right)) => {
-          gathered.requests.push(request_for(left, order.relation, right))
-          gathered.origins.push(origin)
-          gathered.has_applied.push(false)
-        }
-        (none, _) => warnings.push(origin.no_effect("{order.left} isn't loaded"))
-        (_, none) => warnings.push(origin.no_effect("{order.right} isn't loaded"))
-      }
+      gathered.add(Origin { file: source.file, order }, parties, edit warnings)
     }
   }
 
   gathered
+}
+
+// Returns what each name in a request would stand for, and a member for each hook.
+fn identify(linked: Linked) -> (Map<Text, Party>, List<Member>) {
+  claim stand_for(result.1, linked.hooks) and is_directory(result.0, result.1, linked.hooks)
+
+  var parties = Map<Text, Party>(), members = List<Member>()
+  for id, source in linked.sources {
+    invariant are_distinct(parties)
+      and every _, party in parties { party.hook is none and party.plugin < id }
+
+    if source.plugin is some(plugin) { parties[plugin.text] = Party { plugin: id, hook: none } }
+  }
+
+  for id, each in linked.hooks {
+    invariant stand_for(members, linked.hooks[..id])
+      and is_directory(parties, members, linked.hooks[..id])
+    invariant every _, party in parties {
+      if party.hook is some(hook) { hook < id }
+    }
+
+    some(Party { plugin, hook: none }) =
+      parties.get(each.credit.owner) else panic("only plugins have hooks")
+    label = each.label()
+    if parties.has(label) { panic("the linker refuses two hooks with one name") }
+    parties[label] = Party { plugin, hook: id }
+    members.push(Member { plugin, hook: id, is_after: each.hook.kind is :after })
+  }
+
+  (parties, members)
+}
+
+fn Requests.add(
+  edit self,
+  origin: Origin,
+  parties: Map<Text, Party>,
+  edit warnings: List<Problem>,
+) {
+  from origin
+
+  proved require is_directory(parties, @members, @hooks)
+  claim identical(@hooks, old @hooks) and @members == old @members
+  claim @enforces(origin.order)
+  claim every order: Order {
+    if (old self).enforces(order) { @enforces(order) }
+  }
+
+  claim every order: Order {
+    if @has(order) { order == origin.order or (old self).has(order) }
+  }
+
+  order = origin.order
+  match (parties.get(order.left), parties.get(order.right)) {
+    (some(left), some(right)) => {
+      @requests.push(request_for(left, order.relation, right))
+      @origins.push(origin)
+      @has_applied.push(false)
+    }
+    (none, _) => warnings.push(origin.no_effect("{order.left} isn't loaded"))
+    (_, none) => warnings.push(origin.no_effect("{order.right} isn't loaded"))
+  }
 }
 
 fn request_for(left: Party, relation: Relation, right: Party) -> Request {
@@ -59,14 +137,55 @@ fn request_for(left: Party, relation: Relation, right: Party) -> Request {
 
 // Returns the hooks with these ids from the outside in, or fails with a cycle.
 pub fn Requests.nest(edit self, function: Str, ids: [Size]) -> List<Size> {
+  claim identical(self, Requests { ..old self, has_applied: @has_applied })
+  claim if succeeds { has_same_hooks(result, ids) }
+  claim if succeeds and sorting.has_no_repeats(ids) { sorting.has_no_repeats(result) }
+  claim if succeeds {
+    every order: Order {
+      if @enforces(order) { obeys(result, @hooks, order) }
+    }
+  }
+
+  // It only refuses if no nesting at all would do.
+  claim if fails {
+    every nesting: List<Size> {
+      if has_same_hooks(nesting, ids) {
+        any origin in @origins { not obeys(nesting, @hooks, origin.order) }
+      }
+    }
+  }
+
   members = ids.map(id => @members[id])
   for at, request in @requests {
     if not @has_applied[at] { @has_applied[at] = binds_any(request, members) }
   }
 
   match ordering.nest(members, @requests) {
-    :order(order) => order.map(at => ids[at])
-    :conflict(conflict) => fail @explain(conflict, function, ids)
+    :order(order) => {
+      nesting = order.map(at => ids[at])
+      prove has_same_hooks(nesting, ids)
+      prove every at in 0..@requests.size {
+        not is_hopeless(@origins[at].order, nesting, @hooks)
+      } by {
+        backward_is_hopeless(self, ids, members, at, nesting)
+      }
+
+      nesting
+    }
+    :conflict(conflict) => {
+      prove every nesting: List<Size> {
+        if has_same_hooks(nesting, ids) {
+          any origin in @origins { not obeys(nesting, @hooks, origin.order) }
+        }
+      } by {
+        match conflict {
+          :cycle(cycle) => cycle_is_binding(self, ids, members, cycle, nesting)
+          :backward(at, _, _) => backward_is_hopeless(self, ids, members, at, nesting)
+        }
+      }
+
+      fail @explain(conflict, function, ids)
+    }
   }
 }
 

@@ -7,7 +7,7 @@ pub data Link { outer: Size, inner: Size, request: Size }
 // An order goes from the outside in. A cycle goes outward: each link's outer is the next's inner.
 pub type Outcome = order(List<Size>) | cycle(List<Link>)
 
-spec fn has_no_repeats(order: [Size]) -> Bool {
+pub spec fn has_no_repeats(order: [Size]) -> Bool {
   every j in 0..order.size {
     every i in 0..j { order[i] != order[j] }
   }

@@ -1,0 +1,104 @@
+// How the ids that `ordering` works with stand for the names in the source files.
+part of requests
+
+spec fn stand_for(members: [Member], hooks: [LinkedHook]) -> Bool {
+  members.size == hooks.size and every id, member in members {
+    member.hook == id and member.is_after == (hooks[id].hook.kind is :after)
+  }
+}
+
+spec fn means(party: Party, side: Text, members: [Member], hooks: [LinkedHook]) -> Bool {
+  members.size == hooks.size
+    and every id, member in members { ordering.names(party, member) == is_named(side, hooks[id]) }
+}
+
+spec fn are_distinct(parties: Map<Text, Party>) -> Bool {
+  every a, a_party in parties {
+    every b, b_party in parties {
+      if a_party == b_party { a == b }
+    }
+  }
+}
+
+spec fn is_directory(parties: Map<Text, Party>, members: [Member], hooks: [LinkedHook]) -> Bool {
+  are_distinct(parties) and members.size == hooks.size and every id, member in members {
+    parties.get(hooks[id].credit.owner) == Party { plugin: member.plugin, hook: none }
+      and any label, party in parties {
+        label.bytes == label_of(hooks[id])
+          and party == Party { plugin: member.plugin, hook: member.hook }
+      }
+  }
+}
+
+spec fn says(request: Request, order: Order, members: [Member], hooks: [LinkedHook]) -> Bool {
+  (first, second) = if order.relation is :before | :outside {
+    (order.left, order.right)
+  } else {
+    (order.right, order.left)
+  }
+
+  means(request.first, first, members, hooks)
+    and means(request.second, second, members, hooks)
+    and (request.first == request.second) == (first == second)
+    and (request.wish is :encloses) == (order.relation is :outside | :inside)
+}
+
+spec fn are_members(members: [Member], ids: [Size], all: [Member]) -> Bool {
+  members.size == ids.size and every at, id in ids { id < all.size and members[at] == all[id] }
+}
+
+proof fn backward_is_hopeless(
+  wishes: Requests,
+  ids: [Size],
+  members: [Member],
+  at: Int,
+  nesting: [Size],
+) {
+  require are_members(members, ids, wishes.members) and has_same_hooks(nesting, ids)
+  require 0 <= at < wishes.requests.size
+  claim ordering.is_backward(members, wishes.requests[at])
+    == is_hopeless(wishes.origins[at].order, nesting, wishes.hooks)
+
+  request = wishes.requests[at]
+  order = wishes.origins[at].order
+  prove says(request, order, wishes.members, wishes.hooks)
+  prove every i, left in ids {
+    every j, right in ids {
+      is_about(order, left, right, wishes.hooks)
+        == if order.relation is :before | :outside {
+          ordering.is_about(request, members[i], members[j])
+        } else {
+          ordering.is_about(request, members[j], members[i])
+        }
+    }
+  }
+
+  prove is_hopeless(order, nesting, wishes.hooks) == is_hopeless(order, ids, wishes.hooks)
+}
+
+proof fn cycle_is_binding(
+  wishes: Requests,
+  ids: [Size],
+  members: [Member],
+  cycle: [Link],
+  nesting: [Size],
+) {
+  require are_members(members, ids, wishes.members) and has_same_hooks(nesting, ids)
+  require sorting.is_cycle(cycle)
+    and every link in cycle { ordering.is_forced(link, members, wishes.requests) }
+  claim any origin in wishes.origins { not keeps_pairs(nesting, wishes.hooks, origin.order) }
+
+  depths = ids.map(id => nesting.find(id) else 0)
+  sorting.no_order_honors(cycle, depths)
+  if cycle.first_where(link => depths[link.outer] >= depths[link.inner]) is some(link) {
+    prove nesting[depths[link.outer]] == ids[link.outer]
+      and nesting[depths[link.inner]] == ids[link.inner]
+    prove says(
+      wishes.requests[link.request],
+      wishes.origins[link.request].order,
+      wishes.members,
+      wishes.hooks,
+    )
+    prove not keeps_pairs(nesting, wishes.hooks, wishes.origins[link.request].order)
+  }
+}
