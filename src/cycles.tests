@@ -1,21 +1,21 @@
 // Reads a cycle out of an error as its user would, and checks each step against the model.
 import ./helpers
-import ./model { Hook, Order, World }
+import ./model { Function, Hook, Order, World }
 
 // A request, and where the error says that it's written.
 data Citation { order: Order, place: Text }
 
-pub fn check_cycle(error: Str, world: World, target: Str, sources: [Str]) {
+pub fn check_cycle(error: Str, world: World, target: Function, sources: [Str]) {
   heading = error.lines()[0]
   steps = error.lines()[1..].map(line => "{line}")
   place = citation_in(steps[0], world, sources).place
-  route = heading.strip_prefix("{place}: error: the requests for {target} form a cycle: ")
-    else panic("this isn't a cycle in {target}, placed at its first step: {error}")
+  route = heading.strip_prefix("{place}: error: the requests for {target.name} form a cycle: ")
+    else panic("this isn't a cycle in {target.name}, placed at its first step: {error}")
   stops = route.split_text(" -> ").map(stop => "{stop}")
   expect stops.size == steps.size + 1 and stops[0] == stops[steps.size]
   expect Set.of(stops).size == steps.size
 
-  if stops.has(target) {
+  if stops.has(target.name) {
     expect steps == steps_through_function(stops, steps[0], world, target, sources)
     return
   }
@@ -49,28 +49,28 @@ fn steps_through_function(
   stops: [Text],
   step: Str,
   world: World,
-  target: Str,
+  target: Function,
   sources: [Str],
 ) -> List<Text> {
   first = hook_called(stops[0], world, target)
   second = hook_called(stops[1], world, target)
   citation = citation_in(step, world, sources)
   order = citation.order
-  expect stops[2] == target and first.kind is :after and second.kind is not :after
+  expect stops[2] == target.name and first.kind is :after and second.kind is not :after
   expect (order.word is :before and order.is_about(first, second))
     or (order.word is :after and order.is_about(second, first))
   expect World { ..world, orders: [order] }.nestings(target).is_empty()
 
   [
     "  {first.label} has to start before {second.label}: {citation.text()}",
-    "  {second.label} starts before {target} itself, as `{second.kind.name}` hooks do",
-    "  {target} itself starts before {first.label}, which is an `after` hook",
+    "  {second.label} starts before {target.name} itself, as `{second.kind.name}` hooks do",
+    "  {target.name} itself starts before {first.label}, which is an `after` hook",
   ]
 }
 
-fn hook_called(label: Str, world: World, target: Str) -> Hook {
+fn hook_called(label: Str, world: World, target: Function) -> Hook {
   world.hooks.first_where(hook => hook.label == label and hook.is_on(target))
-    else panic("{label} isn't a hook on {target}")
+    else panic("{label} isn't a hook on {target.name}")
 }
 
 // Looks up the line that the step points to, and not the request that it quotes.

@@ -1,7 +1,9 @@
 import random
 import ./cycles { check_cycle }
 import ./helpers { error_in, output_of, warnings_in, woven_text }
-import ./model { World, targets }
+import ./model { World }
+import ./playing
+import ./worlds
 
 // The hooks that the woven program's comment lists for a function.
 fn listed_hooks(woven: Str, target: Str) -> List<Text> {
@@ -26,7 +28,10 @@ fn check_credits(woven: Str, sources: [Str]) {
     at = Int(file[0]) - 'a'
     expect owner == ["core", "p", "q", "r"][at]
     source_line = sources[at].lines()[(number.to_int() else panic("{line}")) - 1]
-    if code.split('"').get(1) is some(quoted) { expect source_line.contains("\"{quoted}\"") }
+    if code.split('"').get(1) is some(quoted) {
+      is_hooked = quoted.starts_with("f.") and source_line.contains("hooked")
+      expect is_hooked or source_line.contains("\"{quoted}\"")
+    }
   }
 }
 
@@ -35,20 +40,18 @@ fn check_world(world: World) -> Bool {
   texts = world.sources()
   var sources = List<Str>()
   for text in texts { sources.push(text) }
+  targets = world.targets()
   if targets.first_where(target => world.nestings(target).is_empty()) is some(target) {
     check_cycle(error_in(sources), world, target, sources)
     return false
   }
 
   woven = woven_text(sources)
-  var log = List<Text>(), results = List<Text>()
-  for at, target in targets {
-    nesting = world.nesting(target)
-    expect listed_hooks(woven, target) == nesting.map(hook => hook.label)
-    results.push(world.call(target, nesting, ["{2 * at + 1}", "{2 * at + 2}"], edit log))
+  for target in targets {
+    expect listed_hooks(woven, target.name) == world.nesting(target).map(hook => hook.label)
   }
 
-  log.push(results.join(" "))
+  log = playing.printed_by(world)
   expect output_of(sources) == log.join("; ")
 
   // What's printed does the same when it's read back as a core with no plugins.
@@ -66,14 +69,14 @@ fn check_world(world: World) -> Bool {
 test "a woven program does what the model does" (seed: u64) {
   set_time_limit(120s)
   var rng = random.new(seed)
-  _ = check_world(model.make_world(edit rng))
+  _ = check_world(worlds.make_world(edit rng))
 }
 
 test "many of the model's worlds can be woven, and many have a cycle" {
   set_time_limit(120s)
   var rng = random.new(1), woven = 0
   for _ in 0..400 {
-    if check_world(model.make_world(edit rng)) { woven += 1 }
+    if check_world(worlds.make_world(edit rng)) { woven += 1 }
   }
 
   expect 200 < woven < 360

@@ -1,0 +1,171 @@
+// Makes random editors with plugins, whose names clash on purpose.
+import random
+import ./code { Arm, Step, Term }
+import ./model { Function, Global, Hook, Kind, Order, Word, World }
+
+// Everyone draws on these few names, which include ones that the weaver would like to use.
+const pool: List<Text> = ["a", "b", "a_2", "result"]
+const plugins: List<Text> = ["p", "q", "r"]
+const targets: List<Text> = ["f.x", "f.y"]
+const patterns: List<Text> = ["f.x", "f.*", "f.*", "f.*", "*y", "g*"]
+
+type Maker { rng: random.Rng, words: Int = 0, proceeds_left: Int = 0 }
+
+// What the code at one point may use.
+data Sight {
+  globals: List<Text>,
+  parameters: List<Text>,
+  locals: List<Text> = [],
+  hook: Kind? = none,
+  depth: Int = 0,
+}
+
+pub fn make_world(edit rng: random.Rng) -> World {
+  var maker = Maker { rng: random.new(u64(rng.below(1 << 60))) }
+  var world = World { owners: ["core"] + plugins }
+  for owner in world.owners {
+    for name in pool {
+      if owner == "core" or maker.one_in(3) { world.globals.push(Global { owner, name }) }
+    }
+
+    if owner == "core" or maker.one_in(3) {
+      steps: List<Step> = [:give_back(Term.word("{owner}'s"))]
+      world.functions.push(Function { owner, name: "whose", parameters: [], steps })
+    }
+  }
+
+  for name in targets { world.functions.push(maker.function("core", name, world)) }
+  for plugin in plugins {
+    for number in 0..maker.rng.below(3) { world.hooks.push(maker.hook(plugin, number, world)) }
+  }
+
+  world.functions.push(maker.main(world))
+  world.orders = maker.orders(plugins + world.hooks.map(hook => hook.label))
+  world.coins = List.filled_by(24, _ => not maker.one_in(3))
+  world
+}
+
+fn Maker.one_in(edit self, count: Int) -> Bool { @rng.below(count) == 0 }
+fn Maker.pick<T: Copy>(edit self, choices: [T]) -> T { choices[@rng.below(choices.size)] }
+
+fn Maker.shuffled_pool(edit self) -> List<Text> {
+  var names = copy pool
+  @rng.shuffle(edit names)
+  names
+}
+
+fn Maker.orders(edit self, parties: [Text]) -> List<Order> {
+  var orders = List<Order>()
+  for _ in 0..@rng.below(5) {
+    left = @pick(parties)
+    right = @pick(parties)
+
+    // One that names a party twice is nearly always a cycle, so few of those are kept.
+    if left == right and not @one_in(5) { continue }
+    orders.push(Order { left, word: @pick(Word.all), right })
+  }
+
+  orders
+}
+
+fn sight_of(owner: Str, parameters: [Text], world: World) -> Sight {
+  globals = world.globals.filter(global => global.owner == owner or global.owner == "core")
+  Sight { globals: globals.map(global => global.name), parameters }
+}
+
+// It calls each of the core's functions, and then shows what has become of the core's globals.
+fn Maker.main(edit self, world: World) -> Function {
+  var steps = List<Step>()
+  for function in world.functions {
+    if function.owner != "core" { continue }
+    steps.push(:show([:call(function.name, function.parameters.map(_ => @word()))]))
+  }
+
+  steps.push(:show(sight_of("core", [], world).globals.map(name => Term.variable(name))))
+  Function { owner: "core", name: "main", parameters: [], steps }
+}
+
+fn Maker.function(edit self, owner: Str, name: Str, world: World) -> Function {
+  parameters = copy @shuffled_pool()[..2]
+  var sight = sight_of(owner, parameters, world)
+  var steps: List<Step> = [:show([Term.word("{owner}'s {name}")] + variables(parameters))]
+  steps.append(@steps(edit sight))
+  steps.push(:give_back(@term(sight)))
+  Function { owner, name, parameters, steps }
+}
+
+fn Maker.hook(edit self, plugin: Str, number: Int, world: World) -> Hook {
+  names = @shuffled_pool()
+  kind = @pick(Kind.all)
+  label = "{plugin}.h{number}"
+  parameters = copy names[..@rng.below(3)]
+  result: Text? = if kind is :after and @one_in(2) { names[2] } else { none }
+  var sight = Sight { ..sight_of(plugin, parameters, world), hook: kind }
+  if result is some(name) { sight.parameters.push(name) }
+  @proceeds_left = if kind is :around { @rng.below(4) } else { 0 }
+
+  shown = variables(@shuffled_pool()[..@rng.below(5)])
+  var steps: List<Step> = [:show([Term.word(label), :hooked, :call("whose", [])] + shown)]
+  steps.append(@steps(edit sight))
+  if @proceeds_left > 0 { steps.push(:show([@word(), @call_inward(sight)])) }
+  if kind is :around and not @one_in(4) { steps.push(:give_back(@term(sight))) }
+  @proceeds_left = 0
+  Hook { plugin, label, kind, pattern: @pick(patterns), parameters, result, steps }
+}
+
+fn variables(names: [Text]) -> List<Term> { names.map(name => Term.variable(name)) }
+
+fn Maker.steps(edit self, edit sight: Sight) -> List<Step> {
+  var steps = List<Step>()
+  for _ in 0..@rng.below(4) { steps.push(@step(edit sight)) }
+  steps
+}
+
+fn Maker.step(edit self, edit sight: Sight) -> Step {
+  name = @pick(sight.globals)
+  is_parameter = sight.parameters.has(name)
+  match @rng.below(9) {
+    0 | 1 if not is_parameter and not sight.locals.has(name) and not name.has('.') => {
+      value = @term(sight)
+      sight.locals.push(name)
+      :declare(name, value)
+    }
+    2 if not is_parameter => :assign(name, @term(sight))
+    3 if @proceeds_left > 0 => :run(@call_inward(sight))
+    4 if sight.depth > 0 and sight.hook is none | some(:around) =>
+      :give_back(if @one_in(3) { none } else { @term(sight) })
+    5 if sight.depth < 2 => :repeat(@arm(sight))
+    6 | 7 if sight.depth < 2 => {
+      arms = List.filled_by(1 + @rng.below(2), _ => @arm(sight))
+      var inner = Sight { ..sight, depth: sight.depth + 1 }
+      :choose(arms, @steps(edit inner))
+    }
+    else => :show([@word(), @term(sight)])
+  }
+}
+
+fn Maker.arm(edit self, sight: Sight) -> Arm {
+  var inner = Sight { ..sight, depth: sight.depth + 1 }
+  Arm { term: @term(sight), steps: @steps(edit inner) }
+}
+
+fn Maker.word(edit self) -> Term {
+  @words += 1
+  :word("w{@words}")
+}
+
+fn Maker.term(edit self, sight: Sight) -> Term {
+  match @rng.below(10) {
+    0 | 1 => @word()
+    2 if sight.hook is not none => :hooked
+    3 | 4 if @proceeds_left > 0 => @call_inward(sight)
+    5 => :same(@term(sight), @term(sight))
+    6 => :minus_length(@term(sight))
+    else => :variable(@pick(sight.globals))
+  }
+}
+
+fn Maker.call_inward(edit self, sight: Sight) -> Term {
+  @proceeds_left -= 1
+  :proceed(sight.parameters.map(_ => @term(sight)))
+}
