@@ -19,20 +19,50 @@ fn listed_hooks(woven: Str, target: Str) -> List<Text> {
 }
 
 // Each line has a credit, and any text in quotes is on the line that it's credited to.
-fn check_credits(woven: Str, sources: [Str]) {
+fn check_credits(woven: Str, world: World, sources: [Str]) {
   for line in woven.lines() {
     if line.is_empty() { continue }
     (code, some(credit)) = line.cut_last('#') else panic("no credit: {line}")
     [owner, file, number] =
       credit.replace(":", " ").words().map(word => "{word}") else panic("{line}")
     at = Int(file[0]) - 'a'
-    expect owner == ["core", "p", "q", "r"][at]
+    expect owner == world.owners[at]
     source_line = sources[at].lines()[(number.to_int() else panic("{line}")) - 1]
     if code.split('"').get(1) is some(quoted) {
-      is_hooked = quoted.starts_with("f.") and source_line.contains("hooked")
+      is_hooked =
+        world.targets().any(target => target.name == quoted) and source_line.contains("hooked")
       expect is_hooked or source_line.contains("\"{quoted}\"")
     }
   }
+}
+
+// These leave out the file and the line.
+fn warnings_for(world: World) -> List<Text> {
+  var warnings = List<Text>()
+  for hook in world.hooks {
+    named = world.targets().filter(target => model.fits(hook.pattern, target.name))
+    skipped = named.filter(target => not hook.is_on(target)).map(target => target.name)
+    start = "warning: the hook {hook.label}"
+    if named.is_empty() {
+      warnings.push("{start} matches nothing: the core has no function \"{hook.pattern}\"")
+    } else if not skipped.is_empty() {
+      count = hook.parameters.size.with_noun("parameter", "parameters")
+      warnings.push("{start} names {count}, too many to match {skipped.join(", ")}")
+    }
+  }
+
+  for order in world.orders {
+    applies = world.targets().any(target => {
+      hooks = world.hooks.filter(hook => hook.is_on(target))
+      hooks.any(left => hooks.any(right => order.is_about(left, right)))
+    })
+
+    if not applies {
+      warnings.push("warning: `{order.source()}` has no effect: they share no function")
+    }
+  }
+
+  warnings
 }
 
 // Returns whether the world could be woven.
@@ -56,13 +86,8 @@ fn check_world(world: World) -> Bool {
 
   // What's printed does the same when it's read back as a core with no plugins.
   expect output_of([woven]) == log.join("; ")
-  check_credits(woven, sources)
-  warnings = warnings_in(sources).join("\n")
-  for hook in world.hooks {
-    is_flagged = warnings.contains("the hook {hook.label} matches nothing")
-    expect is_flagged == not targets.any(target => hook.is_on(target))
-  }
-
+  check_credits(woven, world, sources)
+  expect warnings_in(sources).map(warning => "{warning.cut(' ').1 else ""}") == warnings_for(world)
   true
 }
 
@@ -80,4 +105,18 @@ test "many of the model's worlds can be woven, and many have a cycle" {
   }
 
   expect 200 < woven < 360
+}
+
+// Otherwise the tests above could pass without trying what they're for.
+test "in many of the worlds, a plugin's name or a layer's has to give way" {
+  var rng = random.new(2), signs = Map<Text, Int>()
+  for _ in 0..100 {
+    texts = World { ..worlds.make_world(edit rng), orders: [] }.sources()
+    woven = woven_text(texts.map(text => text[..]))
+    for sign in ["var p.a_3 =", "fn f.x_3(", "fn f.x__original_3(", "fn f.x__p__h0_2("] {
+      signs.get_or_insert(sign, 0) += Int(woven.contains(sign))
+    }
+  }
+
+  expect signs.all((_, count) => count >= 2)
 }

@@ -5,37 +5,46 @@ import ./model { Function, Global, Hook, Kind, Order, Word, World }
 
 // Everyone draws on these few names, which include ones that the weaver would like to use.
 const pool: List<Text> = ["a", "b", "a_2", "result"]
-const plugins: List<Text> = ["p", "q", "r"]
 const targets: List<Text> = ["f.x", "f.y"]
-const patterns: List<Text> = ["f.x", "f.*", "f.*", "f.*", "*y", "g*"]
+const patterns: List<Text> = ["f.x", "f.*", "f.*", "f.*", "*y", "*.*", "g*"]
+
+// The last plugin's `x` would be woven as `f.x`, and its `x__original` as a layer of that.
+const plugins: List<Text> = ["p", "q", "f"]
+
+// Anyone may also define these, which a plugin's definitions or a layer would like to be called.
+const extra_globals: List<Text> = ["p.a", "p.a_2", "q.result", "f.b", "x"]
+
+const extra_functions: List<Text> = [
+  "x", "x__original", "f.x", "f.x_2", "f.x__original", "f.x__original_2", "f.x__p__h0",
+  "f.y__q__h0", "p.x", "a",
+]
 
 type Maker { rng: random.Rng, words: Int = 0, proceeds_left: Int = 0 }
 
 // What the code at one point may use.
 data Sight {
   globals: List<Text>,
+  functions: List<Text>,
   parameters: List<Text>,
   locals: List<Text> = [],
   hook: Kind? = none,
   depth: Int = 0,
+  may_call: Bool = false,  // Only an arm may, so recursion ends when the coins do.
 }
 
 pub fn make_world(edit rng: random.Rng) -> World {
   var maker = Maker { rng: random.new(u64(rng.below(1 << 60))) }
   var world = World { owners: ["core"] + plugins }
-  for owner in world.owners {
-    for name in pool {
-      if owner == "core" or maker.one_in(3) { world.globals.push(Global { owner, name }) }
-    }
+  maker.rng.shuffle(edit world.owners)
+  for owner in copy world.owners { maker.declare(owner, edit world) }
 
-    if owner == "core" or maker.one_in(3) {
-      steps: List<Step> = [:give_back(Term.word("{owner}'s"))]
-      world.functions.push(Function { owner, name: "whose", parameters: [], steps })
-    }
+  // The bodies come once every name is known, so that any of them may call any other.
+  for at in 0..world.functions.size {
+    function = copy world.functions[at]
+    world.functions[at].steps = maker.body(function, world)
   }
 
-  for name in targets { world.functions.push(maker.function("core", name, world)) }
-  for plugin in plugins {
+  for plugin in world.owners.filter(owner => owner != "core") {
     for number in 0..maker.rng.below(3) { world.hooks.push(maker.hook(plugin, number, world)) }
   }
 
@@ -54,6 +63,27 @@ fn Maker.shuffled_pool(edit self) -> List<Text> {
   names
 }
 
+fn Maker.declare(edit self, owner: Text, edit world: World) {
+  is_core = owner == "core"
+  for name in pool + extra_globals {
+    if (is_core and pool.has(name)) or @one_in(3) { world.globals.push(Global { owner, name }) }
+  }
+
+  if is_core or @one_in(3) {
+    world.functions.push(Function { owner, name: "whose", parameters: [], steps: [] })
+  }
+
+  if is_core and @one_in(3) {
+    world.functions.push(Function { owner, name: "p.whose", parameters: [], steps: [] })
+  }
+
+  for name in Set.of(targets + extra_functions) {
+    if (is_core and targets.has(name)) or @one_in(5) {
+      world.functions.push(Function { owner, name, parameters: @shuffled_pool()[..2], steps: [] })
+    }
+  }
+}
+
 fn Maker.orders(edit self, parties: [Text]) -> List<Order> {
   var orders = List<Order>()
   for _ in 0..@rng.below(5) {
@@ -70,7 +100,15 @@ fn Maker.orders(edit self, parties: [Text]) -> List<Order> {
 
 fn sight_of(owner: Str, parameters: [Text], world: World) -> Sight {
   globals = world.globals.filter(global => global.owner == owner or global.owner == "core")
-  Sight { globals: globals.map(global => global.name), parameters }
+  functions = world.functions.filter(function => {
+    (function.owner == owner or function.owner == "core") and function.parameters.size == 2
+  })
+
+  Sight {
+    globals: globals.map(global => global.name),
+    functions: functions.map(function => function.name),
+    parameters,
+  }
 }
 
 // It calls each of the core's functions, and then shows what has become of the core's globals.
@@ -85,13 +123,13 @@ fn Maker.main(edit self, world: World) -> Function {
   Function { owner: "core", name: "main", parameters: [], steps }
 }
 
-fn Maker.function(edit self, owner: Str, name: Str, world: World) -> Function {
-  parameters = copy @shuffled_pool()[..2]
-  var sight = sight_of(owner, parameters, world)
-  var steps: List<Step> = [:show([Term.word("{owner}'s {name}")] + variables(parameters))]
+fn Maker.body(edit self, function: Function, world: World) -> List<Step> {
+  signature = Term.word("{function.owner}'s {function.name}()")
+  if function.parameters.is_empty() { return [:give_back(signature)] }
+  var sight = sight_of(function.owner, function.parameters, world)
+  var steps: List<Step> = [:show([signature] + variables(function.parameters))]
   steps.append(@steps(edit sight))
-  steps.push(:give_back(@term(sight)))
-  Function { owner, name, parameters, steps }
+  steps + [Step.give_back(@term(sight))]
 }
 
 fn Maker.hook(edit self, plugin: Str, number: Int, world: World) -> Hook {
@@ -122,7 +160,7 @@ fn Maker.steps(edit self, edit sight: Sight) -> List<Step> {
 }
 
 fn Maker.step(edit self, edit sight: Sight) -> Step {
-  name = @pick(sight.globals)
+  name = if @one_in(2) { @pick(pool) } else { @pick(sight.globals) }
   is_parameter = sight.parameters.has(name)
   match @rng.below(9) {
     0 | 1 if not is_parameter and not sight.locals.has(name) and not name.has('.') => {
@@ -145,7 +183,7 @@ fn Maker.step(edit self, edit sight: Sight) -> Step {
 }
 
 fn Maker.arm(edit self, sight: Sight) -> Arm {
-  var inner = Sight { ..sight, depth: sight.depth + 1 }
+  var inner = Sight { ..sight, depth: sight.depth + 1, may_call: true }
   Arm { term: @term(sight), steps: @steps(edit inner) }
 }
 
@@ -155,12 +193,13 @@ fn Maker.word(edit self) -> Term {
 }
 
 fn Maker.term(edit self, sight: Sight) -> Term {
-  match @rng.below(10) {
+  match @rng.below(12) {
     0 | 1 => @word()
     2 if sight.hook is not none => :hooked
     3 | 4 if @proceeds_left > 0 => @call_inward(sight)
     5 => :same(@term(sight), @term(sight))
     6 => :minus_length(@term(sight))
+    7 | 8 if sight.may_call => :call(@pick(sight.functions), [@term(sight), @word()])
     else => :variable(@pick(sight.globals))
   }
 }
