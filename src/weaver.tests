@@ -1,4 +1,5 @@
 import random
+import ./credits { check_credits }
 import ./cycles { check_cycle }
 import ./helpers { error_in, output_of, warnings_in, woven_text }
 import ./model { World }
@@ -16,24 +17,6 @@ fn listed_hooks(woven: Str, target: Str) -> List<Text> {
   }
 
   labels
-}
-
-// Each line has a credit, and any text in quotes is on the line that it's credited to.
-fn check_credits(woven: Str, world: World, sources: [Str]) {
-  for line in woven.lines() {
-    if line.is_empty() { continue }
-    (code, some(credit)) = line.cut_last('#') else panic("no credit: {line}")
-    [owner, file, number] =
-      credit.replace(":", " ").words().map(word => "{word}") else panic("{line}")
-    at = Int(file[0]) - 'a'
-    expect owner == world.owners[at]
-    source_line = sources[at].lines()[(number.to_int() else panic("{line}")) - 1]
-    if code.split('"').get(1) is some(quoted) {
-      is_hooked =
-        world.targets().any(target => target.name == quoted) and source_line.contains("hooked")
-      expect is_hooked or source_line.contains("\"{quoted}\"")
-    }
-  }
 }
 
 // These leave out the file and the line.

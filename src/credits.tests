@@ -1,0 +1,65 @@
+// Checks the credit on every line of a woven world. Its sources have one statement to a line, so
+// each function's credits have to run through its source line by line.
+import ./helpers { line_at }
+import ./model { World }
+
+data Line { code: Text, file: Text, number: Int, source: Text }
+
+pub fn check_credits(woven: Str, world: World, sources: [Str]) {
+  lines =
+    woven.lines().filter(line => not line.is_empty()).map(line => read_line(line, world, sources))
+  for at, line in lines {
+    if line.code.starts_with("#") {
+      check_comment(line, world)
+    } else if line.code.starts_with("fn ") {
+      size = lines[at..].find_where(later => later.code == "}") else panic("it has no end")
+      check_function(lines[at..=at + size], sources)
+    } else if line.code.split('"').get(1) is some(quoted) {
+      is_hooked = world.targets().any(target => target.name == quoted)
+      expect line.source.contains("\"{quoted}\"") or (is_hooked and line.source.contains("hooked"))
+    }
+  }
+}
+
+fn read_line(line: Str, world: World, sources: [Str]) -> Line {
+  (code, some(credit)) = line.cut_last('#') else panic("no credit: {line}")
+  (owner, some(place)) = credit.trim().cut(' ') else panic("no place: {line}")
+  expect owner == world.owners[Int(place[0]) - 'a']
+  Line {
+    code: code.trim_end(),
+    file: place[..1],
+    number: place[2..].to_int() else panic("no line number: {line}"),
+    source: line_at(place, sources),
+  }
+}
+
+// A hook's entry is credited to its heading, and the others to the function's.
+fn check_comment(line: Line, world: World) {
+  if world.hooks.first_where(hook => line.code.ends_with(" {hook.label}")) is some(hook) {
+    expect line.code.ends_with(". {hook.kind.name} {hook.label}")
+    expect line.source == "{hook.heading()} \{"
+      and world.owners[Int(line.file[0]) - 'a'] == hook.plugin
+  } else {
+    name = line.source.trim_prefix("fn ").cut('(').0
+    expect line.code == "# {name}, from the outside in:" or line.code.ends_with(". the original")
+    expect line.source.starts_with("fn ") and world.owners[Int(line.file[0]) - 'a'] == "core"
+  }
+}
+
+fn check_function(lines: [Line], sources: [Str]) {
+  heading = lines[0]
+  kind = heading.source.cut(' ').0
+  expect kind is "fn" | "before" | "after" | "around"
+
+  // The weaver adds an after hook's call inward, and a `return` to all but an around hook.
+  var numbers: List<Int> = [heading.number], number = heading.number
+  if kind == "after" { numbers.push(number) }
+  while line_at("{heading.file}:{number}", sources) != "}" {
+    number += 1
+    numbers.push(number)
+  }
+
+  if kind is "before" | "after" { numbers.push(number) }
+  expect lines.map(line => line.number) == numbers
+  expect lines.all(line => line.file == heading.file)
+}
