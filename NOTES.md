@@ -33,5 +33,6 @@
 - Two plugins can't have one name, and none can be called `core`.
 - A local's name has no dot, and can't be that of another local in sight. Only a call can stand
   alone as a statement.
-- Blocks nest at most 500 deep, and so do expressions. `--run` stops a program that has 4,096 blocks
-  or 4,096 expressions under way. Both limits keep the tool within its stack.
+- Blocks nest at most 500 deep, and so do expressions. A `proceed` counts as having arguments, since
+  weaving may give it some. `--run` stops a program that has 4,096 blocks or 4,096 expressions under
+  way. Both limits keep the tool within its stack.

@@ -9,13 +9,12 @@ import ./syntax {
 // Later passes recurse over the tree, so this keeps them all within the stack.
 const max_nesting = 500
 
-type Parser { file: Str, tokens: List<Token>, at: Size = 0 }
+// `depth` is the number of expressions that are under way.
+type Parser { file: Str, tokens: List<Token>, at: Size = 0, depth: Int = 0 }
 
 pub fn parse(file: Str, text: Str) -> Source {
   var parser = Parser { file, tokens: lexer.tokenize(file, text) }
-  parser.source() catch TooDeep(_) {
-    fail parser.problem("this is nested more than {max_nesting} deep")
-  }
+  parser.source() catch TooDeep(_) { fail parser.too_deep() }
 }
 
 fn Parser.peek(self) -> read Kind { @tokens[@at].kind }
@@ -44,6 +43,8 @@ fn Parser.skip_line_ends(edit self) {
 }
 
 fn Parser.problem(self, message: Str) -> Problem { Problem { file: @file, line: @line(), message } }
+
+fn Parser.too_deep(self) -> Problem { @problem("this is nested more than {max_nesting} deep") }
 
 fn Parser.expected(self, wanted: Str) -> Problem {
   found = match @peek() {
@@ -221,6 +222,7 @@ fn Parser.rest_of_if(edit self) -> Action {
 fn Parser.expression(edit self, floor: Int = 0) -> Expression {
   max_depth max_nesting
 
+  @depth += 1
   first = @operand()
   var operations = List<Operation>()
   while @next_operator() is some(operator) and operator.precedence > floor {
@@ -228,6 +230,7 @@ fn Parser.expression(edit self, floor: Int = 0) -> Expression {
     operations.push(Operation { operator, operand: @expression(operator.precedence) })
   }
 
+  @depth -= 1
   if operations.is_empty() { first } else { :chain(first, operations) }
 }
 
@@ -242,7 +245,12 @@ fn Parser.next_operator(self) -> Operator? {
 fn Parser.operand(edit self) -> Expression {
   if @literal() is some(value) { return :literal(value) }
   line = @line()
-  if @eat("proceed") { return :proceed(line, @arguments()) }
+  if @eat("proceed") {
+    // Weaving may add arguments to a call that has none, and the result has to read back.
+    if @depth == max_nesting { fail @too_deep() }
+    return :proceed(line, @arguments())
+  }
+
   if @eat("hooked") { return :hooked(line) }
   if @eat("not") { return :invert(@expression(Operator.both.precedence)) }
   if @eat("-") { return :negate(@expression(Operator.times.precedence)) }

@@ -1,4 +1,4 @@
-import ./helpers { woven_text }
+import ./helpers { error_in, output_of, woven_text }
 
 const sample = """
   var low = -1
@@ -41,4 +41,15 @@ fn code_of(text: Str) -> List<Text> { text.lines().map(line => "{line.cut_last('
 test "what's printed reads back as the same code" {
   once = woven_text([sample])
   expect code_of(woven_text([once])) == code_of(once)
+}
+
+fn deep_hook(parentheses: Int) -> Text {
+  call = "{"(".repeat(parentheses)}proceed(){")".repeat(parentheses)}"
+  "plugin p\naround h on \"f\" \{\nprint(1)\nreturn {call} }"
+}
+
+test "a `proceed` is only accepted where there's room for the arguments that it passes on" {
+  core = "fn f(a) \{ return a }\nfn main() \{ print(f(2)) }"
+  expect output_of([woven_text([core, deep_hook(498)])]) == "1; 2"
+  expect error_in([core, deep_hook(499)]) == "b:4: error: this is nested more than 500 deep"
 }
