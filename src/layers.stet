@@ -3,7 +3,8 @@
 // the only way in to what's nested inside it, and its locals are in a function of their own.
 import ./linker { LinkedHook }
 import ./names { Names }
-import ./syntax { Block, Branch, Expression, Function, Name, Statement }
+import ./rules/filling { Blanks, is_filled, is_filled_block, is_filled_branch, is_filled_statement }
+import ./syntax { Block, Branch, Expression, Function, Name, Operation, Statement }
 import ./woven { Credit, Definition }
 
 // The hooks are given from the outside in.
@@ -89,38 +90,71 @@ fn Site.call_inner(self, line: Int, arguments: [Expression]) -> Expression {
   :call(Name { text: @inner, line }, arguments + variables(@passed_on))
 }
 
+spec fn Site.blanks(self) -> Blanks {
+  Blanks { target: @target.bytes, inner: @inner.bytes, passed_on: @passed_on }
+}
+
 fn Site.fill_block(self, edit block: Block) {
-  for edit statement in block.statements {
-    match edit statement.action {
-      :declare(_, value) | :assign(_, value) | :evaluate(value) => @fill(edit value)
-      :give_back(answer) => if edit answer is some(value) { @fill(edit value) }
-      :repeat(branch) => @fill_branch(edit branch)
-      :choose(branches, otherwise) => {
-        for edit branch in branches { @fill_branch(edit branch) }
-        if edit otherwise is some(last) { @fill_block(edit last) }
-      }
+  claim is_filled_block(old block, block, @blanks())
+
+  for edit statement in block.statements { @fill_statement(edit statement) }
+}
+
+fn Site.fill_statement(self, edit statement: Statement) {
+  claim is_filled_statement(old statement, statement, @blanks())
+
+  match edit statement.action {
+    :declare(_, value) | :assign(_, value) | :evaluate(value) => @fill(edit value)
+    :give_back(answer) => if edit answer is some(value) { @fill(edit value) }
+    :repeat(branch) => @fill_branch(edit branch)
+    :choose(branches, otherwise) => {
+      @fill_branches(edit branches)
+      if edit otherwise is some(last) { @fill_block(edit last) }
     }
   }
 }
 
+fn Site.fill_branches(self, edit branches: [Branch]) {
+  claim every at, branch in old branches { is_filled_branch(branch, branches[at], @blanks()) }
+
+  for edit branch in branches { @fill_branch(edit branch) }
+}
+
 fn Site.fill_branch(self, edit branch: Branch) {
+  claim is_filled_branch(old branch, branch, @blanks())
+
   @fill(edit branch.condition)
   @fill_block(edit branch.body)
 }
 
 fn Site.fill(self, edit expression: Expression) {
+  claim is_filled(old expression, expression, @blanks())
+
   match edit expression {
     :literal(_) | :variable(_) | :hooked(_) => {}
-    :call(_, arguments) | :proceed(_, arguments) => for edit argument in arguments {
-      @fill(edit argument)
-    }
+    :call(_, arguments) | :proceed(_, arguments) => @fill_all(edit arguments)
     :group(inner) | :invert(inner) | :negate(inner) => @fill(edit inner)
     :chain(first, operations) => {
       @fill(edit first)
-      for edit operation in operations { @fill(edit operation.operand) }
+      @fill_operands(edit operations)
     }
   }
 
   if expression is :hooked(_) { expression = :literal(:text(@target)) }
   if expression is :proceed(line, arguments) { expression = @call_inner(line, arguments) }
+}
+
+fn Site.fill_all(self, edit expressions: [Expression]) {
+  claim every at, each in old expressions { is_filled(each, expressions[at], @blanks()) }
+
+  for edit expression in expressions { @fill(edit expression) }
+}
+
+fn Site.fill_operands(self, edit operations: [Operation]) {
+  claim every at, each in old operations {
+    operations[at].operator == each.operator
+      and is_filled(each.operand, operations[at].operand, @blanks())
+  }
+
+  for edit operation in operations { @fill(edit operation.operand) }
 }
