@@ -2,7 +2,7 @@
 // becomes `plugin.count`. That has a dot, so no local can hide it.
 import ./names { Names }
 import ./problem { Problem }
-import ./scope { Callee, Namespace, Scope }
+import ./scope { Callee, Namespace }
 import ./syntax { Hook, Name, Source, core_name }
 import ./woven { Credit }
 
@@ -16,29 +16,25 @@ pub data Linked { sources: List<Source>, hooks: List<LinkedHook>, names: Names }
 
 pub fn link(take sources: List<Source>) -> Linked {
   check_plugin_names(sources)
-  var core = Namespace {}
+  var core = Namespace {}, names = Names(Set())
   for edit source in sources {
-    if source.plugin is none { define(edit core, edit source, name => "{name}") }
+    invariant scope.keeps_names(core)
+
+    if source.plugin is none { define(edit core, edit source, edit names) }
   }
 
-  var names = Names(Set.of(core.globals.keys() + core.functions.keys()))
   var hooks = List<LinkedHook>()
   for edit source in sources {
     var own = Namespace {}
-    if copy source.plugin is some(plugin) {
-      define(edit own, edit source, name => names.fresh("{plugin.text}.{name}"))
-    }
-
+    if source.plugin is not none { define(edit own, edit source, edit names) }
     for edit function in source.functions {
-      var body_scope = Scope(source.file, own, core)
-      body_scope.resolve_function(edit function)
+      scope.resolve_function(edit function, source.file, own, core)
     }
 
     check_hook_names(source)
     credit = Credit { owner: source.owner(), file: source.file }
     for edit hook in source.hooks {
-      var body_scope = Scope(source.file, own, core)
-      variables = body_scope.resolve_hook(edit hook)
+      variables = scope.resolve_hook(edit hook, source.file, own, core)
       hooks.push(LinkedHook { credit, hook, variables })
     }
   }
@@ -68,21 +64,47 @@ fn check_plugin_names(sources: [Source]) {
   }
 }
 
-fn define(edit namespace: Namespace, edit source: Source, woven_name_for: fn(Str) -> Text) {
+fn define(edit namespace: Namespace, edit source: Source, edit names: Names) {
+  claim if succeeds and source.plugin is none and scope.keeps_names(old namespace) {
+    scope.keeps_names(namespace)
+  }
+
+  claim if succeeds and source.plugin is not none and scope.is_dotted(old namespace) {
+    scope.is_dotted(namespace)
+  }
+
+  claim source.plugin == old source.plugin
+
   for edit global in source.globals {
     name = copy global.name
     if namespace.globals.has(name.text) { fail clash(source.file, name, "is defined twice") }
-    global.name.text = woven_name_for(name.text)
+    global.name.text = woven_name(source.plugin, name.text, edit names)
     namespace.globals[name.text] = global.name.text
   }
 
   for edit function in source.functions {
     name = copy function.name
     if namespace.functions.has(name.text) { fail clash(source.file, name, "is defined twice") }
-    function.name.text = woven_name_for(name.text)
+    function.name.text = woven_name(source.plugin, name.text, edit names)
     callee = Callee { woven_name: function.name.text, arity: function.parameters.size }
     namespace.functions[name.text] = callee
   }
+}
+
+fn woven_name(plugin: Name?, name: Str, edit names: Names) -> Text {
+  claim if plugin is none {
+    result == name
+  } else {
+    result.has('.') and not (old names).taken.has(result)
+  }
+
+  claim every other: Text {
+    names.taken.has(other) == (other == result or (old names).taken.has(other))
+  }
+
+  if plugin is some(owner) { return names.fresh("{owner.text}.{name}") }
+  names.reserve(name)
+  name
 }
 
 fn clash(file: Str, name: Name, complaint: Str) -> Problem {

@@ -4,6 +4,8 @@ pub type Names { pub readonly taken: Set<Text> }
 
 pub fn Names.new(take taken: Set<Text>) -> Names { Names { taken } }
 
+pub fn Names.reserve(edit self, name: Str) { @taken.add(name) }
+
 // Returns the wanted name if it's free, and otherwise that name with a number after it.
 pub fn Names.fresh(edit self, wanted: Str) -> Text {
   claim not (old @taken).has(result)
@@ -12,6 +14,7 @@ pub fn Names.fresh(edit self, wanted: Str) -> Text {
   }
 
   claim if not (old @taken).has(wanted) { result == wanted }
+  claim wanted.bytes.is_prefix_of(result.bytes)
 
   var name: Text = wanted, attempt = 1
   while @taken.has(name) {

@@ -1,18 +1,37 @@
 // Finds what each name in a body means, and respells it as the woven program knows it.
+part proofs/scope
+
 import ./problem { Problem }
-import ./syntax { Block, Branch, Builtin, Expression, Function, Hook, HookKind, Name, Statement }
+import ./rules/uses {
+  Use, are_distinct, is_among, is_in, is_in_block, is_in_branch, is_in_statement, keeps_to_its_kind,
+  mentions,
+}
+import ./syntax {
+  Block, Branch, Builtin, Expression, Function, Hook, HookKind, Name, Operation, Statement,
+}
 
 pub data Callee { woven_name: Text, arity: Int }
 
 // What the core or one plugin defines, by the names in its own source.
 pub data Namespace { globals: Map<Text, Text> = Map(), functions: Map<Text, Callee> = Map() }
 
+// No local has a dot in its name, so none can hide one of these globals.
+pub spec fn is_dotted(own: Namespace) -> Bool {
+  every _, woven in own.globals { woven.has('.') }
+}
+
+pub spec fn keeps_names(core: Namespace) -> Bool {
+  (every name, woven in core.globals { woven == name })
+    and every name, callee in core.functions { callee.woven_name == name }
+}
+
 type Local = parameter | variable
 
 data Heading { kind: HookKind, arity: Int }
 
-// A name means a local, or else the file's own definition, or else the core's, or else a built-in.
-pub type Scope {
+// It's for one body. A name means a local, or else the file's own definition, or else the core's,
+// or else a built-in.
+type Scope {
   file: Str,
   own: read Namespace,
   core: read Namespace,
@@ -20,22 +39,68 @@ pub type Scope {
   hook: Heading? = none,
   variables: Set<Text> = Set(),
 }
+  claim every name, _ in @locals { @variables.has(name) and not name.has('.') }
+  claim is_dotted(@own) and keeps_names(@core)
 
-// A Scope is for one body.
-pub fn Scope.new(file: Str, own: Namespace, core: Namespace) -> Scope { Scope { file, own, core } }
+pub fn resolve_function(edit function: Function, file: Str, own: Namespace, core: Namespace) {
+  proved require is_dotted(own) and keeps_names(core)
+  claim function.name == old function.name and function.parameters == old function.parameters
+  claim if succeeds {
+    every name: Text {
+      if is_in_block(:call(name), function.body) { is_callable(name, own, core) }
+    }
+  }
 
-pub fn Scope.resolve_function(edit self, edit function: Function) {
-  for name in function.parameters { @declare(name, :parameter) }
-  @block(edit function.body)
+  var scope = Scope { file, own, core }
+  scope.declare_parameters(function.parameters)
+  scope.block(edit function.body)
 }
 
 // Returns the woven name of every variable that the hook declares or uses, local or global.
-pub fn Scope.resolve_hook(edit self, edit hook: Hook) -> Set<Text> {
-  @hook = Heading { kind: hook.kind, arity: hook.parameters.size }
-  for name in hook.parameters { @declare(name, :parameter) }
-  if hook.result is some(name) { @declare(name, :parameter) }
-  @block(edit hook.body)
-  @variables
+pub fn resolve_hook(edit hook: Hook, file: Str, own: Namespace, core: Namespace) -> Set<Text> {
+  proved require is_dotted(own) and keeps_names(core)
+  claim hook == Hook { ..old hook, body: hook.body }
+  claim if succeeds {
+    keeps_to_its_kind(hook) and every name: Text {
+      if mentions(hook, name) { result.has(name) }
+    }
+  }
+
+  claim if succeeds {
+    every name: Text {
+      if is_in_block(:call(name), hook.body) { is_callable(name, own, core) }
+    }
+  }
+
+  var scope = Scope {
+    file,
+    own,
+    core,
+    hook: Heading { kind: hook.kind, arity: hook.parameters.size },
+  }
+
+  scope.declare_parameters(hook.parameters)
+  if hook.result is some(name) { scope.declare(name, :parameter) }
+  scope.block(edit hook.body)
+  scope.variables
+}
+
+pub spec fn is_callable(woven: Text, own: Namespace, core: Namespace) -> Bool {
+  (any _, callee in own.functions { callee.woven_name == woven })
+    or (any _, callee in core.functions { callee.woven_name == woven })
+    or woven is "print" | "text" | "length" | "slice"
+}
+
+fn Scope.declare_parameters(edit self, names: [Name]) {
+  proved require @locals.is_empty()
+  claim if succeeds { is_same_body(old self, self) }
+  claim if succeeds {
+    are_distinct(names) and every name: Text {
+      @locals.get(name) == if is_among(name, names) { Local.parameter } else { none }
+    }
+  }
+
+  for name in names { @declare(name, :parameter) }
 }
 
 fn Scope.problem(self, line: Int, message: Str) -> Problem {
@@ -44,6 +109,8 @@ fn Scope.problem(self, line: Int, message: Str) -> Problem {
 
 // A local can't hide another, so a parameter is still in sight at the end of its body.
 fn Scope.declare(edit self, name: Name, local: Local) {
+  require not name.text.has('.')  // The parser refuses any other.
+
   if @locals.has(name.text) {
     fail @problem(name.line, "there's already a local `{name.text}`")
   }
@@ -53,13 +120,42 @@ fn Scope.declare(edit self, name: Name, local: Local) {
 }
 
 fn Scope.block(edit self, edit block: Block) {
-  for edit statement in block.statements { @statement(edit statement) }
-  for statement in block.statements {
+  claim if succeeds {
+    is_back_at(old self, self) and every use: Use {
+      if is_in_block(use, block) { @allows(use) }
+    }
+  }
+
+  for at, edit statement in block.statements {
+    invariant is_past(block.statements[..at], old self, self)
+    invariant every use: Use {
+      if any done in block.statements[..at] { is_in_statement(use, done) } { @allows(use) }
+    }
+
+    @statement(edit statement)
+  }
+
+  @forget(block.statements)
+}
+
+fn Scope.forget(edit self, statements: [Statement]) {
+  claim identical(self, Scope { ..old self, locals: @locals })
+  claim every name: Text {
+    @locals.get(name) == if declares(statements, name) { none } else { (old @locals).get(name) }
+  }
+
+  for statement in statements {
     if statement.action is :declare(name, _) { _ = @locals.swap_remove(name.text) }
   }
 }
 
 fn Scope.statement(edit self, edit statement: Statement) {
+  claim if succeeds {
+    is_past([statement], old self, self) and every use: Use {
+      if is_in_statement(use, statement) { @allows(use) }
+    }
+  }
+
   match edit statement.action {
     :declare(name, value) => {
       @expression(edit value)
@@ -83,36 +179,78 @@ fn Scope.statement(edit self, edit statement: Statement) {
     }
     :repeat(branch) => @branch(edit branch)
     :choose(branches, otherwise) => {
-      for edit branch in branches { @branch(edit branch) }
+      @branches(edit branches)
       if edit otherwise is some(block) { @block(edit block) }
     }
   }
 }
 
+fn Scope.branches(edit self, edit branches: [Branch]) {
+  claim if succeeds {
+    is_back_at(old self, self) and every use: Use {
+      if any branch in branches { is_in_branch(use, branch) } { @allows(use) }
+    }
+  }
+
+  for edit branch in branches { @branch(edit branch) }
+}
+
 fn Scope.branch(edit self, edit branch: Branch) {
+  claim if succeeds {
+    is_back_at(old self, self) and every use: Use {
+      if is_in_branch(use, branch) { @allows(use) }
+    }
+  }
+
   @expression(edit branch.condition)
   @block(edit branch.body)
 }
 
 fn Scope.expression(edit self, edit expression: Expression) {
+  claim if succeeds {
+    is_back_at(old self, self) and every use: Use {
+      if is_in(use, expression) { @allows(use) }
+    }
+  }
+
   match edit expression {
     :literal(_) => {}
     :variable(name) => @variable(edit name)
     :call(name, arguments) => {
       @callee(edit name, arguments.size)
-      for edit argument in arguments { @expression(edit argument) }
+      @arguments(edit arguments)
     }
     :proceed(line, arguments) => {
       @check_proceed(line, arguments.size)
-      for edit argument in arguments { @expression(edit argument) }
+      @arguments(edit arguments)
     }
     :hooked(line) => if @hook is none { fail @problem(line, "only a hook can use `hooked`") }
     :group(inner) | :invert(inner) | :negate(inner) => @expression(edit inner)
     :chain(first, operations) => {
       @expression(edit first)
-      for edit operation in operations { @expression(edit operation.operand) }
+      @operands(edit operations)
     }
   }
+}
+
+fn Scope.arguments(edit self, edit arguments: [Expression]) {
+  claim if succeeds {
+    is_back_at(old self, self) and every use: Use {
+      if any argument in arguments { is_in(use, argument) } { @allows(use) }
+    }
+  }
+
+  for edit argument in arguments { @expression(edit argument) }
+}
+
+fn Scope.operands(edit self, edit operations: [Operation]) {
+  claim if succeeds {
+    is_back_at(old self, self) and every use: Use {
+      if any each in operations { is_in(use, each.operand) } { @allows(use) }
+    }
+  }
+
+  for edit operation in operations { @expression(edit operation.operand) }
 }
 
 fn Scope.variable(edit self, edit name: Name) {
