@@ -2,6 +2,10 @@
 part proofs/scope
 
 import ./problem { Problem }
+import ./rules/meanings {
+  Sight, declared_by, is_respelled, is_respelled_block, is_respelled_branch, is_respelled_function,
+  is_respelled_hook, is_respelled_statement, past,
+}
 import ./rules/uses {
   Use, are_distinct, is_among, is_in, is_in_block, is_in_branch, is_in_statement, keeps_to_its_kind,
   mentions,
@@ -38,13 +42,17 @@ type Scope {
   locals: Map<Text, Local> = Map(),
   hook: Heading? = none,
   variables: Set<Text> = Set(),
+  // the locals, in the order they came into sight
+  declared: ProofOnly<List<Text>> = proof_only([]),
 }
+  claim every name: Text { @locals.has(name) == @declared.has(name) }
   claim every name, _ in @locals { @variables.has(name) and not name.has('.') }
   claim is_dotted(@own) and keeps_names(@core)
 
 pub fn resolve_function(edit function: Function, file: Str, own: Namespace, core: Namespace) {
   proved require is_dotted(own) and keeps_names(core)
-  claim function.name == old function.name and function.parameters == old function.parameters
+  claim function.name == old function.name
+  claim if succeeds { is_respelled_function(old function, function, own, core) }
   claim if succeeds {
     every name: Text {
       if is_in_block(:call(name), function.body) { is_callable(name, own, core) }
@@ -59,7 +67,7 @@ pub fn resolve_function(edit function: Function, file: Str, own: Namespace, core
 // Returns the woven name of every variable that the hook declares or uses, local or global.
 pub fn resolve_hook(edit hook: Hook, file: Str, own: Namespace, core: Namespace) -> Set<Text> {
   proved require is_dotted(own) and keeps_names(core)
-  claim hook == Hook { ..old hook, body: hook.body }
+  claim if succeeds { is_respelled_hook(old hook, hook, own, core) }
   claim if succeeds {
     keeps_to_its_kind(hook) and every name: Text {
       if mentions(hook, name) { result.has(name) }
@@ -92,7 +100,8 @@ pub spec fn is_callable(woven: Text, own: Namespace, core: Namespace) -> Bool {
 }
 
 fn Scope.declare_parameters(edit self, names: [Name]) {
-  proved require @locals.is_empty()
+  proved require @declared.is_empty()
+  claim if succeeds { @declared == names.map(name => name.text) }
   claim if succeeds { is_same_body(old self, self) }
   claim if succeeds {
     are_distinct(names) and every name: Text {
@@ -116,40 +125,57 @@ fn Scope.declare(edit self, name: Name, local: Local) {
   }
 
   @locals[name.text] = local
+  @declared = proof_only(@declared + [name.text])
   @variables.add(name.text)
 }
 
 fn Scope.block(edit self, edit block: Block) {
+  claim if succeeds { is_respelled_block(old block, block, (old self).sight()) }
   claim if succeeds {
     is_back_at(old self, self) and every use: Use {
       if is_in_block(use, block) { @allows(use) }
     }
   }
 
+  spec outer = @declared
   for at, edit statement in block.statements {
     invariant is_past(block.statements[..at], old self, self)
     invariant every use: Use {
       if any done in block.statements[..at] { is_in_statement(use, done) } { @allows(use) }
     }
 
+    invariant @declared == past((old block).statements[..at], (old self).sight()).locals
+    invariant every i in 0..at {
+      is_respelled_statement(
+        (old block).statements[i],
+        block.statements[i],
+        past((old block).statements[..i], (old self).sight()),
+      )
+    }
+
     @statement(edit statement)
   }
 
-  @forget(block.statements)
+  forget(edit @locals, block.statements)
+  @declared = proof_only(outer)
 }
 
-fn Scope.forget(edit self, statements: [Statement]) {
-  claim identical(self, Scope { ..old self, locals: @locals })
+fn forget(edit locals: Map<Text, Local>, statements: [Statement]) {
   claim every name: Text {
-    @locals.get(name) == if declares(statements, name) { none } else { (old @locals).get(name) }
+    locals.get(name) == if declares(statements, name) { none } else { (old locals).get(name) }
   }
 
   for statement in statements {
-    if statement.action is :declare(name, _) { _ = @locals.swap_remove(name.text) }
+    if statement.action is :declare(name, _) { _ = locals.swap_remove(name.text) }
   }
 }
 
 fn Scope.statement(edit self, edit statement: Statement) {
+  claim if succeeds {
+    is_respelled_statement(old statement, statement, (old self).sight())
+      and @declared == old @declared + declared_by(old statement)
+  }
+
   claim if succeeds {
     is_past([statement], old self, self) and every use: Use {
       if is_in_statement(use, statement) { @allows(use) }
@@ -187,6 +213,12 @@ fn Scope.statement(edit self, edit statement: Statement) {
 
 fn Scope.branches(edit self, edit branches: [Branch]) {
   claim if succeeds {
+    every at, branch in old branches {
+      is_respelled_branch(branch, branches[at], (old self).sight())
+    }
+  }
+
+  claim if succeeds {
     is_back_at(old self, self) and every use: Use {
       if any branch in branches { is_in_branch(use, branch) } { @allows(use) }
     }
@@ -196,6 +228,7 @@ fn Scope.branches(edit self, edit branches: [Branch]) {
 }
 
 fn Scope.branch(edit self, edit branch: Branch) {
+  claim if succeeds { is_respelled_branch(old branch, branch, (old self).sight()) }
   claim if succeeds {
     is_back_at(old self, self) and every use: Use {
       if is_in_branch(use, branch) { @allows(use) }
@@ -207,6 +240,7 @@ fn Scope.branch(edit self, edit branch: Branch) {
 }
 
 fn Scope.expression(edit self, edit expression: Expression) {
+  claim if succeeds { is_respelled(old expression, expression, (old self).sight()) }
   claim if succeeds {
     is_back_at(old self, self) and every use: Use {
       if is_in(use, expression) { @allows(use) }
@@ -235,6 +269,12 @@ fn Scope.expression(edit self, edit expression: Expression) {
 
 fn Scope.arguments(edit self, edit arguments: [Expression]) {
   claim if succeeds {
+    every at, argument in old arguments {
+      is_respelled(argument, arguments[at], (old self).sight())
+    }
+  }
+
+  claim if succeeds {
     is_back_at(old self, self) and every use: Use {
       if any argument in arguments { is_in(use, argument) } { @allows(use) }
     }
@@ -244,6 +284,13 @@ fn Scope.arguments(edit self, edit arguments: [Expression]) {
 }
 
 fn Scope.operands(edit self, edit operations: [Operation]) {
+  claim if succeeds {
+    every at, each in old operations {
+      operations[at].operator == each.operator
+        and is_respelled(each.operand, operations[at].operand, (old self).sight())
+    }
+  }
+
   claim if succeeds {
     is_back_at(old self, self) and every use: Use {
       if any each in operations { is_in(use, each.operand) } { @allows(use) }

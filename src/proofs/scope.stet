@@ -1,6 +1,8 @@
 // What holds as a Scope goes through a body.
 part of scope
 
+spec fn Scope.sight(self) -> Sight { Sight { locals: @declared, own: @own, core: @core } }
+
 spec fn Scope.allows(self, use: Use) -> Bool {
   match use {
     :variable(name) => @variables.has(name)
@@ -20,6 +22,7 @@ spec fn is_same_body(before: Scope, after: Scope) -> Bool {
 
 spec fn is_back_at(before: Scope, after: Scope) -> Bool {
   is_same_body(before, after)
+    and after.declared == before.declared
     and every name: Text { after.locals.get(name) == before.locals.get(name) }
 }
 
