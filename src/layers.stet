@@ -4,6 +4,8 @@
 import ./linker { LinkedHook }
 import ./names { Names }
 import ./rules/filling { Blanks, is_filled, is_filled_block, is_filled_branch, is_filled_statement }
+import ./rules/nesting { is_layer, is_wrapped, name_of }
+import ./rules/uses { are_distinct }
 import ./syntax { Block, Branch, Expression, Function, Name, Operation, Statement }
 import ./woven { Credit, Definition }
 
@@ -14,10 +16,49 @@ pub fn wrap(
   hooks: [read LinkedHook],
   edit names: Names,
 ) -> List<Definition> {
-  var definitions = outline(original.name, credit, hooks)
+  claim is_wrapped(result, original, credit, hooks)
+
+  // Each layer but the outermost has a name of its own, which nothing else had.
+  claim every j in 1..result.size {
+    not (old names).taken.has(name_of(result[j]))
+      and every i in 1..j { name_of(result[i]) != name_of(result[j]) }
+  }
+
+  claim every j in 1..result.size {
+    names.taken.has(name_of(result[j])) and name_of(result[j]).has('_')
+  }
+
+  claim every name in (old names).taken { names.taken.has(name) }
+
   target = original.name.text
-  var name = target
+  var definitions = List<Definition>(), name = target
   for depth, linked in hooks {
+    invariant definitions.size == depth
+      and (if depth == 0 { name == target } else { name_of(definitions[0]) == target })
+    invariant every i in 0..depth {
+      definitions[i].credit == hooks[i].credit
+        and definitions[i].content is :function(function)
+        and is_layer(
+          function,
+          hooks[i].hook,
+          original,
+          if i + 1 < depth { name_of(definitions[i + 1]) } else { name },
+        )
+    }
+
+    invariant every taken in (old names).taken { names.taken.has(taken) }
+    invariant if depth > 0 {
+      names.taken.has(name) and not (old names).taken.has(name) and name.has('_')
+    }
+
+    invariant every j in 1..depth {
+      names.taken.has(name_of(definitions[j]))
+        and not (old names).taken.has(name_of(definitions[j]))
+        and name_of(definitions[j]).has('_')
+        and name_of(definitions[j]) != name
+        and every i in 1..j { name_of(definitions[i]) != name_of(definitions[j]) }
+    }
+
     inner = names.fresh(match hooks.get(depth + 1) {
       some(next) => "{target}__{next.credit.owner}__{next.hook.name.text}"
       none => "{target}__original"
@@ -34,7 +75,7 @@ pub fn wrap(
 }
 
 // The comment that tells a reader at a glance what runs.
-fn outline(target: Name, credit: Credit, hooks: [read LinkedHook]) -> List<Definition> {
+pub fn outline(target: Name, credit: Credit, hooks: [read LinkedHook]) -> List<Definition> {
   if hooks.is_empty() { return [] }
   var lines: List<Definition> = [comment(credit, target, "{target.text}, from the outside in:")]
   for depth, linked in hooks {
@@ -53,13 +94,21 @@ fn comment(credit: Credit, subject: Name, text: Str) -> Definition {
 // What `hooked` and `proceed` come to in one layer.
 data Site { target: Str, inner: Str, passed_on: [Name] }
 
-fn layer(linked: LinkedHook, original: Function, name: Str, inner: Str) -> Function {
+fn layer(linked: LinkedHook, original: Function, name: Str, inner: Text) -> Function {
+  claim result.name.text == name and is_layer(result, linked.hook, original, inner)
+
   hook = linked.hook
   line = hook.name.line
 
   // The parameters that the hook doesn't name are passed on, under names that it doesn't use.
   var locals = Names(linked.variables), passed_on = List<Name>()
-  for parameter in original.parameters[hook.parameters.size..] {
+  for at, parameter in original.parameters[hook.parameters.size..] {
+    invariant passed_on.size == at and are_distinct(passed_on)
+    invariant every taken in linked.variables { locals.taken.has(taken) }
+    invariant every each in passed_on {
+      locals.taken.has(each.text) and not linked.variables.has(each.text)
+    }
+
     passed_on.push(Name { text: locals.fresh(parameter.text), line })
   }
 

@@ -2,12 +2,21 @@
 // becomes `plugin.count`. That has a dot, so no local can hide it.
 import ./names { Names }
 import ./problem { Problem }
+import ./rules/uses { keeps_to_its_kind, mentions }
 import ./scope { Callee, Namespace }
 import ./syntax { Hook, Name, Source, core_name }
 import ./woven { Credit }
 
 // `variables` are the names that any code which is added to the hook's body has to stay clear of.
-pub data LinkedHook { credit: Credit, hook: Hook, variables: Set<Text> }
+pub type LinkedHook {
+  pub readonly credit: Credit,
+  pub readonly hook: Hook,
+  pub readonly variables: Set<Text>,
+}
+  claim keeps_to_its_kind(@hook)
+  claim every name: Text {
+    if mentions(@hook, name) { @variables.has(name) }
+  }
 
 pub fn LinkedHook.label(self) -> Text { "{@credit.owner}.{@hook.name.text}" }
 

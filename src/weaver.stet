@@ -24,6 +24,7 @@ pub fn weave(take loaded: List<Source>, edit warnings: List<Problem>) -> List<De
         for id in wishes.nest(function.name.text, ids) { hooks.push(linked.hooks[id]) }
       }
 
+      program.append(layers.outline(function.name, credit, hooks))
       program.append(layers.wrap(function, credit, hooks, edit names))
     }
   }
