@@ -96,7 +96,7 @@ pub fn resolve_hook(edit hook: Hook, file: Str, own: Namespace, core: Namespace)
 pub spec fn is_callable(woven: Text, own: Namespace, core: Namespace) -> Bool {
   (any _, callee in own.functions { callee.woven_name == woven })
     or (any _, callee in core.functions { callee.woven_name == woven })
-    or woven is "print" | "text" | "length" | "slice"
+    or meanings.is_builtin(woven)
 }
 
 fn Scope.declare_parameters(edit self, names: [Name]) {

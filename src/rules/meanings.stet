@@ -20,9 +20,11 @@ pub spec fn is_same_variable(source: Name, woven: Name, sight: Sight) -> Bool {
 pub spec fn is_same_function(source: Name, woven: Name, sight: Sight) -> Bool {
   woven.line == source.line and match sight.own.functions.get(source.text) {
     some(own) => woven.text == own.woven_name
-    none => woven == source
+    none => woven == source and (sight.core.functions.has(source.text) or is_builtin(source.text))
   }
 }
+
+pub spec fn is_builtin(name: Text) -> Bool { name is "print" | "text" | "length" | "slice" }
 
 pub spec fn is_respelled(source: Expression, woven: Expression, sight: Sight) -> Bool {
   match source {

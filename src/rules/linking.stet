@@ -1,0 +1,75 @@
+// How the sources have to look once they share one namespace.
+import ../scope { Namespace }
+import ../syntax { Name, Source }
+import ./meanings { is_respelled_function, is_respelled_hook }
+
+// The core's namespace has nothing that the core doesn't define.
+pub spec fn is_of_core(core: Namespace, sources: [Source]) -> Bool {
+  (every name, _ in core.globals {
+    any source in sources { source.plugin is none and has_global(source, name) }
+  })
+    and every name, _ in core.functions {
+      any source in sources { source.plugin is none and has_function(source, name) }
+    }
+}
+
+pub spec fn has_global(source: Source, name: Text) -> Bool {
+  any global in source.globals { global.name.text == name }
+}
+
+pub spec fn has_function(source: Source, name: Text) -> Bool {
+  any function in source.functions { function.name.text == name }
+}
+
+// Only names have changed. `own` gives the new name of each of a plugin's definitions.
+pub spec fn is_linked(source: Source, woven: Source, own: Namespace, core: Namespace) -> Bool {
+  is_renamed(source, woven)
+    and (if source.plugin is none {
+      own.globals.is_empty() and own.functions.is_empty()
+    } else {
+      lists(own, source, woven) and is_of(own, source)
+    })
+    and (every at, function in source.functions {
+      is_respelled_function(function, woven.functions[at], own, core)
+    })
+    and woven.hooks.size == source.hooks.size
+    and every at, hook in source.hooks { is_respelled_hook(hook, woven.hooks[at], own, core) }
+}
+
+// The core's definitions keep their names, and a plugin's get a dot, which no built-in has.
+pub spec fn is_renamed(source: Source, woven: Source) -> Bool {
+  woven.file == source.file
+    and woven.plugin == source.plugin
+    and woven.orders == source.orders
+    and woven.globals.size == source.globals.size
+    and woven.functions.size == source.functions.size
+    and (every at, global in source.globals {
+      woven.globals[at].initial == global.initial
+        and is_new_name(global.name, woven.globals[at].name, source)
+    })
+    and every at, function in source.functions {
+      is_new_name(function.name, woven.functions[at].name, source)
+    }
+}
+
+pub spec fn is_new_name(name: Name, woven: Name, source: Source) -> Bool {
+  woven.line == name.line
+    and if source.plugin is none { woven.text == name.text } else { woven.text.has('.') }
+}
+
+pub spec fn lists(namespace: Namespace, source: Source, woven: Source) -> Bool {
+  woven.globals.size == source.globals.size
+    and woven.functions.size == source.functions.size
+    and (every at, global in source.globals {
+      namespace.globals.get(global.name.text) == woven.globals[at].name.text
+    })
+    and every at, function in source.functions {
+      namespace.functions.get(function.name.text) is some(callee)
+        and callee.woven_name == woven.functions[at].name.text
+    }
+}
+
+pub spec fn is_of(own: Namespace, source: Source) -> Bool {
+  (every name, _ in own.globals { has_global(source, name) })
+    and every name, _ in own.functions { has_function(source, name) }
+}
