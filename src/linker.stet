@@ -4,11 +4,14 @@ part proofs/linker
 
 import ./names { Names }
 import ./problem { Problem }
-import ./rules/linking { is_linked, is_of_core }
+import ./rules/linking {
+  are_apart, calls_only, has_no_clash, has_no_twins, is_linked, is_of_core, is_registered,
+  is_renamed, is_settled,
+}
 import ./rules/meanings { is_respelled_function, is_respelled_hook }
-import ./rules/uses { keeps_to_its_kind, mentions }
+import ./rules/uses { is_in_block, keeps_to_its_kind, mentions }
 import ./scope { Callee, Namespace }
-import ./syntax { Function, Global, Hook, Name, Source, core_name }
+import ./syntax { Block, Function, Global, Hook, Name, Source, core_name }
 import ./woven { Credit }
 
 // `variables` are the names that any code which is added to the hook's body has to stay clear of.
@@ -25,7 +28,14 @@ pub type LinkedHook {
 pub fn LinkedHook.label(self) -> Text { "{@credit.owner}.{@hook.name.text}" }
 
 // Here each name means the same thing in every file. The hooks are in the order they were loaded.
-pub data Linked { sources: List<Source>, hooks: List<LinkedHook>, names: Names }
+pub type Linked {
+  pub readonly sources: List<Source>,
+  pub readonly hooks: List<LinkedHook>,
+  pub readonly names: Names,
+}
+  claim has_no_clash(@sources)
+  claim every source in @sources { is_settled(source, @names.taken) }
+  claim every linked in @hooks { calls_only(linked.hook.body, @names.taken) }
 
 pub fn link(take sources: List<Source>) -> Linked {
   claim if succeeds {
@@ -47,6 +57,24 @@ pub fn link(take sources: List<Source>) -> Linked {
       any own: Namespace { is_linked((old sources)[i], sources[i], own, core) }
     }
 
+    invariant every i in 0..at {
+      is_renamed((old sources)[i], sources[i]) and is_settled(sources[i], names.taken)
+    }
+
+    invariant every linked in hooks { calls_only(linked.hook.body, names.taken) }
+    invariant every name, _ in core.functions { names.taken.has(name) }
+    invariant every i, each in sources {
+      if i < at or each.plugin is none { is_registered(each, names.taken) and has_no_twins(each) }
+    }
+
+    invariant every j in 0..sources.size {
+      every i in 0..j {
+        if (i < at or sources[i].plugin is none) and (j < at or sources[j].plugin is none) {
+          are_apart(sources[i], sources[j])
+        }
+      }
+    }
+
     _ = link_source(edit source, core, edit names, edit hooks)
   }
 
@@ -54,29 +82,48 @@ pub fn link(take sources: List<Source>) -> Linked {
 }
 
 fn define_core(sources: [Source], edit names: Names) -> Namespace {
-  claim if succeeds { scope.keeps_names(result) and is_of_core(result, sources) }
+  claim if succeeds {
+    is_of_core(result, sources) and is_core_so_far(result, sources, sources.size, names.taken)
+  }
 
   var core = Namespace {}
-  for source in sources {
-    invariant scope.keeps_names(core) and is_of_core(core, sources)
+  for at, source in sources {
+    invariant is_of_core(core, sources) and is_core_so_far(core, sources, at, names.taken)
 
     if source.plugin is not none { continue }
-    for global in source.globals {
-      invariant scope.keeps_names(core) and is_of_core(core, sources)
-
-      add_global(edit core, source.file, global.name, global.name.text)
-      names.reserve(global.name.text)
-    }
-
-    for function in source.functions {
-      invariant scope.keeps_names(core) and is_of_core(core, sources)
-
-      add_function(edit core, source.file, function, function.name.text)
-      names.reserve(function.name.text)
-    }
+    add_core_globals(edit core, source, edit names)
+    add_core_functions(edit core, source, edit names)
   }
 
   core
+}
+
+fn add_core_globals(edit core: Namespace, source: Source, edit names: Names) {
+  claim identical(core.functions, old core.functions) and keeps_all(old names, names)
+  claim if succeeds {
+    has_added_globals(old core, core, source.globals, names.taken)
+  }
+
+  for at, global in source.globals {
+    invariant has_added_globals(old core, core, source.globals[..at], names.taken)
+
+    add_global(edit core, source.file, global.name, global.name.text)
+    names.reserve(global.name.text)
+  }
+}
+
+fn add_core_functions(edit core: Namespace, source: Source, edit names: Names) {
+  claim identical(core.globals, old core.globals) and keeps_all(old names, names)
+  claim if succeeds {
+    has_added_functions(old core, core, source.functions, names.taken)
+  }
+
+  for at, function in source.functions {
+    invariant has_added_functions(old core, core, source.functions[..at], names.taken)
+
+    add_function(edit core, source.file, function, function.name.text)
+    names.reserve(function.name.text)
+  }
 }
 
 // Returns the file's own namespace.
@@ -87,7 +134,24 @@ fn link_source(
   edit hooks: List<LinkedHook>,
 ) -> Namespace {
   proved require scope.keeps_names(core)
+  proved require every name, _ in core.functions { names.taken.has(name) }
+  proved require if source.plugin is none {
+    is_registered(source, names.taken) and has_no_twins(source)
+  }
+
+  claim keeps_all(old names, names)
   claim if succeeds { is_linked(old source, source, result, core) }
+  claim if succeeds { is_settled(source, names.taken) and has_no_twins(source) }
+  claim if succeeds and source.plugin is not none { is_unregistered(source, old names.taken) }
+  claim if succeeds {
+    (old hooks).size <= hooks.size and every at, linked in hooks {
+      if at < (old hooks).size {
+        linked.hook == (old hooks)[at].hook
+      } else {
+        calls_only(linked.hook.body, names.taken)
+      }
+    }
+  }
 
   var own = Namespace {}
   if copy source.plugin is some(plugin) {
@@ -115,11 +179,18 @@ fn rename_globals(
   edit names: Names,
 ) {
   proved require own.globals.is_empty()
+  claim keeps_all(old names, names)
+  claim if succeeds {
+    are_fresh(globals.map(each => each.name.text), old names, names)
+  }
+
   claim identical(own.functions, old own.functions)
   claim if succeeds { are_renamed_globals(old globals, globals, own, globals.size) }
 
   for at, edit global in globals {
     invariant are_renamed_globals(old globals, globals, own, at)
+    invariant keeps_all(old names, names)
+      and are_fresh(globals[..at].map(each => each.name.text), old names, names)
     invariant every i in at..globals.size { globals[i] == (old globals)[i] }
 
     woven = woven_name(plugin, global.name.text, edit names)
@@ -136,6 +207,11 @@ fn rename_functions(
   edit names: Names,
 ) {
   proved require own.functions.is_empty()
+  claim keeps_all(old names, names)
+  claim if succeeds {
+    are_fresh(functions.map(each => each.name.text), old names, names)
+  }
+
   claim identical(own.globals, old own.globals)
   claim if succeeds {
     are_renamed_functions(old functions, functions, own, functions.size)
@@ -143,6 +219,8 @@ fn rename_functions(
 
   for at, edit function in functions {
     invariant are_renamed_functions(old functions, functions, own, at)
+    invariant keeps_all(old names, names)
+      and are_fresh(functions[..at].map(each => each.name.text), old names, names)
     invariant every i in at..functions.size { functions[i] == (old functions)[i] }
 
     woven = woven_name(plugin, function.name.text, edit names)
@@ -157,6 +235,7 @@ fn resolve_functions(edit functions: [Function], file: Str, own: Namespace, core
     every at, function in old functions {
       functions[at].name == function.name
         and is_respelled_function(function, functions[at], own, core)
+        and calls_within(functions[at].body, own, core)
     }
   }
 
@@ -172,10 +251,16 @@ fn resolve_hooks(
 ) {
   proved require scope.is_dotted(own) and scope.keeps_names(core)
   claim if succeeds {
-    every at, hook in old hooks { is_respelled_hook(hook, hooks[at], own, core) }
+    every at, hook in old hooks {
+      is_respelled_hook(hook, hooks[at], own, core) and calls_within(hooks[at].body, own, core)
+    }
   }
 
-  for edit hook in hooks {
+  claim if succeeds { has_added_hooks(old linked, linked, hooks, credit) }
+
+  for at, edit hook in hooks {
+    invariant has_added_hooks(old linked, linked, hooks[..at], credit)
+
     variables = scope.resolve_hook(edit hook, credit.file, own, core)
     linked.push(LinkedHook { credit, hook, variables })
   }

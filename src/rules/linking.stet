@@ -1,7 +1,8 @@
 // How the sources have to look once they share one namespace.
 import ../scope { Namespace }
-import ../syntax { Name, Source }
-import ./meanings { is_respelled_function, is_respelled_hook }
+import ../syntax { Block, Name, Source }
+import ./meanings { is_builtin, is_respelled_function, is_respelled_hook }
+import ./uses { is_in_block }
 
 // The core's namespace has nothing that the core doesn't define.
 pub spec fn is_of_core(core: Namespace, sources: [Source]) -> Bool {
@@ -72,4 +73,46 @@ pub spec fn lists(namespace: Namespace, source: Source, woven: Source) -> Bool {
 pub spec fn is_of(own: Namespace, source: Source) -> Bool {
   (every name, _ in own.globals { has_global(source, name) })
     and every name, _ in own.functions { has_function(source, name) }
+}
+
+// No two functions have one name, and no two globals do.
+pub spec fn has_no_clash(sources: [Source]) -> Bool {
+  every j, source in sources {
+    has_no_twins(source) and every i in 0..j { are_apart(sources[i], source) }
+  }
+}
+
+pub spec fn has_no_twins(source: Source) -> Bool {
+  (every j, global in source.globals {
+    every i in 0..j { source.globals[i].name.text != global.name.text }
+  })
+    and every j, function in source.functions {
+      every i in 0..j { source.functions[i].name.text != function.name.text }
+    }
+}
+
+pub spec fn are_apart(first: Source, second: Source) -> Bool {
+  (every a in first.globals {
+    every b in second.globals { a.name.text != b.name.text }
+  })
+    and every a in first.functions {
+      every b in second.functions { a.name.text != b.name.text }
+    }
+}
+
+pub spec fn is_registered(source: Source, taken: Set<Text>) -> Bool {
+  (every global in source.globals { taken.has(global.name.text) })
+    and every function in source.functions { taken.has(function.name.text) }
+}
+
+// So it can't call a function that's given a fresh name later.
+pub spec fn calls_only(body: Block, taken: Set<Text>) -> Bool {
+  every name: Text {
+    if is_in_block(:call(name), body) { taken.has(name) or is_builtin(name) }
+  }
+}
+
+pub spec fn is_settled(source: Source, taken: Set<Text>) -> Bool {
+  is_registered(source, taken)
+    and every function in source.functions { calls_only(function.body, taken) }
 }
