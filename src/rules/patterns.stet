@@ -1,0 +1,26 @@
+// Which functions a hook belongs on.
+import glob
+import ../linker { LinkedHook }
+import ../problem { Problem }
+import ../syntax { Function, Hook }
+
+// What a `*` matches is left to the library.
+pub spec fn fits(pattern: Str, name: Str) -> Bool {
+  if pattern.has('*') { glob.matches_wildcard(pattern, name) } else { pattern == name }
+}
+
+pub spec fn is_on(hook: Hook, function: Function) -> Bool {
+  fits(hook.pattern, function.name.text) and hook.parameters.size <= function.parameters.size
+}
+
+// The numbers are the positions of just those hooks that belong on the function.
+pub spec fn are_all_on(ids: [Size], hooks: [LinkedHook], function: Function) -> Bool {
+  (every id in ids { id < hooks.size })
+    and every id, linked in hooks { ids.has(id) == is_on(linked.hook, function) }
+}
+
+pub spec fn is_flagged(linked: LinkedHook, warnings: [Problem]) -> Bool {
+  any warning in warnings {
+    warning.file == linked.credit.file and warning.line == linked.hook.name.line
+  }
+}
