@@ -1,22 +1,25 @@
 // Turns a function and its hooks into a chain of plain functions, each of which calls the next by
 // name. The outermost has the function's own name, so its callers needn't change. A hook's code is
 // the only way in to what's nested inside it, and its locals are in a function of their own.
+part proofs/layers
+
 import ./linker { LinkedHook }
 import ./names { Names }
 import ./rules/filling { Blanks, is_filled, is_filled_block, is_filled_branch, is_filled_statement }
 import ./rules/nesting { is_layer, is_wrapped, name_of }
-import ./rules/uses { are_distinct }
-import ./syntax { Block, Branch, Expression, Function, Name, Operation, Statement }
+import ./rules/uses { are_distinct, is_in, is_in_block, is_in_branch, is_in_statement }
+import ./syntax { Block, Branch, Expression, Function, Hook, Name, Operation, Statement }
 import ./woven { Credit, Definition }
 
-// The hooks are given from the outside in.
+// `nesting` has positions among the hooks, from the outside in.
 pub fn wrap(
   original: Function,
   credit: Credit,
-  hooks: [read LinkedHook],
+  nesting: [Size],
+  hooks: [LinkedHook],
   edit names: Names,
 ) -> List<Definition> {
-  claim is_wrapped(result, original, credit, hooks)
+  claim is_wrapped(result, original, credit, nesting, hooks)
 
   // Each layer but the outermost has a name of its own, which nothing else had.
   claim every j in 1..result.size {
@@ -32,15 +35,16 @@ pub fn wrap(
 
   target = original.name.text
   var definitions = List<Definition>(), name = target
-  for depth, linked in hooks {
+  for depth, id in nesting {
     invariant definitions.size == depth
       and (if depth == 0 { name == target } else { name_of(definitions[0]) == target })
     invariant every i in 0..depth {
-      definitions[i].credit == hooks[i].credit
+      nesting[i] < hooks.size
+        and definitions[i].credit == hooks[nesting[i]].credit
         and definitions[i].content is :function(function)
         and is_layer(
           function,
-          hooks[i].hook,
+          hooks[nesting[i]].hook,
           original,
           if i + 1 < depth { name_of(definitions[i + 1]) } else { name },
         )
@@ -59,8 +63,9 @@ pub fn wrap(
         and every i in 1..j { name_of(definitions[i]) != name_of(definitions[j]) }
     }
 
-    inner = names.fresh(match hooks.get(depth + 1) {
-      some(next) => "{target}__{next.credit.owner}__{next.hook.name.text}"
+    linked = hooks[id]
+    inner = names.fresh(match nesting.get(depth + 1) {
+      some(next) => "{target}__{hooks[next].credit.owner}__{hooks[next].hook.name.text}"
       none => "{target}__original"
     })
 
@@ -75,15 +80,23 @@ pub fn wrap(
 }
 
 // The comment that tells a reader at a glance what runs.
-pub fn outline(target: Name, credit: Credit, hooks: [read LinkedHook]) -> List<Definition> {
-  if hooks.is_empty() { return [] }
+pub fn outline(
+  target: Name,
+  credit: Credit,
+  nesting: [Size],
+  hooks: [LinkedHook],
+) -> List<Definition> {
+  claim every line in result { line.content is :comment(_, _) }
+
+  if nesting.is_empty() { return [] }
   var lines: List<Definition> = [comment(credit, target, "{target.text}, from the outside in:")]
-  for depth, linked in hooks {
+  for depth, id in nesting {
+    linked = hooks[id]
     text = "  {depth + 1}. {linked.hook.kind.name} {linked.label()}"
     lines.push(comment(linked.credit, linked.hook.name, text))
   }
 
-  lines.push(comment(credit, target, "  {hooks.size + 1}. the original"))
+  lines.push(comment(credit, target, "  {nesting.size + 1}. the original"))
   lines
 }
 

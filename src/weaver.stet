@@ -1,6 +1,6 @@
 // Puts the sources together as one plain program.
 import ./layers
-import ./linker { LinkedHook }
+import ./linker
 import ./matching
 import ./problem { Problem }
 import ./requests
@@ -20,13 +20,14 @@ pub fn weave(take loaded: List<Source>, edit warnings: List<Problem>) -> List<De
     }
 
     for function in source.functions {
-      var hooks = List<read LinkedHook>()
-      if matches.get(function.name.text) is some(ids) {
-        for id in wishes.nest(function.name.text, ids) { hooks.push(linked.hooks[id]) }
+      nesting = if matches.get(function.name.text) is some(ids) {
+        wishes.nest(function.name.text, ids)
+      } else {
+        []
       }
 
-      program.append(layers.outline(function.name, credit, hooks))
-      program.append(layers.wrap(function, credit, hooks, edit names))
+      program.append(layers.outline(function.name, credit, nesting, linked.hooks))
+      program.append(layers.wrap(function, credit, nesting, linked.hooks, edit names))
     }
   }
 

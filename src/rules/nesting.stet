@@ -3,7 +3,7 @@ import ../linker { LinkedHook }
 import ../syntax { Function, Hook, Statement }
 import ../woven { Credit, Definition }
 import ./filling { Blanks, are_variables, is_filled_block, is_filled_statement }
-import ./uses { are_distinct, is_among, mentions }
+import ./uses { are_distinct, is_among, is_in_block, mentions }
 
 // There's a layer for each hook, from the outside in, and then the original with only its name
 // changed. Each is credited to its author, and the outermost has the function's own name.
@@ -11,17 +11,19 @@ pub spec fn is_wrapped(
   layers: [Definition],
   original: Function,
   credit: Credit,
-  hooks: [read LinkedHook],
+  nesting: [Size],
+  hooks: [LinkedHook],
 ) -> Bool {
-  layers.size == hooks.size + 1
+  layers.size == nesting.size + 1
     and name_of(layers[0]) == original.name.text
-    and (every depth, linked in hooks {
-      layers[depth].credit == linked.credit
+    and (every depth, id in nesting {
+      id < hooks.size
+        and layers[depth].credit == hooks[id].credit
         and layers[depth].content is :function(function)
-        and is_layer(function, linked.hook, original, name_of(layers[depth + 1]))
+        and is_layer(function, hooks[id].hook, original, name_of(layers[depth + 1]))
     })
-    and layers[hooks.size].credit == credit
-    and layers[hooks.size].content is :function(innermost)
+    and layers[nesting.size].credit == credit
+    and layers[nesting.size].content is :function(innermost)
     and innermost.name.line == original.name.line
     and innermost.parameters == original.parameters
     and innermost.body == original.body
@@ -30,6 +32,10 @@ pub spec fn is_wrapped(
 // Only a function has a name to call it by.
 pub spec fn name_of(definition: Definition) -> Text {
   if definition.content is :function(function) { function.name.text } else { "" }
+}
+
+pub spec fn calls(definition: Definition, name: Text) -> Bool {
+  definition.content is :function(function) and is_in_block(:call(name), function.body)
 }
 
 // It takes the function's arguments, under the hook's names for them, or else under names that the

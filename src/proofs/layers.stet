@@ -1,0 +1,137 @@
+// Weaving adds no call to a hook's code but that of the next layer in.
+part of layers
+
+// An around hook that never proceeds doesn't even have that one.
+pub proof fn only_calls_inward(
+  name: Text,
+  woven: Function,
+  hook: Hook,
+  original: Function,
+  inner: Text,
+) {
+  require is_layer(woven, hook, original, inner) and is_in_block(:call(name), woven.body)
+  claim is_in_block(:call(name), hook.body)
+    or (name == inner and (hook.kind is not :around or is_in_block(:proceed, hook.body)))
+
+  blanks = Blanks {
+    target: original.name.text.bytes,
+    inner: inner.bytes,
+    passed_on: woven.parameters[hook.parameters.size..],
+  }
+
+  start = if hook.kind is :after { 1 } else { 0 }
+  prove every at, statement in hook.body.statements {
+    adds_only_inner(name, statement, woven.body.statements[start + at], blanks)
+  } by {
+    statement_calls(name, statement, woven.body.statements[start + at], blanks)
+  }
+}
+
+spec fn adds_only_inner(name: Text, source: Statement, woven: Statement, blanks: Blanks) -> Bool {
+  if is_in_statement(:call(name), woven) {
+    is_in_statement(:call(name), source)
+      or (name.bytes == blanks.inner and is_in_statement(:proceed, source))
+  } else {
+    true
+  }
+}
+
+proof fn statement_calls(name: Text, source: Statement, woven: Statement, blanks: Blanks) {
+  require is_filled_statement(source, woven, blanks)
+  claim adds_only_inner(name, source, woven, blanks)
+
+  match (source.action, woven.action) {
+    (:declare(_, value), :declare(_, filled))
+      | (:assign(_, value), :assign(_, filled))
+      | (:evaluate(value), :evaluate(filled))
+      | (:give_back(some(value)), :give_back(some(filled))) =>
+        expression_calls(name, value, filled, blanks)
+    else => {}
+  }
+
+  if source.action is :repeat(branch) and woven.action is :repeat(filled) {
+    branch_calls(name, branch, filled, blanks)
+  }
+
+  if source.action is :choose(branches, otherwise) and woven.action is :choose(filled, last) {
+    prove every at, branch in branches {
+      if is_in_branch(:call(name), filled[at]) {
+        is_in_branch(:call(name), branch)
+          or (name.bytes == blanks.inner and is_in_branch(:proceed, branch))
+      }
+    } by {
+      branch_calls(name, branch, filled[at], blanks)
+    }
+
+    if otherwise is some(block) and last is some(ending) {
+      block_calls(name, block, ending, blanks)
+    }
+  }
+}
+
+proof fn branch_calls(name: Text, source: Branch, woven: Branch, blanks: Blanks) {
+  require is_filled_branch(source, woven, blanks)
+  claim if is_in_branch(:call(name), woven) {
+    is_in_branch(:call(name), source)
+      or (name.bytes == blanks.inner and is_in_branch(:proceed, source))
+  }
+
+  expression_calls(name, source.condition, woven.condition, blanks)
+  block_calls(name, source.body, woven.body, blanks)
+}
+
+proof fn block_calls(name: Text, source: Block, woven: Block, blanks: Blanks) {
+  require is_filled_block(source, woven, blanks)
+  claim if is_in_block(:call(name), woven) {
+    is_in_block(:call(name), source)
+      or (name.bytes == blanks.inner and is_in_block(:proceed, source))
+  }
+
+  prove every at, statement in source.statements {
+    adds_only_inner(name, statement, woven.statements[at], blanks)
+  } by {
+    statement_calls(name, statement, woven.statements[at], blanks)
+  }
+}
+
+spec fn adds_inner_at_most(
+  name: Text,
+  source: Expression,
+  woven: Expression,
+  blanks: Blanks,
+) -> Bool {
+  not is_in(:call(name), woven)
+    or is_in(:call(name), source)
+    or (name.bytes == blanks.inner and is_in(:proceed, source))
+}
+
+proof fn expression_calls(name: Text, source: Expression, woven: Expression, blanks: Blanks) {
+  require is_filled(source, woven, blanks)
+  claim adds_inner_at_most(name, source, woven, blanks)
+
+  match source {
+    :call(_, arguments) | :proceed(_, arguments) => if woven is :call(_, given) {
+      prove every at, argument in arguments {
+        adds_inner_at_most(name, argument, given[at], blanks)
+      } by {
+        expression_calls(name, argument, given[at], blanks)
+      }
+
+      prove every at in arguments.size..given.size { given[at] is :variable(_) }
+    }
+    :group(inner) | :invert(inner) | :negate(inner) => if woven is :group(filled)
+        | :invert(filled)
+        | :negate(filled) {
+      expression_calls(name, inner, filled, blanks)
+    }
+    :chain(first, operations) => if woven is :chain(start, rest) {
+      expression_calls(name, first, start, blanks)
+      prove every at, each in operations {
+        adds_inner_at_most(name, each.operand, rest[at].operand, blanks)
+      } by {
+        expression_calls(name, each.operand, rest[at].operand, blanks)
+      }
+    }
+    else => {}
+  }
+}
