@@ -1,4 +1,5 @@
 // What the tests of several modules share.
+import ./linker
 import ./parser
 import ./printer
 import ./problem { Problem }
@@ -22,12 +23,12 @@ pub fn line_at(place: Str, texts: [Str]) -> Text {
 
 pub fn weave(texts: [Str]) -> List<Definition> {
   var warnings = List<Problem>()
-  weaver.weave(parse_all(texts), edit warnings)
+  weaver.weave(linker.link(parse_all(texts)), edit warnings)
 }
 
 pub fn warnings_in(texts: [Str]) -> List<Text> {
   var warnings = List<Problem>()
-  _ = weaver.weave(parse_all(texts), edit warnings)
+  _ = weaver.weave(linker.link(parse_all(texts)), edit warnings)
   warnings.map(warning => warning.describe("warning"))
 }
 

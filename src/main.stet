@@ -2,6 +2,7 @@
 import cli
 import io
 import printf
+import ./linker
 import ./parser
 import ./printer
 import ./problem { Problem }
@@ -34,7 +35,7 @@ fn read_sources(files: [cli.File]) -> List<Source> {
 // Returns none if the files have a mistake, which it prints after the warnings.
 fn weave(files: [cli.File]) -> List<Definition>? {
   var warnings = List<Problem>()
-  program = weaver.weave(read_sources(files), edit warnings) catch Problem(problem) {
+  program = weaver.weave(linker.link(read_sources(files)), edit warnings) catch Problem(problem) {
     print_warnings(warnings)
     io.print_error(problem.describe("error"))
     return none

@@ -1,38 +1,84 @@
 // Puts the sources together as one plain program.
-import ./layers
-import ./linker
-import ./matching
+part proofs/weaver
+
+import ./layers { only_calls_inward, outline, wrap }
+import ./linker { Linked }
+import ./matching { Matches }
+import ./names { Names }
 import ./problem { Problem }
-import ./requests
-import ./rules/linking { has_no_clash }
+import ./requests { Requests }
+import ./rules/linking { calls_only, has_no_clash }
+import ./rules/nesting { calls, is_wrapped, name_of }
+import ./rules/patterns { are_all_on }
+import ./rules/program {
+  are_layers, has_distinct_functions, has_one_way_in, has_woven, is_made_up, is_nested_right,
+  is_woven_at,
+}
 import ./syntax { Function, Source }
 import ./woven { Credit, Definition }
 
-pub fn weave(take loaded: List<Source>, edit warnings: List<Problem>) -> List<Definition> {
-  linked = linker.link(loaded)
+pub fn weave(linked: Linked, edit warnings: List<Problem>) -> List<Definition> {
+  claim if succeeds {
+    every source in linked.sources {
+      every function in source.functions { has_woven(result, function, source, linked) }
+    }
+  }
+
+  claim if succeeds {
+    has_distinct_functions(result) and has_one_way_in(result, linked)
+  }
+
   matches = matching.match_hooks(linked.hooks, core_functions(linked.sources), edit warnings)
   var wishes = requests.gather(linked, edit warnings)
   var program = List<Definition>(), names = copy linked.names
-  for source in linked.sources {
+  for file, source in linked.sources {
+    invariant is_ready(wishes, matches, linked) and is_sound(program, names, linked, file, 0)
+
     credit = Credit { owner: source.owner(), file: source.file }
-    for global in source.globals {
-      program.push(Definition { credit, content: :global(global) })
-    }
+    globals = source.globals.map(global => Definition { credit, content: :global(global) })
+    proof adds_no_function(program, globals, names, linked, file, 0)
+    program.append(globals)
+    for count, function in source.functions {
+      invariant is_ready(wishes, matches, linked) and is_sound(program, names, linked, file, count)
 
-    for function in source.functions {
-      nesting = if matches.get(function.name.text) is some(ids) {
-        wishes.nest(function.name.text, ids)
-      } else {
-        []
-      }
+      nesting = nesting_of(function, source, matches, edit wishes, linked)
+      comments = outline(function.name, credit, nesting, linked.hooks)
+      proof adds_no_function(program, comments, names, linked, file, count)
+      program.append(comments)
 
-      program.append(layers.outline(function.name, credit, nesting, linked.hooks))
-      program.append(layers.wrap(function, credit, nesting, linked.hooks, edit names))
+      spec before = names
+      layers = wrap(function, credit, nesting, linked.hooks, edit names)
+      proof wraps_soundly(layers, nesting, function, credit, linked)
+      proof adds_layers(program, layers, nesting, before, names, linked, file, count)
+      program.append(layers)
     }
   }
 
   wishes.flag_idle(edit warnings)
   program
+}
+
+fn nesting_of(
+  function: Function,
+  source: Source,
+  matches: Matches,
+  edit wishes: Requests,
+  linked: Linked,
+) -> List<Size> {
+  proved require is_ready(wishes, matches, linked)
+    and linked.sources.has(source)
+    and source.functions.has(function)
+  claim is_ready(wishes, matches, linked)
+  claim if succeeds {
+    if source.plugin is none {
+      is_nested_right(result, function, linked)
+    } else {
+      result.is_empty()
+    }
+  }
+
+  ids = matches.get(function.name.text) else return []
+  wishes.nest(function.name.text, ids)
 }
 
 // Only these can be hooked. A plugin's functions are its own business.
@@ -56,24 +102,4 @@ fn core_functions(sources: [Source]) -> List<read Function> {
   }
 
   functions
-}
-
-// They are the functions of the core's files among the first `count`, each of them once.
-spec fn are_of_core(functions: [read Function], sources: [Source], count: Int) -> Bool {
-  0 <= count <= sources.size
-    and (every j, function in functions {
-      every i in 0..j { functions[i].name.text != function.name.text }
-    })
-    and (every function in functions {
-      any at in 0..count {
-        sources[at].plugin is none and sources[at].functions.has(function)
-      }
-    })
-    and every at in 0..count {
-      if sources[at].plugin is none {
-        every function in sources[at].functions {
-          any each in functions { each == function }
-        }
-      }
-    }
 }

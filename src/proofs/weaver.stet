@@ -1,0 +1,215 @@
+// What holds as the program is put together.
+part of weaver
+
+// A made-up name is only called by the definition before the one that has it.
+spec fn calls_only_next(program: [Definition], linked: Linked) -> Bool {
+  every at, caller in program {
+    every name: Text {
+      if calls(caller, name) and is_made_up(name, linked) {
+        at + 1 < program.size
+          and program[at + 1].content is :function(_)
+          and name_of(program[at + 1]) == name
+      }
+    }
+  }
+}
+
+spec fn is_ready(wishes: Requests, matches: Matches, linked: Linked) -> Bool {
+  identical(wishes.hooks, linked.hooks)
+    and (every source in linked.sources {
+      every order in source.orders { wishes.enforces(order) }
+    })
+    and (every _, ids in matches { matching.is_rising(ids) })
+    and every source in linked.sources {
+      every function in source.functions {
+        if source.plugin is none {
+          are_all_on(matching.ids_in(matches, function.name.text), linked.hooks, function)
+        } else {
+          not matches.has(function.name.text)
+        }
+      }
+    }
+}
+
+// The names of the program's functions are all taken, and those that aren't made up belong to the
+// sources' functions before the one at `count` in the file at `file`.
+spec fn is_sound(
+  program: [Definition],
+  names: Names,
+  linked: Linked,
+  file: Int,
+  count: Int,
+) -> Bool {
+  has_distinct_functions(program)
+    and calls_only_next(program, linked)
+    and (every name in linked.names.taken { names.taken.has(name) })
+    and (every definition in program {
+      if definition.content is :function(_) { names.taken.has(name_of(definition)) }
+    })
+    and every i, source in linked.sources {
+      every j, function in source.functions {
+        if i < file or (i == file and j < count) {
+          has_woven(program, function, source, linked)
+        } else {
+          every definition in program {
+            if definition.content is :function(_) { name_of(definition) != function.name.text }
+          }
+        }
+      }
+    }
+}
+
+// It's what was added to `before`: some other definitions, and then the function's layers.
+spec fn are_new_layers(
+  layers: [Definition],
+  function: Function,
+  before: Names,
+  after: Names,
+  linked: Linked,
+) -> Bool {
+  layers.size > 0
+    and name_of(layers[0]) == function.name.text
+    and has_distinct_functions(layers)
+    and calls_only_next(layers, linked)
+    and (every layer in layers {
+      layer.content is :function(_) and after.taken.has(name_of(layer))
+    })
+    and (every j in 1..layers.size { not before.taken.has(name_of(layers[j])) })
+    and every name in before.taken { after.taken.has(name) }
+}
+
+proof fn stays_woven(
+  program: [Definition],
+  more: [Definition],
+  function: Function,
+  source: Source,
+  linked: Linked,
+) {
+  require has_woven(program, function, source, linked)
+  claim has_woven(program + more, function, source, linked)
+
+  prove every start in 0..program.size {
+    every nesting: List<Size> {
+      if is_woven_at(start, nesting, program, function, source, linked) {
+        is_woven_at(start, nesting, program + more, function, source, linked)
+      }
+    }
+  } by {
+    if start + nesting.size < program.size {
+      prove (program + more)[start..start + nesting.size + 1]
+        == program[start..start + nesting.size + 1]
+    }
+  }
+}
+
+proof fn adds_no_function(
+  program: [Definition],
+  more: [Definition],
+  names: Names,
+  linked: Linked,
+  file: Int,
+  count: Int,
+) {
+  require is_sound(program, names, linked, file, count)
+  require every definition in more { definition.content is not :function(_) }
+  claim is_sound(program + more, names, linked, file, count)
+
+  prove every source in linked.sources {
+    every function in source.functions {
+      if has_woven(program, function, source, linked) {
+        has_woven(program + more, function, source, linked)
+      }
+    }
+  } by {
+    stays_woven(program, more, function, source, linked)
+  }
+}
+
+proof fn adds_layers(
+  program: [Definition],
+  layers: [Definition],
+  nesting: List<Size>,
+  before: Names,
+  after: Names,
+  linked: Linked,
+  file: Int,
+  count: Int,
+) {
+  require 0 <= file < linked.sources.size and 0 <= count < linked.sources[file].functions.size
+  require is_sound(program, before, linked, file, count)
+  require are_new_layers(layers, linked.sources[file].functions[count], before, after, linked)
+  require are_layers(
+    layers,
+    nesting,
+    linked.sources[file].functions[count],
+    linked.sources[file],
+    linked,
+  )
+  claim is_sound(program + layers, after, linked, file, count + 1)
+
+  prove every source in linked.sources {
+    every function in source.functions {
+      if has_woven(program, function, source, linked) {
+        has_woven(program + layers, function, source, linked)
+      }
+    }
+  } by {
+    stays_woven(program, layers, function, source, linked)
+  }
+
+  prove (program + layers)[program.size..program.size + nesting.size + 1] == layers
+  prove is_woven_at(
+    program.size,
+    nesting,
+    program + layers,
+    linked.sources[file].functions[count],
+    linked.sources[file],
+    linked,
+  )
+  prove has_distinct_functions(program + layers)
+  prove calls_only_next(program + layers, linked)
+}
+
+proof fn wraps_soundly(
+  layers: [Definition],
+  nesting: [Size],
+  function: Function,
+  credit: Credit,
+  linked: Linked,
+) {
+  require is_wrapped(layers, function, credit, nesting, linked.hooks)
+  require calls_only(function.body, linked.names.taken)
+  claim calls_only_next(layers, linked)
+
+  prove every depth, id in nesting {
+    every name: Text {
+      if calls(layers[depth], name) and is_made_up(name, linked) {
+        name == name_of(layers[depth + 1])
+      }
+    }
+  } by {
+    if layers[depth].content is :function(layer) {
+      only_calls_inward(name, layer, linked.hooks[id].hook, function, name_of(layers[depth + 1]))
+    }
+  }
+}
+
+// They are the functions of the core's files among the first `count`, each of them once.
+spec fn are_of_core(functions: [read Function], sources: [Source], count: Int) -> Bool {
+  0 <= count <= sources.size
+    and (every j, function in functions {
+      every i in 0..j { functions[i].name.text != function.name.text }
+    })
+    and (every function in functions {
+      any at in 0..count {
+        sources[at].plugin is none and sources[at].functions.has(function)
+      }
+    })
+    and every at in 0..count {
+      if sources[at].plugin is none {
+        every function in sources[at].functions {
+          any each in functions { each == function }
+        }
+      }
+    }
+}
