@@ -11,6 +11,18 @@ import ./rules/uses { are_distinct, is_in, is_in_block, is_in_branch, is_in_stat
 import ./syntax { Block, Branch, Expression, Function, Hook, Name, Operation, Statement }
 import ./woven { Credit, Definition }
 
+// Each layer but the outermost has a name of its own, which nothing else had. It has a `_`, which
+// no built-in does.
+pub spec fn has_fresh_names(layers: [Definition], before: Names, after: Names) -> Bool {
+  (every name in before.taken { after.taken.has(name) }) and every j in 1..layers.size {
+    name = name_of(layers[j])
+    name.has('_')
+      and after.taken.has(name)
+      and not before.taken.has(name)
+      and every i in 1..j { name_of(layers[i]) != name }
+  }
+}
+
 // `nesting` has positions among the hooks, from the outside in.
 pub fn wrap(
   original: Function,
@@ -20,18 +32,7 @@ pub fn wrap(
   edit names: Names,
 ) -> List<Definition> {
   claim is_wrapped(result, original, credit, nesting, hooks)
-
-  // Each layer but the outermost has a name of its own, which nothing else had.
-  claim every j in 1..result.size {
-    not (old names).taken.has(name_of(result[j]))
-      and every i in 1..j { name_of(result[i]) != name_of(result[j]) }
-  }
-
-  claim every j in 1..result.size {
-    names.taken.has(name_of(result[j])) and name_of(result[j]).has('_')
-  }
-
-  claim every name in (old names).taken { names.taken.has(name) }
+  claim has_fresh_names(result, old names, names)
 
   target = original.name.text
   var definitions = List<Definition>(), name = target
@@ -87,6 +88,12 @@ pub fn outline(
   hooks: [LinkedHook],
 ) -> List<Definition> {
   claim every line in result { line.content is :comment(_, _) }
+  claim result.size == if nesting.is_empty() { 0 } else { nesting.size + 2 }
+  claim every depth, id in nesting {
+    result[depth + 1].credit == hooks[id].credit
+      and result[depth + 1].content is :comment(line, _)
+      and line == hooks[id].hook.name.line
+  }
 
   if nesting.is_empty() { return [] }
   var lines: List<Definition> = [comment(credit, target, "{target.text}, from the outside in:")]

@@ -5,8 +5,8 @@ part proofs/linker
 import ./names { Names }
 import ./problem { Problem }
 import ./rules/linking {
-  are_apart, calls_only, has_no_clash, has_no_twins, is_linked, is_of_core, is_registered,
-  is_renamed, is_settled,
+  are_apart, are_hooks_of, calls_only, credit_for, has_no_clash, has_no_twins, is_linked,
+  is_of_core, is_registered, is_renamed, is_settled,
 }
 import ./rules/meanings { is_respelled_function, is_respelled_hook }
 import ./rules/uses { is_in_block, keeps_to_its_kind, mentions }
@@ -33,6 +33,7 @@ pub type Linked {
   pub readonly hooks: List<LinkedHook>,
   pub readonly names: Names,
 }
+  claim are_hooks_of(@hooks, @sources)
   claim has_no_clash(@sources)
   claim every source in @sources { is_settled(source, @names.taken) }
   claim every linked in @hooks { calls_only(linked.hook.body, @names.taken) }
@@ -61,6 +62,7 @@ pub fn link(take sources: List<Source>) -> Linked {
       is_renamed((old sources)[i], sources[i]) and is_settled(sources[i], names.taken)
     }
 
+    invariant are_hooks_of(hooks, sources[..at])
     invariant every linked in hooks { calls_only(linked.hook.body, names.taken) }
     invariant every name, _ in core.functions { names.taken.has(name) }
     invariant every i, each in sources {
@@ -142,6 +144,10 @@ fn link_source(
   claim keeps_all(old names, names)
   claim if succeeds { is_linked(old source, source, result, core) }
   claim if succeeds { is_settled(source, names.taken) and has_no_twins(source) }
+  claim if succeeds {
+    has_added_hooks(old hooks, hooks, source.hooks, credit_for(source))
+  }
+
   claim if succeeds and source.plugin is not none { is_unregistered(source, old names.taken) }
   claim if succeeds {
     (old hooks).size <= hooks.size and every at, linked in hooks {

@@ -38,6 +38,7 @@ pub spec fn Requests.enforces(self, order: Order) -> Bool {
 
 // A request about something that isn't loaded is only a warning, since plugins come and go.
 pub fn gather(linked: Linked, edit warnings: List<Problem>) -> Requests {
+  claim (old warnings).is_prefix_of(warnings)
   claim identical(result.hooks, linked.hooks)
   claim every source in linked.sources {
     every order in source.orders { result.enforces(order) }
@@ -105,6 +106,7 @@ fn Requests.add(
 
   proved require is_directory(parties, @members, @hooks)
   claim identical(@hooks, old @hooks) and @members == old @members
+  claim (old warnings).is_prefix_of(warnings)
   claim @enforces(origin.order)
   claim every order: Order {
     if (old self).enforces(order) { @enforces(order) }
@@ -195,6 +197,8 @@ fn binds_any(request: Request, members: [Member]) -> Bool {
 
 // Call this once every function has been nested.
 pub fn Requests.flag_idle(self, edit warnings: List<Problem>) {
+  claim (old warnings).is_prefix_of(warnings)
+
   for at, origin in @origins {
     if not @has_applied[at] { warnings.push(origin.no_effect("they share no function")) }
   }

@@ -1,7 +1,7 @@
 // Puts the sources together as one plain program.
 part proofs/weaver
 
-import ./layers { only_calls_inward, outline, wrap }
+import ./layers { has_fresh_names, only_calls_inward, outline, wrap }
 import ./linker { Linked }
 import ./matching { Matches }
 import ./names { Names }
@@ -11,8 +11,8 @@ import ./rules/linking { calls_only, has_no_clash }
 import ./rules/nesting { calls, is_wrapped, name_of }
 import ./rules/patterns { are_all_on }
 import ./rules/program {
-  are_layers, has_distinct_functions, has_one_way_in, has_woven, is_made_up, is_nested_right,
-  is_woven_at,
+  are_layers, flags_strays, has_distinct_functions, has_globals, has_one_way_in, has_woven,
+  is_made_up, is_nested_right, is_woven_at,
 }
 import ./syntax { Function, Source }
 import ./woven { Credit, Definition }
@@ -33,6 +33,7 @@ pub fn weave(linked: Linked, edit warnings: List<Problem>) -> List<Definition> {
   var program = List<Definition>(), names = copy linked.names
   for file, source in linked.sources {
     invariant is_ready(wishes, matches, linked) and is_sound(program, names, linked, file, 0)
+    invariant every done in linked.sources[..file] { has_globals(program, done) }
 
     credit = Credit { owner: source.owner(), file: source.file }
     globals = source.globals.map(global => Definition { credit, content: :global(global) })
@@ -40,6 +41,7 @@ pub fn weave(linked: Linked, edit warnings: List<Problem>) -> List<Definition> {
     program.append(globals)
     for count, function in source.functions {
       invariant is_ready(wishes, matches, linked) and is_sound(program, names, linked, file, count)
+      invariant every done in linked.sources[..=file] { has_globals(program, done) }
 
       nesting = nesting_of(function, source, matches, edit wishes, linked)
       comments = outline(function.name, credit, nesting, linked.hooks)
@@ -48,7 +50,7 @@ pub fn weave(linked: Linked, edit warnings: List<Problem>) -> List<Definition> {
 
       spec before = names
       layers = wrap(function, credit, nesting, linked.hooks, edit names)
-      proof wraps_soundly(layers, nesting, function, credit, linked)
+      proof wraps_soundly(layers, nesting, function, credit, before, names, linked)
       proof adds_layers(program, layers, nesting, before, names, linked, file, count)
       program.append(layers)
     }

@@ -59,7 +59,7 @@ spec fn is_sound(
     }
 }
 
-// It's what was added to `before`: some other definitions, and then the function's layers.
+// `before` and `after` are the names that were taken before the layers were made, and after.
 spec fn are_new_layers(
   layers: [Definition],
   function: Function,
@@ -175,11 +175,17 @@ proof fn wraps_soundly(
   nesting: [Size],
   function: Function,
   credit: Credit,
+  before: Names,
+  after: Names,
   linked: Linked,
 ) {
   require is_wrapped(layers, function, credit, nesting, linked.hooks)
+    and has_fresh_names(layers, before, after)
   require calls_only(function.body, linked.names.taken)
-  claim calls_only_next(layers, linked)
+    and linked.names.taken.has(function.name.text)
+  require every name in linked.names.taken { before.taken.has(name) }
+  claim are_new_layers(layers, function, before, after, linked)
+  claim every inner in layers[1..] { is_made_up(name_of(inner), linked) }
 
   prove every depth, id in nesting {
     every name: Text {

@@ -1,6 +1,8 @@
 // How the sources have to look once they share one namespace.
+import ../linker { LinkedHook }
 import ../scope { Namespace }
-import ../syntax { Block, Name, Source }
+import ../syntax { Block, Hook, Name, Source }
+import ../woven { Credit }
 import ./meanings { is_builtin, is_respelled_function, is_respelled_hook }
 import ./uses { is_in_block }
 
@@ -115,4 +117,20 @@ pub spec fn calls_only(body: Block, taken: Set<Text>) -> Bool {
 pub spec fn is_settled(source: Source, taken: Set<Text>) -> Bool {
   is_registered(source, taken)
     and every function in source.functions { calls_only(function.body, taken) }
+}
+
+pub spec fn credit_for(source: Source) -> Credit {
+  Credit { owner: if source.plugin is some(name) { name.text } else { "core" }, file: source.file }
+}
+
+spec data Signed { credit: Credit, hook: Hook }
+
+// They are all of the sources' hooks, in the order they were loaded.
+pub spec fn are_hooks_of(hooks: [LinkedHook], sources: [Source]) -> Bool {
+  hooks.map(linked => Signed { credit: linked.credit, hook: linked.hook })
+    == sources.flat_map(source => signed_hooks(source))
+}
+
+spec fn signed_hooks(source: Source) -> [Signed] {
+  source.hooks.map(hook => Signed { credit: credit_for(source), hook })
 }

@@ -1,12 +1,14 @@
 // What holds of a whole woven program.
 import ../linker { Linked }
+import ../problem { Problem }
 import ../sorting { has_no_repeats }
 import ../syntax { Function, Source }
-import ../woven { Credit, Definition }
+import ../woven { Definition }
+import ./linking { credit_for }
 import ./meanings { is_builtin }
 import ./nesting { calls, is_wrapped, name_of }
 import ./orders { obeys }
-import ./patterns { are_all_on }
+import ./patterns { are_all_on, is_flagged, is_on }
 
 // The program has the function's layers one after another, nested as they should be.
 pub spec fn has_woven(
@@ -52,10 +54,6 @@ pub spec fn are_layers(
     }
 }
 
-pub spec fn credit_for(source: Source) -> Credit {
-  Credit { owner: if source.plugin is some(name) { name.text } else { "core" }, file: source.file }
-}
-
 // It has each hook that matches the function once, and obeys every request in every file.
 pub spec fn is_nested_right(nesting: [Size], function: Function, linked: Linked) -> Bool {
   are_all_on(nesting, linked.hooks, function)
@@ -90,6 +88,25 @@ pub spec fn has_one_way_in(program: [Definition], linked: Linked) -> Bool {
           and calls(caller, name_of(inner)) {
         i == j - 1
       }
+    }
+  }
+}
+
+pub spec fn has_globals(program: [Definition], source: Source) -> Bool {
+  every global in source.globals {
+    any definition in program {
+      definition.credit == credit_for(source)
+        and definition.content is :global(same)
+        and same == global
+    }
+  }
+}
+
+// A hook on none of the core's functions has a warning at its line.
+pub spec fn flags_strays(warnings: [Problem], linked: Linked) -> Bool {
+  every each in linked.hooks {
+    is_flagged(each, warnings) or any source in linked.sources {
+      source.plugin is none and any function in source.functions { is_on(each.hook, function) }
     }
   }
 }
