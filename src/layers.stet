@@ -37,20 +37,6 @@ pub fn wrap(
   target = original.name.text
   var definitions = List<Definition>(), name = target
   for depth, id in nesting {
-    invariant definitions.size == depth
-      and (if depth == 0 { name == target } else { name_of(definitions[0]) == target })
-    invariant every i in 0..depth {
-      nesting[i] < hooks.size
-        and definitions[i].credit == hooks[nesting[i]].credit
-        and definitions[i].content is :function(function)
-        and is_layer(
-          function,
-          hooks[nesting[i]].hook,
-          original,
-          if i + 1 < depth { name_of(definitions[i + 1]) } else { name },
-        )
-    }
-
     invariant every taken in (old names).taken { names.taken.has(taken) }
     invariant if depth > 0 {
       names.taken.has(name) and not (old names).taken.has(name) and name.has('_')

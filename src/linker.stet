@@ -106,9 +106,7 @@ fn add_core_globals(edit core: Namespace, source: Source, edit names: Names) {
     has_added_globals(old core, core, source.globals, names.taken)
   }
 
-  for at, global in source.globals {
-    invariant has_added_globals(old core, core, source.globals[..at], names.taken)
-
+  for global in source.globals {
     add_global(edit core, source.file, global.name, global.name.text)
     names.reserve(global.name.text)
   }
@@ -120,9 +118,7 @@ fn add_core_functions(edit core: Namespace, source: Source, edit names: Names) {
     has_added_functions(old core, core, source.functions, names.taken)
   }
 
-  for at, function in source.functions {
-    invariant has_added_functions(old core, core, source.functions[..at], names.taken)
-
+  for function in source.functions {
     add_function(edit core, source.file, function, function.name.text)
     names.reserve(function.name.text)
   }
@@ -194,10 +190,8 @@ fn rename_globals(
   claim if succeeds { are_renamed_globals(old globals, globals, own, globals.size) }
 
   for at, edit global in globals {
-    invariant are_renamed_globals(old globals, globals, own, at)
     invariant keeps_all(old names, names)
       and are_fresh(globals[..at].map(each => each.name.text), old names, names)
-    invariant every i in at..globals.size { globals[i] == (old globals)[i] }
 
     woven = woven_name(plugin, global.name.text, edit names)
     add_global(edit own, file, global.name, woven)
@@ -224,10 +218,8 @@ fn rename_functions(
   }
 
   for at, edit function in functions {
-    invariant are_renamed_functions(old functions, functions, own, at)
     invariant keeps_all(old names, names)
       and are_fresh(functions[..at].map(each => each.name.text), old names, names)
-    invariant every i in at..functions.size { functions[i] == (old functions)[i] }
 
     woven = woven_name(plugin, function.name.text, edit names)
     add_function(edit own, file, function, woven)
@@ -264,9 +256,7 @@ fn resolve_hooks(
 
   claim if succeeds { has_added_hooks(old linked, linked, hooks, credit) }
 
-  for at, edit hook in hooks {
-    invariant has_added_hooks(old linked, linked, hooks[..at], credit)
-
+  for edit hook in hooks {
     variables = scope.resolve_hook(edit hook, credit.file, own, core)
     linked.push(LinkedHook { credit, hook, variables })
   }

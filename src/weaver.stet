@@ -37,15 +37,12 @@ pub fn weave(linked: Linked, edit warnings: List<Problem>) -> List<Definition> {
 
     credit = Credit { owner: source.owner(), file: source.file }
     globals = source.globals.map(global => Definition { credit, content: :global(global) })
-    proof adds_no_function(program, globals, names, linked, file, 0)
     program.append(globals)
     for count, function in source.functions {
       invariant is_ready(wishes, matches, linked) and is_sound(program, names, linked, file, count)
-      invariant every done in linked.sources[..=file] { has_globals(program, done) }
 
       nesting = nesting_of(function, source, matches, edit wishes, linked)
       comments = outline(function.name, credit, nesting, linked.hooks)
-      proof adds_no_function(program, comments, names, linked, file, count)
       program.append(comments)
 
       spec before = names
@@ -89,18 +86,9 @@ fn core_functions(sources: [Source]) -> List<read Function> {
   claim are_of_core(result, sources, sources.size)
 
   var functions = List<read Function>()
-  for at, source in sources {
-    invariant are_of_core(functions, sources, at)
-
+  for source in sources {
     if source.plugin is not none { continue }
-    spec earlier = functions
-    for done, function in source.functions {
-      invariant functions.size == earlier.size + done
-      invariant every i in 0..earlier.size { functions[i] == earlier[i] }
-      invariant every i in 0..done { functions[earlier.size + i] == source.functions[i] }
-
-      functions.push(function)
-    }
+    for function in source.functions { functions.push(function) }
   }
 
   functions

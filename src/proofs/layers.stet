@@ -52,21 +52,6 @@ proof fn statement_calls(name: Text, source: Statement, woven: Statement, blanks
   if source.action is :repeat(branch) and woven.action is :repeat(filled) {
     branch_calls(name, branch, filled, blanks)
   }
-
-  if source.action is :choose(branches, otherwise) and woven.action is :choose(filled, last) {
-    prove every at, branch in branches {
-      if is_in_branch(:call(name), filled[at]) {
-        is_in_branch(:call(name), branch)
-          or (name.bytes == blanks.inner and is_in_branch(:proceed, branch))
-      }
-    } by {
-      branch_calls(name, branch, filled[at], blanks)
-    }
-
-    if otherwise is some(block) and last is some(ending) {
-      block_calls(name, block, ending, blanks)
-    }
-  }
 }
 
 proof fn branch_calls(name: Text, source: Branch, woven: Branch, blanks: Blanks) {

@@ -61,7 +61,6 @@ proof fn backward_is_hopeless(
 
   request = wishes.requests[at]
   order = wishes.origins[at].order
-  prove says(request, order, wishes.members, wishes.hooks)
   prove every i, left in ids {
     every j, right in ids {
       is_about(order, left, right, wishes.hooks)

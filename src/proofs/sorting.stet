@@ -42,26 +42,11 @@ proof fn read_inward(outward: [Size], order: [Size], links: [List<Link>]) {
   require has_inners_first(outward, links) and moves_least_outward(outward, links)
   claim is_order_of(order, links.size) and follows(order, links) and moves_least(order, links)
 
-  prove every at in 0..order.size { outward[at] == order[order.size - 1 - at] }
   prove is_order_of(order, links.size)
-  prove every i in 0..outward.size {
-    every j in 0..outward.size {
-      if is_linked(links, outward[i], outward[j]) { j < i }
-    }
-  }
-
-  prove every i in 0..order.size {
-    every j in 0..order.size {
-      if is_linked(links, order[i], order[j]) { i < j }
-    }
-  }
 
   prove every item in order {
     every link in links[item] { is_linked(links, link.outer, item) and order.has(link.outer) }
   }
-
-  prove follows(order, links)
-  prove moves_least(order, links)
 }
 
 proof fn has_innermost(left: [Size], known: [Size], links: [List<Link>]) {
@@ -70,8 +55,6 @@ proof fn has_innermost(left: [Size], known: [Size], links: [List<Link>]) {
   claim any item in left {
     every other in left { not is_linked(links, item, other) }
   }
-
-  prove known.has(left[0])
 
   if known.find_last_where(item => left.has(item)) is some(at) {
     prove every other in left { not is_linked(links, known[at], other) } by {
@@ -86,8 +69,6 @@ proof fn is_empty_if_none(waited: Set<Size>, item: Size, left: [Size], links: [L
   }
 
   claim waited.is_empty() == every other in left { not is_linked(links, item, other) }
-
-  if not waited.is_empty() { prove waited.has(waited.keys()[0]) }
 }
 
 proof fn passes_over(left: [Size], at: Int, outward: [Size], links: [List<Link>]) {

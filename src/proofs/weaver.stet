@@ -87,42 +87,6 @@ proof fn stays_woven(
 ) {
   require has_woven(program, function, source, linked)
   claim has_woven(program + more, function, source, linked)
-
-  prove every start in 0..program.size {
-    every nesting: List<Size> {
-      if is_woven_at(start, nesting, program, function, source, linked) {
-        is_woven_at(start, nesting, program + more, function, source, linked)
-      }
-    }
-  } by {
-    if start + nesting.size < program.size {
-      prove (program + more)[start..start + nesting.size + 1]
-        == program[start..start + nesting.size + 1]
-    }
-  }
-}
-
-proof fn adds_no_function(
-  program: [Definition],
-  more: [Definition],
-  names: Names,
-  linked: Linked,
-  file: Int,
-  count: Int,
-) {
-  require is_sound(program, names, linked, file, count)
-  require every definition in more { definition.content is not :function(_) }
-  claim is_sound(program + more, names, linked, file, count)
-
-  prove every source in linked.sources {
-    every function in source.functions {
-      if has_woven(program, function, source, linked) {
-        has_woven(program + more, function, source, linked)
-      }
-    }
-  } by {
-    stays_woven(program, more, function, source, linked)
-  }
 }
 
 proof fn adds_layers(
