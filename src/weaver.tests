@@ -90,6 +90,17 @@ test "many of the model's worlds can be woven, and many have a cycle" {
   expect 200 < woven < 360
 }
 
+test "hooks with many requests among them nest as the model does, or show a real cycle" {
+  set_time_limit(120s)
+  var rng = random.new(3), woven = 0
+  for _ in 0..300 {
+    if check_world(worlds.make_tangle(edit rng)) { woven += 1 }
+  }
+
+  // No pair has two requests, so each of the others has a cycle of three steps or more.
+  expect 150 < woven < 270
+}
+
 // Otherwise the tests above could pass without trying what they're for.
 test "in many of the worlds, a plugin's name or a layer's has to give way" {
   var rng = random.new(2), signs = Map<Text, Int>()

@@ -54,6 +54,37 @@ pub fn make_world(edit rng: random.Rng) -> World {
   world
 }
 
+// Five bare hooks on main, with requests between many pairs of them. The worlds above seldom have a
+// cycle of more than two steps, or several hooks that move out together.
+pub fn make_tangle(edit rng: random.Rng) -> World {
+  var maker = Maker { rng: random.new(u64(rng.below(1 << 60))) }
+  var hooks = List<Hook>(), orders = List<Order>()
+  kind = maker.pick(Kind.all)
+  for number in 0..5 {
+    label = "p.h{number}"
+    for earlier in hooks {
+      if maker.one_in(2) {
+        orders.push(Order { left: earlier.label, word: maker.pick(Word.all), right: label })
+      }
+    }
+
+    steps: List<Step> = [:show([Term.word(label)])]
+    hooks.push(Hook {
+      plugin: "p",
+      label,
+      kind,
+      pattern: "main",
+      parameters: [],
+      result: none,
+      steps,
+    })
+  }
+
+  maker.rng.shuffle(edit orders)
+  main = Function { owner: "core", name: "main", parameters: [], steps: [] }
+  World { owners: ["core", "p"], functions: [main], hooks, orders }
+}
+
 fn Maker.one_in(edit self, count: Int) -> Bool { @rng.below(count) == 0 }
 fn Maker.pick<T: Copy>(edit self, choices: [T]) -> T { choices[@rng.below(choices.size)] }
 
