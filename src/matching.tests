@@ -1,4 +1,5 @@
-import ./helpers { output_of, warnings_in }
+import ./helpers { output_of, warnings_in, woven_text }
+import ./model
 
 const core = `
   fn file.save(path) {}
@@ -38,4 +39,21 @@ test "a hook is flagged if it matches nothing, or skips a function that has its 
     `b:6: warning: the hook p.builtin matches nothing: the core has no function "print"`,
     "b:7: warning: the hook p.wide names 2 parameters, too many to match file.save, file.save_all",
   ]
+}
+
+// Every text of up to `size` of these characters, but for the empty one.
+fn spellings(characters: Str, size: Int) -> List<Text> {
+  if size == 0 { return [] }
+  endings = [""] + spellings(characters, size - 1)
+  characters.char_list().flat_map(first => endings.map(ending => "{first}{ending}"))
+}
+
+test "each short pattern matches the names that it should" {
+  names = spellings("ab", 3) + ["a.b", "a.b.a", "A"]
+  source = names.map(name => "fn {name}() \{}\n").join("")
+  for pattern in spellings("ab.*", 4) {
+    woven = woven_text([source, "plugin p\nbefore h on \"{pattern}\" \{}"])
+    expect names.filter(name => woven.contains("# {name}, from the outside in:"))
+      == names.filter(name => model.fits(pattern, name))
+  }
 }
