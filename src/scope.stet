@@ -185,6 +185,8 @@ fn Scope.statement(edit self, edit statement: Statement) {
   match edit statement.action {
     :declare(name, value) => {
       @expression(edit value)
+
+      // allow(slow-guard): it only looks through one name.
       @declare(name, :variable)
     }
     :assign(name, value) => {

@@ -28,6 +28,12 @@ pub fn weave(linked: Linked, edit warnings: List<Problem>) -> List<Definition> {
     has_distinct_functions(result) and has_one_way_in(result, linked)
   }
 
+  claim if succeeds {
+    every source in linked.sources { has_globals(result, source) }
+  }
+
+  claim flags_strays(warnings, linked)
+
   matches = matching.match_hooks(linked.hooks, core_functions(linked.sources), edit warnings)
   var wishes = requests.gather(linked, edit warnings)
   var program = List<Definition>(), names = copy linked.names
