@@ -89,17 +89,49 @@ others, is moved to just outside it.
 
 ## What's proved, and what's tested
 
-Proved, of the step that nests one function's hooks, whenever it returns:
-- Its nesting has each hook exactly once, and honors every request as the table above defines it.
-- A cycle that it reports is real. Either each step is forced by a request, and no nesting can keep
-  them all, or the request only asks for after hooks to start ahead of before or around hooks.
+The proofs start from the parsed files and stop at the woven program's tree, before it's printed.
+They cover the runs that finish, and nothing proves that every run does. src/rules/ defines their
+terms, apart from the code that they judge.
 
-It's also proved that the supply of new names never gives out one that it has been told is taken,
-or one that it gave out before.
+**Proved**
+- **Matching.** A function of the core gets each hook that matches it, once, and no other. A
+  plugin's function gets none. A hook that matches nothing has a warning at its line.
+- **Order.** The layers of every function obey every `order` line in every file, as the table above
+  defines it. The step that nests one function's hooks only refuses if no nesting of them would obey
+  the requests.
+- **Cycles.** Each step of a cycle that's found is forced by a request, or else the request only
+  asks for after hooks to start ahead of before or around hooks.
+- **The default nesting.** That step only puts one outside an earlier one if a request forces it
+  outside that one, or outside one between them. That it's handed the hooks in the order of loading
+  is only tested.
+- **Layers.** Each is its hook's code as it was written, with `hooked` filled in and each `proceed`
+  calling the next layer in. A before hook's layer ends by calling inward, and an after hook's
+  begins so, once, with the arguments and the result untouched. The last layer is the original, and
+  the first has the function's name.
+- **Declining.** Nothing calls an inner layer but the layer just outside it, and an around hook's
+  layer only does where the hook says `proceed`.
+- **Names.** Every name in a body stands for the local or the definition that it did in its own
+  file, and no local hides what a global is renamed to. Linking gives no two globals one name, and
+  no two functions of the woven program share one. The parameters and the result that the weaver
+  adds to a hook have names that the hook doesn't mention.
+- **Credits.** Each global, function and layer is in the program under its author's name and file,
+  and the statements that an author wrote keep their line numbers.
 
-The rest is only tested: reading the files, matching patterns, which hooks a request names and which
-way round, which names count as taken, the woven code itself (so that no name is captured, and that
-declining skips the right things), the credits, the messages and `--run`. The main test weaves
-random plugins whose names clash on purpose, reads the printed program back and runs it. It compares
-that with a model that tries every nesting and looks hooks up as it goes. test/large.sh weaves
-20,000 functions with six hooks each.
+**Checked on every run.** The proofs rely on three things that the parser and the linker see to: no
+local has a dot in its name, only plugins have hooks, and no two hooks of a plugin share a name. If
+one of those were false, the command would crash and print no program.
+
+**Only tested**
+- Reading the files, what a `*` matches, and that files with no mistake are accepted.
+- Printing the tree, with its credits and the comment that lists a function's hooks, and that
+  nothing else is in it.
+- The words of every message, including a cycle's, and the warnings about requests and about
+  functions that a hook skips.
+- What the woven code does when it runs, and `--run` itself. The proofs are about the code's shape.
+
+The main test makes random editors with plugins. Their hooks branch, loop, decline and call hooked
+functions, and their names clash on purpose with each other's and with those that the weaver makes
+up. It reads the printed program back and runs it, and compares that with a model that renames
+nothing, tries every nesting and looks hooks up as it goes. It also checks the exact nesting, each
+step of a cycle, each line's credit and every warning. test/large.sh weaves 20,000 functions with
+six hooks each.
