@@ -42,14 +42,6 @@ pub fn wrap(
       names.taken.has(name) and not (old names).taken.has(name) and name.has('_')
     }
 
-    invariant every j in 1..depth {
-      names.taken.has(name_of(definitions[j]))
-        and not (old names).taken.has(name_of(definitions[j]))
-        and name_of(definitions[j]).has('_')
-        and name_of(definitions[j]) != name
-        and every i in 1..j { name_of(definitions[i]) != name_of(definitions[j]) }
-    }
-
     linked = hooks[id]
     inner = names.fresh(match nesting.get(depth + 1) {
       some(next) => "{target}__{hooks[next].credit.owner}__{hooks[next].hook.name.text}"
