@@ -101,9 +101,9 @@ terms, apart from the code that they judge.
   the requests.
 - **Cycles.** Each step of a cycle that's found is forced by a request, or else the request only
   asks for after hooks to start ahead of before or around hooks.
-- **The default nesting.** That step only puts one outside an earlier one if a request forces it
-  outside that one, or outside one between them. That it's handed the hooks in the order of loading
-  is only tested.
+- **The default nesting.** The step that nests a function's hooks only puts one outside an earlier
+  one if a request forces it outside that one, or outside one between them. That it's handed the
+  hooks in the order of loading is only tested.
 - **Layers.** Each is its hook's code as it was written, with `hooked` filled in and each `proceed`
   calling the next layer in. A before hook's layer ends by calling inward, and an after hook's
   begins so, once, with the arguments and the result untouched. The last layer is the original, and
