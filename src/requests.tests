@@ -69,6 +69,17 @@ test "a request that orders nothing is flagged" {
   ]
 }
 
+test "asking for an after hook to follow an around hook orders nothing, and is flagged" {
+  timer = "plugin timer\naround time on \"main\" \{\nproceed()\nprint(\"stop\") }"
+  log = "plugin log\nafter note on \"main\" \{ print(\"note\") }"
+  files: List<Str> = ["fn main() \{}\norder log after timer", timer, log]
+  expect output_of(files) == "note; stop"
+  expect warnings_in(files) == [
+    "a:2: warning: `order log after timer` has no effect: "
+      + "after hooks start last however they nest, so use `outside` or `inside`",
+  ]
+}
+
 test "a request that follows from the others changes nothing" {
   hooks = ["a", "b", "c", "d"].map(name => "before {name} on \"main\" \{ print(\"{name}\") }")
   orders = "order p.c outside p.a\norder p.d outside p.a\norder p.b outside p.d"
