@@ -143,6 +143,24 @@ pub fn Order.is_kept(self, nesting: [Hook], left: Hook, right: Hook) -> Bool {
   }
 }
 
+pub fn Order.depends_on_nesting(self, left: Hook, right: Hook) -> Bool {
+  @is_kept([left, right], left, right) != @is_kept([right, left], left, right)
+}
+
+// The hooks that a request is about, wherever two of them are on one function.
+pub fn World.pairs_under(self, order: Order) -> List<(Hook, Hook)> {
+  var pairs = List<(Hook, Hook)>()
+  for left in @hooks {
+    for right in @hooks.filter(hook => order.is_about(left, hook)) {
+      if @targets().any(target => left.is_on(target) and right.is_on(target)) {
+        pairs.push((left, right))
+      }
+    }
+  }
+
+  pairs
+}
+
 fn position(hooks: [Hook], hook: Hook) -> Int {
   hooks.find_where(each => each.label == hook.label) else panic("it's one of them")
 }

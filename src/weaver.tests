@@ -35,14 +35,15 @@ fn warnings_for(world: World) -> List<Text> {
   }
 
   for order in world.orders {
-    applies = world.targets().any(target => {
-      hooks = world.hooks.filter(hook => hook.is_on(target))
-      hooks.any(left => hooks.any(right => order.is_about(left, right)))
-    })
-
-    if not applies {
-      warnings.push("warning: `{order.source()}` has no effect: they share no function")
+    pairs = world.pairs_under(order)
+    if pairs.any(((left, right)) => order.depends_on_nesting(left, right)) { continue }
+    reason = if pairs.is_empty() {
+      "they share no function"
+    } else {
+      "after hooks start last however they nest, so use `outside` or `inside`"
     }
+
+    warnings.push("warning: `{order.source()}` has no effect: {reason}")
   }
 
   warnings
