@@ -73,7 +73,8 @@ program is itself a core file.
 ### Ordering requests
 
 Any file can make requests. A and B are each a plugin or a `plugin.hook`, and a request holds on
-every function that both of them hook. One that orders nothing gets a warning.
+every function that both of them hook. One that orders nothing gets a warning, even if it's true
+anyway, as it is that an after hook starts after an around hook.
 
 | Request | Meaning |
 |-|-|

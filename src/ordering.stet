@@ -131,6 +131,23 @@ table outer_of(wish: Wish, first_is_after: Bool, second_is_after: Bool) -> Outer
   :starts_first | _     | _     => none
 }
 
+// What a request comes to on one function, from the least to the most.
+pub type Effect = meets_nothing | orders_nothing | orders
+
+pub fn Request.effect_on(self, members: [Member]) -> Effect {
+  var effect = Effect.meets_nothing
+  for first in members {
+    if not @first.has(first) { continue }
+    for second in members {
+      if not @binds(first, second) { continue }
+      if outer_of(@wish, first.is_after, second.is_after) is not none { return :orders }
+      effect = :orders_nothing
+    }
+  }
+
+  effect
+}
+
 // Returns the members' positions, from the outside in.
 pub fn nest(members: [Member], requests: [Request]) -> Nesting {
   claim if result is :order(order) {

@@ -2,7 +2,7 @@
 part proofs/requests
 
 import ./linker { Linked, LinkedHook }
-import ./ordering { Conflict, Member, Party, Request }
+import ./ordering { Conflict, Effect, Member, Party, Request }
 import ./problem { Problem }
 import ./rules/orders {
   has_same_hooks, is_about, is_hopeless, is_named, is_written, keeps_pairs, label_of, obeys,
@@ -13,13 +13,14 @@ import ./syntax { Order, Relation }
 // Where a request was written.
 data Origin { file: Str, order: read Order }
 
-// `members` lines up with `hooks`, and the last two lists with `requests`.
+// `members` lines up with `hooks`, and the last two lists with `requests`. Each effect is the most
+// that its request has come to on any function so far.
 pub type Requests {
   pub readonly hooks: [LinkedHook],
   members: List<Member>,
   requests: List<Request>,
   origins: List<Origin>,
-  has_applied: List<Bool>,
+  effects: List<Effect>,
 }
   claim stand_for(@members, @hooks)
   claim @requests.size == @origins.size
@@ -49,13 +50,7 @@ pub fn gather(linked: Linked, edit warnings: List<Problem>) -> Requests {
   }
 
   (parties, members) = identify(linked)
-  var gathered = Requests {
-    hooks: linked.hooks,
-    members,
-    requests: [],
-    origins: [],
-    has_applied: [],
-  }
+  var gathered = Requests { hooks: linked.hooks, members, requests: [], origins: [], effects: [] }
 
   for source in linked.sources {
     for order in source.orders {
@@ -121,7 +116,7 @@ fn Requests.add(
     (some(left), some(right)) => {
       @requests.push(request_for(left, order.relation, right))
       @origins.push(origin)
-      @has_applied.push(false)
+      @effects.push(:meets_nothing)
     }
     (none, _) => warnings.push(origin.no_effect("{order.left} isn't loaded"))
     (_, none) => warnings.push(origin.no_effect("{order.right} isn't loaded"))
@@ -139,7 +134,7 @@ fn request_for(left: Party, relation: Relation, right: Party) -> Request {
 
 // Returns the hooks with these ids from the outside in, or fails with a cycle.
 pub fn Requests.nest(edit self, function: Str, ids: [Size]) -> List<Size> {
-  claim identical(self, Requests { ..old self, has_applied: @has_applied })
+  claim identical(self, Requests { ..old self, effects: @effects })
   claim if succeeds { has_same_hooks(result, ids) }
   claim if succeeds and sorting.has_no_repeats(ids) { sorting.has_no_repeats(result) }
   claim if succeeds {
@@ -159,7 +154,9 @@ pub fn Requests.nest(edit self, function: Str, ids: [Size]) -> List<Size> {
 
   members = ids.map(id => @members[id])
   for at, request in @requests {
-    if not @has_applied[at] { @has_applied[at] = binds_any(request, members) }
+    if @effects[at] is :orders { continue }
+    effect = request.effect_on(members)
+    if effect is not :meets_nothing { @effects[at] = effect }
   }
 
   match ordering.nest(members, @requests) {
@@ -191,16 +188,18 @@ pub fn Requests.nest(edit self, function: Str, ids: [Size]) -> List<Size> {
   }
 }
 
-fn binds_any(request: Request, members: [Member]) -> Bool {
-  members.any(a => request.first.has(a) and members.any(b => request.binds(a, b)))
-}
-
 // Call this once every function has been nested.
 pub fn Requests.flag_idle(self, edit warnings: List<Problem>) {
   claim (old warnings).is_prefix_of(warnings)
 
   for at, origin in @origins {
-    if not @has_applied[at] { warnings.push(origin.no_effect("they share no function")) }
+    reason = match @effects[at] {
+      :orders => continue
+      :orders_nothing => "after hooks start last however they nest, so use `outside` or `inside`"
+      :meets_nothing => "they share no function"
+    }
+
+    warnings.push(origin.no_effect(reason))
   }
 }
 
