@@ -59,6 +59,33 @@ test "asking for an after hook ahead of a before hook makes a cycle through the 
     """
 }
 
+test "a ring of requests is shown, even if its hooks are never all compared" {
+  orders = "order p before q\norder q before r\norder s after r\norder s before p"
+  q = "plugin q\nbefore enter on \"main\" \{ print(\"q in\") }"
+  s = "plugin s\nafter leave on \"main\" \{ print(\"s out\") }"
+  files: List<Str> = [orders, "fn main() \{}", plugin("p"), q, plugin("r"), s]
+  expect output_of(files) == "p in; q in; r in; r out; s out; p out"
+  expect warnings_in(files).join("\n") == """
+    a:1: warning: these requests form a cycle, though no hooks do: p -> q -> r -> s -> p
+      `order p before q` at a:1
+      `order q before r` at a:2
+      `order s after r` at a:3
+      `order s before p` at a:4
+    """
+}
+
+test "a ring of requests is shown, even if each is about another function" {
+  core = "fn pq() \{}\nfn qr() \{}\nfn rp() \{}"
+  plugins = ["p", "q", "r"].map(name => "plugin {name}\naround h on \"*{name}*\" \{}")
+  orders = "order p outside q\norder q outside r\norder p inside r"
+  expect warnings_in([orders, core, plugins[0], plugins[1], plugins[2]]).join("\n") == """
+    a:1: warning: these requests form a cycle, though no hooks do: p -> q -> r -> p
+      `order p outside q` at a:1
+      `order q outside r` at a:2
+      `order p inside r` at a:3
+    """
+}
+
 test "a request that orders nothing is flagged" {
   orders = "order p before gone\norder p.typo after q\norder p before far\norder p before q"
   far = "plugin far\nbefore h on \"f\" \{}"
