@@ -33,6 +33,21 @@ pub fn check_cycle(error: Str, world: World, target: Function, sources: [Str]) {
   expect World { ..world, orders: cited }.nestings(target).is_empty()
 }
 
+// The warning about requests that contradict each other as they're written.
+pub fn check_ring(warning: Str, world: World, sources: [Str]) {
+  steps = warning.lines()[1..].map(line => "{line}")
+  citations = steps.map(step => citation_in(step, world, sources))
+  expect steps == citations.map(citation => "  {citation.text()}")
+
+  cited = citations.map(citation => citation.order)
+  stops = cited.map(order => order.sides().0) + [cited[0].sides().0]
+  expect not model.can_line_up(cited) and Set.of(stops).size == cited.size
+  expect cited.map(order => order.sides().1) == stops[1..]
+  expect warning.lines()[0]
+    == "{citations[0].place}: warning: these requests form a cycle, though no hooks do: "
+      + stops.join(" -> ")
+}
+
 // Checks that the request rules out the other nesting of the two, and says why it does.
 fn reason_for(order: Order, outer: Hook, inner: Hook) -> Text {
   expect (order.is_about(outer, inner) and not order.is_kept([inner, outer], outer, inner))

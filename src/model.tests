@@ -61,6 +61,26 @@ fn World.source_of(self, owner: Str) -> List<Text> {
 
 pub fn Order.source(self) -> Text { "order {@left} {@word.name} {@right}" }
 
+// The side that's to be ahead, and then the other.
+pub fn Order.sides(self) -> (Text, Text) {
+  if @word is :before | :outside { (@left, @right) } else { (@right, @left) }
+}
+
+// Requests for when hooks start don't contradict those for how they nest.
+pub fn Order.is_about_time(self) -> Bool { @word is :before | :after }
+
+// Whether the names can be put in a row that agrees with the requests of each sort, whatever hooks
+// they stand for. A name that's behind nobody can go first, which settles the requests that it leads.
+pub fn can_line_up(orders: [Order]) -> Bool {
+  unsettled = orders.filter(order => {
+    orders.any(other => {
+      other.is_about_time() == order.is_about_time() and other.sides().1 == order.sides().0
+    })
+  })
+
+  orders.is_empty() or (unsettled.size < orders.size and can_line_up(unsettled))
+}
+
 pub fn Hook.heading(self) -> Text {
   name = @label.trim_prefix("{@plugin}.")
   arrow = if @result is some(result) { " -> {result}" } else { "" }

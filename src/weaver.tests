@@ -1,6 +1,6 @@
 import random
 import ./credits { check_credits }
-import ./cycles { check_cycle }
+import ./cycles { check_cycle, check_ring }
 import ./helpers { error_in, output_of, warnings_in, woven_text }
 import ./model { World }
 import ./playing
@@ -71,7 +71,13 @@ fn check_world(world: World) -> Bool {
   // What's printed does the same when it's read back as a core with no plugins.
   expect output_of([woven]) == log.join("; ")
   check_credits(woven, world, sources)
-  expect warnings_in(sources).map(warning => "{warning.cut(' ').1 else ""}") == warnings_for(world)
+  var warnings = warnings_in(sources)
+  if not model.can_line_up(world.orders) {
+    expect warnings.last() is some(last) and last.contains("form a cycle")
+    check_ring(warnings.remove(warnings.size - 1), world, sources)
+  }
+
+  expect warnings.map(warning => "{warning.cut(' ').1 else ""}") == warnings_for(world)
   true
 }
 
@@ -100,6 +106,17 @@ test "hooks with many requests among them nest as the model does, or show a real
 
   // No pair has two requests, so each of the others has a cycle of three steps or more.
   expect 150 < woven < 270
+}
+
+test "requests that can't be lined up are shown as a cycle, whichever hooks they're about" {
+  set_time_limit(120s)
+  var rng = random.new(4), woven_rings = 0
+  for _ in 0..1000 {
+    world = worlds.make_rivals(edit rng)
+    if check_world(world) and not model.can_line_up(world.orders) { woven_rings += 1 }
+  }
+
+  expect woven_rings >= 30
 }
 
 // Otherwise the tests above could pass without trying what they're for.

@@ -68,21 +68,42 @@ pub fn make_tangle(edit rng: random.Rng) -> World {
       }
     }
 
-    steps: List<Step> = [:show([Term.word(label)])]
-    hooks.push(Hook {
-      plugin: "p",
-      label,
-      kind,
-      pattern: "main",
-      parameters: [],
-      result: none,
-      steps,
-    })
+    hooks.push(bare_hook("p", label, kind, "main"))
   }
 
   maker.rng.shuffle(edit orders)
   main = Function { owner: "core", name: "main", parameters: [], steps: [] }
   World { owners: ["core", "p"], functions: [main], hooks, orders }
+}
+
+// Three plugins with a request between each two, whose hooks are of any kind and only sometimes
+// meet. So the requests often go round in a ring where no function's hooks do.
+pub fn make_rivals(edit rng: random.Rng) -> World {
+  var maker = Maker { rng: random.new(u64(rng.below(1 << 60))) }
+  var world = World { owners: ["core"] + plugins }, sides = List<Text>()
+  for name in ["f.x", "f.y", "g.x"] {
+    world.functions.push(Function { owner: "core", name, parameters: [], steps: [] })
+  }
+
+  world.functions.push(maker.main(world))
+  for plugin in plugins {
+    for number in 0..1 + maker.rng.below(2) {
+      pattern = maker.pick(["f.*", "*.x", "*.y", "g.*"])
+      world.hooks.push(bare_hook(plugin, "{plugin}.h{number}", maker.pick(Kind.all), pattern))
+    }
+
+    side = if maker.one_in(3) { "{plugin}.h0" } else { plugin }
+    for left in sides { world.orders.push(Order { left, word: maker.pick(Word.all), right: side }) }
+    sides.push(side)
+  }
+
+  maker.rng.shuffle(edit world.orders)
+  world
+}
+
+fn bare_hook(plugin: Str, label: Str, kind: Kind, pattern: Str) -> Hook {
+  steps: List<Step> = [:show([Term.word(label)])]
+  Hook { plugin, label, kind, pattern, parameters: [], result: none, steps }
 }
 
 fn Maker.one_in(edit self, count: Int) -> Bool { @rng.below(count) == 0 }
