@@ -1,6 +1,10 @@
 # Notes
 
 ## Open questions about the spec
+- **Should a ring of requests be an error even where each of them can be kept?** A before B, B before
+  C and C before A may be about three functions, or pass through a plugin with only after hooks. The
+  cycle is shown in a warning and the program is woven, since the answers below keep every request.
+  The alternative is to refuse it.
 - **What does "A before B" ask of two after hooks?** The outer one runs last, so time and nesting
   disagree. There are two pairs of words: `before` and `after` speak of when hooks start, and
   `outside` and `inside` of how they nest.
@@ -30,6 +34,8 @@
   their names.
 - A hook that's ordered against its own plugin is ordered against the plugin's other hooks. One
   that's ordered against itself makes a cycle.
+- A warning shows one ring at most. Its requests are all `before` or `after`, or else all `outside`
+  or `inside`, and each names a side just as the next does, so `p` doesn't join up with `p.hook`.
 - Two plugins can't have one name, and none can be called `core`.
 - A local's name has no dot, and can't be that of another local in sight. Only a call can stand
   alone as a statement.

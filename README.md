@@ -81,8 +81,11 @@ anyway, as it is that an after hook starts after an around hook.
 | `order A before B`, `order B after A` | A starts before B. Before and around hooks are compared with each other, and after hooks with each other. |
 | `order A outside B`, `order B inside A` | B is nested inside A, so B is skipped if A declines, and A isn't if B does. |
 
-Requests that contradict each other are an error, which shows the cycle. So is asking for A to start
-first on a function where A has only after hooks and B has none.
+Requests that no nesting of some function's hooks could keep are an error, which shows the cycle. So
+is asking for A to start first on a function where A has only after hooks and B has none.
+
+Requests can also go round in a ring, as A before B, B before C and C before A do, and still each be
+kept, because they're about different functions or kinds of hook. That cycle is shown in a warning.
 
 Where no request says otherwise, hooks nest as they're loaded, the first outermost, so of two after
 hooks the later one runs first. A hook that has to enclose an earlier one, directly or through
@@ -101,7 +104,9 @@ terms, apart from the code that they judge.
   defines it. The step that nests one function's hooks only refuses if no nesting of them would obey
   the requests.
 - **Cycles.** Each step of a cycle that's found is forced by a request, or else the request only
-  asks for after hooks to start ahead of before or around hooks.
+  asks for after hooks to start ahead of before or around hooks. The step that looks for a ring
+  finds one just when the requests that it's given have one. That it's given them all, and that the
+  ring is then shown, is only tested.
 - **The default nesting.** The step that nests a function's hooks only puts one outside an earlier
   one if a request forces it outside that one, or outside one between them. That it's handed the
   hooks in the order of loading is only tested.

@@ -70,7 +70,8 @@ pub fn Order.sides(self) -> (Text, Text) {
 pub fn Order.is_about_time(self) -> Bool { @word is :before | :after }
 
 // Whether the names can be put in a row that agrees with the requests of each sort, whatever hooks
-// they stand for. A name that's behind nobody can go first, which settles the requests that it leads.
+// they stand for. A name that's behind nobody can go first, which settles the requests that it
+// leads.
 pub fn can_line_up(orders: [Order]) -> Bool {
   unsettled = orders.filter(order => {
     orders.any(other => {

@@ -4,6 +4,7 @@ part proofs/requests
 import ./linker { Linked, LinkedHook }
 import ./ordering { Conflict, Effect, Member, Party, Request }
 import ./problem { Problem }
+import ./rings
 import ./rules/orders {
   has_same_hooks, is_about, is_hopeless, is_named, is_written, keeps_pairs, label_of, obeys,
 }
@@ -203,19 +204,35 @@ pub fn Requests.flag_idle(self, edit warnings: List<Problem>) {
   }
 }
 
+// Call this once every function has been nested, since a ring that catches hooks is an error.
+pub fn Requests.flag_ring(self, edit warnings: List<Problem>) {
+  claim (old warnings).is_prefix_of(warnings)
+
+  ring = rings.find(@requests) else return
+  origins = ring.map(at => @origins[at])
+  warnings.push(
+    origins[0].cycle(
+      "these requests form a cycle, though no hooks do",
+      origins.map(origin => origin.first_side()),
+      origins.map(origin => origin.cite()),
+    )
+  )
+}
+
 fn Requests.explain(self, conflict: Conflict, function: Str, ids: [Size]) -> Problem {
+  heading = "the requests for {function} form a cycle"
   match conflict {
     :cycle(outward) => {
       cycle = outward.reversed()
       stops = cycle.map(link => @hooks[ids[link.outer]].label())
       steps = cycle.map(link => @explain_link(link, ids))
-      @origins[cycle[0].request].cycle(function, stops, steps)
+      @origins[cycle[0].request].cycle(heading, stops, steps)
     }
     :backward(request, a, b) => {
       first = @hooks[ids[a]].label()
       second = @hooks[ids[b]].label()
       @origins[request].cycle(
-        function,
+        heading,
         [first, second, function],
         [
           "{first} has to start before {second}: {@origins[request].cite()}",
@@ -239,6 +256,10 @@ fn Requests.explain_link(self, link: Link, ids: [Size]) -> Text {
   "{outer.label()} has to be outside {inner.label()}{purpose}: {@origins[link.request].cite()}"
 }
 
+fn Origin.first_side(self) -> Text {
+  if @order.relation is :before | :outside { @order.left } else { @order.right }
+}
+
 fn Origin.quote(self) -> Text {
   "`order {@order.left} {@order.relation.name} {@order.right}`"
 }
@@ -249,8 +270,8 @@ fn Origin.no_effect(self, reason: Str) -> Problem {
   Problem { file: @file, line: @order.line, message: "{@quote()} has no effect: {reason}" }
 }
 
-fn Origin.cycle(self, function: Str, stops: [Text], steps: [Text]) -> Problem {
-  var message = "the requests for {function} form a cycle: {stops.join(" -> ")} -> {stops[0]}"
+fn Origin.cycle(self, heading: Str, stops: [Text], steps: [Text]) -> Problem {
+  var message = "{heading}: {stops.join(" -> ")} -> {stops[0]}"
   for step in steps { message.add("\n  {step}") }
   Problem { file: @file, line: @order.line, message }
 }

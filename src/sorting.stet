@@ -32,7 +32,7 @@ spec fn is_among(link: Link, links: [List<Link>]) -> Bool {
   link.inner < links.size and link.outer < links.size and links[link.inner].has(link)
 }
 
-spec fn follows(order: [Size], links: [List<Link>]) -> Bool {
+pub spec fn follows(order: [Size], links: [List<Link>]) -> Bool {
   every at, item in order {
     item < links.size and every link in links[item] {
       any i in 0..at { order[i] == link.outer }
@@ -191,7 +191,7 @@ fn release(edit waits_for: [Set<Size>], item: Size, links: [List<Link>]) {
 }
 
 // Finds some order that follows the links, or else a cycle.
-fn search(links: [List<Link>]) -> Outcome {
+pub fn search(links: [List<Link>]) -> Outcome {
   proved require is_table(links)
   claim if result is :order(order) { is_order_of(order, links.size) and follows(order, links) }
   claim if result is :cycle(cycle) {

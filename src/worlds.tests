@@ -86,6 +86,7 @@ pub fn make_rivals(edit rng: random.Rng) -> World {
   }
 
   world.functions.push(maker.main(world))
+  words: List<Word> = if maker.one_in(3) { Word.all } else { [:before, :after] }
   for plugin in plugins {
     for number in 0..1 + maker.rng.below(2) {
       pattern = maker.pick(["f.*", "*.x", "*.y", "g.*"])
@@ -93,7 +94,10 @@ pub fn make_rivals(edit rng: random.Rng) -> World {
     }
 
     side = if maker.one_in(3) { "{plugin}.h0" } else { plugin }
-    for left in sides { world.orders.push(Order { left, word: maker.pick(Word.all), right: side }) }
+    for left in sides {
+      world.orders.push(Order { left, word: maker.pick(words), right: side })
+    }
+
     sides.push(side)
   }
 
