@@ -36,6 +36,16 @@ test "a file's name can't add a line to the program" with scenarios {
   })
 }
 
+test "a plugin whose lines end with CR alone isn't taken for one long comment" with scenarios {
+  with_tool(() => {
+    write_file("p.wv", "# Guards f.\rplugin p\raround h on \"f\" \{}\r")
+    expect run_command("core.wv p.wv") == CommandResult {
+      exit_code: 1,
+      stderr: "p.wv:1: error: a line has to end with LF or CR LF, and not \"\\u\{d}\"\n",
+    }
+  })
+}
+
 test "a reader that goes away ends the tool with 141" with scenarios {
   with_tool(() => {
     process = start_command("core.wv")
