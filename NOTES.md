@@ -37,6 +37,7 @@
 - A warning shows one ring at most. Its requests are all `before` or `after`, or else all `outside`
   or `inside`, and each names a side just as the next does, so `p` doesn't join up with `p.hook`.
 - Two plugins can't have one name, and none can be called `core`.
+- Lines end with LF or CR LF. Outside a text, any other line break is an error, even in a comment.
 - A local's name has no dot, and can't be that of another local in sight. Only a call can stand
   alone as a statement.
 - Blocks nest at most 500 deep, and so do expressions. A `proceed` counts as having arguments, since

@@ -14,7 +14,7 @@ pub data Token { kind: Kind, line: Int }
 
 const name_starts = ascii_set_where(c => c is 'a'..='z' | 'A'..='Z' | '_')
 pub const name_bytes = ascii_set_where(c => c is 'a'..='z' | 'A'..='Z' | '0'..='9' | '_' | '.')
-const blanks = ascii_set(" \t\r")
+const blanks = ascii_set(" \t")
 
 const reserved_words: List<Text> = [
   "fn", "var", "if", "else", "while", "return", "true", "false", "nil", "and", "or", "not",
@@ -68,11 +68,15 @@ pub fn tokenize(file: Str, source: Str) -> List<Token> {
 
 fn Lexer.next_kind(edit self) -> Kind {
   @input.skip_while(blanks)
-  if @input.eat("#") { _ = @input.eat_until('\n') }
+  if @input.eat("#") { _ = @input.eat_chars_while(c => not is_line_break(c)) }
   first = @input.peek() else return :file_end
-  if @input.eat("\n") {
+  if @input.eat("\n") or @input.eat("\r\n") {
     @line += 1
     return :line_end
+  }
+
+  if is_line_break(first) {
+    fail @problem("a line has to end with LF or CR LF, and not {quote("{first}")}")
   }
 
   if @input.eat("\"") { return :text(@rest_of_text()) }
@@ -83,6 +87,11 @@ fn Lexer.next_kind(edit self) -> Kind {
   }
 
   fail @problem("unexpected character {quote("{first}")}")
+}
+
+// Editors disagree on all but the first, so code after one may or may not look like a new line.
+fn is_line_break(c: Char) -> Bool {
+  c is '\n' | '\r' | '\u{b}' | '\u{c}' | '\u{85}' | '\u{2028}' | '\u{2029}'
 }
 
 fn Lexer.classify(self, word: Str) -> Kind {

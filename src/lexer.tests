@@ -17,7 +17,7 @@ test "a byte-order mark and CR LF are accepted" {
 // Whatever an editor may show as two lines is read as those two lines, or else refused.
 test "no kind of line break loses a line or joins two" {
   above = each("", "# note", "return", "f(a, # note", "x = \"#\" ")
-  below = each("", "# note", "- 2", "plugin p")
+  below = each(" ", "# note", "- 2", "plugin p")
   ending = each("\n", "\r\n", "\r", "\u{b}", "\u{c}", "\u{85}", "\u{2028}", "\u{2029}")
   tokens = tokenize("f", "{above}{ending}{below}\nend") catch e {
     expect e.line == 1 and not ending.has('\n')
