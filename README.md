@@ -111,9 +111,10 @@ terms, apart from the code that they judge.
   one if a request forces it outside that one, or outside one between them. That it's handed the
   hooks in the order of loading is only tested.
 - **Layers.** Each is its hook's code as it was written, with `hooked` filled in and each `proceed`
-  calling the next layer in. A before hook's layer ends by calling inward, and an after hook's
-  begins so, once, with the arguments and the result untouched. The last layer is the original, and
-  the first has the function's name.
+  calling the next layer in, with the arguments that the hook doesn't name in their own places. A
+  before hook's layer ends by calling inward, and an after hook's begins so, once, with the
+  arguments and the result untouched. The last layer is the original, and the first has the
+  function's name.
 - **Declining.** Nothing calls an inner layer but the layer just outside it, and an around hook's
   layer only does where the hook says `proceed`.
 - **Names.** Every name in a body stands for the local or the definition that it did in its own

@@ -57,6 +57,7 @@ test error_in {
   ["fn f(x) \{ if x \{ var x = 1 } }"] => "a:1: error: there's already a local `x`"
   ["fn f(x) \{ x = 1 }"]               => "a:1: error: the parameter `x` can't be changed"
   ["fn f(x) \{ f() }"]                 => "a:1: error: `f` takes 1 argument, but is given 0"
+  ["fn f(x) \{ f(1, 2) }"]             => "a:1: error: `f` takes 1 argument, but is given 2"
   ["fn f() \{ slice(1) }"]             => "a:1: error: `slice` takes 3 arguments, but is given 1"
 }
 
@@ -65,6 +66,7 @@ fn error_in_plugin(text: Str) -> Text { error_in(["plugin p\n{text}"]).trim_pref
 test error_in_plugin {
   `around h on "*" (x) { return proceed(hooked) }` => "no error"
   `around h on "*" (x) { proceed() }`              => "`proceed` takes 1 argument, but is given 0"
+  `around h on "*" { proceed(1) }`                 => "`proceed` takes 0 arguments, but is given 1"
   `before h on "*" { proceed() }`                  => "only an around hook can `proceed`"
   `fn f() { proceed() }`                           => "only an around hook can `proceed`"
   `fn f() { print(hooked) }`                       => "only a hook can use `hooked`"

@@ -9,6 +9,7 @@ spec fn Scope.allows(self, use: Use) -> Bool {
     :assignment(name) => @locals.get(name) is not some(:parameter)
     :call(name) => is_callable(name, @own, @core)
     :proceed => @hook is some(hook) and hook.kind is :around
+    :proceed_with(count) => @hook is some(hook) and count == hook.arity
     :give_back => @hook is none or (@hook is some(hook) and hook.kind is :around)
   }
 }

@@ -2,14 +2,22 @@
 import ../syntax { Block, Branch, Expression, Hook, Name, Statement }
 
 // Declaring a variable or assigning to it is a use of the variable too.
-pub type Use = variable(Text) | assignment(Text) | call(Text) | proceed | give_back
+pub type Use =
+  | variable(Text)
+  | assignment(Text)
+  | call(Text)
+  | proceed
+  | proceed_with(arguments: Int)
+  | give_back
 
 pub spec fn is_in(use: Use, expression: Expression) -> Bool {
   match expression {
     :literal(_) | :hooked(_) => false
     :variable(name) => use == :variable(name.text)
     :call(name, arguments) => use == :call(name.text) or any each in arguments { is_in(use, each) }
-    :proceed(_, arguments) => use is :proceed or any each in arguments { is_in(use, each) }
+    :proceed(_, arguments) => use is :proceed
+      or (use is :proceed_with(count) and count == arguments.size)
+      or any each in arguments { is_in(use, each) }
     :group(inner) | :invert(inner) | :negate(inner) => is_in(use, inner)
     :chain(first, operations) => is_in(use, first)
       or any each in operations { is_in(use, each.operand) }
@@ -57,12 +65,16 @@ pub spec fn mentions(hook: Hook, name: Text) -> Bool {
 }
 
 // No hook changes the arguments or the result that it's given, and only an around hook can leave
-// early or call inward for itself.
+// early or call inward for itself. It does that with an argument for each parameter that it names,
+// so those that are passed on keep their places.
 pub spec fn keeps_to_its_kind(hook: Hook) -> Bool {
   are_distinct(hook.parameters)
     and (if hook.result is some(answer) { not is_among(answer.text, hook.parameters) })
     and (every name: Text {
       if is_in_heading(name, hook) { not is_in_block(:assignment(name), hook.body) }
+    })
+    and (every count: Int {
+      if is_in_block(:proceed_with(count), hook.body) { count == hook.parameters.size }
     })
     and (hook.kind is :around
       or not (is_in_block(:proceed, hook.body) or is_in_block(:give_back, hook.body)))
