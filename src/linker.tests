@@ -51,6 +51,7 @@ test "nobody else can reach a plugin's definitions, by either name" {
 test error_in {
   ["var x = 1", "var x = 2"]           => "b:1: error: `x` is defined twice"
   ["plugin p\nfn f() \{}\nfn f() \{}"] => "a:3: error: `f` is defined twice"
+  ["fn f() \{}", "fn f() \{}"]         => "b:1: error: `f` is defined twice"
   ["plugin p", "plugin p"]             => "b:1: error: `p` is already loaded, from a"
   ["plugin core"]                      => "a:1: error: `core` can't be a plugin's name"
   ["fn f(x, x) \{}"]                   => "a:1: error: there's already a local `x`"

@@ -12,6 +12,13 @@ test "the woven program goes to standard output" with scenarios {
   })
 }
 
+test "an empty core is an empty program" with scenarios {
+  with_tool(() => {
+    write_file("empty.wv", "")
+    expect run_command("empty.wv") == CommandResult {}
+  })
+}
+
 test "a mistake in a file exits with 1, and prints no program" with scenarios {
   with_tool(() => {
     write_file("bad.wv", "\nvar = 1")
@@ -65,6 +72,8 @@ test "--run calls main, and exits with 4 if the program goes wrong" with scenari
 
     expect run_command("--run core.wv")
       == CommandResult { exit_code: 1, stderr: "weave: the core has no `fn main()` to run\n" }
+    write_file("main.wv", "fn main(argument) \{}")
+    expect run_command("--run main.wv") == run_command("--run core.wv")
   })
 }
 

@@ -23,6 +23,7 @@ test error_in {
   "var x = 1 var y = 2"     => "1: expected the end of the line, but found `var`"
   "fn if() \{}"             => "1: expected a name, but found `if`"
   "fn f(a b) \{}"           => "1: expected `,` or `)`, but found `b`"
+  "plugin a.b"              => "1: expected a name without a dot, but found `a.b`"
   "fn f(a.b) \{}"           => "1: expected a name without a dot, but found `a.b`"
   "fn f() \{ var a.b = 1 }" => "1: expected a name without a dot, but found `a.b`"
   "fn f() \{\nx = 1\n- 2 }" => "3: this value isn't used"
@@ -49,10 +50,13 @@ test "a hook's heading" {
 fn error_in_plugin(text: Str) -> Text { error_in("plugin p\n{text}") }
 
 test error_in_plugin {
-  `before h "f" {}`         => "2: expected `on`, but found \"f\""
-  `before h on f {}`        => "2: expected a pattern in quotes, but found `f`"
-  `before h on "f?" {}`     => "2: a pattern can only have letters, digits, `_`, `.` and `*`"
-  `around h on "f" -> r {}` => "2: expected `\{`, but found `->`"
+  `before h "f" {}`          => "2: expected `on`, but found \"f\""
+  `before h on f {}`         => "2: expected a pattern in quotes, but found `f`"
+  `before h on "f?" {}`      => "2: a pattern can only have letters, digits, `_`, `.` and `*`"
+  `before h on "f" -> r {}`  => "2: expected `\{`, but found `->`"
+  `before a.b on "f" {}`     => "2: expected a name without a dot, but found `a.b`"
+  `after h on "f" -> a.b {}` => "2: expected a name without a dot, but found `a.b`"
+  `around h on "f" -> r {}`  => "2: expected `\{`, but found `->`"
 }
 
 expect error_in(`before h on "f" {}`) == "1: a file with hooks has to begin with `plugin NAME`"

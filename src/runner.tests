@@ -12,9 +12,13 @@ test printed {
   `text(1) + "é", length("né"), slice("néon", 1, 3)` => "1é 2 éo"
   `1 % 0`                                        => "a:1: stopped: can't work out 1 % 0"
   `9223372036854775807 + 1`                      => "a:1: stopped: can't work out 9223372036854775807 + 1"
+  `-9223372036854775807 - 2`                     => "a:1: stopped: can't work out -9223372036854775807 - 2"
+  `4611686018427387904 * 2`                      => "a:1: stopped: can't work out 4611686018427387904 * 2"
   `1 + "a"`                                      => `a:1: stopped: can't work out 1 + "a"`
   `-nil`                                         => "a:1: stopped: can't negate nil"
   `not 1`                                        => "a:1: stopped: 1 isn't true or false"
+  `slice("a", -1, 1)`                            => `a:1: stopped: can't work out slice("a", -1, 1)`
+  `slice("a", 1, 0)`                             => `a:1: stopped: can't work out slice("a", 1, 0)`
   `slice("a", 0, 2)`                             => `a:1: stopped: can't work out slice("a", 0, 2)`
 }
 
@@ -41,4 +45,11 @@ test "loops, branches, returns and globals" {
 test "a fault is placed in its own file and line, even after a call" {
   expect output_of(["fn f() \{ return 0 }", "\nfn main() \{ print(1 / f()) }"])
     == "b:2: stopped: can't work out 1 / 0"
+}
+
+test "a fault in a condition is placed at the condition's line" {
+  expect output_of(["fn main() \{ var n = 1\nwhile 1 / n == 1 \{\nn = 0 } }"])
+    == "a:2: stopped: can't work out 1 / 0"
+  expect output_of(["fn main() \{ if false \{\n} else if 1 / 0 \{} }"])
+    == "a:2: stopped: can't work out 1 / 0"
 }
