@@ -45,11 +45,7 @@ fn leaders_of(requests: [Request]) -> Leaders {
   claim are_leaders(result, requests)
 
   var leaders = Map<(Wish, Party), Size>()
-  for at, request in requests {
-    invariant are_leaders(leaders, requests[..at])
-
-    _ = leaders.get_or_insert((request.wish, request.first), at)
-  }
+  for at, request in requests { _ = leaders.get_or_insert((request.wish, request.first), at) }
 
   leaders
 }

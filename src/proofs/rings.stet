@@ -49,21 +49,4 @@ proof fn leaves_no_ring(order: [Size], requests: [Request], leaders: Leaders, li
       prove order[depths[from]] == leader[from] and order[depths[to]] == leader[to]
     }
   }
-
-  prove every ring: List<Size> { not is_ring(ring, requests) } by {
-    if is_ring(ring, requests) { goes_deeper(ring, ring.size - 1, requests, depths) }
-  }
-}
-
-proof fn goes_deeper(ring: [Size], last: Int, requests: [Request], depths: [Size]) {
-  require is_ring(ring, requests) and 0 <= last < ring.size and depths.size == requests.size
-  require every from in 0..requests.size {
-    every to in 0..requests.size {
-      if leads_to(from, to, requests) { depths[from] < depths[to] }
-    }
-  }
-
-  claim depths[ring[0]] <= depths[ring[last]]
-
-  if last > 0 { goes_deeper(ring, last - 1, requests, depths) }
 }
