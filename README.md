@@ -24,7 +24,8 @@ The first of those flags a hook that matches nothing, and prints this among the 
 
 Warnings and errors go to standard error. The exit code is 0 on success, even with warnings, 1 for
 a mistake in the files or a cycle, 2 for a bad command line or an unreadable file, 3 if the woven
-program couldn't be written, and 4 if a program under `--run` went wrong.
+program couldn't be written, and 4 if a program under `--run` went wrong. It's 101 if what such a
+program printed was lost, and 141 if the reader of the output went away.
 
 ## The language
 
@@ -130,6 +131,8 @@ one of those were false, the command would crash and print no program.
 
 **Only tested**
 - Reading the files, what a `*` matches, and that files with no mistake are accepted.
+- That a file is refused if it calls a function with the wrong number of arguments, or has `hooked`
+  or `proceed` outside a hook.
 - Printing the tree, with its credits and the comment that lists a function's hooks, and that
   nothing else is in it.
 - The words of every message, including a cycle's, and the warnings about requests and about
