@@ -1,35 +1,31 @@
 # Notes
 
 ## Open questions about the spec
-- **Should a ring of requests be an error even where each of them can be kept?** A before B, B
-  before C and C before A may be about three functions, or pass through a plugin with only after
-  hooks. The cycle is shown in a warning and the program is woven, since the answers below keep
-  every request. The alternative is to refuse it.
-- **What does "A before B" ask of two after hooks?** The outer one runs last, so time and nesting
-  disagree. There are two pairs of words: `before` and `after` speak of when hooks start, and
-  `outside` and `inside` of how they nest.
-- **What does "plugin A before plugin B" ask of A's after hook and B's before hook?** Nothing, since
-  otherwise two plugins with both kinds could never be ordered. But if such pairs are all that the
-  request has to go on in some function, it can't be honored, and that's shown as a cycle. So one
-  such function stops the whole weave, and yet if B has an after hook there too, the request is
-  accepted and B's before hook runs ahead of all of A. The alternatives are to warn of both, or to
-  refuse both.
-- **Do requests bind hooks that never meet?** No. They are settled one function at a time, among the
-  hooks on it. "A before B" and "B before C" say nothing of a function that B doesn't hook, so C
-  may run before A there, with no warning. The alternative is to follow such chains.
-- **Which hooks may decline?** Only around hooks. A before or an after hook can't `return` or
-  `proceed`, so it can't change a call's arguments or result, or stop it.
+None.
 
 ## Rules that must always hold
-1. Hooks run in an order that honors every request.
-2. Requests that contradict each other are shown as a real cycle, and no others are refused.
+1. Hooks run in an order that honors every request, as README.md's table defines it.
+2. Requests are refused, and shown as a real cycle, just when no nesting of some function's hooks
+   could keep them, or one asks a named after hook to start before a named before or around hook on
+   the same function.
 3. A plugin's names never capture anyone else's, and nobody else's capture the plugin's.
 4. A hook that declines to continue skips exactly the hooks and the function nested inside it.
 5. The woven program is plain code, with no hooks left, and does what the hooks say.
 6. Every line of the woven program is credited to whoever wrote it.
 7. A hook that matches nothing is flagged.
+8. A weave that succeeds warns of a ring exactly when its requests have one.
 
 ## Other rules
+- `before` and `after` speak of when hooks start, and `outside` and `inside` of nesting.
+- Only around hooks decline.
+- Chains aren't followed. A before B and B before C say nothing of a function that B doesn't hook.
+- A ring in which no function's hooks are caught is a warning, and one at most is shown. `before`
+  and `after` requests make rings apart from `outside` and `inside` ones.
+- `order A before B` gets one warning, at its own line, if on some function A has only after hooks
+  and B has a before or around hook. It names the first such function to be loaded and the first
+  loaded hook of each side that fits there, and counts the other functions. Such a request isn't
+  also said to have no effect.
+- Only a side that's written as `plugin.hook` names a hook. A plugin with just one hook doesn't.
 - Weaving stops at the first error, and prints no program. Warnings found before it are still shown.
 - A hook's body is checked even if the hook matches nothing.
 - The lines that the weaver adds to a hook, such as its call inward, are credited to that hook's
