@@ -86,6 +86,67 @@ test "a ring of requests is shown, even if each is about another function" {
     """
 }
 
+const editor = """
+  fn open() \{ print("open") }
+  fn save() \{ print("save") }
+  fn close() \{ print("close") }
+  fn main() \{
+    open()
+    save()
+    close()
+  }
+  """
+
+// Each hook is given as in "before one open", and prints its own name.
+fn plugin_with(name: Str, hooks: [Str]) -> Text {
+  var source = "plugin {name}"
+  for hook in hooks {
+    [kind, own_name, pattern] = hook.words().list() else panic("{hook} isn't three words")
+    ending = if kind == "around" { "\nreturn proceed()" } else { "" }
+    source.add("\n{kind} {own_name} on \"{pattern}\" \{ print(\"{name}.{own_name}\"){ending} }")
+  }
+
+  source
+}
+
+// Each two of these plugins share one function.
+fn warnings_for_triangle(orders: Str) -> Text {
+  a = plugin_with("a", ["before one open", "before two close"])
+  b = plugin_with("b", ["before one open", "before two save"])
+  c = plugin_with("c", ["before one save", "before two close"])
+  files: List<Str> = [orders, editor, c, b, a]
+  expect output_of(files) == "a.one; b.one; open; b.two; c.one; save; c.two; a.two; close"
+  warnings_in(files).join("\n")
+}
+
+test "a ring can pass from a hook to its plugin, and from a plugin to its hook" {
+  expect warnings_for_triangle("order a before b.one\norder b before c\norder c before a") == """
+    a:1: warning: these requests form a cycle, though no hooks do: a -> b.one -> c -> a
+      `order a before b.one` at a:1
+      `order b before c` at a:2
+      `order c before a` at a:3
+    """
+
+  orders = "order b inside a\norder b.two outside c\norder c outside a.two"
+  expect warnings_for_triangle(orders) == """
+    a:1: warning: these requests form a cycle, though no hooks do: a.two -> b.two -> c -> a.two
+      `order b inside a` at a:1
+      `order b.two outside c` at a:2
+      `order c outside a.two` at a:3
+    """
+}
+
+test "a ring can't pass from one hook to another of the same plugin" {
+  expect warnings_for_triangle("order a before b.one\norder b.two before c\norder c before a") == ""
+}
+
+test "a hook that goes ahead of its own plugin makes no ring" {
+  b = plugin_with("b", ["before two save", "before one save"])
+  files: List<Str> = ["order b.one before b", editor, b]
+  expect output_of(files) == "open; b.one; b.two; save; close"
+  expect warnings_in(files) == []
+}
+
 test "a request that orders nothing is flagged" {
   orders = "order p before gone\norder p.typo after q\norder p before far\norder p before q"
   far = "plugin far\nbefore h on \"f\" \{}"
