@@ -39,13 +39,23 @@ pub fn check_ring(warning: Str, world: World, sources: [Str]) {
   citations = steps.map(step => citation_in(step, world, sources))
   expect steps == citations.map(citation => "  {citation.text()}")
 
+  heading = "{citations[0].place}: warning: these requests form a cycle, though no hooks do: "
+  route = warning.lines()[0].strip_prefix(heading)
+    else panic("this isn't a ring, placed at its first request: {warning}")
+  stops = route.split_text(" -> ").map(stop => "{stop}")
   cited = citations.map(citation => citation.order)
-  stops = cited.map(order => order.sides().0) + [cited[0].sides().0]
-  expect not model.can_line_up(cited) and Set.of(stops).size == cited.size
-  expect cited.map(order => order.sides().1) == stops[1..]
-  expect warning.lines()[0]
-    == "{citations[0].place}: warning: these requests form a cycle, though no hooks do: "
-      + stops.join(" -> ")
+  expect stops.size == cited.size + 1 and stops[0] == stops[cited.size]
+  expect not World { ..world, orders: cited }.can_line_up() and Set.of(stops).size == cited.size
+
+  hooks = Map.of(world.hooks_to_line_up(), hook => (hook.label, hook))
+  for at, order in cited {
+    expect order.puts_ahead(hooks[stops[at]], hooks[stops[at + 1]])
+    expect order.is_about_time() == cited[0].is_about_time()
+
+    // A stop is only a single hook if a request on one side of it names that hook.
+    previous = cited[(at + cited.size - 1) % cited.size]
+    expect [order.left, order.right, previous.left, previous.right].has(stops[at])
+  }
 }
 
 // Checks that the request rules out the other nesting of the two, and says why it does.

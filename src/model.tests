@@ -1,6 +1,6 @@
 // An editor with plugins, and a slow account of how their hooks should nest, which tries every
 // nesting. Like the rest of the model, it calls none of the weaver's code.
-import ./code { Step }
+import ./code { Step, Term }
 
 pub type Kind = before | after | around
 pub type Word = before | after | outside | inside
@@ -61,25 +61,39 @@ fn World.source_of(self, owner: Str) -> List<Text> {
 
 pub fn Order.source(self) -> Text { "order {@left} {@word.name} {@right}" }
 
-// The side that's to be ahead, and then the other.
-pub fn Order.sides(self) -> (Text, Text) {
-  if @word is :before | :outside { (@left, @right) } else { (@right, @left) }
-}
-
 // Requests for when hooks start don't contradict those for how they nest.
 pub fn Order.is_about_time(self) -> Bool { @word is :before | :after }
 
-// Whether the names can be put in a row that agrees with the requests of each sort, whatever hooks
-// they stand for. A name that's behind nobody can go first, which settles the requests that it
-// leads.
-pub fn can_line_up(orders: [Order]) -> Bool {
-  unsettled = orders.filter(order => {
-    orders.any(other => {
-      other.is_about_time() == order.is_about_time() and other.sides().1 == order.sides().0
-    })
-  })
+// Whether the request puts one hook ahead of another, whatever their functions and kinds.
+pub fn Order.puts_ahead(self, first: Hook, second: Hook) -> Bool {
+  if @word is :before | :outside { @is_about(first, second) } else { @is_about(second, first) }
+}
 
-  orders.is_empty() or (unsettled.size < orders.size and can_line_up(unsettled))
+// All of the hooks, and an unnamed one for each plugin, which goes by the plugin's name.
+pub fn World.hooks_to_line_up(self) -> List<Hook> {
+  @hooks + @owners.map(owner => bare_hook(owner, owner, :before, ""))
+}
+
+// Whether those can be put in a row that agrees with the requests of each sort.
+pub fn World.can_line_up(self) -> Bool {
+  [true, false].all(is_about_time => {
+    can_line_up(
+      @hooks_to_line_up(),
+      @orders.filter(order => order.is_about_time() == is_about_time),
+    )
+  })
+}
+
+// A hook that's behind none of the others can go first.
+fn can_line_up(hooks: [Hook], orders: [Order]) -> Bool {
+  rest =
+    hooks.filter(hook => hooks.any(other => orders.any(order => order.puts_ahead(other, hook))))
+  hooks.is_empty() or (rest.size < hooks.size and can_line_up(rest, orders))
+}
+
+pub fn bare_hook(plugin: Str, label: Str, kind: Kind, pattern: Str) -> Hook {
+  steps: List<Step> = [:show([Term.word(label)])]
+  Hook { plugin, label, kind, pattern, parameters: [], result: none, steps }
 }
 
 pub fn Hook.heading(self) -> Text {

@@ -72,7 +72,7 @@ fn check_world(world: World) -> Bool {
   expect output_of([woven]) == log.join("; ")
   check_credits(woven, world, sources)
   var warnings = warnings_in(sources)
-  if not model.can_line_up(world.orders) {
+  if not world.can_line_up() {
     expect warnings.last() is some(last) and last.contains("form a cycle")
     check_ring(warnings.remove(warnings.size - 1), world, sources)
   }
@@ -113,10 +113,22 @@ test "requests that can't be lined up are shown as a cycle, whichever hooks they
   var rng = random.new(4), woven_rings = 0
   for _ in 0..1000 {
     world = worlds.make_rivals(edit rng)
-    if check_world(world) and not model.can_line_up(world.orders) { woven_rings += 1 }
+    if check_world(world) and not world.can_line_up() { woven_rings += 1 }
   }
 
   expect woven_rings >= 30
+}
+
+test "a ring is shown just when the hooks can't be lined up, however the requests name them" {
+  set_time_limit(120s)
+  var rng = random.new(5), rings = 0, line_ups = 0
+  for _ in 0..2000 {
+    world = worlds.make_strangers(edit rng)
+    if not check_world(world) { continue }
+    if world.can_line_up() { line_ups += 1 } else { rings += 1 }
+  }
+
+  expect rings >= 500 and line_ups >= 500
 }
 
 // Otherwise the tests above could pass without trying what they're for.

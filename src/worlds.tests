@@ -1,7 +1,7 @@
 // Makes random editors with plugins, whose names clash on purpose.
 import random
 import ./code { Arm, Step, Term }
-import ./model { Function, Global, Hook, Kind, Order, Word, World }
+import ./model { Function, Global, Hook, Kind, Order, Word, World, bare_hook }
 
 // Everyone draws on these few names, which include ones that the weaver would like to use.
 const pool: List<Text> = ["a", "b", "a_2", "result"]
@@ -105,9 +105,32 @@ pub fn make_rivals(edit rng: random.Rng) -> World {
   world
 }
 
-fn bare_hook(plugin: Str, label: Str, kind: Kind, pattern: Str) -> Hook {
-  steps: List<Step> = [:show([Term.word(label)])]
-  Hook { plugin, label, kind, pattern, parameters: [], result: none, steps }
+// Three plugins whose hooks never meet, so that nearly any requests can be kept. Each side names a
+// plugin or a hook as it likes, and is often in the other side's plugin.
+pub fn make_strangers(edit rng: random.Rng) -> World {
+  var maker = Maker { rng: random.new(u64(rng.below(1 << 60))) }
+  var world = World { owners: ["core"] + plugins }
+  for plugin in plugins {
+    for number in 0..maker.rng.below(4) {
+      name = "{plugin}_{number}"
+      world.hooks.push(bare_hook(plugin, "{plugin}.h{number}", maker.pick(Kind.all), name))
+
+      // The others match nothing, but still have a place in the line-up.
+      if not maker.one_in(4) {
+        world.functions.push(Function { owner: "core", name, parameters: [], steps: [] })
+      }
+    }
+  }
+
+  world.functions.push(maker.main(world))
+  sides = plugins + plugins + world.hooks.map(hook => hook.label)
+  words: List<Word> = if maker.one_in(3) { Word.all } else { [:before, :after] }
+  for _ in 0..2 + maker.rng.below(5) {
+    order = Order { left: maker.pick(sides), word: maker.pick(words), right: maker.pick(sides) }
+    if order.left != order.right or maker.one_in(10) { world.orders.push(order) }
+  }
+
+  world
 }
 
 fn Maker.one_in(edit self, count: Int) -> Bool { @rng.below(count) == 0 }
