@@ -34,8 +34,10 @@ None.
   their names.
 - A hook that's ordered against its own plugin is ordered against the plugin's other hooks. One
   that's ordered against itself makes a cycle.
-- A warning shows one ring at most. Its requests are all `before` or `after`, or else all `outside`
-  or `inside`, and each names a side just as the next does, so `p` doesn't join up with `p.hook`.
+- A ring's route names a single hook where one of the two requests that meet there does, and
+  otherwise the plugin.
+- A hook that matches nothing can be in a ring. A request that names something which isn't loaded
+  can't.
 - Two plugins can't have one name, and none can be called `core`.
 - Lines end with LF or CR LF. Outside a text, any other line break is an error, even in a comment.
 - A local's name has no dot, and can't be that of another local in sight. Only a call can stand

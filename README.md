@@ -87,6 +87,9 @@ is asking for A to start first on a function where A has only after hooks and B 
 
 Requests can also go round in a ring, as A before B, B before C and C before A do, and still each be
 kept, because they're about different functions or kinds of hook. That cycle is shown in a warning.
+There's a ring when no single line-up of all the hooks, with an extra, unnamed one for each plugin,
+could put each request's first side ahead of its second. So `b` joins up with `b.one`, but `b.one`
+doesn't with `b.two`, and `order b.one before b` alone is no ring.
 
 Where no request says otherwise, hooks nest as they're loaded, the first outermost, so of two after
 hooks the later one runs first. A hook that has to enclose an earlier one, directly or through
@@ -106,8 +109,9 @@ terms, apart from the code that they judge.
   the requests.
 - **Cycles.** Each step of a cycle that's found is forced by a request, or else the request only
   asks for after hooks to start ahead of before or around hooks. The step that looks for a ring
-  finds one just when the requests that it's given have one. That it's given them all, and that the
-  ring is then shown, is only tested.
+  adds a warning just when its requests, followed from hook to hook, put some hook ahead of itself,
+  and the ring that it finds is real. That it's given every request, and that its warning is then
+  shown, is only tested.
 - **The default nesting.** The step that nests a function's hooks only puts one outside an earlier
   one if a request forces it outside that one, or outside one between them. That it's handed the
   hooks in the order of loading is only tested.

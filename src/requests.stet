@@ -207,16 +207,22 @@ pub fn Requests.flag_idle(self, edit warnings: List<Problem>) {
 // Call this once every function has been nested, since a ring that catches hooks is an error.
 pub fn Requests.flag_ring(self, edit warnings: List<Problem>) {
   claim (old warnings).is_prefix_of(warnings)
+  claim warnings.size
+    == (old warnings).size + Int(any ring: List<rings.Step> { rings.is_ring(ring, @requests) })
 
   ring = rings.find(@requests) else return
-  origins = ring.map(at => @origins[at])
   warnings.push(
-    origins[0].cycle(
+    @origins[ring[0].request].cycle(
       "these requests form a cycle, though no hooks do",
-      origins.map(origin => origin.first_side()),
-      origins.map(origin => origin.cite()),
+      ring.map(step => @name_of(step)),
+      ring.map(step => @origins[step.request].cite()),
     )
   )
+}
+
+// A plugin's unnamed hook goes by the plugin's name.
+fn Requests.name_of(self, step: rings.Step) -> Text {
+  if step.seat.hook is some(id) { @hooks[id].label() } else { @origins[step.request].first_side() }
 }
 
 fn Requests.explain(self, conflict: Conflict, function: Str, ids: [Size]) -> Problem {

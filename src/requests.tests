@@ -147,6 +147,20 @@ test "a hook that goes ahead of its own plugin makes no ring" {
   expect warnings_in(files) == []
 }
 
+test "a hook that goes ahead of its own plugin can be in a ring with the plugin's other hooks" {
+  b = plugin_with("b", ["before one open", "before two save"])
+  (orders, route) = each(
+    ("order b.one before b\norder b.two before b", "b.one -> b.two -> b.one"),
+    ("order b.one after b\norder b.two after b", "b.two -> b.one -> b.two"),
+    ("order b.two before b.one\norder b.one before b", "b.two -> b.one -> b.two"),
+    ("order b.one before b\norder b before b.one", "b.one -> b -> b.one"),
+  )
+
+  warnings = warnings_in([orders, editor, b])
+  expect warnings[warnings.size - 1].lines()[0]
+    == "a:1: warning: these requests form a cycle, though no hooks do: {route}"
+}
+
 test "a request that orders nothing is flagged" {
   orders = "order p before gone\norder p.typo after q\norder p before far\norder p before q"
   far = "plugin far\nbefore h on \"f\" \{}"

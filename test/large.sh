@@ -33,6 +33,17 @@ code=0
 [ ! -s out ]
 [ "$(wc -l < err)" -eq 3001 ]
 
+# A ring through 20,000 hooks that never meet, and then each of them asking to be its plugin's first.
+awk 'BEGIN {
+  for (i = 1; i < 20000; i++) print "order each.h" (i - 1) " before each.h" i > "ring.wv"
+  print "order each.h19999 before all\norder all.h0 before each.h0" > "ring.wv"
+  for (i = 0; i < 20000; i++) print "order each.h" i " before each" > "rivals.wv"
+}'
+"$PROGRAM" main.wv each.wv all.wv ring.wv > out 2> err
+[ "$(grep -c 'form a cycle.*: each.h0 -> .* -> each.h19999 -> all.h0 -> each.h0$' err)" -eq 1 ]
+"$PROGRAM" main.wv each.wv rivals.wv > out 2> err
+[ "$(grep -c 'form a cycle.*: each.h0 -> each.h1 -> each.h0$' err)" -eq 1 ]
+
 # A sum of 200,000 terms, inside nearly the deepest nesting that's allowed.
 awk 'BEGIN {
   printf "fn main() { "
