@@ -83,7 +83,15 @@ anyway, as it is that an after hook starts after an around hook.
 | `order A outside B`, `order B inside A` | B is nested inside A, so B is skipped if A declines, and A isn't if B does. |
 
 Requests that no nesting of some function's hooks could keep are an error, which shows the cycle. So
-is asking for A to start first on a function where A has only after hooks and B has none.
+is asking a named after hook to start before a named before or around hook on the same function.
+
+If either side is a plugin, that's no error. The request gets one warning if there's a function where
+the side that should start first has only after hooks, and the other has a before or around hook:
+
+    orders.wv:1: warning: despite `order git before lint`, lint.check starts before the after hook git.stage on save
+
+Chains aren't followed. A before B and B before C say nothing of a function that B doesn't hook, so
+C may start before A there. The remedy is `order A before C`.
 
 Requests can also go round in a ring, as A before B, B before C and C before A do, and still each be
 kept, because they're about different functions or kinds of hook. That cycle is shown in a warning.
@@ -105,13 +113,16 @@ terms, apart from the code that they judge.
 - **Matching.** A function of the core gets each hook that matches it, once, and no other. A
   plugin's function gets none. A hook that matches nothing has a warning at its line.
 - **Order.** The layers of every function obey every `order` line in every file, as the table above
-  defines it. The step that nests one function's hooks only refuses if no nesting of them would obey
-  the requests.
-- **Cycles.** Each step of a cycle that's found is forced by a request, or else the request only
-  asks for after hooks to start ahead of before or around hooks. The step that looks for a ring
-  adds a warning just when its requests, followed from hook to hook, put some hook ahead of itself,
-  and the ring that it finds is real. That it's given every request, and that its warning is then
-  shown, is only tested.
+  defines it. The step that nests one function's hooks refuses just when no nesting of them would
+  keep the requests, or one asks a named after hook to start before a named hook of another kind.
+- **Late starts.** The step that looks at one request on one function says just when the side that
+  should start first has only after hooks and the other has another kind, and picks the first such
+  hook of each. Turning that into a warning, with its function and its count, is only tested.
+- **Cycles.** Each step of a cycle that's found is forced by a request, or else the request names an
+  after hook to start ahead of a named before or around hook. The step that looks for a ring adds a
+  warning just when its requests, followed from hook to hook, put some hook ahead of itself, and the
+  ring that it finds is real. That it's given every request, and that its warning is then shown, is
+  only tested.
 - **The default nesting.** The step that nests a function's hooks only puts one outside an earlier
   one if a request forces it outside that one, or outside one between them. That it's handed the
   hooks in the order of loading is only tested.

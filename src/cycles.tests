@@ -69,7 +69,7 @@ fn reason_for(order: Order, outer: Hook, inner: Hook) -> Text {
   reason + if outer.kind is :after { ", to run after it" } else { ", to start before it" }
 }
 
-// One request can make this cycle alone, by asking for an after hook ahead of another kind.
+// One request can make this cycle alone, by naming an after hook to go ahead of another kind.
 fn steps_through_function(
   stops: [Text],
   step: Str,
@@ -82,8 +82,8 @@ fn steps_through_function(
   citation = citation_in(step, world, sources)
   order = citation.order
   expect stops[2] == target.name and first.kind is :after and second.kind is not :after
-  expect (order.word is :before and order.is_about(first, second))
-    or (order.word is :after and order.is_about(second, first))
+  expect order == Order { left: first.label, word: :before, right: second.label }
+    or order == Order { left: second.label, word: :after, right: first.label }
   expect World { ..world, orders: [order] }.nestings(target).is_empty()
 
   [

@@ -144,20 +144,28 @@ fn permutations(hooks: [Hook]) -> List<List<Hook>> {
   all
 }
 
+// An after hook's start is only compared with another kind's if the request names both.
 fn honors(nesting: [Hook], order: Order) -> Bool {
-  var is_met = false, is_ever_kept = false
   for left in nesting {
     for right in nesting {
-      if not order.is_about(left, right) { continue }
-      is_kept = order.is_kept(nesting, left, right)
-      is_across = order.word is :before | :after and (left.kind is :after) != (right.kind is :after)
-      if not is_kept and not is_across { return false }
-      is_met = true
-      if is_kept { is_ever_kept = true }
+      if not order.is_about(left, right) or order.is_kept(nesting, left, right) { continue }
+      is_across = order.is_about_time() and (left.kind is :after) != (right.kind is :after)
+      if not is_across or (order.left == left.label and order.right == right.label) { return false }
     }
   }
 
-  is_ever_kept or not is_met
+  true
+}
+
+// If the side that should start first has hooks on the function, but only after hooks, this is the
+// first of them, and the other side's first before or around hook.
+pub fn World.late_start(self, order: Order, target: Function) -> (Hook, Hook)? {
+  if not order.is_about_time() { return none }
+  hooks = @hooks.filter(hook => hook.is_on(target))
+  ahead = hooks.filter(hook => hooks.any(other => order.puts_ahead(hook, other)))
+  behind = hooks.filter(hook => hooks.any(other => order.puts_ahead(other, hook)))
+  if ahead.any(hook => hook.kind is not :after) { return none }
+  (try ahead.first(), try behind.first_where(hook => hook.kind is not :after))
 }
 
 pub fn Order.is_about(self, left: Hook, right: Hook) -> Bool {

@@ -72,18 +72,26 @@ spec fn honors(order: [Size], members: [Member], request: Request) -> Bool {
   }
 }
 
-// The request binds some pair, and in each pair that it binds, the hook that should start first
-// starts after the function, and the other starts before it.
-pub spec fn is_backward(members: [Member], request: Request) -> Bool {
+// The member is among `party`'s hooks, and isn't the one that the request's other side names.
+pub spec fn is_on_side(member: Member, party: Party, other: Party) -> Bool {
+  names(party, member) and other.hook != member.hook
+}
+
+// The side that should start first has only after hooks here, and the other has one that isn't.
+pub spec fn is_late(members: [Member], request: Request) -> Bool {
   request.wish is :starts_first
-    and (any a in members {
-      any b in members { is_about(request, a, b) }
+    and (any a in members { is_on_side(a, request.first, request.second) })
+    and (every a in members {
+      if is_on_side(a, request.first, request.second) { a.is_after }
     })
-    and every a in members {
-      every b in members {
-        if is_about(request, a, b) { a.is_after and not b.is_after }
-      }
+    and any b in members {
+      is_on_side(b, request.second, request.first) and not b.is_after
     }
+}
+
+// It names both hooks, so there's nothing else that it could be asking for.
+pub spec fn is_backward(members: [Member], request: Request) -> Bool {
+  request.first.hook is not none and request.second.hook is not none and is_late(members, request)
 }
 
 // The request binds the two, and is broken whenever `outer` isn't outside `inner`.
@@ -148,6 +156,30 @@ pub fn Request.effect_on(self, members: [Member]) -> Effect {
   effect
 }
 
+pub fn Request.names_two_hooks(self) -> Bool {
+  @first.hook is not none and @second.hook is not none
+}
+
+// No nesting can start an after hook ahead of the other kinds. If the first side has only after
+// hooks, returns the position of its earliest, and of the second side's earliest of another kind.
+pub fn Request.late_pair(self, members: [Member]) -> (Size, Size)? {
+  claim (result is not none) == is_late(members, self)
+  claim if result is some((a, b)) {
+    members.find_where(each => is_on_side(each, @first, @second)) == a
+      and members.find_where(each => is_on_side(each, @second, @first) and not each.is_after) == b
+  }
+
+  if @wish is not :starts_first { return none }
+  a = try members.find_where(each => @first.has_apart_from(@second, each))
+  if members.any(each => @first.has_apart_from(@second, each) and not each.is_after) { return none }
+  b = try members.find_where(each => @second.has_apart_from(@first, each) and not each.is_after)
+  (a, b)
+}
+
+fn Party.has_apart_from(self, other: Party, member: Member) -> Bool {
+  @has(member) and other.hook != member.hook
+}
+
 // Returns the members' positions, from the outside in.
 pub fn nest(members: [Member], requests: [Request]) -> Nesting {
   claim if result is :order(order) {
@@ -170,7 +202,7 @@ pub fn nest(members: [Member], requests: [Request]) -> Nesting {
   }
 
   for at, request in requests {
-    if backward_pair(members, request) is some((first, second)) {
+    if request.names_two_hooks() and request.late_pair(members) is some((first, second)) {
       return :conflict(:backward(at, first, second))
     }
   }
@@ -179,40 +211,6 @@ pub fn nest(members: [Member], requests: [Request]) -> Nesting {
     :order(order) => :order(order)
     :cycle(cycle) => :conflict(:cycle(cycle))
   }
-}
-
-// No nesting can start an after hook ahead of the other kinds. Returns such a pair, if that's all
-// that the request asks for here.
-fn backward_pair(members: [Member], request: Request) -> (Size, Size)? {
-  claim (result is not none) == is_backward(members, request)
-  claim if result is some((a, b)) {
-    a < members.size and b < members.size and is_about(request, members[a], members[b])
-  }
-
-  if request.wish is not :starts_first { return none }
-  var pair: (Size, Size)? = none
-  for a, first in members {
-    invariant if pair is some((i, j)) {
-      i < members.size and j < members.size and is_about(request, members[i], members[j])
-    }
-
-    invariant every i in 0..a {
-      every other in members {
-        if is_about(request, members[i], other) {
-          pair is not none and members[i].is_after and not other.is_after
-        }
-      }
-    }
-
-    if not request.first.has(first) { continue }
-    for b, second in members {
-      if not request.binds(first, second) { continue }
-      if not first.is_after or second.is_after { return none }
-      if pair is none { pair = (a, b) }
-    }
-  }
-
-  pair
 }
 
 // The links hold all that the request asks of the members at `a` and `b`.

@@ -15,10 +15,19 @@ test "the hook that starts first is outside on the way in, and inside on the way
   expect nest(members, [between(1, :encloses, 0)]) == :order([1, 2, 0, 3])
 }
 
-test "an after hook can't start ahead of a before hook" {
+test "an after hook can't start ahead of a before hook, which is a conflict if both are named" {
   members = [entering(0, 0), leaving(1, 1)]
-  expect nest(members, [between(1, :starts_first, 0)]) == :conflict(:backward(0, 1, 0))
+  request = between(1, :starts_first, 0)
+  expect nest(members, [request]) == :order([0, 1]) and request.late_pair(members) == (1, 0)
   expect nest(members, [between(0, :starts_first, 1)]) == :order([0, 1])
+
+  named = Request {
+    ..request,
+    first: Party { plugin: 1, hook: 1 },
+    second: Party { plugin: 0, hook: 0 },
+  }
+
+  expect nest(members, [named]) == :conflict(:backward(0, 1, 0))
 }
 
 test "a hook can be ordered against the rest of its plugin, but not against itself" {
@@ -29,7 +38,8 @@ test "a hook can be ordered against the rest of its plugin, but not against itse
     == :conflict(:cycle([Link { outer: 1, inner: 1, request: 0 }]))
 }
 
-test "an after hook can't start ahead of the rest of its plugin, if those are before hooks" {
+test "an after hook starts later than the rest of its plugin, if those are before hooks" {
   request = Request { ..between(0, :starts_first, 0), first: Party { plugin: 0, hook: 0 } }
-  expect nest([leaving(0, 0), entering(0, 1)], [request]) == :conflict(:backward(0, 0, 1))
+  members = [leaving(0, 0), entering(0, 1)]
+  expect nest(members, [request]) == :order([0, 1]) and request.late_pair(members) == (0, 1)
 }

@@ -14,14 +14,19 @@ import ./syntax { Order, Relation }
 // Where a request was written.
 data Origin { file: Str, order: read Order }
 
-// `members` lines up with `hooks`, and the last two lists with `requests`. Each effect is the most
-// that its request has come to on any function so far.
+// The first function on which a request's first side has only after hooks, and so starts late. The
+// two hooks are ids, and `more` counts the later functions where it does too.
+data LateStart { function: Text, first: Size, second: Size, more: Int = 0 }
+
+// `members` lines up with `hooks`, and the last three lists with `requests`. Each effect is the
+// most that its request has come to on any function so far.
 pub type Requests {
   pub readonly hooks: [LinkedHook],
   members: List<Member>,
   requests: List<Request>,
   origins: List<Origin>,
-  effects: List<Effect>,
+  effects: List<Effect> = [],
+  late_starts: List<LateStart?> = [],
 }
   claim stand_for(@members, @hooks)
   claim @requests.size == @origins.size
@@ -51,7 +56,7 @@ pub fn gather(linked: Linked, edit warnings: List<Problem>) -> Requests {
   }
 
   (parties, members) = identify(linked)
-  var gathered = Requests { hooks: linked.hooks, members, requests: [], origins: [], effects: [] }
+  var gathered = Requests { hooks: linked.hooks, members, requests: [], origins: [] }
 
   for source in linked.sources {
     for order in source.orders {
@@ -118,6 +123,7 @@ fn Requests.add(
       @requests.push(request_for(left, order.relation, right))
       @origins.push(origin)
       @effects.push(:meets_nothing)
+      @late_starts.push(none)
     }
     (none, _) => warnings.push(origin.no_effect("{order.left} isn't loaded"))
     (_, none) => warnings.push(origin.no_effect("{order.right} isn't loaded"))
@@ -135,7 +141,7 @@ fn request_for(left: Party, relation: Relation, right: Party) -> Request {
 
 // Returns the hooks with these ids from the outside in, or fails with a cycle.
 pub fn Requests.nest(edit self, function: Str, ids: [Size]) -> List<Size> {
-  claim identical(self, Requests { ..old self, effects: @effects })
+  claim identical(self, Requests { ..old self, effects: @effects, late_starts: @late_starts })
   claim if succeeds { has_same_hooks(result, ids) }
   claim if succeeds and sorting.has_no_repeats(ids) { sorting.has_no_repeats(result) }
   claim if succeeds {
@@ -155,6 +161,14 @@ pub fn Requests.nest(edit self, function: Str, ids: [Size]) -> List<Size> {
 
   members = ids.map(id => @members[id])
   for at, request in @requests {
+    if not request.names_two_hooks() and request.late_pair(members) is some((a, b)) {
+      if edit @late_starts[at] is some(late) {
+        late.more += 1
+      } else {
+        @late_starts[at] = LateStart { function, first: ids[a], second: ids[b] }
+      }
+    }
+
     if @effects[at] is :orders { continue }
     effect = request.effect_on(members)
     if effect is not :meets_nothing { @effects[at] = effect }
@@ -189,11 +203,16 @@ pub fn Requests.nest(edit self, function: Str, ids: [Size]) -> List<Size> {
   }
 }
 
-// Call this once every function has been nested.
-pub fn Requests.flag_idle(self, edit warnings: List<Problem>) {
+// Warns of each request that does less than it says. Call this once every function has been nested.
+pub fn Requests.flag_weak(self, edit warnings: List<Problem>) {
   claim (old warnings).is_prefix_of(warnings)
 
   for at, origin in @origins {
+    if @late_starts[at] is some(late) {
+      warnings.push(origin.despite(late, @hooks))
+      continue
+    }
+
     reason = match @effects[at] {
       :orders => continue
       :orders_nothing => "after hooks start last however they nest, so use `outside` or `inside`"
@@ -274,6 +293,13 @@ fn Origin.cite(self) -> Text { "{@quote()} at {@file}:{@order.line}" }
 
 fn Origin.no_effect(self, reason: Str) -> Problem {
   Problem { file: @file, line: @order.line, message: "{@quote()} has no effect: {reason}" }
+}
+
+fn Origin.despite(self, late: LateStart, hooks: [LinkedHook]) -> Problem {
+  var message = "despite {@quote()}, {hooks[late.second].label()} starts before "
+  message.add("the after hook {hooks[late.first].label()} on {late.function}")
+  if late.more > 0 { message.add(" (and {late.more} more)") }
+  Problem { file: @file, line: @order.line, message }
 }
 
 fn Origin.cycle(self, heading: Str, stops: [Text], steps: [Text]) -> Problem {

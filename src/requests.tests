@@ -66,6 +66,7 @@ test "a ring of requests is shown, even if its hooks are never all compared" {
   files: List<Str> = [orders, "fn main() \{}", plugin("p"), q, plugin("r"), s]
   expect output_of(files) == "p in; q in; r in; r out; s out; p out"
   expect warnings_in(files).join("\n") == """
+    a:4: warning: despite `order s before p`, p.enter starts before the after hook s.leave on main
     a:1: warning: these requests form a cycle, though no hooks do: p -> q -> r -> s -> p
       `order p before q` at a:1
       `order q before r` at a:2
@@ -159,6 +160,64 @@ test "a hook that goes ahead of its own plugin can be in a ring with the plugin'
   warnings = warnings_in([orders, editor, b])
   expect warnings[warnings.size - 1].lines()[0]
     == "a:1: warning: these requests form a cycle, though no hooks do: {route}"
+}
+
+fn git() -> Text { plugin_with("git", ["before pull open", "after stage save"]) }
+
+test "a plugin with only after hooks on one function is still ordered on the others" {
+  lint = plugin_with("lint", ["before load open", "before check save"])
+  files: List<Str> = ["order git before lint", editor, lint, git()]
+  expect output_of(files) == "git.pull; lint.load; open; lint.check; save; git.stage; close"
+  expect warnings_in(files) == [
+    "a:1: warning: despite `order git before lint`, "
+      + "lint.check starts before the after hook git.stage on save",
+  ]
+}
+
+test "a late start is flagged even where the request orders two after hooks" {
+  lint = plugin_with("lint", ["before check save", "after report save"])
+  files: List<Str> = ["\norder git before lint", editor, git(), lint]
+  expect output_of(files) == "git.pull; open; lint.check; save; git.stage; lint.report; close"
+  expect warnings_in(files) == [
+    "a:2: warning: despite `order git before lint`, "
+      + "lint.check starts before the after hook git.stage on save",
+  ]
+}
+
+test "a late start on several functions gets one warning, and no other" {
+  lint = plugin_with("lint", ["around time *e", "before check save"])
+  stager = plugin_with("git", ["after stage *e"])
+  order = each("order lint after git.stage", "order git before lint.time")
+  files: List<Str> = [order, editor, lint, stager]
+  expect output_of(files)
+    == "open; lint.time; lint.check; save; git.stage; lint.time; close; git.stage"
+  expect warnings_in(files) == [
+    "a:1: warning: despite `{order}`, "
+      + "lint.time starts before the after hook git.stage on save (and 1 more)",
+  ]
+}
+
+test "a late start is an error if the request names both hooks" {
+  lint = plugin_with("lint", ["before check save"])
+  expect error_in(["order git.stage before lint.check", editor, git(), lint]).lines()[0]
+    == "a:1: error: the requests for save form a cycle: git.stage -> lint.check -> save -> git.stage"
+}
+
+test "a plugin starts late if the hooks other than the one it's ordered against are after hooks" {
+  p = plugin_with("p", ["before enter save", "after leave save"])
+  order = each("order p before p.enter", "order p.leave before p")
+  expect warnings_in([order, editor, p])
+    == ["a:1: warning: despite `{order}`, p.enter starts before the after hook p.leave on save"]
+}
+
+test "a chain of requests says nothing of a function that its middle plugin doesn't hook" {
+  a = plugin_with("a", ["before one open", "before two close"])
+  b = plugin_with("b", ["before one open", "before two save"])
+  c = plugin_with("c", ["before one save", "before two close"])
+  chain = "order a before b\norder b before c"
+  expect output_of([chain, editor, c, b, a]).ends_with("c.two; a.two; close")
+  expect warnings_in([chain, editor, c, b, a]) == []
+  expect output_of([chain, "order a before c", editor, c, b, a]).ends_with("a.two; c.two; close")
 }
 
 test "a request that orders nothing is flagged" {

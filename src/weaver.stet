@@ -59,7 +59,7 @@ pub fn weave(linked: Linked, edit warnings: List<Problem>) -> List<Definition> {
     }
   }
 
-  wishes.flag_idle(edit warnings)
+  wishes.flag_weak(edit warnings)
   wishes.flag_ring(edit warnings)
   program
 }

@@ -2,7 +2,7 @@ import random
 import ./credits { check_credits }
 import ./cycles { check_cycle, check_ring }
 import ./helpers { error_in, output_of, warnings_in, woven_text }
-import ./model { World }
+import ./model { Order, World }
 import ./playing
 import ./worlds
 
@@ -35,6 +35,11 @@ fn warnings_for(world: World) -> List<Text> {
   }
 
   for order in world.orders {
+    if late_warning(world, order) is some(warning) {
+      warnings.push(warning)
+      continue
+    }
+
     pairs = world.pairs_under(order)
     if pairs.any(((left, right)) => order.depends_on_nesting(left, right)) { continue }
     reason = if pairs.is_empty() {
@@ -47,6 +52,15 @@ fn warnings_for(world: World) -> List<Text> {
   }
 
   warnings
+}
+
+fn late_warning(world: World, order: Order) -> Text? {
+  targets = world.targets().filter(target => world.late_start(order, target) is not none)
+  target = try targets.first()
+  (late, early) = try world.late_start(order, target)
+  more = if targets.size > 1 { " (and {targets.size - 1} more)" } else { "" }
+  "warning: despite `{order.source()}`, {early.label} starts before the after hook {late.label} "
+    + "on {target.name}{more}"
 }
 
 // Returns whether the world could be woven.
@@ -129,6 +143,21 @@ test "a ring is shown just when the hooks can't be lined up, however the request
   }
 
   expect rings >= 500 and line_ups >= 500
+}
+
+test "a request whose first side starts late is woven with a warning, unless it names both hooks" {
+  set_time_limit(120s)
+  var rng = random.new(6), refused = 0, warned = 0, warned_of_more = 0
+  for _ in 0..1000 {
+    world = worlds.make_neighbors(edit rng)
+    if not check_world(world) {
+      refused += 1
+    } else if late_warning(world, world.orders[0]) is some(warning) {
+      if warning.ends_with("more)") { warned_of_more += 1 } else { warned += 1 }
+    }
+  }
+
+  expect refused >= 30 and warned >= 30 and warned_of_more >= 30
 }
 
 // Otherwise the tests above could pass without trying what they're for.

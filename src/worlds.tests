@@ -133,6 +133,31 @@ pub fn make_strangers(edit rng: random.Rng) -> World {
   world
 }
 
+// Two plugins with one request, whose hooks often meet and are often after hooks.
+pub fn make_neighbors(edit rng: random.Rng) -> World {
+  var maker = Maker { rng: random.new(u64(rng.below(1 << 60))) }
+  var world = World { owners: ["core", "p", "q"] }
+  for name in ["f.x", "f.y", "g.x"] {
+    world.functions.push(Function { owner: "core", name, parameters: [], steps: [] })
+  }
+
+  maker.rng.shuffle(edit world.functions)
+  world.functions.push(maker.main(world))
+  for plugin in ["p", "q"] {
+    for number in 0..1 + maker.rng.below(3) {
+      kind = if maker.one_in(3) { Kind.after } else { maker.pick(Kind.all) }
+      pattern = maker.pick(["*.*", "f.*", "*.x", "*.y"])
+      world.hooks.push(bare_hook(plugin, "{plugin}.h{number}", kind, pattern))
+    }
+  }
+
+  sides = world.hooks.flat_map(hook => [hook.plugin, hook.label])
+  left = maker.pick(sides)
+  right = maker.pick(sides.filter(side => side != left))
+  world.orders.push(Order { left, word: maker.pick([Word.before, Word.after]), right })
+  world
+}
+
 fn Maker.one_in(edit self, count: Int) -> Bool { @rng.below(count) == 0 }
 fn Maker.pick<T: Copy>(edit self, choices: [T]) -> T { choices[@rng.below(choices.size)] }
 

@@ -44,6 +44,12 @@ awk 'BEGIN {
 "$PROGRAM" main.wv each.wv rivals.wv > out 2> err
 [ "$(grep -c 'form a cycle.*: each.h0 -> each.h1 -> each.h0$' err)" -eq 1 ]
 
+# A plugin that starts late on all 20,000 functions.
+printf 'plugin late\nafter note on "m.*" {}\norder late before each\n' > late.wv
+"$PROGRAM" core.wv each.wv late.wv > out 2> err
+grep -q '^late.wv:3: .* each.h0 starts before the after hook late.note on m.f0 (and 19999 more)$' err
+[ "$(wc -l < err)" -eq 1 ]
+
 # A sum of 200,000 terms, inside nearly the deepest nesting that's allowed.
 awk 'BEGIN {
   printf "fn main() { "

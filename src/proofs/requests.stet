@@ -8,8 +8,11 @@ spec fn stand_for(members: [Member], hooks: [LinkedHook]) -> Bool {
 }
 
 spec fn means(party: Party, side: Text, members: [Member], hooks: [LinkedHook]) -> Bool {
-  members.size == hooks.size
-    and every id, member in members { ordering.names(party, member) == is_named(side, hooks[id]) }
+  members.size == hooks.size and every id, member in members {
+    ordering.names(party, member) == is_named(side, hooks[id])
+      and (ordering.names(party, member) and party.hook is not none)
+        == (side.bytes == label_of(hooks[id]))
+  }
 }
 
 spec fn are_distinct(parties: Map<Text, Party>) -> Bool {

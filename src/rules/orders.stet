@@ -39,20 +39,17 @@ spec fn is_after(id: Size, hooks: [LinkedHook]) -> Bool {
   id < hooks.size and hooks[id].hook.kind is :after
 }
 
-// It asks for after hooks to start ahead of the other kinds, and for nothing else.
+// It asks a named after hook to start ahead of a named hook of another kind.
 pub spec fn is_hopeless(order: Order, ids: [Size], hooks: [LinkedHook]) -> Bool {
   order.relation is :before | :after
-    and (any left in ids {
-      any right in ids { is_about(order, left, right, hooks) }
-    })
-    and every left in ids {
-      every right in ids {
-        if is_about(order, left, right, hooks) {
-          is_after(left, hooks) == (order.relation is :before)
-            and is_after(right, hooks) == (order.relation is :after)
-        }
-      }
-    }
+    and names_hook(order.left, order.relation is :before, ids, hooks)
+    and names_hook(order.right, order.relation is :after, ids, hooks)
+}
+
+spec fn names_hook(side: Text, is_after_hook: Bool, ids: [Size], hooks: [LinkedHook]) -> Bool {
+  any id in ids {
+    id < hooks.size and side.bytes == label_of(hooks[id]) and is_after(id, hooks) == is_after_hook
+  }
 }
 
 pub spec fn keeps_pairs(nesting: [Size], hooks: [LinkedHook], order: Order) -> Bool {
