@@ -199,6 +199,9 @@ pub fn search(links: [List<Link>]) -> Outcome {
   }
 
   var order = List<Size>(), is_placed = List.filled(links.size, false)
+
+  // This saves looking along the path at each step.
+  var has_waited = List.filled(links.size, false)
   for start in 0..links.size {
     // This leads outward from `start`, through items that are each waiting for the next.
     var path = List<Link>()
@@ -207,11 +210,14 @@ pub fn search(links: [List<Link>]) -> Outcome {
       invariant every done in 0..start { is_placed[done] }
       invariant is_chain(path) and if path.size > 0 { path[0].inner == start }
       invariant every step in path { is_among(step, links) and not is_placed[step.outer] }
+      invariant has_waited.size == links.size and every step in path { has_waited[step.inner] }
 
       item = path.last()?.outer else start
       if first_unplaced(links[item], is_placed) is some(link) {
         path.push(link)
-        if path.find_where(step => step.inner == link.outer) is some(at) {
+        has_waited[item] = true
+        if has_waited[link.outer]
+            and path.find_where(step => step.inner == link.outer) is some(at) {
           return :cycle(path[at..])
         }
       } else {
