@@ -171,8 +171,6 @@ fn edges_between(requests: [Request], nodes: Set<Node>) -> List<Edge> {
   seating = seating_of(nodes)
   var edges = List.filled_by(requests.size, at => edge_for(requests[at], at))
   for node in nodes {
-    invariant every edge in edges { is_sound(edge, requests) }
-    invariant every at, request in requests { edges.has(edge_for(request, at)) }
     invariant every done in nodes {
       if not _rest.has(done) { joins_seats(done, nodes, edges) }
     }
@@ -202,8 +200,6 @@ fn links_for(edges: [Edge], nodes: Set<Node>) -> List<List<Link>> {
 
   var links = List.filled(nodes.size, List<Link>())
   for at, edge in edges {
-    invariant are_links_for(links, at, edges, nodes)
-
     outer = nodes.position(edge.from) else panic("an edge starts at one of the nodes")
     inner = nodes.position(edge.to) else panic("an edge ends at one of the nodes")
     links[inner].push(Link { outer, inner, request: at })

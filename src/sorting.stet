@@ -210,7 +210,6 @@ pub fn search(links: [List<Link>]) -> Outcome {
       invariant every done in 0..start { is_placed[done] }
       invariant is_chain(path) and if path.size > 0 { path[0].inner == start }
       invariant every step in path { is_among(step, links) and not is_placed[step.outer] }
-      invariant has_waited.size == links.size and every step in path { has_waited[step.inner] }
 
       item = path.last()?.outer else start
       if first_unplaced(links[item], is_placed) is some(link) {

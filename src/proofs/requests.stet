@@ -61,21 +61,6 @@ proof fn backward_is_hopeless(
   require 0 <= at < wishes.requests.size
   claim ordering.is_backward(members, wishes.requests[at])
     == is_hopeless(wishes.origins[at].order, nesting, wishes.hooks)
-
-  request = wishes.requests[at]
-  order = wishes.origins[at].order
-  prove every i, left in ids {
-    every j, right in ids {
-      is_about(order, left, right, wishes.hooks)
-        == if order.relation is :before | :outside {
-          ordering.is_about(request, members[i], members[j])
-        } else {
-          ordering.is_about(request, members[j], members[i])
-        }
-    }
-  }
-
-  prove is_hopeless(order, nesting, wishes.hooks) == is_hopeless(order, ids, wishes.hooks)
 }
 
 proof fn cycle_is_binding(

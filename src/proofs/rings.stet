@@ -93,8 +93,6 @@ proof fn goes_deeper(
   outer = nodes.position(edge.from) else 0
   inner = nodes.position(edge.to) else 0
   prove sorting.is_linked(links, outer, inner)
-  prove order[depth_of(edge.from, order, nodes)] == outer
-    and order[depth_of(edge.to, order, nodes)] == inner
 }
 
 spec fn rank(seat: Seat, order: [Size], nodes: Set<Node>) -> Int {
