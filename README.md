@@ -85,7 +85,7 @@ anyway, as it is that an after hook starts after an around hook.
 Requests that no nesting of some function's hooks could keep are an error, which shows the cycle. So
 is asking a named after hook to start before a named before or around hook on the same function.
 
-If either side is a plugin, that's no error. The request gets one warning if there's a function where
+If either side is a plugin, it's never refused for that. It gets one warning if, on some function,
 the side that should start first has only after hooks, and the other has a before or around hook:
 
     orders.wv:1: warning: despite `order git before lint`, lint.check starts before the after hook git.stage on save
@@ -97,7 +97,8 @@ Requests can also go round in a ring, as A before B, B before C and C before A d
 kept, because they're about different functions or kinds of hook. That cycle is shown in a warning.
 There's a ring when no single line-up of all the hooks, with an extra, unnamed one for each plugin,
 could put each request's first side ahead of its second. So `b` joins up with `b.one`, but `b.one`
-doesn't with `b.two`, and `order b.one before b` alone is no ring.
+doesn't with `b.two`, and `order b.one before b` alone is no ring. `before` and `after` requests
+make rings apart from `outside` and `inside` ones, and one ring at most is shown.
 
 Where no request says otherwise, hooks nest as they're loaded, the first outermost, so of two after
 hooks the later one runs first. A hook that has to enclose an earlier one, directly or through
