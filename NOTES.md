@@ -14,6 +14,11 @@ None.
 6. Every line of the woven program is credited to whoever wrote it.
 7. A hook that matches nothing is flagged.
 8. A weave that succeeds warns of a ring exactly when its requests have one.
+9. A hook is never on a function that its `except` leaves out.
+10. A nonreentrant hook never starts while it's busy, and at all other times runs just as an
+    ordinary hook would.
+11. A weave that succeeds warns that a hook can set itself off exactly when a route leads from its
+    body back to it, and the route shown is real.
 
 ## Other rules
 - `before` and `after` speak of when hooks start, and `outside` and `inside` of nesting.
@@ -28,6 +33,15 @@ None.
 - Only a side that's written as `plugin.hook` names a hook. A plugin with just one hook doesn't.
 - Weaving stops at the first error, and prints no program. Warnings found before it are still shown.
 - A hook's body is checked even if the hook matches nothing.
+- Names alone decide whether a hook is said to match nothing. If its patterns leave it some
+  functions, but all have too few parameters, it gets the warning that lists those, after any about
+  its idle patterns. A function that `except` leaves out is never in that list.
+- Each pattern and exception is judged by itself, so one that only repeats another isn't idle.
+- A hook isn't on a function that has too few parameters for it, so no route takes that step.
+- A route spells a plugin's function as its author did, even if it's woven under another name.
+- The warnings about routes come after those about matching, and before those about requests.
+- Each nonreentrant hook adds one global, `plugin.hook__busy`, at the top of the woven program, even
+  if it matches nothing.
 - The lines that the weaver adds to a hook, such as its call inward, are credited to that hook's
   first or last line. Blank lines have no credit, and the sources' comments aren't kept.
 - A generated name that's taken gets `_2`, `_3` and so on. The core's functions and globals keep
@@ -45,4 +59,5 @@ None.
 - A number's digits have to fit in 64 bits without its sign, so the lowest one can't be written.
 - Blocks nest at most 500 deep, and so do expressions. A `proceed` counts as having arguments, since
   weaving may give it some. `--run` stops a program that has 4,096 blocks or 4,096 expressions under
-  way. Both limits keep the tool within its stack.
+  way. Both limits keep the tool within its stack. A nonreentrant around hook is woven as three
+  functions, and so uses two more of each than an ordinary one.
