@@ -4,11 +4,14 @@ part proofs/matching
 import glob
 import ./linker { LinkedHook }
 import ./problem { Problem }
-import ./rules/patterns { are_all_on, fits, is_flagged, is_on }
+import ./rules/patterns { are_all_on, fits, fits_any, is_flagged, is_on }
 import ./syntax { Function, Hook }
 
 // For each function's name, the positions of its hooks, in the order they were loaded.
 pub type Matches = Map<Text, List<Size>>
+
+// Some of the core's functions: the position of each, by its name.
+type Index = Map<Text, Size>
 
 pub spec fn ids_in(matches: Matches, name: Text) -> [Size] {
   if matches.get(name) is some(ids) { ids } else { [] }
@@ -41,7 +44,7 @@ pub fn match_hooks(
     is_flagged(linked, warnings) or any function in functions { is_on(linked.hook, function) }
   }
 
-  var matches = Map<Text, List<Size>>(), positions = Map<Text, Size>()
+  var matches = Map<Text, List<Size>>(), positions = Index()
   for at, function in functions {
     invariant is_index(positions, functions[..at])
 
@@ -62,10 +65,17 @@ pub fn match_hooks(
     }
 
     hook = linked.hook
-    named = named_by(hook.pattern, functions, positions)
+    fitted = select(hook.patterns, positions)
+    named = remaining(fitted, select(hook.exceptions, fitted))
     too_short = add_matches(edit matches, id, hook, named, functions)
     if named.is_empty() {
-      warnings.push(warning(linked, "matches nothing: the core has no function \"{hook.pattern}\""))
+      reason = if fitted.is_empty() {
+        "the core has no function \"{hook.patterns.join("\" or \"")}\""
+      } else {
+        "`except` leaves out every function that it would match"
+      }
+
+      warnings.push(warning(linked, "matches nothing: {reason}"))
     } else if not too_short.is_empty() {
       count = hook.parameters.size.with_noun("parameter", "parameters")
       warnings.push(warning(linked, "names {count}, too many to match {too_short.join(", ")}"))
@@ -108,22 +118,46 @@ fn add_matches(
   too_short
 }
 
-// Most patterns are plain names, and looking those up saves trying each on every function.
-fn named_by(pattern: Str, functions: [read Function], positions: Map<Text, Size>) -> List<Size> {
-  proved require is_index(positions, functions)
-  claim is_rising(result) and every at in result { at < functions.size }
-  claim every at, function in functions { result.has(at) == fits(pattern, function.name.text) }
-
-  if not pattern.has('*') {
-    return if positions.get(pattern) is some(at) { [at] } else { [] }
+// Those of the functions that fit any of the patterns.
+fn select(patterns: [Text], among: Index) -> Index {
+  claim every name: Text {
+    result.get(name) == if fits_any(patterns, name) { among.get(name) } else { none }
   }
 
-  var named = List<Size>()
-  for at, function in functions {
-    if glob.matches_wildcard(pattern, function.name.text) { named.push(at) }
+  var selected = Index()
+  for pattern in patterns {
+    for name in named_by(pattern, among) { selected[name] = among[name] }
+  }
+
+  selected
+}
+
+// Most patterns are plain names, and looking those up saves trying each on every function.
+fn named_by(pattern: Text, among: Index) -> List<Text> {
+  claim every name: Text {
+    result.has(name) == (among.has(name) and fits(pattern, name))
+  }
+
+  if not pattern.has('*') {
+    return if among.has(pattern) { [pattern] } else { [] }
+  }
+
+  var named = List<Text>()
+  for name, _ in among {
+    if glob.matches_wildcard(pattern, name) { named.push(name) }
   }
 
   named
+}
+
+// Returns their positions, in the order they were loaded.
+fn remaining(fitted: Index, left_out: Index) -> List<Size> {
+  var positions = List<Size>()
+  for name, at in fitted {
+    if not left_out.has(name) { positions.push(at) }
+  }
+
+  positions.sorted()
 }
 
 fn warning(linked: LinkedHook, complaint: Str) -> Problem {

@@ -14,13 +14,43 @@ fn hooked_by(heading: Str) -> Text {
 }
 
 test hooked_by {
-  `"file.save"` => "file.save"
-  `"file.*"`    => "file.save file.save_all"
-  `"*.save"`    => "file.save tab.save"
-  `"*save*"`    => "file.save file.save_all tab.save"
-  `"*"`         => "main file.save file.save_all tab.save"
-  `"*" (first)` => "file.save tab.save"
-  `"save"`      => ""
+  `"file.save"`                           => "file.save"
+  `"file.*"`                              => "file.save file.save_all"
+  `"*.save"`                              => "file.save tab.save"
+  `"*save*"`                              => "file.save file.save_all tab.save"
+  `"*"`                                   => "main file.save file.save_all tab.save"
+  `"*" (first)`                           => "file.save tab.save"
+  `"save"`                                => ""
+  `"tab.*", "file.save"`                  => "file.save tab.save"
+  `"file.*", "*.save", "file.save"`       => "file.save file.save_all tab.save"
+  `"*" except "main", "*_all"`            => "file.save tab.save"
+  `"file.save", "*.save" except "file.*"` => "tab.save"
+  `"*" except "tab.save" (first)`         => "file.save"
+}
+
+test "a hook that's left with no function is told why, once" {
+  plugin = `
+    plugin p
+    before typos on "file.sav", "tabs.*" except "main" {}
+    before emptied on "tab.*", "typo" except "*.save", "typo" (x, y, z) {}
+    `
+  expect warnings_in([core, plugin]) == [
+    `b:2: warning: the hook p.typos matches nothing: the core has no function "file.sav" or "tabs.*"`,
+    "b:3: warning: the hook p.emptied matches nothing: `except` leaves out every function that it would match",
+  ]
+}
+
+test "a function that's left out counts for no request and no warning" {
+  plugin = `
+    plugin p
+    before wide on "tab.*", "file.*" except "*_all" (x, y) {}
+    before first on "*.save" except "tab.save" {}
+    order p.wide outside p.first
+    `
+  expect warnings_in([core, plugin]) == [
+    "b:2: warning: the hook p.wide names 2 parameters, too many to match file.save",
+    "b:4: warning: `order p.wide outside p.first` has no effect: they share no function",
+  ]
 }
 
 test "a hook is flagged if it matches nothing, or skips a function that has its name" {

@@ -12,7 +12,8 @@ pub data Hook {
   plugin: Text,
   label: Text,
   kind: Kind,
-  pattern: Text,
+  patterns: List<Text>,
+  exceptions: List<Text> = [],
   parameters: List<Text>,
   result: Text?,
   steps: List<Step>,
@@ -93,14 +94,17 @@ fn can_line_up(hooks: [Hook], orders: [Order]) -> Bool {
 
 pub fn bare_hook(plugin: Str, label: Str, kind: Kind, pattern: Str) -> Hook {
   steps: List<Step> = [:show([Term.word(label)])]
-  Hook { plugin, label, kind, pattern, parameters: [], result: none, steps }
+  Hook { plugin, label, kind, patterns: [pattern], parameters: [], result: none, steps }
 }
 
 pub fn Hook.heading(self) -> Text {
   name = @label.trim_prefix("{@plugin}.")
   arrow = if @result is some(result) { " -> {result}" } else { "" }
-  "{@kind.name} {name} on \"{@pattern}\" ({@parameters.join(", ")}){arrow}"
+  except = if @exceptions.is_empty() { "" } else { " except {quoted(@exceptions).join(", ")}" }
+  "{@kind.name} {name} on {quoted(@patterns).join(", ")}{except} ({@parameters.join(", ")}){arrow}"
 }
+
+pub fn quoted(patterns: [Text]) -> List<Text> { patterns.map(pattern => "\"{pattern}\"") }
 
 // The functions that can be hooked. No pattern matches `coin`.
 pub fn World.targets(self) -> List<Function> {
@@ -108,7 +112,12 @@ pub fn World.targets(self) -> List<Function> {
 }
 
 pub fn Hook.is_on(self, target: Function) -> Bool {
-  fits(@pattern, target.name) and @parameters.size <= target.parameters.size
+  @names(target) and @parameters.size <= target.parameters.size
+}
+
+pub fn Hook.names(self, target: Function) -> Bool {
+  @patterns.any(pattern => fits(pattern, target.name))
+    and @exceptions.all(exception => not fits(exception, target.name))
 }
 
 pub fn fits(pattern: [u8], name: [u8]) -> Bool {

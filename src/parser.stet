@@ -109,10 +109,17 @@ fn Parser.relation(edit self) -> Relation {
 fn Parser.rest_of_hook(edit self, kind: HookKind) -> Hook {
   name = @simple_name()
   if not @eat_word("on") { fail @expected("`on`") }
-  pattern = @pattern()
+  patterns = @patterns()
+  exceptions = if @eat_word("except") { @patterns() } else { [] }
   parameters = if @is_at("(") { @parameters() } else { [] }
   result: Name? = if kind is :after and @eat("->") { @simple_name() } else { none }
-  Hook { kind, name, pattern, parameters, result, body: @block() }
+  Hook { kind, name, patterns, exceptions, parameters, result, body: @block() }
+}
+
+fn Parser.patterns(edit self) -> List<Text> {
+  var patterns: List<Text> = [@pattern()]
+  while @eat(",") { patterns.push(@pattern()) }
+  patterns
 }
 
 fn Parser.pattern(edit self) -> Text {

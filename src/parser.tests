@@ -42,21 +42,33 @@ test "a long sum isn't deep" {
 
 test "a hook's heading" {
   hook = parse("f", "plugin p\nafter h on \"a.*\" (x) -> r \{}").hooks[0]
-  expect hook.kind == :after and hook.name.text == "h" and hook.pattern == "a.*"
+  expect hook.kind == :after and hook.name.text == "h" and hook.patterns == ["a.*"]
   expect hook.parameters == [Name { text: "x", line: 2 }]
   expect hook.result == Name { text: "r", line: 2 }
+}
+
+test "a hook's patterns and exceptions, where `except` is a name too" {
+  hook =
+    parse("f", `plugin p` + "\n" + `before except on "a", "b" except "c", "d" (except) {}`).hooks[0]
+  expect hook.patterns == ["a", "b"] and hook.exceptions == ["c", "d"]
+  expect hook.name.text == "except" and hook.parameters[0].text == "except"
 }
 
 fn error_in_plugin(text: Str) -> Text { error_in("plugin p\n{text}") }
 
 test error_in_plugin {
-  `before h "f" {}`          => "2: expected `on`, but found \"f\""
-  `before h on f {}`         => "2: expected a pattern in quotes, but found `f`"
-  `before h on "f?" {}`      => "2: a pattern can only have letters, digits, `_`, `.` and `*`"
-  `before h on "f" -> r {}`  => "2: expected `\{`, but found `->`"
-  `before a.b on "f" {}`     => "2: expected a name without a dot, but found `a.b`"
-  `after h on "f" -> a.b {}` => "2: expected a name without a dot, but found `a.b`"
-  `around h on "f" -> r {}`  => "2: expected `\{`, but found `->`"
+  `before h "f" {}`                  => "2: expected `on`, but found \"f\""
+  `before h on f {}`                 => "2: expected a pattern in quotes, but found `f`"
+  `before h on "f?" {}`              => "2: a pattern can only have letters, digits, `_`, `.` and `*`"
+  `before h on "f" -> r {}`          => "2: expected `\{`, but found `->`"
+  `before h on "f", {}`              => "2: expected a pattern in quotes, but found `\{`"
+  `before h on except "f" {}`        => "2: expected a pattern in quotes, but found `except`"
+  `before h on "f" except {}`        => "2: expected a pattern in quotes, but found `\{`"
+  `before h on "f" except "f?" {}`   => "2: a pattern can only have letters, digits, `_`, `.` and `*`"
+  `before h on "f" () except "g" {}` => "2: expected `\{`, but found `except`"
+  `before a.b on "f" {}`             => "2: expected a name without a dot, but found `a.b`"
+  `after h on "f" -> a.b {}`         => "2: expected a name without a dot, but found `a.b`"
+  `around h on "f" -> r {}`          => "2: expected `\{`, but found `->`"
 }
 
 expect error_in(`before h on "f" {}`) == "1: a file with hooks has to begin with `plugin NAME`"

@@ -60,7 +60,8 @@ pub type HookKind = before | after | around
 pub data Hook {
   kind: HookKind,
   name: Name,
-  pattern: Text,
+  patterns: List<Text>,
+  exceptions: List<Text>,
   parameters: List<Name>,
   result: Name?,
   body: Block,

@@ -2,7 +2,7 @@ import random
 import ./credits { check_credits }
 import ./cycles { check_cycle, check_ring }
 import ./helpers { error_in, output_of, warnings_in, woven_text }
-import ./model { Order, World }
+import ./model { Hook, Order, World }
 import ./playing
 import ./worlds
 
@@ -23,11 +23,17 @@ fn listed_hooks(woven: Str, target: Str) -> List<Text> {
 fn warnings_for(world: World) -> List<Text> {
   var warnings = List<Text>()
   for hook in world.hooks {
-    named = world.targets().filter(target => model.fits(hook.pattern, target.name))
+    named = world.targets().filter(target => hook.names(target))
     skipped = named.filter(target => not hook.is_on(target)).map(target => target.name)
     start = "warning: the hook {hook.label}"
-    if named.is_empty() {
-      warnings.push("{start} matches nothing: the core has no function \"{hook.pattern}\"")
+    fitted = world.targets().filter(target => Hook { ..hook, exceptions: [] }.names(target))
+    if fitted.is_empty() {
+      patterns = model.quoted(hook.patterns).join(" or ")
+      warnings.push("{start} matches nothing: the core has no function {patterns}")
+    } else if named.is_empty() {
+      warnings.push(
+        "{start} matches nothing: `except` leaves out every function that it would match"
+      )
     } else if not skipped.is_empty() {
       count = hook.parameters.size.with_noun("parameter", "parameters")
       warnings.push("{start} names {count}, too many to match {skipped.join(", ")}")

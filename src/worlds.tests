@@ -7,6 +7,7 @@ import ./model { Function, Global, Hook, Kind, Order, Word, World, bare_hook }
 const pool: List<Text> = ["a", "b", "a_2", "result"]
 const targets: List<Text> = ["f.x", "f.y"]
 const patterns: List<Text> = ["f.x", "f.*", "f.*", "f.*", "*y", "*.*", "g*"]
+const narrow_patterns: List<Text> = ["f.x", "f.y", "f.x_*", "*x", "*.whose", "g"]
 
 // The last plugin's `x` would be woven as `f.x`, and its `x__original` as a layer of that.
 const plugins: List<Text> = ["p", "q", "f"]
@@ -190,7 +191,7 @@ fn Maker.declare(edit self, owner: Text, edit world: World) {
 
 fn Maker.orders(edit self, parties: [Text]) -> List<Order> {
   var orders = List<Order>()
-  for _ in 0..@rng.below(5) {
+  for _ in 0..@rng.below(7) {
     left = @pick(parties)
     right = @pick(parties)
 
@@ -252,7 +253,21 @@ fn Maker.hook(edit self, plugin: Str, number: Int, world: World) -> Hook {
   if @proceeds_left > 0 { steps.push(:show([@word(), @call_inward(sight)])) }
   if kind is :around and not @one_in(4) { steps.push(:give_back(@term(sight))) }
   @proceeds_left = 0
-  Hook { plugin, label, kind, pattern: @pick(patterns), parameters, result, steps }
+  Hook {
+    plugin,
+    label,
+    kind,
+    patterns: [@pick(patterns)] + @maybe_patterns(),
+    exceptions: @maybe_patterns(),
+    parameters,
+    result,
+    steps,
+  }
+}
+
+fn Maker.maybe_patterns(edit self) -> List<Text> {
+  count = if @one_in(3) { 1 + @rng.below(2) } else { 0 }
+  List.filled_by(count, _ => @pick(narrow_patterns))
 }
 
 fn variables(names: [Text]) -> List<Term> { names.map(name => Term.variable(name)) }

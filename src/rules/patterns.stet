@@ -9,8 +9,16 @@ pub spec fn fits(pattern: Str, name: Str) -> Bool {
   if pattern.has('*') { glob.matches_wildcard(pattern, name) } else { pattern == name }
 }
 
+pub spec fn fits_any(patterns: [Text], name: Str) -> Bool {
+  any pattern in patterns { fits(pattern, name) }
+}
+
+pub spec fn is_named_by(hook: Hook, name: Str) -> Bool {
+  fits_any(hook.patterns, name) and not fits_any(hook.exceptions, name)
+}
+
 pub spec fn is_on(hook: Hook, function: Function) -> Bool {
-  fits(hook.pattern, function.name.text) and hook.parameters.size <= function.parameters.size
+  is_named_by(hook, function.name.text) and hook.parameters.size <= function.parameters.size
 }
 
 // The numbers are the positions of just those hooks that belong on the function.
