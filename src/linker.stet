@@ -27,6 +27,10 @@ pub type LinkedHook {
 
 pub fn LinkedHook.label(self) -> Text { "{@credit.owner}.{@hook.name.text}" }
 
+pub fn LinkedHook.warning(self, message: Str) -> Problem {
+  Problem { file: @credit.file, line: @hook.name.line, message }
+}
+
 // Here each name means the same thing in every file. The hooks are in the order they were loaded.
 pub type Linked {
   pub readonly sources: List<Source>,

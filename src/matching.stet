@@ -66,19 +66,33 @@ pub fn match_hooks(
 
     hook = linked.hook
     fitted = select(hook.patterns, positions)
-    named = remaining(fitted, select(hook.exceptions, fitted))
+    left_out = select(hook.exceptions, fitted.functions)
+    named = remaining(fitted.functions, left_out.functions)
     too_short = add_matches(edit matches, id, hook, named, functions)
+    subject = "the hook {linked.label()}"
     if named.is_empty() {
-      reason = if fitted.is_empty() {
+      reason = if fitted.functions.is_empty() {
         "the core has no function \"{hook.patterns.join("\" or \"")}\""
       } else {
         "`except` leaves out every function that it would match"
       }
 
-      warnings.push(warning(linked, "matches nothing: {reason}"))
-    } else if not too_short.is_empty() {
+      warnings.push(linked.warning("{subject} matches nothing: {reason}"))
+      continue
+    }
+
+    for pattern in fitted.idle {
+      warnings.push(linked.warning("the pattern \"{pattern}\" of {subject} fits no function"))
+    }
+
+    for pattern in left_out.idle {
+      warnings.push(linked.warning("the exception \"{pattern}\" of {subject} leaves nothing out"))
+    }
+
+    if not too_short.is_empty() {
       count = hook.parameters.size.with_noun("parameter", "parameters")
-      warnings.push(warning(linked, "names {count}, too many to match {too_short.join(", ")}"))
+      skipped = too_short.join(", ")
+      warnings.push(linked.warning("{subject} names {count}, too many to match {skipped}"))
     }
   }
 
@@ -118,18 +132,22 @@ fn add_matches(
   too_short
 }
 
-// Those of the functions that fit any of the patterns.
-fn select(patterns: [Text], among: Index) -> Index {
+// The functions that fit any of some patterns, and the patterns that fit none of the functions.
+data Selection { functions: Index, idle: List<Text> }
+
+fn select(patterns: [Text], among: Index) -> Selection {
   claim every name: Text {
-    result.get(name) == if fits_any(patterns, name) { among.get(name) } else { none }
+    result.functions.get(name) == if fits_any(patterns, name) { among.get(name) } else { none }
   }
 
-  var selected = Index()
+  var functions = Index(), idle = List<Text>()
   for pattern in patterns {
-    for name in named_by(pattern, among) { selected[name] = among[name] }
+    named = named_by(pattern, among)
+    if named.is_empty() { idle.push(pattern) }
+    for name in named { functions[name] = among[name] }
   }
 
-  selected
+  Selection { functions, idle }
 }
 
 // Most patterns are plain names, and looking those up saves trying each on every function.
@@ -158,9 +176,4 @@ fn remaining(fitted: Index, left_out: Index) -> List<Size> {
   }
 
   positions.sorted()
-}
-
-fn warning(linked: LinkedHook, complaint: Str) -> Problem {
-  message = "the hook {linked.label()} {complaint}"
-  Problem { file: linked.credit.file, line: linked.hook.name.line, message }
 }

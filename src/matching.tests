@@ -40,6 +40,29 @@ test "a hook that's left with no function is told why, once" {
   ]
 }
 
+test "each idle pattern is flagged, in written order and by names alone" {
+  plugin = `
+    plugin p
+    before a on "z*", "file.*", "file.save", "bufer.*" except "tab.save", "*_all", "*l", "log.wrte" {}
+    before b on "tab.*", "main", "file.*" except "*_all" (x) {}
+    before c on "main", "typo" (x) {}
+    `
+  expect warnings_in([core, plugin]) == [
+    `b:2: warning: the pattern "z*" of the hook p.a fits no function`,
+    `b:2: warning: the pattern "bufer.*" of the hook p.a fits no function`,
+    `b:2: warning: the exception "tab.save" of the hook p.a leaves nothing out`,
+    `b:2: warning: the exception "log.wrte" of the hook p.a leaves nothing out`,
+    "b:3: warning: the hook p.b names 1 parameter, too many to match main",
+    `b:4: warning: the pattern "typo" of the hook p.c fits no function`,
+    "b:4: warning: the hook p.c names 1 parameter, too many to match main",
+  ]
+}
+
+test "a pattern isn't idle just because all that it fits is left out" {
+  expect warnings_in([core, "plugin p\nbefore h on \"main\", \"tab.*\" except \"tab.save\" \{}"])
+    == []
+}
+
 test "a function that's left out counts for no request and no warning" {
   plugin = `
     plugin p

@@ -20,26 +20,43 @@ fn listed_hooks(woven: Str, target: Str) -> List<Text> {
 }
 
 // These leave out the file and the line.
-fn warnings_for(world: World) -> List<Text> {
-  var warnings = List<Text>()
-  for hook in world.hooks {
-    named = world.targets().filter(target => hook.names(target))
-    skipped = named.filter(target => not hook.is_on(target)).map(target => target.name)
-    start = "warning: the hook {hook.label}"
-    fitted = world.targets().filter(target => Hook { ..hook, exceptions: [] }.names(target))
-    if fitted.is_empty() {
-      patterns = model.quoted(hook.patterns).join(" or ")
-      warnings.push("{start} matches nothing: the core has no function {patterns}")
-    } else if named.is_empty() {
-      warnings.push(
-        "{start} matches nothing: `except` leaves out every function that it would match"
-      )
-    } else if not skipped.is_empty() {
-      count = hook.parameters.size.with_noun("parameter", "parameters")
-      warnings.push("{start} names {count}, too many to match {skipped.join(", ")}")
-    }
+fn match_warnings(world: World, hook: Hook) -> List<Text> {
+  start = "warning: the hook {hook.label}"
+  named = world.targets().filter(target => hook.names(target))
+  fitted = world.targets().filter(target => Hook { ..hook, exceptions: [] }.names(target))
+  if fitted.is_empty() {
+    patterns = model.quoted(hook.patterns).join(" or ")
+    return ["{start} matches nothing: the core has no function {patterns}"]
   }
 
+  if named.is_empty() {
+    return ["{start} matches nothing: `except` leaves out every function that it would match"]
+  }
+
+  var warnings = List<Text>()
+  for pattern in hook.patterns {
+    if world.targets().any(target => model.fits(pattern, target.name)) { continue }
+    warnings.push("warning: the pattern \"{pattern}\" of the hook {hook.label} fits no function")
+  }
+
+  for pattern in hook.exceptions {
+    if fitted.any(target => model.fits(pattern, target.name)) { continue }
+    warnings.push(
+      "warning: the exception \"{pattern}\" of the hook {hook.label} leaves nothing out"
+    )
+  }
+
+  skipped = named.filter(target => not hook.is_on(target)).map(target => target.name)
+  if not skipped.is_empty() {
+    count = hook.parameters.size.with_noun("parameter", "parameters")
+    warnings.push("{start} names {count}, too many to match {skipped.join(", ")}")
+  }
+
+  warnings
+}
+
+fn warnings_for(world: World) -> List<Text> {
+  var warnings = world.hooks.flat_map(hook => match_warnings(world, hook))
   for order in world.orders {
     if late_warning(world, order) is some(warning) {
       warnings.push(warning)
