@@ -1,6 +1,8 @@
 // Turns a function and its hooks into a chain of plain functions, each of which calls the next by
 // name. The outermost has the function's own name, so its callers needn't change. A hook's code is
 // the only way in to what's nested inside it, and its locals are in a function of their own.
+//
+// A nonreentrant hook's layers also keep its flag, which is true just while the hook's body runs.
 part proofs/layers
 
 import ./linker { LinkedHook }
@@ -8,8 +10,19 @@ import ./names { Names }
 import ./rules/filling { Blanks, is_filled, is_filled_block, is_filled_branch, is_filled_statement }
 import ./rules/nesting { is_layer, is_wrapped, name_of }
 import ./rules/uses { are_distinct, is_in, is_in_block, is_in_branch, is_in_statement }
-import ./syntax { Block, Branch, Expression, Function, Hook, Name, Operation, Statement }
+import ./syntax { Block, Branch, Expression, Function, Global, Hook, Name, Operation, Statement }
 import ./woven { Credit, Definition }
+
+// What one layer does for its hook, and how its name ends.
+pub table Role | suffix: Str {
+  whole        | ""
+  gate         | ""
+  body         | "__body"
+  proceed      | "__proceed"
+}
+
+// `hook` is a position among the hooks.
+pub data Stage { hook: Size, role: Role }
 
 // Each layer but the outermost has a name of its own, which nothing else had. It has a `_`, which
 // no built-in does.
@@ -34,27 +47,67 @@ pub fn wrap(
   claim is_wrapped(result, original, credit, nesting, hooks)
   claim has_fresh_names(result, old names, names)
 
-  target = original.name.text
-  var definitions = List<Definition>(), name = target
-  for depth, id in nesting {
-    invariant every taken in (old names).taken { names.taken.has(taken) }
-    invariant if depth > 0 {
-      names.taken.has(name) and not (old names).taken.has(name) and name.has('_')
+  stages = nesting.flat_map(id => stages_for(id, hooks[id].hook))
+  chain = name_layers(original.name.text, stages, hooks, edit names)
+  var definitions = List<Definition>()
+  for depth, stage in stages {
+    linked = hooks[stage.hook]
+    function = match stage.role {
+      :whole => layer(linked, original, chain[depth], chain[depth + 1], linked.flag)
+      :gate => gate(linked, original, chain[depth], chain[depth + 1], chain[depth + 3])
+      :body => layer(linked, original, chain[depth], chain[depth + 1], none)
+      :proceed => pause(linked, original, chain[depth], chain[depth + 1])
     }
 
-    linked = hooks[id]
-    inner = names.fresh(match nesting.get(depth + 1) {
-      some(next) => "{target}__{hooks[next].credit.owner}__{hooks[next].hook.name.text}"
-      none => "{target}__original"
-    })
-
-    function = layer(linked, original, name, inner)
     definitions.push(Definition { credit: linked.credit, content: :function(function) })
-    name = inner
   }
 
-  innermost = Function { ..original, name: Name { ..original.name, text: name } }
+  innermost = Function { ..original, name: Name { ..original.name, text: chain[stages.size] } }
   definitions.push(Definition { credit, content: :function(innermost) })
+  definitions
+}
+
+// An around hook can return from anywhere, and proceed in the middle of an expression. So if it's
+// nonreentrant, its flag is kept by a layer on each side of its body.
+fn stages_for(id: Size, hook: Hook) -> List<Stage> {
+  if not (hook.is_nonreentrant and hook.kind is :around) {
+    return [Stage { hook: id, role: :whole }]
+  }
+
+  [
+    Stage { hook: id, role: :gate },
+    Stage { hook: id, role: :body },
+    Stage { hook: id, role: :proceed },
+  ]
+}
+
+// Returns a name for each stage, and then one for the original.
+fn name_layers(
+  target: Text,
+  stages: [Stage],
+  hooks: [LinkedHook],
+  edit names: Names,
+) -> List<Text> {
+  var chain: List<Text> = [target]
+  for depth in 0..stages.size {
+    chain.push(names.fresh(match stages.get(depth + 1) {
+      some(next) => "{target}__{hooks[next.hook].credit.owner}__{hooks[next.hook].hook.name.text}{next.role.suffix}"
+      none => "{target}__original"
+    }))
+  }
+
+  chain
+}
+
+// No hook is busy when the program starts.
+pub fn declare_flags(hooks: [LinkedHook]) -> List<Definition> {
+  var definitions = List<Definition>()
+  for linked in hooks {
+    flag = linked.flag else continue
+    global = Global { name: Name { ..linked.hook.name, text: flag }, initial: :truth(false) }
+    definitions.push(Definition { credit: linked.credit, content: :global(global) })
+  }
+
   definitions
 }
 
@@ -77,7 +130,8 @@ pub fn outline(
   var lines: List<Definition> = [comment(credit, target, "{target.text}, from the outside in:")]
   for depth, id in nesting {
     linked = hooks[id]
-    text = "  {depth + 1}. {linked.hook.kind.name} {linked.label()}"
+    word = if linked.hook.is_nonreentrant { "nonreentrant " } else { "" }
+    text = "  {depth + 1}. {word}{linked.hook.kind.name} {linked.label()}"
     lines.push(comment(linked.credit, linked.hook.name, text))
   }
 
@@ -92,8 +146,9 @@ fn comment(credit: Credit, subject: Name, text: Str) -> Definition {
 // What `hooked` and `proceed` come to in one layer.
 data Site { target: Str, inner: Str, passed_on: [Name] }
 
-fn layer(linked: LinkedHook, original: Function, name: Str, inner: Text) -> Function {
-  claim result.name.text == name and is_layer(result, linked.hook, original, inner)
+// `flag` is the one that this layer has to keep, if any.
+fn layer(linked: LinkedHook, original: Function, name: Str, inner: Text, flag: Text?) -> Function {
+  claim result.name.text == name and is_layer(result, linked.hook, original, inner, flag)
 
   hook = linked.hook
   line = hook.name.line
@@ -116,15 +171,76 @@ fn layer(linked: LinkedHook, original: Function, name: Str, inner: Text) -> Func
   onward = site.call_inner(line, variables(hook.parameters))
   match hook.kind {
     :around => {}
-    :before => add_return(edit body, onward)
+    :before => {
+      if flag is some(busy) { guard(edit body, line, busy, onward) }
+      add_return(edit body, onward)
+    }
     :after => {
+      // A call leaves each flag as it found it, so this one can be tested on the way out.
       answer = hook.result else Name { text: locals.fresh("result"), line }
+      if flag is some(busy) { guard(edit body, line, busy, :variable(answer)) }
       body.statements.insert(0, Statement { line, action: :declare(answer, onward) })
       add_return(edit body, :variable(answer))
     }
   }
 
   Function { name: Name { text: name, line }, parameters: hook.parameters + passed_on, body }
+}
+
+// Runs the hook's body with its flag set, or goes straight to `inner` if it's busy already.
+fn gate(
+  linked: LinkedHook,
+  original: Function,
+  name: Str,
+  hook_body: Text,
+  inner: Text,
+) -> Function {
+  flag = linked.flag else panic("a nonreentrant hook has a flag")
+  line = linked.hook.name.line
+  (answer, statement) = relay(original, hook_body, line)
+  var body = Block { statements: [statement], last_line: linked.hook.body.last_line }
+  guard(edit body, line, flag, :call(Name { text: inner, line }, variables(original.parameters)))
+  add_return(edit body, :variable(answer))
+  Function { name: Name { text: name, line }, parameters: original.parameters, body }
+}
+
+// A `proceed` calls this, once its arguments are worked out. It clears the flag for the call
+// inward.
+fn pause(linked: LinkedHook, original: Function, name: Str, inner: Text) -> Function {
+  flag = linked.flag else panic("a nonreentrant hook has a flag")
+  line = linked.hook.name.line
+  last_line = linked.hook.body.last_line
+  (answer, statement) = relay(original, inner, line)
+  var body = Block {
+    statements: [set_flag(flag, false, line), statement, set_flag(flag, true, last_line)],
+    last_line,
+  }
+
+  add_return(edit body, :variable(answer))
+  Function { name: Name { text: name, line }, parameters: original.parameters, body }
+}
+
+// Returns a new local, and `var result = callee(…)`, which declares it and passes on every
+// argument.
+fn relay(original: Function, callee: Text, line: Int) -> (Name, Statement) {
+  var locals = Names(Set.of(original.parameters.map(parameter => parameter.text)))
+  answer = Name { text: locals.fresh("result"), line }
+  call = Expression.call(Name { text: callee, line }, variables(original.parameters))
+  (answer, Statement { line, action: :declare(answer, call) })
+}
+
+// Sets the flag for as long as the body runs, and returns `instead` if it's set already. The body
+// isn't put inside the `if`, since it may be nested as deeply as is allowed.
+fn guard(edit body: Block, line: Int, flag: Text, instead: Expression) {
+  leave = Block { statements: [Statement { line, action: :give_back(instead) }], last_line: line }
+  if_busy = Branch { condition: :variable(Name { text: flag, line }), body: leave }
+  body.statements.insert(0, Statement { line, action: :choose([if_busy], none) })
+  body.statements.insert(1, set_flag(flag, true, line))
+  body.statements.push(set_flag(flag, false, body.last_line))
+}
+
+fn set_flag(flag: Text, is_busy: Bool, line: Int) -> Statement {
+  Statement { line, action: :assign(Name { text: flag, line }, :literal(:truth(is_busy))) }
 }
 
 fn add_return(edit body: Block, answer: Expression) {

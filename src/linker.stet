@@ -5,8 +5,8 @@ part proofs/linker
 import ./names { Names }
 import ./problem { Problem }
 import ./rules/linking {
-  are_apart, are_hooks_of, calls_only, credit_for, has_no_clash, has_no_twins, is_linked,
-  is_of_core, is_registered, is_renamed, is_settled,
+  are_apart, are_hooks_of, calls_only, credit_for, has_no_clash, has_no_twins, have_own_flags,
+  is_linked, is_of_core, is_registered, is_renamed, is_settled,
 }
 import ./rules/meanings { is_respelled_function, is_respelled_hook }
 import ./rules/uses { is_in_block, keeps_to_its_kind, mentions }
@@ -15,10 +15,12 @@ import ./syntax { Block, Function, Global, Hook, Name, Source, core_name }
 import ./woven { Credit }
 
 // `variables` are the names that any code which is added to the hook's body has to stay clear of.
+// A nonreentrant hook's `flag` names the global that's true while it's busy.
 pub type LinkedHook {
   pub readonly credit: Credit,
   pub readonly hook: Hook,
   pub readonly variables: Set<Text>,
+  pub readonly flag: Text? = none,
 }
   claim keeps_to_its_kind(@hook)
   claim every name: Text {
@@ -38,7 +40,7 @@ pub type Linked {
   pub readonly names: Names,
 }
   claim are_hooks_of(@hooks, @sources)
-  claim has_no_clash(@sources)
+  claim has_no_clash(@sources) and have_own_flags(@hooks, @sources)
   claim every source in @sources { is_settled(source, @names.taken) }
   claim every linked in @hooks { calls_only(linked.hook.body, @names.taken) }
 
@@ -84,7 +86,19 @@ pub fn link(take sources: List<Source>) -> Linked {
     _ = link_source(edit source, core, edit names, edit hooks)
   }
 
+  name_flags(edit hooks, edit names)
   Linked { sources, hooks, names }
+}
+
+// This comes last, so that no author's name has to give way to a flag's.
+fn name_flags(edit hooks: [LinkedHook], edit names: Names) {
+  for edit linked in hooks {
+    linked.flag = if linked.hook.is_nonreentrant {
+      woven_name(linked.credit.owner, "{linked.hook.name.text}__busy", edit names)
+    } else {
+      none
+    }
+  }
 }
 
 fn define_core(sources: [Source], edit names: Names) -> Namespace {

@@ -79,13 +79,10 @@ fn Parser.definition(edit self, edit source: Source) {
     source.globals.push(@global())
   } else if @eat("fn") {
     source.functions.push(Function { name: @name(), parameters: @parameters(), body: @block() })
-  } else if @peek() is :name(word) and HookKind.from_name(word) is some(kind) {
-    if source.plugin is none {
-      fail @problem("a file with hooks has to begin with `plugin NAME`")
-    }
-
-    @at += 1
-    source.hooks.push(@rest_of_hook(kind))
+  } else if @eat_word("nonreentrant") {
+    @hook(edit source, is_nonreentrant: true)
+  } else if @next_hook_kind() is not none {
+    @hook(edit source, is_nonreentrant: false)
   } else if @eat_word("order") {
     source.orders.push(Order {
       line: @line(),
@@ -106,14 +103,33 @@ fn Parser.relation(edit self) -> Relation {
   fail @expected("`before`, `after`, `outside` or `inside`")
 }
 
-fn Parser.rest_of_hook(edit self, kind: HookKind) -> Hook {
+fn Parser.next_hook_kind(self) -> HookKind? {
+  if @peek() is :name(word) { HookKind.from_name(word) } else { none }
+}
+
+fn Parser.hook(edit self, edit source: Source, is_nonreentrant: Bool) {
+  kind = @next_hook_kind() else fail @expected("`before`, `after` or `around`")
+  if source.plugin is none {
+    fail @problem("a file with hooks has to begin with `plugin NAME`")
+  }
+
+  @at += 1
   name = @simple_name()
   if not @eat_word("on") { fail @expected("`on`") }
   patterns = @patterns()
   exceptions = if @eat_word("except") { @patterns() } else { [] }
   parameters = if @is_at("(") { @parameters() } else { [] }
   result: Name? = if kind is :after and @eat("->") { @simple_name() } else { none }
-  Hook { kind, name, patterns, exceptions, parameters, result, body: @block() }
+  source.hooks.push(Hook {
+    is_nonreentrant,
+    kind,
+    name,
+    patterns,
+    exceptions,
+    parameters,
+    result,
+    body: @block(),
+  })
 }
 
 fn Parser.patterns(edit self) -> List<Text> {

@@ -57,18 +57,22 @@ test "a hook's patterns and exceptions, where `except` is a name too" {
 fn error_in_plugin(text: Str) -> Text { error_in("plugin p\n{text}") }
 
 test error_in_plugin {
-  `before h "f" {}`                  => "2: expected `on`, but found \"f\""
-  `before h on f {}`                 => "2: expected a pattern in quotes, but found `f`"
-  `before h on "f?" {}`              => "2: a pattern can only have letters, digits, `_`, `.` and `*`"
-  `before h on "f" -> r {}`          => "2: expected `\{`, but found `->`"
-  `before h on "f", {}`              => "2: expected a pattern in quotes, but found `\{`"
-  `before h on except "f" {}`        => "2: expected a pattern in quotes, but found `except`"
-  `before h on "f" except {}`        => "2: expected a pattern in quotes, but found `\{`"
-  `before h on "f" except "f?" {}`   => "2: a pattern can only have letters, digits, `_`, `.` and `*`"
-  `before h on "f" () except "g" {}` => "2: expected `\{`, but found `except`"
-  `before a.b on "f" {}`             => "2: expected a name without a dot, but found `a.b`"
-  `after h on "f" -> a.b {}`         => "2: expected a name without a dot, but found `a.b`"
-  `around h on "f" -> r {}`          => "2: expected `\{`, but found `->`"
+  `before h "f" {}`                           => "2: expected `on`, but found \"f\""
+  `before h on f {}`                          => "2: expected a pattern in quotes, but found `f`"
+  `before h on "f?" {}`                       => "2: a pattern can only have letters, digits, `_`, `.` and `*`"
+  `before h on "f" -> r {}`                   => "2: expected `\{`, but found `->`"
+  `nonreentrant fn f() {}`                    => "2: expected `before`, `after` or `around`, but found `fn`"
+  `nonreentrant`                              => "2: expected `before`, `after` or `around`, but found the end of the file"
+  `nonreentrant after nonreentrant on "f" {}` => "no error"
+  `before h on "f", {}`                       => "2: expected a pattern in quotes, but found `\{`"
+  `before h on except "f" {}`                 => "2: expected a pattern in quotes, but found `except`"
+  `before h on "f" except {}`                 => "2: expected a pattern in quotes, but found `\{`"
+  `before h on "f" except "f?" {}`            => "2: a pattern can only have letters, digits, `_`, `.` and `*`"
+  `before h on "f" () except "g" {}`          => "2: expected `\{`, but found `except`"
+  `before a.b on "f" {}`                      => "2: expected a name without a dot, but found `a.b`"
+  `after h on "f" -> a.b {}`                  => "2: expected a name without a dot, but found `a.b`"
+  `around h on "f" -> r {}`                   => "2: expected `\{`, but found `->`"
 }
 
 expect error_in(`before h on "f" {}`) == "1: a file with hooks has to begin with `plugin NAME`"
+expect error_in(`nonreentrant before h on "f" {}`) == error_in(`before h on "f" {}`)

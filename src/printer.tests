@@ -53,3 +53,10 @@ test "a `proceed` is only accepted where there's room for the arguments that it 
   expect output_of([woven_text([core, deep_hook(498)])]) == "1; 2"
   expect error_in([core, deep_hook(499)]) == "b:4: error: this is nested more than 500 deep"
 }
+
+test "a nonreentrant hook that's nested as deeply as is allowed still reads back" {
+  kind = each("before", "after", "around")
+  body = "{"if true \{ ".repeat(499)}main(){" }".repeat(499)}"
+  plugin = "plugin p\nnonreentrant {kind} h on \"main\" \{ print(1)\n{body} }"
+  expect output_of([woven_text(["fn main() \{}", plugin])]) == "1"
+}

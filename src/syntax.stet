@@ -58,6 +58,7 @@ pub type HookKind = before | after | around
 
 // The parameters stand for the function's first ones. Only an after hook can name its result.
 pub data Hook {
+  is_nonreentrant: Bool,
   kind: HookKind,
   name: Name,
   patterns: List<Text>,

@@ -1,7 +1,7 @@
 // Puts the sources together as one plain program.
 part proofs/weaver
 
-import ./layers { has_fresh_names, only_calls_inward, outline, wrap }
+import ./layers { declare_flags, has_fresh_names, only_calls_inward, outline, wrap }
 import ./linker { Linked }
 import ./matching { Matches }
 import ./names { Names }
@@ -11,8 +11,8 @@ import ./rules/linking { calls_only, has_no_clash }
 import ./rules/nesting { calls, is_wrapped, name_of }
 import ./rules/patterns { are_all_on }
 import ./rules/program {
-  are_layers, flags_strays, has_distinct_functions, has_globals, has_one_way_in, has_woven,
-  is_made_up, is_nested_right, is_woven_at,
+  are_layers, declares_flags, flags_strays, has_distinct_functions, has_globals, has_one_way_in,
+  has_woven, is_made_up, is_nested_right, is_woven_at,
 }
 import ./syntax { Function, Source }
 import ./woven { Credit, Definition }
@@ -32,11 +32,12 @@ pub fn weave(linked: Linked, edit warnings: List<Problem>) -> List<Definition> {
     every source in linked.sources { has_globals(result, source) }
   }
 
+  claim if succeeds { declares_flags(result, linked.hooks) }
   claim flags_strays(warnings, linked)
 
   matches = matching.match_hooks(linked.hooks, core_functions(linked.sources), edit warnings)
   var wishes = requests.gather(linked, edit warnings)
-  var program = List<Definition>(), names = copy linked.names
+  var program = declare_flags(linked.hooks), names = copy linked.names
   for file, source in linked.sources {
     invariant is_ready(wishes, matches, linked) and is_sound(program, names, linked, file, 0)
     invariant every done in linked.sources[..file] { has_globals(program, done) }

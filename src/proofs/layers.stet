@@ -8,8 +8,9 @@ pub proof fn only_calls_inward(
   hook: Hook,
   original: Function,
   inner: Text,
+  flag: Text?,
 ) {
-  require is_layer(woven, hook, original, inner) and is_in_block(:call(name), woven.body)
+  require is_layer(woven, hook, original, inner, flag) and is_in_block(:call(name), woven.body)
   claim is_in_block(:call(name), hook.body)
     or (name == inner and (hook.kind is not :around or is_in_block(:proceed, hook.body)))
 
@@ -19,7 +20,7 @@ pub proof fn only_calls_inward(
     passed_on: woven.parameters[hook.parameters.size..],
   }
 
-  start = if hook.kind is :after { 1 } else { 0 }
+  start = (if hook.kind is :after { 1 } else { 0 }) + if flag is none { 0 } else { 2 }
   prove every at, statement in hook.body.statements {
     adds_only_inner(name, statement, woven.body.statements[start + at], blanks)
   } by {

@@ -159,7 +159,14 @@ proof fn wraps_soundly(
     }
   } by {
     if layers[depth].content is :function(layer) {
-      only_calls_inward(name, layer, linked.hooks[id].hook, function, name_of(layers[depth + 1]))
+      only_calls_inward(
+        name,
+        layer,
+        linked.hooks[id].hook,
+        function,
+        name_of(layers[depth + 1]),
+        none,
+      )
     }
   }
 }

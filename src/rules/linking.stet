@@ -102,6 +102,20 @@ pub spec fn are_apart(first: Source, second: Source) -> Bool {
     }
 }
 
+// Each nonreentrant hook has a flag that's no other hook's, and isn't one of the sources' globals.
+// It has a dot, so no local can hide it.
+pub spec fn have_own_flags(hooks: [LinkedHook], sources: [Source]) -> Bool {
+  every j, linked in hooks {
+    match linked.flag {
+      none => not linked.hook.is_nonreentrant
+      some(flag) => linked.hook.is_nonreentrant
+        and flag.has('.')
+        and (every i in 0..j { hooks[i].flag != flag })
+        and every source in sources { not has_global(source, flag) }
+    }
+  }
+}
+
 pub spec fn is_registered(source: Source, taken: Set<Text>) -> Bool {
   (every global in source.globals { taken.has(global.name.text) })
     and every function in source.functions { taken.has(function.name.text) }

@@ -1,12 +1,12 @@
 // What holds of a whole woven program.
-import ../linker { Linked }
+import ../linker { Linked, LinkedHook }
 import ../problem { Problem }
 import ../sorting { has_no_repeats }
 import ../syntax { Function, Source }
 import ../woven { Definition }
 import ./linking { credit_for }
 import ./meanings { is_builtin }
-import ./nesting { calls, is_wrapped, name_of }
+import ./nesting { calls, is_gate, is_wrapped, name_of, stages_of }
 import ./orders { obeys }
 import ./patterns { are_all_on, is_flagged, is_on }
 
@@ -32,7 +32,7 @@ pub spec fn is_woven_at(
   source: Source,
   linked: Linked,
 ) -> Bool {
-  end = start + nesting.size + 1
+  end = start + stages_of(nesting, linked.hooks).size + 1
   0 <= start
     and end <= program.size
     and are_layers(program[start..end], nesting, function, source, linked)
@@ -79,7 +79,8 @@ pub spec fn has_distinct_functions(program: [Definition]) -> Bool {
 }
 
 // Only the layer just outside it calls an inner layer. So nothing that's inside a hook runs unless
-// that hook calls inward, and nobody gets round a hook that declines.
+// that hook calls inward, and nobody gets round a hook that declines. The one other way in is from
+// a nonreentrant around hook's gate, past its own two layers, while it's busy.
 pub spec fn has_one_way_in(program: [Definition], linked: Linked) -> Bool {
   every j, inner in program {
     every i, caller in program {
@@ -87,9 +88,15 @@ pub spec fn has_one_way_in(program: [Definition], linked: Linked) -> Bool {
           and is_made_up(name_of(inner), linked)
           and calls(caller, name_of(inner)) {
         i == j - 1
+          or (i == j - 3 and lets_through(caller, name_of(program[i + 1]), name_of(inner), linked))
       }
     }
   }
+}
+
+pub spec fn lets_through(caller: Definition, hook_body: Text, inner: Text, linked: Linked) -> Bool {
+  caller.content is :function(layer)
+    and any each in linked.hooks { is_gate(layer, each, hook_body, inner) }
 }
 
 pub spec fn has_globals(program: [Definition], source: Source) -> Bool {
@@ -98,6 +105,20 @@ pub spec fn has_globals(program: [Definition], source: Source) -> Bool {
       definition.credit == credit_for(source)
         and definition.content is :global(same)
         and same == global
+    }
+  }
+}
+
+pub spec fn declares_flags(program: [Definition], hooks: [LinkedHook]) -> Bool {
+  every linked in hooks {
+    if linked.flag is some(flag) {
+      any definition in program {
+        definition.credit == linked.credit
+          and definition.content is :global(global)
+          and global.name.text == flag
+          and global.name.line == linked.hook.name.line
+          and global.initial is :truth(false)
+      }
     }
   }
 }
