@@ -14,6 +14,10 @@ pub fn check_credits(woven: Str, world: World, sources: [Str]) {
     } else if line.code.starts_with("fn ") {
       size = lines[at..].find_where(later => later.code == "}") else panic("it has no end")
       check_function(lines[at..=at + size], sources)
+    } else if line.code.starts_with("var ") and line.code.ends_with(" = false") {
+      hook = world.hooks.first_where(each => line.code.starts_with("var {each.label}__busy"))
+        else panic("{line.code} isn't a hook's flag")
+      expect hook.is_nonreentrant and line.source == "{hook.heading()} \{"
     } else if line.code.split('"').get(1) is some(quoted) {
       is_hooked = world.targets().any(target => target.name == quoted)
       expect line.source.contains("\"{quoted}\"") or (is_hooked and line.source.contains("hooked"))
@@ -36,7 +40,7 @@ fn read_line(line: Str, world: World, sources: [Str]) -> Line {
 // A hook's entry is credited to its heading, and the others to the function's.
 fn check_comment(line: Line, world: World) {
   if world.hooks.first_where(hook => line.code.ends_with(" {hook.label}")) is some(hook) {
-    expect line.code.ends_with(". {hook.kind.name} {hook.label}")
+    expect line.code.ends_with(". {hook.sort()} {hook.label}")
     expect line.source == "{hook.heading()} \{"
       and world.owners[Int(line.file[0]) - 'a'] == hook.plugin
   } else {
@@ -48,18 +52,30 @@ fn check_comment(line: Line, world: World) {
 
 fn check_function(lines: [Line], sources: [Str]) {
   heading = lines[0]
-  kind = heading.source.cut(' ').0
-  expect kind is "fn" | "before" | "after" | "around"
-
-  // The weaver adds an after hook's call inward, and a `return` to all but an around hook.
-  var numbers: List<Int> = [heading.number], number = heading.number
-  if kind == "after" { numbers.push(number) }
-  while line_at("{heading.file}:{number}", sources) != "}" {
-    number += 1
-    numbers.push(number)
+  first = heading.number
+  var written = List<Int>(), last = first + 1
+  while line_at("{heading.file}:{last}", sources) != "}" {
+    written.push(last)
+    last += 1
   }
 
-  if kind is "before" | "after" { numbers.push(number) }
-  expect lines.map(line => line.number) == numbers
+  // The weaver adds an after hook's call inward, and a `return` to all but an around hook. It takes
+  // four lines to test and set a flag, and one to clear it.
+  numbers = lines[1..lines.size - 1].map(line => line.number)
+  guard = List.filled(4, first)
+  expect match heading.source.words().list() {
+    ["fn", ..] | ["around", ..] => numbers == written
+    ["before", ..] => numbers == written + [last]
+    ["after", ..] => numbers == [first] + written + [last]
+    ["nonreentrant", "before", ..] => numbers == guard + written + [last, last]
+    ["nonreentrant", "after", ..] => numbers == [first] + guard + written + [last, last]
+    ["nonreentrant", "around", ..] if lines[1].code.starts_with("  print(") => numbers == written
+    ["nonreentrant", "around", ..] if lines[1].code.starts_with("  if ") =>
+      numbers == guard + [first, last, last]
+    ["nonreentrant", "around", ..] => numbers == [first, first, last, last]
+    else => false
+  }
+
+  expect lines[lines.size - 1].number == last
   expect lines.all(line => line.file == heading.file)
 }

@@ -11,6 +11,7 @@ pub data Function { owner: Text, name: Text, parameters: List<Text>, steps: List
 pub data Hook {
   plugin: Text,
   label: Text,
+  is_nonreentrant: Bool = false,
   kind: Kind,
   patterns: List<Text>,
   exceptions: List<Text> = [],
@@ -101,7 +102,11 @@ pub fn Hook.heading(self) -> Text {
   name = @label.trim_prefix("{@plugin}.")
   arrow = if @result is some(result) { " -> {result}" } else { "" }
   except = if @exceptions.is_empty() { "" } else { " except {quoted(@exceptions).join(", ")}" }
-  "{@kind.name} {name} on {quoted(@patterns).join(", ")}{except} ({@parameters.join(", ")}){arrow}"
+  "{@sort()} {name} on {quoted(@patterns).join(", ")}{except} ({@parameters.join(", ")}){arrow}"
+}
+
+pub fn Hook.sort(self) -> Text {
+  if @is_nonreentrant { "nonreentrant {@kind.name}" } else { @kind.name }
 }
 
 pub fn quoted(patterns: [Text]) -> List<Text> { patterns.map(pattern => "\"{pattern}\"") }

@@ -3,11 +3,14 @@
 import ./code { Arm, Step, Term }
 import ./model { Function, Hook, World }
 
-// Every value is kept as the text that it prints as.
+// Every value is kept as the text that it prints as. `running` has the label of each hook whose
+// body is under way, and isn't waiting for a `proceed`.
 type Play {
   world: read World,
   nestings: Map<Text, List<Hook>>,
   globals: Map<(Text, Text), Text>,
+  running: List<Text> = [],
+  passed_through: Set<Text> = Set(),
   tossed: Size = 0,
   log: List<Text> = [],
 }
@@ -18,7 +21,10 @@ data Call { function: Function, hooks: List<Hook>, arguments: List<Text> }
 // `onward` is where a hook's `proceed` goes.
 data Frame { owner: Text, locals: Map<Text, Text>, onward: Call }
 
-pub fn printed_by(world: World) -> List<Text> {
+// `passed_through` has the label of each hook that a call found busy.
+pub data Outcome { log: List<Text>, passed_through: Set<Text> }
+
+pub fn play_out(world: World) -> Outcome {
   var play = Play {
     world,
     nestings: Map.of(world.targets(), target => (target.name, world.nesting(target))),
@@ -26,7 +32,7 @@ pub fn printed_by(world: World) -> List<Text> {
   }
 
   _ = play.call("core", "main", [])
-  play.log
+  Outcome { log: play.log, passed_through: play.passed_through }
 }
 
 fn Play.call(edit self, caller: Str, name: Str, arguments: [Text]) -> Text {
@@ -46,20 +52,32 @@ fn Play.enter(edit self, call: Call) -> Text {
   }
 
   onward = Call { ..call, hooks: call.hooks[1..] }
+  if hook.is_nonreentrant and @running.has(hook.label) {
+    @passed_through.add(hook.label)
+    return @enter(onward)
+  }
+
   var frame = Frame { owner: hook.plugin, locals: bind(hook.parameters, call.arguments), onward }
   match hook.kind {
-    :around => @steps(hook.steps, edit frame) else "nil"
+    :around => @body(hook, edit frame) else "nil"
     :before => {
-      _ = @steps(hook.steps, edit frame)
+      _ = @body(hook, edit frame)
       @enter(onward)
     }
     :after => {
       answer = @enter(onward)
       if hook.result is some(name) { frame.locals[name] = answer }
-      _ = @steps(hook.steps, edit frame)
+      _ = @body(hook, edit frame)
       answer
     }
   }
+}
+
+fn Play.body(edit self, hook: Hook, edit frame: Frame) -> Text? {
+  @running.push(hook.label)
+  answer = @steps(hook.steps, edit frame)
+  _ = @running.pop()
+  answer
 }
 
 fn bind(names: [Text], values: [Text]) -> Map<Text, Text> {
@@ -136,7 +154,10 @@ fn Play.value(edit self, term: Term, frame: Frame) -> Text {
     }
     :proceed(terms) => {
       arguments = @values(terms, frame) + frame.onward.arguments[terms.size..]
-      @enter(Call { ..frame.onward, arguments })
+      waiting = @running.pop() else panic("only a hook's body can proceed")
+      answer = @enter(Call { ..frame.onward, arguments })
+      @running.push(waiting)
+      answer
     }
     :same(left, right) => {
       first = @value(left, frame)

@@ -13,7 +13,7 @@ fn listed_hooks(woven: Str, target: Str) -> List<Text> {
   for line in rest.lines()[1..] {
     words = line.words().list()
     if words[2] == "the" { break }
-    labels.push(words[3])
+    labels.push(words[if words[2] == "nonreentrant" { 4 } else { 3 }])
   }
 
   labels
@@ -102,7 +102,7 @@ fn check_world(world: World) -> Bool {
     expect listed_hooks(woven, target.name) == world.nesting(target).map(hook => hook.label)
   }
 
-  log = playing.printed_by(world)
+  log = playing.play_out(world).log
   expect output_of(sources) == log.join("; ")
 
   // What's printed does the same when it's read back as a core with no plugins.
@@ -183,13 +183,35 @@ test "a request whose first side starts late is woven with a warning, unless it 
   expect refused >= 30 and warned >= 30 and warned_of_more >= 30
 }
 
+test "nonreentrant hooks of each kind are often passed through, just as the model's are" {
+  set_time_limit(120s)
+  var rng = random.new(7), passes = Map<Text, Int>()
+  for _ in 0..300 {
+    world = worlds.make_echoes(edit rng)
+    expect check_world(world)
+    passed_through = playing.play_out(world).passed_through
+    for hook in world.hooks {
+      if passed_through.has(hook.label) { passes.increment(hook.kind.name) }
+    }
+  }
+
+  expect passes.size == 3 and passes.all((_, count) => count >= 50)
+}
+
 // Otherwise the tests above could pass without trying what they're for.
 test "in many of the worlds, a plugin's name or a layer's has to give way" {
   var rng = random.new(2), signs = Map<Text, Int>()
   for _ in 0..100 {
     texts = World { ..worlds.make_world(edit rng), orders: [] }.sources()
     woven = woven_text(texts.map(text => text[..]))
-    for sign in ["var p.a_3 =", "fn f.x_3(", "fn f.x__original_3(", "fn f.x__p__h0_2("] {
+    for sign in [
+      "var p.a_3 =",
+      "fn f.x_3(",
+      "fn f.x__original_3(",
+      "fn f.x__p__h0_2(",
+      "var p.h0__busy_2 = false",
+      "fn f.x__p__h0__body_2(",
+    ] {
       signs.get_or_insert(sign, 0) += Int(woven.contains(sign))
     }
   }

@@ -13,11 +13,11 @@ const narrow_patterns: List<Text> = ["f.x", "f.y", "f.x_*", "*x", "*.whose", "g"
 const plugins: List<Text> = ["p", "q", "f"]
 
 // Anyone may also define these, which a plugin's definitions or a layer would like to be called.
-const extra_globals: List<Text> = ["p.a", "p.a_2", "q.result", "f.b", "x"]
+const extra_globals: List<Text> = ["p.a", "p.a_2", "q.result", "f.b", "x", "p.h0__busy", "h0__busy"]
 
 const extra_functions: List<Text> = [
   "x", "x__original", "f.x", "f.x_2", "f.x__original", "f.x__original_2", "f.x__p__h0",
-  "f.y__q__h0", "p.x", "a",
+  "f.y__q__h0", "p.x", "a", "f.x__p__h0__body", "f.x__p__h0__proceed",
 ]
 
 type Maker { rng: random.Rng, words: Int = 0, proceeds_left: Int = 0 }
@@ -52,6 +52,22 @@ pub fn make_world(edit rng: random.Rng) -> World {
   world.functions.push(maker.main(world))
   world.orders = maker.orders(plugins + world.hooks.map(hook => hook.label))
   world.coins = List.filled_by(24, _ => not maker.one_in(3))
+  world
+}
+
+// A world with no requests, whose nonreentrant hooks call a function that's likely to have them.
+// Some do that with no coin to stop them, and some among a `proceed`'s arguments.
+pub fn make_echoes(edit rng: random.Rng) -> World {
+  var world = World { ..make_world(edit rng), orders: [] }
+  var maker = Maker { rng: random.new(u64(rng.below(1 << 60))) }
+  for edit hook in world.hooks {
+    if not hook.is_nonreentrant { continue }
+    echo = Term.call(maker.pick(targets), [Term.hooked, Term.word("{hook.label}'s echo")])
+    is_in_proceed = hook.kind is :around and maker.one_in(2)
+    term: Term = if is_in_proceed { :proceed(hook.parameters.map(_ => echo)) } else { echo }
+    hook.steps.insert(1 + maker.rng.below(hook.steps.size), :show([term]))
+  }
+
   world
 }
 
@@ -256,6 +272,7 @@ fn Maker.hook(edit self, plugin: Str, number: Int, world: World) -> Hook {
   Hook {
     plugin,
     label,
+    is_nonreentrant: @one_in(2),
     kind,
     patterns: [@pick(patterns)] + @maybe_patterns(),
     exceptions: @maybe_patterns(),
