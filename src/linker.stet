@@ -34,9 +34,11 @@ pub fn LinkedHook.warning(self, message: Str) -> Problem {
 }
 
 // Here each name means the same thing in every file. The hooks are in the order they were loaded.
+// So are `function_labels`, which name the functions for messages, as their authors spelled them.
 pub type Linked {
   pub readonly sources: List<Source>,
   pub readonly hooks: List<LinkedHook>,
+  pub readonly function_labels: List<Text>,
   pub readonly names: Names,
 }
   claim are_hooks_of(@hooks, @sources)
@@ -54,6 +56,7 @@ pub fn link(take sources: List<Source>) -> Linked {
   }
 
   check_plugin_names(sources)
+  function_labels = sources.flat_map(source => label_functions(source))
   var names = Names(Set())
   core = define_core(sources, edit names)
   var hooks = List<LinkedHook>()
@@ -87,7 +90,12 @@ pub fn link(take sources: List<Source>) -> Linked {
   }
 
   name_flags(edit hooks, edit names)
-  Linked { sources, hooks, names }
+  Linked { sources, hooks, function_labels, names }
+}
+
+fn label_functions(source: Source) -> List<Text> {
+  prefix = if source.plugin is some(plugin) { "{plugin.text}." } else { "" }
+  source.functions.map(function => "{prefix}{function.name.text}")
 }
 
 // This comes last, so that no author's name has to give way to a flag's.

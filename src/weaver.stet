@@ -7,6 +7,7 @@ import ./matching { Matches }
 import ./names { Names }
 import ./problem { Problem }
 import ./requests { Requests }
+import ./routes
 import ./rules/linking { calls_only, has_no_clash }
 import ./rules/nesting { calls, is_wrapped, name_of }
 import ./rules/patterns { are_all_on }
@@ -36,6 +37,7 @@ pub fn weave(linked: Linked, edit warnings: List<Problem>) -> List<Definition> {
   claim flags_strays(warnings, linked)
 
   matches = matching.match_hooks(linked.hooks, core_functions(linked.sources), edit warnings)
+  routes.flag(linked, matches, edit warnings)
   var wishes = requests.gather(linked, edit warnings)
   var program = declare_flags(linked.hooks), names = copy linked.names
   for file, source in linked.sources {

@@ -4,6 +4,7 @@ import ./cycles { check_cycle, check_ring }
 import ./helpers { error_in, output_of, warnings_in, woven_text }
 import ./model { Hook, Order, World }
 import ./playing
+import ./tracing { check_routes }
 import ./worlds
 
 // The hooks that the woven program's comment lists for a function.
@@ -114,6 +115,7 @@ fn check_world(world: World) -> Bool {
     check_ring(warnings.remove(warnings.size - 1), world, sources)
   }
 
+  check_routes(edit warnings, world, sources)
   expect warnings.map(warning => "{warning.cut(' ').1 else ""}") == warnings_for(world)
   true
 }
@@ -196,6 +198,23 @@ test "nonreentrant hooks of each kind are often passed through, just as the mode
   }
 
   expect passes.size == 3 and passes.all((_, count) => count >= 50)
+}
+
+test "a hook is said to set itself off just when the model finds a route, however long" {
+  set_time_limit(120s)
+  var rng = random.new(8), without = 0, short = 0, long = 0
+  for _ in 0..500 {
+    world = worlds.make_maze(edit rng)
+    expect check_world(world)
+    for hook in world.hooks {
+      match tracing.fewest_steps(world, hook) {
+        none => without += 1
+        some(steps) => if steps < 5 { short += 1 } else { long += 1 }
+      }
+    }
+  }
+
+  expect without >= 300 and short >= 300 and long >= 50
 }
 
 // Otherwise the tests above could pass without trying what they're for.

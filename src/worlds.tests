@@ -71,6 +71,36 @@ pub fn make_echoes(edit rng: random.Rng) -> World {
   world
 }
 
+// Functions and hooks that each call one or two others, so that routes are sparse and often long.
+// The plugins' functions hide some of the core's. Nothing is run, since main calls none of them.
+pub fn make_maze(edit rng: random.Rng) -> World {
+  var maker = Maker { rng: random.new(u64(rng.below(1 << 60))) }
+  var world = World { owners: ["core", "p", "q"] }
+  names: List<Text> = ["a", "b", "c", "d", "e", "h0", "p.a", "p.h0"]
+  for owner in copy world.owners {
+    for name in names {
+      if owner != "core" and not maker.one_in(4) { continue }
+      steps = maker.calls(names, maker.rng.below(2))
+      world.functions.push(Function { owner, name, parameters: [], steps })
+    }
+  }
+
+  for plugin in ["p", "q"] {
+    for number in 0..3 {
+      hook = bare_hook(plugin, "{plugin}.h{number}", maker.pick(Kind.all), maker.pick(names))
+      steps = hook.steps + maker.calls(names, 1 + maker.rng.below(2))
+      world.hooks.push(Hook { ..hook, is_nonreentrant: maker.one_in(6), steps })
+    }
+  }
+
+  world.functions.push(Function { owner: "core", name: "main", parameters: [], steps: [] })
+  world
+}
+
+fn Maker.calls(edit self, names: [Text], count: Size) -> List<Step> {
+  List.filled_by(count, _ => Step.run(:call(@pick(names), [])))
+}
+
 // Five bare hooks on main, with requests between many pairs of them. The worlds above seldom have a
 // cycle of more than two steps, or several hooks that move out together.
 pub fn make_tangle(edit rng: random.Rng) -> World {

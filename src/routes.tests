@@ -1,0 +1,97 @@
+import ./helpers { warnings_in }
+
+const core = `
+  fn log.write(line) { print(line) }
+  fn save(path) { log.write(path) }
+  fn idle() {}
+  `
+
+// What's said after "can set itself off", for each hook that can.
+fn routes_in(files: [Str]) -> List<Text> {
+  warnings_in(files)
+    .filter_map(warning => warning.cut_text("can set itself off: ").1.map(route => "{route}"))
+}
+
+test "a hook that can set itself off is flagged at its line, once" {
+  plugin = `
+    plugin trace
+    fn emit(line) { log.write(line) }
+    before all on "*" { emit(hooked) }
+    `
+  expect warnings_in([core, plugin]) == [
+    "b:3: warning: the hook trace.all can set itself off: trace.all -> trace.emit -> log.write -> trace.all",
+  ]
+}
+
+test "a call is a step wherever it stands, and whatever the conditions" {
+  body = each(
+    "var x = save(1)",
+    "var x = 1\nx = save(1)",
+    "return save(1)",
+    "return 1\nsave(1)",
+    "while save(1) \{}",
+    "while false \{ save(1) }",
+    "if false \{} else if save(1) \{}",
+    "if true \{} else if false \{ save(1) }",
+    "if true \{} else \{ save(1) }",
+    "print(1, false and not -(save(1)))",
+    "print(save(1) + 1)",
+    "proceed(save(1))",
+  )
+
+  plugin = "plugin p\naround h on \"save\" (path) \{ {body} }"
+  expect routes_in([core, plugin]) == ["p.h -> save -> p.h"]
+}
+
+fn route_of(hook: Str) -> Text { routes_in([core, "plugin p\n{hook}"]).join("; ") }
+
+test route_of {
+  `after h on "log.*" { save(1) }`                  => "p.h -> save -> log.write -> p.h"
+  `after h on "log.*" { save(log.write(1)) }`       => "p.h -> log.write -> p.h"
+  `around h on "*" { return proceed() }`            => ""
+  `before h on "*" except "log.*" { log.write(1) }` => ""
+  `before h on "*" (first) { idle() }`              => ""
+  `nonreentrant before h on "*" { save(1) }`        => ""
+}
+
+test "a route passes through other hooks, even behind one that declines, but no nonreentrant one" {
+  first = `plugin p` + "\n" + `before h on "idle" { log.write(1) }`
+  decline = `plugin wall` + "\n" + `around h on "*" {}`
+  second = `before h on "log.write" { idle() }`
+  expect routes_in([core, decline, first, "plugin q\n{second}"])
+    == ["p.h -> log.write -> q.h -> idle -> p.h", "q.h -> idle -> p.h -> log.write -> q.h"]
+  expect routes_in([core, decline, first, "plugin q\nnonreentrant {second}"]) == []
+}
+
+test "a hook that only leads into someone else's recursion isn't flagged" {
+  plugin = `
+    plugin p
+    fn spin() { spin() }
+    before outer on "idle" { save(spin()) }
+    before inner on "save" { save(1) }
+    `
+  expect routes_in([core, plugin]) == ["p.inner -> save -> p.inner"]
+}
+
+test "a plugin's function is shown as its author named it, and isn't taken for anything else" {
+  plugin = `
+    plugin log
+    fn write() { save(1) }
+    fn save(path) {}
+    fn h() { idle() }
+    before write on "log.write" { write() }
+    before other on "idle" { h() }
+    before h on "save" {}
+    `
+  expect routes_in([core, plugin]) == ["log.other -> log.h -> idle -> log.other"]
+  expect routes_in([
+    core,
+    `plugin log` + "\nfn write() \{ idle() }\n" + `after h on "idle" { write() }`,
+  ]) == ["log.h -> log.write -> idle -> log.h"]
+}
+
+test "a built-in is no stop, but a function of the core that takes its name is" {
+  plugin = `plugin p` + "\n" + `before h on "*" { print(1) }`
+  expect routes_in([core, plugin]) == []
+  expect routes_in(["fn print(line) \{}", plugin]) == ["p.h -> print -> p.h"]
+}

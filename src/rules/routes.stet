@@ -1,0 +1,44 @@
+// How a hook can set itself off. A stop on a route is a number: a position among the hooks, or,
+// past those, among the functions of every file.
+import ../linker { LinkedHook }
+import ../matching { Matches, ids_in }
+import ../syntax { Function }
+import ./uses { is_in_block }
+
+// A body leads to each function that it calls, and a function to each hook that's on it, unless
+// that's nonreentrant.
+pub spec fn leads_to(
+  from: Size,
+  to: Size,
+  hooks: [LinkedHook],
+  functions: [read Function],
+  matches: Matches,
+) -> Bool {
+  count = hooks.size
+  if from >= count + functions.size or to >= count + functions.size { return false }
+  if to < count {
+    return from >= count
+      and ids_in(matches, functions[from - count].name.text).has(to)
+      and not hooks[to].hook.is_nonreentrant
+  }
+
+  callee = functions[to - count].name.text
+  if from < count {
+    is_in_block(:call(callee), hooks[from].hook.body)
+  } else {
+    is_in_block(:call(callee), functions[from - count].body)
+  }
+}
+
+pub spec fn is_route(
+  route: [Size],
+  hook: Size,
+  hooks: [LinkedHook],
+  functions: [read Function],
+  matches: Matches,
+) -> Bool {
+  route.size >= 2
+    and route[0] == hook
+    and route[route.size - 1] == hook
+    and every i in 1..route.size { leads_to(route[i - 1], route[i], hooks, functions, matches) }
+}
