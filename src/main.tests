@@ -128,3 +128,191 @@ test "the demo, as the README shows it" with scenarios {
       .contains("cycle: tidy.spaces -> audit.trace -> readonly.guard -> tidy.spaces")
   })
 }
+
+// Runs the files, and checks that the woven program prints the same when it's run by itself.
+fn check_run(files: [(Str, Str)], printed: Str, warning: Str = "") {
+  for (name, text) in files { write_file("{name}", text) }
+  names = files.map(file => file.0).join(" ")
+  stdout = "{printed.replace("; ", "\n")}\n"
+  stderr = if warning.is_empty() { "" } else { "{warning}\n" }
+  expect run_command("--run {names}") == CommandResult { stdout, stderr }
+
+  write_file("woven.wv", run_command(names).stdout)
+  expect run_command("--run woven.wv") == CommandResult { stdout }
+}
+
+const buffers = `
+  fn log.write(line) { print("log:", line) }
+  fn buffer.open(path) { print("opened", path) }
+  fn buffer.peek(path) { print("peeked", path) }
+  fn buffer.save(path, contents) {
+    print("wrote", contents, "to", path)
+    return true
+  }
+  fn main() {
+    buffer.open("a")
+    buffer.peek("a")
+    print(buffer.save("a", "milk"))
+  }
+  `
+
+test "a route through two plugins is shown, and the program still runs" with scenarios {
+  core = `
+    fn net.send(what) { print("sent", what) }
+    fn sync.now(path) { net.send(path) }
+    fn buffer.save(path) { print("saved", path) }
+    fn main() { buffer.save("a") }
+    `
+  cloud = `
+    plugin cloud
+    fn upload(path) { sync.now(path) }
+    after push on "buffer.save" (path) {
+      if path != "journal" { upload(path) }
+    }
+    `
+  journal = `
+    plugin journal
+    before note on "net.*" { buffer.save("journal") }
+    `
+  warnings = `
+    cloud.wv:3: warning: the hook cloud.push can set itself off: cloud.push -> cloud.upload -> sync.now -> net.send -> journal.note -> buffer.save -> cloud.push
+    journal.wv:2: warning: the hook journal.note can set itself off: journal.note -> buffer.save -> cloud.push -> cloud.upload -> sync.now -> net.send -> journal.note
+    `
+  files: List<(Str, Str)> = [("core.wv", core), ("cloud.wv", cloud), ("journal.wv", journal)]
+  with_tool(() => check_run(files, "saved a; saved journal; sent a", warnings))
+}
+
+test "an exception that leaves nothing out is flagged" with scenarios {
+  trace = `
+    plugin trace
+    before all on "buffer.*" except "*.peek", "log.write" { log.write(hooked) }
+    `
+  warning =
+    "trace.wv:2: warning: the exception \"log.write\" of the hook trace.all leaves nothing out"
+  printed = "log: buffer.open; opened a; peeked a; log: buffer.save; wrote milk to a; true"
+  with_tool(() => check_run([("core.wv", buffers), ("trace.wv", trace)], printed, warning))
+}
+
+test "a hook whose exceptions leave it no function matches nothing" with scenarios {
+  trace = `
+    plugin trace
+    before all on "log.*", "buffer.peek" except "*.write", "buffer.*" { log.write(hooked) }
+    `
+  warning = "trace.wv:2: warning: the hook trace.all matches nothing: `except` leaves out every function that it would match"
+  printed = "opened a; peeked a; wrote milk to a; true"
+  with_tool(() => check_run([("core.wv", buffers), ("trace.wv", trace)], printed, warning))
+}
+
+test "a hook goes once on a function that fits two of its patterns" with scenarios {
+  trace = `
+    plugin trace
+    before all on "buffer.*", "*" except "log.*", "*.peek", "main" (path) {
+      log.write(hooked + " " + path)
+    }
+    `
+  printed = "log: buffer.open a; opened a; peeked a; log: buffer.save a; wrote milk to a; true"
+  with_tool(() => check_run([("core.wv", buffers), ("trace.wv", trace)], printed))
+}
+
+test "other hooks run, and may decline, while a nonreentrant one is busy" with scenarios {
+  core = `
+    fn buffer.save(path, contents) {
+      print("wrote", contents, "to", path)
+      return true
+    }
+    fn main() {
+      print(buffer.save("a", "milk"))
+      print(buffer.save("b", "eggs"))
+    }
+    `
+  backup = `
+    plugin backup
+    nonreentrant before copy on "buffer.save" (path, contents) {
+      print("copy gave", buffer.save(path + "~", contents))
+    }
+    after done on "buffer.save" (path) -> saved { print("done", path, saved) }
+    `
+  readonly = `
+    plugin readonly
+    order readonly inside backup
+    around guard on "buffer.save" (path) {
+      if path == "b~" { return false }
+      return proceed(path)
+    }
+    `
+  printed = "wrote milk to a~; done a~ true; copy gave true; wrote milk to a; done a true; true; done b~ false; copy gave false; wrote eggs to b; done b true; true"
+  with_tool(
+    () => check_run([("core.wv", core), ("backup.wv", backup), ("readonly.wv", readonly)], printed)
+  )
+}
+
+test "a nonreentrant hook is busy in `proceed`'s arguments, but not in the call" with scenarios {
+  core = `
+    fn sum(n) {
+      if n <= 0 { return 0 }
+      return n + sum(n - 1)
+    }
+    fn main() {
+      print(sum(2))
+      print(sum(9))
+      print(sum(0))
+    }
+    `
+  watch = `
+    plugin watch
+    nonreentrant around see on "sum" (n) {
+      print("see", n)
+      if n > 5 { return sum(3) }
+      var total = proceed(n + sum(0))
+      print("left", n, sum(2))
+      return total
+    }
+    `
+  printed = "see 2; see 1; see 0; left 0 3; left 1 3; left 2 3; 3; see 9; 6; see 0; left 0 3; 0"
+  with_tool(() => check_run([("core.wv", core), ("watch.wv", watch)], printed))
+}
+
+test "a nonreentrant hook's flag clashes with nobody's names" with scenarios {
+  core = `
+    var busy = "core"
+    var trace.all__busy = "mine"
+    fn log.write(line) { print("log:", line) }
+    fn except(nonreentrant) { return nonreentrant + 1 }
+    fn main() {
+      log.write(except(1))
+      print(busy, trace.all__busy)
+    }
+    `
+  trace = `
+    plugin trace
+    var all_busy = 0
+    nonreentrant after all on "*" -> result {
+      var busy = all_busy + 1
+      all_busy = busy
+      log.write(text(except(busy * 10)) + " " + hooked + " gave " + text(result))
+    }
+    `
+  printed =
+    "log: 11 except gave 2; log: 2; log: 21 log.write gave nil; core mine; log: 31 main gave nil"
+  with_tool(() => check_run([("core.wv", core), ("trace.wv", trace)], printed))
+}
+
+test "no route goes through a nonreentrant hook" with scenarios {
+  core = `
+    fn net.send(what) { print("sent", what) }
+    fn buffer.save(path) { print("saved", path) }
+    fn main() { buffer.save("a") }
+    `
+  cloud = `
+    plugin cloud
+    after push on "buffer.save" (path) { net.send(path) }
+    `
+  journal = `
+    plugin journal
+    nonreentrant before note on "net.*" { buffer.save("journal") }
+    `
+  printed = "saved a; saved journal; sent journal; sent a"
+  with_tool(
+    () => check_run([("core.wv", core), ("cloud.wv", cloud), ("journal.wv", journal)], printed)
+  )
+}
