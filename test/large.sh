@@ -50,6 +50,38 @@ printf 'plugin late\nafter note on "m.*" {}\norder late before each\n' > late.wv
 grep -q '^late.wv:3: .* each.h0 starts before the after hook late.note on m.f0 (and 19999 more)$' err
 [ "$(wc -l < err)" -eq 1 ]
 
+# 20,000 functions that call one another, each with a hook whose shared helper leads back to them.
+awk 'BEGIN {
+  print "fn helper() { m.f0() }" > "web.wv"
+  print "plugin each" > "calling.wv"
+  for (i = 0; i < 20000; i++) {
+    print "fn m.f" i "() {" > "web.wv"
+    for (j = 0; j < 5; j++) print "  m.f" (i * 5 + j) % 20000 "()" > "web.wv"
+    print "}" > "web.wv"
+    print "around h" i " on \"m.f" i "\" { helper() }" > "calling.wv"
+  }
+}'
+"$PROGRAM" web.wv calling.wv > out 2> err
+[ "$(grep -c 'can set itself off' err)" -eq 20000 ]
+grep -q ' off: each.h38 -> helper -> m.f0 -> m.f1 -> m.f7 -> m.f38 -> each.h38$' err
+
+# None of them can once they're nonreentrant.
+sed 's/^around/nonreentrant around/' calling.wv > guarded.wv
+"$PROGRAM" web.wv guarded.wv > out 2> err
+[ ! -s err ]
+
+# One route through 20,000 functions, and a hook that leaves all but the last of them out by name.
+awk 'BEGIN {
+  for (i = 0; i < 20000; i++) print "fn m.f" i "() { m.f" (i + 1) "() }" > "chain.wv"
+  print "fn m.f20000() {}" > "chain.wv"
+  printf "plugin far\nbefore h on \"*\" except \"m.f0\""
+  for (i = 1; i < 20000; i++) printf ", \"m.f" i "\""
+  print " { m.f0() }"
+}' > far.wv
+"$PROGRAM" chain.wv far.wv > out 2> err
+[ "$(grep -o ' -> ' err | wc -l)" -eq 20002 ]
+[ "$(grep -c 'from the outside in' out)" -eq 1 ]
+
 # A sum of 200,000 terms, inside nearly the deepest nesting that's allowed.
 awk 'BEGIN {
   printf "fn main() { "
