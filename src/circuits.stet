@@ -1,4 +1,6 @@
 // Finds the shortest way from a node of a graph back to itself.
+part proofs/circuits
+
 import graph
 import ./sweeps { Sweep, is_path }
 
@@ -9,6 +11,7 @@ pub type Circuits {
   inward: List<List<Size>>,
   outward: List<List<Size>>,
 }
+  claim are_among(@inward, @outward, @sources) and keeps_circuits(@inward, @outward, @sources)
 
 // Each node leads to the next.
 pub spec fn is_circuit(path: [Size], start: Size, sources: [List<Size>]) -> Bool {
@@ -27,7 +30,19 @@ pub fn Circuits.new(take sources: List<List<Size>>) -> Circuits {
   var inward = List.filled(sources.size, List<Size>())
   var outward = List.filled(sources.size, List<Size>())
   for node, own in sources {
-    for source in own {
+    invariant are_among(inward, outward, sources)
+    invariant every to in 0..node {
+      every from in sources[to] { is_sorted_out(from, to, ranks, inward, outward) }
+    }
+
+    for at, source in own {
+      invariant are_among(inward, outward, sources)
+      invariant every to in 0..node {
+        every from in sources[to] { is_sorted_out(from, to, ranks, inward, outward) }
+      }
+
+      invariant every i in 0..at { is_sorted_out(own[i], node, ranks, inward, outward) }
+
       // If no link goes down in rank, then one that goes up can't be on a circuit.
       if ranks[source] > ranks[node] { panic("components are numbered in order") }
       if ranks[source] < ranks[node] { continue }
@@ -36,6 +51,7 @@ pub fn Circuits.new(take sources: List<List<Size>>) -> Circuits {
     }
   }
 
+  proof loses_no_circuit(sources, ranks, inward, outward)
   Circuits { sources, inward, outward }
 }
 
@@ -51,8 +67,20 @@ pub fn Circuits.shortest(self, start: Size) -> List<Size>? {
   var ahead = Sweep(@outward, @outward[start]), behind = Sweep(@inward, [start])
   var meeting = behind.meet(ahead)
   loop {
+    invariant are_from(ahead, behind, start, self)
+      and if meeting is none { are_apart(ahead, behind) }
+    invariant every other: List<Size> {
+      if is_circuit(other, start, @sources) { other.size >= ahead.levels.size + behind.levels.size }
+    }
+
     if meeting is some(node) {
       return [start] + ahead.path_to(node) + behind.path_to(node).reversed()[1..]
+    }
+
+    prove every other: List<Size> {
+      if is_circuit(other, start, @sources) { other.size > ahead.levels.size + behind.levels.size }
+    } by {
+      is_out_of_reach(other, start, ahead, behind, self)
     }
 
     if min(ahead.next_cost, behind.next_cost) == 0 { panic("a component has no dead end") }

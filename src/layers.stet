@@ -8,7 +8,8 @@ part proofs/layers
 import ./linker { LinkedHook }
 import ./names { Names }
 import ./rules/filling { Blanks, is_filled, is_filled_block, is_filled_branch, is_filled_statement }
-import ./rules/nesting { is_layer, is_wrapped, name_of }
+import ./rules/nesting { is_gate, is_layer, is_pause, is_wrapped, name_of, plays, stages_of }
+import ./rules/program { declares_flags }
 import ./rules/uses { are_distinct, is_in, is_in_block, is_in_branch, is_in_statement }
 import ./syntax { Block, Branch, Expression, Function, Global, Hook, Name, Operation, Statement }
 import ./woven { Credit, Definition }
@@ -47,19 +48,14 @@ pub fn wrap(
   claim is_wrapped(result, original, credit, nesting, hooks)
   claim has_fresh_names(result, old names, names)
 
-  stages = nesting.flat_map(id => stages_for(id, hooks[id].hook))
+  stages = stages_in(nesting, hooks)
   chain = name_layers(original.name.text, stages, hooks, edit names)
   var definitions = List<Definition>()
   for depth, stage in stages {
-    linked = hooks[stage.hook]
-    function = match stage.role {
-      :whole => layer(linked, original, chain[depth], chain[depth + 1], linked.flag)
-      :gate => gate(linked, original, chain[depth], chain[depth + 1], chain[depth + 3])
-      :body => layer(linked, original, chain[depth], chain[depth + 1], none)
-      :proceed => pause(linked, original, chain[depth], chain[depth + 1])
-    }
+    invariant definitions.size == depth
+      and every at, done in definitions { is_stage(done, stages[at], hooks, original, chain[at..]) }
 
-    definitions.push(Definition { credit: linked.credit, content: :function(function) })
+    definitions.push(stage_layer(stage, hooks, original, chain[depth..]))
   }
 
   innermost = Function { ..original, name: Name { ..original.name, text: chain[stages.size] } }
@@ -67,18 +63,40 @@ pub fn wrap(
   definitions
 }
 
-// An around hook can return from anywhere, and proceed in the middle of an expression. So if it's
-// nonreentrant, its flag is kept by a layer on each side of its body.
-fn stages_for(id: Size, hook: Hook) -> List<Stage> {
-  if not (hook.is_nonreentrant and hook.kind is :around) {
-    return [Stage { hook: id, role: :whole }]
+// `chain` has the layer's name, and then those of the layers inside it.
+fn stage_layer(stage: Stage, hooks: [LinkedHook], original: Function, chain: [Text]) -> Definition {
+  claim is_stage(result, stage, hooks, original, chain)
+
+  linked = hooks[stage.hook]
+  function = match stage.role {
+    :whole => layer(linked, original, chain[0], chain[1], linked.flag)
+    :gate => gate(linked, original, chain[0], chain[1], chain[3])
+    :body => layer(linked, original, chain[0], chain[1], none)
+    :proceed => pause(linked, original, chain[0], chain[1])
   }
 
-  [
-    Stage { hook: id, role: :gate },
-    Stage { hook: id, role: :body },
-    Stage { hook: id, role: :proceed },
-  ]
+  Definition { credit: linked.credit, content: :function(function) }
+}
+
+// An around hook can return from anywhere, and proceed in the middle of an expression. So if it's
+// nonreentrant, its flag is kept by a layer on each side of its body.
+fn stages_in(nesting: [Size], hooks: [LinkedHook]) -> List<Stage> {
+  claim result == stages_of(nesting, hooks)
+
+  var stages = List<Stage>()
+  for depth, id in nesting {
+    invariant stages == stages_of(nesting[..depth], hooks)
+
+    if hooks[id].hook.is_nonreentrant and hooks[id].hook.kind is :around {
+      stages.push(Stage { hook: id, role: :gate })
+      stages.push(Stage { hook: id, role: :body })
+      stages.push(Stage { hook: id, role: :proceed })
+    } else {
+      stages.push(Stage { hook: id, role: :whole })
+    }
+  }
+
+  stages
 }
 
 // Returns a name for each stage, and then one for the original.
@@ -88,10 +106,19 @@ fn name_layers(
   hooks: [LinkedHook],
   edit names: Names,
 ) -> List<Text> {
+  claim result.size == stages.size + 1
+    and result[0] == target
+    and are_fresh(result, old names, names)
+
   var chain: List<Text> = [target]
   for depth in 0..stages.size {
+    invariant chain.size == depth + 1 and chain[0] == target and are_fresh(chain, old names, names)
+
     chain.push(names.fresh(match stages.get(depth + 1) {
-      some(next) => "{target}__{hooks[next.hook].credit.owner}__{hooks[next.hook].hook.name.text}{next.role.suffix}"
+      some(next) => {
+        linked = hooks[next.hook]
+        "{target}__{linked.credit.owner}__{linked.hook.name.text}{next.role.suffix}"
+      }
       none => "{target}__original"
     }))
   }
@@ -101,6 +128,9 @@ fn name_layers(
 
 // No hook is busy when the program starts.
 pub fn declare_flags(hooks: [LinkedHook]) -> List<Definition> {
+  claim declares_flags(result, hooks)
+    and every definition in result { definition.content is :global(_) }
+
   var definitions = List<Definition>()
   for linked in hooks {
     flag = linked.flag else continue
@@ -148,6 +178,7 @@ data Site { target: Str, inner: Str, passed_on: [Name] }
 
 // `flag` is the one that this layer has to keep, if any.
 fn layer(linked: LinkedHook, original: Function, name: Str, inner: Text, flag: Text?) -> Function {
+  require flag is none or linked.hook.kind is not :around
   claim result.name.text == name and is_layer(result, linked.hook, original, inner, flag)
 
   hook = linked.hook
@@ -195,6 +226,9 @@ fn gate(
   hook_body: Text,
   inner: Text,
 ) -> Function {
+  claim result.name.text == name and result.parameters == original.parameters
+  claim is_gate(result, linked, hook_body, inner)
+
   flag = linked.flag else panic("a nonreentrant hook has a flag")
   line = linked.hook.name.line
   (answer, statement) = relay(original, hook_body, line)
@@ -207,6 +241,9 @@ fn gate(
 // A `proceed` calls this, once its arguments are worked out. It clears the flag for the call
 // inward.
 fn pause(linked: LinkedHook, original: Function, name: Str, inner: Text) -> Function {
+  claim result.name.text == name and result.parameters == original.parameters
+  claim is_pause(result, linked, inner)
+
   flag = linked.flag else panic("a nonreentrant hook has a flag")
   line = linked.hook.name.line
   last_line = linked.hook.body.last_line

@@ -100,7 +100,14 @@ fn label_functions(source: Source) -> List<Text> {
 
 // This comes last, so that no author's name has to give way to a flag's.
 fn name_flags(edit hooks: [LinkedHook], edit names: Names) {
-  for edit linked in hooks {
+  claim keeps_all(old names, names) and have_fresh_flags(hooks, old names, names)
+  claim every at, linked in old hooks {
+    hooks[at].hook == linked.hook and hooks[at].credit == linked.credit
+  }
+
+  for at, edit linked in hooks {
+    invariant keeps_all(old names, names) and have_fresh_flags(hooks[..at], old names, names)
+
     linked.flag = if linked.hook.is_nonreentrant {
       woven_name(linked.credit.owner, "{linked.hook.name.text}__busy", edit names)
     } else {

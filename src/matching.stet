@@ -37,6 +37,12 @@ pub fn match_hooks(
   }
 
   claim every name, ids in result {
+    every id in ids {
+      id < hooks.size and not fits_any(hooks[id].hook.exceptions, name)
+    }
+  }
+
+  claim every name, ids in result {
     is_rising(ids) and any function in functions { function.name.text == name }
   }
 
@@ -69,31 +75,19 @@ pub fn match_hooks(
     left_out = select(hook.exceptions, fitted.functions)
     named = remaining(fitted.functions, left_out.functions)
     too_short = add_matches(edit matches, id, hook, named, functions)
-    subject = "the hook {linked.label()}"
     if named.is_empty() {
-      reason = if fitted.functions.is_empty() {
-        "the core has no function \"{hook.patterns.join("\" or \"")}\""
-      } else {
-        "`except` leaves out every function that it would match"
-      }
-
-      warnings.push(linked.warning("{subject} matches nothing: {reason}"))
+      warnings.push(stray_warning(linked, fitted))
       continue
     }
 
-    for pattern in fitted.idle {
-      warnings.push(linked.warning("the pattern \"{pattern}\" of {subject} fits no function"))
+    prove if too_short.is_empty() { is_on(hook, functions[named[0]]) }
+    spec before = warnings
+    warnings.append(idle_warnings(linked, fitted, left_out))
+    prove every done in hooks[..id] {
+      if is_flagged(done, before) { is_flagged(done, warnings) }
     }
 
-    for pattern in left_out.idle {
-      warnings.push(linked.warning("the exception \"{pattern}\" of {subject} leaves nothing out"))
-    }
-
-    if not too_short.is_empty() {
-      count = hook.parameters.size.with_noun("parameter", "parameters")
-      skipped = too_short.join(", ")
-      warnings.push(linked.warning("{subject} names {count}, too many to match {skipped}"))
-    }
+    if not too_short.is_empty() { warnings.push(skip_warning(linked, too_short)) }
   }
 
   matches
@@ -141,10 +135,25 @@ fn select(patterns: [Text], among: Index) -> Selection {
   }
 
   var functions = Index(), idle = List<Text>()
-  for pattern in patterns {
+  for done, pattern in patterns {
+    invariant every name: Text {
+      functions.get(name) == if fits_any(patterns[..done], name) { among.get(name) } else { none }
+    }
+
     named = named_by(pattern, among)
     if named.is_empty() { idle.push(pattern) }
-    for name in named { functions[name] = among[name] }
+    for at, found in named {
+      invariant every name: Text {
+        functions.get(name)
+          == if fits_any(patterns[..done], name) or named[..at].has(name) {
+            among.get(name)
+          } else {
+            none
+          }
+      }
+
+      functions[found] = among[found]
+    }
   }
 
   Selection { functions, idle }
@@ -170,10 +179,46 @@ fn named_by(pattern: Text, among: Index) -> List<Text> {
 
 // Returns their positions, in the order they were loaded.
 fn remaining(fitted: Index, left_out: Index) -> List<Size> {
-  var positions = List<Size>()
-  for name, at in fitted {
-    if not left_out.has(name) { positions.push(at) }
+  claim is_rising(result)
+  claim every at: Size {
+    result.has(at) == any name, position in fitted { position == at and not left_out.has(name) }
   }
 
-  positions.sorted()
+  var positions = Set<Size>()
+  for name, at in fitted {
+    invariant every each: Size {
+      positions.has(each) == any done, position in fitted {
+        position == each and not left_out.has(done) and not _rest.has(done)
+      }
+    }
+
+    if not left_out.has(name) { positions.add(at) }
+  }
+
+  positions.keys().sorted()
+}
+
+fn stray_warning(linked: LinkedHook, fitted: Selection) -> Problem {
+  reason = if fitted.functions.is_empty() {
+    "the core has no function \"{linked.hook.patterns.join("\" or \"")}\""
+  } else {
+    "`except` leaves out every function that it would match"
+  }
+
+  linked.warning("the hook {linked.label()} matches nothing: {reason}")
+}
+
+fn idle_warnings(linked: LinkedHook, fitted: Selection, left_out: Selection) -> List<Problem> {
+  hook = "the hook {linked.label()}"
+  fitted.idle.map(idle => linked.warning("the pattern \"{idle}\" of {hook} fits no function"))
+    + left_out.idle.map(
+      idle => linked.warning("the exception \"{idle}\" of {hook} leaves nothing out")
+    )
+}
+
+fn skip_warning(linked: LinkedHook, too_short: [Text]) -> Problem {
+  count = linked.hook.parameters.size.with_noun("parameter", "parameters")
+  linked.warning(
+    "the hook {linked.label()} names {count}, too many to match {too_short.join(", ")}"
+  )
 }

@@ -4,7 +4,8 @@ import ./circuits { Circuits }
 import ./linker { Linked, LinkedHook }
 import ./matching { Matches }
 import ./problem { Problem }
-import ./rules/routes { is_route, leads_to }
+import ./rules/routes { has_call, is_route, leads_to }
+import ./rules/uses { is_in_block }
 import ./syntax { Block, Function }
 
 pub fn flag(linked: Linked, matches: Matches, edit warnings: List<Problem>) {
@@ -55,19 +56,96 @@ fn steps_between(
     }
   }
 
-  var callers = Map<Text, List<Size>>(), hosts = List.filled(hooks.size, List<Size>())
-  for id, linked in hooks { add_caller(edit callers, id, linked.hook.body) }
-  for at, function in functions {
-    add_caller(edit callers, hooks.size + at, function.body)
-    ids = matches.get(function.name.text) else continue
-    for id in ids {
-      if not hooks[id].hook.is_nonreentrant { hosts[id].push(hooks.size + at) }
+  callers = callers_by_name(hooks, functions)
+  hosts_of(hooks, functions, matches)
+    + functions.map(function => callers.get(function.name.text) else [])
+}
+
+// For each hook, the functions that lead to it.
+fn hosts_of(hooks: [LinkedHook], functions: [read Function], matches: Matches) -> List<List<Size>> {
+  claim result.size == hooks.size and every id, own in result {
+    every from: Size {
+      own.has(from) == leads_to(from, id, hooks, functions, matches)
     }
   }
 
-  hosts + functions.map(function => callers.get(function.name.text) else [])
+  var hosts = List.filled(hooks.size, List<Size>())
+  for at, function in functions {
+    invariant hosts.size == hooks.size and every id, own in hosts {
+      every from: Size {
+        own.has(from) == (from < hooks.size + at and leads_to(from, id, hooks, functions, matches))
+      }
+    }
+
+    if matches.get(function.name.text) is some(ids) {
+      add_host(edit hosts, hooks.size + at, ids, hooks)
+    }
+  }
+
+  hosts
 }
 
-fn add_caller(edit callers: Map<Text, List<Size>>, stop: Size, body: Block) {
-  for name in callees.of(body) { callers.get_or_insert(name, []).push(stop) }
+fn add_host(edit hosts: [List<Size>], stop: Size, ids: [Size], hooks: [LinkedHook]) {
+  proved require hosts.size == hooks.size
+  claim every id, own in hosts {
+    every from: Size {
+      own.has(from)
+        == ((old hosts)[id].has(from)
+          or (from == stop and ids.has(id) and not hooks[id].hook.is_nonreentrant))
+    }
+  }
+
+  for id in ids {
+    if not hooks[id].hook.is_nonreentrant { hosts[id].push(stop) }
+  }
+}
+
+type Callers = Map<Text, List<Size>>
+
+spec fn has_caller(callers: Callers, name: Text, stop: Size) -> Bool {
+  callers.get(name) is some(stops) and stops.has(stop)
+}
+
+fn callers_by_name(hooks: [LinkedHook], functions: [read Function]) -> Callers {
+  claim every name: Text, from: Size {
+    has_caller(result, name, from) == has_call(from, name, hooks, functions)
+  }
+
+  var callers = Callers()
+  for id, linked in hooks {
+    invariant every name: Text, from: Size {
+      has_caller(callers, name, from) == (from < id and has_call(from, name, hooks, functions))
+    }
+
+    add_caller(edit callers, id, linked.hook.body)
+  }
+
+  for at, function in functions {
+    invariant every name: Text, from: Size {
+      has_caller(callers, name, from)
+        == (from < hooks.size + at and has_call(from, name, hooks, functions))
+    }
+
+    add_caller(edit callers, hooks.size + at, function.body)
+  }
+
+  callers
+}
+
+fn add_caller(edit callers: Callers, stop: Size, body: Block) {
+  claim every name: Text, from: Size {
+    has_caller(callers, name, from)
+      == (has_caller(old callers, name, from) or (from == stop and is_in_block(:call(name), body)))
+  }
+
+  names = callees.of(body)
+  for callee in names {
+    invariant every name: Text, from: Size {
+      has_caller(callers, name, from)
+        == (has_caller(old callers, name, from)
+          or (from == stop and names.has(name) and not _rest.has(name)))
+    }
+
+    callers.get_or_insert(callee, []).push(stop)
+  }
 }

@@ -1,7 +1,7 @@
 // Puts the sources together as one plain program.
 part proofs/weaver
 
-import ./layers { declare_flags, has_fresh_names, only_calls_inward, outline, wrap }
+import ./layers { calls_in_turn, declare_flags, has_fresh_names, outline, wrap }
 import ./linker { Linked }
 import ./matching { Matches }
 import ./names { Names }
@@ -9,11 +9,11 @@ import ./problem { Problem }
 import ./requests { Requests }
 import ./routes
 import ./rules/linking { calls_only, has_no_clash }
-import ./rules/nesting { calls, is_wrapped, name_of }
+import ./rules/nesting { calls, is_wrapped, name_at, name_of, stages_of }
 import ./rules/patterns { are_all_on }
 import ./rules/program {
   are_layers, declares_flags, flags_strays, has_distinct_functions, has_globals, has_one_way_in,
-  has_woven, is_made_up, is_nested_right, is_woven_at,
+  has_woven, is_made_up, is_nested_right, is_woven_at, lets_through,
 }
 import ./syntax { Function, Source }
 import ./woven { Credit, Definition }
@@ -43,6 +43,7 @@ pub fn weave(linked: Linked, edit warnings: List<Problem>) -> List<Definition> {
   for file, source in linked.sources {
     invariant is_ready(wishes, matches, linked) and is_sound(program, names, linked, file, 0)
     invariant every done in linked.sources[..file] { has_globals(program, done) }
+    invariant declares_flags(program, linked.hooks)
 
     credit = Credit { owner: source.owner(), file: source.file }
     globals = source.globals.map(global => Definition { credit, content: :global(global) })

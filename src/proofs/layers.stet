@@ -1,6 +1,61 @@
 // Weaving adds no call to a hook's code but that of the next layer in.
 part of layers
 
+// Each name but the first is new, and has a `_`.
+spec fn are_fresh(chain: [Text], before: Names, after: Names) -> Bool {
+  (every name in before.taken { after.taken.has(name) }) and every j in 1..chain.size {
+    chain[j].has('_')
+      and after.taken.has(chain[j])
+      and not before.taken.has(chain[j])
+      and every i in 1..j { chain[i] != chain[j] }
+  }
+}
+
+spec fn is_stage(
+  definition: Definition,
+  stage: Stage,
+  hooks: [LinkedHook],
+  original: Function,
+  chain: [Text],
+) -> Bool {
+  stage.hook < hooks.size
+    and chain.size >= 2
+    and definition.credit == hooks[stage.hook].credit
+    and definition.content is :function(function)
+    and function.name.text == chain[0]
+    and plays(
+      function,
+      stage.role,
+      hooks[stage.hook],
+      original,
+      chain[1],
+      if chain.size > 3 { some(chain[3]) } else { none },
+    )
+}
+
+// A layer calls what its hook's code does, and the next layer in. A gate may also skip to the
+// third.
+pub proof fn calls_in_turn(
+  name: Text,
+  woven: Function,
+  role: Role,
+  linked: LinkedHook,
+  original: Function,
+  next: Text,
+  third: Text?,
+) {
+  require plays(woven, role, linked, original, next, third) and is_in_block(:call(name), woven.body)
+  claim is_in_block(:call(name), linked.hook.body)
+    or name == next
+    or (role is :gate and third == name)
+
+  match role {
+    :whole => only_calls_inward(name, woven, linked.hook, original, next, linked.flag)
+    :body => only_calls_inward(name, woven, linked.hook, original, next, none)
+    :gate | :proceed => {}
+  }
+}
+
 // An around hook that never proceeds doesn't even have that one.
 pub proof fn only_calls_inward(
   name: Text,

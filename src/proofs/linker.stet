@@ -128,3 +128,9 @@ spec fn is_core_so_far(core: Namespace, sources: [Source], count: Int, taken: Se
       }
     }
 }
+
+spec fn have_fresh_flags(hooks: [LinkedHook], before: Names, after: Names) -> Bool {
+  have_own_flags(hooks, []) and every linked in hooks {
+    if linked.flag is some(flag) { after.taken.has(flag) and not before.taken.has(flag) }
+  }
+}

@@ -1,15 +1,22 @@
 // What holds as the program is put together.
 part of weaver
 
-// A made-up name is only called by the definition before the one that has it.
+spec fn has_name_at(at: Int, name: Text, program: [Definition]) -> Bool {
+  0 <= at < program.size and program[at].content is :function(_) and name_of(program[at]) == name
+}
+
+spec fn may_call(at: Int, name: Text, program: [Definition], linked: Linked) -> Bool {
+  has_name_at(at + 1, name, program)
+    or (at >= 0
+      and has_name_at(at + 3, name, program)
+      and lets_through(program[at], name_of(program[at + 1]), name, linked))
+}
+
+// A made-up name is only called by the definition before the one that has it, or by a gate.
 spec fn calls_only_next(program: [Definition], linked: Linked) -> Bool {
   every at, caller in program {
     every name: Text {
-      if calls(caller, name) and is_made_up(name, linked) {
-        at + 1 < program.size
-          and program[at + 1].content is :function(_)
-          and name_of(program[at + 1]) == name
-      }
+      if calls(caller, name) and is_made_up(name, linked) { may_call(at, name, program, linked) }
     }
   }
 }
@@ -121,7 +128,7 @@ proof fn adds_layers(
     stays_woven(program, layers, function, source, linked)
   }
 
-  prove (program + layers)[program.size..program.size + nesting.size + 1] == layers
+  prove (program + layers)[program.size..program.size + layers.size] == layers
   prove is_woven_at(
     program.size,
     nesting,
@@ -151,21 +158,22 @@ proof fn wraps_soundly(
   claim are_new_layers(layers, function, before, after, linked)
   claim every inner in layers[1..] { is_made_up(name_of(inner), linked) }
 
-  prove every depth, id in nesting {
+  prove every depth, stage in stages_of(nesting, linked.hooks) {
     every name: Text {
       if calls(layers[depth], name) and is_made_up(name, linked) {
-        name == name_of(layers[depth + 1])
+        may_call(depth, name, layers, linked)
       }
     }
   } by {
     if layers[depth].content is :function(layer) {
-      only_calls_inward(
+      calls_in_turn(
         name,
         layer,
-        linked.hooks[id].hook,
+        stage.role,
+        linked.hooks[stage.hook],
         function,
         name_of(layers[depth + 1]),
-        none,
+        name_at(depth + 3, layers),
       )
     }
   }

@@ -22,12 +22,18 @@ pub spec fn leads_to(
       and not hooks[to].hook.is_nonreentrant
   }
 
-  callee = functions[to - count].name.text
-  if from < count {
-    is_in_block(:call(callee), hooks[from].hook.body)
-  } else {
-    is_in_block(:call(callee), functions[from - count].body)
-  }
+  has_call(from, functions[to - count].name.text, hooks, functions)
+}
+
+pub spec fn has_call(
+  stop: Size,
+  callee: Text,
+  hooks: [LinkedHook],
+  functions: [read Function],
+) -> Bool {
+  if stop < hooks.size { return is_in_block(:call(callee), hooks[stop].hook.body) }
+  stop - hooks.size < functions.size
+    and is_in_block(:call(callee), functions[stop - hooks.size].body)
 }
 
 pub spec fn is_route(
