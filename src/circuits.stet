@@ -31,9 +31,6 @@ pub fn Circuits.new(take sources: List<List<Size>>) -> Circuits {
   var outward = List.filled(sources.size, List<Size>())
   for node, own in sources {
     invariant are_among(inward, outward, sources)
-    invariant every to in 0..node {
-      every from in sources[to] { is_sorted_out(from, to, ranks, inward, outward) }
-    }
 
     for at, source in own {
       invariant are_among(inward, outward, sources)

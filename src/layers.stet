@@ -84,9 +84,7 @@ fn stages_in(nesting: [Size], hooks: [LinkedHook]) -> List<Stage> {
   claim result == stages_of(nesting, hooks)
 
   var stages = List<Stage>()
-  for depth, id in nesting {
-    invariant stages == stages_of(nesting[..depth], hooks)
-
+  for id in nesting {
     if hooks[id].hook.is_nonreentrant and hooks[id].hook.kind is :around {
       stages.push(Stage { hook: id, role: :gate })
       stages.push(Stage { hook: id, role: :body })
@@ -112,8 +110,6 @@ fn name_layers(
 
   var chain: List<Text> = [target]
   for depth in 0..stages.size {
-    invariant chain.size == depth + 1 and chain[0] == target and are_fresh(chain, old names, names)
-
     chain.push(names.fresh(match stages.get(depth + 1) {
       some(next) => {
         linked = hooks[next.hook]

@@ -105,9 +105,7 @@ fn name_flags(edit hooks: [LinkedHook], edit names: Names) {
     hooks[at].hook == linked.hook and hooks[at].credit == linked.credit
   }
 
-  for at, edit linked in hooks {
-    invariant keeps_all(old names, names) and have_fresh_flags(hooks[..at], old names, names)
-
+  for edit linked in hooks {
     linked.flag = if linked.hook.is_nonreentrant {
       woven_name(linked.credit.owner, "{linked.hook.name.text}__busy", edit names)
     } else {

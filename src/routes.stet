@@ -71,12 +71,6 @@ fn hosts_of(hooks: [LinkedHook], functions: [read Function], matches: Matches) -
 
   var hosts = List.filled(hooks.size, List<Size>())
   for at, function in functions {
-    invariant hosts.size == hooks.size and every id, own in hosts {
-      every from: Size {
-        own.has(from) == (from < hooks.size + at and leads_to(from, id, hooks, functions, matches))
-      }
-    }
-
     if matches.get(function.name.text) is some(ids) {
       add_host(edit hosts, hooks.size + at, ids, hooks)
     }
@@ -112,13 +106,7 @@ fn callers_by_name(hooks: [LinkedHook], functions: [read Function]) -> Callers {
   }
 
   var callers = Callers()
-  for id, linked in hooks {
-    invariant every name: Text, from: Size {
-      has_caller(callers, name, from) == (from < id and has_call(from, name, hooks, functions))
-    }
-
-    add_caller(edit callers, id, linked.hook.body)
-  }
+  for id, linked in hooks { add_caller(edit callers, id, linked.hook.body) }
 
   for at, function in functions {
     invariant every name: Text, from: Size {

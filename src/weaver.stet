@@ -42,8 +42,6 @@ pub fn weave(linked: Linked, edit warnings: List<Problem>) -> List<Definition> {
   var program = declare_flags(linked.hooks), names = copy linked.names
   for file, source in linked.sources {
     invariant is_ready(wishes, matches, linked) and is_sound(program, names, linked, file, 0)
-    invariant every done in linked.sources[..file] { has_globals(program, done) }
-    invariant declares_flags(program, linked.hooks)
 
     credit = Credit { owner: source.owner(), file: source.file }
     globals = source.globals.map(global => Definition { credit, content: :global(global) })

@@ -68,9 +68,11 @@ proof fn loses_no_circuit(
       every i in 1..path.size { is_kept(path[i - 1], path[i], inward, outward) }
     }
   } by {
-    prove every i in 1..path.size { is_sorted_out(path[i - 1], path[i], ranks, inward, outward) }
     prove every i in 1..path.size { is_kept(path[i - 1], path[i], inward, outward) } by {
+      // The link starts no lower than `start`,
       never_descends(path, ranks, 0, i - 1)
+
+      // and ends no higher.
       never_descends(path, ranks, i, path.size - 1)
     }
   }
@@ -110,5 +112,7 @@ proof fn is_out_of_reach(
 
   middle = min(ahead.levels.size, path.size - 1)
   prove ahead.is_seen[path[1..][middle - 1]]
+
+  // That's the same node, counted from the other end, so `behind` hasn't got that far.
   prove not behind.is_seen[path.reversed()[path.size - 1 - middle]]
 }

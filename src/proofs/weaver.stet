@@ -128,7 +128,6 @@ proof fn adds_layers(
     stays_woven(program, layers, function, source, linked)
   }
 
-  prove (program + layers)[program.size..program.size + layers.size] == layers
   prove is_woven_at(
     program.size,
     nesting,
