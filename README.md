@@ -69,7 +69,44 @@ program is itself a core file.
   with too few is skipped, with a warning.
 - Only an around hook can `proceed` or `return`. It may proceed any number of times, with an
   argument for each parameter that it named, and what it returns is the call's result.
-- Every call of a function goes through its hooks, even a call from one of those hooks.
+- Every call of a function goes through its hooks, even a call from one of those hooks, unless that
+  one is nonreentrant.
+
+### A hook that sets itself off
+
+`before all on "*" { log.write(hooked) }` would recurse without end, since `log.write` is hooked
+too. A hook gets one warning if a route leads from its body back to itself, and is still woven:
+
+    trace.wv:3: warning: the hook trace.all can set itself off: trace.all -> trace.emit -> log.write -> trace.all
+
+A body leads to each function that it calls, whatever the conditions and whoever might decline.
+`proceed` is no step. A function of the core also leads to each hook that's on it, apart from the
+nonreentrant ones. The route that's shown has the fewest steps. There are two remedies.
+
+**Leave functions out.** A hook can have several patterns, and several more after `except`.
+
+    before all on "buffer.*", "log.*" except "log.write", "*.peek" (path) { log.write(path) }
+
+It matches a function that fits any pattern before `except` and none after it, and goes on it once.
+A function that's left out doesn't have the hook for any purpose, including requests and warnings.
+If no function is left, one warning says that the hook `matches nothing`, and why. Otherwise there's
+one for each pattern that fits no function, and each exception that leaves nothing out because no
+function fits both it and a pattern. These go by names alone, and ignore parameters.
+
+**Make it `nonreentrant`.** Any kind of hook can be.
+
+    nonreentrant before copy on "buffer.save" (path, contents) {
+      buffer.save(path + "~", contents)
+    }
+
+Such a hook is *busy* while its own body runs, including all that the body calls and the arguments
+of its `proceed`. It isn't busy while the call goes on inward, so a recursive function still gets
+the hook at every level. While it's busy, calls of every function that it's on pass through it
+untouched. That isn't declining: the other hooks run as usual.
+
+The woven program keeps track of this in a plain global, such as `backup.copy__busy`. A nonreentrant
+around hook becomes three functions: one that tests and sets the global, its `__body`, and a
+`__proceed` that clears the global for the call inward.
 
 ### Ordering requests
 
@@ -111,8 +148,9 @@ They cover the runs that finish, and nothing proves that every run does. src/rul
 terms, apart from the code that they judge.
 
 **Proved**
-- **Matching.** A function of the core gets each hook that matches it, once, and no other. A
-  plugin's function gets none. A hook that matches nothing has a warning at its line.
+- **Matching.** A function of the core gets each hook that matches it, once, and no other, so never
+  one whose `except` leaves it out. A plugin's function gets none. A hook that matches nothing has a
+  warning at its line.
 - **Order.** The layers of every function obey every `order` line in every file, as the table above
   defines it. The step that nests one function's hooks refuses just when no nesting of them would
   keep the requests, or one asks a named after hook to start before a named hook of another kind.
@@ -131,9 +169,17 @@ terms, apart from the code that they judge.
   calling the next layer in, with the arguments that the hook doesn't name in their own places. A
   before hook's layer ends by calling inward, and an after hook's begins so, once, with the
   arguments and the result untouched. The last layer is the original, and the first has the
-  function's name.
-- **Declining.** Nothing calls an inner layer but the layer just outside it, and an around hook's
-  layer only does where the hook says `proceed`.
+  function's name. A nonreentrant hook adds just what the next item says.
+- **Busy hooks.** Each nonreentrant hook has a global that starts false, and that has the name of no
+  author's global and no other hook's. If it's true, the hook's layer skips the body, and passes on
+  the arguments and the result. Otherwise it's set just ahead of the body and cleared just behind
+  it, and cleared for each `proceed`'s call inward. That this makes a hook busy at just the right
+  times, when the program runs, is only tested.
+- **Declining.** Nothing calls an inner layer but the hook just outside it, and an around hook only
+  does where it says `proceed`, or to let a call through while it's busy.
+- **Routes.** The step that looks for routes finds one for a hook just when there is one, and that
+  route is real and has the fewest steps. That it's given every function, and turning a route into
+  a warning with the right names, is only tested.
 - **Names.** Every name in a body stands for the local or the definition that it did in its own
   file, and no local hides what a global is renamed to. Linking gives no two globals one name, and
   no two functions of the woven program share one. The parameters and the result that the weaver
@@ -142,8 +188,9 @@ terms, apart from the code that they judge.
   and the statements that an author wrote keep their line numbers.
 
 **Checked on every run.** The proofs rely on three things that the parser and the linker see to: no
-local has a dot in its name, only plugins have hooks, and no two hooks of a plugin share a name. If
-one of those were false, the command would crash and print no program.
+local has a dot in its name, only plugins have hooks, and no two hooks of a plugin share a name.
+The search for routes also relies on how a library groups the functions that can reach each other.
+If one of those were wrong, the command would crash and print no program.
 
 **Only tested**
 - Reading the files, what a `*` matches, and that files with no mistake are accepted.
@@ -151,13 +198,15 @@ one of those were false, the command would crash and print no program.
   or `proceed` outside a hook.
 - Printing the tree, with its credits and the comment that lists a function's hooks, and that
   nothing else is in it.
-- The words of every message, including a cycle's, and the warnings about requests and about
-  functions that a hook skips.
+- The words of every message, including a cycle's, and the warnings about requests, about idle
+  patterns and about functions that a hook skips.
+- The credits on the lines that the weaver adds to a hook, and that no local that it adds hides a
+  nonreentrant hook's global.
 - What the woven code does when it runs, and `--run` itself. The proofs are about the code's shape.
 
 The main test makes random editors with plugins. Their hooks branch, loop, decline and call hooked
 functions, and their names clash on purpose with each other's and with those that the weaver makes
 up. It reads the printed program back and runs it, and compares that with a model that renames
 nothing, tries every nesting and looks hooks up as it goes. It also checks the exact nesting, each
-step of a cycle, each line's credit and every warning. test/large.sh weaves 20,000 functions with
-six hooks each.
+step of a cycle or a route, each line's credit and every warning. test/large.sh weaves 20,000
+functions with six hooks each, and finds a route for each of 20,000 hooks.
