@@ -1,7 +1,11 @@
 # Notes
 
 ## Open questions about the spec
-None.
+- **Should a nonreentrant around hook with no `proceed` shut off what's inside it?** The ticket on
+  replacing hooks says that any around hook with no `proceed` does. But calls pass through a busy
+  hook, so what's inside can run, and leaving it out would break rules 5 and 10. So such a hook
+  shuts off nothing on a function that its body can lead to a call of. On its other functions it
+  does as the ticket says.
 
 ## Rules that must always hold
 1. Hooks run in an order that honors every request, as README.md's table defines it.
@@ -19,6 +23,8 @@ None.
     ordinary hook would.
 11. A weave that succeeds warns that a hook can set itself off exactly when a route leads from its
     body back to it, and the route shown is real.
+12. A listed hook or original has its code left out exactly when it's marked `(never runs)`.
+13. A hook gets the warning that it never runs exactly when it's so marked on some function.
 
 ## Other rules
 - `before` and `after` speak of when hooks start, and `outside` and `inside` of nesting.
@@ -41,7 +47,10 @@ None.
 - A route spells a plugin's function as its author did, even if it's woven under another name.
 - The warnings about routes come after those about matching, and before those about requests.
 - Each nonreentrant hook adds one global, `plugin.hook__busy`, at the top of the woven program, even
-  if it matches nothing.
+  if it matches nothing or is shut off everywhere.
+- Code that's shut off still counts in routes, and in whether a nonreentrant hook's body can lead to
+  a call of a function.
+- A layer that's left out takes up no generated name.
 - The lines that the weaver adds to a hook, such as its call inward, are credited to that hook's
   first or last line. Blank lines have no credit, and the sources' comments aren't kept.
 - A generated name that's taken gets `_2`, `_3` and so on. The core's functions and globals keep
