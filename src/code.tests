@@ -36,6 +36,12 @@ pub fn coin_source(coins: [Bool]) -> List<Text> {
 // Each step and each closing brace has a line to itself.
 pub fn block_source(heading: Str, steps: [Step]) -> List<Text> { opened(heading, steps) + ["}"] }
 
+// What's called is among these with its parenthesis, so it can be found without walking the tree.
+pub fn words_in(steps: [Step]) -> Set<Text> {
+  source = block_source("", steps).join(" ").replace("(", "( ").replace("-", " ")
+  Set.of(source.words().map(word => "{word}"))
+}
+
 fn opened(heading: Str, steps: [Step]) -> List<Text> {
   var lines: List<Text> = ["{heading} \{"]
   for step in steps { lines.append(step_source(step).map(line => "  {line}")) }

@@ -39,13 +39,14 @@ fn read_line(line: Str, world: World, sources: [Str]) -> Line {
 
 // A hook's entry is credited to its heading, and the others to the function's.
 fn check_comment(line: Line, world: World) {
-  if world.hooks.first_where(hook => line.code.ends_with(" {hook.label}")) is some(hook) {
-    expect line.code.ends_with(". {hook.sort()} {hook.label}")
+  entry = line.code.trim_suffix(" (never runs)")
+  if world.hooks.first_where(hook => entry.ends_with(" {hook.label}")) is some(hook) {
+    expect entry.ends_with(". {hook.sort()} {hook.label}")
     expect line.source == "{hook.heading()} \{"
       and world.owners[Int(line.file[0]) - 'a'] == hook.plugin
   } else {
     name = line.source.trim_prefix("fn ").cut('(').0
-    expect line.code == "# {name}, from the outside in:" or line.code.ends_with(". the original")
+    expect line.code == "# {name}, from the outside in:" or entry.ends_with(". the original")
     expect line.source.starts_with("fn ") and world.owners[Int(line.file[0]) - 'a'] == "core"
   }
 }

@@ -3,10 +3,13 @@
 // the only way in to what's nested inside it, and its locals are in a function of their own.
 //
 // A nonreentrant hook's layers also keep its flag, which is true just while the hook's body runs.
+//
+// The chain ends with the original, or else with a hook that shuts off all that's inside it.
 part proofs/layers
 
 import ./linker { LinkedHook }
 import ./names { Names }
+import ./replacers { shuts_off }
 import ./rules/filling { Blanks, is_filled, is_filled_block, is_filled_branch, is_filled_statement }
 import ./rules/nesting { is_gate, is_layer, is_pause, is_wrapped, name_of, plays, stages_of }
 import ./rules/program { declares_flags }
@@ -37,19 +40,21 @@ pub spec fn has_fresh_names(layers: [Definition], before: Names, after: Names) -
   }
 }
 
-// `nesting` has positions among the hooks, from the outside in.
+// `nesting` has positions among the hooks, from the outside in. `replacer` is the depth of the one
+// that shuts off the rest, if any does.
 pub fn wrap(
   original: Function,
   credit: Credit,
   nesting: [Size],
+  replacer: Size?,
   hooks: [LinkedHook],
   edit names: Names,
 ) -> List<Definition> {
-  claim is_wrapped(result, original, credit, nesting, hooks)
+  claim is_wrapped(result, original, credit, nesting, replacer, hooks)
   claim has_fresh_names(result, old names, names)
 
-  stages = stages_in(nesting, hooks)
-  chain = name_layers(original.name.text, stages, hooks, edit names)
+  stages = stages_in(nesting, replacer, hooks)
+  chain = name_layers(original.name.text, stages, replacer is none, hooks, edit names)
   var definitions = List<Definition>()
   for depth, stage in stages {
     invariant definitions.size == depth
@@ -58,8 +63,11 @@ pub fn wrap(
     definitions.push(stage_layer(stage, hooks, original, chain[depth..]))
   }
 
-  innermost = Function { ..original, name: Name { ..original.name, text: chain[stages.size] } }
-  definitions.push(Definition { credit, content: :function(innermost) })
+  if replacer is none {
+    innermost = Function { ..original, name: Name { ..original.name, text: chain[stages.size] } }
+    definitions.push(Definition { credit, content: :function(innermost) })
+  }
+
   definitions
 }
 
@@ -69,9 +77,9 @@ fn stage_layer(stage: Stage, hooks: [LinkedHook], original: Function, chain: [Te
 
   linked = hooks[stage.hook]
   function = match stage.role {
-    :whole => layer(linked, original, chain[0], chain[1], linked.flag)
+    :whole => layer(linked, original, chain[0], chain.get(1), linked.flag)
     :gate => gate(linked, original, chain[0], chain[1], chain[3])
-    :body => layer(linked, original, chain[0], chain[1], none)
+    :body => layer(linked, original, chain[0], chain.get(1), none)
     :proceed => pause(linked, original, chain[0], chain[1])
   }
 
@@ -80,11 +88,11 @@ fn stage_layer(stage: Stage, hooks: [LinkedHook], original: Function, chain: [Te
 
 // An around hook can return from anywhere, and proceed in the middle of an expression. So if it's
 // nonreentrant, its flag is kept by a layer on each side of its body.
-fn stages_in(nesting: [Size], hooks: [LinkedHook]) -> List<Stage> {
-  claim result == stages_of(nesting, hooks)
+fn stages_in(nesting: [Size], replacer: Size?, hooks: [LinkedHook]) -> List<Stage> {
+  claim result == stages_of(nesting, replacer, hooks)
 
   var stages = List<Stage>()
-  for id in nesting {
+  for id in nesting[..(replacer else nesting.size)] {
     if hooks[id].hook.is_nonreentrant and hooks[id].hook.kind is :around {
       stages.push(Stage { hook: id, role: :gate })
       stages.push(Stage { hook: id, role: :body })
@@ -94,23 +102,26 @@ fn stages_in(nesting: [Size], hooks: [LinkedHook]) -> List<Stage> {
     }
   }
 
+  if replacer is some(depth) { stages.push(Stage { hook: nesting[depth], role: :whole }) }
   stages
 }
 
-// Returns a name for each stage, and then one for the original.
+// Returns a name for each stage, and then one for the original if that's woven.
 fn name_layers(
   target: Text,
   stages: [Stage],
+  has_original: Bool,
   hooks: [LinkedHook],
   edit names: Names,
 ) -> List<Text> {
-  claim result.size == stages.size + 1
+  require has_original or not stages.is_empty()
+  claim result.size == stages.size + Int(has_original)
     and result[0] == target
     and are_fresh(result, old names, names)
 
   var chain: List<Text> = [target]
-  for depth in 0..stages.size {
-    chain.push(names.fresh(match stages.get(depth + 1) {
+  for depth in 1..stages.size + Int(has_original) {
+    chain.push(names.fresh(match stages.get(depth) {
       some(next) => {
         linked = hooks[next.hook]
         "{target}__{linked.credit.owner}__{linked.hook.name.text}{next.role.suffix}"
@@ -142,13 +153,14 @@ pub fn outline(
   target: Name,
   credit: Credit,
   nesting: [Size],
+  replacer: Size?,
   hooks: [LinkedHook],
 ) -> List<Definition> {
-  claim every line in result { line.content is :comment(_, _) }
+  claim every line in result { line.content is :comment(_, _, _) }
   claim result.size == if nesting.is_empty() { 0 } else { nesting.size + 2 }
   claim every depth, id in nesting {
     result[depth + 1].credit == hooks[id].credit
-      and result[depth + 1].content is :comment(line, _)
+      and result[depth + 1].content is :comment(line, _, _)
       and line == hooks[id].hook.name.line
   }
 
@@ -158,22 +170,23 @@ pub fn outline(
     linked = hooks[id]
     word = if linked.hook.is_nonreentrant { "nonreentrant " } else { "" }
     text = "  {depth + 1}. {word}{linked.hook.kind.name} {linked.label()}"
-    lines.push(comment(linked.credit, linked.hook.name, text))
+    lines.push(comment(linked.credit, linked.hook.name, text, shuts_off(replacer, depth)))
   }
 
-  lines.push(comment(credit, target, "  {nesting.size + 1}. the original"))
+  text = "  {nesting.size + 1}. the original"
+  lines.push(comment(credit, target, text, shuts_off(replacer, nesting.size)))
   lines
 }
 
-fn comment(credit: Credit, subject: Name, text: Str) -> Definition {
-  Definition { credit, content: :comment(subject.line, text) }
+fn comment(credit: Credit, subject: Name, text: Str, never_runs: Bool = false) -> Definition {
+  Definition { credit, content: :comment(subject.line, text, never_runs) }
 }
 
 // What `hooked` and `proceed` come to in one layer.
-data Site { target: Str, inner: Str, passed_on: [Name] }
+data Site { target: Str, inner: Text?, passed_on: [Name] }
 
 // `flag` is the one that this layer has to keep, if any.
-fn layer(linked: LinkedHook, original: Function, name: Str, inner: Text, flag: Text?) -> Function {
+fn layer(linked: LinkedHook, original: Function, name: Str, inner: Text?, flag: Text?) -> Function {
   require flag is none or linked.hook.kind is not :around
   claim result.name.text == name and is_layer(result, linked.hook, original, inner, flag)
 
@@ -195,14 +208,16 @@ fn layer(linked: LinkedHook, original: Function, name: Str, inner: Text, flag: T
   site = Site { target: original.name.text, inner, passed_on }
   var body = hook.body
   site.fill_block(edit body)
-  onward = site.call_inner(line, variables(hook.parameters))
   match hook.kind {
     :around => {}
     :before => {
+      onward = site.call_inner(line, variables(hook.parameters))
       if flag is some(busy) { guard(edit body, line, busy, onward) }
       add_return(edit body, onward)
     }
     :after => {
+      onward = site.call_inner(line, variables(hook.parameters))
+
       // A call leaves each flag as it found it, so this one can be tested on the way out.
       answer = hook.result else Name { text: locals.fresh("result"), line }
       if flag is some(busy) { guard(edit body, line, busy, :variable(answer)) }
@@ -283,11 +298,12 @@ fn add_return(edit body: Block, answer: Expression) {
 fn variables(names: [Name]) -> List<Expression> { names.map(name => Expression.variable(name)) }
 
 fn Site.call_inner(self, line: Int, arguments: [Expression]) -> Expression {
-  :call(Name { text: @inner, line }, arguments + variables(@passed_on))
+  text = @inner else panic("only a hook that never calls inward has no layer inside it")
+  :call(Name { text, line }, arguments + variables(@passed_on))
 }
 
 spec fn Site.blanks(self) -> Blanks {
-  Blanks { target: @target.bytes, inner: @inner.bytes, passed_on: @passed_on }
+  Blanks { target: @target.bytes, inner: @inner, passed_on: @passed_on }
 }
 
 fn Site.fill_block(self, edit block: Block) {

@@ -4,12 +4,13 @@ part proofs/linker
 
 import ./names { Names }
 import ./problem { Problem }
+import ./proceeds
 import ./rules/linking {
   are_apart, are_hooks_of, calls_only, credit_for, has_no_clash, has_no_twins, have_own_flags,
   is_linked, is_of_core, is_registered, is_renamed, is_settled,
 }
 import ./rules/meanings { is_respelled_function, is_respelled_hook }
-import ./rules/uses { is_in_block, keeps_to_its_kind, mentions }
+import ./rules/uses { is_in_block, keeps_to_its_kind, mentions, never_proceeds }
 import ./scope { Callee, Namespace }
 import ./syntax { Block, Function, Global, Hook, Name, Source, core_name }
 import ./woven { Credit }
@@ -20,9 +21,11 @@ pub type LinkedHook {
   pub readonly credit: Credit,
   pub readonly hook: Hook,
   pub readonly variables: Set<Text>,
+  pub readonly is_replacing: Bool,
   pub readonly flag: Text? = none,
 }
   claim keeps_to_its_kind(@hook)
+  claim @is_replacing == never_proceeds(@hook)
   claim every name: Text {
     if mentions(@hook, name) { @variables.has(name) }
   }
@@ -289,7 +292,8 @@ fn resolve_hooks(
 
   for edit hook in hooks {
     variables = scope.resolve_hook(edit hook, credit.file, own, core)
-    linked.push(LinkedHook { credit, hook, variables })
+    is_replacing = hook.kind is :around and not proceeds.in_block(hook.body)
+    linked.push(LinkedHook { credit, hook, variables, is_replacing })
   }
 }
 

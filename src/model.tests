@@ -148,6 +148,22 @@ pub fn World.nesting(self, target: Function) -> List<Hook> {
     else panic("the requests contradict each other")
 }
 
+// The outermost hook on the function that nothing gets past.
+pub fn World.replacer(self, target: Function) -> Hook? {
+  @nesting(target).first_where(hook => hook.is_replacing() and not hook.is_nonreentrant)
+}
+
+pub fn Hook.is_replacing(self) -> Bool {
+  @kind is :around and not code.words_in(@steps).has("proceed(")
+}
+
+// The hooks that are nested inside that one.
+pub fn World.shut_off(self, target: Function) -> List<Hook> {
+  replacer = @replacer(target) else return []
+  nesting = @nesting(target)
+  nesting[position(nesting, replacer) + 1..]
+}
+
 fn permutations(hooks: [Hook]) -> List<List<Hook>> {
   if hooks.is_empty() { return [[]] }
   var all = List<List<Hook>>()

@@ -19,7 +19,8 @@ pub fn print(program: [Definition]) -> Text {
       :global(global) =>
         printer.line(global.name.line, "var {global.name.text} = {spell_value(global.initial)}")
       :function(function) => printer.function(function)
-      :comment(line, text) => printer.line(line, "# {text}")
+      :comment(line, text, false) => printer.line(line, "# {text}")
+      :comment(line, text, true) => printer.line(line, "# {text} (never runs)")
     }
 
     output.add(printer.output)
@@ -29,7 +30,7 @@ pub fn print(program: [Definition]) -> Text {
 }
 
 fn belong_together(first: Content, second: Content) -> Bool {
-  (first, second) is (:global(_), :global(_)) | (:comment(_, _), _)
+  (first, second) is (:global(_), :global(_)) | (:comment(_, _, _), _)
 }
 
 // All code is printed through this, so no line goes without a credit.

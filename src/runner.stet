@@ -22,7 +22,7 @@ pub fn run(program: [Definition]) {
   var routines = Map<Text, Routine>(), globals = Map<Text, Value>()
   for definition in program {
     match definition.content {
-      :comment(_, _) => {}
+      :comment(_, _, _) => {}
       :global(global) => globals[global.name.text] = global.initial
       :function(function) => routines[function.name.text] = Routine {
         file: definition.credit.file,

@@ -13,10 +13,8 @@ fn Stop.label(self) -> Text {
   }
 }
 
-// It looks for a name and a parenthesis in the body's source, and so walks no tree.
 fn called_by(owner: Text, steps: [Step], world: World) -> List<Stop> {
-  source = code.block_source("", steps).join(" ").replace("(", "( ").replace("-", " ")
-  words = Set.of(source.words().map(word => "{word}"))
+  words = code.words_in(steps)
   in_sight = world.functions.filter(function => {
     function.owner == owner
       or (function.owner == "core"

@@ -6,6 +6,7 @@ import ./linker { Linked }
 import ./matching { Matches }
 import ./names { Names }
 import ./problem { Problem }
+import ./replacers
 import ./requests { Requests }
 import ./routes
 import ./rules/linking { calls_only, has_no_clash }
@@ -50,13 +51,14 @@ pub fn weave(linked: Linked, edit warnings: List<Problem>) -> List<Definition> {
       invariant is_ready(wishes, matches, linked) and is_sound(program, names, linked, file, count)
 
       nesting = nesting_of(function, source, matches, edit wishes, linked)
-      comments = outline(function.name, credit, nesting, linked.hooks)
+      replacer = replacers.find(nesting, linked.hooks)
+      comments = outline(function.name, credit, nesting, replacer, linked.hooks)
       program.append(comments)
 
       spec before = names
-      layers = wrap(function, credit, nesting, linked.hooks, edit names)
-      proof wraps_soundly(layers, nesting, function, credit, before, names, linked)
-      proof adds_layers(program, layers, nesting, before, names, linked, file, count)
+      layers = wrap(function, credit, nesting, replacer, linked.hooks, edit names)
+      proof wraps_soundly(layers, nesting, replacer, function, credit, before, names, linked)
+      proof adds_layers(program, layers, nesting, replacer, before, names, linked, file, count)
       program.append(layers)
     }
   }

@@ -2,6 +2,7 @@ import random
 import ./credits { check_credits }
 import ./cycles { check_cycle, check_ring }
 import ./helpers { error_in, output_of, warnings_in, woven_text }
+import ./marks { check_marks }
 import ./model { Hook, Order, World }
 import ./playing
 import ./tracing { check_routes }
@@ -101,6 +102,7 @@ fn check_world(world: World) -> Bool {
   woven = woven_text(sources)
   for target in targets {
     expect listed_hooks(woven, target.name) == world.nesting(target).map(hook => hook.label)
+    check_marks(woven, world, target)
   }
 
   log = playing.play_out(world).log

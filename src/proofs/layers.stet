@@ -19,7 +19,7 @@ spec fn is_stage(
   chain: [Text],
 ) -> Bool {
   stage.hook < hooks.size
-    and chain.size >= 2
+    and chain.size >= 1
     and definition.credit == hooks[stage.hook].credit
     and definition.content is :function(function)
     and function.name.text == chain[0]
@@ -28,7 +28,7 @@ spec fn is_stage(
       stage.role,
       hooks[stage.hook],
       original,
-      chain[1],
+      if chain.size > 1 { some(chain[1]) } else { none },
       if chain.size > 3 { some(chain[3]) } else { none },
     )
 }
@@ -41,12 +41,12 @@ pub proof fn calls_in_turn(
   role: Role,
   linked: LinkedHook,
   original: Function,
-  next: Text,
+  next: Text?,
   third: Text?,
 ) {
   require plays(woven, role, linked, original, next, third) and is_in_block(:call(name), woven.body)
   claim is_in_block(:call(name), linked.hook.body)
-    or name == next
+    or next == name
     or (role is :gate and third == name)
 
   match role {
@@ -62,16 +62,16 @@ pub proof fn only_calls_inward(
   woven: Function,
   hook: Hook,
   original: Function,
-  inner: Text,
+  inner: Text?,
   flag: Text?,
 ) {
   require is_layer(woven, hook, original, inner, flag) and is_in_block(:call(name), woven.body)
   claim is_in_block(:call(name), hook.body)
-    or (name == inner and (hook.kind is not :around or is_in_block(:proceed, hook.body)))
+    or (inner == name and (hook.kind is not :around or is_in_block(:proceed, hook.body)))
 
   blanks = Blanks {
     target: original.name.text.bytes,
-    inner: inner.bytes,
+    inner,
     passed_on: woven.parameters[hook.parameters.size..],
   }
 
@@ -86,7 +86,7 @@ pub proof fn only_calls_inward(
 spec fn adds_only_inner(name: Text, source: Statement, woven: Statement, blanks: Blanks) -> Bool {
   if is_in_statement(:call(name), woven) {
     is_in_statement(:call(name), source)
-      or (name.bytes == blanks.inner and is_in_statement(:proceed, source))
+      or (blanks.inner == name and is_in_statement(:proceed, source))
   } else {
     true
   }
@@ -113,8 +113,7 @@ proof fn statement_calls(name: Text, source: Statement, woven: Statement, blanks
 proof fn branch_calls(name: Text, source: Branch, woven: Branch, blanks: Blanks) {
   require is_filled_branch(source, woven, blanks)
   claim if is_in_branch(:call(name), woven) {
-    is_in_branch(:call(name), source)
-      or (name.bytes == blanks.inner and is_in_branch(:proceed, source))
+    is_in_branch(:call(name), source) or (blanks.inner == name and is_in_branch(:proceed, source))
   }
 
   expression_calls(name, source.condition, woven.condition, blanks)
@@ -124,8 +123,7 @@ proof fn branch_calls(name: Text, source: Branch, woven: Branch, blanks: Blanks)
 proof fn block_calls(name: Text, source: Block, woven: Block, blanks: Blanks) {
   require is_filled_block(source, woven, blanks)
   claim if is_in_block(:call(name), woven) {
-    is_in_block(:call(name), source)
-      or (name.bytes == blanks.inner and is_in_block(:proceed, source))
+    is_in_block(:call(name), source) or (blanks.inner == name and is_in_block(:proceed, source))
   }
 
   prove every at, statement in source.statements {
@@ -143,7 +141,7 @@ spec fn adds_inner_at_most(
 ) -> Bool {
   not is_in(:call(name), woven)
     or is_in(:call(name), source)
-    or (name.bytes == blanks.inner and is_in(:proceed, source))
+    or (blanks.inner == name and is_in(:proceed, source))
 }
 
 proof fn expression_calls(name: Text, source: Expression, woven: Expression, blanks: Blanks) {

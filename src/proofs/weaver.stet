@@ -100,6 +100,7 @@ proof fn adds_layers(
   program: [Definition],
   layers: [Definition],
   nesting: List<Size>,
+  replacer: Size?,
   before: Names,
   after: Names,
   linked: Linked,
@@ -112,6 +113,7 @@ proof fn adds_layers(
   require are_layers(
     layers,
     nesting,
+    replacer,
     linked.sources[file].functions[count],
     linked.sources[file],
     linked,
@@ -131,6 +133,7 @@ proof fn adds_layers(
   prove is_woven_at(
     program.size,
     nesting,
+    replacer,
     program + layers,
     linked.sources[file].functions[count],
     linked.sources[file],
@@ -143,13 +146,14 @@ proof fn adds_layers(
 proof fn wraps_soundly(
   layers: [Definition],
   nesting: [Size],
+  replacer: Size?,
   function: Function,
   credit: Credit,
   before: Names,
   after: Names,
   linked: Linked,
 ) {
-  require is_wrapped(layers, function, credit, nesting, linked.hooks)
+  require is_wrapped(layers, function, credit, nesting, replacer, linked.hooks)
     and has_fresh_names(layers, before, after)
   require calls_only(function.body, linked.names.taken)
     and linked.names.taken.has(function.name.text)
@@ -157,7 +161,7 @@ proof fn wraps_soundly(
   claim are_new_layers(layers, function, before, after, linked)
   claim every inner in layers[1..] { is_made_up(name_of(inner), linked) }
 
-  prove every depth, stage in stages_of(nesting, linked.hooks) {
+  prove every depth, stage in stages_of(nesting, replacer, linked.hooks) {
     every name: Text {
       if calls(layers[depth], name) and is_made_up(name, linked) {
         may_call(depth, name, layers, linked)
@@ -171,7 +175,7 @@ proof fn wraps_soundly(
         stage.role,
         linked.hooks[stage.hook],
         function,
-        name_of(layers[depth + 1]),
+        name_at(depth + 1, layers),
         name_at(depth + 3, layers),
       )
     }

@@ -2,14 +2,15 @@
 // the function's name, and each `proceed` is a call of the next layer in.
 import ../syntax { Action, Block, Branch, Expression, Name, Statement }
 
-// `passed_on` are the layer's parameters that the hook doesn't name.
-pub spec data Blanks { target: [u8], inner: [u8], passed_on: [Name] }
+// `passed_on` are the layer's parameters that the hook doesn't name. With no `inner`, a `proceed`
+// can't be filled in.
+pub spec data Blanks { target: [u8], inner: Text?, passed_on: [Name] }
 
 pub spec fn is_filled(source: Expression, woven: Expression, blanks: Blanks) -> Bool {
   match source {
     :hooked(_) => woven is :literal(:text(text)) and text.bytes == blanks.target
     :proceed(line, arguments) => woven is :call(name, given)
-      and name.text.bytes == blanks.inner
+      and blanks.inner == name.text
       and name.line == line
       and given.size >= arguments.size
       and (every at, argument in arguments { is_filled(argument, given[at], blanks) })

@@ -6,11 +6,17 @@ import ../woven { Credit, Definition }
 import ./filling { Blanks, are_variables, is_filled_block, is_filled_statement }
 import ./uses { are_distinct, is_among, is_in_block, mentions }
 
-// A hook has one layer, unless it's a nonreentrant around hook, which has three.
-pub spec fn stages_of(nesting: [Size], hooks: [LinkedHook]) -> [Stage] {
-  nesting.flat_map(id => stages_of_hook(id, hooks))
+// The hooks inside the one at the depth `replacer` have no layers.
+pub spec fn stages_of(nesting: [Size], replacer: Size?, hooks: [LinkedHook]) -> [Stage] {
+  if replacer is some(depth) and depth < nesting.size {
+    nesting[..depth].flat_map(id => stages_of_hook(id, hooks))
+      + [Stage { hook: nesting[depth], role: :whole }]
+  } else {
+    nesting.flat_map(id => stages_of_hook(id, hooks))
+  }
 }
 
+// A hook has one layer, unless it's a nonreentrant around hook, which has three.
 pub spec fn stages_of_hook(id: Size, hooks: [LinkedHook]) -> [Stage] {
   if id < hooks.size and hooks[id].hook.is_nonreentrant and hooks[id].hook.kind is :around {
     [
@@ -23,17 +29,20 @@ pub spec fn stages_of_hook(id: Size, hooks: [LinkedHook]) -> [Stage] {
   }
 }
 
-// There are the hooks' layers, from the outside in, and then the original with only its name
-// changed. Each is credited to its author, and the outermost has the function's own name.
+// There are the hooks' layers, from the outside in, and then, unless it's replaced, the original
+// with only its name changed. Each is credited to its author, and the outermost has the function's
+// own name.
 pub spec fn is_wrapped(
   layers: [Definition],
   original: Function,
   credit: Credit,
   nesting: [Size],
+  replacer: Size?,
   hooks: [LinkedHook],
 ) -> Bool {
-  stages = stages_of(nesting, hooks)
-  layers.size == stages.size + 1
+  stages = stages_of(nesting, replacer, hooks)
+  layers.size == stages.size + Int(replacer is none)
+    and layers.size > 0
     and name_of(layers[0]) == original.name.text
     and (every depth, stage in stages {
       stage.hook < hooks.size
@@ -44,12 +53,16 @@ pub spec fn is_wrapped(
           stage.role,
           hooks[stage.hook],
           original,
-          name_of(layers[depth + 1]),
+          name_at(depth + 1, layers),
           name_at(depth + 3, layers),
         )
     })
-    and layers[stages.size].credit == credit
-    and layers[stages.size].content is :function(innermost)
+    and (replacer is not none or is_original(layers[stages.size], original, credit))
+}
+
+pub spec fn is_original(layer: Definition, original: Function, credit: Credit) -> Bool {
+  layer.credit == credit
+    and layer.content is :function(innermost)
     and innermost.name.line == original.name.line
     and innermost.parameters == original.parameters
     and innermost.body == original.body
@@ -61,16 +74,19 @@ pub spec fn plays(
   role: Role,
   linked: LinkedHook,
   original: Function,
-  next: Text,
+  next: Text?,
   third: Text?,
 ) -> Bool {
   match role {
     :whole => is_layer(layer, linked.hook, original, next, linked.flag)
     :body => is_layer(layer, linked.hook, original, next, none)
     :gate => layer.parameters == original.parameters
+      and next is some(hook_body)
       and third is some(inner)
-      and is_gate(layer, linked, next, inner)
-    :proceed => layer.parameters == original.parameters and is_pause(layer, linked, next)
+      and is_gate(layer, linked, hook_body, inner)
+    :proceed => layer.parameters == original.parameters
+      and next is some(inner)
+      and is_pause(layer, linked, inner)
   }
 }
 
@@ -93,20 +109,20 @@ pub spec fn is_layer(
   layer: Function,
   hook: Hook,
   original: Function,
-  inner: Text,
+  inner: Text?,
   flag: Text?,
 ) -> Bool {
   if not hook.parameters.is_prefix_of(layer.parameters) { return false }
   passed_on = layer.parameters[hook.parameters.size..]
-  blanks = Blanks { target: original.name.text.bytes, inner: inner.bytes, passed_on }
+  blanks = Blanks { target: original.name.text.bytes, inner, passed_on }
   layer.name.line == hook.name.line
     and layer.parameters.size == original.parameters.size
     and are_distinct(layer.parameters)
     and (every name in passed_on { not mentions(hook, name.text) })
     and match hook.kind {
       :around => flag is none and is_filled_block(hook.body, layer.body, blanks)
-      :before => runs_before(layer, hook, inner, blanks, flag)
-      :after => runs_after(layer, hook, inner, blanks, flag)
+      :before => inner is some(callee) and runs_before(layer, hook, callee, blanks, flag)
+      :after => inner is some(callee) and runs_after(layer, hook, callee, blanks, flag)
     }
 }
 

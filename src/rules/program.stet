@@ -18,8 +18,8 @@ pub spec fn has_woven(
   linked: Linked,
 ) -> Bool {
   any start in 0..program.size {
-    any nesting: List<Size> {
-      is_woven_at(start, nesting, program, function, source, linked)
+    any nesting: List<Size>, replacer: Size? {
+      is_woven_at(start, nesting, replacer, program, function, source, linked)
     }
   }
 }
@@ -27,25 +27,27 @@ pub spec fn has_woven(
 pub spec fn is_woven_at(
   start: Int,
   nesting: [Size],
+  replacer: Size?,
   program: [Definition],
   function: Function,
   source: Source,
   linked: Linked,
 ) -> Bool {
-  end = start + stages_of(nesting, linked.hooks).size + 1
+  end = start + stages_of(nesting, replacer, linked.hooks).size + Int(replacer is none)
   0 <= start
     and end <= program.size
-    and are_layers(program[start..end], nesting, function, source, linked)
+    and are_layers(program[start..end], nesting, replacer, function, source, linked)
 }
 
 pub spec fn are_layers(
   layers: [Definition],
   nesting: [Size],
+  replacer: Size?,
   function: Function,
   source: Source,
   linked: Linked,
 ) -> Bool {
-  is_wrapped(layers, function, credit_for(source), nesting, linked.hooks)
+  is_wrapped(layers, function, credit_for(source), nesting, replacer, linked.hooks)
     and (every inner in layers[1..] { is_made_up(name_of(inner), linked) })
     and if source.plugin is none {
       is_nested_right(nesting, function, linked)

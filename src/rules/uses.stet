@@ -64,6 +64,11 @@ pub spec fn mentions(hook: Hook, name: Text) -> Bool {
   is_in_heading(name, hook) or is_in_block(:variable(name), hook.body)
 }
 
+// A before or after hook's layer calls inward for it.
+pub spec fn never_proceeds(hook: Hook) -> Bool {
+  hook.kind is :around and not is_in_block(:proceed, hook.body)
+}
+
 // No hook changes the arguments or the result that it's given, and only an around hook can leave
 // early or call inward for itself. It does that with an argument for each parameter that it names,
 // so those that are passed on keep their places.
