@@ -101,6 +101,22 @@ test "a cycle exits with 1 and prints no program, but hooks are still flagged" w
   })
 }
 
+test "a weave that fails says nothing of the hooks that it had found shut off" with scenarios {
+  with_tool(() => {
+    write_file("f.wv", "fn f() \{}\nfn g() \{}\norder p.last inside p.last")
+    write_file(
+      "p.wv",
+      "plugin p\naround wall on \"f\" \{}\nbefore h on \"f\" \{}\nafter last on \"g\" \{}",
+    )
+    stderr = """
+      f.wv:3: error: the requests for g form a cycle: p.last -> p.last
+        p.last has to be outside p.last: `order p.last inside p.last` at f.wv:3
+
+      """
+    expect run_command("f.wv p.wv") == CommandResult { exit_code: 1, stderr }
+  })
+}
+
 const demo = embed "../demo/"
 
 test "the demo, as the README shows it" with scenarios {

@@ -1,4 +1,5 @@
 // Checks what a woven world says of the code that's shut off.
+import ./helpers { line_at }
 import ./model { Function, World }
 
 // Just what the model shuts off is marked, and just the other entries have code. An entry's
@@ -18,5 +19,22 @@ pub fn check_marks(woven: Str, world: World, target: Function) {
   for entry in entries {
     has_code = headings.any(heading => heading.cut_last('#').1 == entry.cut_last('#').1)
     expect has_code != entry.contains("(never runs)")
+  }
+}
+
+// Checks that the list ends with the warnings about hooks that never run, and takes those out.
+pub fn check_losses(edit warnings: List<Text>, world: World, sources: [Str]) {
+  for hook in world.hooks.reversed() {
+    targets =
+      world.targets().filter(target => world.shut_off(target).any(each => each.label == hook.label))
+    target = targets.first() else continue
+    replacer = world.replacer(target) else panic("something shuts it off")
+    more = if targets.size > 1 { " (and {targets.size - 1} more)" } else { "" }
+    warning = warnings.pop() else panic("{hook.label} has no warning")
+    (place, message) = warning.cut_text(": warning: ")
+    expect message
+      == "{replacer.label} doesn't proceed, so the hook {hook.label} never runs on {target.name}{more}"
+    expect line_at(place, sources) == "{hook.heading()} \{"
+    expect world.owners[Int(place[0]) - 'a'] == hook.plugin
   }
 }

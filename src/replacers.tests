@@ -1,4 +1,4 @@
-import ./helpers { output_of, woven_text }
+import ./helpers { output_of, warnings_in, woven_text }
 
 const core = `
   fn f(a) { return a }
@@ -58,4 +58,28 @@ test "a `proceed` counts wherever it stands, and whatever the conditions" {
 
   woven = woven_text([core, "plugin p\naround h on \"f\" \{ {body} }"])
   expect woven.contains("fn f__original(a)") and not woven.contains("never runs")
+}
+
+test "each hook that's shut off gets one warning, after all others and in the order of loading" {
+  plugin = `
+    plugin p
+    around on_g on "g" {}
+    before both on "g", "f" {}
+    around inner on "f" {}
+    around outer on "f" {}
+    before stray on "h" {}
+    order p.outer outside p.inner
+    order p.inner outside p.both
+    order p before gone
+    `
+  expect warnings_in([core, plugin]) == [
+    `b:6: warning: the hook p.stray matches nothing: the core has no function "h"`,
+    "b:9: warning: `order p before gone` has no effect: gone isn't loaded",
+    "b:3: warning: p.outer doesn't proceed, so the hook p.both never runs on f (and 1 more)",
+    "b:4: warning: p.outer doesn't proceed, so the hook p.inner never runs on f",
+  ]
+}
+
+test "replacing a function gets no warning" {
+  expect warnings_in([core, "plugin p\nafter note on \"f\" \{}\naround wall on \"*\" \{}"]) == []
 }

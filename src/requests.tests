@@ -84,6 +84,9 @@ test "a ring of requests is shown, even if each is about another function" {
       `order p outside q` at a:1
       `order q outside r` at a:2
       `order p inside r` at a:3
+    c:2: warning: r.h doesn't proceed, so the hook p.h never runs on rp
+    d:2: warning: p.h doesn't proceed, so the hook q.h never runs on pq
+    e:2: warning: q.h doesn't proceed, so the hook r.h never runs on qr
     """
 }
 

@@ -6,7 +6,7 @@ import ./linker { Linked }
 import ./matching { Matches }
 import ./names { Names }
 import ./problem { Problem }
-import ./replacers
+import ./replacers { Losses }
 import ./requests { Requests }
 import ./routes
 import ./rules/linking { calls_only, has_no_clash }
@@ -40,7 +40,7 @@ pub fn weave(linked: Linked, edit warnings: List<Problem>) -> List<Definition> {
   matches = matching.match_hooks(linked.hooks, core_functions(linked.sources), edit warnings)
   routes.flag(linked, matches, edit warnings)
   var wishes = requests.gather(linked, edit warnings)
-  var program = declare_flags(linked.hooks), names = copy linked.names
+  var program = declare_flags(linked.hooks), names = copy linked.names, losses = Losses()
   for file, source in linked.sources {
     invariant is_ready(wishes, matches, linked) and is_sound(program, names, linked, file, 0)
 
@@ -52,6 +52,7 @@ pub fn weave(linked: Linked, edit warnings: List<Problem>) -> List<Definition> {
 
       nesting = nesting_of(function, source, matches, edit wishes, linked)
       replacer = replacers.find(nesting, linked.hooks)
+      replacers.add_losses(edit losses, function.name.text, nesting, replacer)
       comments = outline(function.name, credit, nesting, replacer, linked.hooks)
       program.append(comments)
 
@@ -65,6 +66,7 @@ pub fn weave(linked: Linked, edit warnings: List<Problem>) -> List<Definition> {
 
   wishes.flag_weak(edit warnings)
   wishes.flag_ring(edit warnings)
+  warnings.append(replacers.warnings_for(losses, linked.hooks))
   program
 }
 

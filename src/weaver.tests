@@ -2,7 +2,7 @@ import random
 import ./credits { check_credits }
 import ./cycles { check_cycle, check_ring }
 import ./helpers { error_in, output_of, warnings_in, woven_text }
-import ./marks { check_marks }
+import ./marks { check_losses, check_marks }
 import ./model { Hook, Order, World }
 import ./playing
 import ./tracing { check_routes }
@@ -112,6 +112,7 @@ fn check_world(world: World) -> Bool {
   expect output_of([woven]) == log.join("; ")
   check_credits(woven, world, sources)
   var warnings = warnings_in(sources)
+  check_losses(edit warnings, world, sources)
   if not world.can_line_up() {
     expect warnings.last() is some(last) and last.contains("form a cycle")
     check_ring(warnings.remove(warnings.size - 1), world, sources)
