@@ -49,7 +49,7 @@
 - Each nonreentrant hook adds one global, `plugin.hook__busy`, at the top of the woven program, even
   if it matches nothing or is shut off everywhere.
 - Code that's shut off still counts in routes, and in whether a nonreentrant hook's body can lead to
-  a call of a function.
+  a call of a function. So code can be kept, unmarked, that only left-out code could have got to.
 - A layer that's left out takes up no generated name.
 - The lines that the weaver adds to a hook, such as its call inward, are credited to that hook's
   first or last line. Blank lines have no credit, and the sources' comments aren't kept.

@@ -11,7 +11,7 @@ import ./linker { LinkedHook }
 import ./names { Names }
 import ./replacers { shuts_off }
 import ./rules/filling { Blanks, is_filled, is_filled_block, is_filled_branch, is_filled_statement }
-import ./rules/nesting { is_gate, is_layer, is_pause, is_wrapped, name_of, plays, stages_of }
+import ./rules/nesting { is_gate, is_layer, is_toggle, is_wrapped, name_of, plays, stages_of }
 import ./rules/program { declares_flags }
 import ./rules/uses { are_distinct, is_in, is_in_block, is_in_branch, is_in_statement }
 import ./syntax { Block, Branch, Expression, Function, Global, Hook, Name, Operation, Statement }
@@ -21,6 +21,7 @@ import ./woven { Credit, Definition }
 pub table Role | suffix: Str {
   whole        | ""
   gate         | ""
+  latch        | ""
   body         | "__body"
   proceed      | "__proceed"
 }
@@ -80,14 +81,16 @@ fn stage_layer(stage: Stage, hooks: [LinkedHook], original: Function, chain: [Te
     :whole => layer(linked, original, chain[0], chain.get(1), linked.flag)
     :gate => gate(linked, original, chain[0], chain[1], chain[3])
     :body => layer(linked, original, chain[0], chain.get(1), none)
-    :proceed => pause(linked, original, chain[0], chain[1])
+    :latch => toggle(linked, original, chain[0], chain[1], true)
+    :proceed => toggle(linked, original, chain[0], chain[1], false)
   }
 
   Definition { credit: linked.credit, content: :function(function) }
 }
 
 // An around hook can return from anywhere, and proceed in the middle of an expression. So if it's
-// nonreentrant, its flag is kept by a layer on each side of its body.
+// nonreentrant, its flag is kept by a layer on each side of its body. One that shuts off the rest
+// has nothing to pass a call on to, and just needs a latch on the outside.
 fn stages_in(nesting: [Size], replacer: Size?, hooks: [LinkedHook]) -> List<Stage> {
   claim result == stages_of(nesting, replacer, hooks)
 
@@ -102,7 +105,16 @@ fn stages_in(nesting: [Size], replacer: Size?, hooks: [LinkedHook]) -> List<Stag
     }
   }
 
-  if replacer is some(depth) { stages.push(Stage { hook: nesting[depth], role: :whole }) }
+  if replacer is some(depth) {
+    last = nesting[depth]
+    if hooks[last].hook.is_nonreentrant {
+      stages.push(Stage { hook: last, role: :latch })
+      stages.push(Stage { hook: last, role: :body })
+    } else {
+      stages.push(Stage { hook: last, role: :whole })
+    }
+  }
+
   stages
 }
 
@@ -249,18 +261,24 @@ fn gate(
   Function { name: Name { text: name, line }, parameters: original.parameters, body }
 }
 
-// A `proceed` calls this, once its arguments are worked out. It clears the flag for the call
-// inward.
-fn pause(linked: LinkedHook, original: Function, name: Str, inner: Text) -> Function {
+// Gives the flag a value for the call inward, and the other value afterward. A latch sets it for
+// the hook's body. A `proceed` clears it, once its arguments are worked out.
+fn toggle(
+  linked: LinkedHook,
+  original: Function,
+  name: Str,
+  inner: Text,
+  is_busy: Bool,
+) -> Function {
   claim result.name.text == name and result.parameters == original.parameters
-  claim is_pause(result, linked, inner)
+  claim is_toggle(result, linked, inner, is_busy)
 
   flag = linked.flag else panic("a nonreentrant hook has a flag")
   line = linked.hook.name.line
   last_line = linked.hook.body.last_line
   (answer, statement) = relay(original, inner, line)
   var body = Block {
-    statements: [set_flag(flag, false, line), statement, set_flag(flag, true, last_line)],
+    statements: [set_flag(flag, is_busy, line), statement, set_flag(flag, not is_busy, last_line)],
     last_line,
   }
 

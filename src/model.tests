@@ -1,6 +1,7 @@
 // An editor with plugins, and a slow account of how their hooks should nest, which tries every
 // nesting. Like the rest of the model, it calls none of the weaver's code.
 import ./code { Step, Term }
+import ./tracing
 
 pub type Kind = before | after | around
 pub type Word = before | after | outside | inside
@@ -150,7 +151,9 @@ pub fn World.nesting(self, target: Function) -> List<Hook> {
 
 // The outermost hook on the function that nothing gets past.
 pub fn World.replacer(self, target: Function) -> Hook? {
-  @nesting(target).first_where(hook => hook.is_replacing() and not hook.is_nonreentrant)
+  @nesting(target).first_where(hook => {
+    hook.is_replacing() and not (hook.is_nonreentrant and tracing.can_call(self, hook, target))
+  })
 }
 
 pub fn Hook.is_replacing(self) -> Bool {

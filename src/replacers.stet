@@ -1,11 +1,26 @@
-// A replacing hook is an around hook with no `proceed`. It shuts off what's nested inside it.
-import ./linker { LinkedHook }
+// A replacing hook is an around hook with no `proceed`. It shuts off what's nested inside it,
+// unless it's nonreentrant and the function may be called while it's busy. Such a call passes
+// through it.
+import ./linker { Linked, LinkedHook }
+import ./matching { Matches }
 import ./problem { Problem }
+import ./routes { Reentries }
 
-// Returns the depth of the outermost hook that shuts off the rest of a function's nesting. Calls
-// can pass through a nonreentrant hook.
-pub fn find(nesting: [Size], hooks: [LinkedHook]) -> Size? {
-  nesting.find_where(id => hooks[id].is_replacing and not hooks[id].hook.is_nonreentrant)
+// Few programs have a hook that's both, and the others are spared the search.
+pub fn reentries_in(linked: Linked, matches: Matches) -> Reentries {
+  if linked.hooks.any(each => each.is_replacing and each.hook.is_nonreentrant) {
+    routes.reentries(linked.hooks, routes.all_functions(linked), matches)
+  } else {
+    Reentries()
+  }
+}
+
+// Returns the depth of the outermost hook that shuts off the rest of a function's nesting.
+pub fn find(function: Text, nesting: [Size], hooks: [LinkedHook], reentries: Reentries) -> Size? {
+  nesting.find_where(id => {
+    hooks[id].is_replacing
+      and not (hooks[id].hook.is_nonreentrant and reentries.has((id, function)))
+  })
 }
 
 // The original's depth is the number of its hooks.

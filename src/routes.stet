@@ -1,27 +1,33 @@
-// Warns of each hook that can set itself off. rules/routes.stet says how the stops are numbered.
+// Finds where a hook's body leads back to the hook. rules/routes.stet says how the stops are
+// numbered.
 import ./callees
 import ./circuits { Circuits }
 import ./linker { Linked, LinkedHook }
 import ./matching { Matches }
 import ./problem { Problem }
-import ./rules/routes { has_call, is_route, leads_to }
+import ./rules/routes { has_call, is_reentry, is_route, may_start }
 import ./rules/uses { is_in_block }
 import ./syntax { Block, Function }
 
+// Warns of each hook that can set itself off.
 pub fn flag(linked: Linked, matches: Matches, edit warnings: List<Problem>) {
   claim (old warnings).is_prefix_of(warnings)
 
+  labels = linked.hooks.map(each => each.label()) + linked.function_labels
+  for id, found in find(linked.hooks, all_functions(linked), matches) {
+    route = found else continue
+    stops = route.map(stop => labels[stop]).join(" -> ")
+    warnings.push(linked.hooks[id].warning("the hook {labels[id]} can set itself off: {stops}"))
+  }
+}
+
+pub fn all_functions(linked: Linked) -> List<read Function> {
   var functions = List<read Function>()
   for source in linked.sources {
     for function in source.functions { functions.push(function) }
   }
 
-  labels = linked.hooks.map(each => each.label()) + linked.function_labels
-  for id, found in find(linked.hooks, functions, matches) {
-    route = found else continue
-    stops = route.map(stop => labels[stop]).join(" -> ")
-    warnings.push(linked.hooks[id].warning("the hook {labels[id]} can set itself off: {stops}"))
-  }
+  functions
 }
 
 // Returns a route with the fewest steps for each hook, if it has any.
@@ -39,11 +45,35 @@ fn find(hooks: [LinkedHook], functions: [read Function], matches: Matches) -> Li
     }
   }
 
-  circuits = Circuits(steps_between(hooks, functions, matches))
+  var steps = steps_between(hooks, functions, matches)
+  for id, linked in hooks {
+    if linked.hook.is_nonreentrant { steps[id].clear() }
+  }
+
+  circuits = Circuits(steps)
   List.filled_by(hooks.size, id => circuits.shortest(id))
 }
 
-// For each stop, those that lead to it.
+// Each is a hook's id, and a function of that hook's that may be called while its body runs.
+pub type Reentries = Set<(Size, Text)>
+
+pub fn reentries(hooks: [LinkedHook], functions: [read Function], matches: Matches) -> Reentries {
+  claim every chain: List<Size>, id: Size, name: Text {
+    if is_reentry(chain, id, name, hooks, functions, matches) { result.has((id, name)) }
+  }
+
+  circuits = Circuits(steps_between(hooks, functions, matches))
+  var found = Reentries()
+  for at, function in functions {
+    for stop in circuits.outward[hooks.size + at] {
+      if stop < hooks.size { found.add((stop, function.name.text)) }
+    }
+  }
+
+  found
+}
+
+// For each stop, those that may start it.
 fn steps_between(
   hooks: [LinkedHook],
   functions: [read Function],
@@ -52,7 +82,7 @@ fn steps_between(
   claim result.size == hooks.size + functions.size
   claim every to, own in result {
     every from: Size {
-      own.has(from) == leads_to(from, to, hooks, functions, matches)
+      own.has(from) == may_start(from, to, hooks, functions, matches)
     }
   }
 
@@ -61,37 +91,30 @@ fn steps_between(
     + functions.map(function => callers.get(function.name.text) else [])
 }
 
-// For each hook, the functions that lead to it.
+// For each hook, the functions that it's on.
 fn hosts_of(hooks: [LinkedHook], functions: [read Function], matches: Matches) -> List<List<Size>> {
   claim result.size == hooks.size and every id, own in result {
     every from: Size {
-      own.has(from) == leads_to(from, id, hooks, functions, matches)
+      own.has(from) == may_start(from, id, hooks, functions, matches)
     }
   }
 
   var hosts = List.filled(hooks.size, List<Size>())
   for at, function in functions {
-    if matches.get(function.name.text) is some(ids) {
-      add_host(edit hosts, hooks.size + at, ids, hooks)
-    }
+    if matches.get(function.name.text) is some(ids) { add_host(edit hosts, hooks.size + at, ids) }
   }
 
   hosts
 }
 
-fn add_host(edit hosts: [List<Size>], stop: Size, ids: [Size], hooks: [LinkedHook]) {
-  proved require hosts.size == hooks.size
+fn add_host(edit hosts: [List<Size>], stop: Size, ids: [Size]) {
   claim every id, own in hosts {
     every from: Size {
-      own.has(from)
-        == ((old hosts)[id].has(from)
-          or (from == stop and ids.has(id) and not hooks[id].hook.is_nonreentrant))
+      own.has(from) == ((old hosts)[id].has(from) or (from == stop and ids.has(id)))
     }
   }
 
-  for id in ids {
-    if not hooks[id].hook.is_nonreentrant { hosts[id].push(stop) }
-  }
+  for id in ids { hosts[id].push(stop) }
 }
 
 type Callers = Map<Text, List<Size>>

@@ -28,16 +28,18 @@ fn called_by(owner: Text, steps: [Step], world: World) -> List<Stop> {
 
 type Steps = Map<Stop, List<Stop>>
 
-fn steps_in(world: World) -> Steps {
+// Routes keep out of nonreentrant hooks, though calls do start them.
+fn steps_in(world: World, enters_all: Bool = false) -> Steps {
   var steps = Steps()
   for hook in world.hooks {
     steps[:hook(hook.label)] = called_by(hook.plugin, hook.steps, world)
   }
 
   for function in world.functions {
-    hooks = world.hooks.filter(
-      hook => function.owner == "core" and hook.is_on(function) and not hook.is_nonreentrant
-    )
+    hooks = world.hooks.filter(hook => {
+      function.owner == "core" and hook.is_on(function) and (enters_all or not hook.is_nonreentrant)
+    })
+
     steps[:function(function.owner, function.name)] =
       called_by(function.owner, function.steps, world) + hooks.map(hook => Stop.hook(hook.label))
   }
@@ -58,6 +60,18 @@ pub fn fewest_steps(world: World, hook: Hook) -> Int? {
   }
 
   none
+}
+
+// Whether the hook's body can lead to a call of the function.
+pub fn can_call(world: World, hook: Hook, target: Function) -> Bool {
+  steps = steps_in(world, enters_all: true)
+  var stops: List<Stop> = [:hook(hook.label)]
+  for _ in 0..steps.size {
+    stops = one_step_on(stops, steps)
+    if stops.has(:function("core", target.name)) { return true }
+  }
+
+  false
 }
 
 // Checks the warnings about routes, and takes them out of the list.

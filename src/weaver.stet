@@ -39,6 +39,7 @@ pub fn weave(linked: Linked, edit warnings: List<Problem>) -> List<Definition> {
 
   matches = matching.match_hooks(linked.hooks, core_functions(linked.sources), edit warnings)
   routes.flag(linked, matches, edit warnings)
+  reentries = replacers.reentries_in(linked, matches)
   var wishes = requests.gather(linked, edit warnings)
   var program = declare_flags(linked.hooks), names = copy linked.names, losses = Losses()
   for file, source in linked.sources {
@@ -51,7 +52,7 @@ pub fn weave(linked: Linked, edit warnings: List<Problem>) -> List<Definition> {
       invariant is_ready(wishes, matches, linked) and is_sound(program, names, linked, file, count)
 
       nesting = nesting_of(function, source, matches, edit wishes, linked)
-      replacer = replacers.find(nesting, linked.hooks)
+      replacer = replacers.find(function.name.text, nesting, linked.hooks, reentries)
       replacers.add_losses(edit losses, function.name.text, nesting, replacer)
       comments = outline(function.name, credit, nesting, replacer, linked.hooks)
       program.append(comments)

@@ -220,6 +220,23 @@ test "a hook is said to set itself off just when the model finds a route, howeve
   expect without >= 300 and short >= 300 and long >= 50
 }
 
+test "a replacing hook shuts off what the model says, and never what a call could get to" {
+  set_time_limit(120s)
+  var rng = random.new(9), shut_off = 0, latched = 0, passed = 0
+  for _ in 0..300 {
+    world = worlds.make_usurpers(edit rng)
+    expect check_world(world)
+    passed_through = playing.play_out(world).passed_through
+    passed += world.hooks.count(hook => hook.is_replacing() and passed_through.has(hook.label))
+    for target in world.targets() {
+      shut_off += world.shut_off(target).size
+      latched += Int(world.replacer(target) is some(hook) and hook.is_nonreentrant)
+    }
+  }
+
+  expect shut_off >= 300 and latched >= 100 and passed >= 100
+}
+
 // Otherwise the tests above could pass without trying what they're for.
 test "in many of the worlds, a plugin's name or a layer's has to give way" {
   var rng = random.new(2), signs = Map<Text, Int>()

@@ -97,6 +97,33 @@ pub fn make_maze(edit rng: random.Rng) -> World {
   world
 }
 
+// Many replacing hooks, most of them nonreentrant, with few calls among them. So a busy one is
+// passed through on some of its functions and not on others. A coin guards each call but main's.
+pub fn make_usurpers(edit rng: random.Rng) -> World {
+  var maker = Maker { rng: random.new(u64(rng.below(1 << 60))) }
+  var world = World { owners: ["core", "p"], coins: List.filled(24, true) }
+  names: List<Text> = ["f.x", "f.y", "g.x", "g.y"]
+  for name in names {
+    steps = [Step.show([Term.word(name)])] + maker.maybe_call(names)
+    world.functions.push(Function { owner: "core", name, parameters: [], steps })
+  }
+
+  for number in 0..4 {
+    kind = if maker.one_in(3) { maker.pick(Kind.all) } else { Kind.around }
+    hook = bare_hook("p", "p.h{number}", kind, maker.pick(names + ["f.*", "*.x"]))
+    steps = hook.steps + maker.maybe_call(names)
+    world.hooks.push(Hook { ..hook, is_nonreentrant: not maker.one_in(4), steps })
+  }
+
+  world.functions.push(maker.main(world))
+  world
+}
+
+fn Maker.maybe_call(edit self, names: [Text]) -> List<Step> {
+  if @one_in(3) { return [] }
+  [Step.choose([Arm { term: @word(), steps: @calls(names, 1) }], [])]
+}
+
 fn Maker.calls(edit self, names: [Text], count: Size) -> List<Step> {
   List.filled_by(count, _ => Step.run(:call(@pick(names), [])))
 }

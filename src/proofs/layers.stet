@@ -52,7 +52,7 @@ pub proof fn calls_in_turn(
   match role {
     :whole => only_calls_inward(name, woven, linked.hook, original, next, linked.flag)
     :body => only_calls_inward(name, woven, linked.hook, original, next, none)
-    :gate | :proceed => {}
+    :gate | :latch | :proceed => {}
   }
 }
 

@@ -10,13 +10,21 @@ import ./uses { are_distinct, is_among, is_in_block, mentions }
 pub spec fn stages_of(nesting: [Size], replacer: Size?, hooks: [LinkedHook]) -> [Stage] {
   if replacer is some(depth) and depth < nesting.size {
     nesting[..depth].flat_map(id => stages_of_hook(id, hooks))
-      + [Stage { hook: nesting[depth], role: :whole }]
+      + stages_of_replacer(nesting[depth], hooks)
   } else {
     nesting.flat_map(id => stages_of_hook(id, hooks))
   }
 }
 
-// A hook has one layer, unless it's a nonreentrant around hook, which has three.
+pub spec fn stages_of_replacer(id: Size, hooks: [LinkedHook]) -> [Stage] {
+  if id < hooks.size and hooks[id].hook.is_nonreentrant {
+    [Stage { hook: id, role: :latch }, Stage { hook: id, role: :body }]
+  } else {
+    [Stage { hook: id, role: :whole }]
+  }
+}
+
+// Any other hook has one layer, unless it's a nonreentrant around hook, which has three.
 pub spec fn stages_of_hook(id: Size, hooks: [LinkedHook]) -> [Stage] {
   if id < hooks.size and hooks[id].hook.is_nonreentrant and hooks[id].hook.kind is :around {
     [
@@ -84,9 +92,9 @@ pub spec fn plays(
       and next is some(hook_body)
       and third is some(inner)
       and is_gate(layer, linked, hook_body, inner)
-    :proceed => layer.parameters == original.parameters
+    :latch | :proceed => layer.parameters == original.parameters
       and next is some(inner)
-      and is_pause(layer, linked, inner)
+      and is_toggle(layer, linked, inner, role is :latch)
   }
 }
 
@@ -179,15 +187,15 @@ pub spec fn is_gate(layer: Function, linked: LinkedHook, hook_body: Text, inner:
     and sets(flag, false, statements[3])
 }
 
-// `flag = false`, `var answer = inner(…)`, `flag = true`, and then `return answer`.
-pub spec fn is_pause(layer: Function, linked: LinkedHook, inner: Text) -> Bool {
+// `flag = is_busy`, `var answer = inner(…)`, `flag = not is_busy`, and then `return answer`.
+pub spec fn is_toggle(layer: Function, linked: LinkedHook, inner: Text, is_busy: Bool) -> Bool {
   statements = layer.body.statements
   linked.flag is some(flag)
     and layer.name.line == linked.hook.name.line
     and statements.size == 4
-    and sets(flag, false, statements[0])
+    and sets(flag, is_busy, statements[0])
     and relays(1, inner, layer)
-    and sets(flag, true, statements[2])
+    and sets(flag, not is_busy, statements[2])
 }
 
 // The statement at `at` is `var answer = callee(…)`, and the last one is `return answer`.

@@ -5,9 +5,20 @@ import ../matching { Matches, ids_in }
 import ../syntax { Function }
 import ./uses { is_in_block }
 
-// A body leads to each function that it calls, and a function to each hook that's on it, unless
-// that's nonreentrant.
+// A route never steps into a nonreentrant hook.
 pub spec fn leads_to(
+  from: Size,
+  to: Size,
+  hooks: [LinkedHook],
+  functions: [read Function],
+  matches: Matches,
+) -> Bool {
+  may_start(from, to, hooks, functions, matches)
+    and not (to < hooks.size and hooks[to].hook.is_nonreentrant)
+}
+
+// A body may start each function that it calls, and a function each hook that's on it.
+pub spec fn may_start(
   from: Size,
   to: Size,
   hooks: [LinkedHook],
@@ -17,9 +28,7 @@ pub spec fn leads_to(
   count = hooks.size
   if from >= count + functions.size or to >= count + functions.size { return false }
   if to < count {
-    return from >= count
-      and ids_in(matches, functions[from - count].name.text).has(to)
-      and not hooks[to].hook.is_nonreentrant
+    return from >= count and ids_in(matches, functions[from - count].name.text).has(to)
   }
 
   has_call(from, functions[to - count].name.text, hooks, functions)
@@ -47,4 +56,24 @@ pub spec fn is_route(
     and route[0] == hook
     and route[route.size - 1] == hook
     and every i in 1..route.size { leads_to(route[i - 1], route[i], hooks, functions, matches) }
+}
+
+// The chain goes from the hook's body to a call of a function that it's on, and so back to the
+// hook. Unlike a route, it may go through nonreentrant hooks, since each of those does run once.
+pub spec fn is_reentry(
+  chain: [Size],
+  hook: Size,
+  function: Text,
+  hooks: [LinkedHook],
+  functions: [read Function],
+  matches: Matches,
+) -> Bool {
+  if chain.size < 2 { return false }
+  host = chain[chain.size - 2] - hooks.size
+  chain[0] == hook
+    and chain[chain.size - 1] == hook
+    and hook < hooks.size
+    and 0 <= host < functions.size
+    and functions[host].name.text == function
+    and every i in 1..chain.size { may_start(chain[i - 1], chain[i], hooks, functions, matches) }
 }
