@@ -70,6 +70,22 @@ sed 's/^around/nonreentrant around/' calling.wv > guarded.wv
 "$PROGRAM" web.wv guarded.wv > out 2> err
 [ ! -s err ]
 
+# But each can be passed through, so none shuts anything off. With no way back, all of them do.
+[ "$(grep -c 'never runs' out)" -eq 0 ]
+sed '1s/m.f0()//' web.wv > dead_end.wv
+"$PROGRAM" dead_end.wv guarded.wv > out 2> err
+[ "$(grep -c 'the original (never runs)' out)" -eq 20000 ]
+[ ! -s err ]
+
+# One hook that shuts off all six on each of 20,000 functions.
+printf 'plugin wall\naround h on "m.*" { return 9 }\n' > wall.wv
+"$PROGRAM" core.wv wall.wv each.wv all.wv > woven.wv 2> err
+[ "$(grep -c '(never runs)' woven.wv)" -eq 140000 ]
+[ "$(grep -c '^fn ' woven.wv)" -eq 20001 ]
+[ "$(wc -l < err)" -eq 20005 ]
+tail -n 1 err | grep -q ' the hook all.h4 never runs on m.f0 (and 19999 more)$'
+[ "$("$PROGRAM" --run woven.wv)" = 9 ]
+
 # One route through 20,000 functions, and a hook that leaves all but the last of them out by name.
 awk 'BEGIN {
   for (i = 0; i < 20000; i++) print "fn m.f" i "() { m.f" (i + 1) "() }" > "chain.wv"
