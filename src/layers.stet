@@ -13,6 +13,7 @@ import ./replacers { shuts_off }
 import ./rules/filling { Blanks, is_filled, is_filled_block, is_filled_branch, is_filled_statement }
 import ./rules/nesting { is_gate, is_layer, is_toggle, is_wrapped, name_of, plays, stages_of }
 import ./rules/program { declares_flags }
+import ./rules/replacing { is_outline, may_replace }
 import ./rules/uses { are_distinct, is_in, is_in_block, is_in_branch, is_in_statement }
 import ./syntax { Block, Branch, Expression, Function, Global, Hook, Name, Operation, Statement }
 import ./woven { Credit, Definition }
@@ -51,6 +52,7 @@ pub fn wrap(
   hooks: [LinkedHook],
   edit names: Names,
 ) -> List<Definition> {
+  proved require may_replace(replacer, nesting, hooks)
   claim is_wrapped(result, original, credit, nesting, replacer, hooks)
   claim has_fresh_names(result, old names, names)
 
@@ -168,13 +170,7 @@ pub fn outline(
   replacer: Size?,
   hooks: [LinkedHook],
 ) -> List<Definition> {
-  claim every line in result { line.content is :comment(_, _, _) }
-  claim result.size == if nesting.is_empty() { 0 } else { nesting.size + 2 }
-  claim every depth, id in nesting {
-    result[depth + 1].credit == hooks[id].credit
-      and result[depth + 1].content is :comment(line, _, _)
-      and line == hooks[id].hook.name.line
-  }
+  claim is_outline(result, nesting, replacer, hooks)
 
   if nesting.is_empty() { return [] }
   var lines: List<Definition> = [comment(credit, target, "{target.text}, from the outside in:")]

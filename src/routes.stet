@@ -1,7 +1,7 @@
 // Finds where a hook's body leads back to the hook. rules/routes.stet says how the stops are
 // numbered.
 import ./callees
-import ./circuits { Circuits }
+import ./circuits { Circuits, is_circuit }
 import ./linker { Linked, LinkedHook }
 import ./matching { Matches }
 import ./problem { Problem }
@@ -68,6 +68,19 @@ pub fn reentries(hooks: [LinkedHook], functions: [read Function], matches: Match
     for stop in circuits.outward[hooks.size + at] {
       if stop < hooks.size { found.add((stop, function.name.text)) }
     }
+  }
+
+  prove every at, function in functions {
+    every stop in circuits.outward[hooks.size + at] {
+      if stop < hooks.size { found.has((stop, function.name.text)) }
+    }
+  }
+
+  prove every chain: List<Size>, id: Size, name: Text {
+    if is_reentry(chain, id, name, hooks, functions, matches) { found.has((id, name)) }
+  } by {
+    prove is_circuit(chain, id, circuits.sources)
+    prove circuits.outward[chain[chain.size - 2]].has(id)
   }
 
   found

@@ -13,9 +13,10 @@ import ./rules/linking { calls_only, has_no_clash }
 import ./rules/nesting { calls, is_wrapped, name_at, name_of, stages_of }
 import ./rules/patterns { are_all_on }
 import ./rules/program {
-  are_layers, declares_flags, flags_strays, has_distinct_functions, has_globals, has_one_way_in,
-  has_woven, is_made_up, is_nested_right, is_woven_at, lets_through,
+  are_layers, declares_flags, flags_strays, has_distinct_functions, has_globals, has_no_loose_end,
+  has_one_way_in, has_woven, is_made_up, is_nested_right, is_woven_at, lets_through,
 }
+import ./rules/replacing { is_outline, may_replace, outline_size }
 import ./syntax { Function, Source }
 import ./woven { Credit, Definition }
 
@@ -34,12 +35,15 @@ pub fn weave(linked: Linked, edit warnings: List<Problem>) -> List<Definition> {
     every source in linked.sources { has_globals(result, source) }
   }
 
+  claim if succeeds { has_no_loose_end(result, linked) }
   claim if succeeds { declares_flags(result, linked.hooks) }
   claim flags_strays(warnings, linked)
 
   matches = matching.match_hooks(linked.hooks, core_functions(linked.sources), edit warnings)
+  spec early = warnings
+  prove flags_strays(early, linked)
   routes.flag(linked, matches, edit warnings)
-  reentries = replacers.reentries_in(linked, matches)
+  reentries = replacers.reentries_in(linked.hooks, routes.all_functions(linked), matches)
   var wishes = requests.gather(linked, edit warnings)
   var program = declare_flags(linked.hooks), names = copy linked.names, losses = Losses()
   for file, source in linked.sources {
@@ -67,7 +71,8 @@ pub fn weave(linked: Linked, edit warnings: List<Problem>) -> List<Definition> {
 
   wishes.flag_weak(edit warnings)
   wishes.flag_ring(edit warnings)
-  warnings.append(replacers.warnings_for(losses, linked.hooks))
+  replacers.flag(losses, linked.hooks, edit warnings)
+  proof stays_flagged(early, warnings, linked)
   program
 }
 

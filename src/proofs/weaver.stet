@@ -85,6 +85,11 @@ spec fn are_new_layers(
     and every name in before.taken { after.taken.has(name) }
 }
 
+proof fn stays_flagged(early: [Problem], warnings: [Problem], linked: Linked) {
+  require flags_strays(early, linked) and early.is_prefix_of(warnings)
+  claim flags_strays(warnings, linked)
+}
+
 proof fn stays_woven(
   program: [Definition],
   more: [Definition],
@@ -109,6 +114,8 @@ proof fn adds_layers(
 ) {
   require 0 <= file < linked.sources.size and 0 <= count < linked.sources[file].functions.size
   require is_sound(program, before, linked, file, count)
+  require outline_size(nesting) <= program.size
+    and is_outline(program[program.size - outline_size(nesting)..], nesting, replacer, linked.hooks)
   require are_new_layers(layers, linked.sources[file].functions[count], before, after, linked)
   require are_layers(
     layers,

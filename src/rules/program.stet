@@ -9,8 +9,10 @@ import ./meanings { is_builtin }
 import ./nesting { calls, is_gate, is_wrapped, name_of, stages_of }
 import ./orders { obeys }
 import ./patterns { are_all_on, is_flagged, is_on }
+import ./replacing { is_outline, may_replace, outline_size }
 
-// The program has the function's layers one after another, nested as they should be.
+// The program has the function's outline and then its layers, nested as they should be. The two
+// agree on what's shut off.
 pub spec fn has_woven(
   program: [Definition],
   function: Function,
@@ -34,8 +36,9 @@ pub spec fn is_woven_at(
   linked: Linked,
 ) -> Bool {
   end = start + stages_of(nesting, replacer, linked.hooks).size + Int(replacer is none)
-  0 <= start
+  outline_size(nesting) <= start
     and end <= program.size
+    and is_outline(program[start - outline_size(nesting)..start], nesting, replacer, linked.hooks)
     and are_layers(program[start..end], nesting, replacer, function, source, linked)
 }
 
@@ -48,6 +51,7 @@ pub spec fn are_layers(
   linked: Linked,
 ) -> Bool {
   is_wrapped(layers, function, credit_for(source), nesting, replacer, linked.hooks)
+    and may_replace(replacer, nesting, linked.hooks)
     and (every inner in layers[1..] { is_made_up(name_of(inner), linked) })
     and if source.plugin is none {
       is_nested_right(nesting, function, linked)
@@ -91,6 +95,17 @@ pub spec fn has_one_way_in(program: [Definition], linked: Linked) -> Bool {
           and calls(caller, name_of(inner)) {
         i == j - 1
           or (i == j - 3 and lets_through(caller, name_of(program[i + 1]), name_of(inner), linked))
+      }
+    }
+  }
+}
+
+// Nothing calls a layer that was left out.
+pub spec fn has_no_loose_end(program: [Definition], linked: Linked) -> Bool {
+  every caller in program {
+    every name: Text {
+      if calls(caller, name) and is_made_up(name, linked) {
+        any callee in program { callee.content is :function(_) and name_of(callee) == name }
       }
     }
   }
