@@ -40,11 +40,11 @@ pub fn weave(linked: Linked, edit warnings: List<Problem>) -> List<Definition> {
   claim flags_strays(warnings, linked)
 
   matches = matching.match_hooks(linked.hooks, core_functions(linked.sources), edit warnings)
-  spec early = warnings
-  prove flags_strays(early, linked)
+  prove flags_strays(warnings, linked)
   routes.flag(linked, matches, edit warnings)
-  reentries = replacers.reentries_in(linked.hooks, routes.all_functions(linked), matches)
   var wishes = requests.gather(linked, edit warnings)
+  prove is_ready(wishes, matches, linked)
+  reentries = replacers.reentries_in(linked.hooks, routes.all_functions(linked), matches)
   var program = declare_flags(linked.hooks), names = copy linked.names, losses = Losses()
   for file, source in linked.sources {
     invariant is_ready(wishes, matches, linked) and is_sound(program, names, linked, file, 0)
@@ -72,7 +72,6 @@ pub fn weave(linked: Linked, edit warnings: List<Problem>) -> List<Definition> {
   wishes.flag_weak(edit warnings)
   wishes.flag_ring(edit warnings)
   replacers.flag(losses, linked.hooks, edit warnings)
-  proof stays_flagged(early, warnings, linked)
   program
 }
 

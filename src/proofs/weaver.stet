@@ -85,11 +85,6 @@ spec fn are_new_layers(
     and every name in before.taken { after.taken.has(name) }
 }
 
-proof fn stays_flagged(early: [Problem], warnings: [Problem], linked: Linked) {
-  require flags_strays(early, linked) and early.is_prefix_of(warnings)
-  claim flags_strays(warnings, linked)
-}
-
 proof fn stays_woven(
   program: [Definition],
   more: [Definition],
