@@ -69,4 +69,5 @@
 - Blocks nest at most 500 deep, and so do expressions. A `proceed` counts as having arguments, since
   weaving may give it some. `--run` stops a program that has 4,096 blocks or 4,096 expressions under
   way. Both limits keep the tool within its stack. A nonreentrant around hook is woven as three
-  functions, and so uses two more of each than an ordinary one.
+  functions, and so uses two more of each than an ordinary one, or one more where it shuts off the
+  rest.

@@ -106,7 +106,36 @@ untouched. That isn't declining: the other hooks run as usual.
 
 The woven program keeps track of this in a plain global, such as `backup.copy__busy`. A nonreentrant
 around hook becomes three functions: one that tests and sets the global, its `__body`, and a
-`__proceed` that clears the global for the call inward.
+`__proceed` that clears the global for the call inward. One that shuts off what's inside it, as
+below, has no test and no `__proceed`.
+
+### Replacing a function
+
+An around hook with no `proceed` in its body replaces the function. A `proceed` counts wherever it
+stands, even under `if false`. The hooks nested inside a replacing hook, and the original, are *shut
+off* on that function. The woven program leaves their code out, but the comment still lists them:
+
+    #   1. around fancy.format
+    #   2. around plain.format (never runs)
+    #   3. the original (never runs)
+
+A hook keeps its code on its other functions, and globals and plugins' own functions all stay. Code
+that's shut off is still checked for mistakes, and still counts for requests and all other warnings.
+
+Replacing the original is fair use, but a hook that's shut off anywhere gets one warning:
+
+    plain.wv:2: warning: fancy.format doesn't proceed, so the hook plain.format never runs on buffer.format (and 2 more)
+
+That names the first such function to be loaded and the outermost hook that shuts it off there, and
+counts the other functions. These warnings come last, in the order that the hooks were loaded, and
+only if the weave succeeds. To keep a hook running, ask for it to be `outside` the replacing one.
+
+Calls pass through a nonreentrant hook while it's busy, so what's inside can run with no `proceed`:
+
+    nonreentrant around quote on "buffer.format" (line) { return buffer.format("> " + line) }
+
+So a nonreentrant hook shuts off nothing on a function that its body leads to. The steps are those
+of a route, except that here a function leads to its nonreentrant hooks too.
 
 ### Ordering requests
 
@@ -168,15 +197,24 @@ terms, apart from the code that they judge.
 - **Layers.** Each is its hook's code as it was written, with `hooked` filled in and each `proceed`
   calling the next layer in, with the arguments that the hook doesn't name in their own places. A
   before hook's layer ends by calling inward, and an after hook's begins so, once, with the
-  arguments and the result untouched. The last layer is the original, and the first has the
-  function's name. A nonreentrant hook adds just what the next item says.
+  arguments and the result untouched. The last layer is the original, or the hook that shuts it off,
+  and the first has the function's name. A nonreentrant hook adds just what the next item says.
 - **Busy hooks.** Each nonreentrant hook has a global that starts false, and that has the name of no
   author's global and no other hook's. If it's true, the hook's layer skips the body, and passes on
   the arguments and the result. Otherwise it's set just ahead of the body and cleared just behind
-  it, and cleared for each `proceed`'s call inward. That this makes a hook busy at just the right
-  times, when the program runs, is only tested.
+  it, and cleared for each `proceed`'s call inward. Where the hook shuts off the rest, the global is
+  set and cleared but not tested. That this makes a hook busy at just the right times, when the
+  program runs, is only tested.
 - **Declining.** Nothing calls an inner layer but the hook just outside it, and an around hook only
   does where it says `proceed`, or to let a call through while it's busy.
+- **What's shut off.** A listed hook or original has no layer just when its entry is marked, and no
+  call is left without its layer. Only an around hook with no `proceed` shuts anything off, and an
+  ordinary one shuts off all that's inside it. For a nonreentrant one, the search misses none of its
+  functions that its body leads to, and the step that picks the hook passes it over on just those
+  that it's told of. That the search is given every function, and finds no others, is only tested.
+- **Hooks that never run.** One step notes just the hooks that are shut off on a function, and
+  another adds one warning at the line of each hook that was noted, in the order of loading. That
+  every function is noted as it's marked, and the warning's names and count, are only tested.
 - **Routes.** The step that looks for routes finds one for a hook just when there is one, and that
   route is real and has the fewest steps. That it's given every function, and turning a route into
   a warning with the right names, is only tested.
@@ -184,12 +222,12 @@ terms, apart from the code that they judge.
   file, and no local hides what a global is renamed to. Linking gives no two globals one name, and
   no two functions of the woven program share one. The parameters and the result that the weaver
   adds to a hook have names that the hook doesn't mention.
-- **Credits.** Each global, function and layer is in the program under its author's name and file,
-  and the statements that an author wrote keep their line numbers.
+- **Credits.** Each global, function and layer that isn't shut off is in the program under its
+  author's name and file, and the statements that an author wrote keep their line numbers.
 
 **Checked on every run.** The proofs rely on three things that the parser and the linker see to: no
 local has a dot in its name, only plugins have hooks, and no two hooks of a plugin share a name.
-The search for routes also relies on how a library groups the functions that can reach each other.
+The searches through calls also rely on how a library groups the functions that reach each other.
 If one of those were wrong, the command would crash and print no program.
 
 **Only tested**
@@ -208,5 +246,6 @@ The main test makes random editors with plugins. Their hooks branch, loop, decli
 functions, and their names clash on purpose with each other's and with those that the weaver makes
 up. It reads the printed program back and runs it, and compares that with a model that renames
 nothing, tries every nesting and looks hooks up as it goes. It also checks the exact nesting, each
-step of a cycle or a route, each line's credit and every warning. test/large.sh weaves 20,000
-functions with six hooks each, and finds a route for each of 20,000 hooks.
+step of a cycle or a route, each line's credit, what's marked and left out, and every warning.
+test/large.sh weaves 20,000 functions with six hooks each, shuts all of those off, and finds a route
+for each of 20,000 hooks.

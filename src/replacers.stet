@@ -10,7 +10,7 @@ import ./rules/routes as route_rules { is_reentry }
 import ./rules/uses { never_proceeds }
 import ./syntax { Function }
 
-// Few programs have a hook that's both, and the others are spared the search.
+// Few programs have a nonreentrant replacing hook, and the others are spared the search.
 pub fn reentries_in(
   hooks: [LinkedHook],
   functions: [read Function],
