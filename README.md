@@ -172,75 +172,77 @@ others, is moved to just outside it.
 
 ## What's proved, and what's tested
 
-The proofs start from the parsed files and stop at the woven program's tree, before it's printed.
-They cover the runs that finish, and nothing proves that every run does. src/rules/ defines their
-terms, apart from the code that they judge.
+The proofs start from the parsed files, and end with the woven program just before it's printed.
+They're about the shape of its code. They don't rule out that the command crashes or never finishes.
+Most of their terms are defined in src/rules/, apart from the code that they judge.
 
-**Proved**
+A *layer* is one of the plain functions that a hooked function is woven into. It holds a hook, a
+part of a nonreentrant one, or the original.
+
+**Proved of every woven program**
 - **Matching.** A function of the core gets each hook that matches it, once, and no other, so never
   one whose `except` leaves it out. A plugin's function gets none. A hook that matches nothing has a
   warning at its line.
 - **Order.** The layers of every function obey every `order` line in every file, as the table above
-  defines it. The step that nests one function's hooks refuses just when no nesting of them would
-  keep the requests, or one asks a named after hook to start before a named hook of another kind.
-- **Late starts.** The step that looks at one request on one function says just when the side that
-  should start first has only after hooks and the other has another kind, and picks the first such
-  hook of each. Turning that into a warning, with its function and its count, is only tested.
-- **Cycles.** Each step of a cycle that's found is forced by a request, or else the request names an
-  after hook to start ahead of a named before or around hook. The step that looks for a ring adds a
-  warning just when its requests, followed from hook to hook, put some hook ahead of itself, and the
-  ring that it finds is real. That it's given every request, and that its warning is then shown, is
-  only tested.
-- **The default nesting.** The step that nests a function's hooks only puts one outside an earlier
-  one if a request forces it outside that one, or outside one between them. That it's handed the
-  hooks in the order of loading is only tested.
-- **Layers.** Each is its hook's code as it was written, with `hooked` filled in and each `proceed`
-  calling the next layer in, with the arguments that the hook doesn't name in their own places. A
-  before hook's layer ends by calling inward, and an after hook's begins so, once, with the
-  arguments and the result untouched. The last layer is the original, or the hook that shuts it off,
-  and the first has the function's name. A nonreentrant hook adds just what the next item says.
-- **Busy hooks.** Each nonreentrant hook has a global that starts false, and that has the name of no
-  author's global and no other hook's. If it's true, the hook's layer skips the body, and passes on
-  the arguments and the result. Otherwise it's set just ahead of the body and cleared just behind
-  it, and cleared for each `proceed`'s call inward. Where the hook shuts off the rest, the global is
-  set and cleared but not tested. That this makes a hook busy at just the right times, when the
-  program runs, is only tested.
+  defines it.
+- **Layers.** A hook's code is woven as it was written, with `hooked` filled in. Each `proceed`
+  calls the next layer in, and passes on the arguments that the hook doesn't name. A before hook's
+  layer calls inward once at its end, and an after hook's once at its start, with the arguments and
+  the result untouched. The first layer has the function's name, and the last is the original, or
+  the hook that shuts it off.
+- **Busy hooks.** Each nonreentrant hook has a global of its own, which starts false. It's set just
+  before the hook's body, and cleared after the body and during each `proceed`'s call inward. A call
+  that finds it set skips the body, with the arguments and the result untouched. A hook that shuts
+  off the rest never skips its body.
 - **Declining.** Nothing calls an inner layer but the hook just outside it, and an around hook only
   does where it says `proceed`, or to let a call through while it's busy.
-- **What's shut off.** A listed hook or original has no layer just when its entry is marked, and no
-  call is left without its layer. Only an around hook with no `proceed` shuts anything off, and an
-  ordinary one shuts off all that's inside it. For a nonreentrant one, the search misses none of its
-  functions that its body leads to, and the step that picks the hook passes it over on just those
-  that it's told of. That the search is given every function, and finds no others, is only tested.
-- **Hooks that never run.** One step notes just the hooks that are shut off on a function, and
-  another adds one warning at the line of each hook that was noted, in the order of loading. That
-  every function is noted as it's marked, and the warning's names and count, are only tested.
-- **Routes.** The step that looks for routes finds one for a hook just when there is one, and that
-  route is real and has the fewest steps. That it's given every function, and turning a route into
-  a warning with the right names, is only tested.
-- **Names.** Every name in a body stands for the local or the definition that it did in its own
-  file, and no local hides what a global is renamed to. Linking gives no two globals one name, and
-  no two functions of the woven program share one. The parameters and the result that the weaver
-  adds to a hook have names that the hook doesn't mention.
+- **What's shut off.** A hook or an original is left out of a function's layers exactly when it's
+  marked `(never runs)`, and nothing calls a layer that was left out. Only an around hook with no
+  `proceed` shuts anything off, and an ordinary one shuts off all that's inside it. For a
+  nonreentrant one, see the next list.
+- **Names.** Every name in a body means what it did in its own file. No two functions share a name,
+  and no two of the authors' globals do. The parameters and locals that the weaver adds to a hook's
+  code have names that the hook doesn't use.
 - **Credits.** Each global, function and layer that isn't shut off is in the program under its
   author's name and file, and the statements that an author wrote keep their line numbers.
 
-**Checked on every run.** The proofs rely on three things that the parser and the linker see to: no
-local has a dot in its name, only plugins have hooks, and no two hooks of a plugin share a name.
-The searches through calls also rely on how a library groups the functions that reach each other.
-If one of those were wrong, the command would crash and print no program.
+**Proved of single steps.** For these rules, it's only tested that each step is given all of the
+right input, and that its answer is then used rightly. So a missing or mistaken warning isn't ruled
+out, and nor is a nonreentrant hook shutting off too much or too little.
+- **Refusals.** A function's requests are refused exactly when no nesting could keep them, or one
+  asks a named after hook to start before a named before or around hook. In the first case, a cycle
+  is found, and a request forces each of its links.
+- **The default nesting.** A hook only goes outside one that was loaded earlier if a request forces
+  it outside that one, or outside one between them.
+- **Late starts.** The case that `despite` warns of is spotted on a function exactly when the side
+  that should start first has only after hooks there, and the other has a before or around hook. The
+  first such hook of each side is picked.
+- **Rings.** There's a warning exactly when the requests, followed from hook to hook, put some hook
+  ahead of itself. The ring that's found is real.
+- **Routes.** A route is found for a hook exactly when it has one. It's real, and has the fewest
+  steps.
+- **Nonreentrant replacing hooks.** A search finds each of the hook's functions that its body leads
+  to. The hook shuts off nothing on those that are found, and all that's inside it on the others.
+  That the search doesn't find too many is only tested.
+- **Hooks that never run.** Each hook that's shut off somewhere gets one warning at its line, in the
+  order of loading, and no other hook does.
+
+**Checked on every run.** The proofs rely on four more facts: no local has a dot in its name, only
+plugins have hooks, no two hooks of a plugin share a name, and a library rightly groups the
+functions that can reach each other. A file that breaks the first three is refused. If a bug let one
+through, or the groups hid a route, the command would crash and print no program.
 
 **Only tested**
+- What the woven code does when it runs, and `--run` itself. That includes a nonreentrant hook being
+  busy at just the right times, and that no added local hides its global.
 - Reading the files, what a `*` matches, and that files with no mistake are accepted.
 - That a file is refused if it calls a function with the wrong number of arguments, or has `hooked`
   or `proceed` outside a hook.
-- Printing the tree, with its credits and the comment that lists a function's hooks, and that
-  nothing else is in it.
-- The words of every message, including a cycle's, and the warnings about requests, about idle
-  patterns and about functions that a hook skips.
-- The credits on the lines that the weaver adds to a hook, and that no local that it adds hides a
-  nonreentrant hook's global.
-- What the woven code does when it runs, and `--run` itself. The proofs are about the code's shape.
+- That the woven program has nothing extra in it, such as a stray copy of code that's shut off.
+- Printing the program, with its credits and the words of the comment that lists a function's hooks.
+- The line numbers in the credits of the lines that the weaver adds to a hook.
+- Printing every message, with its names and counts.
+- The warnings about requests that have no effect, idle patterns and functions that a hook skips.
 
 The main test makes random editors with plugins. Their hooks branch, loop, decline and call hooked
 functions, and their names clash on purpose with each other's and with those that the weaver makes
