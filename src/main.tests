@@ -596,3 +596,49 @@ test "a mistake in a hook that would be shut off is still an error" with scenari
     """
   with_tool(() => check_refused(files, error))
 }
+
+test "an endless recursion is stopped at the call that was under way" with scenarios {
+  editor = `
+    fn save(path) {
+      print("saving", path)
+    }
+    fn backup(path) {
+      if path != "" {
+        save(path + "~")
+      }
+    }
+    fn main() { save("a") }
+    `
+  stderr = """
+    keep.wv:2: warning: the hook keep.h can set itself off: keep.h -> backup -> save -> keep.h
+    editor.wv:6: stopped: calls are nested too deeply
+
+    """
+  with_tool(() => {
+    write_file("editor.wv", editor)
+    write_file("keep.wv", "plugin keep\nbefore h on \"save\" (p) \{ backup(p) }\n")
+    expect run_command("--run editor.wv keep.wv") == CommandResult { exit_code: 4, stderr }
+  })
+}
+
+test "an endless recursion isn't blamed on a plugin that it only goes through" with scenarios {
+  keep = `
+    plugin keep
+    before h on "buffer.save" (path, contents) {
+      if path != "" { buffer.save(path + "~", contents) }
+    }
+    `
+  stderr = """
+    keep.wv:2: warning: the hook keep.h can set itself off: keep.h -> buffer.save -> keep.h
+    readonly.wv:4: warning: `order readonly before tidy` has no effect: tidy isn't loaded
+    readonly.wv:5: warning: `order readonly inside audit` has no effect: audit isn't loaded
+    keep.wv:3: stopped: calls are nested too deeply
+
+    """
+  with_tool(() => {
+    for (name, bytes) in demo { write_file("{name}", bytes) }
+    write_file("keep.wv", keep)
+    expect run_command("--run editor.wv readonly.wv keep.wv")
+      == CommandResult { exit_code: 4, stdout: "opened notes.txt\n", stderr }
+  })
+}
