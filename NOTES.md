@@ -25,6 +25,7 @@
     body back to it, and the route shown is real.
 12. A listed hook or original has its code left out exactly when it's marked `(never runs)`.
 13. A hook gets the warning that it never runs exactly when it's so marked on some function.
+14. A stopped run names the statement that was running, by the file and line of its credit.
 
 ## Other rules
 - `before` and `after` speak of when hooks start, and `outside` and `inside` of nesting.
@@ -66,8 +67,5 @@
 - A local's name has no dot, and can't be that of another local in sight. Only a call can stand
   alone as a statement.
 - A number's digits have to fit in 64 bits without its sign, so the lowest one can't be written.
-- Blocks nest at most 500 deep, and so do expressions. A `proceed` counts as having arguments, since
-  weaving may give it some. `--run` stops a program that has 4,096 blocks or 4,096 expressions under
-  way. Both limits keep the tool within its stack. A nonreentrant around hook is woven as three
-  functions, and so uses two more of each than an ordinary one, or one more where it shuts off the
-  rest.
+- Toward the limit on nesting, a `proceed` counts as having arguments, since weaving may give it some.
+- A run that stops in an `else if`'s condition, or as it enters an `else`, is placed at that line.

@@ -27,6 +27,19 @@ a mistake in the files or a cycle, 2 for a bad command line or an unreadable fil
 program couldn't be written, and 4 if a program under `--run` went wrong. It's 101 if what such a
 program printed was lost, and 141 if the reader of the output went away.
 
+## Running a program
+
+If a program goes wrong under `--run`, the message gives the statement that was running, by the file
+and line that the woven program credits it to:
+
+    keep.wv:3: stopped: calls are nested too deeply
+
+That's what a run says when it would have more than 4,096 blocks, or 4,096 expressions, under way at
+once. A call takes at least one of each, and so does each hook that it goes through. A nonreentrant
+around hook reaches the limits sooner, since it takes two more of each than an ordinary one, or one
+more where it shuts off the rest. So a function that can recurse about 4,000 deep manages about
+2,000 with an around hook, and about 1,000 if that's nonreentrant.
+
 ## The language
 
 A file that begins with `plugin NAME` is a plugin, and the other files make up the core. The woven
@@ -49,6 +62,7 @@ program is itself a core file.
   leading `-`. `+` also joins two texts.
 - The built-ins are `print(…)`, `text(value)`, `length(text)` and `slice(text, from, to)`.
 - A statement ends with its line, except inside parentheses. Parameters can't be assigned to.
+- Blocks nest at most 500 deep in a file, and so do expressions.
 - A name means a local, or else the plugin's own definition, or else the core's, or else a built-in.
   A plugin's functions and globals are private to it, and are woven as `plugin.name`.
 
@@ -234,7 +248,8 @@ through, or the groups hid a route, the command would crash and print no program
 
 **Only tested**
 - What the woven code does when it runs, and `--run` itself. That includes a nonreentrant hook being
-  busy at just the right times, and that no added local hides its global.
+  busy at just the right times, that no added local hides its global, and the place that a `stopped`
+  message gives.
 - Reading the files, what a `*` matches, and that files with no mistake are accepted.
 - That a file is refused if it calls a function with the wrong number of arguments, or has `hooked`
   or `proceed` outside a hook.

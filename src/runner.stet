@@ -12,8 +12,11 @@ pub type NoMain {}
 data Routine { file: Str, function: read Function }
 type Routines = Map<Text, Routine>
 
-// `file` and `line` are those of the statement that's running.
-type Machine { routines: read Routines, globals: Map<Text, Value>, file: Text = "", line: Int = 0 }
+// A line means nothing without its file, so the two only ever change together.
+data Place { file: Str, line: Int }
+
+// `place` is that of the statement that's running. While a call starts, that's still the caller's.
+type Machine { routines: read Routines, globals: Map<Text, Value>, place: Place }
 
 type Locals = Map<Text, Value>
 
@@ -31,18 +34,17 @@ pub fn run(program: [Definition]) {
     }
   }
 
-  if not (routines.get("main") is some(main) and main.function.parameters.is_empty()) {
-    fail NoMain {}
-  }
-
-  var machine = Machine { routines, globals }
+  main = routines.get("main") else fail NoMain {}
+  if not main.function.parameters.is_empty() { fail NoMain {} }
+  place = Place { file: main.file, line: main.function.name.line }
+  var machine = Machine { routines, globals, place }
   _ = machine.call("main", []) catch e {
     message = match e {
       Fault(fault) => fault.message
       TooDeep(_) => "calls are nested too deeply"
     }
 
-    fail Problem { file: machine.file, line: machine.line, message }
+    fail Problem { file: machine.place.file, line: machine.place.line, message }
   }
 }
 
@@ -54,20 +56,20 @@ fn Machine.call(edit self, name: Str, arguments: [Value]) -> Value {
 
   var locals = Map<Text, Value>()
   for at, parameter in routine.function.parameters { locals[parameter.text] = arguments[at] }
-  caller_file = replace(edit @file, routine.file)
-  caller_line = @line
-  answer = @block(routine.function.body, edit locals)
-  @file = caller_file
-  @line = caller_line
+  caller = @place
+  answer = @block(routine.function.body, routine.file, edit locals)
+  @place = caller
   answer else :nil
 }
 
 // Gives what a `return` returned, or none if the block ran to its end.
-fn Machine.block(edit self, block: Block, edit locals: Locals) -> Value? {
+fn Machine.block(edit self, block: Block, file: Str, edit locals: Locals) -> Value? {
+  from file
+
   max_depth max_levels
 
   for statement in block.statements {
-    if @statement(statement, edit locals) is some(answer) { return answer }
+    if @statement(statement, file, edit locals) is some(answer) { return answer }
   }
 
   for statement in block.statements {
@@ -77,8 +79,10 @@ fn Machine.block(edit self, block: Block, edit locals: Locals) -> Value? {
   none
 }
 
-fn Machine.statement(edit self, statement: Statement, edit locals: Locals) -> Value? {
-  @line = statement.line
+fn Machine.statement(edit self, statement: Statement, file: Str, edit locals: Locals) -> Value? {
+  from file
+
+  @place = Place { file, line: statement.line }
   match statement.action {
     :declare(name, initial) => locals[name.text] = @evaluate(initial, locals)
     :assign(name, expression) => {
@@ -89,17 +93,17 @@ fn Machine.statement(edit self, statement: Statement, edit locals: Locals) -> Va
     :give_back(some(answer)) => return @evaluate(answer, locals)
     :give_back(none) => return Value.nil
     :repeat(branch) => while values.truth_of(@evaluate(branch.condition, locals)) {
-      if @block(branch.body, edit locals) is some(answer) { return answer }
-      @line = statement.line
+      if @block(branch.body, file, edit locals) is some(answer) { return answer }
+      @place = Place { file, line: statement.line }
     }
     :choose(branches, otherwise) => {
       for branch in branches {
         is_chosen = values.truth_of(@evaluate(branch.condition, locals))
-        if is_chosen { return @block(branch.body, edit locals) }
-        @line = branch.body.last_line
+        if is_chosen { return @block(branch.body, file, edit locals) }
+        @place = Place { file, line: branch.body.last_line }
       }
 
-      if otherwise is some(block) { return @block(block, edit locals) }
+      if otherwise is some(block) { return @block(block, file, edit locals) }
     }
   }
 

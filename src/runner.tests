@@ -53,3 +53,21 @@ test "a fault in a condition is placed at the condition's line" {
   expect output_of(["fn main() \{ if false \{\n} else if 1 / 0 \{} }"])
     == "a:2: stopped: can't work out 1 / 0"
 }
+
+// `down(depth)` makes that many more calls. Each has one block and one expression under way.
+fn descend(depth: Int, hook: Str) -> Text {
+  core = "fn down(n) \{\nif n == 0 \{ return }\nreturn down(n - 1) }\nfn main() \{ down({depth}) }"
+  plugin = if hook.is_empty() {
+    ""
+  } else {
+    "plugin p\n{hook} h on \"down\" \{\nreturn proceed() }"
+  }
+
+  output_of([core, plugin])
+}
+
+test "the limits on depth, which a nonreentrant around hook reaches sooner" {
+  (hook, deepest) = each(("", 4093), ("around", 2046), ("nonreentrant around", 1022))
+  expect descend(deepest, hook) == ""
+  expect descend(deepest + 1, hook).ends_with(": stopped: calls are nested too deeply")
+}

@@ -78,6 +78,6 @@ test "an endless recursion is stopped at a statement, where its credit says it i
   woven = woven_text(sources)
   reason = "calls are nested too deeply"
   (code, credit) = line_at(place_of_stop([woven], reason), [woven]).cut_last('#')
-  expect code.starts_with("  ") and (code.contains("(") or code.contains("\{"))
+  expect code.starts_with("  ") and code.trim() != "}"
   expect place_of_stop(sources, reason) == credit?.cut_last(' ').1
 }
