@@ -22,6 +22,9 @@ type Locals = Map<Text, Value>
 
 // Calls `main()`. The program's names have to have been checked by the linker.
 pub fn run(program: [Definition]) {
+  claim never uses Console except [values.call_builtin]
+  claim never uses Stdout except [values.call_builtin]
+
   var routines = Map<Text, Routine>(), globals = Map<Text, Value>()
   for definition in program {
     match definition.content {

@@ -46,6 +46,9 @@ fn result_of(left: Value, operator: Operator, right: Value) -> Value? {
 }
 
 pub fn call_builtin(builtin: Builtin, arguments: [Value]) -> Value {
+  // The run may hang or be interrupted next, so no line is left in the buffer.
+  claim after Console.print(_) returned _ { Stdout.flush called }
+
   match (builtin, arguments) {
     (:print, _) => {
       Console.print(arguments.map(value => show(value)).join(" "))
