@@ -26,6 +26,7 @@
 12. A listed hook or original has its code left out exactly when it's marked `(never runs)`.
 13. A hook gets the warning that it never runs exactly when it's so marked on some function.
 14. A stopped run names the statement that was running, by the file and line of its credit.
+15. Each line that a run prints is written out before the program goes on.
 
 ## Other rules
 - `before` and `after` speak of when hooks start, and `outside` and `inside` of nesting.

@@ -29,6 +29,9 @@ program printed was lost, and 141 if the reader of the output went away.
 
 ## Running a program
 
+`--run` writes out each printed line before it goes on, even to a file or a pipe. So if a program
+hangs and you interrupt it, the output has all that it printed.
+
 If a program goes wrong under `--run`, the message gives the statement that was running, by the file
 and line that the woven program credits it to:
 
@@ -241,13 +244,16 @@ out, and nor is a nonreentrant hook shutting off too much or too little.
 - **Hooks that never run.** Each hook that's shut off somewhere gets one warning at its line, in the
   order of loading, and no other hook does.
 
+**Proved of `--run`.** Only `print` writes to standard output, and it flushes each line before it
+returns.
+
 **Checked on every run.** The proofs rely on four more facts: no local has a dot in its name, only
 plugins have hooks, no two hooks of a plugin share a name, and a library rightly groups the
 functions that can reach each other. A file that breaks the first three is refused. If a bug let one
 through, or the groups hid a route, the command would crash and print no program.
 
 **Only tested**
-- What the woven code does when it runs, and `--run` itself. That includes a nonreentrant hook being
+- What the woven code does when it runs, and the rest of `--run`. That includes a nonreentrant hook being
   busy at just the right times, that no added local hides its global, and the place that a `stopped`
   message gives.
 - Reading the files, what a `*` matches, and that files with no mistake are accepted.

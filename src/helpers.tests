@@ -1,4 +1,5 @@
 // What the tests of several modules share.
+import system { FakeStdout }
 import ./linker
 import ./parser
 import ./printer
@@ -58,7 +59,7 @@ Transcript is Console {
 // Weaves and runs the files. Returns the lines that they print, and why they stopped early.
 pub fn output_of(texts: [Str]) -> Text {
   var transcript = Transcript {}, ending = List<Text>()
-  with Console = edit transcript {
+  with Console = edit transcript, Stdout = FakeStdout.new() {
     runner.run(weave(texts)) catch Problem(e) { ending.push(e.describe("stopped")) }
   }
 

@@ -48,10 +48,14 @@ fn result_of(left: Value, operator: Operator, right: Value) -> Value? {
 pub fn call_builtin(builtin: Builtin, arguments: [Value]) -> Value {
   // The run may hang or be interrupted next, so no line is left in the buffer.
   claim after Console.print(_) returned _ { Stdout.flush called }
+  claim Console.print.calls.size == Int(builtin is :print)
 
   match (builtin, arguments) {
     (:print, _) => {
       Console.print(arguments.map(value => show(value)).join(" "))
+
+      // If the line is lost, the program goes on, and the runtime says so in the exit code.
+      _ = Stdout.flush()
       :nil
     }
     (:text, [value]) => :text(show(value))

@@ -12,6 +12,12 @@ code=0
 [ "$code" = 3 ]
 grep -q 'the output is incomplete' err
 
+# Nor is it under --run, though the program goes on to its end.
+printf 'fn main() {\n  print(1)\n  print(2)\n}\n' > chatty.wv
+code=0
+"$PROGRAM" --run chatty.wv > /dev/full 2> err || code=$?
+[ "$code" = 101 ]
+
 # A recursion with no end is stopped before the real stack runs out.
 echo 'fn main() { if true { return 1 + main() } }' > endless.wv
 code=0
