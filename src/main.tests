@@ -642,3 +642,46 @@ test "an endless recursion isn't blamed on a plugin that it only goes through" w
       == CommandResult { exit_code: 4, stdout: "opened notes.txt\n", stderr }
   })
 }
+
+// Weaves two plugins into an editor, and returns the result, for a third to be added to.
+fn woven_editor() -> Text {
+  editor = `
+    fn buffer.save(path) {
+      print("wrote", path)
+    }
+    fn main() {
+      buffer.save("a")
+    }
+    `
+  write_file("editor.wv", editor)
+  write_file("tidy.wv", "plugin tidy\nbefore spaces on \"buffer.save\" \{\n  print(\"tidy\")\n}")
+  write_file("loud.wv", "plugin loud\nbefore say on \"buffer.save\" \{\n  print(\"loud\")\n}")
+  run_command("editor.wv tidy.wv loud.wv").stdout
+}
+
+test "a hook that's on a woven function and its layers is flagged, and woven as it is"
+    with scenarios {
+  audit = `
+    plugin audit
+    before trace on "buffer.*" {
+      print("audit:", hooked)
+    }
+    `
+  printed = "audit: buffer.save; tidy; audit: buffer.save__loud__say; loud; audit: buffer.save__original; wrote a"
+  warning = "audit.wv:2: warning: the hook audit.trace is on both buffer.save and buffer.save__loud__say, which looks like a woven layer of it (and 1 more)"
+  with_tool(() => check_run([("woven.wv", woven_editor()), ("audit.wv", audit)], printed, warning))
+}
+
+test "a hook that's on just one layer of a woven function isn't flagged" with scenarios {
+  audit = `
+    plugin audit
+    before trace on "buffer.*" except "*__*" {
+      print("audit:", hooked)
+    }
+    before disk on "*__original" {
+      print("disk:", hooked)
+    }
+    `
+  printed = "audit: buffer.save; tidy; loud; disk: buffer.save__original; wrote a"
+  with_tool(() => check_run([("woven.wv", woven_editor()), ("audit.wv", audit)], printed))
+}
