@@ -54,7 +54,18 @@ fn match_warnings(world: World, hook: Hook) -> List<Text> {
     warnings.push("{start} names {count}, too many to match {skipped.join(", ")}")
   }
 
+  if layer_warning(world, hook) is some(warning) { warnings.push(warning) }
   warnings
+}
+
+fn layer_warning(world: World, hook: Hook) -> Text? {
+  names = world.targets().filter(target => hook.is_on(target)).map(target => target.name)
+  layers = names.filter(name => names.any(other => name.starts_with("{other}__")))
+  layer = try layers.first()
+  base = try names.filter(name => layer.starts_with("{name}__")).min_by(name => name.size)
+  more = if layers.size > 1 { " (and {layers.size - 1} more)" } else { "" }
+  "warning: the hook {hook.label} is on both {base} and {layer}, "
+    + "which looks like a woven layer of it{more}"
 }
 
 fn warnings_for(world: World) -> List<Text> {
@@ -235,6 +246,23 @@ test "a replacing hook shuts off what the model says, and never what a call coul
   }
 
   expect shut_off >= 300 and latched >= 100 and passed >= 100
+}
+
+test "a hook is flagged just when it's on a function and on what looks like a layer of that" {
+  set_time_limit(120s)
+  var rng = random.new(10), quiet = 0, warned = 0, warned_of_more = 0
+  for _ in 0..300 {
+    world = worlds.make_lookalikes(edit rng)
+    expect check_world(world)
+    for hook in world.hooks {
+      match layer_warning(world, hook) {
+        none => quiet += 1
+        some(warning) => if warning.ends_with("more)") { warned_of_more += 1 } else { warned += 1 }
+      }
+    }
+  }
+
+  expect quiet >= 100 and warned >= 100 and warned_of_more >= 100
 }
 
 // Otherwise the tests above could pass without trying what they're for.

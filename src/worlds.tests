@@ -119,6 +119,32 @@ pub fn make_usurpers(edit rng: random.Rng) -> World {
   world
 }
 
+// Functions whose names begin with one another's, loaded in any order. The hooks leave some of them
+// out, skip some for too few parameters, and are shut off on some.
+pub fn make_lookalikes(edit rng: random.Rng) -> World {
+  var maker = Maker { rng: random.new(u64(rng.below(1 << 60))) }
+  var world = World { owners: ["core", "p"] }
+  for name in ["f", "f_", "f__", "f_x", "f___x", "f__x", "f__x__y", "fx__y", "x", "x__f", "__f"] {
+    if maker.one_in(3) { continue }
+    parameters: List<Text> = if maker.one_in(3) { [] } else { ["a"] }
+    world.functions.push(Function { owner: "core", name, parameters, steps: [] })
+  }
+
+  maker.rng.shuffle(edit world.functions)
+  world.functions.push(maker.main(world))
+  choices: List<Text> = ["f", "f*", "*f*", "f_*", "*x", "*y", "*__*", "x*"]
+  for number in 0..3 {
+    world.hooks.push(Hook {
+      ..bare_hook("p", "p.h{number}", maker.pick(Kind.all), ""),
+      patterns: [maker.pick(choices), maker.pick(choices)],
+      exceptions: if maker.one_in(3) { [maker.pick(choices)] } else { [] },
+      parameters: if maker.one_in(3) { ["a"] } else { [] },
+    })
+  }
+
+  world
+}
+
 fn Maker.maybe_call(edit self, names: [Text]) -> List<Step> {
   if @one_in(3) { return [] }
   [Step.choose([Arm { term: @word(), steps: @calls(names, 1) }], [])]
