@@ -44,6 +44,7 @@
 - Names alone decide whether a hook is said to match nothing. If its patterns leave it some
   functions, but all have too few parameters, it gets the warning that lists those, after any about
   its idle patterns. A function that `except` leaves out is never in that list.
+- A hook's warning about what looks like a woven layer comes just after its others about matching.
 - Each pattern and exception is judged by itself, so one that only repeats another isn't idle.
 - A hook isn't on a function that has too few parameters for it, so no route takes that step.
 - A route spells a plugin's function as its author did, even if it's woven under another name.

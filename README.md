@@ -154,6 +154,22 @@ Calls pass through a nonreentrant hook while it's busy, so what's inside can run
 So a nonreentrant hook shuts off nothing on a function that its body leads to. The steps are those
 of a route, except that here a function leads to its nonreentrant hooks too.
 
+### Adding a plugin to a woven program
+
+A woven program is a core like any other, so `buffer.*` fits its inner layers too, and the hook then
+runs several times a call. A function *looks like a layer* of another if its name begins with the
+other's whole name and then `__`. A hook that's on both gets one warning, and is still woven:
+
+    audit.wv:2: warning: the hook audit.trace is on both buffer.save and buffer.save__loud__say, which looks like a woven layer of it (and 1 more)
+
+That names the first such layer to be loaded, and the shortest-named function that the hook is on
+and that this looks like a layer of, and counts the hook's other such layers. It goes by names
+alone, so a function that someone named that way by hand gets it too. A hook isn't on a function
+that it leaves out or skips, but is on one where it's shut off.
+
+A second weave also credits all of the first to the core. The remedy for both is to weave again from
+the sources, with the new plugin among them.
+
 ### Ordering requests
 
 Any file can make requests. A and B are each a plugin or a `plugin.hook`, and a request holds on
@@ -263,7 +279,8 @@ through, or the groups hid a route, the command would crash and print no program
 - Printing the program, with its credits and the words of the comment that lists a function's hooks.
 - The line numbers in the credits of the lines that the weaver adds to a hook.
 - Printing every message, with its names and counts.
-- The warnings about requests that have no effect, idle patterns and functions that a hook skips.
+- The warnings about requests that have no effect, idle patterns, functions that a hook skips and
+  what looks like a woven layer.
 
 The main test makes random editors with plugins. Their hooks branch, loop, decline and call hooked
 functions, and their names clash on purpose with each other's and with those that the weaver makes

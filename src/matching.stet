@@ -3,6 +3,7 @@ part proofs/matching
 
 import glob
 import ./linker { LinkedHook }
+import ./lookalikes
 import ./problem { Problem }
 import ./rules/patterns { are_all_on, fits, fits_any, is_flagged, is_on }
 import ./syntax { Function, Hook }
@@ -88,6 +89,9 @@ pub fn match_hooks(
     }
 
     if not too_short.is_empty() { warnings.push(skip_warning(linked, too_short)) }
+    hosts =
+      named.map(at => functions[at].name.text[..]).filter(name => matches.get(name)?.last() == id)
+    if lookalikes.warning(linked, hosts) is some(warning) { warnings.push(warning) }
   }
 
   matches

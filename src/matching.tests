@@ -94,6 +94,22 @@ test "a hook is flagged if it matches nothing, or skips a function that has its 
   ]
 }
 
+test "the warning about layers comes after a hook's others about matching, and before the next's" {
+  woven = "fn f__a__b(x) \{}\nfn f__a(x) \{}\nfn f__c() \{}\nfn f(x) \{}"
+  plugin = `
+    plugin p
+    before wide on "f*", "typo" (x) { f(x) }
+    before inner on "f__*" {}
+    `
+  expect warnings_in([woven, plugin]) == [
+    `b:2: warning: the pattern "typo" of the hook p.wide fits no function`,
+    "b:2: warning: the hook p.wide names 1 parameter, too many to match f__c",
+    "b:2: warning: the hook p.wide is on both f and f__a__b, which looks like a woven layer of it (and 1 more)",
+    "b:3: warning: the hook p.inner is on both f__a and f__a__b, which looks like a woven layer of it",
+    "b:2: warning: the hook p.wide can set itself off: p.wide -> f -> p.wide",
+  ]
+}
+
 // Every text of up to `size` of these characters, but for the empty one.
 fn spellings(characters: Str, size: Int) -> List<Text> {
   if size == 0 { return [] }

@@ -15,6 +15,11 @@ awk 'BEGIN {
 "$PROGRAM" core.wv each.wv all.wv > woven.wv
 [ "$("$PROGRAM" --run woven.wv)" = 320 ]
 
+# A plugin that's added to that woven program is on all six inner layers of each function.
+printf 'plugin added\nbefore h on "m.*" {}\n' > added.wv
+"$PROGRAM" woven.wv added.wv > out 2> err
+grep -q '^added.wv:2: .* is on both m.f0 and m.f0__all__h1, .* (and 119999 more)$' err
+
 # 3,000 hooks on one function, which a chain of requests turns around.
 awk 'BEGIN {
   print "plugin many"
