@@ -151,9 +151,40 @@ pub fn World.nesting(self, target: Function) -> List<Hook> {
 
 // The outermost hook on the function that nothing gets past.
 pub fn World.replacer(self, target: Function) -> Hook? {
-  @nesting(target).first_where(hook => {
-    hook.is_replacing() and not (hook.is_nonreentrant and tracing.can_call(self, hook, target))
-  })
+  outermost = try @nesting(target).first_where(hook => hook.is_replacing())
+  if not outermost.is_nonreentrant { return outermost }
+  @rounds().last()?.get(target.name)?.replacer()
+}
+
+// A function's hooks, of which the first `passed` are known to let calls go on inward.
+pub data Way { nesting: List<Hook>, passed: Size = 0 }
+
+pub fn Way.replacer(self) -> Hook? { @nesting[@passed..].first_where(hook => hook.is_replacing()) }
+
+pub fn Way.kept_hooks(self) -> List<Hook> {
+  replacer = @replacer() else return @nesting
+  @nesting[..=position(@nesting, replacer)]
+}
+
+pub type Ways = Map<Text, Way>
+
+// At first every replacing hook shuts off what's inside it. Each round then lets calls through the
+// nonreentrant ones whose bodies lead to their functions, by the code that's kept so far.
+pub fn World.rounds(self) -> List<Ways> {
+  var rounds: List<Ways> = [Map.of(@targets(), target => (target.name, Way { nesting: @nesting(target) }))]
+  loop {
+    before = rounds[rounds.size - 1]
+    var after = copy before
+    for name, way in before {
+      hook = way.replacer() else continue
+      if hook.is_nonreentrant and tracing.can_call(self, hook, name, before) {
+        after[name] = Way { ..way, passed: position(way.nesting, hook) + 1 }
+      }
+    }
+
+    if after == before { return rounds }
+    rounds.push(after)
+  }
 }
 
 pub fn Hook.is_replacing(self) -> Bool {

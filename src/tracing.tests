@@ -1,7 +1,7 @@
 // Works out which of a world's hooks can set themselves off, and follows each route that's shown.
 import ./code { Step }
 import ./helpers { line_at }
-import ./model { Function, Hook, World }
+import ./model { Hook, Ways, World }
 
 // A hook and a function can be shown by one label, and so can a plugin's function and the core's.
 type Stop = hook(label: Text) | function(owner: Text, name: Text)
@@ -28,8 +28,8 @@ fn called_by(owner: Text, steps: [Step], world: World) -> List<Stop> {
 
 type Steps = Map<Stop, List<Stop>>
 
-// Routes keep out of nonreentrant hooks, though calls do start them.
-fn steps_in(world: World, enters_all: Bool = false) -> Steps {
+// Routes keep out of nonreentrant hooks, and go through code that's shut off.
+fn steps_in(world: World) -> Steps {
   var steps = Steps()
   for hook in world.hooks {
     steps[:hook(hook.label)] = called_by(hook.plugin, hook.steps, world)
@@ -37,7 +37,7 @@ fn steps_in(world: World, enters_all: Bool = false) -> Steps {
 
   for function in world.functions {
     hooks = world.hooks.filter(hook => {
-      function.owner == "core" and hook.is_on(function) and (enters_all or not hook.is_nonreentrant)
+      function.owner == "core" and hook.is_on(function) and not hook.is_nonreentrant
     })
 
     steps[:function(function.owner, function.name)] =
@@ -62,13 +62,19 @@ pub fn fewest_steps(world: World, hook: Hook) -> Int? {
   none
 }
 
-// Whether the hook's body can lead to a call of the function.
-pub fn can_call(world: World, hook: Hook, target: Function) -> Bool {
-  steps = steps_in(world, enters_all: true)
+// Whether the hook's body can lead to a call of the core's function, through the code that's kept.
+pub fn can_call(world: World, hook: Hook, target: Text, ways: Ways) -> Bool {
+  var steps = steps_in(world)
+  for function in world.targets() {
+    way = ways[function.name]
+    calls = if way.replacer() is none { called_by("core", function.steps, world) } else { [] }
+    steps[:function("core", function.name)] = way.kept_hooks().map(kept => Stop.hook(kept.label)) + calls
+  }
+
   var stops: List<Stop> = [:hook(hook.label)]
   for _ in 0..steps.size {
     stops = one_step_on(stops, steps)
-    if stops.has(:function("core", target.name)) { return true }
+    if stops.has(:function("core", target)) { return true }
   }
 
   false

@@ -3,7 +3,7 @@ import ./credits { check_credits }
 import ./cycles { check_cycle, check_ring }
 import ./helpers { error_in, output_of, warnings_in, woven_text }
 import ./marks { check_losses, check_marks }
-import ./model { Hook, Order, World }
+import ./model { Hook, Order, Way, World }
 import ./playing
 import ./tracing { check_routes }
 import ./worlds
@@ -246,6 +246,27 @@ test "a replacing hook shuts off what the model says, and never what a call coul
   }
 
   expect shut_off >= 300 and latched >= 100 and passed >= 100
+}
+
+test "only code that's kept is a way back, however many other ways back it takes to keep it" {
+  set_time_limit(120s)
+  var rng = random.new(11), dead_ways = 0, cascades = 0
+  for _ in 0..300 {
+    world = worlds.make_detours(edit rng)
+    expect check_world(world)
+    rounds = world.rounds()
+    cascades += Int(rounds.size > 3)
+    ways = rounds[rounds.size - 1]
+    all_code =
+      Map.of(ways.keys(), name => (name, Way { ..ways[name], passed: ways[name].nesting.size }))
+    dead_ways += ways.count((name, way) => {
+      way.replacer() is some(hook)
+        and hook.is_nonreentrant
+        and tracing.can_call(world, hook, name, all_code)
+    })
+  }
+
+  expect dead_ways >= 100 and cascades >= 30
 }
 
 test "a hook is flagged just when it's on a function and on what looks like a layer of that" {

@@ -119,6 +119,27 @@ pub fn make_usurpers(edit rng: random.Rng) -> World {
   world
 }
 
+// Each function has one or two hooks of its own, nearly all of them nonreentrant and replacing. So
+// one's way back often goes through what another may shut off.
+pub fn make_detours(edit rng: random.Rng) -> World {
+  var maker = Maker { rng: random.new(u64(rng.below(1 << 60))) }
+  var world = World { owners: ["core", "p"], coins: List.filled(24, true) }
+  names: List<Text> = ["f.a", "f.b", "f.c", "f.d", "f.e"]
+  for name in names {
+    steps = [Step.show([Term.word(name)])] + maker.maybe_call(names) + maker.maybe_call(names)
+    world.functions.push(Function { owner: "core", name, parameters: [], steps })
+    for _ in 0..1 + maker.rng.below(2) {
+      kind = if maker.one_in(6) { Kind.before } else { Kind.around }
+      hook = bare_hook("p", "p.h{world.hooks.size}", kind, name)
+      own = hook.steps + maker.maybe_call(names) + maker.maybe_call(names)
+      world.hooks.push(Hook { ..hook, is_nonreentrant: not maker.one_in(8), steps: own })
+    }
+  }
+
+  world.functions.push(maker.main(world))
+  world
+}
+
 // Functions whose names begin with one another's, loaded in any order. The hooks leave some of them
 // out, skip some for too few parameters, and are shut off on some.
 pub fn make_lookalikes(edit rng: random.Rng) -> World {
