@@ -1,11 +1,7 @@
 # Notes
 
 ## Open questions about the spec
-- **Should a nonreentrant around hook with no `proceed` shut off what's inside it?** The ticket on
-  replacing hooks says that any around hook with no `proceed` does. But calls pass through a busy
-  hook, so what's inside can run, and leaving it out would break rules 5 and 10. So such a hook
-  shuts off nothing on a function that its body can lead to a call of. On its other functions it
-  does as the ticket says.
+None.
 
 ## Rules that must always hold
 1. Hooks run in an order that honors every request, as README.md's table defines it.
@@ -27,11 +23,13 @@
 13. A hook gets the warning that it never runs exactly when it's so marked on some function.
 14. A stopped run names the statement that was running, by the file and line of its credit.
 15. Each line that a run prints is written out before the program goes on.
+16. Code that's left out never keeps other code in, and code that can run is never left out.
 
 ## Other rules
 - `before` and `after` speak of when hooks start, and `outside` and `inside` of nesting.
 - Only around hooks decline.
-- Chains aren't followed. A before B and B before C say nothing of a function that B doesn't hook.
+- Chains aren't followed. A before B and B before C say nothing of a function that B doesn't hook,
+  and there's no warning if C starts before A there.
 - A ring in which no function's hooks are caught is a warning, and one at most is shown. `before`
   and `after` requests make rings apart from `outside` and `inside` ones.
 - `order A before B` gets one warning, at its own line, if on some function A has only after hooks
@@ -51,8 +49,6 @@
 - The warnings about routes come after those about matching, and before those about requests.
 - Each nonreentrant hook adds one global, `plugin.hook__busy`, at the top of the woven program, even
   if it matches nothing or is shut off everywhere.
-- Code that's shut off still counts in routes, and in whether a nonreentrant hook's body can lead to
-  a call of a function. So code can be kept, unmarked, that only left-out code could have got to.
 - A layer that's left out takes up no generated name.
 - The lines that the weaver adds to a hook, such as its call inward, are credited to that hook's
   first or last line. Blank lines have no credit, and the sources' comments aren't kept.

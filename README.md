@@ -137,7 +137,8 @@ off* on that function. The woven program leaves their code out, but the comment 
     #   3. the original (never runs)
 
 A hook keeps its code on its other functions, and globals and plugins' own functions all stay. Code
-that's shut off is still checked for mistakes, and still counts for requests and all other warnings.
+that's shut off is still checked for mistakes, and still counts for requests and all other warnings,
+including that a hook can set itself off.
 
 Replacing the original is fair use, but a hook that's shut off anywhere gets one warning:
 
@@ -151,8 +152,10 @@ Calls pass through a nonreentrant hook while it's busy, so what's inside can run
 
     nonreentrant around quote on "buffer.format" (line) { return buffer.format("> " + line) }
 
-So a nonreentrant hook shuts off nothing on a function that its body leads to. The steps are those
-of a route, except that here a function leads to its nonreentrant hooks too.
+So a nonreentrant hook shuts off nothing on a function that its body leads to through code that's
+kept. The steps are those of a route, with two differences. A function leads to its nonreentrant
+hooks too. And a hook or an original that's shut off on a function is no step onward from that
+function, whether an ordinary hook shuts it off or a nonreentrant one.
 
 ### Adding a plugin to a woven program
 

@@ -9,7 +9,7 @@ import ./sweeps { Sweep, is_path }
 pub type Circuits {
   pub readonly sources: List<List<Size>>,
   inward: List<List<Size>>,
-  pub readonly outward: List<List<Size>>,
+  outward: List<List<Size>>,
 }
   claim are_among(@inward, @outward, @sources) and keeps_circuits(@inward, @outward, @sources)
 

@@ -171,7 +171,9 @@ pub type Ways = Map<Text, Way>
 // At first every replacing hook shuts off what's inside it. Each round then lets calls through the
 // nonreentrant ones whose bodies lead to their functions, by the code that's kept so far.
 pub fn World.rounds(self) -> List<Ways> {
-  var rounds: List<Ways> = [Map.of(@targets(), target => (target.name, Way { nesting: @nesting(target) }))]
+  var rounds: List<Ways> = [
+    Map.of(@targets(), target => (target.name, Way { nesting: @nesting(target) })),
+  ]
   loop {
     before = rounds[rounds.size - 1]
     var after = copy before

@@ -1,52 +1,48 @@
 // A replacing hook is an around hook with no `proceed`. It shuts off what's nested inside it,
 // unless it's nonreentrant and the function may be called while it's busy. Such a call passes
-// through it.
+// through it. Only code that's kept can make that call.
+import ./gates { Kind }
 import ./linker { LinkedHook }
-import ./matching { Matches }
 import ./problem { Problem }
-import ./routes { Reentries }
-import ./rules/replacing { is_shut_off, may_replace }
-import ./rules/routes as route_rules { is_reentry }
-import ./rules/uses { never_proceeds }
+import ./routes
+import ./rules/replacing { is_shut_off }
 import ./syntax { Function }
 
-// Few programs have a nonreentrant replacing hook, and the others are spared the search.
-pub fn reentries_in(
-  hooks: [LinkedHook],
-  functions: [read Function],
-  matches: Matches,
-) -> Reentries {
-  claim every id, linked in hooks {
-    every chain: List<Size>, name: Text {
-      if never_proceeds(linked.hook)
-          and linked.hook.is_nonreentrant
-          and is_reentry(chain, id, name, hooks, functions, matches) {
-        result.has((id, name))
-      }
-    }
+// For each hooked function's name, the positions of its hooks from the outside in.
+pub type Nestings = Map<Text, List<Size>>
+
+// For a function's name, the depth of the outermost hook that shuts off the rest, if one does.
+pub type Replacers = Map<Text, Size>
+
+pub fn find(hooks: [LinkedHook], functions: [read Function], nestings: Nestings) -> Replacers {
+  kinds = hooks.map(linked => kind_of(linked)) + List.filled(functions.size, Kind.plain)
+  stops = gates.stops(links_between(hooks, functions, nestings), kinds)
+  var replacers = Replacers()
+  for at, function in functions {
+    if stops[hooks.size + at] is some(depth) { replacers[function.name.text] = depth }
   }
 
-  if hooks.any(each => each.is_replacing and each.hook.is_nonreentrant) {
-    routes.reentries(hooks, functions, matches)
-  } else {
-    Reentries()
-  }
+  replacers
 }
 
-// Returns the depth of the outermost hook that shuts off the rest of a function's nesting.
-pub fn find(function: Text, nesting: [Size], hooks: [LinkedHook], reentries: Reentries) -> Size? {
-  proved require every id in nesting { id < hooks.size }
-  claim may_replace(result, nesting, hooks)
-  claim every depth, id in nesting {
-    if never_proceeds(hooks[id].hook) and hooks[id].hook.is_nonreentrant {
-      if reentries.has((id, function)) { result != depth } else { is_shut_off(depth + 1, result) }
-    }
+fn kind_of(linked: LinkedHook) -> Kind {
+  if not linked.is_replacing { return :plain }
+  if linked.hook.is_nonreentrant { :gate } else { :wall }
+}
+
+// For each stop, numbered as on a route, its hooks from the outside in and then what it calls.
+fn links_between(
+  hooks: [LinkedHook],
+  functions: [read Function],
+  nestings: Nestings,
+) -> List<List<Size>> {
+  var links = List.filled(hooks.size, List<Size>())
+    + functions.map(function => nestings.get(function.name.text) else [])
+  for at, callers in routes.callers_of(hooks, functions) {
+    for caller in callers { links[caller].push(hooks.size + at) }
   }
 
-  nesting.find_where(id => {
-    hooks[id].is_replacing
-      and not (hooks[id].hook.is_nonreentrant and reentries.has((id, function)))
-  })
+  links
 }
 
 // The original's depth is the number of its hooks.

@@ -1,11 +1,11 @@
 // Finds where a hook's body leads back to the hook. rules/routes.stet says how the stops are
 // numbered.
 import ./callees
-import ./circuits { Circuits, is_circuit }
+import ./circuits { Circuits }
 import ./linker { Linked, LinkedHook }
 import ./matching { Matches }
 import ./problem { Problem }
-import ./rules/routes { has_call, is_reentry, is_route, may_start }
+import ./rules/routes { has_call, is_route, may_start }
 import ./rules/uses { is_in_block }
 import ./syntax { Block, Function }
 
@@ -54,38 +54,6 @@ fn find(hooks: [LinkedHook], functions: [read Function], matches: Matches) -> Li
   List.filled_by(hooks.size, id => circuits.shortest(id))
 }
 
-// Each is a hook's id, and a function of that hook's that may be called while its body runs.
-pub type Reentries = Set<(Size, Text)>
-
-pub fn reentries(hooks: [LinkedHook], functions: [read Function], matches: Matches) -> Reentries {
-  claim every chain: List<Size>, id: Size, name: Text {
-    if is_reentry(chain, id, name, hooks, functions, matches) { result.has((id, name)) }
-  }
-
-  circuits = Circuits(steps_between(hooks, functions, matches))
-  var found = Reentries()
-  for at, function in functions {
-    for stop in circuits.outward[hooks.size + at] {
-      if stop < hooks.size { found.add((stop, function.name.text)) }
-    }
-  }
-
-  prove every at, function in functions {
-    every stop in circuits.outward[hooks.size + at] {
-      if stop < hooks.size { found.has((stop, function.name.text)) }
-    }
-  }
-
-  prove every chain: List<Size>, id: Size, name: Text {
-    if is_reentry(chain, id, name, hooks, functions, matches) { found.has((id, name)) }
-  } by {
-    prove is_circuit(chain, id, circuits.sources)
-    prove circuits.outward[chain[chain.size - 2]].has(id)
-  }
-
-  found
-}
-
 // For each stop, those that may start it.
 fn steps_between(
   hooks: [LinkedHook],
@@ -99,9 +67,19 @@ fn steps_between(
     }
   }
 
+  hosts_of(hooks, functions, matches) + callers_of(hooks, functions)
+}
+
+// For each function, the stops whose bodies call it.
+pub fn callers_of(hooks: [LinkedHook], functions: [read Function]) -> List<List<Size>> {
+  claim result.size == functions.size and every at, own in result {
+    every from: Size {
+      own.has(from) == has_call(from, functions[at].name.text, hooks, functions)
+    }
+  }
+
   callers = callers_by_name(hooks, functions)
-  hosts_of(hooks, functions, matches)
-    + functions.map(function => callers.get(function.name.text) else [])
+  functions.map(function => callers.get(function.name.text) else [])
 }
 
 // For each hook, the functions that it's on.

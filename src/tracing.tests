@@ -68,7 +68,8 @@ pub fn can_call(world: World, hook: Hook, target: Text, ways: Ways) -> Bool {
   for function in world.targets() {
     way = ways[function.name]
     calls = if way.replacer() is none { called_by("core", function.steps, world) } else { [] }
-    steps[:function("core", function.name)] = way.kept_hooks().map(kept => Stop.hook(kept.label)) + calls
+    steps[:function("core", function.name)] =
+      way.kept_hooks().map(kept => Stop.hook(kept.label)) + calls
   }
 
   var stops: List<Stop> = [:hook(hook.label)]

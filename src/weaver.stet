@@ -6,7 +6,7 @@ import ./linker { Linked }
 import ./matching { Matches }
 import ./names { Names }
 import ./problem { Problem }
-import ./replacers { Losses }
+import ./replacers { Losses, Nestings }
 import ./requests { Requests }
 import ./routes
 import ./rules/linking { calls_only, has_no_clash }
@@ -44,19 +44,20 @@ pub fn weave(linked: Linked, edit warnings: List<Problem>) -> List<Definition> {
   routes.flag(linked, matches, edit warnings)
   var wishes = requests.gather(linked, edit warnings)
   prove is_ready(wishes, matches, linked)
-  reentries = replacers.reentries_in(linked.hooks, routes.all_functions(linked), matches)
+  nestings = nest_all(matches, edit wishes, linked)
+  depths = replacers.find(linked.hooks, routes.all_functions(linked), nestings)
   var program = declare_flags(linked.hooks), names = copy linked.names, losses = Losses()
   for file, source in linked.sources {
-    invariant is_ready(wishes, matches, linked) and is_sound(program, names, linked, file, 0)
+    invariant is_sound(program, names, linked, file, 0)
 
     credit = Credit { owner: source.owner(), file: source.file }
     globals = source.globals.map(global => Definition { credit, content: :global(global) })
     program.append(globals)
     for count, function in source.functions {
-      invariant is_ready(wishes, matches, linked) and is_sound(program, names, linked, file, count)
+      invariant is_sound(program, names, linked, file, count)
 
-      nesting = nesting_of(function, source, matches, edit wishes, linked)
-      replacer = replacers.find(function.name.text, nesting, linked.hooks, reentries)
+      nesting = nestings.get(function.name.text) else []
+      replacer = depths.get(function.name.text)
       replacers.add_losses(edit losses, function.name.text, nesting, replacer)
       comments = outline(function.name, credit, nesting, replacer, linked.hooks)
       program.append(comments)
@@ -73,6 +74,19 @@ pub fn weave(linked: Linked, edit warnings: List<Problem>) -> List<Definition> {
   wishes.flag_ring(edit warnings)
   replacers.flag(losses, linked.hooks, edit warnings)
   program
+}
+
+// What's shut off on one function can depend on any other's nesting, so those all come first.
+fn nest_all(matches: Matches, edit wishes: Requests, linked: Linked) -> Nestings {
+  var nestings = Nestings()
+  for source in linked.sources {
+    for function in source.functions {
+      nesting = nesting_of(function, source, matches, edit wishes, linked)
+      if not nesting.is_empty() { nestings[function.name.text] = nesting }
+    }
+  }
+
+  nestings
 }
 
 fn nesting_of(

@@ -82,6 +82,20 @@ sed '1s/m.f0()//' web.wv > dead_end.wv
 [ "$(grep -c 'the original (never runs)' out)" -eq 20000 ]
 [ ! -s err ]
 
+# Each of 20,000 hooks' only way back is through the original that the hook before it replaces. So
+# nothing is shut off if the first has a way back, and every original is if it hasn't.
+awk 'BEGIN {
+  print "plugin each\nnonreentrant around h0 on \"m.f0\" { m.f0() }" > "dominoes.wv"
+  for (i = 1; i < 20000; i++)
+    print "nonreentrant around h" i " on \"m.f" i "\" { m.f" (i - 1) "() }" > "dominoes.wv"
+  for (i = 0; i < 20000; i++) print "fn m.f" i "() { m.f" (i + 1) % 20000 "() }" > "row.wv"
+}'
+"$PROGRAM" row.wv dominoes.wv > out
+[ "$(grep -c 'never runs' out)" -eq 0 ]
+sed '2s/{ m.f0() }/{}/' dominoes.wv > standing.wv
+"$PROGRAM" row.wv standing.wv > out
+[ "$(grep -c 'the original (never runs)' out)" -eq 20000 ]
+
 # One hook that shuts off all six on each of 20,000 functions.
 printf 'plugin wall\naround h on "m.*" { return 9 }\n' > wall.wv
 "$PROGRAM" core.wv wall.wv each.wv all.wv > woven.wv 2> err

@@ -57,23 +57,3 @@ pub spec fn is_route(
     and route[route.size - 1] == hook
     and every i in 1..route.size { leads_to(route[i - 1], route[i], hooks, functions, matches) }
 }
-
-// The chain goes from the hook's body to a call of a function that it's on, and so back to the
-// hook. Unlike a route, it may go through nonreentrant hooks, since each of those does run once.
-pub spec fn is_reentry(
-  chain: [Size],
-  hook: Size,
-  function: Text,
-  hooks: [LinkedHook],
-  functions: [read Function],
-  matches: Matches,
-) -> Bool {
-  if chain.size < 2 { return false }
-  host = chain[chain.size - 2] - hooks.size
-  chain[0] == hook
-    and chain[chain.size - 1] == hook
-    and hook < hooks.size
-    and 0 <= host < functions.size
-    and functions[host].name.text == function
-    and every i in 1..chain.size { may_start(chain[i - 1], chain[i], hooks, functions, matches) }
-}
