@@ -257,9 +257,8 @@ out, and nor is a nonreentrant hook shutting off too much or too little.
   ahead of itself. The ring that's found is real.
 - **Routes.** A route is found for a hook exactly when it has one. It's real, and has the fewest
   steps.
-- **Nonreentrant replacing hooks.** A search finds each of the hook's functions that its body leads
-  to. The hook shuts off nothing on those that are found, and all that's inside it on the others.
-  That the search doesn't find too many is only tested.
+- **Nonreentrant replacing hooks.** On each function where such a hook isn't shut off itself, it
+  shuts off what's inside it exactly when its body doesn't lead to that function through kept code.
 - **Hooks that never run.** Each hook that's shut off somewhere gets one warning at its line, in the
   order of loading, and no other hook does.
 
@@ -290,5 +289,6 @@ functions, and their names clash on purpose with each other's and with those tha
 up. It reads the printed program back and runs it, and compares that with a model that renames
 nothing, tries every nesting and looks hooks up as it goes. It also checks the exact nesting, each
 step of a cycle or a route, each line's credit, what's marked and left out, and every warning.
-test/large.sh weaves 20,000 functions with six hooks each, shuts all of those off, and finds a route
-for each of 20,000 hooks.
+test/large.sh weaves 20,000 functions with six hooks each, shuts all of those off, finds a route for
+each of 20,000 hooks, and settles 20,000 replacing hooks that each depend on the one before.
+test/interrupt.sh interrupts a run that hangs, and reads what it printed.

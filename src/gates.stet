@@ -4,12 +4,29 @@
 // search settles them all, by finding the strongly connected components as it goes (Gabow's way).
 // Once it has been down a link to a gate, either the gate is still open, and so leads back, or it's
 // settled along with all that it leads to, and never will.
+part proofs/gates
+
+import ./matching { is_rising }
+import ./rules/replacing { Chain, is_shut_off }
 
 // What a link to a node does to the links after it.
 pub type Kind =
   | plain  // keeps them
   | gate   // keeps them only if kept links lead from it back to where the link starts
   | wall   // shuts them off
+
+pub spec fn is_kept(from: Size, to: Size, links: [List<Size>], stops: [Size?]) -> Bool {
+  from < links.size
+    and from < stops.size
+    and any at, each in links[from] { each == to and not is_shut_off(at, stops[from]) }
+}
+
+pub spec fn is_way(way: [Size], from: Size, to: Size, links: [List<Size>], stops: [Size?]) -> Bool {
+  way.size > 0
+    and way[0] == from
+    and way[way.size - 1] == to
+    and every i in 1..way.size { is_kept(way[i - 1], way[i], links, stops) }
+}
 
 // An open node has been seen, but its component may still grow.
 type Mark = unseen | open(position: Size) | settled
@@ -30,6 +47,20 @@ type Search {
 
 // For each node, returns the position of the link that shuts off the rest, if one does.
 pub fn stops(links: [List<Size>], kinds: [Kind]) -> List<Size?> {
+  proved require is_graph(links, kinds)
+  claim result.size == links.size
+  claim every node, own in links {
+    (if result[node] is some(at) { at < own.size }) and every at, next in own {
+      if not is_shut_off(at, result[node]) {
+        (result[node] == at) == match kinds[next] {
+          :plain => false
+          :gate => not any way: Chain { is_way(way.stops, next, node, links, result) }
+          :wall => true
+        }
+      }
+    }
+  }
+
   var search = Search {
     links,
     kinds,
@@ -39,14 +70,38 @@ pub fn stops(links: [List<Size>], kinds: [Kind]) -> List<Size?> {
   }
 
   for start in 0..links.size {
-    if search.marks[start] is :unseen { search.enter(start) }
-    while not search.path.is_empty() { search.step() }
+    invariant search.is_sound() and search.links == links and search.kinds == kinds
+    invariant search.path.is_empty()
+      and every node in 0..start { search.marks[node] is not :unseen }
+
+    search.explore(start)
   }
+
+  proof is_final(search)
 
   search.stops
 }
 
+fn Search.explore(edit self, start: Size) {
+  proved require @is_sound() and @path.is_empty() and start < @links.size
+  claim @is_sound()
+    and @goes_on_from(old self)
+    and @path.is_empty()
+    and @marks[start] is not :unseen
+
+  proof leads_to_itself(start, @links, @followed)
+  if @marks[start] is :unseen { @enter(start) }
+  while not @path.is_empty() {
+    invariant @is_sound() and @goes_on_from(old self) and @marks[start] is not :unseen
+
+    @step()
+  }
+}
+
 fn Search.step(edit self) {
+  proved require @is_sound() and not @path.is_empty()
+  claim @is_sound() and @goes_on_from(old self)
+
   node = @open[@path[@path.size - 1]]
   count = @followed[node]
   if count > 0 and @is_barrier(@links[node][count - 1]) {
@@ -63,13 +118,37 @@ fn Search.is_barrier(self, node: Size) -> Bool {
 }
 
 fn Search.follow(edit self, node: Size) {
+  proved require @is_sound() and @is_at(node) and @followed[node] < @links[node].size
+  proved require @followed[node] == 0 or not @is_barrier(@links[node][@followed[node] - 1])
+  claim @is_sound() and @goes_on_from(old self)
+
+  spec before = self
   next = @links[node][@followed[node]]
   @followed[node] += 1
+  proof adds_links(before, @followed)
+  prove is_followed(node, next, @links, @followed)
+  proof leads_to_itself(next, @links, @followed)
+  prove every from: Size, to: Size {
+    if leads(from, node, @links, @followed) and leads(next, to, @links, @followed) {
+      leads(from, to, @links, @followed)
+    }
+  } by {
+    joins(from, node, next, to, @links, @followed)
+  }
+
+  prove every from in @open { leads(from, node, @links, @followed) }
+
   match @marks[next] {
     :unseen => @enter(next)
     :open(position) => merge(edit @roots, position)
     :settled => {}
   }
+
+  prove @is_tidy()
+  prove @has_components()
+  prove @has_ways()
+  prove @has_passed()
+  prove @has_ended()
 }
 
 fn Search.enter(edit self, node: Size) {
@@ -81,10 +160,20 @@ fn Search.enter(edit self, node: Size) {
 
 // A link back to an open node makes one component of that node's and all the later ones.
 fn merge(edit roots: List<Size>, position: Size) {
+  proved require is_rising(roots)
+  claim is_rising(roots) and every root: Size {
+    roots.has(root) == ((old roots).has(root) and root <= position)
+  }
+
   while roots.last() is some(root) and root > position { _ = roots.pop() }
 }
 
 fn Search.leave(edit self, node: Size, stop: Size?) {
+  proved require @is_sound() and @is_at(node) and @is_ending(node, stop)
+  claim @is_sound() and @goes_on_from(old self)
+
+  proof adds_links(self, @followed)
+  prove every from in @open { leads(from, node, @links, @followed) }
   @stops[node] = stop
   position = @path.remove(@path.size - 1)
   if @roots.last() != position { return }

@@ -1,11 +1,17 @@
 // A replacing hook is an around hook with no `proceed`. It shuts off what's nested inside it,
 // unless it's nonreentrant and the function may be called while it's busy. Such a call passes
 // through it. Only code that's kept can make that call.
+part proofs/replacers
+
 import ./gates { Kind }
 import ./linker { LinkedHook }
+import ./matching { ids_in }
 import ./problem { Problem }
 import ./routes
-import ./rules/replacing { is_shut_off }
+import ./rules/linking { have_own_names }
+import ./rules/replacing { Chain, is_kept_step, is_reentry, is_shut_off, may_replace }
+import ./rules/routes as route_rules { has_call }
+import ./rules/uses { never_proceeds }
 import ./syntax { Function }
 
 // For each hooked function's name, the positions of its hooks from the outside in.
@@ -15,13 +21,42 @@ pub type Nestings = Map<Text, List<Size>>
 pub type Replacers = Map<Text, Size>
 
 pub fn find(hooks: [LinkedHook], functions: [read Function], nestings: Nestings) -> Replacers {
+  proved require have_own_names(functions) and are_hooks(nestings, hooks)
+  claim every function in functions {
+    may_replace(result.get(function.name.text), ids_in(nestings, function.name.text), hooks)
+  }
+
+  // A nonreentrant hook that's kept shuts off the rest just if no kept code leads it back.
+  claim every host, function in functions {
+    replacer = result.get(function.name.text)
+    every depth, id in ids_in(nestings, function.name.text) {
+      if never_proceeds(hooks[id].hook)
+          and hooks[id].hook.is_nonreentrant
+          and not is_shut_off(depth, replacer) {
+        (replacer != depth) == any chain: Chain {
+          is_reentry(chain.stops, id, host, hooks, functions, nestings, result)
+        }
+      }
+    }
+  }
+
   kinds = hooks.map(linked => kind_of(linked)) + List.filled(functions.size, Kind.plain)
-  stops = gates.stops(links_between(hooks, functions, nestings), kinds)
+  links = links_between(hooks, functions, nestings)
+  stops = gates.stops(links, kinds)
   var replacers = Replacers()
   for at, function in functions {
+    invariant every i, each in functions {
+      replacers.get(each.name.text) == if i < at { stops[hooks.size + i] } else { none }
+    }
+
     if stops[hooks.size + at] is some(depth) { replacers[function.name.text] = depth }
   }
 
+  prove every from in 0..links.size {
+    if stops[from] is some(at) { at < hooks_at(from, hooks, functions, nestings).size }
+  }
+
+  proof keeps_the_same(links, stops, hooks, functions, nestings, replacers)
   replacers
 }
 
@@ -36,13 +71,29 @@ fn links_between(
   functions: [read Function],
   nestings: Nestings,
 ) -> List<List<Size>> {
+  proved require are_hooks(nestings, hooks)
+  claim are_links(result, hooks, functions, nestings, functions.size)
+
   var links = List.filled(hooks.size, List<Size>())
     + functions.map(function => nestings.get(function.name.text) else [])
   for at, callers in routes.callers_of(hooks, functions) {
-    for caller in callers { links[caller].push(hooks.size + at) }
+    invariant are_links(links, hooks, functions, nestings, at)
+
+    add_callee(edit links, hooks.size + at, callers)
   }
 
   links
+}
+
+fn add_callee(edit links: [List<Size>], stop: Size, callers: [Size]) {
+  claim every from, own in links {
+    before = (old links)[from]
+    before.is_prefix_of(own)
+      and (own.size > before.size) == callers.has(from)
+      and every at in before.size..own.size { own[at] == stop }
+  }
+
+  for caller in callers { links[caller].push(stop) }
 }
 
 // The original's depth is the number of its hooks.

@@ -5,9 +5,10 @@ import ./circuits { Circuits }
 import ./linker { Linked, LinkedHook }
 import ./matching { Matches }
 import ./problem { Problem }
+import ./rules/linking { have_own_names }
 import ./rules/routes { has_call, is_route, may_start }
 import ./rules/uses { is_in_block }
-import ./syntax { Block, Function }
+import ./syntax { Block, Function, Source }
 
 // Warns of each hook that can set itself off.
 pub fn flag(linked: Linked, matches: Matches, edit warnings: List<Problem>) {
@@ -22,12 +23,37 @@ pub fn flag(linked: Linked, matches: Matches, edit warnings: List<Problem>) {
 }
 
 pub fn all_functions(linked: Linked) -> List<read Function> {
+  claim have_own_names(result) and every source in linked.sources {
+    every function in source.functions {
+      any each in result { each == function }
+    }
+  }
+
   var functions = List<read Function>()
-  for source in linked.sources {
-    for function in source.functions { functions.push(function) }
+  for file, source in linked.sources {
+    invariant are_listed(functions, linked.sources, file, 0)
+
+    for count, function in source.functions {
+      invariant are_listed(functions, linked.sources, file, count)
+
+      functions.push(function)
+    }
   }
 
   functions
+}
+
+// They're the functions before the one at `count` in the file at `file`, each of them once.
+spec fn are_listed(functions: [read Function], sources: [Source], file: Int, count: Int) -> Bool {
+  have_own_names(functions) and every i, source in sources {
+    every j, function in source.functions {
+      if i < file or (i == file and j < count) {
+        any each in functions { each == function }
+      } else {
+        every each in functions { each.name.text != function.name.text }
+      }
+    }
+  }
 }
 
 // Returns a route with the fewest steps for each hook, if it has any.

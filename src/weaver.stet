@@ -78,9 +78,16 @@ pub fn weave(linked: Linked, edit warnings: List<Problem>) -> List<Definition> {
 
 // What's shut off on one function can depend on any other's nesting, so those all come first.
 fn nest_all(matches: Matches, edit wishes: Requests, linked: Linked) -> Nestings {
+  proved require is_ready(wishes, matches, linked)
+  claim if succeeds { are_nested(result, linked, linked.sources.size, 0) }
+
   var nestings = Nestings()
-  for source in linked.sources {
-    for function in source.functions {
+  for file, source in linked.sources {
+    invariant is_ready(wishes, matches, linked) and are_nested(nestings, linked, file, 0)
+
+    for count, function in source.functions {
+      invariant is_ready(wishes, matches, linked) and are_nested(nestings, linked, file, count)
+
       nesting = nesting_of(function, source, matches, edit wishes, linked)
       if not nesting.is_empty() { nestings[function.name.text] = nesting }
     }

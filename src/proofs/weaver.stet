@@ -38,6 +38,20 @@ spec fn is_ready(wishes: Requests, matches: Matches, linked: Linked) -> Bool {
     }
 }
 
+// The functions before the one at `count` in the file at `file` are nested, and the rest aren't
+// yet.
+spec fn are_nested(nestings: Nestings, linked: Linked, file: Int, count: Int) -> Bool {
+  replacers.are_hooks(nestings, linked.hooks) and every i, source in linked.sources {
+    every j, function in source.functions {
+      if source.plugin is none and (i < file or (i == file and j < count)) {
+        is_nested_right(matching.ids_in(nestings, function.name.text), function, linked)
+      } else {
+        not nestings.has(function.name.text)
+      }
+    }
+  }
+}
+
 // The names of the program's functions are all taken, and those that aren't made up belong to the
 // sources' functions before the one at `count` in the file at `file`.
 spec fn is_sound(

@@ -1,7 +1,7 @@
 // How the sources have to look once they share one namespace.
 import ../linker { LinkedHook }
 import ../scope { Namespace }
-import ../syntax { Block, Hook, Name, Source }
+import ../syntax { Block, Function, Hook, Name, Source }
 import ../woven { Credit }
 import ./meanings { is_builtin, is_respelled_function, is_respelled_hook }
 import ./uses { is_in_block }
@@ -81,6 +81,12 @@ pub spec fn is_of(own: Namespace, source: Source) -> Bool {
 pub spec fn has_no_clash(sources: [Source]) -> Bool {
   every j, source in sources {
     has_no_twins(source) and every i in 0..j { are_apart(sources[i], source) }
+  }
+}
+
+pub spec fn have_own_names(functions: [read Function]) -> Bool {
+  every j, function in functions {
+    every i in 0..j { functions[i].name.text != function.name.text }
   }
 }
 

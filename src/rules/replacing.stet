@@ -1,7 +1,11 @@
 // What a replacing hook shuts off. `replacer` is the depth of the hook that does so on a function,
 // if any does, and the original's depth is the number of its hooks.
 import ../linker { LinkedHook }
+import ../matching { ids_in }
+import ../replacers { Nestings, Replacers }
+import ../syntax { Function }
 import ../woven { Definition }
+import ./routes { has_call }
 import ./uses { never_proceeds }
 
 pub spec fn is_shut_off(depth: Int, replacer: Size?) -> Bool {
@@ -19,6 +23,47 @@ pub spec fn may_replace(replacer: Size?, nesting: [Size], hooks: [LinkedHook]) -
         replacer != depth
       }
   }
+}
+
+// The stops are numbered as on a route. A function starts each of its hooks that isn't shut off,
+// nonreentrant or not, and only makes its own calls if the original isn't shut off.
+pub spec fn is_kept_step(
+  from: Size,
+  to: Size,
+  hooks: [LinkedHook],
+  functions: [read Function],
+  nestings: Nestings,
+  replacers: Replacers,
+) -> Bool {
+  count = hooks.size
+  if from >= count + functions.size or to >= count + functions.size { return false }
+  is_call = to >= count and has_call(from, functions[to - count].name.text, hooks, functions)
+  if from < count { return is_call }
+  name = functions[from - count].name.text
+  (is_call and not replacers.has(name)) or any depth, id in ids_in(nestings, name) {
+    id == to and not is_shut_off(depth, replacers.get(name))
+  }
+}
+
+// Unlike a List, this can be as long as a proof needs.
+pub spec data Chain { stops: List<Size> }
+
+// The chain goes from the hook's body to a call of the function at `host`, through kept code.
+pub spec fn is_reentry(
+  chain: [Size],
+  hook: Size,
+  host: Size,
+  hooks: [LinkedHook],
+  functions: [read Function],
+  nestings: Nestings,
+  replacers: Replacers,
+) -> Bool {
+  chain.size > 0
+    and chain[0] == hook
+    and chain[chain.size - 1] == hooks.size + host
+    and every i in 1..chain.size {
+      is_kept_step(chain[i - 1], chain[i], hooks, functions, nestings, replacers)
+    }
 }
 
 pub spec fn outline_size(nesting: [Size]) -> Int {
