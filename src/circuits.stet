@@ -34,6 +34,8 @@ pub fn Circuits.new(take sources: List<List<Size>>) -> Circuits {
 
     for at, source in own {
       invariant are_among(inward, outward, sources)
+
+      // The links into the earlier nodes are sorted out, and so are this one's so far.
       invariant every to in 0..node {
         every from in sources[to] { is_sorted_out(from, to, ranks, inward, outward) }
       }

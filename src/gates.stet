@@ -70,7 +70,6 @@ pub fn stops(links: [List<Size>], kinds: [Kind]) -> List<Size?> {
   }
 
   for start in 0..links.size {
-    invariant search.is_sound() and search.links == links and search.kinds == kinds
     invariant search.path.is_empty()
       and every node in 0..start { search.marks[node] is not :unseen }
 
@@ -91,11 +90,7 @@ fn Search.explore(edit self, start: Size) {
 
   proof leads_to_itself(start, @links, @followed)
   if @marks[start] is :unseen { @enter(start) }
-  while not @path.is_empty() {
-    invariant @is_sound() and @goes_on_from(old self) and @marks[start] is not :unseen
-
-    @step()
-  }
+  while not @path.is_empty() { @step() }
 }
 
 fn Search.step(edit self) {
@@ -126,8 +121,9 @@ fn Search.follow(edit self, node: Size) {
   next = @links[node][@followed[node]]
   @followed[node] += 1
   proof adds_links(before, @followed)
-  prove is_followed(node, next, @links, @followed)
   proof leads_to_itself(next, @links, @followed)
+
+  // Every open node leads to this one, and so now to all that the next one leads to.
   prove every from: Size, to: Size {
     if leads(from, node, @links, @followed) and leads(next, to, @links, @followed) {
       leads(from, to, @links, @followed)
@@ -145,10 +141,7 @@ fn Search.follow(edit self, node: Size) {
   }
 
   prove @is_tidy()
-  prove @has_components()
   prove @has_ways()
-  prove @has_passed()
-  prove @has_ended()
 }
 
 fn Search.enter(edit self, node: Size) {

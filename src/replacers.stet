@@ -52,10 +52,6 @@ pub fn find(hooks: [LinkedHook], functions: [read Function], nestings: Nestings)
     if stops[hooks.size + at] is some(depth) { replacers[function.name.text] = depth }
   }
 
-  prove every from in 0..links.size {
-    if stops[from] is some(at) { at < hooks_at(from, hooks, functions, nestings).size }
-  }
-
   proof keeps_the_same(links, stops, hooks, functions, nestings, replacers)
   replacers
 }

@@ -33,11 +33,7 @@ pub fn all_functions(linked: Linked) -> List<read Function> {
   for file, source in linked.sources {
     invariant are_listed(functions, linked.sources, file, 0)
 
-    for count, function in source.functions {
-      invariant are_listed(functions, linked.sources, file, count)
-
-      functions.push(function)
-    }
+    for function in source.functions { functions.push(function) }
   }
 
   functions
@@ -148,14 +144,7 @@ fn callers_by_name(hooks: [LinkedHook], functions: [read Function]) -> Callers {
   var callers = Callers()
   for id, linked in hooks { add_caller(edit callers, id, linked.hook.body) }
 
-  for at, function in functions {
-    invariant every name: Text, from: Size {
-      has_caller(callers, name, from)
-        == (from < hooks.size + at and has_call(from, name, hooks, functions))
-    }
-
-    add_caller(edit callers, hooks.size + at, function.body)
-  }
+  for at, function in functions { add_caller(edit callers, hooks.size + at, function.body) }
 
   callers
 }

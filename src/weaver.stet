@@ -43,7 +43,6 @@ pub fn weave(linked: Linked, edit warnings: List<Problem>) -> List<Definition> {
   prove flags_strays(warnings, linked)
   routes.flag(linked, matches, edit warnings)
   var wishes = requests.gather(linked, edit warnings)
-  prove is_ready(wishes, matches, linked)
   nestings = nest_all(matches, edit wishes, linked)
   depths = replacers.find(linked.hooks, routes.all_functions(linked), nestings)
   var program = declare_flags(linked.hooks), names = copy linked.names, losses = Losses()

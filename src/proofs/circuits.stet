@@ -111,6 +111,8 @@ proof fn is_out_of_reach(
   prove is_path(path.reversed(), behind.links) and behind.has_covered(path.reversed())
 
   middle = min(ahead.levels.size, path.size - 1)
+
+  // `ahead` has seen the circuit's node that many steps on.
   prove ahead.is_seen[path[1..][middle - 1]]
 
   // That's the same node, counted from the other end, so `behind` hasn't got that far.

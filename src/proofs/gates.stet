@@ -72,6 +72,7 @@ spec fn Search.has_components(self) -> Bool {
   }
 }
 
+// Each open node leads to all of its own component, and to every later one.
 spec fn Search.has_ways(self) -> Bool {
   every i, from in @open {
     every j, to in @open {
@@ -88,6 +89,7 @@ spec fn Search.is_left(self, node: Size) -> Bool {
   @marks[node] is :settled or (@marks[node] is :open(position) and not @path.has(position))
 }
 
+// The search only went past links that shut nothing off.
 spec fn Search.has_passed(self) -> Bool {
   every node, own in @links {
     every at, next in own {
@@ -98,6 +100,7 @@ spec fn Search.has_passed(self) -> Bool {
   }
 }
 
+// It only left a node at its last link, at a wall, or at a gate that can never lead back.
 spec fn Search.has_ended(self) -> Bool {
   every node, own in @links {
     if @is_left(node) {
@@ -204,12 +207,6 @@ proof fn adds_links(search: Search, followed: [Size]) {
   }
 
   prove every way: Chain, from: Size, to: Size {
-    if is_trail(way.stops, from, to, search.links, search.followed) {
-      is_trail(way.stops, from, to, search.links, followed)
-    }
-  }
-
-  prove every way: Chain, from: Size, to: Size {
     if is_trail(way.stops, from, to, search.links, followed)
         and from < search.marks.size
         and search.marks[from] is :settled {
@@ -230,15 +227,5 @@ proof fn is_final(search: Search) {
   claim every from: Size, to: Size {
     leads(from, to, search.links, search.followed)
       == any way: Chain { is_way(way.stops, from, to, search.links, search.stops) }
-  }
-
-  prove every from: Size, to: Size {
-    is_followed(from, to, search.links, search.followed)
-      == is_kept(from, to, search.links, search.stops)
-  }
-
-  prove every way: Chain, from: Size, to: Size {
-    is_trail(way.stops, from, to, search.links, search.followed)
-      == is_way(way.stops, from, to, search.links, search.stops)
   }
 }

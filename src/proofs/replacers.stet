@@ -70,6 +70,7 @@ proof fn keeps_the_same(
     }
   }
 
+  // The two agree on each single step, and so on every chain.
   prove every from: Size, to: Size {
     gates.is_kept(from, to, links, stops)
       == is_kept_step(from, to, hooks, functions, nestings, replacers)
