@@ -24,9 +24,10 @@ pub fn check_marks(woven: Str, world: World, target: Function) {
 
 // Checks that the list ends with the warnings about hooks that never run, and takes those out.
 pub fn check_losses(edit warnings: List<Text>, world: World, sources: [Str]) {
+  shut_off = Map.of(world.targets(), target => (target.name, world.shut_off(target)))
   for hook in world.hooks.reversed() {
     targets =
-      world.targets().filter(target => world.shut_off(target).any(each => each.label == hook.label))
+      world.targets().filter(target => shut_off[target.name].any(each => each.label == hook.label))
     target = targets.first() else continue
     replacer = world.replacer(target) else panic("something shuts it off")
     more = if targets.size > 1 { " (and {targets.size - 1} more)" } else { "" }
