@@ -65,5 +65,6 @@ None.
 - A local's name has no dot, and can't be that of another local in sight. Only a call can stand
   alone as a statement.
 - A number's digits have to fit in 64 bits without its sign, so the lowest one can't be written.
-- Toward the limit on nesting, a `proceed` counts as having arguments, since weaving may give it some.
+- Toward the limit on nesting, a `proceed` counts as having arguments, since weaving may give it
+  some.
 - A run that stops in an `else if`'s condition, or as it enters an `else`, is placed at that line.

@@ -15,17 +15,23 @@ pub type Kind =
   | gate   // keeps them only if kept links lead from it back to where the link starts
   | wall   // shuts them off
 
-pub spec fn is_kept(from: Size, to: Size, links: [List<Size>], stops: [Size?]) -> Bool {
+pub spec fn is_kept(from: Size, to: Size, links: [List<Size>], cutoffs: [Size?]) -> Bool {
   from < links.size
-    and from < stops.size
-    and any at, each in links[from] { each == to and not is_shut_off(at, stops[from]) }
+    and from < cutoffs.size
+    and any at, each in links[from] { each == to and not is_shut_off(at, cutoffs[from]) }
 }
 
-pub spec fn is_way(way: [Size], from: Size, to: Size, links: [List<Size>], stops: [Size?]) -> Bool {
+pub spec fn is_way(
+  way: [Size],
+  from: Size,
+  to: Size,
+  links: [List<Size>],
+  cutoffs: [Size?],
+) -> Bool {
   way.size > 0
     and way[0] == from
     and way[way.size - 1] == to
-    and every i in 1..way.size { is_kept(way[i - 1], way[i], links, stops) }
+    and every i in 1..way.size { is_kept(way[i - 1], way[i], links, cutoffs) }
 }
 
 // An open node has been seen, but its component may still grow.
@@ -39,14 +45,14 @@ type Search {
   kinds: [Kind],
   marks: List<Mark>,
   followed: List<Size>,
-  stops: List<Size?>,
+  cutoffs: List<Size?>,
   open: List<Size> = [],
   path: List<Size> = [],
   roots: List<Size> = [],
 }
 
 // For each node, returns the position of the link that shuts off the rest, if one does.
-pub fn stops(links: [List<Size>], kinds: [Kind]) -> List<Size?> {
+pub fn cutoffs(links: [List<Size>], kinds: [Kind]) -> List<Size?> {
   proved require is_graph(links, kinds)
   claim result.size == links.size
   claim every node, own in links {
@@ -66,7 +72,7 @@ pub fn stops(links: [List<Size>], kinds: [Kind]) -> List<Size?> {
     kinds,
     marks: List.filled(links.size, Mark.unseen),
     followed: List.filled(links.size, 0),
-    stops: List.filled(links.size, none),
+    cutoffs: List.filled(links.size, none),
   }
 
   for start in 0..links.size {
@@ -77,8 +83,7 @@ pub fn stops(links: [List<Size>], kinds: [Kind]) -> List<Size?> {
   }
 
   proof is_final(search)
-
-  search.stops
+  search.cutoffs
 }
 
 fn Search.explore(edit self, start: Size) {
@@ -161,13 +166,13 @@ fn merge(edit roots: List<Size>, position: Size) {
   while roots.last() is some(root) and root > position { _ = roots.pop() }
 }
 
-fn Search.leave(edit self, node: Size, stop: Size?) {
-  proved require @is_sound() and @is_at(node) and @is_ending(node, stop)
+fn Search.leave(edit self, node: Size, cutoff: Size?) {
+  proved require @is_sound() and @is_at(node) and @is_ending(node, cutoff)
   claim @is_sound() and @goes_on_from(old self)
 
   proof adds_links(self, @followed)
   prove every from in @open { leads(from, node, @links, @followed) }
-  @stops[node] = stop
+  @cutoffs[node] = cutoff
   position = @path.remove(@path.size - 1)
   if @roots.last() != position { return }
   _ = @roots.pop()

@@ -42,17 +42,17 @@ pub fn find(hooks: [LinkedHook], functions: [read Function], nestings: Nestings)
 
   kinds = hooks.map(linked => kind_of(linked)) + List.filled(functions.size, Kind.plain)
   links = links_between(hooks, functions, nestings)
-  stops = gates.stops(links, kinds)
+  cutoffs = gates.cutoffs(links, kinds)
   var replacers = Replacers()
   for at, function in functions {
     invariant every i, each in functions {
-      replacers.get(each.name.text) == if i < at { stops[hooks.size + i] } else { none }
+      replacers.get(each.name.text) == if i < at { cutoffs[hooks.size + i] } else { none }
     }
 
-    if stops[hooks.size + at] is some(depth) { replacers[function.name.text] = depth }
+    if cutoffs[hooks.size + at] is some(depth) { replacers[function.name.text] = depth }
   }
 
-  proof keeps_the_same(links, stops, hooks, functions, nestings, replacers)
+  proof keeps_the_same(links, cutoffs, hooks, functions, nestings, replacers)
   replacers
 }
 

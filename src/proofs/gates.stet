@@ -34,7 +34,7 @@ spec fn Search.is_tidy(self) -> Bool {
   is_graph(@links, @kinds)
     and @marks.size == @links.size
     and @followed.size == @links.size
-    and @stops.size == @links.size
+    and @cutoffs.size == @links.size
     and (every node, mark in @marks {
       @followed[node] <= @links[node].size and match mark {
         :unseen => @followed[node] == 0
@@ -93,7 +93,7 @@ spec fn Search.is_left(self, node: Size) -> Bool {
 spec fn Search.has_passed(self) -> Bool {
   every node, own in @links {
     every at, next in own {
-      if at + 1 < @followed[node] or (@is_left(node) and @stops[node] is none) {
+      if at + 1 < @followed[node] or (@is_left(node) and @cutoffs[node] is none) {
         @lets_past(node, next)
       }
     }
@@ -104,7 +104,7 @@ spec fn Search.has_passed(self) -> Bool {
 spec fn Search.has_ended(self) -> Bool {
   every node, own in @links {
     if @is_left(node) {
-      match @stops[node] {
+      match @cutoffs[node] {
         none => @followed[node] == own.size
         some(at) => @followed[node] == at + 1
           and (@kinds[own[at]] is :wall
@@ -120,12 +120,12 @@ spec fn Search.is_at(self, node: Size) -> Bool {
   not @path.is_empty() and @open[@path[@path.size - 1]] == node
 }
 
-spec fn Search.is_ending(self, node: Size, stop: Size?) -> Bool {
+spec fn Search.is_ending(self, node: Size, cutoff: Size?) -> Bool {
   count = @followed[node]
   if count > 0 and @is_barrier(@links[node][count - 1]) {
-    stop == count - 1
+    cutoff == count - 1
   } else {
-    stop is none and count == @links[node].size
+    cutoff is none and count == @links[node].size
   }
 }
 
@@ -226,6 +226,6 @@ proof fn is_final(search: Search) {
   claim every node in 0..search.links.size { search.is_left(node) }
   claim every from: Size, to: Size {
     leads(from, to, search.links, search.followed)
-      == any way: Chain { is_way(way.stops, from, to, search.links, search.stops) }
+      == any way: Chain { is_way(way.stops, from, to, search.links, search.cutoffs) }
   }
 }

@@ -48,31 +48,32 @@ spec fn are_links(
 
 proof fn keeps_the_same(
   links: [List<Size>],
-  stops: [Size?],
+  cutoffs: [Size?],
   hooks: [LinkedHook],
   functions: [read Function],
   nestings: Nestings,
   replacers: Replacers,
 ) {
-  require are_links(links, hooks, functions, nestings, functions.size) and stops.size == links.size
+  require are_links(links, hooks, functions, nestings, functions.size)
+    and cutoffs.size == links.size
   require every at, function in functions {
-    replacers.get(function.name.text) == stops[hooks.size + at]
+    replacers.get(function.name.text) == cutoffs[hooks.size + at]
   }
 
-  require every from, stop in stops {
-    if stop is some(at) { at < hooks_at(from, hooks, functions, nestings).size }
+  require every from, cutoff in cutoffs {
+    if cutoff is some(at) { at < hooks_at(from, hooks, functions, nestings).size }
   }
 
   claim every chain: Chain, id: Size, host: Size {
     if host < functions.size and hooks.size + host < links.size {
       is_reentry(chain.stops, id, host, hooks, functions, nestings, replacers)
-        == gates.is_way(chain.stops, id, hooks.size + host, links, stops)
+        == gates.is_way(chain.stops, id, hooks.size + host, links, cutoffs)
     }
   }
 
   // The two agree on each single step, and so on every chain.
   prove every from: Size, to: Size {
-    gates.is_kept(from, to, links, stops)
+    gates.is_kept(from, to, links, cutoffs)
       == is_kept_step(from, to, hooks, functions, nestings, replacers)
   }
 }
