@@ -193,7 +193,7 @@ the side that should start first has only after hooks, and the other has a befor
     orders.wv:1: warning: despite `order git before lint`, lint.check starts before the after hook git.stage on save
 
 Chains aren't followed. A before B and B before C say nothing of a function that B doesn't hook, so
-C may start before A there. The remedy is `order A before C`.
+C may start before A there, with no warning. The remedy is `order A before C`.
 
 Requests can also go round in a ring, as A before B, B before C and C before A do, and still each be
 kept, because they're about different functions or kinds of hook. That cycle is shown in a warning.
