@@ -1,7 +1,11 @@
 // These tests run the real main on a simulated machine.
 import server/scenarios { CommandResult, run_command, start_command, write_file }
+import ./commands {
+  check_refused, check_run, check_stopped, check_woven, Files, demo_files, run_on,
+}
 
-fn with_tool(scene: fn()) {
+// Sets up a machine with the tool on it, and one small core file.
+pub fn with_tool(scene: fn()) {
   scenarios.run(main, autostart: false, files: [("core.wv", "var x = 1\n")], scene)
 }
 
@@ -88,42 +92,34 @@ test "a hook that matches nothing is flagged, and the rest is woven" with scenar
 }
 
 test "a cycle exits with 1 and prints no program, but hooks are still flagged" with scenarios {
-  with_tool(() => {
-    write_file("f.wv", "fn f() \{}\norder p.h inside p.h")
-    write_file("p.wv", "plugin p\nbefore h on \"f\" \{}\nafter lost on \"g\" \{}")
-    stderr = """
-      p.wv:3: warning: the hook p.lost matches nothing: the core has no function "g"
-      f.wv:2: error: the requests for f form a cycle: p.h -> p.h
-        p.h has to be outside p.h: `order p.h inside p.h` at f.wv:2
-
-      """
-    expect run_command("f.wv p.wv") == CommandResult { exit_code: 1, stderr }
-  })
+  files: Files = [
+    ("f.wv", "fn f() \{}\norder p.h inside p.h"),
+    ("p.wv", "plugin p\nbefore h on \"f\" \{}\nafter lost on \"g\" \{}"),
+  ]
+  messages = """
+    p.wv:3: warning: the hook p.lost matches nothing: the core has no function "g"
+    f.wv:2: error: the requests for f form a cycle: p.h -> p.h
+      p.h has to be outside p.h: `order p.h inside p.h` at f.wv:2
+    """
+  with_tool(() => check_refused(files, messages))
 }
 
 test "a weave that fails says nothing of the hooks that it had found shut off" with scenarios {
-  with_tool(() => {
-    write_file("f.wv", "fn f() \{}\nfn g() \{}\norder p.last inside p.last")
-    write_file(
-      "p.wv",
-      "plugin p\naround wall on \"f\" \{}\nbefore h on \"f\" \{}\nafter last on \"g\" \{}",
-    )
-    stderr = """
-      f.wv:3: error: the requests for g form a cycle: p.last -> p.last
-        p.last has to be outside p.last: `order p.last inside p.last` at f.wv:3
-
-      """
-    expect run_command("f.wv p.wv") == CommandResult { exit_code: 1, stderr }
-  })
+  files: Files = [
+    ("f.wv", "fn f() \{}\nfn g() \{}\norder p.last inside p.last"),
+    ("p.wv", "plugin p\naround wall on \"f\" \{}\nbefore h on \"f\" \{}\nafter last on \"g\" \{}"),
+  ]
+  error = """
+    f.wv:3: error: the requests for g form a cycle: p.last -> p.last
+      p.last has to be outside p.last: `order p.last inside p.last` at f.wv:3
+    """
+  with_tool(() => check_refused(files, error))
 }
-
-const demo = embed "../demo/"
 
 test "the demo, as the README shows it" with scenarios {
   with_tool(() => {
-    for (name, bytes) in demo { write_file("{name}", bytes) }
-    files = "editor.wv tidy.wv readonly.wv audit.wv"
-    result = run_command("--run {files}")
+    files = demo_files("editor.wv tidy.wv readonly.wv audit.wv")
+    result = run_on(files, "--run")
     expect result.stdout.lines() == [
       "audit: buffer.open notes.txt",
       "opened notes.txt",
@@ -138,23 +134,11 @@ test "the demo, as the README shows it" with scenarios {
     ]
     expect result.stderr.contains("tidy.wv:17: warning: the hook tidy.tabs matches nothing")
 
-    write_file("woven.wv", run_command(files).stdout)
+    write_file("woven.wv", run_on(files).stdout)
     expect run_command("--run woven.wv") == CommandResult { stdout: result.stdout }
-    expect run_command("{files} quarrel.wv").stderr
+    expect run_on(files + demo_files("quarrel.wv")).stderr
       .contains("cycle: tidy.spaces -> audit.trace -> readonly.guard -> tidy.spaces")
   })
-}
-
-// Runs the files, and checks that the woven program prints the same when it's run by itself.
-fn check_run(files: [(Str, Str)], printed: Str, warning: Str = "") {
-  for (name, text) in files { write_file("{name}", text) }
-  names = files.map(file => file.0).join(" ")
-  stdout = "{printed.replace("; ", "\n")}\n"
-  stderr = if warning.is_empty() { "" } else { "{warning}\n" }
-  expect run_command("--run {names}") == CommandResult { stdout, stderr }
-
-  write_file("woven.wv", run_command(names).stdout)
-  expect run_command("--run woven.wv") == CommandResult { stdout }
 }
 
 const buffers = `
@@ -194,7 +178,7 @@ test "a route through two plugins is shown, and the program still runs" with sce
     cloud.wv:3: warning: the hook cloud.push can set itself off: cloud.push -> cloud.upload -> sync.now -> net.send -> journal.note -> buffer.save -> cloud.push
     journal.wv:2: warning: the hook journal.note can set itself off: journal.note -> buffer.save -> cloud.push -> cloud.upload -> sync.now -> net.send -> journal.note
     `
-  files: List<(Str, Str)> = [("core.wv", core), ("cloud.wv", cloud), ("journal.wv", journal)]
+  files: Files = [("core.wv", core), ("cloud.wv", cloud), ("journal.wv", journal)]
   with_tool(() => check_run(files, "saved a; saved journal; sent a", warnings))
 }
 
@@ -333,20 +317,6 @@ test "no route goes through a nonreentrant hook" with scenarios {
   )
 }
 
-// Weaves the files, whose program is given without the padding before its credits.
-fn check_woven(files: [(Str, Str)], woven: Str, stderr: Str = "") {
-  for (name, text) in files { write_file("{name}", text) }
-  var stdout = ""
-  for line in woven.lines() {
-    stdout.add(match line.cut_last('#') {
-      (code, some(credit)) => "{code.pad_end(62)}#{credit}\n"
-      (_, none) => "\n"
-    })
-  }
-
-  expect run_command(files.map(file => file.0).join(" ")) == CommandResult { stdout, stderr }
-}
-
 const formatter = `
   fn buffer.format(line) {
     return line
@@ -364,7 +334,7 @@ const fancy = `
   `
 
 test "a replaced original is marked and left out, with no warning" with scenarios {
-  files: List<(Str, Str)> = [("editor.wv", formatter), ("fancy.wv", fancy)]
+  files: Files = [("editor.wv", formatter), ("fancy.wv", fancy)]
   woven = `
     # buffer.format, from the outside in: # core editor.wv:1
     #   1. around fancy.format # fancy fancy.wv:2
@@ -387,7 +357,7 @@ test "the inner of two replacing hooks is marked, left out and flagged" with sce
       return "[" + line + "]"
     }
     `
-  files: List<(Str, Str)> = [("editor.wv", formatter), ("fancy.wv", fancy), ("plain.wv", plain)]
+  files: Files = [("editor.wv", formatter), ("fancy.wv", fancy), ("plain.wv", plain)]
   woven = `
     # buffer.format, from the outside in: # core editor.wv:1
     #   1. around fancy.format # fancy fancy.wv:2
@@ -401,7 +371,7 @@ test "the inner of two replacing hooks is marked, left out and flagged" with sce
       print(buffer.format("x")) # core editor.wv:5
     } # core editor.wv:6
     `
-  warning = "plain.wv:2: warning: fancy.format doesn't proceed, so the hook plain.format never runs on buffer.format\n"
+  warning = "plain.wv:2: warning: fancy.format doesn't proceed, so the hook plain.format never runs on buffer.format"
   with_tool(() => check_woven(files, woven, warning))
 }
 
@@ -425,7 +395,7 @@ test "a hook that's shut off keeps its other functions, its globals and its help
       note()
     }
     `
-  files: List<(Str, Str)> = [("editor.wv", editor), ("fancy.wv", fancy), ("trace.wv", trace)]
+  files: Files = [("editor.wv", editor), ("fancy.wv", fancy), ("trace.wv", trace)]
   woven = `
     # buffer.format, from the outside in: # core editor.wv:1
     #   1. around fancy.format # fancy fancy.wv:2
@@ -454,7 +424,7 @@ test "a hook that's shut off keeps its other functions, its globals and its help
       trace.calls = trace.calls + 1 # trace trace.wv:4
     } # trace trace.wv:5
     `
-  warning = "trace.wv:6: warning: fancy.format doesn't proceed, so the hook trace.all never runs on buffer.format\n"
+  warning = "trace.wv:6: warning: fancy.format doesn't proceed, so the hook trace.all never runs on buffer.format"
   with_tool(() => check_woven(files, woven, warning))
 }
 
@@ -466,7 +436,7 @@ test "a hook that asks to be outside a replacing hook isn't shut off" with scena
     }
     order trace outside fancy
     `
-  files: List<(Str, Str)> = [("editor.wv", formatter), ("fancy.wv", fancy), ("trace.wv", trace)]
+  files: Files = [("editor.wv", formatter), ("fancy.wv", fancy), ("trace.wv", trace)]
   woven = `
     # buffer.format, from the outside in: # core editor.wv:1
     #   1. before trace.all # trace trace.wv:2
@@ -497,7 +467,7 @@ test "a `proceed` under `if false` shuts nothing off" with scenarios {
       }
     }
     `
-  files: List<(Str, Str)> = [("editor.wv", formatter), ("fancy.wv", hesitant)]
+  files: Files = [("editor.wv", formatter), ("fancy.wv", hesitant)]
   woven = `
     # buffer.format, from the outside in: # core editor.wv:1
     #   1. around fancy.format # fancy fancy.wv:2
@@ -545,7 +515,7 @@ test "a hook's one warning names its first function, and counts the others" with
     plugin trace
     before all on "ui.*" { print("trace", hooked) }
     `
-  files: List<(Str, Str)> = [
+  files: Files = [
     ("editor.wv", editor),
     ("quiet.wv", quiet),
     ("calm.wv", calm),
@@ -559,12 +529,6 @@ test "a hook's one warning names its first function, and counts the others" with
   with_tool(() => check_run(files, printed, warnings))
 }
 
-fn check_refused(files: [(Str, Str)], error: Str) {
-  for (name, text) in files { write_file("{name}", text) }
-  expect run_command(files.map(file => file.0).join(" "))
-    == CommandResult { exit_code: 1, stderr: "{error}\n" }
-}
-
 test "a cycle among hooks that would be shut off is still refused" with scenarios {
   trace = `
     plugin trace
@@ -574,7 +538,7 @@ test "a cycle among hooks that would be shut off is still refused" with scenario
     order trace.one before trace.two
     order trace.two before trace.one
     `
-  files: List<(Str, Str)> = [("editor.wv", formatter), ("fancy.wv", fancy), ("trace.wv", trace)]
+  files: Files = [("editor.wv", formatter), ("fancy.wv", fancy), ("trace.wv", trace)]
   error = """
     trace.wv:5: error: the requests for buffer.format form a cycle: trace.one -> trace.two -> trace.one
       trace.one has to be outside trace.two, to start before it: `order trace.one before trace.two` at trace.wv:5
@@ -590,7 +554,7 @@ test "a mistake in a hook that would be shut off is still an error" with scenari
       return missing(line)
     }
     `
-  files: List<(Str, Str)> = [("editor.wv", formatter), ("fancy.wv", fancy), ("plain.wv", plain)]
+  files: Files = [("editor.wv", formatter), ("fancy.wv", fancy), ("plain.wv", plain)]
   error = """
     plain.wv:3: error: there's no function `missing` here
     """
@@ -609,16 +573,12 @@ test "an endless recursion is stopped at the call that was under way" with scena
     }
     fn main() { save("a") }
     `
-  stderr = """
+  keep = "plugin keep\nbefore h on \"save\" (p) \{ backup(p) }\n"
+  messages = """
     keep.wv:2: warning: the hook keep.h can set itself off: keep.h -> backup -> save -> keep.h
     editor.wv:6: stopped: calls are nested too deeply
-
     """
-  with_tool(() => {
-    write_file("editor.wv", editor)
-    write_file("keep.wv", "plugin keep\nbefore h on \"save\" (p) \{ backup(p) }\n")
-    expect run_command("--run editor.wv keep.wv") == CommandResult { exit_code: 4, stderr }
-  })
+  with_tool(() => check_stopped([("editor.wv", editor), ("keep.wv", keep)], "", messages))
 }
 
 test "an endless recursion isn't blamed on a plugin that it only goes through" with scenarios {
@@ -628,19 +588,14 @@ test "an endless recursion isn't blamed on a plugin that it only goes through" w
       if path != "" { buffer.save(path + "~", contents) }
     }
     `
-  stderr = """
+  messages = """
     keep.wv:2: warning: the hook keep.h can set itself off: keep.h -> buffer.save -> keep.h
     readonly.wv:4: warning: `order readonly before tidy` has no effect: tidy isn't loaded
     readonly.wv:5: warning: `order readonly inside audit` has no effect: audit isn't loaded
     keep.wv:3: stopped: calls are nested too deeply
-
     """
-  with_tool(() => {
-    for (name, bytes) in demo { write_file("{name}", bytes) }
-    write_file("keep.wv", keep)
-    expect run_command("--run editor.wv readonly.wv keep.wv")
-      == CommandResult { exit_code: 4, stdout: "opened notes.txt\n", stderr }
-  })
+  files = demo_files("editor.wv readonly.wv") + [("keep.wv", keep)]
+  with_tool(() => check_stopped(files, "opened notes.txt", messages))
 }
 
 // Weaves two plugins into an editor, and returns the result, for a third to be added to.
@@ -653,10 +608,9 @@ fn woven_editor() -> Text {
       buffer.save("a")
     }
     `
-  write_file("editor.wv", editor)
-  write_file("tidy.wv", "plugin tidy\nbefore spaces on \"buffer.save\" \{\n  print(\"tidy\")\n}")
-  write_file("loud.wv", "plugin loud\nbefore say on \"buffer.save\" \{\n  print(\"loud\")\n}")
-  run_command("editor.wv tidy.wv loud.wv").stdout
+  tidy = "plugin tidy\nbefore spaces on \"buffer.save\" \{\n  print(\"tidy\")\n}"
+  loud = "plugin loud\nbefore say on \"buffer.save\" \{\n  print(\"loud\")\n}"
+  run_on([("editor.wv", editor), ("tidy.wv", tidy), ("loud.wv", loud)]).stdout
 }
 
 test "a hook that's on a woven function and its layers is flagged, and woven as it is"
@@ -687,7 +641,7 @@ test "a hook that's on just one layer of a woven function isn't flagged" with sc
 }
 
 // Two hooks replace buffer.format. The outer one only leads back to it through log.write.
-fn rivals_with(mute: Str?) -> List<(Str, Str)> {
+fn rivals_with(mute: Str?) -> Files {
   editor = `
     fn buffer.format(line) { return line }
     fn log.write(line) { print(buffer.format(line)) }
@@ -704,7 +658,7 @@ fn rivals_with(mute: Str?) -> List<(Str, Str)> {
     plugin plain
     around format on "buffer.format" (line) { return "[" + line + "]" }
     `
-  var files: List<(Str, Str)> = [("editor.wv", editor), ("fancy.wv", logging), ("plain.wv", plain)]
+  var files: Files = [("editor.wv", editor), ("fancy.wv", logging), ("plain.wv", plain)]
   if mute is some(text) { files.insert(1, ("mute.wv", text)) }
   files
 }
@@ -742,7 +696,7 @@ test "an original that's left out is no way back for a nonreentrant hook" with s
       print(buffer.format("x")) # core editor.wv:3
     } # core editor.wv:3
     `
-  with_tool(() => check_woven(files, woven, "{plain_is_beaten}\n"))
+  with_tool(() => check_woven(files, woven, plain_is_beaten))
 }
 
 test "an original that's kept is a way back" with scenarios {
