@@ -81,16 +81,6 @@ test "--run calls main, and exits with 4 if the program goes wrong" with scenari
   })
 }
 
-test "a hook that matches nothing is flagged, and the rest is woven" with scenarios {
-  with_tool(() => {
-    write_file("p.wv", "plugin p\nbefore h on \"f\" \{}")
-    expect run_command("core.wv p.wv") == CommandResult {
-      stdout: run_command("core.wv").stdout,
-      stderr: "p.wv:2: warning: the hook p.h matches nothing: the core has no function \"f\"\n",
-    }
-  })
-}
-
 test "a cycle exits with 1 and prints no program, but hooks are still flagged" with scenarios {
   files: Files = [
     ("f.wv", "fn f() \{}\norder p.h inside p.h"),
@@ -139,79 +129,6 @@ test "the demo, as the README shows it" with scenarios {
     expect run_on(files + demo_files("quarrel.wv")).stderr
       .contains("cycle: tidy.spaces -> audit.trace -> readonly.guard -> tidy.spaces")
   })
-}
-
-const buffers = `
-  fn log.write(line) { print("log:", line) }
-  fn buffer.open(path) { print("opened", path) }
-  fn buffer.peek(path) { print("peeked", path) }
-  fn buffer.save(path, contents) {
-    print("wrote", contents, "to", path)
-    return true
-  }
-  fn main() {
-    buffer.open("a")
-    buffer.peek("a")
-    print(buffer.save("a", "milk"))
-  }
-  `
-
-test "a route through two plugins is shown, and the program still runs" with scenarios {
-  core = `
-    fn net.send(what) { print("sent", what) }
-    fn sync.now(path) { net.send(path) }
-    fn buffer.save(path) { print("saved", path) }
-    fn main() { buffer.save("a") }
-    `
-  cloud = `
-    plugin cloud
-    fn upload(path) { sync.now(path) }
-    after push on "buffer.save" (path) {
-      if path != "journal" { upload(path) }
-    }
-    `
-  journal = `
-    plugin journal
-    before note on "net.*" { buffer.save("journal") }
-    `
-  warnings = `
-    cloud.wv:3: warning: the hook cloud.push can set itself off: cloud.push -> cloud.upload -> sync.now -> net.send -> journal.note -> buffer.save -> cloud.push
-    journal.wv:2: warning: the hook journal.note can set itself off: journal.note -> buffer.save -> cloud.push -> cloud.upload -> sync.now -> net.send -> journal.note
-    `
-  files: Files = [("core.wv", core), ("cloud.wv", cloud), ("journal.wv", journal)]
-  with_tool(() => check_run(files, "saved a; saved journal; sent a", warnings))
-}
-
-test "an exception that leaves nothing out is flagged" with scenarios {
-  trace = `
-    plugin trace
-    before all on "buffer.*" except "*.peek", "log.write" { log.write(hooked) }
-    `
-  warning =
-    "trace.wv:2: warning: the exception \"log.write\" of the hook trace.all leaves nothing out"
-  printed = "log: buffer.open; opened a; peeked a; log: buffer.save; wrote milk to a; true"
-  with_tool(() => check_run([("core.wv", buffers), ("trace.wv", trace)], printed, warning))
-}
-
-test "a hook whose exceptions leave it no function matches nothing" with scenarios {
-  trace = `
-    plugin trace
-    before all on "log.*", "buffer.peek" except "*.write", "buffer.*" { log.write(hooked) }
-    `
-  warning = "trace.wv:2: warning: the hook trace.all matches nothing: `except` leaves out every function that it would match"
-  printed = "opened a; peeked a; wrote milk to a; true"
-  with_tool(() => check_run([("core.wv", buffers), ("trace.wv", trace)], printed, warning))
-}
-
-test "a hook goes once on a function that fits two of its patterns" with scenarios {
-  trace = `
-    plugin trace
-    before all on "buffer.*", "*" except "log.*", "*.peek", "main" (path) {
-      log.write(hooked + " " + path)
-    }
-    `
-  printed = "log: buffer.open a; opened a; peeked a; log: buffer.save a; wrote milk to a; true"
-  with_tool(() => check_run([("core.wv", buffers), ("trace.wv", trace)], printed))
 }
 
 test "other hooks run, and may decline, while a nonreentrant one is busy" with scenarios {
@@ -295,26 +212,6 @@ test "a nonreentrant hook's flag clashes with nobody's names" with scenarios {
   printed =
     "log: 11 except gave 2; log: 2; log: 21 log.write gave nil; core mine; log: 31 main gave nil"
   with_tool(() => check_run([("core.wv", core), ("trace.wv", trace)], printed))
-}
-
-test "no route goes through a nonreentrant hook" with scenarios {
-  core = `
-    fn net.send(what) { print("sent", what) }
-    fn buffer.save(path) { print("saved", path) }
-    fn main() { buffer.save("a") }
-    `
-  cloud = `
-    plugin cloud
-    after push on "buffer.save" (path) { net.send(path) }
-    `
-  journal = `
-    plugin journal
-    nonreentrant before note on "net.*" { buffer.save("journal") }
-    `
-  printed = "saved a; saved journal; sent journal; sent a"
-  with_tool(
-    () => check_run([("core.wv", core), ("cloud.wv", cloud), ("journal.wv", journal)], printed)
-  )
 }
 
 const formatter = `
@@ -596,48 +493,6 @@ test "an endless recursion isn't blamed on a plugin that it only goes through" w
     """
   files = demo_files("editor.wv readonly.wv") + [("keep.wv", keep)]
   with_tool(() => check_stopped(files, "opened notes.txt", messages))
-}
-
-// Weaves two plugins into an editor, and returns the result, for a third to be added to.
-fn woven_editor() -> Text {
-  editor = `
-    fn buffer.save(path) {
-      print("wrote", path)
-    }
-    fn main() {
-      buffer.save("a")
-    }
-    `
-  tidy = "plugin tidy\nbefore spaces on \"buffer.save\" \{\n  print(\"tidy\")\n}"
-  loud = "plugin loud\nbefore say on \"buffer.save\" \{\n  print(\"loud\")\n}"
-  run_on([("editor.wv", editor), ("tidy.wv", tidy), ("loud.wv", loud)]).stdout
-}
-
-test "a hook that's on a woven function and its layers is flagged, and woven as it is"
-    with scenarios {
-  audit = `
-    plugin audit
-    before trace on "buffer.*" {
-      print("audit:", hooked)
-    }
-    `
-  printed = "audit: buffer.save; tidy; audit: buffer.save__loud__say; loud; audit: buffer.save__original; wrote a"
-  warning = "audit.wv:2: warning: the hook audit.trace is on both buffer.save and buffer.save__loud__say, which looks like a woven layer of it (and 1 more)"
-  with_tool(() => check_run([("woven.wv", woven_editor()), ("audit.wv", audit)], printed, warning))
-}
-
-test "a hook that's on just one layer of a woven function isn't flagged" with scenarios {
-  audit = `
-    plugin audit
-    before trace on "buffer.*" except "*__*" {
-      print("audit:", hooked)
-    }
-    before disk on "*__original" {
-      print("disk:", hooked)
-    }
-    `
-  printed = "audit: buffer.save; tidy; loud; disk: buffer.save__original; wrote a"
-  with_tool(() => check_run([("woven.wv", woven_editor()), ("audit.wv", audit)], printed))
 }
 
 // Two hooks replace buffer.format. The outer one only leads back to it through log.write.

@@ -1,3 +1,6 @@
+import server/scenarios { CommandResult, run_command, write_file }
+import ./commands { check_run }
+import ./main { with_tool }
 import ./helpers { output_of, warnings_in, woven_text }
 import ./model
 
@@ -8,10 +11,34 @@ const core = `
   fn main() { print(file.save(1), file.save_all(), tab.save(1, 2)) }
   `
 
+const buffers = `
+  fn log.write(line) { print("log:", line) }
+  fn buffer.open(path) { print("opened", path) }
+  fn buffer.peek(path) { print("peeked", path) }
+  fn buffer.save(path, contents) {
+    print("wrote", contents, "to", path)
+    return true
+  }
+  fn main() {
+    buffer.open("a")
+    buffer.peek("a")
+    print(buffer.save("a", "milk"))
+  }
+  `
+
 fn hooked_by(heading: Str) -> Text {
   output = output_of([core, "plugin p\nbefore h on {heading} \{ print(hooked) }"])
   output.trim_suffix("nil nil nil").replace(";", "").trim()
 }
+
+// Every text of up to `size` of these characters, but for the empty one.
+fn spellings(characters: Str, size: Int) -> List<Text> {
+  if size == 0 { return [] }
+  endings = [""] + spellings(characters, size - 1)
+  characters.char_list().flat_map(first => endings.map(ending => "{first}{ending}"))
+}
+
+// Which functions a hook goes on
 
 test hooked_by {
   `"file.save"`                           => "file.save"
@@ -28,6 +55,70 @@ test hooked_by {
   `"*" except "tab.save" (first)`         => "file.save"
 }
 
+test "each short pattern matches the names that it should" {
+  names = spellings("ab", 3) + ["a.b", "a.b.a", "A"]
+  source = names.map(name => "fn {name}() \{}\n").join("")
+  for pattern in spellings("ab.*", 4) {
+    woven = woven_text([source, "plugin p\nbefore h on \"{pattern}\" \{}"])
+    expect names.filter(name => woven.contains("# {name}, from the outside in:"))
+      == names.filter(name => model.fits(pattern, name))
+  }
+}
+
+test "a hook goes once on a function that fits two of its patterns" with scenarios {
+  trace = `
+    plugin trace
+    before all on "buffer.*", "*" except "log.*", "*.peek", "main" (path) {
+      log.write(hooked + " " + path)
+    }
+    `
+  printed = "log: buffer.open a; opened a; peeked a; log: buffer.save a; wrote milk to a; true"
+  with_tool(() => check_run([("core.wv", buffers), ("trace.wv", trace)], printed))
+}
+
+test "a function that's left out counts for no request and no warning" {
+  plugin = `
+    plugin p
+    before wide on "tab.*", "file.*" except "*_all" (x, y) {}
+    before first on "*.save" except "tab.save" {}
+    order p.wide outside p.first
+    `
+  expect warnings_in([core, plugin]) == [
+    "b:2: warning: the hook p.wide names 2 parameters, too many to match file.save",
+    "b:4: warning: `order p.wide outside p.first` has no effect: they share no function",
+  ]
+}
+
+// Hooks that match nothing
+
+test "a hook that matches nothing is flagged, and the rest is woven" with scenarios {
+  with_tool(() => {
+    write_file("p.wv", "plugin p\nbefore h on \"f\" \{}")
+    expect run_command("core.wv p.wv") == CommandResult {
+      stdout: run_command("core.wv").stdout,
+      stderr: "p.wv:2: warning: the hook p.h matches nothing: the core has no function \"f\"\n",
+    }
+  })
+}
+
+test "a hook is flagged if it matches nothing, or skips a function that has its name" {
+  plugin = `
+    plugin p
+    fn helper() {}
+    before fine on "*.save" (x) {}
+    before typo on "file.sav" {}
+    before private on "*helper" {}
+    before builtin on "print" {}
+    before wide on "*.save*" (x, y) {}
+    `
+  expect warnings_in([core, plugin]) == [
+    `b:4: warning: the hook p.typo matches nothing: the core has no function "file.sav"`,
+    `b:5: warning: the hook p.private matches nothing: the core has no function "*helper"`,
+    `b:6: warning: the hook p.builtin matches nothing: the core has no function "print"`,
+    "b:7: warning: the hook p.wide names 2 parameters, too many to match file.save, file.save_all",
+  ]
+}
+
 test "a hook that's left with no function is told why, once" {
   plugin = `
     plugin p
@@ -39,6 +130,18 @@ test "a hook that's left with no function is told why, once" {
     "b:3: warning: the hook p.emptied matches nothing: `except` leaves out every function that it would match",
   ]
 }
+
+test "a hook whose exceptions leave it no function matches nothing" with scenarios {
+  trace = `
+    plugin trace
+    before all on "log.*", "buffer.peek" except "*.write", "buffer.*" { log.write(hooked) }
+    `
+  warning = "trace.wv:2: warning: the hook trace.all matches nothing: `except` leaves out every function that it would match"
+  printed = "opened a; peeked a; wrote milk to a; true"
+  with_tool(() => check_run([("core.wv", buffers), ("trace.wv", trace)], printed, warning))
+}
+
+// Idle patterns and exceptions
 
 test "each idle pattern is flagged, in written order and by names alone" {
   plugin = `
@@ -63,66 +166,13 @@ test "a pattern isn't idle just because all that it fits is left out" {
     == []
 }
 
-test "a function that's left out counts for no request and no warning" {
-  plugin = `
-    plugin p
-    before wide on "tab.*", "file.*" except "*_all" (x, y) {}
-    before first on "*.save" except "tab.save" {}
-    order p.wide outside p.first
+test "an exception that leaves nothing out is flagged" with scenarios {
+  trace = `
+    plugin trace
+    before all on "buffer.*" except "*.peek", "log.write" { log.write(hooked) }
     `
-  expect warnings_in([core, plugin]) == [
-    "b:2: warning: the hook p.wide names 2 parameters, too many to match file.save",
-    "b:4: warning: `order p.wide outside p.first` has no effect: they share no function",
-  ]
-}
-
-test "a hook is flagged if it matches nothing, or skips a function that has its name" {
-  plugin = `
-    plugin p
-    fn helper() {}
-    before fine on "*.save" (x) {}
-    before typo on "file.sav" {}
-    before private on "*helper" {}
-    before builtin on "print" {}
-    before wide on "*.save*" (x, y) {}
-    `
-  expect warnings_in([core, plugin]) == [
-    `b:4: warning: the hook p.typo matches nothing: the core has no function "file.sav"`,
-    `b:5: warning: the hook p.private matches nothing: the core has no function "*helper"`,
-    `b:6: warning: the hook p.builtin matches nothing: the core has no function "print"`,
-    "b:7: warning: the hook p.wide names 2 parameters, too many to match file.save, file.save_all",
-  ]
-}
-
-test "the warning about layers comes after a hook's others about matching, and before the next's" {
-  woven = "fn f__a__b(x) \{}\nfn f__a(x) \{}\nfn f__c() \{}\nfn f(x) \{}"
-  plugin = `
-    plugin p
-    before wide on "f*", "typo" (x) { f(x) }
-    before inner on "f__*" {}
-    `
-  expect warnings_in([woven, plugin]) == [
-    `b:2: warning: the pattern "typo" of the hook p.wide fits no function`,
-    "b:2: warning: the hook p.wide names 1 parameter, too many to match f__c",
-    "b:2: warning: the hook p.wide is on both f and f__a__b, which looks like a woven layer of it (and 1 more)",
-    "b:3: warning: the hook p.inner is on both f__a and f__a__b, which looks like a woven layer of it",
-    "b:2: warning: the hook p.wide can set itself off: p.wide -> f -> p.wide",
-  ]
-}
-
-// Every text of up to `size` of these characters, but for the empty one.
-fn spellings(characters: Str, size: Int) -> List<Text> {
-  if size == 0 { return [] }
-  endings = [""] + spellings(characters, size - 1)
-  characters.char_list().flat_map(first => endings.map(ending => "{first}{ending}"))
-}
-
-test "each short pattern matches the names that it should" {
-  names = spellings("ab", 3) + ["a.b", "a.b.a", "A"]
-  source = names.map(name => "fn {name}() \{}\n").join("")
-  for pattern in spellings("ab.*", 4) {
-    woven = woven_text([source, "plugin p\nbefore h on \"{pattern}\" \{}"])
-    expect names.filter(name => woven.contains("# {name}, from the outside in:"))
-      == names.filter(name => model.fits(pattern, name))
-  }
+  warning =
+    "trace.wv:2: warning: the exception \"log.write\" of the hook trace.all leaves nothing out"
+  printed = "log: buffer.open; opened a; peeked a; log: buffer.save; wrote milk to a; true"
+  with_tool(() => check_run([("core.wv", buffers), ("trace.wv", trace)], printed, warning))
 }

@@ -1,3 +1,6 @@
+import server/scenarios
+import ./commands { Files, check_run }
+import ./main { with_tool }
 import ./helpers { warnings_in }
 
 const core = `
@@ -12,6 +15,8 @@ fn routes_in(files: [Str]) -> List<Text> {
     .filter_map(warning => warning.cut_text("can set itself off: ").1.map(route => "{route}"))
 }
 
+fn route_of(hook: Str) -> Text { routes_in([core, "plugin p\n{hook}"]).join("; ") }
+
 test "a hook that can set itself off is flagged at its line, once" {
   plugin = `
     plugin trace
@@ -21,6 +26,32 @@ test "a hook that can set itself off is flagged at its line, once" {
   expect warnings_in([core, plugin]) == [
     "b:3: warning: the hook trace.all can set itself off: trace.all -> trace.emit -> log.write -> trace.all",
   ]
+}
+
+test "a route through two plugins is shown, and the program still runs" with scenarios {
+  editor = `
+    fn net.send(what) { print("sent", what) }
+    fn sync.now(path) { net.send(path) }
+    fn buffer.save(path) { print("saved", path) }
+    fn main() { buffer.save("a") }
+    `
+  cloud = `
+    plugin cloud
+    fn upload(path) { sync.now(path) }
+    after push on "buffer.save" (path) {
+      if path != "journal" { upload(path) }
+    }
+    `
+  journal = `
+    plugin journal
+    before note on "net.*" { buffer.save("journal") }
+    `
+  warnings = `
+    cloud.wv:3: warning: the hook cloud.push can set itself off: cloud.push -> cloud.upload -> sync.now -> net.send -> journal.note -> buffer.save -> cloud.push
+    journal.wv:2: warning: the hook journal.note can set itself off: journal.note -> buffer.save -> cloud.push -> cloud.upload -> sync.now -> net.send -> journal.note
+    `
+  files: Files = [("core.wv", editor), ("cloud.wv", cloud), ("journal.wv", journal)]
+  with_tool(() => check_run(files, "saved a; saved journal; sent a", warnings))
 }
 
 test "a call is a step wherever it stands, and whatever the conditions" {
@@ -43,8 +74,6 @@ test "a call is a step wherever it stands, and whatever the conditions" {
   expect routes_in([core, plugin]) == ["p.h -> save -> p.h"]
 }
 
-fn route_of(hook: Str) -> Text { routes_in([core, "plugin p\n{hook}"]).join("; ") }
-
 test route_of {
   `after h on "log.*" { save(1) }`                  => "p.h -> save -> log.write -> p.h"
   `after h on "log.*" { save(log.write(1)) }`       => "p.h -> log.write -> p.h"
@@ -61,6 +90,26 @@ test "a route passes through other hooks, even behind one that declines, but no 
   expect routes_in([core, decline, first, "plugin q\n{second}"])
     == ["p.h -> log.write -> q.h -> idle -> p.h", "q.h -> idle -> p.h -> log.write -> q.h"]
   expect routes_in([core, decline, first, "plugin q\nnonreentrant {second}"]) == []
+}
+
+test "no route goes through a nonreentrant hook" with scenarios {
+  editor = `
+    fn net.send(what) { print("sent", what) }
+    fn buffer.save(path) { print("saved", path) }
+    fn main() { buffer.save("a") }
+    `
+  cloud = `
+    plugin cloud
+    after push on "buffer.save" (path) { net.send(path) }
+    `
+  journal = `
+    plugin journal
+    nonreentrant before note on "net.*" { buffer.save("journal") }
+    `
+  printed = "saved a; saved journal; sent journal; sent a"
+  with_tool(
+    () => check_run([("core.wv", editor), ("cloud.wv", cloud), ("journal.wv", journal)], printed)
+  )
 }
 
 test "a hook that only leads into someone else's recursion isn't flagged" {
