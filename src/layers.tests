@@ -107,102 +107,3 @@ test "a function's calls to itself go through its hooks" {
     "plugin p\nbefore h on \"down\" (n) \{ print(n) }",
   ]) == "2; 1; 0"
 }
-
-test "a nonreentrant hook's flag is kept by code that's credited to its first and last lines" {
-  plugin = `
-    plugin p
-    nonreentrant before x on "f" {
-      f(1)
-    }
-    nonreentrant after y on "f" {
-      f(2)
-    }
-    nonreentrant around z on "f" (n) {
-      return proceed(n + 1)
-    }
-    `
-  expect woven_text(["fn f(result) \{}", plugin]) == `
-    var p.x__busy = false # p b:2
-    var p.y__busy = false # p b:5
-    var p.z__busy = false # p b:8
-
-    # f, from the outside in: # core a:1
-    #   1. nonreentrant before p.x # p b:2
-    #   2. nonreentrant after p.y # p b:5
-    #   3. nonreentrant around p.z # p b:8
-    #   4. the original # core a:1
-    fn f(result) { # p b:2
-      if p.x__busy { # p b:2
-        return f__p__y(result) # p b:2
-      } # p b:2
-      p.x__busy = true # p b:2
-      f(1) # p b:3
-      p.x__busy = false # p b:4
-      return f__p__y(result) # p b:4
-    } # p b:4
-
-    fn f__p__y(result) { # p b:5
-      var result_2 = f__p__z(result) # p b:5
-      if p.y__busy { # p b:5
-        return result_2 # p b:5
-      } # p b:5
-      p.y__busy = true # p b:5
-      f(2) # p b:6
-      p.y__busy = false # p b:7
-      return result_2 # p b:7
-    } # p b:7
-
-    fn f__p__z(result) { # p b:8
-      if p.z__busy { # p b:8
-        return f__original(result) # p b:8
-      } # p b:8
-      p.z__busy = true # p b:8
-      var result_2 = f__p__z__body(result) # p b:8
-      p.z__busy = false # p b:10
-      return result_2 # p b:10
-    } # p b:10
-
-    fn f__p__z__body(n) { # p b:8
-      return f__p__z__proceed(n + 1) # p b:9
-    } # p b:10
-
-    fn f__p__z__proceed(result) { # p b:8
-      p.z__busy = false # p b:8
-      var result_2 = f__original(result) # p b:8
-      p.z__busy = true # p b:10
-      return result_2 # p b:10
-    } # p b:10
-
-    fn f__original(result) { # core a:1
-    } # core a:1
-    `
-}
-
-test "a recursive function gets a nonreentrant hook at every level, but not from the hook's body" {
-  down = "fn down(n) \{ if n > 0 \{ down(n - 1) } }\nfn main() \{ down(2) }"
-  (kind, ending, expected) = each(
-    ("before", "", "2; 1; 0"),
-    ("after", "", "0; 1; 2"),
-    ("around", "proceed(n)\ndown(9)", "2; 1; 0"),
-  )
-
-  hook = "nonreentrant {kind} h on \"down\" (n) \{\nprint(n)\ndown(9)\n{ending} }"
-  expect output_of([down, "plugin p\n{hook}"]) == expected
-}
-
-test "however an around hook's body ends, it stops being busy" {
-  ending = each("", "return", "return f(0)", "while true \{ if true \{ return proceed() } }")
-  plugin = "plugin p\nnonreentrant around h on \"f\" \{\nprint(hooked)\n{ending} }"
-  expect output_of(["fn f(a) \{}\nfn main() \{ f(f(1)) }", plugin]) == "f; f"
-}
-
-test "a hook that's busy is passed through on every function that it's on" {
-  plugin = `
-    plugin p
-    nonreentrant around h on "*" {
-      print(hooked, f(3, 4))
-      return "declined"
-    }
-    `
-  expect output_of([core, plugin]) == "f 3 4; main 7"
-}

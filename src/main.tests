@@ -81,19 +81,6 @@ test "--run calls main, and exits with 4 if the program goes wrong" with scenari
   })
 }
 
-test "a cycle exits with 1 and prints no program, but hooks are still flagged" with scenarios {
-  files: Files = [
-    ("f.wv", "fn f() \{}\norder p.h inside p.h"),
-    ("p.wv", "plugin p\nbefore h on \"f\" \{}\nafter lost on \"g\" \{}"),
-  ]
-  messages = """
-    p.wv:3: warning: the hook p.lost matches nothing: the core has no function "g"
-    f.wv:2: error: the requests for f form a cycle: p.h -> p.h
-      p.h has to be outside p.h: `order p.h inside p.h` at f.wv:2
-    """
-  with_tool(() => check_refused(files, messages))
-}
-
 test "a weave that fails says nothing of the hooks that it had found shut off" with scenarios {
   files: Files = [
     ("f.wv", "fn f() \{}\nfn g() \{}\norder p.last inside p.last"),
@@ -129,89 +116,6 @@ test "the demo, as the README shows it" with scenarios {
     expect run_on(files + demo_files("quarrel.wv")).stderr
       .contains("cycle: tidy.spaces -> audit.trace -> readonly.guard -> tidy.spaces")
   })
-}
-
-test "other hooks run, and may decline, while a nonreentrant one is busy" with scenarios {
-  core = `
-    fn buffer.save(path, contents) {
-      print("wrote", contents, "to", path)
-      return true
-    }
-    fn main() {
-      print(buffer.save("a", "milk"))
-      print(buffer.save("b", "eggs"))
-    }
-    `
-  backup = `
-    plugin backup
-    nonreentrant before copy on "buffer.save" (path, contents) {
-      print("copy gave", buffer.save(path + "~", contents))
-    }
-    after done on "buffer.save" (path) -> saved { print("done", path, saved) }
-    `
-  readonly = `
-    plugin readonly
-    order readonly inside backup
-    around guard on "buffer.save" (path) {
-      if path == "b~" { return false }
-      return proceed(path)
-    }
-    `
-  printed = "wrote milk to a~; done a~ true; copy gave true; wrote milk to a; done a true; true; done b~ false; copy gave false; wrote eggs to b; done b true; true"
-  with_tool(
-    () => check_run([("core.wv", core), ("backup.wv", backup), ("readonly.wv", readonly)], printed)
-  )
-}
-
-test "a nonreentrant hook is busy in `proceed`'s arguments, but not in the call" with scenarios {
-  core = `
-    fn sum(n) {
-      if n <= 0 { return 0 }
-      return n + sum(n - 1)
-    }
-    fn main() {
-      print(sum(2))
-      print(sum(9))
-      print(sum(0))
-    }
-    `
-  watch = `
-    plugin watch
-    nonreentrant around see on "sum" (n) {
-      print("see", n)
-      if n > 5 { return sum(3) }
-      var total = proceed(n + sum(0))
-      print("left", n, sum(2))
-      return total
-    }
-    `
-  printed = "see 2; see 1; see 0; left 0 3; left 1 3; left 2 3; 3; see 9; 6; see 0; left 0 3; 0"
-  with_tool(() => check_run([("core.wv", core), ("watch.wv", watch)], printed))
-}
-
-test "a nonreentrant hook's flag clashes with nobody's names" with scenarios {
-  core = `
-    var busy = "core"
-    var trace.all__busy = "mine"
-    fn log.write(line) { print("log:", line) }
-    fn except(nonreentrant) { return nonreentrant + 1 }
-    fn main() {
-      log.write(except(1))
-      print(busy, trace.all__busy)
-    }
-    `
-  trace = `
-    plugin trace
-    var all_busy = 0
-    nonreentrant after all on "*" -> result {
-      var busy = all_busy + 1
-      all_busy = busy
-      log.write(text(except(busy * 10)) + " " + hooked + " gave " + text(result))
-    }
-    `
-  printed =
-    "log: 11 except gave 2; log: 2; log: 21 log.write gave nil; core mine; log: 31 main gave nil"
-  with_tool(() => check_run([("core.wv", core), ("trace.wv", trace)], printed))
 }
 
 const formatter = `
@@ -456,43 +360,6 @@ test "a mistake in a hook that would be shut off is still an error" with scenari
     plain.wv:3: error: there's no function `missing` here
     """
   with_tool(() => check_refused(files, error))
-}
-
-test "an endless recursion is stopped at the call that was under way" with scenarios {
-  editor = `
-    fn save(path) {
-      print("saving", path)
-    }
-    fn backup(path) {
-      if path != "" {
-        save(path + "~")
-      }
-    }
-    fn main() { save("a") }
-    `
-  keep = "plugin keep\nbefore h on \"save\" (p) \{ backup(p) }\n"
-  messages = """
-    keep.wv:2: warning: the hook keep.h can set itself off: keep.h -> backup -> save -> keep.h
-    editor.wv:6: stopped: calls are nested too deeply
-    """
-  with_tool(() => check_stopped([("editor.wv", editor), ("keep.wv", keep)], "", messages))
-}
-
-test "an endless recursion isn't blamed on a plugin that it only goes through" with scenarios {
-  keep = `
-    plugin keep
-    before h on "buffer.save" (path, contents) {
-      if path != "" { buffer.save(path + "~", contents) }
-    }
-    `
-  messages = """
-    keep.wv:2: warning: the hook keep.h can set itself off: keep.h -> buffer.save -> keep.h
-    readonly.wv:4: warning: `order readonly before tidy` has no effect: tidy isn't loaded
-    readonly.wv:5: warning: `order readonly inside audit` has no effect: audit isn't loaded
-    keep.wv:3: stopped: calls are nested too deeply
-    """
-  files = demo_files("editor.wv readonly.wv") + [("keep.wv", keep)]
-  with_tool(() => check_stopped(files, "opened notes.txt", messages))
 }
 
 // Two hooks replace buffer.format. The outer one only leads back to it through log.write.

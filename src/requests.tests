@@ -1,3 +1,6 @@
+import server/scenarios
+import ./commands { Files, check_refused }
+import ./main { with_tool }
 import ./helpers { error_in, output_of, warnings_in }
 
 fn plugin(name: Str) -> Text {
@@ -57,6 +60,19 @@ test "asking for an after hook ahead of a before hook makes a cycle through the 
       q.enter starts before main itself, as `before` hooks do
       main itself starts before p.leave, which is an `after` hook
     """
+}
+
+test "a cycle exits with 1 and prints no program, but hooks are still flagged" with scenarios {
+  files: Files = [
+    ("f.wv", "fn f() \{}\norder p.h inside p.h"),
+    ("p.wv", "plugin p\nbefore h on \"f\" \{}\nafter lost on \"g\" \{}"),
+  ]
+  messages = """
+    p.wv:3: warning: the hook p.lost matches nothing: the core has no function "g"
+    f.wv:2: error: the requests for f form a cycle: p.h -> p.h
+      p.h has to be outside p.h: `order p.h inside p.h` at f.wv:2
+    """
+  with_tool(() => check_refused(files, messages))
 }
 
 test "a ring of requests is shown, even if its hooks are never all compared" {

@@ -42,18 +42,6 @@ test "loops, branches, returns and globals" {
   ]) == "nil; one; nil; nil; 5"
 }
 
-test "a fault is placed in its own file and line, even after a call" {
-  expect output_of(["fn f() \{ return 0 }", "\nfn main() \{ print(1 / f()) }"])
-    == "b:2: stopped: can't work out 1 / 0"
-}
-
-test "a fault in a condition is placed at the condition's line" {
-  expect output_of(["fn main() \{ var n = 1\nwhile 1 / n == 1 \{\nn = 0 } }"])
-    == "a:2: stopped: can't work out 1 / 0"
-  expect output_of(["fn main() \{ if false \{\n} else if 1 / 0 \{} }"])
-    == "a:2: stopped: can't work out 1 / 0"
-}
-
 // `down(depth)` makes that many more calls. Each has one block and one expression under way.
 fn descend(depth: Int, hook: Str) -> Text {
   core = "fn down(n) \{\nif n == 0 \{ return }\nreturn down(n - 1) }\nfn main() \{ down({depth}) }"

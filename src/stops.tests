@@ -1,5 +1,9 @@
-// Runs chains of calls through several files until they're stopped, and checks who gets the blame.
+// Who gets the blame when a run is stopped. The drawn tests run chains of calls through several
+// files.
 import random
+import server/scenarios
+import ./commands { check_stopped, demo_files }
+import ./main { with_tool }
 import ./helpers { line_at, output_of, woven_text }
 
 const fault = "text(1 / 0)"
@@ -62,11 +66,60 @@ fn place_of_stop(sources: [Str], reason: Str) -> Text {
   output.strip_suffix(": stopped: {reason}") else panic("it gave {output}")
 }
 
+test "a fault is placed in its own file and line, even after a call" {
+  expect output_of(["fn f() \{ return 0 }", "\nfn main() \{ print(1 / f()) }"])
+    == "b:2: stopped: can't work out 1 / 0"
+}
+
+test "a fault in a condition is placed at the condition's line" {
+  expect output_of(["fn main() \{ var n = 1\nwhile 1 / n == 1 \{\nn = 0 } }"])
+    == "a:2: stopped: can't work out 1 / 0"
+  expect output_of(["fn main() \{ if false \{\n} else if 1 / 0 \{} }"])
+    == "a:2: stopped: can't work out 1 / 0"
+}
+
 test "a fault is placed at its own statement, whoever's code led there" (seed: u64) {
   var rng = random.new(seed)
   files = make_chain(fault, edit rng)
   sources = files.map(text => text[..])
   expect line_at(place_of_stop(sources, "can't work out 1 / 0"), sources).contains(fault)
+}
+
+test "an endless recursion is stopped at the call that was under way" with scenarios {
+  editor = `
+    fn save(path) {
+      print("saving", path)
+    }
+    fn backup(path) {
+      if path != "" {
+        save(path + "~")
+      }
+    }
+    fn main() { save("a") }
+    `
+  keep = "plugin keep\nbefore h on \"save\" (p) \{ backup(p) }\n"
+  messages = """
+    keep.wv:2: warning: the hook keep.h can set itself off: keep.h -> backup -> save -> keep.h
+    editor.wv:6: stopped: calls are nested too deeply
+    """
+  with_tool(() => check_stopped([("editor.wv", editor), ("keep.wv", keep)], "", messages))
+}
+
+test "an endless recursion isn't blamed on a plugin that it only goes through" with scenarios {
+  keep = `
+    plugin keep
+    before h on "buffer.save" (path, contents) {
+      if path != "" { buffer.save(path + "~", contents) }
+    }
+    `
+  messages = """
+    keep.wv:2: warning: the hook keep.h can set itself off: keep.h -> buffer.save -> keep.h
+    readonly.wv:4: warning: `order readonly before tidy` has no effect: tidy isn't loaded
+    readonly.wv:5: warning: `order readonly inside audit` has no effect: audit isn't loaded
+    keep.wv:3: stopped: calls are nested too deeply
+    """
+  files = demo_files("editor.wv readonly.wv") + [("keep.wv", keep)]
+  with_tool(() => check_stopped(files, "opened notes.txt", messages))
 }
 
 // Read back, the woven program is all in one file, so there's no other to mistake it for.
