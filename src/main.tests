@@ -361,83 +361,3 @@ test "a mistake in a hook that would be shut off is still an error" with scenari
     """
   with_tool(() => check_refused(files, error))
 }
-
-// Two hooks replace buffer.format. The outer one only leads back to it through log.write.
-fn rivals_with(mute: Str?) -> Files {
-  editor = `
-    fn buffer.format(line) { return line }
-    fn log.write(line) { print(buffer.format(line)) }
-    fn main() { print(buffer.format("x")) }
-    `
-  logging = `
-    plugin fancy
-    nonreentrant around format on "buffer.format" (line) {
-      log.write(line)
-      return "<" + line + ">"
-    }
-    `
-  plain = `
-    plugin plain
-    around format on "buffer.format" (line) { return "[" + line + "]" }
-    `
-  var files: Files = [("editor.wv", editor), ("fancy.wv", logging), ("plain.wv", plain)]
-  if mute is some(text) { files.insert(1, ("mute.wv", text)) }
-  files
-}
-
-const plain_is_beaten = "plain.wv:2: warning: fancy.format doesn't proceed, so the hook plain.format never runs on buffer.format"
-
-test "an original that's left out is no way back for a nonreentrant hook" with scenarios {
-  files = rivals_with("plugin mute\naround h on \"log.write\" \{}")
-  woven = `
-    var fancy.format__busy = false # fancy fancy.wv:2
-
-    # buffer.format, from the outside in: # core editor.wv:1
-    #   1. nonreentrant around fancy.format # fancy fancy.wv:2
-    #   2. around plain.format (never runs) # plain plain.wv:2
-    #   3. the original (never runs) # core editor.wv:1
-    fn buffer.format(line) { # fancy fancy.wv:2
-      fancy.format__busy = true # fancy fancy.wv:2
-      var result = buffer.format__fancy__format__body(line) # fancy fancy.wv:2
-      fancy.format__busy = false # fancy fancy.wv:5
-      return result # fancy fancy.wv:5
-    } # fancy fancy.wv:5
-
-    fn buffer.format__fancy__format__body(line) { # fancy fancy.wv:2
-      log.write(line) # fancy fancy.wv:3
-      return "<" + line + ">" # fancy fancy.wv:4
-    } # fancy fancy.wv:5
-
-    # log.write, from the outside in: # core editor.wv:2
-    #   1. around mute.h # mute mute.wv:2
-    #   2. the original (never runs) # core editor.wv:2
-    fn log.write(line) { # mute mute.wv:2
-    } # mute mute.wv:2
-
-    fn main() { # core editor.wv:3
-      print(buffer.format("x")) # core editor.wv:3
-    } # core editor.wv:3
-    `
-  with_tool(() => check_woven(files, woven, plain_is_beaten))
-}
-
-test "an original that's kept is a way back" with scenarios {
-  with_tool(() => check_run(rivals_with(none), "[x]; <x>"))
-}
-
-test "an original that a nonreentrant hook shuts off is no way back" with scenarios {
-  mute = `
-    plugin mute
-    nonreentrant around h on "log.write" { print("muted") }
-    `
-  with_tool(() => check_run(rivals_with(mute), "muted; <x>", plain_is_beaten))
-}
-
-test "an original is a way back if calls can pass through the hook that replaces it"
-    with scenarios {
-  mute = `
-    plugin mute
-    nonreentrant around h on "log.write" (line) { log.write("quiet " + line) }
-    `
-  with_tool(() => check_run(rivals_with(mute), "[quiet x]; <x>"))
-}

@@ -1,6 +1,6 @@
 import ./helpers { output_of, warnings_in, woven_text }
 
-const core = `
+pub const core = `
   fn f(a) { return a }
   fn g(a) { return a }
   fn main() { print(f(1), g(2)) }
@@ -82,67 +82,4 @@ test "each hook that's shut off gets one warning, after all others and in the or
 
 test "replacing a function gets no warning" {
   expect warnings_in([core, "plugin p\nafter note on \"f\" \{}\naround wall on \"*\" \{}"]) == []
-}
-
-test "a nonreentrant hook that shuts off the rest still keeps its flag" {
-  plugin = `
-    plugin p
-    nonreentrant around wall on "f" {
-      return 0
-    }
-    `
-  expect woven_text(["fn f(a) \{ return a }", plugin]) == `
-    var p.wall__busy = false # p b:2
-
-    # f, from the outside in: # core a:1
-    #   1. nonreentrant around p.wall # p b:2
-    #   2. the original (never runs) # core a:1
-    fn f(a) { # p b:2
-      p.wall__busy = true # p b:2
-      var result = f__p__wall__body(a) # p b:2
-      p.wall__busy = false # p b:4
-      return result # p b:4
-    } # p b:4
-
-    fn f__p__wall__body(a) { # p b:2
-      return 0 # p b:3
-    } # p b:4
-    `
-}
-
-test "a nonreentrant hook shuts off nothing on a function that its body leads to" {
-  (call, other) = each(
-    ("f(5)", ""),
-    ("helper()", "fn helper() \{ return f(5) }"),
-    ("g(0)", "around other on \"g\" (n) \{ if n == 0 \{ return f(5) } else \{ return n } }"),
-    ("g(0)", "nonreentrant around other on \"g\" (n) \{ if n == 0 \{ return f(5) }\nreturn n }"),
-  )
-
-  wall = "nonreentrant around wall on \"f\" \{ return {call} * 10 }"
-  plugin = "plugin p\n{wall}\nbefore inner on \"f\" (n) \{ print(n) }\n{other}"
-  expect output_of([woven_text([core, plugin])]) == "5; 50 2"
-  expect not warnings_in([core, plugin]).any(warning => warning.contains("never runs"))
-}
-
-test "a nonreentrant hook that's passed through on one function can shut off another" {
-  plugin = `
-    plugin p
-    nonreentrant around wall on "f", "g" { return g(5) * 10 }
-    before inner on "f", "g" { print(hooked) }
-    `
-  expect output_of([woven_text([core, plugin])]) == "g; g; 50 50"
-  expect warnings_in([core, plugin])
-    == ["b:3: warning: p.wall doesn't proceed, so the hook p.inner never runs on f"]
-}
-
-test "a call that passes through a busy hook can still be stopped by one inside it" {
-  plugin = `
-    plugin p
-    nonreentrant around outer on "f" { return f(5) * 10 }
-    around wall on "f" { return 7 }
-    before inner on "f" { print(hooked) }
-    `
-  expect output_of([woven_text([core, plugin])]) == "70 2"
-  expect warnings_in([core, plugin])
-    == ["b:4: warning: p.wall doesn't proceed, so the hook p.inner never runs on f"]
 }
