@@ -3,6 +3,17 @@ import ./commands { Files, check_refused }
 import ./main { with_tool }
 import ./helpers { error_in, output_of, warnings_in }
 
+const editor = """
+  fn open() \{ print("open") }
+  fn save() \{ print("save") }
+  fn close() \{ print("close") }
+  fn main() \{
+    open()
+    save()
+    close()
+  }
+  """
+
 fn plugin(name: Str) -> Text {
   """
     plugin {name}
@@ -11,9 +22,39 @@ fn plugin(name: Str) -> Text {
     """
 }
 
+// Each hook is given as in "before one open", and prints its own name.
+fn plugin_with(name: Str, hooks: [Str]) -> Text {
+  var source = "plugin {name}"
+  for hook in hooks {
+    [kind, own_name, pattern] = hook.words().list() else panic("{hook} isn't three words")
+    ending = if kind == "around" { "\nreturn proceed()" } else { "" }
+    source.add("\n{kind} {own_name} on \"{pattern}\" \{ print(\"{name}.{own_name}\"){ending} }")
+  }
+
+  source
+}
+
+fn git() -> Text { plugin_with("git", ["before pull open", "after stage save"]) }
+
 fn run_with(orders: Str) -> Text {
   output_of([orders, "fn main() \{}", plugin("p"), plugin("q")])
 }
+
+fn error_with(orders: Str) -> Text {
+  error_in([orders, "fn main() \{}", plugin("p"), plugin("q"), plugin("r")])
+}
+
+// Each two of these plugins share one function.
+fn warnings_for_triangle(orders: Str) -> Text {
+  a = plugin_with("a", ["before one open", "before two close"])
+  b = plugin_with("b", ["before one open", "before two save"])
+  c = plugin_with("c", ["before one save", "before two close"])
+  files: List<Str> = [orders, editor, c, b, a]
+  expect output_of(files) == "a.one; b.one; open; b.two; c.one; save; c.two; a.two; close"
+  warnings_in(files).join("\n")
+}
+
+// Requests that are kept
 
 test run_with {
   ""                            => "p in; q in; q out; p out"
@@ -32,9 +73,25 @@ test "an after hook that asks to be outside a guard runs even when the guard dec
   expect output_of([core, guard, plugin("p"), "order p.leave outside guard"]) == "p out"
 }
 
-fn error_with(orders: Str) -> Text {
-  error_in([orders, "fn main() \{}", plugin("p"), plugin("q"), plugin("r")])
+test "a request that follows from the others changes nothing" {
+  hooks = ["a", "b", "c", "d"].map(name => "before {name} on \"main\" \{ print(\"{name}\") }")
+  orders = "order p.c outside p.a\norder p.d outside p.a\norder p.b outside p.d"
+  implied = each("", "order p.b outside p.a")
+  expect output_of(["fn main() \{}", "plugin p\n{hooks.join("\n")}", orders, implied])
+    == "b; c; d; a"
 }
+
+test "a chain of requests says nothing of a function that its middle plugin doesn't hook" {
+  a = plugin_with("a", ["before one open", "before two close"])
+  b = plugin_with("b", ["before one open", "before two save"])
+  c = plugin_with("c", ["before one save", "before two close"])
+  chain = "order a before b\norder b before c"
+  expect output_of([chain, editor, c, b, a]).ends_with("c.two; a.two; close")
+  expect warnings_in([chain, editor, c, b, a]) == []
+  expect output_of([chain, "order a before c", editor, c, b, a]).ends_with("a.two; c.two; close")
+}
+
+// Requests that are refused
 
 test "a cycle is shown with the request behind each step" {
   expect error_with("order p before q\norder r after q\norder r outside p") == """
@@ -75,6 +132,8 @@ test "a cycle exits with 1 and prints no program, but hooks are still flagged" w
   with_tool(() => check_refused(files, messages))
 }
 
+// Rings
+
 test "a ring of requests is shown, even if its hooks are never all compared" {
   orders = "order p before q\norder q before r\norder s after r\norder s before p"
   q = "plugin q\nbefore enter on \"main\" \{ print(\"q in\") }"
@@ -104,39 +163,6 @@ test "a ring of requests is shown, even if each is about another function" {
     d:2: warning: p.h doesn't proceed, so the hook q.h never runs on pq
     e:2: warning: q.h doesn't proceed, so the hook r.h never runs on qr
     """
-}
-
-const editor = """
-  fn open() \{ print("open") }
-  fn save() \{ print("save") }
-  fn close() \{ print("close") }
-  fn main() \{
-    open()
-    save()
-    close()
-  }
-  """
-
-// Each hook is given as in "before one open", and prints its own name.
-fn plugin_with(name: Str, hooks: [Str]) -> Text {
-  var source = "plugin {name}"
-  for hook in hooks {
-    [kind, own_name, pattern] = hook.words().list() else panic("{hook} isn't three words")
-    ending = if kind == "around" { "\nreturn proceed()" } else { "" }
-    source.add("\n{kind} {own_name} on \"{pattern}\" \{ print(\"{name}.{own_name}\"){ending} }")
-  }
-
-  source
-}
-
-// Each two of these plugins share one function.
-fn warnings_for_triangle(orders: Str) -> Text {
-  a = plugin_with("a", ["before one open", "before two close"])
-  b = plugin_with("b", ["before one open", "before two save"])
-  c = plugin_with("c", ["before one save", "before two close"])
-  files: List<Str> = [orders, editor, c, b, a]
-  expect output_of(files) == "a.one; b.one; open; b.two; c.one; save; c.two; a.two; close"
-  warnings_in(files).join("\n")
 }
 
 test "a ring can pass from a hook to its plugin, and from a plugin to its hook" {
@@ -181,7 +207,7 @@ test "a hook that goes ahead of its own plugin can be in a ring with the plugin'
     == "a:1: warning: these requests form a cycle, though no hooks do: {route}"
 }
 
-fn git() -> Text { plugin_with("git", ["before pull open", "after stage save"]) }
+// Late starts
 
 test "a plugin with only after hooks on one function is still ordered on the others" {
   lint = plugin_with("lint", ["before load open", "before check save"])
@@ -229,15 +255,7 @@ test "a plugin starts late if the hooks other than the one it's ordered against 
     == ["a:1: warning: despite `{order}`, p.enter starts before the after hook p.leave on save"]
 }
 
-test "a chain of requests says nothing of a function that its middle plugin doesn't hook" {
-  a = plugin_with("a", ["before one open", "before two close"])
-  b = plugin_with("b", ["before one open", "before two save"])
-  c = plugin_with("c", ["before one save", "before two close"])
-  chain = "order a before b\norder b before c"
-  expect output_of([chain, editor, c, b, a]).ends_with("c.two; a.two; close")
-  expect warnings_in([chain, editor, c, b, a]) == []
-  expect output_of([chain, "order a before c", editor, c, b, a]).ends_with("a.two; c.two; close")
-}
+// Requests that have no effect
 
 test "a request that orders nothing is flagged" {
   orders = "order p before gone\norder p.typo after q\norder p before far\norder p before q"
@@ -258,12 +276,4 @@ test "asking for an after hook to follow an around hook orders nothing, and is f
     "a:2: warning: `order log after timer` has no effect: "
       + "after hooks start last however they nest, so use `outside` or `inside`",
   ]
-}
-
-test "a request that follows from the others changes nothing" {
-  hooks = ["a", "b", "c", "d"].map(name => "before {name} on \"main\" \{ print(\"{name}\") }")
-  orders = "order p.c outside p.a\norder p.d outside p.a\norder p.b outside p.d"
-  implied = each("", "order p.b outside p.a")
-  expect output_of(["fn main() \{}", "plugin p\n{hooks.join("\n")}", orders, implied])
-    == "b; c; d; a"
 }
