@@ -1,3 +1,6 @@
+import server/scenarios
+import ./commands { Files, check_run, check_woven }
+import ./main { with_tool }
 import ./helpers { output_of, woven_text }
 
 const core = `
@@ -52,6 +55,42 @@ test "a hook that declines skips what's inside it, and nothing else" {
   expect output_of([core, plugin]) == "outer before; outer after 0; got 0"
 }
 
+test "a hook that proceeds again gets past one that declined the first time" with scenarios {
+  editor = `
+    fn save(path, tries) {
+      print("wrote", path, tries)
+      return true
+    }
+    fn main() { print(save("/etc", 7)) }
+    `
+  audit = `
+    plugin audit
+    before enter on "save" (path) { print("enter", path) }
+    after leave on "save" (path) -> saved { print("leave", path, saved) }
+    `
+  guard = `
+    plugin guard
+    around check on "save" (path) {
+      if path == "/etc" { return false }
+      return proceed(path)
+    }
+    order guard outside audit.leave
+    `
+  retry = `
+    plugin retry
+    around again on "save" (path) { return proceed(path) or proceed("/tmp") }
+    order guard inside retry
+    `
+  files: Files = [
+    ("editor.wv", editor),
+    ("audit.wv", audit),
+    ("guard.wv", guard),
+    ("retry.wv", retry),
+  ]
+  printed = "enter /etc; wrote /tmp 7; leave /tmp true; true"
+  with_tool(() => check_run(files, printed))
+}
+
 test "proceed is resolved wherever it stands, and runs what's inside each time" {
   plugin = `
     plugin p
@@ -99,6 +138,49 @@ test "a layer's name doesn't capture a function of the core or a plugin" {
     }
     `
   expect output_of([dotted_core, plugin]) == "core's; plugin's; f"
+}
+
+test "a layer, a global, a parameter and a result all give way to names that are taken"
+    with scenarios {
+  editor = `
+    var log.count = 0
+    fn save(path, mode) {
+      return path + mode
+    }
+    fn save__original() {}
+    `
+  log = `
+    plugin log
+    var count = 0
+    after note on "save" (path) {
+      var mode = "quiet"
+      var result = count + log.count
+    }
+    `
+  files: Files = [("editor.wv", editor), ("log.wv", log)]
+  woven = `
+    var log.count = 0 # core editor.wv:1
+
+    # save, from the outside in: # core editor.wv:2
+    #   1. after log.note # log log.wv:3
+    #   2. the original # core editor.wv:2
+    fn save(path, mode_2) { # log log.wv:3
+      var result_2 = save__original_2(path, mode_2) # log log.wv:3
+      var mode = "quiet" # log log.wv:4
+      var result = log.count_2 + log.count # log log.wv:5
+      return result_2 # log log.wv:6
+    } # log log.wv:6
+
+    fn save__original_2(path, mode) { # core editor.wv:2
+      return path + mode # core editor.wv:3
+    } # core editor.wv:4
+
+    fn save__original() { # core editor.wv:5
+    } # core editor.wv:5
+
+    var log.count_2 = 0 # log log.wv:2
+    `
+  with_tool(() => check_woven(files, woven))
 }
 
 test "a function's calls to itself go through its hooks" {

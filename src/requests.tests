@@ -132,6 +132,29 @@ test "a cycle exits with 1 and prints no program, but hooks are still flagged" w
   with_tool(() => check_refused(files, messages))
 }
 
+test "a cycle can take its steps from several files" with scenarios {
+  core = `fn save() {}`
+  stager = `
+    plugin git
+    after stage on "save" {}
+    before stray on "commit" {}
+    order git before lint
+    `
+  lint = `
+    plugin lint
+    after report on "save" {}
+    order lint inside git
+    `
+  files: Files = [("editor.wv", core), ("git.wv", stager), ("lint.wv", lint)]
+  messages = """
+    git.wv:3: warning: the hook git.stray matches nothing: the core has no function "commit"
+    lint.wv:3: error: the requests for save form a cycle: git.stage -> lint.report -> git.stage
+      git.stage has to be outside lint.report: `order lint inside git` at lint.wv:3
+      lint.report has to be outside git.stage, to run after it: `order git before lint` at git.wv:4
+    """
+  with_tool(() => check_refused(files, messages))
+}
+
 // Rings
 
 test "a ring of requests is shown, even if its hooks are never all compared" {

@@ -139,6 +139,25 @@ test "a plugin's function is shown as its author named it, and isn't taken for a
   ]) == ["log.h -> log.write -> idle -> log.h"]
 }
 
+test "a plugin's function is shown by its own name, even if the core took that" with scenarios {
+  write = `fn log.write(line) { print("core", line) }`
+  log = `
+    plugin log
+    fn write(line) { if line != "again" { flush("again") } }
+    before note on "flush" (line) { write(line) }
+    `
+  flush = `
+    fn flush(line) { log.write(line) }
+    fn main() { flush("first") }
+    `
+  files: Files = [("write.wv", write), ("log.wv", log), ("flush.wv", flush)]
+  warnings = `
+    log.wv:3: warning: the hook log.note can set itself off: log.note -> log.write -> flush -> log.note
+    `
+  printed = "core again; core first"
+  with_tool(() => check_run(files, printed, warnings))
+}
+
 test "a built-in is no stop, but a function of the core that takes its name is" {
   plugin = `plugin p` + "\n" + `before h on "*" { print(1) }`
   expect routes_in([core, plugin]) == []

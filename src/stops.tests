@@ -2,7 +2,7 @@
 // files.
 import random
 import server/scenarios
-import ./commands { check_stopped, demo_files }
+import ./commands { Files, check_stopped, demo_files }
 import ./main { with_tool }
 import ./helpers { line_at, output_of, woven_text }
 
@@ -76,6 +76,32 @@ test "a fault in a condition is placed at the condition's line" {
     == "a:2: stopped: can't work out 1 / 0"
   expect output_of(["fn main() \{ if false \{\n} else if 1 / 0 \{} }"])
     == "a:2: stopped: can't work out 1 / 0"
+}
+
+test "a fault in a hook's `else if` is placed at that line of the plugin" with scenarios {
+  editor = `
+    fn width() { return 0 }
+    fn draw() { print("drawn") }
+    fn main() {
+      print("start")
+      draw()
+    }
+    `
+  wrap = `
+    plugin wrap
+    before fit on "draw" {
+      if width() > 80 {
+        print("wide")
+      } else if 80 / width() > 2 {
+        print("narrow")
+      }
+    }
+    `
+  files: Files = [("editor.wv", editor), ("wrap.wv", wrap)]
+  messages = `
+    wrap.wv:5: stopped: can't work out 80 / 0
+    `
+  with_tool(() => check_stopped(files, "start", messages))
 }
 
 test "a fault is placed at its own statement, whoever's code led there" (seed: u64) {

@@ -56,6 +56,54 @@ test "a nonreentrant hook that shuts off the rest still keeps its flag" {
     `
 }
 
+test "a hook that calls can pass through has a `__proceed`, though nothing calls that"
+    with scenarios {
+  editor = `
+    fn format(line) {
+      return "[" + line + "]"
+    }
+    `
+  quote = `
+    plugin quote
+    nonreentrant around mark on "format" (line) {
+      return format("> " + line)
+    }
+    `
+  files: Files = [("editor.wv", editor), ("quote.wv", quote)]
+  woven = `
+    var quote.mark__busy = false # quote quote.wv:2
+
+    # format, from the outside in: # core editor.wv:1
+    #   1. nonreentrant around quote.mark # quote quote.wv:2
+    #   2. the original # core editor.wv:1
+    fn format(line) { # quote quote.wv:2
+      if quote.mark__busy { # quote quote.wv:2
+        return format__original(line) # quote quote.wv:2
+      } # quote quote.wv:2
+      quote.mark__busy = true # quote quote.wv:2
+      var result = format__quote__mark__body(line) # quote quote.wv:2
+      quote.mark__busy = false # quote quote.wv:4
+      return result # quote quote.wv:4
+    } # quote quote.wv:4
+
+    fn format__quote__mark__body(line) { # quote quote.wv:2
+      return format("> " + line) # quote quote.wv:3
+    } # quote quote.wv:4
+
+    fn format__quote__mark__proceed(line) { # quote quote.wv:2
+      quote.mark__busy = false # quote quote.wv:2
+      var result = format__original(line) # quote quote.wv:2
+      quote.mark__busy = true # quote quote.wv:4
+      return result # quote quote.wv:4
+    } # quote quote.wv:4
+
+    fn format__original(line) { # core editor.wv:1
+      return "[" + line + "]" # core editor.wv:2
+    } # core editor.wv:3
+    `
+  with_tool(() => check_woven(files, woven))
+}
+
 test "a nonreentrant hook shuts off nothing on a function that its body leads to" {
   (call, other) = each(
     ("f(5)", ""),
@@ -79,6 +127,36 @@ test "a nonreentrant hook that's passed through on one function can shut off ano
   expect output_of([woven_text([core, plugin])]) == "g; g; 50 50"
   expect warnings_in([core, plugin])
     == ["b:3: warning: p.wall doesn't proceed, so the hook p.inner never runs on f"]
+}
+
+test "a hook that's shut off is no way back" with scenarios {
+  editor = `
+    fn open() { print("open") }
+    fn save() { print("save") }
+    fn note() { print("note") }
+    fn main() {
+      open()
+      save()
+    }
+    `
+  plugin = `
+    plugin p
+    nonreentrant around swap on "open", "save" {
+      print("swap", hooked)
+      note()
+      save()
+    }
+    around mute on "note" { print("muted") }
+    before reopen on "note" { open() }
+    before inner on "open", "save" { print("inner", hooked) }
+    `
+  files: Files = [("editor.wv", editor), ("p.wv", plugin)]
+  warnings = `
+    p.wv:8: warning: p.mute doesn't proceed, so the hook p.reopen never runs on note
+    p.wv:9: warning: p.swap doesn't proceed, so the hook p.inner never runs on open
+    `
+  printed = "swap open; muted; inner save; save; swap save; muted; inner save; save"
+  with_tool(() => check_run(files, printed, warnings))
 }
 
 test "a call that passes through a busy hook can still be stopped by one inside it" {

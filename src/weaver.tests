@@ -1,4 +1,7 @@
 import random
+import server/scenarios
+import ./commands { Files, check_run }
+import ./main { with_tool }
 import ./credits { check_credits }
 import ./cycles { check_cycle, check_ring }
 import ./helpers { error_in, output_of, warnings_in, woven_text }
@@ -132,6 +135,48 @@ fn check_world(world: World) -> Bool {
   check_routes(edit warnings, world, sources)
   expect warnings.map(warning => "{warning.cut(' ').1 else ""}") == warnings_for(world)
   true
+}
+
+test "each sort of warning has its place in the order" with scenarios {
+  editor = `
+    fn open(path) { print("open", path) }
+    fn open__old(path) { print("old", path) }
+    fn opener() {}
+    fn save(path) { print("save", path) }
+    fn main() {
+      open("x")
+      save("x")
+    }
+    `
+  a = `
+    plugin a
+    before look on "open*", "typo" (path) { if path == "" { open("untitled") } }
+    after late on "save" { print("late") }
+    order a before b
+    order b before a
+    order a before gone
+    `
+  b = `
+    plugin b
+    around wall on "save" { print("wall") }
+    before lost on "save" { print("lost") }
+    `
+  files: Files = [("editor.wv", editor), ("a.wv", a), ("b.wv", b)]
+  warnings = """
+    a.wv:2: warning: the pattern "typo" of the hook a.look fits no function
+    a.wv:2: warning: the hook a.look names 1 parameter, too many to match opener
+    a.wv:2: warning: the hook a.look is on both open and open__old, which looks like a woven layer of it
+    a.wv:2: warning: the hook a.look can set itself off: a.look -> open -> a.look
+    a.wv:6: warning: `order a before gone` has no effect: gone isn't loaded
+    a.wv:4: warning: despite `order a before b`, b.wall starts before the after hook a.late on save
+    a.wv:5: warning: `order b before a` has no effect: after hooks start last however they nest, so use `outside` or `inside`
+    a.wv:4: warning: these requests form a cycle, though no hooks do: a -> b -> a
+      `order a before b` at a.wv:4
+      `order b before a` at a.wv:5
+    b.wv:3: warning: b.wall doesn't proceed, so the hook b.lost never runs on save
+    """
+  printed = "open x; wall; late"
+  with_tool(() => check_run(files, printed, warnings))
 }
 
 test "a woven program does what the model does" (seed: u64) {
