@@ -2,9 +2,9 @@
 // becomes `plugin.count`. That has a dot, so no local can hide it.
 part proofs/linker
 
+import ./callees
 import ./names { Names }
 import ./problem { Problem }
-import ./proceeds
 import ./rules/linking {
   are_apart, are_hooks_of, calls_only, credit_for, has_no_clash, has_no_twins, have_own_flags,
   is_linked, is_of_core, is_registered, is_renamed, is_settled,
@@ -292,7 +292,7 @@ fn resolve_hooks(
 
   for edit hook in hooks {
     variables = scope.resolve_hook(edit hook, credit.file, own, core)
-    is_replacing = hook.kind is :around and not proceeds.in_block(hook.body)
+    is_replacing = hook.kind is :around and not callees.of(hook.body).has_proceed
     linked.push(LinkedHook { credit, hook, variables, is_replacing })
   }
 }

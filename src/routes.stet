@@ -155,7 +155,7 @@ fn add_caller(edit callers: Callers, stop: Size, body: Block) {
       == (has_caller(old callers, name, from) or (from == stop and is_in_block(:call(name), body)))
   }
 
-  names = callees.of(body)
+  names = callees.of(body).names
   for callee in names {
     invariant every name: Text, from: Size {
       has_caller(callers, name, from)
