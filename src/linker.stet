@@ -7,7 +7,7 @@ import ./names { Names }
 import ./problem { Problem }
 import ./rules/linking {
   are_apart, are_hooks_of, calls_only, credit_for, has_no_clash, has_no_twins, have_own_flags,
-  is_linked, is_of_core, is_registered, is_renamed, is_settled,
+  are_listed, is_linked, is_of_core, is_registered, is_renamed, is_settled,
 }
 import ./rules/meanings { is_respelled_function, is_respelled_hook }
 import ./rules/uses { is_in_block, keeps_to_its_kind, mentions, never_proceeds }
@@ -37,17 +37,38 @@ pub fn LinkedHook.warning(self, message: Str) -> Problem {
 }
 
 // Here each name means the same thing in every file. The hooks are in the order they were loaded.
-// So are `function_labels`, which name the functions for messages, as their authors spelled them.
+// `labels` has each plugin's function as its author spelled it, by the name that it's woven under.
 pub type Linked {
   pub readonly sources: List<Source>,
   pub readonly hooks: List<LinkedHook>,
-  pub readonly function_labels: List<Text>,
   pub readonly names: Names,
+  labels: Map<Text, Text>,
 }
   claim are_hooks_of(@hooks, @sources)
   claim has_no_clash(@sources) and have_own_flags(@hooks, @sources)
   claim every source in @sources { is_settled(source, @names.taken) }
   claim every linked in @hooks { calls_only(linked.hook.body, @names.taken) }
+
+// What messages call the function. The core's functions are never renamed.
+pub fn Linked.label_of(self, function: Function) -> Text {
+  @labels.get(function.name.text) else function.name.text
+}
+
+// Only the core's functions can be hooked. A plugin's are its own business.
+pub type Authors = core | anyone
+
+// They're in the order they were loaded.
+pub fn Linked.functions_by(self, authors: Authors) -> List<read Function> {
+  claim are_listed(result, authors, @sources, @sources.size)
+
+  var functions = List<read Function>()
+  for source in @sources {
+    if authors is :core and source.plugin is not none { continue }
+    for function in source.functions { functions.push(function) }
+  }
+
+  functions
+}
 
 pub fn link(take sources: List<Source>) -> Linked {
   claim if succeeds {
@@ -59,10 +80,9 @@ pub fn link(take sources: List<Source>) -> Linked {
   }
 
   check_plugin_names(sources)
-  function_labels = sources.flat_map(source => label_functions(source))
   var names = Names(Set())
   core = define_core(sources, edit names)
-  var hooks = List<LinkedHook>()
+  var hooks = List<LinkedHook>(), labels = Map<Text, Text>()
   for at, edit source in sources {
     invariant sources.size == (old sources).size
       and every i in at..sources.size { sources[i] == (old sources)[i] }
@@ -89,16 +109,16 @@ pub fn link(take sources: List<Source>) -> Linked {
       }
     }
 
-    _ = link_source(edit source, core, edit names, edit hooks)
+    renamed = link_source(edit source, core, edit names, edit hooks)
+    add_labels(edit labels, source.owner(), renamed)
   }
 
   name_flags(edit hooks, edit names)
-  Linked { sources, hooks, function_labels, names }
+  Linked { sources, hooks, names, labels }
 }
 
-fn label_functions(source: Source) -> List<Text> {
-  prefix = if source.plugin is some(plugin) { "{plugin.text}." } else { "" }
-  source.functions.map(function => "{prefix}{function.name.text}")
+fn add_labels(edit labels: Map<Text, Text>, plugin: Str, own: Namespace) {
+  for name, callee in own.functions { labels[callee.woven_name] = "{plugin}.{name}" }
 }
 
 // This comes last, so that no author's name has to give way to a flag's.

@@ -2,6 +2,7 @@
 part proofs/matching
 
 import glob
+import ./rules/linking { have_own_names }
 import ./linker { LinkedHook }
 import ./lookalikes
 import ./problem { Problem }
@@ -29,10 +30,7 @@ pub fn match_hooks(
   functions: [read Function],
   edit warnings: List<Problem>,
 ) -> Matches {
-  proved require every j, function in functions {
-    every i in 0..j { functions[i].name.text != function.name.text }
-  }
-
+  proved require have_own_names(functions)
   claim every function in functions {
     are_all_on(ids_in(result, function.name.text), hooks, function)
   }
@@ -106,10 +104,7 @@ fn add_matches(
   named: [Size],
   functions: [read Function],
 ) -> List<Text> {
-  proved require every j, function in functions {
-    every i in 0..j { functions[i].name.text != function.name.text }
-  }
-
+  proved require have_own_names(functions)
   proved require is_rising(named) and every at in named { at < functions.size }
   claim has_added(old matches, matches, id, hook, named, functions)
   claim result.is_empty()

@@ -5,50 +5,20 @@ import ./circuits { Circuits }
 import ./linker { Linked, LinkedHook }
 import ./matching { Matches }
 import ./problem { Problem }
-import ./rules/linking { have_own_names }
 import ./rules/routes { has_call, is_route, may_start }
 import ./rules/uses { is_in_block }
-import ./syntax { Block, Function, Source }
+import ./syntax { Block, Function }
 
 // Warns of each hook that can set itself off.
 pub fn flag(linked: Linked, matches: Matches, edit warnings: List<Problem>) {
   claim (old warnings).is_prefix_of(warnings)
 
-  labels = linked.hooks.map(each => each.label()) + linked.function_labels
-  for id, found in find(linked.hooks, all_functions(linked), matches) {
+  functions = linked.functions_by(:anyone)
+  labels = linked.hooks.map(each => each.label()) + functions.map(each => linked.label_of(each))
+  for id, found in find(linked.hooks, functions, matches) {
     route = found else continue
     stops = route.map(stop => labels[stop]).join(" -> ")
     warnings.push(linked.hooks[id].warning("the hook {labels[id]} can set itself off: {stops}"))
-  }
-}
-
-pub fn all_functions(linked: Linked) -> List<read Function> {
-  claim have_own_names(result) and every source in linked.sources {
-    every function in source.functions {
-      any each in result { each == function }
-    }
-  }
-
-  var functions = List<read Function>()
-  for file, source in linked.sources {
-    invariant are_listed(functions, linked.sources, file, 0)
-
-    for function in source.functions { functions.push(function) }
-  }
-
-  functions
-}
-
-// They're the functions before the one at `count` in the file at `file`, each of them once.
-spec fn are_listed(functions: [read Function], sources: [Source], file: Int, count: Int) -> Bool {
-  have_own_names(functions) and every i, source in sources {
-    every j, function in source.functions {
-      if i < file or (i == file and j < count) {
-        any each in functions { each == function }
-      } else {
-        every each in functions { each.name.text != function.name.text }
-      }
-    }
   }
 }
 

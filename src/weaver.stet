@@ -9,7 +9,7 @@ import ./problem { Problem }
 import ./replacers { Losses, Nestings }
 import ./requests { Requests }
 import ./routes
-import ./rules/linking { calls_only, has_no_clash }
+import ./rules/linking { calls_only }
 import ./rules/nesting { calls, is_wrapped, name_at, name_of, stages_of }
 import ./rules/patterns { are_all_on }
 import ./rules/program {
@@ -39,12 +39,12 @@ pub fn weave(linked: Linked, edit warnings: List<Problem>) -> List<Definition> {
   claim if succeeds { declares_flags(result, linked.hooks) }
   claim flags_strays(warnings, linked)
 
-  matches = matching.match_hooks(linked.hooks, core_functions(linked.sources), edit warnings)
+  matches = matching.match_hooks(linked.hooks, linked.functions_by(:core), edit warnings)
   prove flags_strays(warnings, linked)
   routes.flag(linked, matches, edit warnings)
   var wishes = requests.gather(linked, edit warnings)
   nestings = nest_all(matches, edit wishes, linked)
-  depths = replacers.find(linked.hooks, routes.all_functions(linked), nestings)
+  depths = replacers.find(linked.hooks, linked.functions_by(:anyone), nestings)
   var program = declare_flags(linked.hooks), names = copy linked.names, losses = Losses()
   for file, source in linked.sources {
     invariant is_sound(program, names, linked, file, 0)
@@ -116,18 +116,4 @@ fn nesting_of(
 
   ids = matches.get(function.name.text) else return []
   wishes.nest(function.name.text, ids)
-}
-
-// Only these can be hooked. A plugin's functions are its own business.
-fn core_functions(sources: [Source]) -> List<read Function> {
-  proved require has_no_clash(sources)
-  claim are_of_core(result, sources, sources.size)
-
-  var functions = List<read Function>()
-  for source in sources {
-    if source.plugin is not none { continue }
-    for function in source.functions { functions.push(function) }
-  }
-
-  functions
 }

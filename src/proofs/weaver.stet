@@ -197,23 +197,3 @@ proof fn wraps_soundly(
     }
   }
 }
-
-// They are the functions of the core's files among the first `count`, each of them once.
-spec fn are_of_core(functions: [read Function], sources: [Source], count: Int) -> Bool {
-  0 <= count <= sources.size
-    and (every j, function in functions {
-      every i in 0..j { functions[i].name.text != function.name.text }
-    })
-    and (every function in functions {
-      any at in 0..count {
-        sources[at].plugin is none and sources[at].functions.has(function)
-      }
-    })
-    and every at in 0..count {
-      if sources[at].plugin is none {
-        every function in sources[at].functions {
-          any each in functions { each == function }
-        }
-      }
-    }
-}

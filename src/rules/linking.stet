@@ -1,5 +1,5 @@
 // How the sources have to look once they share one namespace.
-import ../linker { LinkedHook }
+import ../linker { Authors, LinkedHook }
 import ../scope { Namespace }
 import ../syntax { Block, Function, Hook, Name, Source }
 import ../woven { Credit }
@@ -88,6 +88,33 @@ pub spec fn have_own_names(functions: [read Function]) -> Bool {
   every j, function in functions {
     every i in 0..j { functions[i].name.text != function.name.text }
   }
+}
+
+spec fn is_by(source: Source, authors: Authors) -> Bool {
+  authors is :anyone or source.plugin is none
+}
+
+// They are the functions of those authors' files among the first `count`, each of them once.
+pub spec fn are_listed(
+  functions: [read Function],
+  authors: Authors,
+  sources: [Source],
+  count: Int,
+) -> Bool {
+  0 <= count <= sources.size
+    and have_own_names(functions)
+    and (every function in functions {
+      any at in 0..count {
+        is_by(sources[at], authors) and sources[at].functions.has(function)
+      }
+    })
+    and every at in 0..count {
+      if is_by(sources[at], authors) {
+        every function in sources[at].functions {
+          any each in functions { each == function }
+        }
+      }
+    }
 }
 
 pub spec fn has_no_twins(source: Source) -> Bool {
