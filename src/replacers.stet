@@ -7,10 +7,9 @@ import ./gates { Kind }
 import ./linker { LinkedHook }
 import ./matching { ids_in }
 import ./problem { Problem }
-import ./routes
-import ./rules/linking { have_own_names }
+import ./call_graph { CallGraph }
 import ./rules/replacing { Chain, is_kept_step, is_reentry, is_shut_off, may_replace }
-import ./rules/routes as route_rules { has_call }
+import ./rules/routes { are_hooks, are_links, hooks_at }
 import ./rules/uses { never_proceeds }
 import ./syntax { Function }
 
@@ -20,8 +19,10 @@ pub type Nestings = Map<Text, List<Size>>
 // For a function's name, the depth of the outermost hook that shuts off the rest, if one does.
 pub type Replacers = Map<Text, Size>
 
-pub fn find(hooks: [LinkedHook], functions: [read Function], nestings: Nestings) -> Replacers {
-  proved require have_own_names(functions) and are_hooks(nestings, hooks)
+pub fn find(graph: CallGraph, nestings: Nestings) -> Replacers {
+  spec hooks = graph.hooks
+  spec functions = graph.functions
+  proved require are_hooks(nestings, graph.hooks)
   claim every function in functions {
     may_replace(result.get(function.name.text), ids_in(nestings, function.name.text), hooks)
   }
@@ -40,56 +41,26 @@ pub fn find(hooks: [LinkedHook], functions: [read Function], nestings: Nestings)
     }
   }
 
-  kinds = hooks.map(linked => kind_of(linked)) + List.filled(functions.size, Kind.plain)
-  links = links_between(hooks, functions, nestings)
+  kinds = List.filled_by(graph.size(), stop => kind_of(graph, stop))
+  links = graph.links(nestings)
   cutoffs = gates.cutoffs(links, kinds)
   var replacers = Replacers()
-  for at, function in functions {
+  for at, function in graph.functions {
     invariant every i, each in functions {
-      replacers.get(each.name.text) == if i < at { cutoffs[hooks.size + i] } else { none }
+      replacers.get(each.name.text) == if i < at { cutoffs[graph.stop_of(i)] } else { none }
     }
 
-    if cutoffs[hooks.size + at] is some(depth) { replacers[function.name.text] = depth }
+    if cutoffs[graph.stop_of(at)] is some(depth) { replacers[function.name.text] = depth }
   }
 
   proof keeps_the_same(links, cutoffs, hooks, functions, nestings, replacers)
   replacers
 }
 
-fn kind_of(linked: LinkedHook) -> Kind {
+fn kind_of(graph: CallGraph, stop: Size) -> Kind {
+  linked = graph.hook_at(stop) else return :plain
   if not linked.is_replacing { return :plain }
   if linked.hook.is_nonreentrant { :gate } else { :wall }
-}
-
-// For each stop, numbered as on a route, its hooks from the outside in and then what it calls.
-fn links_between(
-  hooks: [LinkedHook],
-  functions: [read Function],
-  nestings: Nestings,
-) -> List<List<Size>> {
-  proved require are_hooks(nestings, hooks)
-  claim are_links(result, hooks, functions, nestings, functions.size)
-
-  var links = List.filled(hooks.size, List<Size>())
-    + functions.map(function => nestings.get(function.name.text) else [])
-  for at, callers in routes.callers_of(hooks, functions) {
-    invariant are_links(links, hooks, functions, nestings, at)
-
-    add_callee(edit links, hooks.size + at, callers)
-  }
-
-  links
-}
-
-fn add_callee(edit links: [List<Size>], stop: Size, callers: [Size]) {
-  claim every from, own in links {
-    before = (old links)[from]
-    before.is_prefix_of(own)
-      and (own.size > before.size) == callers.has(from)
-      and every at in before.size..own.size { own[at] == stop }
-  }
-
-  for caller in callers { links[caller].push(stop) }
 }
 
 // The original's depth is the number of its hooks.

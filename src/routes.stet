@@ -63,7 +63,7 @@ fn steps_between(
 }
 
 // For each function, the stops whose bodies call it.
-pub fn callers_of(hooks: [LinkedHook], functions: [read Function]) -> List<List<Size>> {
+fn callers_of(hooks: [LinkedHook], functions: [read Function]) -> List<List<Size>> {
   claim result.size == functions.size and every at, own in result {
     every from: Size {
       own.has(from) == has_call(from, functions[at].name.text, hooks, functions)

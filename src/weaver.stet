@@ -1,6 +1,8 @@
 // Puts the sources together as one plain program.
 part proofs/weaver
 
+import ./call_graph { CallGraph }
+import ./rules/routes as route_rules { are_hooks }
 import ./layers { calls_in_turn, declare_flags, has_fresh_names, outline, wrap }
 import ./linker { Linked }
 import ./matching { Matches }
@@ -41,10 +43,11 @@ pub fn weave(linked: Linked, edit warnings: List<Problem>) -> List<Definition> {
 
   matches = matching.match_hooks(linked.hooks, linked.functions_by(:core), edit warnings)
   prove flags_strays(warnings, linked)
+  graph = CallGraph(linked)
   routes.flag(linked, matches, edit warnings)
   var wishes = requests.gather(linked, edit warnings)
   nestings = nest_all(matches, edit wishes, linked)
-  depths = replacers.find(linked.hooks, linked.functions_by(:anyone), nestings)
+  depths = replacers.find(graph, nestings)
   var program = declare_flags(linked.hooks), names = copy linked.names, losses = Losses()
   for file, source in linked.sources {
     invariant is_sound(program, names, linked, file, 0)

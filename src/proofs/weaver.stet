@@ -41,7 +41,7 @@ spec fn is_ready(wishes: Requests, matches: Matches, linked: Linked) -> Bool {
 // The functions before the one at `count` in the file at `file` are nested, and the rest aren't
 // yet.
 spec fn are_nested(nestings: Nestings, linked: Linked, file: Int, count: Int) -> Bool {
-  replacers.are_hooks(nestings, linked.hooks) and every i, source in linked.sources {
+  are_hooks(nestings, linked.hooks) and every i, source in linked.sources {
     every j, function in source.functions {
       if source.plugin is none and (i < file or (i == file and j < count)) {
         is_nested_right(matching.ids_in(nestings, function.name.text), function, linked)

@@ -1,5 +1,6 @@
-// How a hook can set itself off. A stop on a route is a number: a position among the hooks, or,
-// past those, among the functions of every file.
+// Who calls whom, and how a hook can set itself off. A stop is a number: a position among the
+// hooks, or, past those, among the functions of every file.
+import ../call_graph { HooksOn }
 import ../linker { LinkedHook }
 import ../matching { Matches, ids_in }
 import ../syntax { Function }
@@ -43,6 +44,50 @@ pub spec fn has_call(
   if stop < hooks.size { return is_in_block(:call(callee), hooks[stop].hook.body) }
   stop - hooks.size < functions.size
     and is_in_block(:call(callee), functions[stop - hooks.size].body)
+}
+
+pub spec fn is_call(from: Size, to: Size, hooks: [LinkedHook], functions: [read Function]) -> Bool {
+  0 <= to - hooks.size < functions.size
+    and has_call(from, functions[to - hooks.size].name.text, hooks, functions)
+}
+
+pub spec fn are_hooks(hooks_on: HooksOn, hooks: [LinkedHook]) -> Bool {
+  every _, ids in hooks_on {
+    every id in ids { id < hooks.size }
+  }
+}
+
+pub spec fn hooks_at(
+  stop: Int,
+  hooks: [LinkedHook],
+  functions: [read Function],
+  hooks_on: HooksOn,
+) -> [Size] {
+  at = stop - hooks.size
+  if 0 <= at < functions.size { ids_in(hooks_on, functions[at].name.text) } else { [] }
+}
+
+// Each stop links to its hooks, and then to the functions that it calls.
+pub spec fn are_links(
+  links: [List<Size>],
+  hooks: [LinkedHook],
+  functions: [read Function],
+  hooks_on: HooksOn,
+) -> Bool {
+  links.size == hooks.size + functions.size and every from, own in links {
+    ids = hooks_at(from, hooks, functions, hooks_on)
+    ids.size <= own.size
+      and (every at, to in own {
+        if at < ids.size {
+          to == ids[at] and to < hooks.size
+        } else {
+          is_call(from, to, hooks, functions)
+        }
+      })
+      and every to: Size {
+        if is_call(from, to, hooks, functions) { own.has(to) }
+      }
+  }
 }
 
 pub spec fn is_route(
