@@ -10,13 +10,14 @@ import ./syntax { Block, Function }
 // For each hooked function's name, the ids of its hooks.
 pub type HooksOn = Map<Text, List<Size>>
 
-// `calls` has the stops of the functions that each stop's body calls.
+// For each stop, `calls` has those of the functions that its body calls.
 pub type CallGraph {
   pub readonly hooks: [LinkedHook],
   pub readonly functions: List<read Function>,
+  labels: List<Text>,
   calls: List<List<Size>>,
 }
-  claim have_own_names(@functions)
+  claim have_own_names(@functions) and @labels.size == @calls.size
   claim @calls.size == @hooks.size + @functions.size and every from, own in @calls {
     every to: Size { own.has(to) == is_call(from, to, @hooks, @functions) }
   }
@@ -30,7 +31,8 @@ pub fn CallGraph.new(linked: Linked) -> CallGraph {
   stops = stops_by_name(hooks, functions)
   calls = hooks.map(each => called_by(each.hook.body, stops))
     + functions.map(each => called_by(each.body, stops))
-  CallGraph { hooks, functions, calls }
+  labels = hooks.map(each => each.label()) + functions.map(each => linked.label_of(each))
+  CallGraph { hooks, functions, labels, calls }
 }
 
 fn stops_by_name(hooks: [LinkedHook], functions: [read Function]) -> Map<Text, Size> {
@@ -73,6 +75,9 @@ pub fn CallGraph.size(self) -> Size { @calls.size }
 pub fn CallGraph.stop_of(self, at: Size) -> Size { @hooks.size + at }
 
 pub fn CallGraph.hook_at(self, stop: Size) -> read LinkedHook? { @hooks.get(stop) }
+
+// What messages call it.
+pub fn CallGraph.label(self, stop: Size) -> Str { @labels[stop] }
 
 // For each stop, those that it leads to: first any hooks that are on it, and then what it calls.
 pub fn CallGraph.links(self, hooks_on: HooksOn) -> List<List<Size>> {

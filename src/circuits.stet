@@ -4,62 +4,62 @@ part proofs/circuits
 import graph
 import ./sweeps { Sweep, is_path }
 
-// `sources[n]` are the nodes that lead to n. The other two have just the links that stay within a
+// `links[n]` are the nodes that n leads to. The other two have just the links that stay within a
 // strongly connected component, since no other is on a circuit.
 pub type Circuits {
-  pub readonly sources: List<List<Size>>,
+  pub readonly links: List<List<Size>>,
   inward: List<List<Size>>,
   outward: List<List<Size>>,
 }
-  claim are_among(@inward, @outward, @sources) and keeps_circuits(@inward, @outward, @sources)
+  claim are_among(@inward, @outward, @links) and keeps_circuits(@inward, @outward, @links)
 
 // Each node leads to the next.
-pub spec fn is_circuit(path: [Size], start: Size, sources: [List<Size>]) -> Bool {
+pub spec fn is_circuit(path: [Size], start: Size, links: [List<Size>]) -> Bool {
   path.size >= 2
     and path[0] == start
     and path[path.size - 1] == start
-    and (every node in path { node < sources.size })
-    and every i in 1..path.size { sources[path[i]].has(path[i - 1]) }
+    and (every node in path { node < links.size })
+    and every i in 1..path.size { links[path[i - 1]].has(path[i]) }
 }
 
-pub fn Circuits.new(take sources: List<List<Size>>) -> Circuits {
-  claim result.sources == old sources
+pub fn Circuits.new(take links: List<List<Size>>) -> Circuits {
+  claim result.links == old links
 
-  turned = graph.Graph.of(sources, (edges, own) => for source in own { edges.add(source) })
-  ranks = copy turned.strongly_connected_components().labels
-  var inward = List.filled(sources.size, List<Size>())
-  var outward = List.filled(sources.size, List<Size>())
-  for node, own in sources {
-    invariant are_among(inward, outward, sources)
+  whole = graph.Graph.of(links, (edges, own) => for next in own { edges.add(next) })
+  ranks = copy whole.strongly_connected_components().labels
+  var inward = List.filled(links.size, List<Size>())
+  var outward = List.filled(links.size, List<Size>())
+  for node, own in links {
+    invariant are_among(inward, outward, links)
 
-    for at, source in own {
-      invariant are_among(inward, outward, sources)
+    for at, next in own {
+      invariant are_among(inward, outward, links)
 
-      // The links into the earlier nodes are sorted out, and so are this one's so far.
-      invariant every to in 0..node {
-        every from in sources[to] { is_sorted_out(from, to, ranks, inward, outward) }
+      // The links from the earlier nodes are sorted out, and so are this one's so far.
+      invariant every from in 0..node {
+        every to in links[from] { is_sorted_out(from, to, ranks, inward, outward) }
       }
 
-      invariant every i in 0..at { is_sorted_out(own[i], node, ranks, inward, outward) }
+      invariant every i in 0..at { is_sorted_out(node, own[i], ranks, inward, outward) }
 
-      // If no link goes down in rank, then one that goes up can't be on a circuit.
-      if ranks[source] > ranks[node] { panic("components are numbered in order") }
-      if ranks[source] < ranks[node] { continue }
-      inward[node].push(source)
-      outward[source].push(node)
+      // If no link goes up in rank, then one that goes down can't be on a circuit.
+      if ranks[next] > ranks[node] { panic("components are numbered in order") }
+      if ranks[next] < ranks[node] { continue }
+      inward[next].push(node)
+      outward[node].push(next)
     }
   }
 
-  proof loses_no_circuit(sources, ranks, inward, outward)
-  Circuits { sources, inward, outward }
+  proof loses_no_circuit(links, ranks, inward, outward)
+  Circuits { links, inward, outward }
 }
 
 // Returns the nodes along the way, with `start` at both ends. It searches from both, and always
 // takes the cheaper step, so it seldom has to look past a node that many others share.
 pub fn Circuits.shortest(self, start: Size) -> List<Size>? {
-  claim if result is some(circuit) { is_circuit(circuit, start, @sources) }
+  claim if result is some(circuit) { is_circuit(circuit, start, @links) }
   claim every other: List<Size> {
-    if is_circuit(other, start, @sources) { result is some(circuit) and circuit.size <= other.size }
+    if is_circuit(other, start, @links) { result is some(circuit) and circuit.size <= other.size }
   }
 
   if @outward[start].is_empty() { return none }
@@ -69,7 +69,7 @@ pub fn Circuits.shortest(self, start: Size) -> List<Size>? {
     invariant are_from(ahead, behind, start, self)
       and if meeting is none { are_apart(ahead, behind) }
     invariant every other: List<Size> {
-      if is_circuit(other, start, @sources) { other.size >= ahead.levels.size + behind.levels.size }
+      if is_circuit(other, start, @links) { other.size >= ahead.levels.size + behind.levels.size }
     }
 
     if meeting is some(node) {
@@ -77,7 +77,7 @@ pub fn Circuits.shortest(self, start: Size) -> List<Size>? {
     }
 
     prove every other: List<Size> {
-      if is_circuit(other, start, @sources) { other.size > ahead.levels.size + behind.levels.size }
+      if is_circuit(other, start, @links) { other.size > ahead.levels.size + behind.levels.size }
     } by {
       is_out_of_reach(other, start, ahead, behind, self)
     }

@@ -44,7 +44,7 @@ pub fn weave(linked: Linked, edit warnings: List<Problem>) -> List<Definition> {
   matches = matching.match_hooks(linked.hooks, linked.functions_by(:core), edit warnings)
   prove flags_strays(warnings, linked)
   graph = CallGraph(linked)
-  routes.flag(linked, matches, edit warnings)
+  routes.flag(graph, matches, edit warnings)
   var wishes = requests.gather(linked, edit warnings)
   nestings = nest_all(matches, edit wishes, linked)
   depths = replacers.find(graph, nestings)

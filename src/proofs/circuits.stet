@@ -1,34 +1,34 @@
 // Why no circuit is missed, and none is shorter than the one that's found.
 part of circuits
 
-spec fn is_link(from: Size, to: Size, sources: [List<Size>]) -> Bool {
-  from < sources.size and to < sources.size and sources[to].has(from)
+spec fn is_link(from: Size, to: Size, links: [List<Size>]) -> Bool {
+  from < links.size and to < links.size and links[from].has(to)
 }
 
 spec fn is_kept(from: Size, to: Size, inward: [List<Size>], outward: [List<Size>]) -> Bool {
   to < inward.size and from < outward.size and inward[to].has(from) and outward[from].has(to)
 }
 
-spec fn are_among(inward: [List<Size>], outward: [List<Size>], sources: [List<Size>]) -> Bool {
-  inward.size == sources.size
-    and outward.size == sources.size
+spec fn are_among(inward: [List<Size>], outward: [List<Size>], links: [List<Size>]) -> Bool {
+  inward.size == links.size
+    and outward.size == links.size
     and (every to, own in inward {
-      every from in own { is_link(from, to, sources) }
+      every from in own { is_link(from, to, links) }
     })
     and every from, own in outward {
-      every to in own { is_link(from, to, sources) }
+      every to in own { is_link(from, to, links) }
     }
 }
 
-spec fn keeps_circuits(inward: [List<Size>], outward: [List<Size>], sources: [List<Size>]) -> Bool {
+spec fn keeps_circuits(inward: [List<Size>], outward: [List<Size>], links: [List<Size>]) -> Bool {
   every path: List<Size>, start: Size {
-    if is_circuit(path, start, sources) {
+    if is_circuit(path, start, links) {
       every i in 1..path.size { is_kept(path[i - 1], path[i], inward, outward) }
     }
   }
 }
 
-// The link doesn't go down in rank, and is kept unless it goes up.
+// The link doesn't go up in rank, and is kept unless it goes down.
 spec fn is_sorted_out(
   from: Size,
   to: Size,
@@ -38,42 +38,42 @@ spec fn is_sorted_out(
 ) -> Bool {
   from < ranks.size
     and to < ranks.size
-    and (ranks[from] < ranks[to]
+    and (ranks[from] > ranks[to]
       or (ranks[from] == ranks[to] and is_kept(from, to, inward, outward)))
 }
 
-proof fn never_descends(path: [Size], ranks: [u32], low: Int, high: Int) {
+proof fn never_ascends(path: [Size], ranks: [u32], low: Int, high: Int) {
   require 0 <= low <= high < path.size and every node in path { node < ranks.size }
-  require every i in 1..path.size { ranks[path[i - 1]] <= ranks[path[i]] }
-  claim ranks[path[low]] <= ranks[path[high]]
+  require every i in 1..path.size { ranks[path[i - 1]] >= ranks[path[i]] }
+  claim ranks[path[low]] >= ranks[path[high]]
 
-  if low < high { never_descends(path, ranks, low, high - 1) }
+  if low < high { never_ascends(path, ranks, low, high - 1) }
 }
 
 proof fn loses_no_circuit(
-  sources: [List<Size>],
+  links: [List<Size>],
   ranks: [u32],
   inward: [List<Size>],
   outward: [List<Size>],
 ) {
-  require ranks.size == sources.size
-  require every to, own in sources {
-    every from in own { is_sorted_out(from, to, ranks, inward, outward) }
+  require ranks.size == links.size
+  require every from, own in links {
+    every to in own { is_sorted_out(from, to, ranks, inward, outward) }
   }
 
-  claim keeps_circuits(inward, outward, sources)
+  claim keeps_circuits(inward, outward, links)
 
   prove every path: List<Size>, start: Size {
-    if is_circuit(path, start, sources) {
+    if is_circuit(path, start, links) {
       every i in 1..path.size { is_kept(path[i - 1], path[i], inward, outward) }
     }
   } by {
     prove every i in 1..path.size { is_kept(path[i - 1], path[i], inward, outward) } by {
-      // The link starts no lower than `start`,
-      never_descends(path, ranks, 0, i - 1)
+      // The link starts no higher than `start`,
+      never_ascends(path, ranks, 0, i - 1)
 
-      // and ends no higher.
-      never_descends(path, ranks, i, path.size - 1)
+      // and ends no lower.
+      never_ascends(path, ranks, i, path.size - 1)
     }
   }
 }
@@ -100,7 +100,7 @@ proof fn is_out_of_reach(
   circuits: Circuits,
 ) {
   require are_from(ahead, behind, start, circuits) and are_apart(ahead, behind)
-  require is_circuit(path, start, circuits.sources)
+  require is_circuit(path, start, circuits.links)
   claim path.size > ahead.levels.size + behind.levels.size
 
   prove every i in 1..path.size {
