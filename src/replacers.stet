@@ -3,11 +3,11 @@
 // through it. Only code that's kept can make that call.
 part proofs/replacers
 
-import ./gates { Kind }
+import ./call_graph { CallGraph }
+import ./cutoffs { Kind }
 import ./linker { LinkedHook }
 import ./matching { ids_in }
 import ./problem { Problem }
-import ./call_graph { CallGraph }
 import ./rules/replacing { Chain, is_kept_step, is_reentry, is_shut_off, may_replace }
 import ./rules/routes { are_hooks, are_links, hooks_at }
 import ./rules/uses { never_proceeds }
@@ -43,24 +43,24 @@ pub fn find(graph: CallGraph, nestings: Nestings) -> Replacers {
 
   kinds = List.filled_by(graph.size(), stop => kind_of(graph, stop))
   links = graph.links(nestings)
-  cutoffs = gates.cutoffs(links, kinds)
+  by_stop = cutoffs.find(links, kinds)
   var replacers = Replacers()
   for at, function in graph.functions {
     invariant every i, each in functions {
-      replacers.get(each.name.text) == if i < at { cutoffs[graph.stop_of(i)] } else { none }
+      replacers.get(each.name.text) == if i < at { by_stop[graph.stop_of(i)] } else { none }
     }
 
-    if cutoffs[graph.stop_of(at)] is some(depth) { replacers[function.name.text] = depth }
+    if by_stop[graph.stop_of(at)] is some(depth) { replacers[function.name.text] = depth }
   }
 
-  proof keeps_the_same(links, cutoffs, hooks, functions, nestings, replacers)
+  proof keeps_the_same(links, by_stop, hooks, functions, nestings, replacers)
   replacers
 }
 
 fn kind_of(graph: CallGraph, stop: Size) -> Kind {
   linked = graph.hook_at(stop) else return :plain
   if not linked.is_replacing { return :plain }
-  if linked.hook.is_nonreentrant { :gate } else { :wall }
+  if linked.hook.is_nonreentrant { :conditional } else { :wall }
 }
 
 // The original's depth is the number of its hooks.

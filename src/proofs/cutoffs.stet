@@ -1,5 +1,5 @@
-// Why the search shuts a gate just when no kept links lead back from it.
-part of gates
+// Why the search cuts at a conditional node just when no kept links lead back from it.
+part of cutoffs
 
 spec fn is_graph(links: [List<Size>], kinds: [Kind]) -> Bool {
   kinds.size == links.size and every own in links {
@@ -38,21 +38,21 @@ spec fn Search.is_tidy(self) -> Bool {
     and (every node, mark in @marks {
       @followed[node] <= @links[node].size and match mark {
         :unseen => @followed[node] == 0
-        :open(position) => position < @open.size and @open[position] == node
+        :unsettled(position) => position < @unsettled.size and @unsettled[position] == node
         :settled => true
       }
     })
-    and (every position, node in @open {
-      node < @marks.size and @marks[node] is :open(same) and same == position
+    and (every position, node in @unsettled {
+      node < @marks.size and @marks[node] is :unsettled(same) and same == position
     })
     and is_rising(@path)
     and is_rising(@roots)
-    and (every position in @path { position < @open.size })
+    and (every position in @path { position < @unsettled.size })
     and (every root in @roots { @path.has(root) })
-    and (@open.is_empty() or @roots.has(0))
+    and (@unsettled.is_empty() or @roots.has(0))
 }
 
-// The second of these open nodes is in the first's component, or a later one.
+// The second of these unsettled nodes is in the first's component, or a later one.
 spec fn is_onward(from: Int, to: Int, roots: [Size]) -> Bool {
   every root in roots { not (to < root <= from) }
 }
@@ -64,7 +64,7 @@ spec fn Search.has_components(self) -> Bool {
       if at < @followed[node] {
         match @marks[next] {
           :unseen => false
-          :open(to) => @marks[node] is :open(from) and is_onward(from, to, @roots)
+          :unsettled(to) => @marks[node] is :unsettled(from) and is_onward(from, to, @roots)
           :settled => true
         }
       }
@@ -72,21 +72,21 @@ spec fn Search.has_components(self) -> Bool {
   }
 }
 
-// Each open node leads to all of its own component, and to every later one.
+// Each unsettled node leads to all of its own component, and to every later one.
 spec fn Search.has_ways(self) -> Bool {
-  every i, from in @open {
-    every j, to in @open {
+  every i, from in @unsettled {
+    every j, to in @unsettled {
       if is_onward(i, j, @roots) { leads(from, to, @links, @followed) }
     }
   }
 }
 
 spec fn Search.lets_past(self, node: Size, next: Size) -> Bool {
-  @kinds[next] is :plain or (@kinds[next] is :gate and leads(next, node, @links, @followed))
+  @kinds[next] is :plain or (@kinds[next] is :conditional and leads(next, node, @links, @followed))
 }
 
 spec fn Search.is_left(self, node: Size) -> Bool {
-  @marks[node] is :settled or (@marks[node] is :open(position) and not @path.has(position))
+  @marks[node] is :settled or (@marks[node] is :unsettled(position) and not @path.has(position))
 }
 
 // The search only went past links that shut nothing off.
@@ -100,7 +100,8 @@ spec fn Search.has_passed(self) -> Bool {
   }
 }
 
-// It only left a node at its last link, at a wall, or at a gate that can never lead back.
+// It only left a node at its last link, at a wall, or at a conditional node that can never lead
+// back.
 spec fn Search.has_ended(self) -> Bool {
   every node, own in @links {
     if @is_left(node) {
@@ -108,7 +109,7 @@ spec fn Search.has_ended(self) -> Bool {
         none => @followed[node] == own.size
         some(at) => @followed[node] == at + 1
           and (@kinds[own[at]] is :wall
-            or (@kinds[own[at]] is :gate
+            or (@kinds[own[at]] is :conditional
               and @marks[own[at]] is :settled
               and not leads(own[at], node, @links, @followed)))
       }
@@ -117,12 +118,12 @@ spec fn Search.has_ended(self) -> Bool {
 }
 
 spec fn Search.is_at(self, node: Size) -> Bool {
-  not @path.is_empty() and @open[@path[@path.size - 1]] == node
+  not @path.is_empty() and @unsettled[@path[@path.size - 1]] == node
 }
 
 spec fn Search.is_ending(self, node: Size, cutoff: Size?) -> Bool {
   count = @followed[node]
-  if count > 0 and @is_barrier(@links[node][count - 1]) {
+  if count > 0 and @cuts(@links[node][count - 1]) {
     cutoff == count - 1
   } else {
     cutoff is none and count == @links[node].size

@@ -1,19 +1,20 @@
 // Finds how much of a graph is kept, when a link can shut off the ones after it in its node's list.
+// That link's position is the node's *cutoff*.
 //
-// Whether a gate lets the search past depends on what's kept, which depends on the other gates. One
-// search settles them all, by finding the strongly connected components as it goes (Gabow's way).
-// Once it has been down a link to a gate, either the gate is still open, and so leads back, or it's
-// settled along with all that it leads to, and never will.
-part proofs/gates
+// Whether a conditional node cuts depends on what's kept, which depends on the other such nodes.
+// One search settles them all, by finding the strongly connected components as it goes (Gabow's
+// way). Once it has been down a link to such a node, either that's still unsettled, and so leads
+// back, or it's settled along with all that it leads to, and never will.
+part proofs/cutoffs
 
 import ./matching { is_rising }
 import ./rules/replacing { Chain, is_shut_off }
 
 // What a link to a node does to the links after it.
 pub type Kind =
-  | plain  // keeps them
-  | gate   // keeps them only if kept links lead from it back to where the link starts
-  | wall   // shuts them off
+  | plain        // keeps them
+  | conditional  // keeps them only if kept links lead from it back to where the link starts
+  | wall         // shuts them off
 
 pub spec fn is_kept(from: Size, to: Size, links: [List<Size>], cutoffs: [Size?]) -> Bool {
   from < links.size
@@ -34,10 +35,10 @@ pub spec fn is_way(
     and every i in 1..way.size { is_kept(way[i - 1], way[i], links, cutoffs) }
 }
 
-// An open node has been seen, but its component may still grow.
-type Mark = unseen | open(position: Size) | settled
+// An unsettled node has been seen, but its component may still grow.
+type Mark = unseen | unsettled(position: Size) | settled
 
-// `open` has the open nodes, oldest first. `path` and `roots` are positions in it: those that the
+// `unsettled` has those nodes, oldest first. `path` and `roots` are positions in it: those that the
 // search is in the middle of, and those at which a component starts. `followed` counts each node's
 // links that have been taken.
 type Search {
@@ -46,13 +47,13 @@ type Search {
   marks: List<Mark>,
   followed: List<Size>,
   cutoffs: List<Size?>,
-  open: List<Size> = [],
+  unsettled: List<Size> = [],
   path: List<Size> = [],
   roots: List<Size> = [],
 }
 
 // For each node, returns the position of the link that shuts off the rest, if one does.
-pub fn cutoffs(links: [List<Size>], kinds: [Kind]) -> List<Size?> {
+pub fn find(links: [List<Size>], kinds: [Kind]) -> List<Size?> {
   proved require is_graph(links, kinds)
   claim result.size == links.size
   claim every node, own in links {
@@ -60,7 +61,7 @@ pub fn cutoffs(links: [List<Size>], kinds: [Kind]) -> List<Size?> {
       if not is_shut_off(at, result[node]) {
         (result[node] == at) == match kinds[next] {
           :plain => false
-          :gate => not any way: Chain { is_way(way.stops, next, node, links, result) }
+          :conditional => not any way: Chain { is_way(way.stops, next, node, links, result) }
           :wall => true
         }
       }
@@ -102,9 +103,9 @@ fn Search.step(edit self) {
   proved require @is_sound() and not @path.is_empty()
   claim @is_sound() and @goes_on_from(old self)
 
-  node = @open[@path[@path.size - 1]]
+  node = @unsettled[@path[@path.size - 1]]
   count = @followed[node]
-  if count > 0 and @is_barrier(@links[node][count - 1]) {
+  if count > 0 and @cuts(@links[node][count - 1]) {
     @leave(node, count - 1)
   } else if count == @links[node].size {
     @leave(node, none)
@@ -113,13 +114,13 @@ fn Search.step(edit self) {
   }
 }
 
-fn Search.is_barrier(self, node: Size) -> Bool {
-  @kinds[node] is :wall or (@kinds[node] is :gate and @marks[node] is :settled)
+fn Search.cuts(self, node: Size) -> Bool {
+  @kinds[node] is :wall or (@kinds[node] is :conditional and @marks[node] is :settled)
 }
 
 fn Search.follow(edit self, node: Size) {
   proved require @is_sound() and @is_at(node) and @followed[node] < @links[node].size
-  proved require @followed[node] == 0 or not @is_barrier(@links[node][@followed[node] - 1])
+  proved require @followed[node] == 0 or not @cuts(@links[node][@followed[node] - 1])
   claim @is_sound() and @goes_on_from(old self)
 
   spec before = self
@@ -128,7 +129,7 @@ fn Search.follow(edit self, node: Size) {
   proof adds_links(before, @followed)
   proof leads_to_itself(next, @links, @followed)
 
-  // Every open node leads to this one, and so now to all that the next one leads to.
+  // Every unsettled node leads to this one, and so now to all that the next one leads to.
   prove every from: Size, to: Size {
     if leads(from, node, @links, @followed) and leads(next, to, @links, @followed) {
       leads(from, to, @links, @followed)
@@ -137,11 +138,11 @@ fn Search.follow(edit self, node: Size) {
     joins(from, node, next, to, @links, @followed)
   }
 
-  prove every from in @open { leads(from, node, @links, @followed) }
+  prove every from in @unsettled { leads(from, node, @links, @followed) }
 
   match @marks[next] {
     :unseen => @enter(next)
-    :open(position) => merge(edit @roots, position)
+    :unsettled(position) => merge(edit @roots, position)
     :settled => {}
   }
 
@@ -150,13 +151,13 @@ fn Search.follow(edit self, node: Size) {
 }
 
 fn Search.enter(edit self, node: Size) {
-  @marks[node] = :open(@open.size)
-  @path.push(@open.size)
-  @roots.push(@open.size)
-  @open.push(node)
+  @marks[node] = :unsettled(@unsettled.size)
+  @path.push(@unsettled.size)
+  @roots.push(@unsettled.size)
+  @unsettled.push(node)
 }
 
-// A link back to an open node makes one component of that node's and all the later ones.
+// A link back to an unsettled node makes one component of that node's and all the later ones.
 fn merge(edit roots: List<Size>, position: Size) {
   proved require is_rising(roots)
   claim is_rising(roots) and every root: Size {
@@ -171,11 +172,11 @@ fn Search.leave(edit self, node: Size, cutoff: Size?) {
   claim @is_sound() and @goes_on_from(old self)
 
   proof adds_links(self, @followed)
-  prove every from in @open { leads(from, node, @links, @followed) }
+  prove every from in @unsettled { leads(from, node, @links, @followed) }
   @cutoffs[node] = cutoff
   position = @path.remove(@path.size - 1)
   if @roots.last() != position { return }
   _ = @roots.pop()
-  for member in @open[position..] { @marks[member] = :settled }
-  @open.truncate(position)
+  for member in @unsettled[position..] { @marks[member] = :settled }
+  @unsettled.truncate(position)
 }
