@@ -13,7 +13,7 @@ import ./replacers { shuts_off }
 import ./rules/filling { Blanks, is_filled, is_filled_block, is_filled_branch, is_filled_statement }
 import ./rules/nesting { is_gate, is_layer, is_toggle, is_wrapped, name_of, plays, stages_of }
 import ./rules/program { declares_flags }
-import ./rules/replacing { is_outline, may_replace }
+import ./rules/replacing { is_outline, may_cut_off }
 import ./rules/uses { are_distinct, is_in, is_in_block, is_in_branch, is_in_statement }
 import ./syntax { Block, Branch, Expression, Function, Global, Hook, Name, Operation, Statement }
 import ./woven { Credit, Definition }
@@ -42,22 +42,22 @@ pub spec fn has_fresh_names(layers: [Definition], before: Names, after: Names) -
   }
 }
 
-// `nesting` has positions among the hooks, from the outside in. `replacer` is the depth of the one
+// `nesting` has positions among the hooks, from the outside in. `cutoff` is the depth of the one
 // that shuts off the rest, if any does.
 pub fn wrap(
   original: Function,
   credit: Credit,
   nesting: [Size],
-  replacer: Size?,
+  cutoff: Size?,
   hooks: [LinkedHook],
   edit names: Names,
 ) -> List<Definition> {
-  proved require may_replace(replacer, nesting, hooks)
-  claim is_wrapped(result, original, credit, nesting, replacer, hooks)
+  proved require may_cut_off(cutoff, nesting, hooks)
+  claim is_wrapped(result, original, credit, nesting, cutoff, hooks)
   claim has_fresh_names(result, old names, names)
 
-  stages = stages_in(nesting, replacer, hooks)
-  chain = name_layers(original.name.text, stages, replacer is none, hooks, edit names)
+  stages = stages_in(nesting, cutoff, hooks)
+  chain = name_layers(original.name.text, stages, cutoff is none, hooks, edit names)
   var definitions = List<Definition>()
   for depth, stage in stages {
     invariant definitions.size == depth
@@ -66,7 +66,7 @@ pub fn wrap(
     definitions.push(stage_layer(stage, hooks, original, chain[depth..]))
   }
 
-  if replacer is none {
+  if cutoff is none {
     innermost = Function { ..original, name: Name { ..original.name, text: chain[stages.size] } }
     definitions.push(Definition { credit, content: :function(innermost) })
   }
@@ -93,11 +93,11 @@ fn stage_layer(stage: Stage, hooks: [LinkedHook], original: Function, chain: [Te
 // An around hook can return from anywhere, and proceed in the middle of an expression. So if it's
 // nonreentrant, its flag is kept by a layer on each side of its body. One that shuts off the rest
 // has nothing to pass a call on to, and just needs a latch on the outside.
-fn stages_in(nesting: [Size], replacer: Size?, hooks: [LinkedHook]) -> List<Stage> {
-  claim result == stages_of(nesting, replacer, hooks)
+fn stages_in(nesting: [Size], cutoff: Size?, hooks: [LinkedHook]) -> List<Stage> {
+  claim result == stages_of(nesting, cutoff, hooks)
 
   var stages = List<Stage>()
-  for id in nesting[..(replacer else nesting.size)] {
+  for id in nesting[..(cutoff else nesting.size)] {
     if hooks[id].hook.is_nonreentrant and hooks[id].hook.kind is :around {
       stages.push(Stage { hook: id, role: :gate })
       stages.push(Stage { hook: id, role: :body })
@@ -107,7 +107,7 @@ fn stages_in(nesting: [Size], replacer: Size?, hooks: [LinkedHook]) -> List<Stag
     }
   }
 
-  if replacer is some(depth) {
+  if cutoff is some(depth) {
     last = nesting[depth]
     if hooks[last].hook.is_nonreentrant {
       stages.push(Stage { hook: last, role: :latch })
@@ -167,10 +167,10 @@ pub fn outline(
   target: Name,
   credit: Credit,
   nesting: [Size],
-  replacer: Size?,
+  cutoff: Size?,
   hooks: [LinkedHook],
 ) -> List<Definition> {
-  claim is_outline(result, nesting, replacer, hooks)
+  claim is_outline(result, nesting, cutoff, hooks)
 
   if nesting.is_empty() { return [] }
   var lines: List<Definition> = [comment(credit, target, "{target.text}, from the outside in:")]
@@ -178,11 +178,11 @@ pub fn outline(
     linked = hooks[id]
     word = if linked.hook.is_nonreentrant { "nonreentrant " } else { "" }
     text = "  {depth + 1}. {word}{linked.hook.kind.name} {linked.label()}"
-    lines.push(comment(linked.credit, linked.hook.name, text, shuts_off(replacer, depth)))
+    lines.push(comment(linked.credit, linked.hook.name, text, shuts_off(cutoff, depth)))
   }
 
   text = "  {nesting.size + 1}. the original"
-  lines.push(comment(credit, target, text, shuts_off(replacer, nesting.size)))
+  lines.push(comment(credit, target, text, shuts_off(cutoff, nesting.size)))
   lines
 }
 

@@ -8,7 +8,7 @@ import ./cutoffs { Kind }
 import ./linker { LinkedHook }
 import ./matching { ids_in }
 import ./problem { Problem }
-import ./rules/replacing { Chain, is_kept_step, is_reentry, is_shut_off, may_replace }
+import ./rules/replacing { Chain, is_kept_step, is_reentry, is_shut_off, may_cut_off }
 import ./rules/routes { are_hooks, are_links, hooks_at }
 import ./rules/uses { never_proceeds }
 import ./syntax { Function }
@@ -16,25 +16,26 @@ import ./syntax { Function }
 // For each hooked function's name, the positions of its hooks from the outside in.
 pub type Nestings = Map<Text, List<Size>>
 
-// For a function's name, the depth of the outermost hook that shuts off the rest, if one does.
-pub type Replacers = Map<Text, Size>
+// A function's *cutoff* is the depth of the outermost hook that shuts off the rest, if one does.
+// These go by the function's name.
+pub type Cutoffs = Map<Text, Size>
 
-pub fn find(graph: CallGraph, nestings: Nestings) -> Replacers {
+pub fn find_cutoffs(graph: CallGraph, nestings: Nestings) -> Cutoffs {
   spec hooks = graph.hooks
   spec functions = graph.functions
   proved require are_hooks(nestings, graph.hooks)
   claim every function in functions {
-    may_replace(result.get(function.name.text), ids_in(nestings, function.name.text), hooks)
+    may_cut_off(result.get(function.name.text), ids_in(nestings, function.name.text), hooks)
   }
 
   // A nonreentrant hook that's kept shuts off the rest just if no kept code leads it back.
   claim every host, function in functions {
-    replacer = result.get(function.name.text)
+    cutoff = result.get(function.name.text)
     every depth, id in ids_in(nestings, function.name.text) {
       if never_proceeds(hooks[id].hook)
           and hooks[id].hook.is_nonreentrant
-          and not is_shut_off(depth, replacer) {
-        (replacer != depth) == any chain: Chain {
+          and not is_shut_off(depth, cutoff) {
+        (cutoff != depth) == any chain: Chain {
           is_reentry(chain.stops, id, host, hooks, functions, nestings, result)
         }
       }
@@ -44,17 +45,17 @@ pub fn find(graph: CallGraph, nestings: Nestings) -> Replacers {
   kinds = List.filled_by(graph.size(), stop => kind_of(graph, stop))
   links = graph.links(nestings)
   by_stop = cutoffs.find(links, kinds)
-  var replacers = Replacers()
+  var by_name = Cutoffs()
   for at, function in graph.functions {
     invariant every i, each in functions {
-      replacers.get(each.name.text) == if i < at { by_stop[graph.stop_of(i)] } else { none }
+      by_name.get(each.name.text) == if i < at { by_stop[graph.stop_of(i)] } else { none }
     }
 
-    if by_stop[graph.stop_of(at)] is some(depth) { replacers[function.name.text] = depth }
+    if by_stop[graph.stop_of(at)] is some(depth) { by_name[function.name.text] = depth }
   }
 
-  proof keeps_the_same(links, by_stop, hooks, functions, nestings, replacers)
-  replacers
+  proof keeps_the_same(links, by_stop, hooks, functions, nestings, by_name)
+  by_name
 }
 
 fn kind_of(graph: CallGraph, stop: Size) -> Kind {
@@ -64,28 +65,28 @@ fn kind_of(graph: CallGraph, stop: Size) -> Kind {
 }
 
 // The original's depth is the number of its hooks.
-pub fn shuts_off(replacer: Size?, depth: Size) -> Bool { replacer is some(outer) and outer < depth }
+pub fn shuts_off(cutoff: Size?, depth: Size) -> Bool { cutoff is some(at) and at < depth }
 
 // The first function on which a hook is shut off, and the id of the hook that does it there. `more`
 // counts the later functions where it's shut off too.
-pub data Loss { function: Text, by: Size, more: Int = 0 }
+pub data Loss { function: Text, replacer: Size, more: Int = 0 }
 
 // The hooks that are shut off anywhere, by their ids.
 pub type Losses = Map<Size, Loss>
 
-pub fn add_losses(edit losses: Losses, function: Str, nesting: [Size], replacer: Size?) {
+pub fn add_losses(edit losses: Losses, function: Str, nesting: [Size], cutoff: Size?) {
   claim every id: Size {
     losses.has(id)
       == ((old losses).has(id)
-        or any depth, each in nesting { each == id and is_shut_off(depth, replacer) })
+        or any depth, each in nesting { each == id and is_shut_off(depth, cutoff) })
   }
 
-  outer = replacer else return
-  for id in nesting[outer + 1..] {
+  at = cutoff else return
+  for id in nesting[at + 1..] {
     if edit losses.get(id) is some(loss) {
       loss.more += 1
     } else {
-      losses[id] = Loss { function, by: nesting[outer] }
+      losses[id] = Loss { function, replacer: nesting[at] }
     }
   }
 }
@@ -101,7 +102,7 @@ pub fn flag(losses: Losses, hooks: [LinkedHook], edit warnings: List<Problem>) {
 
   for id, linked in hooks {
     loss = losses.get(id) else continue
-    var message = "{hooks[loss.by].label()} doesn't proceed, "
+    var message = "{hooks[loss.replacer].label()} doesn't proceed, "
     message.add("so the hook {linked.label()} never runs on {loss.function}")
     if loss.more > 0 { message.add(" (and {loss.more} more)") }
     warnings.push(linked.warning(message))

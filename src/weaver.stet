@@ -18,7 +18,7 @@ import ./rules/program {
   are_layers, declares_flags, flags_strays, has_distinct_functions, has_globals, has_no_loose_end,
   has_one_way_in, has_woven, is_made_up, is_nested_right, is_woven_at, lets_through,
 }
-import ./rules/replacing { is_outline, may_replace, outline_size }
+import ./rules/replacing { is_outline, may_cut_off, outline_size }
 import ./syntax { Function, Source }
 import ./woven { Credit, Definition }
 
@@ -47,7 +47,7 @@ pub fn weave(linked: Linked, edit warnings: List<Problem>) -> List<Definition> {
   routes.flag(graph, matches, edit warnings)
   var wishes = requests.gather(linked, edit warnings)
   nestings = nest_all(matches, edit wishes, linked)
-  depths = replacers.find(graph, nestings)
+  cutoffs = replacers.find_cutoffs(graph, nestings)
   var program = declare_flags(linked.hooks), names = copy linked.names, losses = Losses()
   for file, source in linked.sources {
     invariant is_sound(program, names, linked, file, 0)
@@ -59,15 +59,15 @@ pub fn weave(linked: Linked, edit warnings: List<Problem>) -> List<Definition> {
       invariant is_sound(program, names, linked, file, count)
 
       nesting = nestings.get(function.name.text) else []
-      replacer = depths.get(function.name.text)
-      replacers.add_losses(edit losses, function.name.text, nesting, replacer)
-      comments = outline(function.name, credit, nesting, replacer, linked.hooks)
+      cutoff = cutoffs.get(function.name.text)
+      replacers.add_losses(edit losses, function.name.text, nesting, cutoff)
+      comments = outline(function.name, credit, nesting, cutoff, linked.hooks)
       program.append(comments)
 
       spec before = names
-      layers = wrap(function, credit, nesting, replacer, linked.hooks, edit names)
-      proof wraps_soundly(layers, nesting, replacer, function, credit, before, names, linked)
-      proof adds_layers(program, layers, nesting, replacer, before, names, linked, file, count)
+      layers = wrap(function, credit, nesting, cutoff, linked.hooks, edit names)
+      proof wraps_soundly(layers, nesting, cutoff, function, credit, before, names, linked)
+      proof adds_layers(program, layers, nesting, cutoff, before, names, linked, file, count)
       program.append(layers)
     }
   }

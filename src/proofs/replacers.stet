@@ -7,11 +7,11 @@ proof fn keeps_the_same(
   hooks: [LinkedHook],
   functions: [read Function],
   nestings: Nestings,
-  replacers: Replacers,
+  by_name: Cutoffs,
 ) {
   require are_links(links, hooks, functions, nestings) and by_stop.size == links.size
   require every at, function in functions {
-    replacers.get(function.name.text) == by_stop[hooks.size + at]
+    by_name.get(function.name.text) == by_stop[hooks.size + at]
   }
 
   require every from, cutoff in by_stop {
@@ -20,7 +20,7 @@ proof fn keeps_the_same(
 
   claim every chain: Chain, id: Size, host: Size {
     if host < functions.size and hooks.size + host < links.size {
-      is_reentry(chain.stops, id, host, hooks, functions, nestings, replacers)
+      is_reentry(chain.stops, id, host, hooks, functions, nestings, by_name)
         == cutoffs.is_way(chain.stops, id, hooks.size + host, links, by_stop)
     }
   }
@@ -28,6 +28,6 @@ proof fn keeps_the_same(
   // The two agree on each single step, and so on every chain.
   prove every from: Size, to: Size {
     cutoffs.is_kept(from, to, links, by_stop)
-      == is_kept_step(from, to, hooks, functions, nestings, replacers)
+      == is_kept_step(from, to, hooks, functions, nestings, by_name)
   }
 }

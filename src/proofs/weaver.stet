@@ -114,7 +114,7 @@ proof fn adds_layers(
   program: [Definition],
   layers: [Definition],
   nesting: List<Size>,
-  replacer: Size?,
+  cutoff: Size?,
   before: Names,
   after: Names,
   linked: Linked,
@@ -124,12 +124,12 @@ proof fn adds_layers(
   require 0 <= file < linked.sources.size and 0 <= count < linked.sources[file].functions.size
   require is_sound(program, before, linked, file, count)
   require outline_size(nesting) <= program.size
-    and is_outline(program[program.size - outline_size(nesting)..], nesting, replacer, linked.hooks)
+    and is_outline(program[program.size - outline_size(nesting)..], nesting, cutoff, linked.hooks)
   require are_new_layers(layers, linked.sources[file].functions[count], before, after, linked)
   require are_layers(
     layers,
     nesting,
-    replacer,
+    cutoff,
     linked.sources[file].functions[count],
     linked.sources[file],
     linked,
@@ -149,7 +149,7 @@ proof fn adds_layers(
   prove is_woven_at(
     program.size,
     nesting,
-    replacer,
+    cutoff,
     program + layers,
     linked.sources[file].functions[count],
     linked.sources[file],
@@ -162,14 +162,14 @@ proof fn adds_layers(
 proof fn wraps_soundly(
   layers: [Definition],
   nesting: [Size],
-  replacer: Size?,
+  cutoff: Size?,
   function: Function,
   credit: Credit,
   before: Names,
   after: Names,
   linked: Linked,
 ) {
-  require is_wrapped(layers, function, credit, nesting, replacer, linked.hooks)
+  require is_wrapped(layers, function, credit, nesting, cutoff, linked.hooks)
     and has_fresh_names(layers, before, after)
   require calls_only(function.body, linked.names.taken)
     and linked.names.taken.has(function.name.text)
@@ -177,7 +177,7 @@ proof fn wraps_soundly(
   claim are_new_layers(layers, function, before, after, linked)
   claim every inner in layers[1..] { is_made_up(name_of(inner), linked) }
 
-  prove every depth, stage in stages_of(nesting, replacer, linked.hooks) {
+  prove every depth, stage in stages_of(nesting, cutoff, linked.hooks) {
     every name: Text {
       if calls(layers[depth], name) and is_made_up(name, linked) {
         may_call(depth, name, layers, linked)

@@ -6,9 +6,9 @@ import ../woven { Credit, Definition }
 import ./filling { Blanks, are_variables, is_filled_block, is_filled_statement }
 import ./uses { are_distinct, is_among, is_in_block, mentions }
 
-// The hooks inside the one at the depth `replacer` have no layers.
-pub spec fn stages_of(nesting: [Size], replacer: Size?, hooks: [LinkedHook]) -> [Stage] {
-  if replacer is some(depth) and depth < nesting.size {
+// The hooks inside the one at the depth `cutoff` have no layers.
+pub spec fn stages_of(nesting: [Size], cutoff: Size?, hooks: [LinkedHook]) -> [Stage] {
+  if cutoff is some(depth) and depth < nesting.size {
     nesting[..depth].flat_map(id => stages_of_hook(id, hooks))
       + stages_of_replacer(nesting[depth], hooks)
   } else {
@@ -45,11 +45,11 @@ pub spec fn is_wrapped(
   original: Function,
   credit: Credit,
   nesting: [Size],
-  replacer: Size?,
+  cutoff: Size?,
   hooks: [LinkedHook],
 ) -> Bool {
-  stages = stages_of(nesting, replacer, hooks)
-  layers.size == stages.size + Int(replacer is none)
+  stages = stages_of(nesting, cutoff, hooks)
+  layers.size == stages.size + Int(cutoff is none)
     and layers.size > 0
     and name_of(layers[0]) == original.name.text
     and (every depth, stage in stages {
@@ -65,7 +65,7 @@ pub spec fn is_wrapped(
           name_at(depth + 3, layers),
         )
     })
-    and (replacer is not none or is_original(layers[stages.size], original, credit))
+    and (cutoff is not none or is_original(layers[stages.size], original, credit))
 }
 
 pub spec fn is_original(layer: Definition, original: Function, credit: Credit) -> Bool {

@@ -9,7 +9,7 @@ import ./meanings { is_builtin }
 import ./nesting { calls, is_gate, is_wrapped, name_of, stages_of }
 import ./orders { obeys }
 import ./patterns { are_all_on, is_flagged, is_on }
-import ./replacing { is_outline, may_replace, outline_size }
+import ./replacing { is_outline, may_cut_off, outline_size }
 
 // The program has the function's outline and then its layers, nested as they should be. The two
 // agree on what's shut off.
@@ -20,8 +20,8 @@ pub spec fn has_woven(
   linked: Linked,
 ) -> Bool {
   any start in 0..program.size {
-    any nesting: List<Size>, replacer: Size? {
-      is_woven_at(start, nesting, replacer, program, function, source, linked)
+    any nesting: List<Size>, cutoff: Size? {
+      is_woven_at(start, nesting, cutoff, program, function, source, linked)
     }
   }
 }
@@ -29,29 +29,29 @@ pub spec fn has_woven(
 pub spec fn is_woven_at(
   start: Int,
   nesting: [Size],
-  replacer: Size?,
+  cutoff: Size?,
   program: [Definition],
   function: Function,
   source: Source,
   linked: Linked,
 ) -> Bool {
-  end = start + stages_of(nesting, replacer, linked.hooks).size + Int(replacer is none)
+  end = start + stages_of(nesting, cutoff, linked.hooks).size + Int(cutoff is none)
   outline_size(nesting) <= start
     and end <= program.size
-    and is_outline(program[start - outline_size(nesting)..start], nesting, replacer, linked.hooks)
-    and are_layers(program[start..end], nesting, replacer, function, source, linked)
+    and is_outline(program[start - outline_size(nesting)..start], nesting, cutoff, linked.hooks)
+    and are_layers(program[start..end], nesting, cutoff, function, source, linked)
 }
 
 pub spec fn are_layers(
   layers: [Definition],
   nesting: [Size],
-  replacer: Size?,
+  cutoff: Size?,
   function: Function,
   source: Source,
   linked: Linked,
 ) -> Bool {
-  is_wrapped(layers, function, credit_for(source), nesting, replacer, linked.hooks)
-    and may_replace(replacer, nesting, linked.hooks)
+  is_wrapped(layers, function, credit_for(source), nesting, cutoff, linked.hooks)
+    and may_cut_off(cutoff, nesting, linked.hooks)
     and (every inner in layers[1..] { is_made_up(name_of(inner), linked) })
     and if source.plugin is none {
       is_nested_right(nesting, function, linked)

@@ -1,26 +1,26 @@
-// What a replacing hook shuts off. `replacer` is the depth of the hook that does so on a function,
+// What a replacing hook shuts off. `cutoff` is the depth of the hook that does so on a function,
 // if any does, and the original's depth is the number of its hooks.
 import ../linker { LinkedHook }
 import ../matching { ids_in }
-import ../replacers { Nestings, Replacers }
+import ../replacers { Nestings, Cutoffs }
 import ../syntax { Function }
 import ../woven { Definition }
 import ./routes { has_call }
 import ./uses { never_proceeds }
 
-pub spec fn is_shut_off(depth: Int, replacer: Size?) -> Bool {
-  if replacer is some(outer) { depth > outer } else { false }
+pub spec fn is_shut_off(depth: Int, cutoff: Size?) -> Bool {
+  if cutoff is some(at) { depth > at } else { false }
 }
 
 // Only a hook that never proceeds shuts anything off, and an ordinary one always does. For a
 // nonreentrant one, that depends on what its body leads to.
-pub spec fn may_replace(replacer: Size?, nesting: [Size], hooks: [LinkedHook]) -> Bool {
-  (if replacer is some(depth) { depth < nesting.size }) and every depth, id in nesting {
+pub spec fn may_cut_off(cutoff: Size?, nesting: [Size], hooks: [LinkedHook]) -> Bool {
+  (if cutoff is some(depth) { depth < nesting.size }) and every depth, id in nesting {
     id < hooks.size
       and if never_proceeds(hooks[id].hook) {
-        hooks[id].hook.is_nonreentrant or is_shut_off(depth + 1, replacer)
+        hooks[id].hook.is_nonreentrant or is_shut_off(depth + 1, cutoff)
       } else {
-        replacer != depth
+        cutoff != depth
       }
   }
 }
@@ -33,15 +33,15 @@ pub spec fn is_kept_step(
   hooks: [LinkedHook],
   functions: [read Function],
   nestings: Nestings,
-  replacers: Replacers,
+  cutoffs: Cutoffs,
 ) -> Bool {
   count = hooks.size
   if from >= count + functions.size or to >= count + functions.size { return false }
   is_call = to >= count and has_call(from, functions[to - count].name.text, hooks, functions)
   if from < count { return is_call }
   name = functions[from - count].name.text
-  (is_call and not replacers.has(name)) or any depth, id in ids_in(nestings, name) {
-    id == to and not is_shut_off(depth, replacers.get(name))
+  (is_call and not cutoffs.has(name)) or any depth, id in ids_in(nestings, name) {
+    id == to and not is_shut_off(depth, cutoffs.get(name))
   }
 }
 
@@ -56,13 +56,13 @@ pub spec fn is_reentry(
   hooks: [LinkedHook],
   functions: [read Function],
   nestings: Nestings,
-  replacers: Replacers,
+  cutoffs: Cutoffs,
 ) -> Bool {
   chain.size > 0
     and chain[0] == hook
     and chain[chain.size - 1] == hooks.size + host
     and every i in 1..chain.size {
-      is_kept_step(chain[i - 1], chain[i], hooks, functions, nestings, replacers)
+      is_kept_step(chain[i - 1], chain[i], hooks, functions, nestings, cutoffs)
     }
 }
 
@@ -75,12 +75,12 @@ pub spec fn outline_size(nesting: [Size]) -> Int {
 pub spec fn is_outline(
   lines: [Definition],
   nesting: [Size],
-  replacer: Size?,
+  cutoff: Size?,
   hooks: [LinkedHook],
 ) -> Bool {
   lines.size == outline_size(nesting)
     and (every at, line in lines {
-      line.content is :comment(_, _, never_runs) and never_runs == is_shut_off(at - 1, replacer)
+      line.content is :comment(_, _, never_runs) and never_runs == is_shut_off(at - 1, cutoff)
     })
     and every depth, id in nesting {
       id < hooks.size
