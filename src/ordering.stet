@@ -18,7 +18,7 @@ pub type Conflict =
   | cycle(List<Link>)
   | backward(request: Size, first: Size, second: Size)  // The function itself closes this cycle.
 
-pub type Nesting = order(List<Size>) | conflict(Conflict)
+pub type Outcome = order(List<Size>) | conflict(Conflict)
 
 pub fn Party.has(self, member: Member) -> Bool {
   claim result == names(self, member)
@@ -101,10 +101,10 @@ spec fn forces(request: Request, outer: Member, inner: Member) -> Bool {
 }
 
 pub spec fn is_forced(link: Link, members: [Member], requests: [Request]) -> Bool {
-  link.request < requests.size
+  link.cause < requests.size
     and link.outer < members.size
     and link.inner < members.size
-    and forces(requests[link.request], members[link.outer], members[link.inner])
+    and forces(requests[link.cause], members[link.outer], members[link.inner])
 }
 
 // A hook is only outside one that was loaded earlier if a request forces it outside that one, or
@@ -181,7 +181,7 @@ fn Party.has_apart_from(self, other: Party, member: Member) -> Bool {
 }
 
 // Returns the members' positions, from the outside in.
-pub fn nest(members: [Member], requests: [Request]) -> Nesting {
+pub fn nest(members: [Member], requests: [Request]) -> Outcome {
   claim if result is :order(order) {
     sorting.is_order_of(order, members.size) and every request in requests {
       honors(order, members, request) and not is_backward(members, request)
@@ -247,8 +247,8 @@ fn links_between(members: [Member], requests: [Request]) -> List<List<Link>> {
       for b, second in members {
         if not request.binds(first, second) { continue }
         match outer_of(request.wish, first.is_after, second.is_after) {
-          some(:first) => links[b].push(Link { outer: a, inner: b, request: at })
-          some(:second) => links[a].push(Link { outer: b, inner: a, request: at })
+          some(:first) => links[b].push(Link { outer: a, inner: b, cause: at })
+          some(:second) => links[a].push(Link { outer: b, inner: a, cause: at })
           none => {}
         }
       }

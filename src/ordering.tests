@@ -35,7 +35,7 @@ test "a hook can be ordered against the rest of its plugin, but not against itse
   one = Party { plugin: 0, hook: 1 }
   expect nest(members, [Request { ..between(0, :encloses, 0), first: one }]) == :order([1, 0])
   expect nest(members, [Request { first: one, wish: :encloses, second: one }])
-    == :conflict(:cycle([Link { outer: 1, inner: 1, request: 0 }]))
+    == :conflict(:cycle([Link { outer: 1, inner: 1, cause: 0 }]))
 }
 
 test "an after hook starts later than the rest of its plugin, if those are before hooks" {

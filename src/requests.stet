@@ -44,7 +44,7 @@ pub spec fn Requests.enforces(self, order: Order) -> Bool {
 }
 
 // A request about something that isn't loaded is only a warning, since plugins come and go.
-pub fn gather(linked: Linked, edit warnings: List<Problem>) -> Requests {
+pub fn Requests.gather(linked: Linked, edit warnings: List<Problem>) -> Requests {
   claim (old warnings).is_prefix_of(warnings)
   claim identical(result.hooks, linked.hooks)
   claim every source in linked.sources {
@@ -251,7 +251,7 @@ fn Requests.explain(self, conflict: Conflict, function: Str, ids: [Size]) -> Pro
       cycle = outward.reversed()
       stops = cycle.map(link => @hooks[ids[link.outer]].label())
       steps = cycle.map(link => @explain_link(link, ids))
-      @origins[cycle[0].request].cycle(heading, stops, steps)
+      @origins[cycle[0].cause].cycle(heading, stops, steps)
     }
     :backward(request, a, b) => {
       first = @hooks[ids[a]].label()
@@ -272,13 +272,13 @@ fn Requests.explain(self, conflict: Conflict, function: Str, ids: [Size]) -> Pro
 fn Requests.explain_link(self, link: Link, ids: [Size]) -> Text {
   outer = @hooks[ids[link.outer]]
   inner = @hooks[ids[link.inner]]
-  purpose = match @requests[link.request].wish {
+  purpose = match @requests[link.cause].wish {
     :encloses => ""
     :starts_first if outer.hook.kind is :after => ", to run after it"
     :starts_first => ", to start before it"
   }
 
-  "{outer.label()} has to be outside {inner.label()}{purpose}: {@origins[link.request].cite()}"
+  "{outer.label()} has to be outside {inner.label()}{purpose}: {@origins[link.cause].cite()}"
 }
 
 fn Origin.first_side(self) -> Text {

@@ -52,7 +52,7 @@ pub fn find(requests: [Request]) -> List<Step>? {
       none
     }
     :cycle(outward) =>
-      steps_of(outward.reversed().map(link => edges[link.request]), proof_only(requests))
+      steps_of(outward.reversed().map(link => edges[link.cause]), proof_only(requests))
   }
 }
 
@@ -194,7 +194,7 @@ fn seat_edges(node: Node, seating: Seating) -> List<Edge> {
   }
 }
 
-// An edge's link has the positions of its nodes, and its own position in place of a request's.
+// An edge's link has the positions of its nodes, and its own position as the cause.
 fn links_for(edges: [Edge], nodes: Set<Node>) -> List<List<Link>> {
   claim are_links_for(result, edges.size, edges, nodes)
 
@@ -202,7 +202,7 @@ fn links_for(edges: [Edge], nodes: Set<Node>) -> List<List<Link>> {
   for at, edge in edges {
     outer = nodes.position(edge.from) else panic("an edge starts at one of the nodes")
     inner = nodes.position(edge.to) else panic("an edge ends at one of the nodes")
-    links[inner].push(Link { outer, inner, request: at })
+    links[inner].push(Link { outer, inner, cause: at })
   }
 
   links

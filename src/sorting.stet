@@ -1,8 +1,9 @@
 // Lines up items so that each is inside all that have to enclose it, or finds a cycle.
 part proofs/sorting
 
-// Item `outer` has to enclose item `inner`, because of the request at this position.
-pub data Link { outer: Size, inner: Size, request: Size }
+// Item `outer` has to enclose item `inner`, and `cause` says why. It's a position in a list of the
+// caller's: of requests for a nesting, and of edges for a ring.
+pub data Link { outer: Size, inner: Size, cause: Size }
 
 // An order goes from the outside in. A cycle goes outward: each link's outer is the next's inner.
 pub type Outcome = order(List<Size>) | cycle(List<Link>)

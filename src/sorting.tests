@@ -1,4 +1,4 @@
-fn link(outer: Size, inner: Size) -> Link { Link { outer, inner, request: 0 } }
+fn link(outer: Size, inner: Size) -> Link { Link { outer, inner, cause: 0 } }
 
 test "items keep their order, but for those that have to move out" {
   expect arrange([[], [], []]) == :order([0, 1, 2])

@@ -45,8 +45,8 @@ pub fn weave(linked: Linked, edit warnings: List<Problem>) -> List<Definition> {
   prove flags_strays(warnings, linked)
   graph = CallGraph(linked)
   routes.flag(graph, matches, edit warnings)
-  var wishes = requests.gather(linked, edit warnings)
-  nestings = nest_all(matches, edit wishes, linked)
+  var requests = Requests.gather(linked, edit warnings)
+  nestings = nest_all(matches, edit requests, linked)
   cutoffs = replacers.find_cutoffs(graph, nestings)
   var program = declare_flags(linked.hooks), names = copy linked.names, losses = Losses()
   for file, source in linked.sources {
@@ -72,25 +72,25 @@ pub fn weave(linked: Linked, edit warnings: List<Problem>) -> List<Definition> {
     }
   }
 
-  wishes.flag_weak(edit warnings)
-  wishes.flag_ring(edit warnings)
+  requests.flag_weak(edit warnings)
+  requests.flag_ring(edit warnings)
   replacers.flag(losses, linked.hooks, edit warnings)
   program
 }
 
 // What's shut off on one function can depend on any other's nesting, so those all come first.
-fn nest_all(matches: Matches, edit wishes: Requests, linked: Linked) -> Nestings {
-  proved require is_ready(wishes, matches, linked)
+fn nest_all(matches: Matches, edit requests: Requests, linked: Linked) -> Nestings {
+  proved require is_ready(requests, matches, linked)
   claim if succeeds { are_nested(result, linked, linked.sources.size, 0) }
 
   var nestings = Nestings()
   for file, source in linked.sources {
-    invariant is_ready(wishes, matches, linked) and are_nested(nestings, linked, file, 0)
+    invariant is_ready(requests, matches, linked) and are_nested(nestings, linked, file, 0)
 
     for count, function in source.functions {
-      invariant is_ready(wishes, matches, linked) and are_nested(nestings, linked, file, count)
+      invariant is_ready(requests, matches, linked) and are_nested(nestings, linked, file, count)
 
-      nesting = nesting_of(function, source, matches, edit wishes, linked)
+      nesting = nesting_of(function, source, matches, edit requests, linked)
       if not nesting.is_empty() { nestings[function.name.text] = nesting }
     }
   }
@@ -102,13 +102,13 @@ fn nesting_of(
   function: Function,
   source: Source,
   matches: Matches,
-  edit wishes: Requests,
+  edit requests: Requests,
   linked: Linked,
 ) -> List<Size> {
-  proved require is_ready(wishes, matches, linked)
+  proved require is_ready(requests, matches, linked)
     and linked.sources.has(source)
     and source.functions.has(function)
-  claim is_ready(wishes, matches, linked)
+  claim is_ready(requests, matches, linked)
   claim if succeeds {
     if source.plugin is none {
       is_nested_right(result, function, linked)
@@ -118,5 +118,5 @@ fn nesting_of(
   }
 
   ids = matches.get(function.name.text) else return []
-  wishes.nest(function.name.text, ids)
+  requests.nest(function.name.text, ids)
 }

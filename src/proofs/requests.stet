@@ -51,29 +51,29 @@ spec fn are_members(members: [Member], ids: [Size], all: [Member]) -> Bool {
 }
 
 proof fn backward_is_hopeless(
-  wishes: Requests,
+  gathered: Requests,
   ids: [Size],
   members: [Member],
   at: Int,
   nesting: [Size],
 ) {
-  require are_members(members, ids, wishes.members) and has_same_hooks(nesting, ids)
-  require 0 <= at < wishes.requests.size
-  claim ordering.is_backward(members, wishes.requests[at])
-    == is_hopeless(wishes.origins[at].order, nesting, wishes.hooks)
+  require are_members(members, ids, gathered.members) and has_same_hooks(nesting, ids)
+  require 0 <= at < gathered.requests.size
+  claim ordering.is_backward(members, gathered.requests[at])
+    == is_hopeless(gathered.origins[at].order, nesting, gathered.hooks)
 }
 
 proof fn cycle_is_binding(
-  wishes: Requests,
+  gathered: Requests,
   ids: [Size],
   members: [Member],
   cycle: [Link],
   nesting: [Size],
 ) {
-  require are_members(members, ids, wishes.members) and has_same_hooks(nesting, ids)
+  require are_members(members, ids, gathered.members) and has_same_hooks(nesting, ids)
   require sorting.is_cycle(cycle)
-    and every link in cycle { ordering.is_forced(link, members, wishes.requests) }
-  claim any origin in wishes.origins { not keeps_pairs(nesting, wishes.hooks, origin.order) }
+    and every link in cycle { ordering.is_forced(link, members, gathered.requests) }
+  claim any origin in gathered.origins { not keeps_pairs(nesting, gathered.hooks, origin.order) }
 
   depths = ids.map(id => nesting.find(id) else 0)
   sorting.no_order_honors(cycle, depths)
@@ -81,11 +81,11 @@ proof fn cycle_is_binding(
     prove nesting[depths[link.outer]] == ids[link.outer]
       and nesting[depths[link.inner]] == ids[link.inner]
     prove says(
-      wishes.requests[link.request],
-      wishes.origins[link.request].order,
-      wishes.members,
-      wishes.hooks,
+      gathered.requests[link.cause],
+      gathered.origins[link.cause].order,
+      gathered.members,
+      gathered.hooks,
     )
-    prove not keeps_pairs(nesting, wishes.hooks, wishes.origins[link.request].order)
+    prove not keeps_pairs(nesting, gathered.hooks, gathered.origins[link.cause].order)
   }
 }

@@ -46,10 +46,10 @@ spec fn are_complete(edges: [Edge], nodes: Set<Node>, requests: [Request]) -> Bo
 }
 
 spec fn is_link_for(link: Link, edges: [Edge], nodes: Set<Node>) -> Bool {
-  link.request < edges.size
+  link.cause < edges.size
     and link.outer < nodes.size
-    and nodes.position(edges[link.request].from) == link.outer
-    and nodes.position(edges[link.request].to) == link.inner
+    and nodes.position(edges[link.cause].from) == link.outer
+    and nodes.position(edges[link.cause].to) == link.inner
 }
 
 spec fn are_links_for(links: [List<Link>], count: Int, edges: [Edge], nodes: Set<Node>) -> Bool {
@@ -59,7 +59,7 @@ spec fn are_links_for(links: [List<Link>], count: Int, edges: [Edge], nodes: Set
     })
     and every at, edge in edges {
       if at < count {
-        nodes.position(edge.to) is some(inner) and any link in links[inner] { link.request == at }
+        nodes.position(edge.to) is some(inner) and any link in links[inner] { link.cause == at }
       }
     }
 }

@@ -21,10 +21,10 @@ spec fn calls_only_next(program: [Definition], linked: Linked) -> Bool {
   }
 }
 
-spec fn is_ready(wishes: Requests, matches: Matches, linked: Linked) -> Bool {
-  identical(wishes.hooks, linked.hooks)
+spec fn is_ready(requests: Requests, matches: Matches, linked: Linked) -> Bool {
+  identical(requests.hooks, linked.hooks)
     and (every source in linked.sources {
-      every order in source.orders { wishes.enforces(order) }
+      every order in source.orders { requests.enforces(order) }
     })
     and (every _, ids in matches { matching.is_rising(ids) })
     and every source in linked.sources {
