@@ -4,7 +4,7 @@ part proofs/matching
 import glob
 import ./rules/linking { have_own_names }
 import ./linker { LinkedHook }
-import ./lookalikes
+import ./warnings/lookalikes
 import ./problem { Problem }
 import ./rules/patterns { are_all_on, fits, fits_any, is_flagged, is_on }
 import ./syntax { Function, Hook }

@@ -7,7 +7,6 @@ import ./call_graph { CallGraph }
 import ./cutoffs { Kind }
 import ./linker { LinkedHook }
 import ./matching { ids_in }
-import ./problem { Problem }
 import ./rules/replacing { Chain, is_kept_step, is_reentry, is_shut_off, may_cut_off }
 import ./rules/routes { are_hooks, are_links, hooks_at }
 import ./rules/uses { never_proceeds }
@@ -17,7 +16,7 @@ import ./syntax { Function }
 pub type Nestings = Map<Text, List<Size>>
 
 // A function's *cutoff* is the depth of the outermost hook that shuts off the rest, if one does.
-// These go by the function's name.
+// These go by the functions' names, in the order that they were loaded.
 pub type Cutoffs = Map<Text, Size>
 
 pub fn find_cutoffs(graph: CallGraph, nestings: Nestings) -> Cutoffs {
@@ -66,45 +65,3 @@ fn kind_of(graph: CallGraph, stop: Size) -> Kind {
 
 // The original's depth is the number of its hooks.
 pub fn shuts_off(cutoff: Size?, depth: Size) -> Bool { cutoff is some(at) and at < depth }
-
-// The first function on which a hook is shut off, and the id of the hook that does it there. `more`
-// counts the later functions where it's shut off too.
-pub data Loss { function: Text, replacer: Size, more: Int = 0 }
-
-// The hooks that are shut off anywhere, by their ids.
-pub type Losses = Map<Size, Loss>
-
-pub fn add_losses(edit losses: Losses, function: Str, nesting: [Size], cutoff: Size?) {
-  claim every id: Size {
-    losses.has(id)
-      == ((old losses).has(id)
-        or any depth, each in nesting { each == id and is_shut_off(depth, cutoff) })
-  }
-
-  at = cutoff else return
-  for id in nesting[at + 1..] {
-    if edit losses.get(id) is some(loss) {
-      loss.more += 1
-    } else {
-      losses[id] = Loss { function, replacer: nesting[at] }
-    }
-  }
-}
-
-// Warns once of each of those hooks, in the order they were loaded.
-pub fn flag(losses: Losses, hooks: [LinkedHook], edit warnings: List<Problem>) {
-  spec lost = range_list(0, hooks.size).filter(id => losses.has(id))
-  claim (old warnings).is_prefix_of(warnings)
-  claim warnings.size == (old warnings).size + lost.size and every at, id in lost {
-    warning = warnings[(old warnings).size + at]
-    warning.file == hooks[id].credit.file and warning.line == hooks[id].hook.name.line
-  }
-
-  for id, linked in hooks {
-    loss = losses.get(id) else continue
-    var message = "{hooks[loss.replacer].label()} doesn't proceed, "
-    message.add("so the hook {linked.label()} never runs on {loss.function}")
-    if loss.more > 0 { message.add(" (and {loss.more} more)") }
-    warnings.push(linked.warning(message))
-  }
-}

@@ -8,9 +8,9 @@ import ./linker { Linked }
 import ./matching { Matches }
 import ./names { Names }
 import ./problem { Problem }
-import ./replacers { Losses, Nestings }
+import ./replacers { Nestings }
 import ./requests { Requests }
-import ./routes
+import ./warnings/routes
 import ./rules/linking { calls_only }
 import ./rules/nesting { calls, is_wrapped, name_at, name_of, stages_of }
 import ./rules/patterns { are_all_on }
@@ -20,6 +20,7 @@ import ./rules/program {
 }
 import ./rules/replacing { is_outline, may_cut_off, outline_size }
 import ./syntax { Function, Source }
+import ./warnings/losses
 import ./woven { Credit, Definition }
 
 pub fn weave(linked: Linked, edit warnings: List<Problem>) -> List<Definition> {
@@ -48,7 +49,7 @@ pub fn weave(linked: Linked, edit warnings: List<Problem>) -> List<Definition> {
   var requests = Requests.gather(linked, edit warnings)
   nestings = nest_all(matches, edit requests, linked)
   cutoffs = replacers.find_cutoffs(graph, nestings)
-  var program = declare_flags(linked.hooks), names = copy linked.names, losses = Losses()
+  var program = declare_flags(linked.hooks), names = copy linked.names
   for file, source in linked.sources {
     invariant is_sound(program, names, linked, file, 0)
 
@@ -60,7 +61,6 @@ pub fn weave(linked: Linked, edit warnings: List<Problem>) -> List<Definition> {
 
       nesting = nestings.get(function.name.text) else []
       cutoff = cutoffs.get(function.name.text)
-      replacers.add_losses(edit losses, function.name.text, nesting, cutoff)
       comments = outline(function.name, credit, nesting, cutoff, linked.hooks)
       program.append(comments)
 
@@ -74,7 +74,7 @@ pub fn weave(linked: Linked, edit warnings: List<Problem>) -> List<Definition> {
 
   requests.flag_weak(edit warnings)
   requests.flag_ring(edit warnings)
-  replacers.flag(losses, linked.hooks, edit warnings)
+  losses.flag(linked.hooks, nestings, cutoffs, edit warnings)
   program
 }
 

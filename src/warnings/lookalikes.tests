@@ -1,7 +1,7 @@
 import server/scenarios
-import ./commands { check_run, run_on }
-import ./helpers { warnings_in }
-import ./main { with_tool }
+import ../commands { check_run, run_on }
+import ../helpers { warnings_in }
+import ../main { with_tool }
 
 // Weaves two plugins into an editor, and returns the result, for a third to be added to.
 fn woven_editor() -> Text {

@@ -1,9 +1,9 @@
 // Finds where a hook's body leads back to the hook.
-import ./call_graph { CallGraph }
-import ./circuits { Circuits }
-import ./matching { Matches }
-import ./problem { Problem }
-import ./rules/routes { are_hooks, is_route, leads_to }
+import ../call_graph { CallGraph }
+import ../circuits { Circuits }
+import ../matching { Matches }
+import ../problem { Problem }
+import ../rules/routes { are_hooks, is_route, leads_to }
 
 // Warns of each hook that can set itself off.
 pub fn flag(graph: CallGraph, matches: Matches, edit warnings: List<Problem>) {

@@ -1,17 +1,21 @@
 // Spots a hook that seems to be on several layers of a function that was woven before, and so would
 // run several times a call. Nobody can be sure which functions are layers, so this goes by names.
-import ./linker { LinkedHook }
-import ./problem { Problem }
+import ../linker { LinkedHook }
+import ../problem { Problem }
+import ./tally { Tally }
 
 // `hosts` name the functions that the hook is on, in the order they were loaded.
 pub fn warning(linked: LinkedHook, hosts: [Str]) -> Problem? {
   names = Set.of(hosts)
   sizes = Set.of(hosts.map(name => name.size))
-  pairs = hosts.filter_map(name => base_of(name, names, sizes).map(base => (base, name)))
-  (base, layer) = try pairs.first()
+  var pairs = Tally.new<(Str, Str)>()
+  for name in hosts {
+    if base_of(name, names, sizes) is some(base) { pairs.add((base, name)) }
+  }
+
+  (base, layer) = try pairs.first
   var message = "the hook {linked.label()} is on both {base} and {layer}, "
-  message.add("which looks like a woven layer of it")
-  if pairs.size > 1 { message.add(" (and {pairs.size - 1} more)") }
+  message.add("which looks like a woven layer of it{pairs.and_more()}")
   linked.warning(message)
 }
 
