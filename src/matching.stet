@@ -4,13 +4,21 @@ part proofs/matching
 import glob
 import ./rules/linking { have_own_names }
 import ./linker { LinkedHook }
-import ./warnings/lookalikes
-import ./problem { Problem }
-import ./rules/patterns { are_all_on, fits, fits_any, is_flagged, is_on }
+import ./rules/patterns { are_all_on, are_hosts, are_reaches, fits, fits_any }
 import ./syntax { Function, Hook }
 
 // For each function's name, the positions of its hooks, in the order they were loaded.
 pub type Matches = Map<Text, List<Size>>
+
+// What one hook's heading comes to. The numbers are positions among the core's functions, in the
+// order they were loaded.
+pub data Reach {
+  hosts: List<Size>,    // the functions that it's on
+  skipped: List<Size>,  // those that it would be on, if they had enough parameters
+  is_any_left_out: Bool,
+  idle_patterns: List<Text>,
+  idle_exceptions: List<Text>,
+}
 
 // Some of the core's functions: the position of each, by its name.
 type Index = Map<Text, Size>
@@ -25,38 +33,35 @@ pub spec fn is_rising(ids: [Size]) -> Bool {
   }
 }
 
-pub fn match_hooks(
-  hooks: [LinkedHook],
-  functions: [read Function],
-  edit warnings: List<Problem>,
-) -> Matches {
+// Returns each hook's reach too.
+pub fn match_hooks(hooks: [LinkedHook], functions: [read Function]) -> (Matches, List<Reach>) {
   proved require have_own_names(functions)
   claim every function in functions {
-    are_all_on(ids_in(result, function.name.text), hooks, function)
+    are_all_on(ids_in(result.0, function.name.text), hooks, function)
   }
 
-  claim every name, ids in result {
+  claim every name, ids in result.0 {
     every id in ids {
       id < hooks.size and not fits_any(hooks[id].hook.exceptions, name)
     }
   }
 
-  claim every name, ids in result {
+  claim every name, ids in result.0 {
     is_rising(ids) and any function in functions { function.name.text == name }
   }
 
-  claim every linked in hooks {
-    is_flagged(linked, warnings) or any function in functions { is_on(linked.hook, function) }
-  }
+  claim are_reaches(result.1, hooks, functions)
 
-  var matches = Map<Text, List<Size>>(), positions = Index()
+  var positions = Index()
   for at, function in functions {
     invariant is_index(positions, functions[..at])
 
     positions[function.name.text] = at
   }
 
+  var matches = Matches(), reaches = List<Reach>()
   for id, linked in hooks {
+    invariant are_reaches(reaches, hooks[..id], functions)
     invariant every function in functions {
       are_all_on(ids_in(matches, function.name.text), hooks[..id], function)
     }
@@ -65,64 +70,40 @@ pub fn match_hooks(
       is_rising(ids) and any function in functions { function.name.text == name }
     }
 
-    invariant every done in hooks[..id] {
-      is_flagged(done, warnings) or any function in functions { is_on(done.hook, function) }
-    }
-
-    hook = linked.hook
-    fitted = select(hook.patterns, positions)
-    left_out = select(hook.exceptions, fitted.functions)
-    named = remaining(fitted.functions, left_out.functions)
-    too_short = add_matches(edit matches, id, hook, named, functions)
-    if named.is_empty() {
-      warnings.push(stray_warning(linked, fitted))
-      continue
-    }
-
-    prove if too_short.is_empty() { is_on(hook, functions[named[0]]) }
-    spec before = warnings
-    warnings.append(idle_warnings(linked, fitted, left_out))
-    prove every done in hooks[..id] {
-      if is_flagged(done, before) { is_flagged(done, warnings) }
-    }
-
-    if not too_short.is_empty() { warnings.push(skip_warning(linked, too_short)) }
-    hosts =
-      named.map(at => functions[at].name.text[..]).filter(name => matches.get(name)?.last() == id)
-    if lookalikes.warning(linked, hosts) is some(warning) { warnings.push(warning) }
+    reach = reach_of(linked.hook, functions, positions)
+    add_matches(edit matches, id, reach.hosts, functions)
+    reaches.push(reach)
   }
 
-  matches
+  (matches, reaches)
 }
 
-// Adds the hook to the functions at these positions, and returns those that have too few
-// parameters.
-fn add_matches(
-  edit matches: Matches,
-  id: Size,
-  hook: Hook,
-  named: [Size],
-  functions: [read Function],
-) -> List<Text> {
-  proved require have_own_names(functions)
-  proved require is_rising(named) and every at in named { at < functions.size }
-  claim has_added(old matches, matches, id, hook, named, functions)
-  claim result.is_empty()
-    == every at in named { hook.parameters.size <= functions[at].parameters.size }
+fn reach_of(hook: Hook, functions: [read Function], positions: Index) -> Reach {
+  proved require is_index(positions, functions)
+  claim is_rising(result.hosts) and are_hosts(result.hosts, hook, functions)
 
-  var too_short = List<Text>()
-  for done, at in named {
-    invariant has_added(old matches, matches, id, hook, named[..done], functions)
-
-    function = functions[at]
-    if function.parameters.size < hook.parameters.size {
-      too_short.push(function.name.text)
-    } else {
-      matches.get_or_insert(function.name.text, []).push(id)
-    }
+  fitted = select(hook.patterns, positions)
+  left_out = select(hook.exceptions, fitted.functions)
+  named = remaining(fitted.functions, left_out.functions)
+  Reach {
+    hosts: named.filter(at => functions[at].parameters.size >= hook.parameters.size),
+    skipped: named.filter(at => functions[at].parameters.size < hook.parameters.size),
+    is_any_left_out: not left_out.functions.is_empty(),
+    idle_patterns: fitted.idle,
+    idle_exceptions: left_out.idle,
   }
+}
 
-  too_short
+fn add_matches(edit matches: Matches, id: Size, hosts: [Size], functions: [read Function]) {
+  proved require have_own_names(functions)
+  proved require is_rising(hosts) and every at in hosts { at < functions.size }
+  claim has_added(old matches, matches, id, hosts, functions)
+
+  for done, at in hosts {
+    invariant has_added(old matches, matches, id, hosts[..done], functions)
+
+    matches.get_or_insert(functions[at].name.text, []).push(id)
+  }
 }
 
 // The functions that fit any of some patterns, and the patterns that fit none of the functions.
@@ -195,29 +176,4 @@ fn remaining(fitted: Index, left_out: Index) -> List<Size> {
   }
 
   positions.keys().sorted()
-}
-
-fn stray_warning(linked: LinkedHook, fitted: Selection) -> Problem {
-  reason = if fitted.functions.is_empty() {
-    "the core has no function \"{linked.hook.patterns.join("\" or \"")}\""
-  } else {
-    "`except` leaves out every function that it would match"
-  }
-
-  linked.warning("the hook {linked.label()} matches nothing: {reason}")
-}
-
-fn idle_warnings(linked: LinkedHook, fitted: Selection, left_out: Selection) -> List<Problem> {
-  hook = "the hook {linked.label()}"
-  fitted.idle.map(idle => linked.warning("the pattern \"{idle}\" of {hook} fits no function"))
-    + left_out.idle.map(
-      idle => linked.warning("the exception \"{idle}\" of {hook} leaves nothing out")
-    )
-}
-
-fn skip_warning(linked: LinkedHook, too_short: [Text]) -> Problem {
-  count = linked.hook.parameters.size.with_noun("parameter", "parameters")
-  linked.warning(
-    "the hook {linked.label()} names {count}, too many to match {too_short.join(", ")}"
-  )
 }

@@ -21,6 +21,7 @@ import ./rules/program {
 import ./rules/replacing { is_outline, may_cut_off, outline_size }
 import ./syntax { Function, Source }
 import ./warnings/losses
+import ./warnings/mismatches
 import ./woven { Credit, Definition }
 
 pub fn weave(linked: Linked, edit warnings: List<Problem>) -> List<Definition> {
@@ -42,7 +43,9 @@ pub fn weave(linked: Linked, edit warnings: List<Problem>) -> List<Definition> {
   claim if succeeds { declares_flags(result, linked.hooks) }
   claim flags_strays(warnings, linked)
 
-  matches = matching.match_hooks(linked.hooks, linked.functions_by(:core), edit warnings)
+  core = linked.functions_by(:core)
+  (matches, reaches) = matching.match_hooks(linked.hooks, core)
+  mismatches.flag(linked.hooks, reaches, core, edit warnings)
   prove flags_strays(warnings, linked)
   graph = CallGraph(linked)
   routes.flag(graph, matches, edit warnings)

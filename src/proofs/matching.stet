@@ -10,14 +10,13 @@ spec fn has_added(
   before: Matches,
   after: Matches,
   id: Size,
-  hook: Hook,
-  named: [Size],
+  hosts: [Size],
   functions: [read Function],
 ) -> Bool {
   (every at, function in functions {
     name = function.name.text
-    is_added = named.has(at) and hook.parameters.size <= function.parameters.size
-    ids_in(after, name) == if is_added { ids_in(before, name) + [id] } else { ids_in(before, name) }
+    ids_in(after, name)
+      == if hosts.has(at) { ids_in(before, name) + [id] } else { ids_in(before, name) }
   })
     and every name, _ in after {
       before.has(name) or any function in functions { function.name.text == name }

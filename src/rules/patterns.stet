@@ -1,6 +1,7 @@
 // Which functions a hook belongs on.
 import glob
 import ../linker { LinkedHook }
+import ../matching { Reach }
 import ../problem { Problem }
 import ../syntax { Function, Hook }
 
@@ -25,6 +26,17 @@ pub spec fn is_on(hook: Hook, function: Function) -> Bool {
 pub spec fn are_all_on(ids: [Size], hooks: [LinkedHook], function: Function) -> Bool {
   (every id in ids { id < hooks.size })
     and every id, linked in hooks { ids.has(id) == is_on(linked.hook, function) }
+}
+
+// The numbers are the positions of just those functions that the hook belongs on.
+pub spec fn are_hosts(hosts: [Size], hook: Hook, functions: [read Function]) -> Bool {
+  (every at in hosts { at < functions.size })
+    and every at, function in functions { hosts.has(at) == is_on(hook, function) }
+}
+
+pub spec fn are_reaches(reaches: [Reach], hooks: [LinkedHook], functions: [read Function]) -> Bool {
+  reaches.size == hooks.size
+    and every id, reach in reaches { are_hosts(reach.hosts, hooks[id].hook, functions) }
 }
 
 pub spec fn is_flagged(linked: LinkedHook, warnings: [Problem]) -> Bool {
