@@ -1,36 +1,34 @@
 // Connects the `order` lines to the hooks that they name, and explains what goes wrong with them.
 part proofs/requests
 
+import ./conflicts
 import ./linker { Linked, LinkedHook }
-import ./ordering { Conflict, Effect, Member, Party, Request }
+import ./ordering { Effect, Member, Party, Request }
+import ./origins { Origin }
 import ./problem { Problem }
-import ./rings
 import ./rules/orders {
   has_same_hooks, is_about, is_hopeless, is_named, is_written, keeps_pairs, label_of, obeys,
 }
 import ./sorting { Link }
 import ./syntax { Order, Relation }
 
-// Where a request was written.
-data Origin { file: Str, order: read Order }
-
 // The first function on which a request's first side has only after hooks, and so starts late. The
 // two hooks are ids, and `more` counts the later functions where it does too.
 data LateStart { function: Text, first: Size, second: Size, more: Int = 0 }
 
-// `members` lines up with `hooks`, and the last three lists with `requests`. Each effect is the
+// `members` lines up with `hooks`, and the last three lists with `list`. Each effect is the
 // most that its request has come to on any function so far.
 pub type Requests {
   pub readonly hooks: [LinkedHook],
   members: List<Member>,
-  requests: List<Request>,
-  origins: List<Origin>,
+  pub readonly list: List<Request>,
+  pub readonly origins: List<Origin>,
   effects: List<Effect> = [],
   late_starts: List<LateStart?> = [],
 }
   claim stand_for(@members, @hooks)
-  claim @requests.size == @origins.size
-    and every at, request in @requests { says(request, @origins[at].order, @members, @hooks) }
+  claim @list.size == @origins.size
+    and every at, request in @list { says(request, @origins[at].order, @members, @hooks) }
 
 pub spec fn Requests.has(self, order: Order) -> Bool {
   any origin in @origins { origin.order == order }
@@ -56,7 +54,7 @@ pub fn Requests.gather(linked: Linked, edit warnings: List<Problem>) -> Requests
   }
 
   (parties, members) = identify(linked)
-  var gathered = Requests { hooks: linked.hooks, members, requests: [], origins: [] }
+  var gathered = Requests { hooks: linked.hooks, members, list: [], origins: [] }
 
   for source in linked.sources {
     for order in source.orders {
@@ -120,13 +118,13 @@ fn Requests.add(
   order = origin.order
   match (parties.get(order.left), parties.get(order.right)) {
     (some(left), some(right)) => {
-      @requests.push(request_for(left, order.relation, right))
+      @list.push(request_for(left, order.relation, right))
       @origins.push(origin)
       @effects.push(:meets_nothing)
       @late_starts.push(none)
     }
-    (none, _) => warnings.push(origin.no_effect("{order.left} isn't loaded"))
-    (_, none) => warnings.push(origin.no_effect("{order.right} isn't loaded"))
+    (none, _) => warnings.push(no_effect(origin, "{order.left} isn't loaded"))
+    (_, none) => warnings.push(no_effect(origin, "{order.right} isn't loaded"))
   }
 }
 
@@ -160,7 +158,7 @@ pub fn Requests.nest(edit self, function: Str, ids: [Size]) -> List<Size> {
   }
 
   members = ids.map(id => @members[id])
-  for at, request in @requests {
+  for at, request in @list {
     if not request.names_two_hooks() and request.late_pair(members) is some((a, b)) {
       if edit @late_starts[at] is some(late) {
         late.more += 1
@@ -174,13 +172,11 @@ pub fn Requests.nest(edit self, function: Str, ids: [Size]) -> List<Size> {
     if effect is not :meets_nothing { @effects[at] = effect }
   }
 
-  match ordering.nest(members, @requests) {
+  match ordering.nest(members, @list) {
     :order(order) => {
       nesting = order.map(at => ids[at])
       prove has_same_hooks(nesting, ids)
-      prove every at in 0..@requests.size {
-        not is_hopeless(@origins[at].order, nesting, @hooks)
-      } by {
+      prove every at in 0..@list.size { not is_hopeless(@origins[at].order, nesting, @hooks) } by {
         backward_is_hopeless(self, ids, members, at, nesting)
       }
 
@@ -198,7 +194,7 @@ pub fn Requests.nest(edit self, function: Str, ids: [Size]) -> List<Size> {
         }
       }
 
-      fail @explain(conflict, function, ids)
+      fail conflicts.explain(self, conflict, function, ids)
     }
   }
 }
@@ -209,7 +205,7 @@ pub fn Requests.flag_weak(self, edit warnings: List<Problem>) {
 
   for at, origin in @origins {
     if @late_starts[at] is some(late) {
-      warnings.push(origin.despite(late, @hooks))
+      warnings.push(despite(origin, late, @hooks))
       continue
     }
 
@@ -219,91 +215,17 @@ pub fn Requests.flag_weak(self, edit warnings: List<Problem>) {
       :meets_nothing => "they share no function"
     }
 
-    warnings.push(origin.no_effect(reason))
+    warnings.push(no_effect(origin, reason))
   }
 }
 
-// Call this once every function has been nested, since a ring that catches hooks is an error.
-pub fn Requests.flag_ring(self, edit warnings: List<Problem>) {
-  claim (old warnings).is_prefix_of(warnings)
-  claim warnings.size
-    == (old warnings).size + Int(any ring: List<rings.Step> { rings.is_ring(ring, @requests) })
-
-  ring = rings.find(@requests) else return
-  warnings.push(
-    @origins[ring[0].request].cycle(
-      "these requests form a cycle, though no hooks do",
-      ring.map(step => @name_of(step)),
-      ring.map(step => @origins[step.request].cite()),
-    )
-  )
+fn no_effect(origin: Origin, reason: Str) -> Problem {
+  origin.problem("{origin.quote()} has no effect: {reason}")
 }
 
-// A plugin's unnamed hook goes by the plugin's name.
-fn Requests.name_of(self, step: rings.Step) -> Text {
-  if step.seat.hook is some(id) { @hooks[id].label() } else { @origins[step.request].first_side() }
-}
-
-fn Requests.explain(self, conflict: Conflict, function: Str, ids: [Size]) -> Problem {
-  heading = "the requests for {function} form a cycle"
-  match conflict {
-    :cycle(outward) => {
-      cycle = outward.reversed()
-      stops = cycle.map(link => @hooks[ids[link.outer]].label())
-      steps = cycle.map(link => @explain_link(link, ids))
-      @origins[cycle[0].cause].cycle(heading, stops, steps)
-    }
-    :backward(request, a, b) => {
-      first = @hooks[ids[a]].label()
-      second = @hooks[ids[b]].label()
-      @origins[request].cycle(
-        heading,
-        [first, second, function],
-        [
-          "{first} has to start before {second}: {@origins[request].cite()}",
-          "{second} starts before {function} itself, as `{@hooks[ids[b]].hook.kind.name}` hooks do",
-          "{function} itself starts before {first}, which is an `after` hook",
-        ],
-      )
-    }
-  }
-}
-
-fn Requests.explain_link(self, link: Link, ids: [Size]) -> Text {
-  outer = @hooks[ids[link.outer]]
-  inner = @hooks[ids[link.inner]]
-  purpose = match @requests[link.cause].wish {
-    :encloses => ""
-    :starts_first if outer.hook.kind is :after => ", to run after it"
-    :starts_first => ", to start before it"
-  }
-
-  "{outer.label()} has to be outside {inner.label()}{purpose}: {@origins[link.cause].cite()}"
-}
-
-fn Origin.first_side(self) -> Text {
-  if @order.relation is :before | :outside { @order.left } else { @order.right }
-}
-
-fn Origin.quote(self) -> Text {
-  "`order {@order.left} {@order.relation.name} {@order.right}`"
-}
-
-fn Origin.cite(self) -> Text { "{@quote()} at {@file}:{@order.line}" }
-
-fn Origin.no_effect(self, reason: Str) -> Problem {
-  Problem { file: @file, line: @order.line, message: "{@quote()} has no effect: {reason}" }
-}
-
-fn Origin.despite(self, late: LateStart, hooks: [LinkedHook]) -> Problem {
-  var message = "despite {@quote()}, {hooks[late.second].label()} starts before "
+fn despite(origin: Origin, late: LateStart, hooks: [LinkedHook]) -> Problem {
+  var message = "despite {origin.quote()}, {hooks[late.second].label()} starts before "
   message.add("the after hook {hooks[late.first].label()} on {late.function}")
   if late.more > 0 { message.add(" (and {late.more} more)") }
-  Problem { file: @file, line: @order.line, message }
-}
-
-fn Origin.cycle(self, heading: Str, stops: [Text], steps: [Text]) -> Problem {
-  var message = "{heading}: {stops.join(" -> ")} -> {stops[0]}"
-  for step in steps { message.add("\n  {step}") }
-  Problem { file: @file, line: @order.line, message }
+  origin.problem(message)
 }

@@ -10,6 +10,7 @@ import ./names { Names }
 import ./problem { Problem }
 import ./replacers { Nestings }
 import ./requests { Requests }
+import ./warnings/ring
 import ./warnings/routes
 import ./rules/linking { calls_only }
 import ./rules/nesting { calls, is_wrapped, name_at, name_of, stages_of }
@@ -76,7 +77,7 @@ pub fn weave(linked: Linked, edit warnings: List<Problem>) -> List<Definition> {
   }
 
   requests.flag_weak(edit warnings)
-  requests.flag_ring(edit warnings)
+  ring.flag(requests, edit warnings)
   losses.flag(linked.hooks, nestings, cutoffs, edit warnings)
   program
 }

@@ -58,8 +58,8 @@ proof fn backward_is_hopeless(
   nesting: [Size],
 ) {
   require are_members(members, ids, gathered.members) and has_same_hooks(nesting, ids)
-  require 0 <= at < gathered.requests.size
-  claim ordering.is_backward(members, gathered.requests[at])
+  require 0 <= at < gathered.list.size
+  claim ordering.is_backward(members, gathered.list[at])
     == is_hopeless(gathered.origins[at].order, nesting, gathered.hooks)
 }
 
@@ -72,7 +72,7 @@ proof fn cycle_is_binding(
 ) {
   require are_members(members, ids, gathered.members) and has_same_hooks(nesting, ids)
   require sorting.is_cycle(cycle)
-    and every link in cycle { ordering.is_forced(link, members, gathered.requests) }
+    and every link in cycle { ordering.is_forced(link, members, gathered.list) }
   claim any origin in gathered.origins { not keeps_pairs(nesting, gathered.hooks, origin.order) }
 
   depths = ids.map(id => nesting.find(id) else 0)
@@ -81,7 +81,7 @@ proof fn cycle_is_binding(
     prove nesting[depths[link.outer]] == ids[link.outer]
       and nesting[depths[link.inner]] == ids[link.inner]
     prove says(
-      gathered.requests[link.cause],
+      gathered.list[link.cause],
       gathered.origins[link.cause].order,
       gathered.members,
       gathered.hooks,
