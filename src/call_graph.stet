@@ -1,10 +1,10 @@
 // Who calls whom. Each hook and each function is a *stop*, with a number. The hooks come first, so
 // a hook's stop is its id, and then the functions of every file.
-import ./rules/uses { is_in_block }
 import ./callees
 import ./linker { Linked, LinkedHook }
 import ./rules/linking { are_listed, have_own_names }
 import ./rules/routes { are_hooks, are_links, is_call }
+import ./rules/uses { is_in_block }
 import ./syntax { Block, Function }
 
 // For each hooked function's name, the ids of its hooks.

@@ -1,7 +1,7 @@
 import server/scenarios
 import ./commands { Files, check_run, check_woven }
-import ./main { with_tool }
 import ./helpers { output_of, woven_text }
+import ./main { with_tool }
 
 const core = `
   fn f(a, b) {

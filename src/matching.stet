@@ -2,8 +2,8 @@
 part proofs/matching
 
 import glob
-import ./rules/linking { have_own_names }
 import ./linker { LinkedHook }
+import ./rules/linking { have_own_names }
 import ./rules/patterns { are_all_on, are_hosts, are_reaches, fits, fits_any }
 import ./syntax { Function, Hook }
 

@@ -1,7 +1,7 @@
 import server/scenarios { CommandResult, run_command, write_file }
 import ./commands { check_run }
-import ./main { with_tool }
 import ./helpers { output_of, warnings_in, woven_text }
+import ./main { with_tool }
 import ./model
 
 const core = `

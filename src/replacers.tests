@@ -1,7 +1,7 @@
 import server/scenarios
 import ./commands { Files, check_refused, check_run, check_woven }
-import ./main { with_tool }
 import ./helpers { output_of, warnings_in, woven_text }
+import ./main { with_tool }
 
 pub const core = `
   fn f(a) { return a }

@@ -1,30 +1,27 @@
-// Connects the `order` lines to the hooks that they name, and explains what goes wrong with them.
+// Connects the `order` lines to the hooks that they name, and nests each function's hooks by them.
 part proofs/requests
 
 import ./conflicts
 import ./linker { Linked, LinkedHook }
-import ./ordering { Effect, Member, Party, Request }
+import ./ordering { Member, Party, Request }
 import ./origins { Origin }
-import ./problem { Problem }
 import ./rules/orders {
   has_same_hooks, is_about, is_hopeless, is_named, is_written, keeps_pairs, label_of, obeys,
 }
 import ./sorting { Link }
 import ./syntax { Order, Relation }
 
-// The first function on which a request's first side has only after hooks, and so starts late. The
-// two hooks are ids, and `more` counts the later functions where it does too.
-data LateStart { function: Text, first: Size, second: Size, more: Int = 0 }
+// A request that's set aside, since `side` names nothing that's loaded. Plugins come and go, so
+// that's no error.
+pub data Unloaded { origin: Origin, side: Str }
 
-// `members` lines up with `hooks`, and the last three lists with `list`. Each effect is the
-// most that its request has come to on any function so far.
+// There's a member for each hook, and an origin for each request in the list.
 pub type Requests {
   pub readonly hooks: [LinkedHook],
   members: List<Member>,
   pub readonly list: List<Request>,
   pub readonly origins: List<Origin>,
-  effects: List<Effect> = [],
-  late_starts: List<LateStart?> = [],
+  pub readonly unloaded: List<Unloaded> = [],
 }
   claim stand_for(@members, @hooks)
   claim @list.size == @origins.size
@@ -41,9 +38,7 @@ pub spec fn Requests.enforces(self, order: Order) -> Bool {
     or every linked in @hooks { not is_named(order.right, linked) }
 }
 
-// A request about something that isn't loaded is only a warning, since plugins come and go.
-pub fn Requests.gather(linked: Linked, edit warnings: List<Problem>) -> Requests {
-  claim (old warnings).is_prefix_of(warnings)
+pub fn Requests.gather(linked: Linked) -> Requests {
   claim identical(result.hooks, linked.hooks)
   claim every source in linked.sources {
     every order in source.orders { result.enforces(order) }
@@ -57,9 +52,7 @@ pub fn Requests.gather(linked: Linked, edit warnings: List<Problem>) -> Requests
   var gathered = Requests { hooks: linked.hooks, members, list: [], origins: [] }
 
   for source in linked.sources {
-    for order in source.orders {
-      gathered.add(Origin { file: source.file, order }, parties, edit warnings)
-    }
+    for order in source.orders { gathered.add(Origin { file: source.file, order }, parties) }
   }
 
   gathered
@@ -95,17 +88,11 @@ fn identify(linked: Linked) -> (Map<Text, Party>, List<Member>) {
   (parties, members)
 }
 
-fn Requests.add(
-  edit self,
-  origin: Origin,
-  parties: Map<Text, Party>,
-  edit warnings: List<Problem>,
-) {
+fn Requests.add(edit self, origin: Origin, parties: Map<Text, Party>) {
   from origin
 
   proved require is_directory(parties, @members, @hooks)
   claim identical(@hooks, old @hooks) and @members == old @members
-  claim (old warnings).is_prefix_of(warnings)
   claim @enforces(origin.order)
   claim every order: Order {
     if (old self).enforces(order) { @enforces(order) }
@@ -120,11 +107,9 @@ fn Requests.add(
     (some(left), some(right)) => {
       @list.push(request_for(left, order.relation, right))
       @origins.push(origin)
-      @effects.push(:meets_nothing)
-      @late_starts.push(none)
     }
-    (none, _) => warnings.push(no_effect(origin, "{order.left} isn't loaded"))
-    (_, none) => warnings.push(no_effect(origin, "{order.right} isn't loaded"))
+    (none, _) => @unloaded.push(Unloaded { origin, side: order.left })
+    (_, none) => @unloaded.push(Unloaded { origin, side: order.right })
   }
 }
 
@@ -137,9 +122,10 @@ fn request_for(left: Party, relation: Relation, right: Party) -> Request {
   }
 }
 
+pub fn Requests.members_of(self, ids: [Size]) -> List<Member> { ids.map(id => @members[id]) }
+
 // Returns the hooks with these ids from the outside in, or fails with a cycle.
-pub fn Requests.nest(edit self, function: Str, ids: [Size]) -> List<Size> {
-  claim identical(self, Requests { ..old self, effects: @effects, late_starts: @late_starts })
+pub fn Requests.nest(self, function: Str, ids: [Size]) -> List<Size> {
   claim if succeeds { has_same_hooks(result, ids) }
   claim if succeeds and sorting.has_no_repeats(ids) { sorting.has_no_repeats(result) }
   claim if succeeds {
@@ -157,21 +143,7 @@ pub fn Requests.nest(edit self, function: Str, ids: [Size]) -> List<Size> {
     }
   }
 
-  members = ids.map(id => @members[id])
-  for at, request in @list {
-    if not request.names_two_hooks() and request.late_pair(members) is some((a, b)) {
-      if edit @late_starts[at] is some(late) {
-        late.more += 1
-      } else {
-        @late_starts[at] = LateStart { function, first: ids[a], second: ids[b] }
-      }
-    }
-
-    if @effects[at] is :orders { continue }
-    effect = request.effect_on(members)
-    if effect is not :meets_nothing { @effects[at] = effect }
-  }
-
+  members = @members_of(ids)
   match ordering.nest(members, @list) {
     :order(order) => {
       nesting = order.map(at => ids[at])
@@ -197,35 +169,4 @@ pub fn Requests.nest(edit self, function: Str, ids: [Size]) -> List<Size> {
       fail conflicts.explain(self, conflict, function, ids)
     }
   }
-}
-
-// Warns of each request that does less than it says. Call this once every function has been nested.
-pub fn Requests.flag_weak(self, edit warnings: List<Problem>) {
-  claim (old warnings).is_prefix_of(warnings)
-
-  for at, origin in @origins {
-    if @late_starts[at] is some(late) {
-      warnings.push(despite(origin, late, @hooks))
-      continue
-    }
-
-    reason = match @effects[at] {
-      :orders => continue
-      :orders_nothing => "after hooks start last however they nest, so use `outside` or `inside`"
-      :meets_nothing => "they share no function"
-    }
-
-    warnings.push(no_effect(origin, reason))
-  }
-}
-
-fn no_effect(origin: Origin, reason: Str) -> Problem {
-  origin.problem("{origin.quote()} has no effect: {reason}")
-}
-
-fn despite(origin: Origin, late: LateStart, hooks: [LinkedHook]) -> Problem {
-  var message = "despite {origin.quote()}, {hooks[late.second].label()} starts before "
-  message.add("the after hook {hooks[late.first].label()} on {late.function}")
-  if late.more > 0 { message.add(" (and {late.more} more)") }
-  origin.problem(message)
 }

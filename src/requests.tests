@@ -1,7 +1,7 @@
 import server/scenarios
 import ./commands { Files, check_refused }
-import ./main { with_tool }
 import ./helpers { error_in, output_of, warnings_in }
+import ./main { with_tool }
 
 const editor = """
   fn open() \{ print("open") }

@@ -3,8 +3,8 @@
 import random
 import server/scenarios
 import ./commands { Files, check_stopped, demo_files }
-import ./main { with_tool }
 import ./helpers { line_at, output_of, woven_text }
+import ./main { with_tool }
 
 const fault = "text(1 / 0)"
 

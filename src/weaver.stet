@@ -2,7 +2,6 @@
 part proofs/weaver
 
 import ./call_graph { CallGraph }
-import ./rules/routes as route_rules { are_hooks }
 import ./layers { calls_in_turn, declare_flags, has_fresh_names, outline, wrap }
 import ./linker { Linked }
 import ./matching { Matches }
@@ -10,8 +9,6 @@ import ./names { Names }
 import ./problem { Problem }
 import ./replacers { Nestings }
 import ./requests { Requests }
-import ./warnings/ring
-import ./warnings/routes
 import ./rules/linking { calls_only }
 import ./rules/nesting { calls, is_wrapped, name_at, name_of, stages_of }
 import ./rules/patterns { are_all_on }
@@ -20,9 +17,13 @@ import ./rules/program {
   has_one_way_in, has_woven, is_made_up, is_nested_right, is_woven_at, lets_through,
 }
 import ./rules/replacing { is_outline, may_cut_off, outline_size }
+import ./rules/routes as route_rules { are_hooks }
 import ./syntax { Function, Source }
 import ./warnings/losses
 import ./warnings/mismatches
+import ./warnings/ring
+import ./warnings/routes
+import ./warnings/weak_requests
 import ./woven { Credit, Definition }
 
 pub fn weave(linked: Linked, edit warnings: List<Problem>) -> List<Definition> {
@@ -48,11 +49,15 @@ pub fn weave(linked: Linked, edit warnings: List<Problem>) -> List<Definition> {
   (matches, reaches) = matching.match_hooks(linked.hooks, core)
   mismatches.flag(linked.hooks, reaches, core, edit warnings)
   prove flags_strays(warnings, linked)
+
   graph = CallGraph(linked)
   routes.flag(graph, matches, edit warnings)
-  var requests = Requests.gather(linked, edit warnings)
-  nestings = nest_all(matches, edit requests, linked)
+
+  requests = Requests.gather(linked)
+  weak_requests.flag_unloaded(requests, edit warnings)
+  nestings = nest_all(matches, requests, linked)
   cutoffs = replacers.find_cutoffs(graph, nestings)
+
   var program = declare_flags(linked.hooks), names = copy linked.names
   for file, source in linked.sources {
     invariant is_sound(program, names, linked, file, 0)
@@ -76,25 +81,25 @@ pub fn weave(linked: Linked, edit warnings: List<Problem>) -> List<Definition> {
     }
   }
 
-  requests.flag_weak(edit warnings)
+  weak_requests.flag(requests, core, matches, edit warnings)
   ring.flag(requests, edit warnings)
   losses.flag(linked.hooks, nestings, cutoffs, edit warnings)
   program
 }
 
 // What's shut off on one function can depend on any other's nesting, so those all come first.
-fn nest_all(matches: Matches, edit requests: Requests, linked: Linked) -> Nestings {
+fn nest_all(matches: Matches, requests: Requests, linked: Linked) -> Nestings {
   proved require is_ready(requests, matches, linked)
   claim if succeeds { are_nested(result, linked, linked.sources.size, 0) }
 
   var nestings = Nestings()
   for file, source in linked.sources {
-    invariant is_ready(requests, matches, linked) and are_nested(nestings, linked, file, 0)
+    invariant are_nested(nestings, linked, file, 0)
 
     for count, function in source.functions {
-      invariant is_ready(requests, matches, linked) and are_nested(nestings, linked, file, count)
+      invariant are_nested(nestings, linked, file, count)
 
-      nesting = nesting_of(function, source, matches, edit requests, linked)
+      nesting = nesting_of(function, source, matches, requests, linked)
       if not nesting.is_empty() { nestings[function.name.text] = nesting }
     }
   }
@@ -106,13 +111,12 @@ fn nesting_of(
   function: Function,
   source: Source,
   matches: Matches,
-  edit requests: Requests,
+  requests: Requests,
   linked: Linked,
 ) -> List<Size> {
   proved require is_ready(requests, matches, linked)
     and linked.sources.has(source)
     and source.functions.has(function)
-  claim is_ready(requests, matches, linked)
   claim if succeeds {
     if source.plugin is none {
       is_nested_right(result, function, linked)

@@ -1,10 +1,10 @@
 import random
 import server/scenarios
 import ./commands { Files, check_run }
-import ./main { with_tool }
 import ./credits { check_credits }
 import ./cycles { check_cycle, check_ring }
 import ./helpers { error_in, output_of, warnings_in, woven_text }
+import ./main { with_tool }
 import ./marks { check_losses, check_marks }
 import ./model { Hook, Order, Way, World }
 import ./playing

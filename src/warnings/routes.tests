@@ -1,7 +1,7 @@
 import server/scenarios
 import ../commands { Files, check_run }
-import ../main { with_tool }
 import ../helpers { warnings_in }
+import ../main { with_tool }
 
 const core = `
   fn log.write(line) { print(line) }
