@@ -9,13 +9,13 @@ part proofs/layers
 
 import ./linker { LinkedHook }
 import ./names { Names }
-import ./replacers { shuts_off }
 import ./rules/filling { Blanks, is_filled, is_filled_block, is_filled_branch, is_filled_statement }
 import ./rules/nesting { is_gate, is_layer, is_toggle, is_wrapped, name_of, plays, stages_of }
 import ./rules/program { declares_flags }
-import ./rules/replacing { is_outline, may_cut_off }
+import ./rules/replacing { may_cut_off }
 import ./rules/uses { are_distinct, is_in, is_in_block, is_in_branch, is_in_statement }
-import ./syntax { Block, Branch, Expression, Function, Global, Hook, Name, Operation, Statement }
+import ./sites { Site }
+import ./syntax { Block, Branch, Expression, Function, Global, Hook, Name, Statement, variables }
 import ./woven { Credit, Definition }
 
 // What one layer does for its hook, and how its name ends.
@@ -162,37 +162,6 @@ pub fn declare_flags(hooks: [LinkedHook]) -> List<Definition> {
   definitions
 }
 
-// The comment that tells a reader at a glance what runs.
-pub fn outline(
-  target: Name,
-  credit: Credit,
-  nesting: [Size],
-  cutoff: Size?,
-  hooks: [LinkedHook],
-) -> List<Definition> {
-  claim is_outline(result, nesting, cutoff, hooks)
-
-  if nesting.is_empty() { return [] }
-  var lines: List<Definition> = [comment(credit, target, "{target.text}, from the outside in:")]
-  for depth, id in nesting {
-    linked = hooks[id]
-    word = if linked.hook.is_nonreentrant { "nonreentrant " } else { "" }
-    text = "  {depth + 1}. {word}{linked.hook.kind.name} {linked.label()}"
-    lines.push(comment(linked.credit, linked.hook.name, text, shuts_off(cutoff, depth)))
-  }
-
-  text = "  {nesting.size + 1}. the original"
-  lines.push(comment(credit, target, text, shuts_off(cutoff, nesting.size)))
-  lines
-}
-
-fn comment(credit: Credit, subject: Name, text: Str, never_runs: Bool = false) -> Definition {
-  Definition { credit, content: :comment(subject.line, text, never_runs) }
-}
-
-// What `hooked` and `proceed` come to in one layer.
-data Site { target: Str, inner: Text?, passed_on: [Name] }
-
 // `flag` is the one that this layer has to keep, if any.
 fn layer(linked: LinkedHook, original: Function, name: Str, inner: Text?, flag: Text?) -> Function {
   require flag is none or linked.hook.kind is not :around
@@ -307,80 +276,4 @@ fn set_flag(flag: Text, is_busy: Bool, line: Int) -> Statement {
 
 fn add_return(edit body: Block, answer: Expression) {
   body.statements.push(Statement { line: body.last_line, action: :give_back(answer) })
-}
-
-fn variables(names: [Name]) -> List<Expression> { names.map(name => Expression.variable(name)) }
-
-fn Site.call_inner(self, line: Int, arguments: [Expression]) -> Expression {
-  text = @inner else panic("only a hook that never calls inward has no layer inside it")
-  :call(Name { text, line }, arguments + variables(@passed_on))
-}
-
-spec fn Site.blanks(self) -> Blanks {
-  Blanks { target: @target.bytes, inner: @inner, passed_on: @passed_on }
-}
-
-fn Site.fill_block(self, edit block: Block) {
-  claim is_filled_block(old block, block, @blanks())
-
-  for edit statement in block.statements { @fill_statement(edit statement) }
-}
-
-fn Site.fill_statement(self, edit statement: Statement) {
-  claim is_filled_statement(old statement, statement, @blanks())
-
-  match edit statement.action {
-    :declare(_, value) | :assign(_, value) | :evaluate(value) => @fill(edit value)
-    :give_back(answer) => if edit answer is some(value) { @fill(edit value) }
-    :repeat(branch) => @fill_branch(edit branch)
-    :choose(branches, otherwise) => {
-      @fill_branches(edit branches)
-      if edit otherwise is some(last) { @fill_block(edit last) }
-    }
-  }
-}
-
-fn Site.fill_branches(self, edit branches: [Branch]) {
-  claim every at, branch in old branches { is_filled_branch(branch, branches[at], @blanks()) }
-
-  for edit branch in branches { @fill_branch(edit branch) }
-}
-
-fn Site.fill_branch(self, edit branch: Branch) {
-  claim is_filled_branch(old branch, branch, @blanks())
-
-  @fill(edit branch.condition)
-  @fill_block(edit branch.body)
-}
-
-fn Site.fill(self, edit expression: Expression) {
-  claim is_filled(old expression, expression, @blanks())
-
-  match edit expression {
-    :literal(_) | :variable(_) | :hooked(_) => {}
-    :call(_, arguments) | :proceed(_, arguments) => @fill_all(edit arguments)
-    :group(inner) | :invert(inner) | :negate(inner) => @fill(edit inner)
-    :chain(first, operations) => {
-      @fill(edit first)
-      @fill_operands(edit operations)
-    }
-  }
-
-  if expression is :hooked(_) { expression = :literal(:text(@target)) }
-  if expression is :proceed(line, arguments) { expression = @call_inner(line, arguments) }
-}
-
-fn Site.fill_all(self, edit expressions: [Expression]) {
-  claim every at, each in old expressions { is_filled(each, expressions[at], @blanks()) }
-
-  for edit expression in expressions { @fill(edit expression) }
-}
-
-fn Site.fill_operands(self, edit operations: [Operation]) {
-  claim every at, each in old operations {
-    operations[at].operator == each.operator
-      and is_filled(each.operand, operations[at].operand, @blanks())
-  }
-
-  for edit operation in operations { @fill(edit operation.operand) }
 }

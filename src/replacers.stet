@@ -62,6 +62,3 @@ fn kind_of(graph: CallGraph, stop: Size) -> Kind {
   if not linked.is_replacing { return :plain }
   if linked.hook.is_nonreentrant { :conditional } else { :wall }
 }
-
-// The original's depth is the number of its hooks.
-pub fn shuts_off(cutoff: Size?, depth: Size) -> Bool { cutoff is some(at) and at < depth }

@@ -34,6 +34,8 @@ pub type Expression =
 
 pub data Operation { operator: Operator, operand: Expression }
 
+pub fn variables(names: [Name]) -> List<Expression> { names.map(name => Expression.variable(name)) }
+
 pub data Statement { line: Int, action: Action }
 
 pub type Action =

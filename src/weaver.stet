@@ -2,10 +2,11 @@
 part proofs/weaver
 
 import ./call_graph { CallGraph }
-import ./layers { calls_in_turn, declare_flags, has_fresh_names, outline, wrap }
+import ./layers { calls_in_turn, declare_flags, has_fresh_names, wrap }
 import ./linker { Linked }
 import ./matching { Matches }
 import ./names { Names }
+import ./outlines { outline }
 import ./problem { Problem }
 import ./replacers { Nestings }
 import ./requests { Requests }
