@@ -2,20 +2,18 @@
 // name. The outermost has the function's own name, so its callers needn't change. A hook's code is
 // the only way in to what's nested inside it, and its locals are in a function of their own.
 //
-// A nonreentrant hook's layers also keep its flag, which is true just while the hook's body runs.
-//
 // The chain ends with the original, or else with a hook that shuts off all that's inside it.
 part proofs/layers
 
+import ./busy
 import ./linker { LinkedHook }
 import ./names { Names }
 import ./rules/filling { Blanks, is_filled, is_filled_block, is_filled_branch, is_filled_statement }
-import ./rules/nesting { is_gate, is_layer, is_toggle, is_wrapped, name_of, plays, stages_of }
-import ./rules/program { declares_flags }
+import ./rules/nesting { is_layer, is_wrapped, name_of, plays, stages_of }
 import ./rules/replacing { may_cut_off }
 import ./rules/uses { are_distinct, is_in, is_in_block, is_in_branch, is_in_statement }
 import ./sites { Site }
-import ./syntax { Block, Branch, Expression, Function, Global, Hook, Name, Statement, variables }
+import ./syntax { Block, Branch, Expression, Function, Hook, Name, Statement, variables }
 import ./woven { Credit, Definition }
 
 // What one layer does for its hook, and how its name ends.
@@ -81,10 +79,10 @@ fn stage_layer(stage: Stage, hooks: [LinkedHook], original: Function, chain: [Te
   linked = hooks[stage.hook]
   function = match stage.role {
     :whole => layer(linked, original, chain[0], chain.get(1), linked.flag)
-    :gate => gate(linked, original, chain[0], chain[1], chain[3])
+    :gate => busy.gate(linked, original, chain[0], chain[1], chain[3])
     :body => layer(linked, original, chain[0], chain.get(1), none)
-    :latch => toggle(linked, original, chain[0], chain[1], true)
-    :proceed => toggle(linked, original, chain[0], chain[1], false)
+    :latch => busy.toggle(linked, original, chain[0], chain[1], true)
+    :proceed => busy.toggle(linked, original, chain[0], chain[1], false)
   }
 
   Definition { credit: linked.credit, content: :function(function) }
@@ -147,21 +145,6 @@ fn name_layers(
   chain
 }
 
-// No hook is busy when the program starts.
-pub fn declare_flags(hooks: [LinkedHook]) -> List<Definition> {
-  claim declares_flags(result, hooks)
-    and every definition in result { definition.content is :global(_) }
-
-  var definitions = List<Definition>()
-  for linked in hooks {
-    flag = linked.flag else continue
-    global = Global { name: Name { ..linked.hook.name, text: flag }, initial: :truth(false) }
-    definitions.push(Definition { credit: linked.credit, content: :global(global) })
-  }
-
-  definitions
-}
-
 // `flag` is the one that this layer has to keep, if any.
 fn layer(linked: LinkedHook, original: Function, name: Str, inner: Text?, flag: Text?) -> Function {
   require flag is none or linked.hook.kind is not :around
@@ -189,91 +172,19 @@ fn layer(linked: LinkedHook, original: Function, name: Str, inner: Text?, flag: 
     :around => {}
     :before => {
       onward = site.call_inner(line, variables(hook.parameters))
-      if flag is some(busy) { guard(edit body, line, busy, onward) }
-      add_return(edit body, onward)
+      if flag is some(global) { busy.guard(edit body, line, global, onward) }
+      body.add_return(onward)
     }
     :after => {
       onward = site.call_inner(line, variables(hook.parameters))
 
       // A call leaves each flag as it found it, so this one can be tested on the way out.
       answer = hook.result else Name { text: locals.fresh("result"), line }
-      if flag is some(busy) { guard(edit body, line, busy, :variable(answer)) }
+      if flag is some(global) { busy.guard(edit body, line, global, :variable(answer)) }
       body.statements.insert(0, Statement { line, action: :declare(answer, onward) })
-      add_return(edit body, :variable(answer))
+      body.add_return(:variable(answer))
     }
   }
 
   Function { name: Name { text: name, line }, parameters: hook.parameters + passed_on, body }
-}
-
-// Runs the hook's body with its flag set, or goes straight to `inner` if it's busy already.
-fn gate(
-  linked: LinkedHook,
-  original: Function,
-  name: Str,
-  hook_body: Text,
-  inner: Text,
-) -> Function {
-  claim result.name.text == name and result.parameters == original.parameters
-  claim is_gate(result, linked, hook_body, inner)
-
-  flag = linked.flag else panic("a nonreentrant hook has a flag")
-  line = linked.hook.name.line
-  (answer, statement) = relay(original, hook_body, line)
-  var body = Block { statements: [statement], last_line: linked.hook.body.last_line }
-  guard(edit body, line, flag, :call(Name { text: inner, line }, variables(original.parameters)))
-  add_return(edit body, :variable(answer))
-  Function { name: Name { text: name, line }, parameters: original.parameters, body }
-}
-
-// Gives the flag a value for the call inward, and the other value afterward. A latch sets it for
-// the hook's body. A `proceed` clears it, once its arguments are worked out.
-fn toggle(
-  linked: LinkedHook,
-  original: Function,
-  name: Str,
-  inner: Text,
-  is_busy: Bool,
-) -> Function {
-  claim result.name.text == name and result.parameters == original.parameters
-  claim is_toggle(result, linked, inner, is_busy)
-
-  flag = linked.flag else panic("a nonreentrant hook has a flag")
-  line = linked.hook.name.line
-  last_line = linked.hook.body.last_line
-  (answer, statement) = relay(original, inner, line)
-  var body = Block {
-    statements: [set_flag(flag, is_busy, line), statement, set_flag(flag, not is_busy, last_line)],
-    last_line,
-  }
-
-  add_return(edit body, :variable(answer))
-  Function { name: Name { text: name, line }, parameters: original.parameters, body }
-}
-
-// Returns a new local, and `var result = callee(…)`, which declares it and passes on every
-// argument.
-fn relay(original: Function, callee: Text, line: Int) -> (Name, Statement) {
-  var locals = Names(Set.of(original.parameters.map(parameter => parameter.text)))
-  answer = Name { text: locals.fresh("result"), line }
-  call = Expression.call(Name { text: callee, line }, variables(original.parameters))
-  (answer, Statement { line, action: :declare(answer, call) })
-}
-
-// Sets the flag for as long as the body runs, and returns `instead` if it's set already. The body
-// isn't put inside the `if`, since it may be nested as deeply as is allowed.
-fn guard(edit body: Block, line: Int, flag: Text, instead: Expression) {
-  leave = Block { statements: [Statement { line, action: :give_back(instead) }], last_line: line }
-  if_busy = Branch { condition: :variable(Name { text: flag, line }), body: leave }
-  body.statements.insert(0, Statement { line, action: :choose([if_busy], none) })
-  body.statements.insert(1, set_flag(flag, true, line))
-  body.statements.push(set_flag(flag, false, body.last_line))
-}
-
-fn set_flag(flag: Text, is_busy: Bool, line: Int) -> Statement {
-  Statement { line, action: :assign(Name { text: flag, line }, :literal(:truth(is_busy))) }
-}
-
-fn add_return(edit body: Block, answer: Expression) {
-  body.statements.push(Statement { line: body.last_line, action: :give_back(answer) })
 }

@@ -51,6 +51,10 @@ pub data Branch { condition: Expression, body: Block }
 // `last_line` is the line of the closing brace.
 pub data Block { statements: List<Statement>, last_line: Int }
 
+pub fn Block.add_return(edit self, answer: Expression) {
+  @statements.push(Statement { line: @last_line, action: :give_back(answer) })
+}
+
 pub data Function { name: Name, parameters: List<Name>, body: Block }
 
 // A global starts as a literal, so no hook can run before every global has a value.

@@ -1,8 +1,9 @@
 // Puts the sources together as one plain program.
 part proofs/weaver
 
+import ./busy
 import ./call_graph { CallGraph }
-import ./layers { calls_in_turn, declare_flags, has_fresh_names, wrap }
+import ./layers { calls_in_turn, has_fresh_names, wrap }
 import ./linker { Linked }
 import ./matching { Matches }
 import ./names { Names }
@@ -59,7 +60,7 @@ pub fn weave(linked: Linked, edit warnings: List<Problem>) -> List<Definition> {
   nestings = nest_all(matches, requests, linked)
   cutoffs = replacers.find_cutoffs(graph, nestings)
 
-  var program = declare_flags(linked.hooks), names = copy linked.names
+  var program = busy.declare_flags(linked.hooks), names = copy linked.names
   for file, source in linked.sources {
     invariant is_sound(program, names, linked, file, 0)
 
