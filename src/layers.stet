@@ -9,24 +9,13 @@ import ./busy
 import ./linker { LinkedHook }
 import ./names { Names }
 import ./rules/filling { Blanks, is_filled, is_filled_block, is_filled_branch, is_filled_statement }
-import ./rules/nesting { is_layer, is_wrapped, name_of, plays, stages_of }
+import ./rules/nesting { is_layer, is_wrapped, name_of, plays }
 import ./rules/replacing { may_cut_off }
 import ./rules/uses { are_distinct, is_in, is_in_block, is_in_branch, is_in_statement }
 import ./sites { Site }
+import ./stages { Role, Stage, name_layers, plan }
 import ./syntax { Block, Branch, Expression, Function, Hook, Name, Statement, variables }
 import ./woven { Credit, Definition }
-
-// What one layer does for its hook, and how its name ends.
-pub table Role | suffix: Str {
-  whole        | ""
-  gate         | ""
-  latch        | ""
-  body         | "__body"
-  proceed      | "__proceed"
-}
-
-// `hook` is a position among the hooks.
-pub data Stage { hook: Size, role: Role }
 
 // Each layer but the outermost has a name of its own, which nothing else had. It has a `_`, which
 // no built-in does.
@@ -54,7 +43,7 @@ pub fn wrap(
   claim is_wrapped(result, original, credit, nesting, cutoff, hooks)
   claim has_fresh_names(result, old names, names)
 
-  stages = stages_in(nesting, cutoff, hooks)
+  stages = plan(nesting, cutoff, hooks)
   chain = name_layers(original.name.text, stages, cutoff is none, hooks, edit names)
   var definitions = List<Definition>()
   for depth, stage in stages {
@@ -79,70 +68,17 @@ fn stage_layer(stage: Stage, hooks: [LinkedHook], original: Function, chain: [Te
   linked = hooks[stage.hook]
   function = match stage.role {
     :whole => layer(linked, original, chain[0], chain.get(1), linked.flag)
-    :gate => busy.gate(linked, original, chain[0], chain[1], chain[3])
+    :gate => {
+      // While the hook is busy, a call skips its other two layers.
+      [name, body, _proceed, beyond, ..] = chain else panic("a gate has three layers inside it")
+      busy.gate(linked, original, name, body, beyond)
+    }
     :body => layer(linked, original, chain[0], chain.get(1), none)
     :latch => busy.toggle(linked, original, chain[0], chain[1], true)
     :proceed => busy.toggle(linked, original, chain[0], chain[1], false)
   }
 
   Definition { credit: linked.credit, content: :function(function) }
-}
-
-// An around hook can return from anywhere, and proceed in the middle of an expression. So if it's
-// nonreentrant, its flag is kept by a layer on each side of its body. One that shuts off the rest
-// has nothing to pass a call on to, and just needs a latch on the outside.
-fn stages_in(nesting: [Size], cutoff: Size?, hooks: [LinkedHook]) -> List<Stage> {
-  claim result == stages_of(nesting, cutoff, hooks)
-
-  var stages = List<Stage>()
-  for id in nesting[..(cutoff else nesting.size)] {
-    if hooks[id].hook.is_nonreentrant and hooks[id].hook.kind is :around {
-      stages.push(Stage { hook: id, role: :gate })
-      stages.push(Stage { hook: id, role: :body })
-      stages.push(Stage { hook: id, role: :proceed })
-    } else {
-      stages.push(Stage { hook: id, role: :whole })
-    }
-  }
-
-  if cutoff is some(depth) {
-    last = nesting[depth]
-    if hooks[last].hook.is_nonreentrant {
-      stages.push(Stage { hook: last, role: :latch })
-      stages.push(Stage { hook: last, role: :body })
-    } else {
-      stages.push(Stage { hook: last, role: :whole })
-    }
-  }
-
-  stages
-}
-
-// Returns a name for each stage, and then one for the original if that's woven.
-fn name_layers(
-  target: Text,
-  stages: [Stage],
-  has_original: Bool,
-  hooks: [LinkedHook],
-  edit names: Names,
-) -> List<Text> {
-  require has_original or not stages.is_empty()
-  claim result.size == stages.size + Int(has_original)
-    and result[0] == target
-    and are_fresh(result, old names, names)
-
-  var chain: List<Text> = [target]
-  for depth in 1..stages.size + Int(has_original) {
-    chain.push(names.fresh(match stages.get(depth) {
-      some(next) => {
-        linked = hooks[next.hook]
-        "{target}__{linked.credit.owner}__{linked.hook.name.text}{next.role.suffix}"
-      }
-      none => "{target}__original"
-    }))
-  }
-
-  chain
 }
 
 // `flag` is the one that this layer has to keep, if any.

@@ -1,16 +1,6 @@
 // Weaving adds no call to a hook's code but that of the next layer in.
 part of layers
 
-// Each name but the first is new, and has a `_`.
-spec fn are_fresh(chain: [Text], before: Names, after: Names) -> Bool {
-  (every name in before.taken { after.taken.has(name) }) and every j in 1..chain.size {
-    chain[j].has('_')
-      and after.taken.has(chain[j])
-      and not before.taken.has(chain[j])
-      and every i in 1..j { chain[i] != chain[j] }
-  }
-}
-
 spec fn is_stage(
   definition: Definition,
   stage: Stage,

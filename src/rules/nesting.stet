@@ -1,6 +1,6 @@
 // How a function and its hooks have to look once they're woven into layers.
-import ../layers { Role, Stage }
 import ../linker { LinkedHook }
+import ../stages { Role, Stage }
 import ../syntax { Expression, Function, Hook, Statement }
 import ../woven { Credit, Definition }
 import ./filling { Blanks, are_variables, is_filled_block, is_filled_statement }
