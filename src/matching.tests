@@ -2,7 +2,7 @@ import server/scenarios { CommandResult, run_command, write_file }
 import ./commands { check_run }
 import ./helpers { output_of, warnings_in, woven_text }
 import ./main { with_tool }
-import ./model
+import ./model/model
 
 const core = `
   fn file.save(path) {}

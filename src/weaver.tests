@@ -1,141 +1,14 @@
 import random
 import server/scenarios
 import ./commands { Files, check_run }
-import ./credits { check_credits }
-import ./cycles { check_cycle, check_ring }
-import ./helpers { error_in, output_of, warnings_in, woven_text }
+import ./helpers { woven_text }
 import ./main { with_tool }
-import ./marks { check_losses, check_marks }
-import ./model { Hook, Order, Way, World }
-import ./playing
-import ./tracing { check_routes }
-import ./worlds
-
-// The hooks that the woven program's comment lists for a function.
-fn listed_hooks(woven: Str, target: Str) -> List<Text> {
-  (_, some(rest)) = woven.cut_text("# {target}, from the outside in:") else return []
-  var labels = List<Text>()
-  for line in rest.lines()[1..] {
-    words = line.words().list()
-    if words[2] == "the" { break }
-    labels.push(words[if words[2] == "nonreentrant" { 4 } else { 3 }])
-  }
-
-  labels
-}
-
-// These leave out the file and the line.
-fn match_warnings(world: World, hook: Hook) -> List<Text> {
-  start = "warning: the hook {hook.label}"
-  named = world.targets().filter(target => hook.names(target))
-  fitted = world.targets().filter(target => Hook { ..hook, exceptions: [] }.names(target))
-  if fitted.is_empty() {
-    patterns = model.quoted(hook.patterns).join(" or ")
-    return ["{start} matches nothing: the core has no function {patterns}"]
-  }
-
-  if named.is_empty() {
-    return ["{start} matches nothing: `except` leaves out every function that it would match"]
-  }
-
-  var warnings = List<Text>()
-  for pattern in hook.patterns {
-    if world.targets().any(target => model.fits(pattern, target.name)) { continue }
-    warnings.push("warning: the pattern \"{pattern}\" of the hook {hook.label} fits no function")
-  }
-
-  for pattern in hook.exceptions {
-    if fitted.any(target => model.fits(pattern, target.name)) { continue }
-    warnings.push(
-      "warning: the exception \"{pattern}\" of the hook {hook.label} leaves nothing out"
-    )
-  }
-
-  skipped = named.filter(target => not hook.is_on(target)).map(target => target.name)
-  if not skipped.is_empty() {
-    count = hook.parameters.size.with_noun("parameter", "parameters")
-    warnings.push("{start} names {count}, too many to match {skipped.join(", ")}")
-  }
-
-  if layer_warning(world, hook) is some(warning) { warnings.push(warning) }
-  warnings
-}
-
-fn layer_warning(world: World, hook: Hook) -> Text? {
-  names = world.targets().filter(target => hook.is_on(target)).map(target => target.name)
-  layers = names.filter(name => names.any(other => name.starts_with("{other}__")))
-  layer = try layers.first()
-  base = try names.filter(name => layer.starts_with("{name}__")).min_by(name => name.size)
-  more = if layers.size > 1 { " (and {layers.size - 1} more)" } else { "" }
-  "warning: the hook {hook.label} is on both {base} and {layer}, "
-    + "which looks like a woven layer of it{more}"
-}
-
-fn warnings_for(world: World) -> List<Text> {
-  var warnings = world.hooks.flat_map(hook => match_warnings(world, hook))
-  for order in world.orders {
-    if late_warning(world, order) is some(warning) {
-      warnings.push(warning)
-      continue
-    }
-
-    pairs = world.pairs_under(order)
-    if pairs.any(((left, right)) => order.depends_on_nesting(left, right)) { continue }
-    reason = if pairs.is_empty() {
-      "they share no function"
-    } else {
-      "after hooks start last however they nest, so use `outside` or `inside`"
-    }
-
-    warnings.push("warning: `{order.source()}` has no effect: {reason}")
-  }
-
-  warnings
-}
-
-fn late_warning(world: World, order: Order) -> Text? {
-  targets = world.targets().filter(target => world.late_start(order, target) is not none)
-  target = try targets.first()
-  (late, early) = try world.late_start(order, target)
-  more = if targets.size > 1 { " (and {targets.size - 1} more)" } else { "" }
-  "warning: despite `{order.source()}`, {early.label} starts before the after hook {late.label} "
-    + "on {target.name}{more}"
-}
-
-// Returns whether the world could be woven.
-fn check_world(world: World) -> Bool {
-  texts = world.sources()
-  var sources = List<Str>()
-  for text in texts { sources.push(text) }
-  targets = world.targets()
-  if targets.first_where(target => world.nestings(target).is_empty()) is some(target) {
-    check_cycle(error_in(sources), world, target, sources)
-    return false
-  }
-
-  woven = woven_text(sources)
-  for target in targets {
-    expect listed_hooks(woven, target.name) == world.nesting(target).map(hook => hook.label)
-    check_marks(woven, world, target)
-  }
-
-  log = playing.play_out(world).log
-  expect output_of(sources) == log.join("; ")
-
-  // What's printed does the same when it's read back as a core with no plugins.
-  expect output_of([woven]) == log.join("; ")
-  check_credits(woven, world, sources)
-  var warnings = warnings_in(sources)
-  check_losses(edit warnings, world, sources)
-  if not world.can_line_up() {
-    expect warnings.last() is some(last) and last.contains("form a cycle")
-    check_ring(warnings.remove(warnings.size - 1), world, sources)
-  }
-
-  check_routes(edit warnings, world, sources)
-  expect warnings.map(warning => "{warning.cut(' ').1 else ""}") == warnings_for(world)
-  true
-}
+import ./model/checks { check_world }
+import ./model/model { Way, World }
+import ./model/playing
+import ./model/tracing
+import ./model/warnings { late_warning, layer_warning }
+import ./model/worlds
 
 test "each sort of warning has its place in the order" with scenarios {
   editor = `

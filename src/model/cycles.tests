@@ -1,5 +1,5 @@
 // Reads a cycle out of an error as its user would, and checks each step against the model.
-import ./helpers
+import ../helpers
 import ./model { Function, Hook, Order, World }
 
 // A request, and where the error says that it's written.

@@ -1,6 +1,6 @@
 // Works out which of a world's hooks can set themselves off, and follows each route that's shown.
+import ../helpers { line_at }
 import ./code { Step }
-import ./helpers { line_at }
 import ./model { Hook, Ways, World }
 
 // A hook and a function can be shown by one label, and so can a plugin's function and the core's.

@@ -1,6 +1,6 @@
 // Checks the credit on every line of a woven world. Its sources have one statement to a line, so
 // each function's credits have to run through its source line by line.
-import ./helpers { line_at }
+import ../helpers { line_at }
 import ./model { World }
 
 data Line { code: Text, file: Text, number: Int, source: Text }

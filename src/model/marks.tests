@@ -1,5 +1,5 @@
 // Checks what a woven world says of the code that's shut off.
-import ./helpers { line_at }
+import ../helpers { line_at }
 import ./model { Function, World }
 
 // Just what the model shuts off is marked, and just the other entries have code. An entry's
