@@ -16,11 +16,14 @@ pub fn parse_all(texts: [Str]) -> List<Source> {
   sources
 }
 
-// The line at a place such as b:3.
-pub fn line_at(place: Str, texts: [Str]) -> Text {
-  number = place[2..].to_int() else panic("{place} isn't a place")
-  texts[Int(place[0]) - 'a'].lines()[number - 1]
+// A place in those files, which messages and credits write as b:3. `file` is a position.
+pub data Place { file: Size, line: Int }
+
+pub fn Place.new(text: Str) -> Place {
+  Place { file: Int(text[0]) - 'a', line: text[2..].to_int() else panic("{text} isn't a place") }
 }
+
+pub fn line_at(place: Place, texts: [Str]) -> Text { texts[place.file].lines()[place.line - 1] }
 
 pub fn weave(texts: [Str]) -> List<Definition> {
   var warnings = List<Problem>()

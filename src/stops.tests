@@ -3,7 +3,7 @@
 import random
 import server/scenarios
 import ./commands { Files, check_stopped, demo_files }
-import ./helpers { line_at, output_of, woven_text }
+import ./helpers { Place, line_at, output_of, woven_text }
 import ./main { with_tool }
 
 const fault = "text(1 / 0)"
@@ -108,7 +108,7 @@ test "a fault is placed at its own statement, whoever's code led there" (seed: u
   var rng = random.new(seed)
   files = make_chain(fault, edit rng)
   sources = files.map(text => text[..])
-  expect line_at(place_of_stop(sources, "can't work out 1 / 0"), sources).contains(fault)
+  expect line_at(Place(place_of_stop(sources, "can't work out 1 / 0")), sources).contains(fault)
 }
 
 test "an endless recursion is stopped at the call that was under way" with scenarios {
@@ -156,7 +156,7 @@ test "an endless recursion is stopped at a statement, where its credit says it i
   sources = files.map(text => text[..])
   woven = woven_text(sources)
   reason = "calls are nested too deeply"
-  (code, credit) = line_at(place_of_stop([woven], reason), [woven]).cut_last('#')
+  (code, credit) = line_at(Place(place_of_stop([woven], reason)), [woven]).cut_last('#')
   expect code.starts_with("  ") and code.trim() != "}"
   expect place_of_stop(sources, reason) == credit?.cut_last(' ').1
 }

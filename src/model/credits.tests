@@ -1,16 +1,16 @@
 // Checks the credit on every line of a woven world. Its sources have one statement to a line, so
 // each function's credits have to run through its source line by line.
-import ../helpers { line_at }
-import ./model { World }
+import ../helpers { Place, line_at }
+import ./model { Hook, World }
 
-data Line { code: Text, file: Text, number: Int, source: Text }
+data Line { code: Text, place: Place, source: Text }
 
 pub fn check_credits(woven: Str, world: World, sources: [Str]) {
   lines =
     woven.lines().filter(line => not line.is_empty()).map(line => read_line(line, world, sources))
   for at, line in lines {
     if line.code.starts_with("#") {
-      check_comment(line, world)
+      check_comment(line, world, sources)
     } else if line.code.starts_with("fn ") {
       size = lines[at..].find_where(later => later.code == "}") else panic("it has no end")
       check_function(lines[at..=at + size], sources)
@@ -25,44 +25,45 @@ pub fn check_credits(woven: Str, world: World, sources: [Str]) {
   }
 }
 
+// The place has to be the hook's first line, in its plugin's file.
+pub fn check_heading(place: Place, hook: Hook, world: World, sources: [Str]) {
+  expect line_at(place, sources) == "{hook.heading()} \{"
+  expect world.owners[place.file] == hook.plugin
+}
+
 fn read_line(line: Str, world: World, sources: [Str]) -> Line {
   (code, some(credit)) = line.cut_last('#') else panic("no credit: {line}")
-  (owner, some(place)) = credit.trim().cut(' ') else panic("no place: {line}")
-  expect owner == world.owners[Int(place[0]) - 'a']
-  Line {
-    code: code.trim_end(),
-    file: place[..1],
-    number: place[2..].to_int() else panic("no line number: {line}"),
-    source: line_at(place, sources),
-  }
+  (owner, some(written)) = credit.trim().cut(' ') else panic("no place: {line}")
+  place = Place(written)
+  expect owner == world.owners[place.file]
+  Line { code: code.trim_end(), place, source: line_at(place, sources) }
 }
 
 // A hook's entry is credited to its heading, and the others to the function's.
-fn check_comment(line: Line, world: World) {
+fn check_comment(line: Line, world: World, sources: [Str]) {
   entry = line.code.trim_suffix(" (never runs)")
   if world.hooks.first_where(hook => entry.ends_with(" {hook.label}")) is some(hook) {
     expect entry.ends_with(". {hook.sort()} {hook.label}")
-    expect line.source == "{hook.heading()} \{"
-      and world.owners[Int(line.file[0]) - 'a'] == hook.plugin
+    check_heading(line.place, hook, world, sources)
   } else {
     name = line.source.trim_prefix("fn ").cut('(').0
     expect line.code == "# {name}, from the outside in:" or entry.ends_with(". the original")
-    expect line.source.starts_with("fn ") and world.owners[Int(line.file[0]) - 'a'] == "core"
+    expect line.source.starts_with("fn ") and world.owners[line.place.file] == "core"
   }
 }
 
 fn check_function(lines: [Line], sources: [Str]) {
   heading = lines[0]
-  first = heading.number
+  first = heading.place.line
   var written = List<Int>(), last = first + 1
-  while line_at("{heading.file}:{last}", sources) != "}" {
+  while line_at(Place { ..heading.place, line: last }, sources) != "}" {
     written.push(last)
     last += 1
   }
 
   // The weaver adds an after hook's call inward, and a `return` to all but an around hook. It takes
   // four lines to test and set a flag, and one to clear it.
-  numbers = lines[1..lines.size - 1].map(line => line.number)
+  numbers = lines[1..lines.size - 1].map(line => line.place.line)
   guard = List.filled(4, first)
   expect match heading.source.words().list() {
     ["fn", ..] | ["around", ..] => numbers == written
@@ -77,6 +78,6 @@ fn check_function(lines: [Line], sources: [Str]) {
     else => false
   }
 
-  expect lines[lines.size - 1].number == last
-  expect lines.all(line => line.file == heading.file)
+  expect lines[lines.size - 1].place.line == last
+  expect lines.all(line => line.place.file == heading.place.file)
 }

@@ -1,5 +1,5 @@
 // Reads a cycle out of an error as its user would, and checks each step against the model.
-import ../helpers
+import ../helpers { Place, line_at }
 import ./model { Function, Hook, Order, World }
 
 // A request, and where the error says that it's written.
@@ -101,7 +101,7 @@ fn hook_called(label: Str, world: World, target: Function) -> Hook {
 // Looks up the line that the step points to, and not the request that it quotes.
 fn citation_in(step: Str, world: World, sources: [Str]) -> Citation {
   place = step.cut_last(' ').1 else panic("{step} has no place")
-  line = helpers.line_at(place, sources)
+  line = line_at(Place(place), sources)
   order = world.orders.first_where(order => order.source() == line)
     else panic("there's no request at {place}")
   Citation { order, place }

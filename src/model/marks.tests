@@ -1,5 +1,6 @@
 // Checks what a woven world says of the code that's shut off.
-import ../helpers { line_at }
+import ../helpers { Place }
+import ./credits { check_heading }
 import ./model { Function, World }
 
 // Just what the model shuts off is marked, and just the other entries have code. An entry's
@@ -35,7 +36,6 @@ pub fn check_losses(edit warnings: List<Text>, world: World, sources: [Str]) {
     (place, message) = warning.cut_text(": warning: ")
     expect message
       == "{replacer.label} doesn't proceed, so the hook {hook.label} never runs on {target.name}{more}"
-    expect line_at(place, sources) == "{hook.heading()} \{"
-    expect world.owners[Int(place[0]) - 'a'] == hook.plugin
+    check_heading(Place(place), hook, world, sources)
   }
 }

@@ -1,5 +1,6 @@
 // Works out which of a world's hooks can set themselves off, and follows each route that's shown.
-import ../helpers { line_at }
+import ../helpers { Place }
+import ./credits { check_heading }
 import ./code { Step }
 import ./model { Hook, Ways, World }
 
@@ -92,8 +93,7 @@ pub fn check_routes(edit warnings: List<Text>, world: World, sources: [Str]) {
     (place, some(route)) = shown[at].cut_text(
       ": warning: the hook {hook.label} can set itself off: "
     ) else panic("{shown[at]} isn't about {hook.label}")
-    expect line_at(place, sources) == "{hook.heading()} \{"
-    expect world.owners[Int(place[0]) - 'a'] == hook.plugin
+    check_heading(Place(place), hook, world, sources)
 
     labels = route.split_text(" -> ").map(label => "{label}")
     expect labels[0] == hook.label and labels.size - 1 == fewest_steps(world, hook)
