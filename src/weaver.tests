@@ -72,7 +72,7 @@ test "hooks with many requests among them nest as the model does, or show a real
   set_time_limit(120s)
   var rng = random.new(3), woven = 0
   for _ in 0..300 {
-    if check_world(worlds.make_tangle(edit rng)) { woven += 1 }
+    if check_world(worlds.make_dense_requests(edit rng)) { woven += 1 }
   }
 
   // No pair has two requests, so each of the others has a cycle of three steps or more.
@@ -83,7 +83,7 @@ test "requests that can't be lined up are shown as a cycle, whichever hooks they
   set_time_limit(120s)
   var rng = random.new(4), woven_rings = 0
   for _ in 0..1000 {
-    world = worlds.make_rivals(edit rng)
+    world = worlds.make_rings_across_functions(edit rng)
     if check_world(world) and not world.can_line_up() { woven_rings += 1 }
   }
 
@@ -94,7 +94,7 @@ test "a ring is shown just when the hooks can't be lined up, however the request
   set_time_limit(120s)
   var rng = random.new(5), rings = 0, line_ups = 0
   for _ in 0..2000 {
-    world = worlds.make_strangers(edit rng)
+    world = worlds.make_rings_with_mixed_sides(edit rng)
     if not check_world(world) { continue }
     if world.can_line_up() { line_ups += 1 } else { rings += 1 }
   }
@@ -106,7 +106,7 @@ test "a request whose first side starts late is woven with a warning, unless it 
   set_time_limit(120s)
   var rng = random.new(6), refused = 0, warned = 0, warned_of_more = 0
   for _ in 0..1000 {
-    world = worlds.make_neighbors(edit rng)
+    world = worlds.make_late_starts(edit rng)
     if not check_world(world) {
       refused += 1
     } else if late_warning(world, world.orders[0]) is some(warning) {
@@ -121,7 +121,7 @@ test "nonreentrant hooks of each kind are often passed through, just as the mode
   set_time_limit(120s)
   var rng = random.new(7), passes = Map<Text, Int>()
   for _ in 0..300 {
-    world = worlds.make_echoes(edit rng)
+    world = worlds.make_calls_while_busy(edit rng)
     expect check_world(world)
     passed_through = playing.play_out(world).passed_through
     for hook in world.hooks {
@@ -136,7 +136,7 @@ test "a hook is said to set itself off just when the model finds a route, howeve
   set_time_limit(120s)
   var rng = random.new(8), without = 0, short = 0, long = 0
   for _ in 0..500 {
-    world = worlds.make_maze(edit rng)
+    world = worlds.make_long_routes(edit rng)
     expect check_world(world)
     for hook in world.hooks {
       match tracing.fewest_steps(world, hook) {
@@ -153,7 +153,7 @@ test "a replacing hook shuts off what the model says, and never what a call coul
   set_time_limit(120s)
   var rng = random.new(9), shut_off = 0, latched = 0, passed = 0
   for _ in 0..300 {
-    world = worlds.make_usurpers(edit rng)
+    world = worlds.make_replacing_hooks(edit rng)
     expect check_world(world)
     passed_through = playing.play_out(world).passed_through
     passed += world.hooks.count(hook => hook.is_replacing() and passed_through.has(hook.label))
@@ -170,7 +170,7 @@ test "only code that's kept is a way back, however many other ways back it takes
   set_time_limit(120s)
   var rng = random.new(11), dead_ways = 0, cascades = 0
   for _ in 0..300 {
-    world = worlds.make_detours(edit rng)
+    world = worlds.make_dependent_ways_back(edit rng)
     expect check_world(world)
     rounds = world.rounds()
     cascades += Int(rounds.size > 3)
@@ -191,7 +191,7 @@ test "a hook is flagged just when it's on a function and on what looks like a la
   set_time_limit(120s)
   var rng = random.new(10), quiet = 0, warned = 0, warned_of_more = 0
   for _ in 0..300 {
-    world = worlds.make_lookalikes(edit rng)
+    world = worlds.make_lookalike_layers(edit rng)
     expect check_world(world)
     for hook in world.hooks {
       match layer_warning(world, hook) {

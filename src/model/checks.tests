@@ -14,7 +14,7 @@
 //   credits   each line's credit
 //   cycles    cycles and rings
 //
-// worlds.tests makes random worlds, of a sort for each rule.
+// worlds.tests makes random worlds, of a sort for each rule, from the parts in maker.tests.
 import ../helpers { error_in, output_of, warnings_in, woven_text }
 import ./credits { check_credits }
 import ./cycles { check_cycle, check_ring }
