@@ -1,8 +1,12 @@
 // When a nonreentrant hook is busy, and the code that keeps track of that.
+import random
 import server/scenarios
 import ./commands { check_run }
 import ./helpers { output_of, woven_text }
 import ./main { with_tool }
+import ./model/checks { check_world }
+import ./model/playing
+import ./model/worlds
 
 test "a nonreentrant hook's flag is kept by code that's credited to its first and last lines" {
   plugin = `
@@ -191,4 +195,19 @@ test "a nonreentrant hook is busy in `proceed`'s arguments, but not in the call"
     `
   printed = "see 2; see 1; see 0; left 0 3; left 1 3; left 2 3; 3; see 9; 6; see 0; left 0 3; 0"
   with_tool(() => check_run([("core.wv", core), ("watch.wv", watch)], printed))
+}
+
+test "nonreentrant hooks of each kind are often passed through, just as the model's are" {
+  set_time_limit(120s)
+  var rng = random.new(7), passes = Map<Text, Int>()
+  for _ in 0..300 {
+    world = worlds.make_calls_while_busy(edit rng)
+    expect check_world(world)
+    passed_through = playing.play_out(world).passed_through
+    for hook in world.hooks {
+      if passed_through.has(hook.label) { passes.increment(hook.kind.name) }
+    }
+  }
+
+  expect passes.size == 3 and passes.all((_, count) => count >= 50)
 }

@@ -1,7 +1,11 @@
+import random
 import server/scenarios
 import ./commands { Files, check_refused, check_run, check_woven }
 import ./helpers { output_of, warnings_in, woven_text }
 import ./main { with_tool }
+import ./model/checks { check_world }
+import ./model/playing
+import ./model/worlds
 
 pub const core = `
   fn f(a) { return a }
@@ -235,6 +239,23 @@ test "a `proceed` counts wherever it stands, and whatever the conditions" {
 
   woven = woven_text([core, "plugin p\naround h on \"f\" \{ {body} }"])
   expect woven.contains("fn f__original(a)") and not woven.contains("never runs")
+}
+
+test "a replacing hook shuts off what the model says, and never what a call could get to" {
+  set_time_limit(120s)
+  var rng = random.new(9), shut_off = 0, latched = 0, passed = 0
+  for _ in 0..300 {
+    world = worlds.make_replacing_hooks(edit rng)
+    expect check_world(world)
+    passed_through = playing.play_out(world).passed_through
+    passed += world.hooks.count(hook => hook.is_replacing() and passed_through.has(hook.label))
+    for target in world.targets() {
+      shut_off += world.shut_off(target).size
+      latched += Int(world.replacer(target) is some(hook) and hook.is_nonreentrant)
+    }
+  }
+
+  expect shut_off >= 300 and latched >= 100 and passed >= 100
 }
 
 // What's shut off is still checked

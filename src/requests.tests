@@ -1,7 +1,11 @@
+import random
 import server/scenarios
 import ./commands { Files, check_refused }
 import ./helpers { error_in, output_of, warnings_in }
 import ./main { with_tool }
+import ./model/checks { check_world }
+import ./model/warnings { late_warning }
+import ./model/worlds
 
 const editor = """
   fn open() \{ print("open") }
@@ -155,6 +159,17 @@ test "a cycle can take its steps from several files" with scenarios {
   with_tool(() => check_refused(files, messages))
 }
 
+test "hooks with many requests among them nest as the model does, or show a real cycle" {
+  set_time_limit(120s)
+  var rng = random.new(3), woven = 0
+  for _ in 0..300 {
+    if check_world(worlds.make_dense_requests(edit rng)) { woven += 1 }
+  }
+
+  // No pair has two requests, so each of the others has a cycle of three steps or more.
+  expect 150 < woven < 270
+}
+
 // Rings
 
 test "a ring of requests is shown, even if its hooks are never all compared" {
@@ -230,6 +245,29 @@ test "a hook that goes ahead of its own plugin can be in a ring with the plugin'
     == "a:1: warning: these requests form a cycle, though no hooks do: {route}"
 }
 
+test "requests that can't be lined up are shown as a cycle, whichever hooks they're about" {
+  set_time_limit(120s)
+  var rng = random.new(4), woven_rings = 0
+  for _ in 0..1000 {
+    world = worlds.make_rings_across_functions(edit rng)
+    if check_world(world) and not world.can_line_up() { woven_rings += 1 }
+  }
+
+  expect woven_rings >= 30
+}
+
+test "a ring is shown just when the hooks can't be lined up, however the requests name them" {
+  set_time_limit(120s)
+  var rng = random.new(5), rings = 0, line_ups = 0
+  for _ in 0..2000 {
+    world = worlds.make_rings_with_mixed_sides(edit rng)
+    if not check_world(world) { continue }
+    if world.can_line_up() { line_ups += 1 } else { rings += 1 }
+  }
+
+  expect rings >= 500 and line_ups >= 500
+}
+
 // Late starts
 
 test "a plugin with only after hooks on one function is still ordered on the others" {
@@ -276,6 +314,21 @@ test "a plugin starts late if the hooks other than the one it's ordered against 
   order = each("order p before p.enter", "order p.leave before p")
   expect warnings_in([order, editor, p])
     == ["a:1: warning: despite `{order}`, p.enter starts before the after hook p.leave on save"]
+}
+
+test "a request whose first side starts late is woven with a warning, unless it names both hooks" {
+  set_time_limit(120s)
+  var rng = random.new(6), refused = 0, warned = 0, warned_of_more = 0
+  for _ in 0..1000 {
+    world = worlds.make_late_starts(edit rng)
+    if not check_world(world) {
+      refused += 1
+    } else if late_warning(world, world.orders[0]) is some(warning) {
+      if warning.ends_with("more)") { warned_of_more += 1 } else { warned += 1 }
+    }
+  }
+
+  expect refused >= 30 and warned >= 30 and warned_of_more >= 30
 }
 
 // Requests that have no effect

@@ -1,8 +1,13 @@
 // A nonreentrant replacing hook only shuts off the rest where no kept code leads it back.
+import random
 import server/scenarios
 import ./commands { Files, check_run, check_woven }
 import ./helpers { output_of, warnings_in, woven_text }
 import ./main { with_tool }
+import ./model/checks { check_world }
+import ./model/model { Way }
+import ./model/tracing
+import ./model/worlds
 import ./replacers { core }
 
 const plain_is_beaten = "plain.wv:2: warning: fancy.format doesn't proceed, so the hook plain.format never runs on buffer.format"
@@ -224,4 +229,25 @@ test "an original is a way back if calls can pass through the hook that replaces
     nonreentrant around h on "log.write" (line) { log.write("quiet " + line) }
     `
   with_tool(() => check_run(rivals_with(mute), "[quiet x]; <x>"))
+}
+
+test "only code that's kept is a way back, however many other ways back it takes to keep it" {
+  set_time_limit(120s)
+  var rng = random.new(11), dead_ways = 0, cascades = 0
+  for _ in 0..300 {
+    world = worlds.make_dependent_ways_back(edit rng)
+    expect check_world(world)
+    rounds = world.rounds()
+    cascades += Int(rounds.size > 3)
+    ways = rounds[rounds.size - 1]
+    all_code =
+      Map.of(ways.keys(), name => (name, Way { ..ways[name], passed: ways[name].nesting.size }))
+    dead_ways += ways.count((name, way) => {
+      way.replacer() is some(hook)
+        and hook.is_nonreentrant
+        and tracing.can_call(world, hook, name, all_code)
+    })
+  }
+
+  expect dead_ways >= 100 and cascades >= 30
 }

@@ -1,7 +1,7 @@
 // Works out which of a world's hooks can set themselves off, and follows each route that's shown.
 import ../helpers { Place }
-import ./credits { check_heading }
 import ./code { Step }
+import ./credits { check_heading }
 import ./model { Hook, Ways, World }
 
 // A hook and a function can be shown by one label, and so can a plugin's function and the core's.

@@ -1,7 +1,11 @@
+import random
 import server/scenarios
 import ../commands { check_run, run_on }
 import ../helpers { warnings_in }
 import ../main { with_tool }
+import ../model/checks { check_world }
+import ../model/warnings { layer_warning }
+import ../model/worlds
 
 // Weaves two plugins into an editor, and returns the result, for a third to be added to.
 fn woven_editor() -> Text {
@@ -59,4 +63,21 @@ test "the warning about layers comes after a hook's others about matching, and b
     "b:3: warning: the hook p.inner is on both f__a and f__a__b, which looks like a woven layer of it",
     "b:2: warning: the hook p.wide can set itself off: p.wide -> f -> p.wide",
   ]
+}
+
+test "a hook is flagged just when it's on a function and on what looks like a layer of that" {
+  set_time_limit(120s)
+  var rng = random.new(10), quiet = 0, warned = 0, warned_of_more = 0
+  for _ in 0..300 {
+    world = worlds.make_lookalike_layers(edit rng)
+    expect check_world(world)
+    for hook in world.hooks {
+      match layer_warning(world, hook) {
+        none => quiet += 1
+        some(warning) => if warning.ends_with("more)") { warned_of_more += 1 } else { warned += 1 }
+      }
+    }
+  }
+
+  expect quiet >= 100 and warned >= 100 and warned_of_more >= 100
 }

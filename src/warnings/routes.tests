@@ -1,7 +1,11 @@
+import random
 import server/scenarios
 import ../commands { Files, check_run }
 import ../helpers { warnings_in }
 import ../main { with_tool }
+import ../model/checks { check_world }
+import ../model/tracing
+import ../model/worlds
 
 const core = `
   fn log.write(line) { print(line) }
@@ -162,4 +166,21 @@ test "a built-in is no stop, but a function of the core that takes its name is" 
   plugin = `plugin p` + "\n" + `before h on "*" { print(1) }`
   expect routes_in([core, plugin]) == []
   expect routes_in(["fn print(line) \{}", plugin]) == ["p.h -> print -> p.h"]
+}
+
+test "a hook is said to set itself off just when the model finds a route, however long" {
+  set_time_limit(120s)
+  var rng = random.new(8), without = 0, short = 0, long = 0
+  for _ in 0..500 {
+    world = worlds.make_long_routes(edit rng)
+    expect check_world(world)
+    for hook in world.hooks {
+      match tracing.fewest_steps(world, hook) {
+        none => without += 1
+        some(steps) => if steps < 5 { short += 1 } else { long += 1 }
+      }
+    }
+  }
+
+  expect without >= 300 and short >= 300 and long >= 50
 }
