@@ -19,8 +19,8 @@ None.
    ordinary hook would.
 10. A weave that succeeds warns that a hook can set itself off exactly when a route leads from its
     body back to it, and the route shown is real.
-11. Code that can run is never left out, and code that's left out never keeps other code in. A listed
-    hook or original is left out exactly when it's marked `(never runs)`, and a hook gets the
+11. Code that can run is never left out, and code that's left out never keeps other code in. A
+    listed hook or original is left out exactly when it's marked `(never runs)`, and a hook gets the
     warning that it never runs exactly when it's so marked on some function.
 12. A stopped run names the statement that was running, by the file and line of its credit.
 13. Each line that a run prints is written out before the program goes on.
@@ -47,7 +47,8 @@ These are the ones that neither SPEC.md nor README.md gives.
 ### Messages
 - Weaving stops at the first error, and prints no program. Warnings found before it are still shown.
 - The warnings about matching come first, then those about routes, and then those about requests.
-  A hook's own go in this order: idle patterns, skipped functions, and what looks like a woven layer.
+  A hook's own go in this order: idle patterns, skipped functions, and what looks like a woven
+  layer.
 - A hook whose functions all have too few parameters gets the warning that lists them, and isn't
   said to match nothing.
 - A route spells a plugin's function as its author did, even if it's woven under another name.

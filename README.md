@@ -1,47 +1,82 @@
 # weave
 
-Weaves plugins' before, after and around hooks into an editor's functions. It prints one plain
-program, with no hook lookup left in it, and each line says who wrote it.
+An editor's plugins often attach extra behavior to its functions, and then nobody can tell what
+finally runs. `weave` is a command that shows you. It reads the editor's core program and its
+plugins, which are all written in one small language. A plugin has *hooks*, which are pieces of code
+to run before, after or around the functions that they name. The command weaves those into the core,
+and prints one plain program in which each line says who wrote it.
+
+## A first example
+
+The folder example/ has a tiny editor, in editor.wv:
+
+    fn save(path) {
+      print("saved", path)
+    }
+
+    fn main() {
+      save("notes.txt")
+      save("/etc/hosts")
+    }
+
+It also has a plugin, in guard.wv, whose one hook goes around `save`. The hook calls `proceed` to go
+on with the real function, and refuses one file by returning without that:
+
+    plugin guard
+
+    around check on "save" (path) {
+      if path == "/etc/hosts" {
+        return print("refused", path)
+      }
+      return proceed(path)
+    }
+
+From the top of this project, build the command, and then give it both files:
 
     stet build -o tmp/weave
-    cd demo
-    ../tmp/weave editor.wv tidy.wv readonly.wv audit.wv         # prints the woven program
-    ../tmp/weave --run editor.wv tidy.wv readonly.wv audit.wv   # calls its main()
-    ../tmp/weave *.wv                                           # quarrel.wv makes a cycle
+    cd example
+    ../tmp/weave editor.wv guard.wv
 
-The first of those flags a hook that matches nothing, and prints this among the rest:
+It prints the woven program. `save` is now the hook's code, and its `proceed` has become a plain
+call of the original. The comment at the end of each line gives its author, file and line:
 
-    # buffer.save, from the outside in:                           # core editor.wv:8
-    #   1. before audit.trace                                     # audit audit.wv:6
-    #   2. after audit.tally                                      # audit audit.wv:10
-    #   3. around readonly.guard                                  # readonly readonly.wv:7
-    #   4. around tidy.spaces                                     # tidy tidy.wv:11
-    #   5. the original                                           # core editor.wv:8
-    fn buffer.save(path, contents) {                              # audit audit.wv:6
-      print("audit:", "buffer.save", path)                        # audit audit.wv:7
-      return buffer.save__audit__tally(path, contents)            # audit audit.wv:8
-    }                                                             # audit audit.wv:8
+    # save, from the outside in:                                  # core editor.wv:1
+    #   1. around guard.check                                     # guard guard.wv:3
+    #   2. the original                                           # core editor.wv:1
+    fn save(path) {                                               # guard guard.wv:3
+      if path == "/etc/hosts" {                                   # guard guard.wv:4
+        return print("refused", path)                             # guard guard.wv:5
+      }                                                           # guard guard.wv:6
+      return save__original(path)                                 # guard guard.wv:7
+    }                                                             # guard guard.wv:8
 
-Warnings and errors go to standard error. The exit code is 0 on success, even with warnings, 1 for
-a mistake in the files or a cycle, 2 for a bad command line or an unreadable file, 3 if the woven
-program couldn't be written, and 4 if a program under `--run` went wrong. It's 101 if what such a
-program printed was lost, and 141 if the reader of the output went away.
+    fn save__original(path) {                                     # core editor.wv:1
+      print("saved", path)                                        # core editor.wv:2
+    }                                                             # core editor.wv:3
 
-## Running a program
+    fn main() {                                                   # core editor.wv:5
+      save("notes.txt")                                           # core editor.wv:6
+      save("/etc/hosts")                                          # core editor.wv:7
+    }                                                             # core editor.wv:8
 
-`--run` writes out each printed line before it goes on, even to a file or a pipe. So if a program
-hangs and you interrupt it, the output has all that it printed.
+To try the woven program, add `--run`, which calls its `main()`:
 
-If a program goes wrong under `--run`, the message gives the statement that was running, by the file
-and line that the woven program credits it to:
+    ../tmp/weave --run editor.wv guard.wv
 
-    keep.wv:3: stopped: calls are nested too deeply
+That prints:
 
-That's what a run says when it would have more than 4,096 blocks, or 4,096 expressions, under way at
-once. A call takes at least one of each, and so does each hook that it goes through. A nonreentrant
-around hook reaches the limits sooner, since it takes two more of each than an ordinary one, or one
-more where it shuts off the rest. So a function that can recurse about 4,000 deep manages about
-2,000 with an around hook, and about 1,000 if that's nonreentrant.
+    saved notes.txt
+    refused /etc/hosts
+
+The folder demo/ has a larger example, with three plugins that ask to run in a certain order. From
+there, the first of these commands weaves them, and warns of a hook that matches nothing. The second
+adds a request that contradicts the others, and shows the cycle.
+
+    ../tmp/weave editor.wv tidy.wv readonly.wv audit.wv
+    ../tmp/weave editor.wv tidy.wv readonly.wv audit.wv quarrel.wv
+
+The rest of this page describes the language, the command, what's proved and what's only tested,
+and where things are in the code.
 
 ## The language
 
@@ -206,7 +241,45 @@ Where no request says otherwise, hooks nest as they're loaded, the first outermo
 hooks the later one runs first. A hook that has to enclose an earlier one, directly or through
 others, is moved to just outside it.
 
+## The command
+
+`weave FILE...` loads the files in the order that they're given, and prints the woven program to
+standard output. Warnings and errors go to standard error.
+
+| Exit code | Meaning |
+|-|-|
+| 0 | It succeeded, even if there were warnings. |
+| 1 | The files have a mistake, or their requests make a cycle. |
+| 2 | The command line is wrong, or a file can't be read. |
+| 3 | The woven program couldn't be written. |
+| 4 | A program under `--run` went wrong. |
+| 101 | What a program under `--run` printed was lost. |
+| 141 | The reader of the output went away. |
+
+### Running a program
+
+`--run` writes out each printed line before it goes on, even to a file or a pipe. So if a program
+hangs and you interrupt it, the output has all that it printed.
+
+If a program goes wrong under `--run`, the message gives the statement that was running, by the file
+and line that the woven program credits it to:
+
+    keep.wv:3: stopped: calls are nested too deeply
+
+That's what a run says when it would have more than 4,096 blocks, or 4,096 expressions, under way at
+once. A call takes at least one of each, and so does each hook that it goes through. A nonreentrant
+around hook reaches the limits sooner, since it takes two more of each than an ordinary one, or one
+more where it shuts off the rest. So a function that can recurse about 4,000 deep manages about
+2,000 with an around hook, and about 1,000 if that's nonreentrant.
+
 ## What's proved, and what's tested
+
+In short, it's proved that a woven program is put together rightly. Each function gets just the
+hooks that match it, in an order that honors every request. The authors' names keep their meanings,
+and the only way to what's inside a hook is through that hook. It's only tested that the files are
+read rightly, that the program is printed rightly, and that it does the right thing when it runs.
+For the warnings, and for what a nonreentrant hook shuts off, only single steps are proved. The
+lists below give the details.
 
 The proofs start from the parsed files, and end with the woven program just before it's printed.
 They're about the shape of its code. They don't rule out that the command crashes or never finishes.
@@ -271,16 +344,16 @@ functions that can reach each other. A file that breaks the first three is refus
 through, or the groups hid a route, the command would crash and print no program.
 
 **Only tested**
-- What the woven code does when it runs, and the rest of `--run`. That includes a nonreentrant hook being
-  busy at just the right times, that no added local hides its global, and the place that a `stopped`
-  message gives.
+- What the woven code does when it runs, and the rest of `--run`. That includes a nonreentrant hook
+  being busy at just the right times, that no added local hides its global, and the place that a
+  `stopped` message gives.
 - Reading the files, what a `*` matches, and that files with no mistake are accepted.
 - That a file is refused if it calls a function with the wrong number of arguments, or has `hooked`
   or `proceed` outside a hook.
 - That the woven program has nothing extra in it, such as a stray copy of code that's shut off.
 - Printing the program, with its credits and the words of the comment that lists a function's hooks.
 - The line numbers in the credits of the lines that the weaver adds to a hook.
-- Printing every message, with its names and counts.
+- Printing every message, with its names and counts, and the order of the warnings.
 - The warnings about requests that have no effect, idle patterns, functions that a hook skips and
   what looks like a woven layer.
 
@@ -292,3 +365,26 @@ step of a cycle or a route, each line's credit, what's marked and left out, and 
 test/large.sh weaves 20,000 functions with six hooks each, shuts all of those off, finds a route for
 each of 20,000 hooks, and settles 20,000 replacing hooks that each depend on the one before.
 test/interrupt.sh interrupts a run that hangs, and reads what it printed.
+
+## Where things are in the code
+
+Start with `weave` in src/weaver.stet, which takes the middle steps of this table in turn.
+
+| Step | Modules in src/ |
+|-|-|
+| Read the files, and put their names in one namespace | lexer, parser, linker, scope |
+| Find each function's hooks | matching |
+| Nest them as the requests ask, or explain a cycle | requests, ordering, sorting, conflicts |
+| Find what replacing hooks shut off | call_graph, replacers, cutoffs |
+| Write each function's layers, and the comment above them | layers, stages, sites, busy, outlines |
+| Print the program, or run it | printer, runner |
+
+- src/warnings/ works out and words the warnings. Nothing there changes the woven program.
+- src/rules/ defines the terms that the claims use, and src/proofs/ has the proofs' lemmas.
+- A rule's tests are together in one .tests file, usually beside the module that keeps the rule.
+  Those that run the real command do so through src/commands.tests.
+- src/model/ is the slow model that the random tests compare the weaver with. Its checks.tests says
+  what each part does.
+
+The rules and the model often look like copies of the code that they check. Keep them apart from it,
+so that one slip can't change both.

@@ -3,9 +3,18 @@
 import server/scenarios { CommandResult, run_command, start_command, write_file }
 import ./commands { demo_files, run_on }
 
+const readme: [u8] = embed "../README.md"
+const example = embed "../example/"
+
 // Sets up a machine with the tool on it, and one small core file.
 pub fn with_tool(scene: fn()) {
   scenarios.run(main, autostart: false, files: [("core.wv", "var x = 1\n")], scene)
+}
+
+// Whether README.md introduces this text with a colon, and shows it indented.
+fn is_shown(text: Str) -> Bool {
+  block = text.lines().map(line => if line.is_empty() { "" } else { "    {line}" }).join("\n")
+  readme.contains(":\n\n{block}\n\n")
 }
 
 test "the woven program goes to standard output" with scenarios {
@@ -77,6 +86,21 @@ test "--run calls main, and exits with 4 if the program goes wrong" with scenari
       == CommandResult { exit_code: 1, stderr: "weave: the core has no `fn main()` to run\n" }
     write_file("main.wv", "fn main(argument) \{}")
     expect run_command("--run main.wv") == run_command("--run core.wv")
+  })
+}
+
+test "the first example runs as the README shows it" with scenarios {
+  with_tool(() => {
+    for (name, bytes) in example {
+      write_file("{name}", bytes)
+      expect is_shown(bytes.utf8_lossy())
+    }
+
+    for arguments in ["editor.wv guard.wv", "--run editor.wv guard.wv"] {
+      result = run_command(arguments)
+      expect readme.contains("    ../tmp/weave {arguments}\n")
+      expect result.exit_code == 0 and result.stderr == "" and is_shown(result.stdout)
+    }
   })
 }
 

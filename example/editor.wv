@@ -1,0 +1,8 @@
+fn save(path) {
+  print("saved", path)
+}
+
+fn main() {
+  save("notes.txt")
+  save("/etc/hosts")
+}
