@@ -33,8 +33,6 @@ pub fn Circuits.new(take links: List<List<Size>>) -> Circuits {
     invariant are_among(inward, outward, links)
 
     for at, next in own {
-      invariant are_among(inward, outward, links)
-
       // The links from the earlier nodes are sorted out, and so are this one's so far.
       invariant every from in 0..node {
         every to in links[from] { is_sorted_out(from, to, ranks, inward, outward) }

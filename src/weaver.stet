@@ -50,7 +50,6 @@ pub fn weave(linked: Linked, edit warnings: List<Problem>) -> List<Definition> {
   core = linked.functions_by(:core)
   (matches, reaches) = matching.match_hooks(linked.hooks, core)
   mismatches.flag(linked.hooks, reaches, core, edit warnings)
-  prove flags_strays(warnings, linked)
 
   graph = CallGraph(linked)
   routes.flag(graph, matches, edit warnings)

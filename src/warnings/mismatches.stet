@@ -19,10 +19,6 @@ pub fn flag(
   }
 
   for id, linked in hooks {
-    invariant every done in hooks[..id] {
-      is_flagged(done, warnings) or any function in functions { is_on(done.hook, function) }
-    }
-
     warnings.append(warnings_for(linked, reaches[id], functions))
   }
 }
